@@ -8,9 +8,17 @@ pub const gram = 1000
 // The moment of a gram that's a meter from the hub.
 pub const gram_meter = 1_000_000
 
-pub data Point { x: Int, y: Int }
+pub const floor_radius = 520
 
-pub data Weight { mass: Int, at: Point }
+pub type Coordinate = Int where -floor_radius <= it <= floor_radius
+pub data Point { x: Coordinate, y: Coordinate }
+
+// Nothing in the model weighs over a kilogram.
+pub type Mass = Int where 0 <= it <= 1000 * gram
+pub data Weight { mass: Mass, at: Point }
+
+// A center of mass. It's in micrometers, so that a pin which is drawn there moves smoothly.
+pub data Pin { x: Int, y: Int }
 
 // Some weights taken together. Each moment is the sum of mass times distance along that axis.
 pub data Load { mass: Int, moment_x: Int, moment_y: Int }
@@ -23,13 +31,32 @@ pub fn Load.of(weights: [Weight]) -> Load {
   }
 }
 
+pub fn Weight.load(self) -> Load {
+  Load { mass: @mass, moment_x: @mass * @at.x, moment_y: @mass * @at.y }
+}
+
+pub fn Load.plus(self, other: Load) -> Load {
+  Load {
+    mass: @mass + other.mass,
+    moment_x: @moment_x + other.moment_x,
+    moment_y: @moment_y + other.moment_y,
+  }
+}
+
+pub spec fn Load.is_of(self, weights: [Weight]) -> Bool {
+  @mass == total_mass(weights) and @moment_x == moment_x(weights) and @moment_y == moment_y(weights)
+}
+
+pub spec fn total_mass(weights: [Weight]) -> Int { weights.sum(weight => weight.mass) }
+pub spec fn moment_x(weights: [Weight]) -> Int { weights.sum(weight => weight.mass * weight.at.x) }
+pub spec fn moment_y(weights: [Weight]) -> Int { weights.sum(weight => weight.mass * weight.at.y) }
+
 // Whether the load is out of balance by no more than `limit`, in whatever direction.
 pub fn Load.is_within(self, limit: Int) -> Bool {
   @moment_x * @moment_x + @moment_y * @moment_y <= limit * limit
 }
 
-// The answer is in micrometers, so that a pin which is drawn there moves smoothly.
-pub fn center_of_mass(weights: [Weight]) -> Point {
+pub fn center_of_mass(weights: [Weight]) -> Pin {
   require weights.sum(weight => weight.mass) > 0
 
   // The weights balance on a knife edge at the answer, or less than a micrometer beyond it.
@@ -41,7 +68,7 @@ pub fn center_of_mass(weights: [Weight]) -> Point {
   y = (load.moment_y * 1000).floor_div(load.mass)
   proof law_of_the_lever(weights, x, y)
   proof law_of_the_lever(weights, x + 1, y + 1)
-  Point { x, y }
+  Pin { x, y }
 }
 
 // How hard the weights tip to the right, over a knife edge that's `edge` micrometers from the hub.
@@ -54,9 +81,8 @@ pub spec fn tipping_y(weights: [Weight], edge: Int) -> Int {
 }
 
 proof fn law_of_the_lever(weights: [Weight], x: Int, y: Int) {
-  spec mass = weights.sum(weight => weight.mass)
-  claim tipping_x(weights, x) == weights.sum(weight => weight.mass * weight.at.x) * 1000 - mass * x
-  claim tipping_y(weights, y) == weights.sum(weight => weight.mass * weight.at.y) * 1000 - mass * y
+  claim tipping_x(weights, x) == moment_x(weights) * 1000 - total_mass(weights) * x
+  claim tipping_y(weights, y) == moment_y(weights) * 1000 - total_mass(weights) * y
 
   if weights.size > 0 { law_of_the_lever(weights[1..], x, y) }
 }

@@ -1,6 +1,6 @@
 // The nine fields that arch over the farmer's head.
-import ./balance { Point, Weight }
-import ./crops { Frame, Planting }
+import ./balance { Load, Point, Weight }
+import ./crops { Crop, Frame, Planting }
 
 pub const field_count = 9
 
@@ -27,8 +27,42 @@ pub fn Fields.mass(self, field: Field) -> Int {
   if @plots[field] is some(planting) { planting.mass() } else { 0 }
 }
 
-pub fn Fields.weights(self) -> List<Weight> {
-  List.filled_by(field_count, field => Weight { mass: @mass(field), at: field_center(field) })
+pub fn Fields.weight(self, field: Field) -> Weight {
+  Weight { mass: @mass(field), at: field_center(field) }
+}
+
+pub fn Fields.weights(self) -> List<Weight> { List.filled_by(field_count, field => @weight(field)) }
+
+// This has no loop, which keeps proofs about a change to one field down to plain arithmetic.
+pub fn Fields.load(self) -> Load {
+  @weight(4).load().plus(@pair(0)).plus(@pair(1)).plus(@pair(2)).plus(@pair(3))
+}
+
+// The load of a field on the left, and of its mirror image on the right.
+fn Fields.pair(self, left: Field) -> Load { @weight(left).load().plus(@weight(8 - left).load()) }
+
+pub proof fn load_counts_every_field(fields: Fields) {
+  claim fields.load().is_of(fields.weights())
+
+  prove fields.weights() == [
+    fields.weight(0), fields.weight(1), fields.weight(2), fields.weight(3), fields.weight(4),
+    fields.weight(5), fields.weight(6), fields.weight(7), fields.weight(8),
+  ]
+}
+
+pub fn Fields.sow(edit self, field: Field, crop: Crop) {
+  require @plots[field] is none
+
+  // Seed weighs nothing.
+  claim @load() == old @load() by { cases field }
+
+  @plots[field] = Planting { crop }
+}
+
+pub fn Fields.clear(edit self, field: Field) {
+  claim @load().plus(old @weight(field).load()) == old @load() by { cases field }
+
+  @plots[field] = none
 }
 
 pub fn Fields.grow(edit self, frame: Frame) {

@@ -1,8 +1,7 @@
 // The tower of bales, which rises from the floor of the ring toward the hub.
-import ./balance { Point, Weight, gram_meter }
+import ./balance { Point, Weight, floor_radius, gram_meter }
 import ./crops { Crop }
 
-pub const floor_radius = 520
 pub const course_height = 14
 
 // From a stack of this many courses, the farmer can reach the axis.

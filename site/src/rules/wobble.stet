@@ -1,7 +1,7 @@
 // How the ring moves. It all follows from the load and the time, and nothing here is random.
 import math { tau }
 import vectors { Vec2, vec2 }
-import ./balance { Load, Point, gram_meter }
+import ./balance { Load, Pin, gram_meter }
 
 const turn_time = 10_000
 const sways_a_turn = 4
@@ -13,8 +13,8 @@ const limber_courses = 16
 pub fn spin(clock: Int) -> F64 { tau * F64(clock) / F64(turn_time) }
 
 // A free wheel turns about its center of mass, so its hub swings round that. This is where the hub
-// is, in millimeters, as the stars see it. `pin` is the center of mass, in micrometers.
-pub fn lope(pin: Point, clock: Int) -> Vec2<F64> {
+// is, in millimeters, as the stars see it.
+pub fn lope(pin: Pin, clock: Int) -> Vec2<F64> {
   -vec2(F64(pin.x), F64(pin.y)).rotate(heading(spin(clock))) / 1000.0
 }
 

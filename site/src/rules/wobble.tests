@@ -3,14 +3,14 @@ fn load(x: Int, y: Int) -> Load {
 }
 
 test "a balanced ring neither lopes nor sways" (clock: u32, courses: u8) {
-  expect lope(Point { x: 0, y: 0 }, clock).length() == 0.0
+  expect lope(Pin { x: 0, y: 0 }, clock).length() == 0.0
   expect sway(load(0, 0), courses, clock).abs() == 0.0
 }
 
 test "the center of mass is the point that stays still" (x: i16, y: i16, clock: u32) {
   (cos, sin) = (spin(clock).cos(), spin(clock).sin())
   from_hub = vec2(F64(x) * cos - F64(y) * sin, F64(x) * sin + F64(y) * cos) / 1000.0
-  expect (lope(Point { x, y }, clock) + from_hub).length() < 1e-9
+  expect (lope(Pin { x, y }, clock) + from_hub).length() < 1e-9
 }
 
 test "a stack sways as far as the ring is out of balance, in whatever direction" (x: i8, y: i8) {

@@ -1,0 +1,41 @@
+// What the farmer is carrying. Its weight counts wherever it has got to.
+import ./balance { Point, Weight }
+import ./crops { Crop, Frame }
+
+// How many milliseconds a bale takes to reach the farmer's hands, or to drift from them to the
+// axis.
+pub const trip_time = 1000
+
+// A bale that's in neither a field nor the stack. It's `time` milliseconds along its way.
+pub data Cargo { crop: Crop, from: Point, to: Point, time: Int = 0 } where 0 <= time <= trip_time
+
+pub fn Cargo.has_arrived(self) -> Bool { @time == trip_time }
+
+pub fn Cargo.weight(self) -> Weight {
+  at = Point { x: part_way(@from.x, @to.x, @time), y: part_way(@from.y, @to.y, @time) }
+  Weight { mass: @crop.mass(), at }
+}
+
+fn part_way(from: Int, to: Int, time: Int) -> Int {
+  require 0 <= time <= trip_time
+
+  claim min(from, to) <= result <= max(from, to)
+  claim if time == 0 { result == from } else if time == trip_time { result == to }
+
+  from + (to - from) * time / trip_time
+}
+
+fn Cargo.after(self, frame: Frame) -> Cargo {
+  Cargo { ..self, time: min(@time + frame, trip_time) }
+}
+
+// Once the last bale is `released`, the tower is finished.
+pub type Hands = empty | carrying(Cargo) | released(Cargo)
+
+pub fn Hands.after(self, frame: Frame) -> Hands {
+  match self {
+    :empty => :empty
+    :carrying(cargo) => :carrying(cargo.after(frame))
+    :released(cargo) => :released(cargo.after(frame))
+  }
+}

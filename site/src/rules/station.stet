@@ -1,0 +1,196 @@
+// One game: the ring, all that's on it, and what the farmer can do.
+import ./balance { Load, Pin, Point, Weight, center_of_mass, floor_radius, gram }
+import ./crops { Crop, Frame, Planting }
+import ./fields { Field, Fields, field_center }
+import ./hands { Cargo, Hands }
+import ./layout { Layout, Lots }
+import ./stack { Slip, Stack, course_height, resting_y, steady_limit }
+import ./wobble
+
+pub const axis = Point { x: 0, y: 0 }
+
+// The empty ring, with its lamp and its ladder, is in balance.
+const hull = Weight { mass: 700 * gram, at: axis }
+
+const farmer_mass = 4 * gram
+pub const ladder_x = -85
+
+// The farmer holds a bale this far above the stack.
+const hold_gap = 10
+
+// How many milliseconds a stack lasts while the ring is out of balance beyond its limit.
+pub const endurance = 4000
+
+pub type Refusal =
+  | field_in_use
+  | field_bare
+  | not_ripe
+  | hands_full
+  | no_bale
+  | not_steady
+  | finished
+
+pub type Landing = stacked(Slip) | missed(Weight) | floating
+
+pub type Station {
+  pub readonly lots: Lots,
+  pub readonly fields: Fields,
+  pub readonly stack: Stack = Stack(),
+  pub readonly hands: Hands = :empty,
+  // How far up the ladder the farmer is.
+  pub readonly climbed: Int = 0,
+  // This rises to `endurance` while the stack is overstrained, and falls again when it isn't.
+  pub readonly strain: Int = 0,
+  // The milliseconds since the game began.
+  pub readonly clock: Int = 0,
+}
+  claim 0 <= @climbed <= floor_radius and 0 <= @strain < endurance
+  // No bale floats until the stack has reached the hub, and then it goes to the very axis.
+  claim if @hands is :released(cargo) { @stack.reaches_hub() and cargo.to == axis }
+
+pub fn Station.new(layout: Layout) -> Station {
+  Station { lots: layout.lots, fields: layout.fields }
+}
+
+pub fn Station.is_finished(self) -> Bool { @hands is :released(_) }
+
+pub fn Station.cargo(self) -> Cargo? {
+  match @hands {
+    :empty => none
+    :carrying(cargo) | :released(cargo) => cargo
+  }
+}
+
+pub fn Station.farmer(self) -> Weight {
+  Weight { mass: farmer_mass, at: Point { x: ladder_x, y: @climbed + 25 - floor_radius } }
+}
+
+pub fn Station.carried(self) -> Weight {
+  if @cargo() is some(cargo) { cargo.weight() } else { Weight { mass: 0, at: axis } }
+}
+
+// Everything that has weight, where it sits now. No total is stored, so none can go stale.
+pub fn Station.weights(self) -> List<Weight> {
+  @lots.weights() + @fields.weights() + @stack.weights() + [hull, @farmer(), @carried()]
+}
+
+pub fn Station.load(self) -> Load {
+  others = hull.load().plus(@farmer().load()).plus(@carried().load())
+  Load.of(@lots.weights()).plus(@fields.load()).plus(Load.of(@stack.weights())).plus(others)
+}
+
+// The pin comes from `weights`, and the sway and the strain from `load`, so the two have to agree.
+pub proof fn load_counts_every_weight(station: Station) {
+  claim station.load().is_of(station.weights())
+
+  fields.load_counts_every_field(station.fields)
+}
+
+// Where the brass pin goes.
+pub fn Station.pin(self) -> Pin { center_of_mass(@weights()) }
+
+pub fn Station.sway(self) -> F64 { wobble.sway(@load(), @stack.courses(), @clock) }
+
+pub fn Station.is_steady(self) -> Bool { @load().is_within(steady_limit) }
+
+// A finished tower is never overstrained, so that the ending can't be taken away.
+pub fn Station.is_overstrained(self) -> Bool {
+  claim if @is_steady() { not result }
+
+  not (@stack.bales.is_empty() or @is_finished() or @load().is_within(@stack.limit()))
+}
+
+pub fn Station.sow(edit self, field: Field, crop: Crop) {
+  claim if fails { identical(self, old self) }
+
+  if @fields.plots[field] is not none { fail Refusal.field_in_use }
+  @fields.sow(field, crop)
+}
+
+// Plows a crop under, whether or not it's ripe. Its weight is gone.
+pub fn Station.plow(edit self, field: Field) {
+  claim if fails { identical(self, old self) }
+
+  if @is_finished() { fail Refusal.finished }
+  if @fields.plots[field] is none { fail Refusal.field_bare }
+  @fields.clear(field)
+}
+
+pub fn Station.cut(edit self, field: Field) {
+  claim succeeds
+    == (old @hands == :empty and old @fields.plots[field] is some(crop) and crop.is_ripe())
+  claim if fails { identical(self, old self) } else { @fields.mass(field) == 0 }
+
+  // The bale starts with all of the field's weight, in the same place, and heads for the farmer's
+  // side.
+  claim @load() == old @load()
+  claim if succeeds {
+    @hands is :carrying(cargo) and cargo.from.y >= 0 and cargo.to.y < 0
+  }
+
+  if @is_finished() { fail Refusal.finished }
+  planting = @fields.plots[field] else fail Refusal.field_bare
+  if not planting.is_ripe() { fail Refusal.not_ripe }
+  if @hands != :empty { fail Refusal.hands_full }
+  crop = planting.crop
+  above_stack = Point { x: 0, y: resting_y(crop, @stack.courses()) + hold_gap }
+  @hands = :carrying(Cargo { crop, from: field_center(field), to: above_stack })
+  @fields.clear(field)
+}
+
+// Lets go of the bale that's in the farmer's hands.
+pub fn Station.place(edit self) -> Landing {
+  claim if fails { identical(self, old self) }
+
+  // Whoever waits for a steady ring never loses a bale, or lays one crooked.
+  claim if old @is_steady() and old @hands is :carrying(cargo) and cargo.has_arrived() {
+    succeeds and (result == :stacked(0) or result == :floating)
+  }
+
+  :carrying(cargo) = @hands else fail Refusal.no_bale
+  if not cargo.has_arrived() { fail Refusal.no_bale }
+  if @stack.reaches_hub() {
+    if not @is_steady() { fail Refusal.not_steady }
+    @hands = :released(Cargo { crop: cargo.crop, from: cargo.to, to: axis })
+    return :floating
+  }
+
+  // The bale drops straight down, so it's off center by as far as the stack has swung away.
+  offset = if @is_steady() { 0 } else { (-@sway()).round().to_int_clamped() }
+  @hands = :empty
+  slip = Slip.of(offset) else return :missed(cargo.weight())
+  @stack.add(cargo.crop, slip)
+  :stacked(slip)
+}
+
+// Lets time pass, and returns any bales that fall out of the ring.
+pub fn Station.advance(edit self, frame: Frame) -> List<Weight> {
+  // The stack never falls without a warning.
+  claim if old @strain + frame < endurance { result.is_empty() and @stack == old @stack }
+  claim @is_finished() == old @is_finished()
+
+  @clock += frame
+  @fields.grow(frame)
+  @climb(frame)
+  @hands = @hands.after(frame)
+
+  strain = if @is_overstrained() { @strain + frame } else { max(@strain - frame, 0) }
+  if strain >= endurance { return @collapse() }
+  @strain = strain
+  []
+}
+
+fn Station.climb(edit self, frame: Frame) {
+  stride = frame.ceil_div(4)
+  @climbed = (@stack.courses() * course_height).clamp(@climbed - stride, @climbed + stride)
+}
+
+// The farmer grabs the ladder, and so drops any bale that's in hand.
+fn Station.collapse(edit self) -> List<Weight> {
+  dropped = @cargo()
+  @hands = :empty
+  @strain = 0
+  var fallen = @stack.topple().map(bale => bale.weight())
+  if dropped is some(cargo) { fallen.push(cargo.weight()) }
+  fallen
+}

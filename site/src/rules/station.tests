@@ -1,0 +1,92 @@
+import ./balance { gram_meter }
+
+// A ring with no landmarks, and the same ripe crop in each of these fields.
+fn ring_with(crop: Crop, ripe: [Field]) -> Station {
+  var fields = Fields {}
+  for field in ripe { fields.plots[field] = Planting.ripe(crop) }
+  Station(Layout { lots: Lots { landmarks: [:meadow; 6] }, fields })
+}
+
+// Returns how many bales fell.
+fn pass(edit station: Station, milliseconds: Int) -> Int {
+  var fallen = 0
+  for _ in 0..milliseconds / 125 { fallen += station.advance(125).size }
+  fallen
+}
+
+fn fetch(edit station: Station, field: Field) {
+  station.cut(field)
+  _ = pass(edit station, 1000)
+}
+
+test "a cut crop's weight crosses the ring, and takes the pin with it" {
+  // The ring, the farmer and the barley weigh 794 g. The farmer's 4 g are at (-85, -495).
+  var station = ring_with(:barley, [4])
+  expect station.pin() == Pin { x: -429, y: 54_181 }
+  station.cut(4)
+  _ = pass(edit station, 500)
+  expect station.cargo()?.weight() == Weight { mass: 90 * gram, at: Point { x: 0, y: 6 } }
+  _ = pass(edit station, 500)
+  expect station.pin() == Pin { x: -429, y: -57_922 }
+  expect station.place() == :stacked(0)
+  expect station.pin() == Pin { x: -429, y: -59_056 }
+}
+
+test "a move that can't be made says why" {
+  var station = ring_with(:oats, [0, 8])
+  expect station.sow(0, :wheat) fails Refusal.field_in_use
+  expect station.cut(1) fails Refusal.field_bare
+  expect station.plow(1) fails Refusal.field_bare
+  expect station.place() fails Refusal.no_bale
+  station.sow(1, :wheat)
+  expect station.cut(1) fails Refusal.not_ripe
+  station.cut(0)
+  expect station.cut(8) fails Refusal.hands_full
+  expect station.place() fails Refusal.no_bale
+}
+
+// Two bales are stacked and a third is in hand, with nothing growing: 158 g·m against a limit
+// of 154.
+fn overloaded() -> Station {
+  var station = ring_with(:wheat, [0, 4, 8])
+  for field in [0, 8] {
+    fetch(edit station, field)
+    while station.sway().abs() > 0.4 { _ = station.advance(5) }
+    _ = station.place()
+  }
+
+  fetch(edit station, 4)
+  station
+}
+
+test "an overstrained stack lasts four seconds, and then drops its top and the bale in hand" {
+  var station = overloaded()
+  expect station.is_overstrained() and station.strain == 125
+  expect pass(edit station, 3750) == 0
+  expect pass(edit station, 125) == 2
+  expect station.stack.courses() == 4 and station.hands == :empty
+  expect station.load().mass == (700 + 4 + 120) * gram
+  expect pass(edit station, 60_000) == 0
+  expect station.climbed == 56
+}
+
+test "barley that's sown in time saves the stack" {
+  var station = overloaded()
+  station.sow(4, :barley)
+  expect pass(edit station, 60_000) == 0
+  expect station.strain == 0
+}
+
+test "on a loping ring, a bale lands to the left if the stack has swung to the right" {
+  var station = overloaded()
+  while not 19.5 < station.sway() < 20.5 { _ = station.advance(5) }
+  expect station.place() == :stacked(-20)
+  expect station.stack.limit() == (170 - 24 - 10) * gram_meter
+}
+
+test "a bale misses a stack that has swung too far, and its weight is gone" {
+  var station = overloaded()
+  while station.sway().abs() < 37.0 { _ = station.advance(5) }
+  expect station.place() is :missed(_)
+  expect station.load().mass == (700 + 4 + 240) * gram
+}
