@@ -13,6 +13,8 @@ pub const floor_radius = 520
 pub type Coordinate = Int where -floor_radius <= it <= floor_radius
 pub data Point { x: Coordinate, y: Coordinate }
 
+pub const axis = Point { x: 0, y: 0 }
+
 // Nothing in the model weighs over a kilogram.
 pub type Mass = Int where 0 <= it <= 1000 * gram
 pub data Weight { mass: Mass, at: Point }
@@ -53,7 +55,16 @@ pub spec fn moment_y(weights: [Weight]) -> Int { weights.sum(weight => weight.ma
 
 // Whether the load is out of balance by no more than `limit`, in whatever direction.
 pub fn Load.is_within(self, limit: Int) -> Bool {
-  @moment_x * @moment_x + @moment_y * @moment_y <= limit * limit
+  // Two boxes that fit in the circle. With these, other proofs needn't reason about squares.
+  claim if @is_in_box(limit * 70 / 100, limit * 70 / 100) { result }
+  claim if @is_in_box(limit * 43 / 100, limit * 90 / 100) { result }
+
+  (x, y, radius) = (i128(@moment_x), i128(@moment_y), i128(limit))
+  x * x <= radius * radius - y * y
+}
+
+spec fn Load.is_in_box(self, half_width: Int, half_height: Int) -> Bool {
+  -half_width <= @moment_x <= half_width and -half_height <= @moment_y <= half_height
 }
 
 pub fn center_of_mass(weights: [Weight]) -> Pin {

@@ -1,5 +1,5 @@
 // What the farmer is carrying. Its weight counts wherever it has got to.
-import ./balance { Point, Weight }
+import ./balance { Point, Weight, axis }
 import ./crops { Crop, Frame }
 
 // How many milliseconds a bale takes to reach the farmer's hands, or to drift from them to the
@@ -9,7 +9,9 @@ pub const trip_time = 1000
 // A bale that's in neither a field nor the stack. It's `time` milliseconds along its way.
 pub data Cargo { crop: Crop, from: Point, to: Point, time: Int = 0 } where 0 <= time <= trip_time
 
-pub fn Cargo.has_arrived(self) -> Bool { @time == trip_time }
+pub fn Cargo.time_left(self) -> Int { trip_time - @time }
+
+pub fn Cargo.has_arrived(self) -> Bool { @time_left() == 0 }
 
 pub fn Cargo.weight(self) -> Weight {
   at = Point { x: part_way(@from.x, @to.x, @time), y: part_way(@from.y, @to.y, @time) }
@@ -31,6 +33,15 @@ fn Cargo.after(self, frame: Frame) -> Cargo {
 
 // Once the last bale is `released`, the tower is finished.
 pub type Hands = empty | carrying(Cargo) | released(Cargo)
+
+pub fn Hands.cargo(self) -> Cargo? {
+  match self {
+    :empty => none
+    :carrying(cargo) | :released(cargo) => cargo
+  }
+}
+
+pub fn Hands.weight(self) -> Weight { @cargo()?.weight() else Weight { mass: 0, at: axis } }
 
 pub fn Hands.after(self, frame: Frame) -> Hands {
   match self {

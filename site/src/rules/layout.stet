@@ -42,6 +42,15 @@ pub fn Lots.weights(self) -> List<Weight> {
   })
 }
 
+pub fn Lots.load(self) -> Load {
+  // No lot is more than 462 mm from the hub along either axis.
+  spec most = most_landmark_grams * gram * 462
+  claim -most <= result.moment_x <= most and -most <= result.moment_y <= 0
+  claim 0 <= result.mass <= most_landmark_grams * gram
+
+  Load.of(@weights())
+}
+
 pub data Layout { lots: Lots, fields: Fields }
 
 // The same number always gives the same ring, so that times can be compared.

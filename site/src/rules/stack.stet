@@ -1,6 +1,6 @@
 // The tower of bales, which rises from the floor of the ring toward the hub.
-import ./balance { Point, Weight, floor_radius, gram_meter }
-import ./crops { Crop }
+import ./balance { Load, Point, Weight, floor_radius, gram_meter }
+import ./crops { Crop, course_mass }
 
 pub const course_height = 14
 
@@ -40,10 +40,14 @@ pub proof fn higher_bales_press_more_gently(lower: Bale, higher: Bale) {
 }
 
 pub type Stack { pub readonly bales: List<Bale> }
-  // The first bale is on the floor, and each of the others rests on the one before.
-  claim every i in 0..@bales.size {
-    @bales[i].base == if i == 0 { 0 } else { @bales[i - 1].top() }
+  claim is_stacked(@bales)
+
+// The first bale is on the floor, and each of the others rests on the one before.
+spec fn is_stacked(bales: [Bale]) -> Bool {
+  every i in 0..bales.size {
+    bales[i].base == if i == 0 { 0 } else { bales[i - 1].top() }
   }
+}
 
 pub fn Stack.new() -> Stack { Stack { bales: [] } }
 
@@ -54,6 +58,32 @@ pub fn Stack.courses(self) -> Int {
 pub fn Stack.reaches_hub(self) -> Bool { @courses() >= summit }
 
 pub fn Stack.weights(self) -> List<Weight> { @bales.map(bale => bale.weight()) }
+
+pub fn Stack.load(self) -> Load {
+  // Whatever it's made of, a stack weighs on the ring as an even column of its height would.
+  spec mass = @courses() * course_mass
+  claim result.mass == mass
+  claim result.moment_y == mass * (@courses() * (course_height / 2) - floor_radius)
+  claim result.moment_x.abs() <= min(@crookedness(), @courses() * widest_slip) * Crop.wheat.mass()
+
+  proof is_a_column(@bales)
+  Load.of(@weights())
+}
+
+proof fn is_a_column(bales: [Bale]) {
+  require is_stacked(bales)
+
+  spec courses = if bales.last() is some(bale) { bale.top() } else { 0 }
+  spec weights = bales.map(bale => bale.weight())
+  spec slips = bales.sum(bale => bale.slip.abs())
+  claim bales.size <= courses and 0 <= slips <= courses * widest_slip
+  claim balance.total_mass(weights) == courses * course_mass
+  claim balance.moment_y(weights)
+    == courses * course_mass * (courses * (course_height / 2) - floor_radius)
+  claim balance.moment_x(weights).abs() <= slips * Crop.wheat.mass()
+
+  if bales.size > 0 { is_a_column(bales[..bales.size - 1]) }
+}
 
 // How far its bales have slipped altogether, in millimeters.
 pub fn Stack.crookedness(self) -> Int { @bales.sum(bale => bale.slip.abs()) }

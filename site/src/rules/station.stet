@@ -1,13 +1,11 @@
 // One game: the ring, all that's on it, and what the farmer can do.
-import ./balance { Load, Pin, Point, Weight, center_of_mass, floor_radius, gram }
+import ./balance { Load, Pin, Point, Weight, axis, center_of_mass, floor_radius, gram }
 import ./crops { Crop, Frame, Planting }
 import ./fields { Field, Fields, field_center }
 import ./hands { Cargo, Hands }
 import ./layout { Layout, Lots }
 import ./stack { Slip, Stack, course_height, resting_y, steady_limit }
 import ./wobble
-
-pub const axis = Point { x: 0, y: 0 }
 
 // The empty ring, with its lamp and its ladder, is in balance.
 const hull = Weight { mass: 700 * gram, at: axis }
@@ -54,29 +52,18 @@ pub fn Station.new(layout: Layout) -> Station {
 
 pub fn Station.is_finished(self) -> Bool { @hands is :released(_) }
 
-pub fn Station.cargo(self) -> Cargo? {
-  match @hands {
-    :empty => none
-    :carrying(cargo) | :released(cargo) => cargo
-  }
-}
-
 pub fn Station.farmer(self) -> Weight {
   Weight { mass: farmer_mass, at: Point { x: ladder_x, y: @climbed + 25 - floor_radius } }
 }
 
-pub fn Station.carried(self) -> Weight {
-  if @cargo() is some(cargo) { cargo.weight() } else { Weight { mass: 0, at: axis } }
-}
-
 // Everything that has weight, where it sits now. No total is stored, so none can go stale.
 pub fn Station.weights(self) -> List<Weight> {
-  @lots.weights() + @fields.weights() + @stack.weights() + [hull, @farmer(), @carried()]
+  @lots.weights() + @fields.weights() + @stack.weights() + [hull, @farmer(), @hands.weight()]
 }
 
 pub fn Station.load(self) -> Load {
-  others = hull.load().plus(@farmer().load()).plus(@carried().load())
-  Load.of(@lots.weights()).plus(@fields.load()).plus(Load.of(@stack.weights())).plus(others)
+  others = hull.load().plus(@farmer().load()).plus(@hands.weight().load())
+  @lots.load().plus(@fields.load()).plus(@stack.load()).plus(others)
 }
 
 // The pin comes from `weights`, and the sway and the strain from `load`, so the two have to agree.
@@ -133,9 +120,13 @@ pub fn Station.cut(edit self, field: Field) {
   if not planting.is_ripe() { fail Refusal.not_ripe }
   if @hands != :empty { fail Refusal.hands_full }
   crop = planting.crop
-  above_stack = Point { x: 0, y: resting_y(crop, @stack.courses()) + hold_gap }
-  @hands = :carrying(Cargo { crop, from: field_center(field), to: above_stack })
+  @hands = :carrying(Cargo { crop, from: field_center(field), to: held_weight(crop, @stack).at })
   @fields.clear(field)
+}
+
+// A bale of this crop, where the farmer would hold it.
+pub fn held_weight(crop: Crop, stack: Stack) -> Weight {
+  Weight { mass: crop.mass(), at: Point { x: 0, y: resting_y(crop, stack.courses()) + hold_gap } }
 }
 
 // Lets go of the bale that's in the farmer's hands.
@@ -169,7 +160,7 @@ pub fn Station.advance(edit self, frame: Frame) -> List<Weight> {
   claim if old @strain + frame < endurance { result.is_empty() and @stack == old @stack }
   claim @is_finished() == old @is_finished()
 
-  @clock += frame
+  @clock = @clock.saturating_add(frame)
   @fields.grow(frame)
   @climb(frame)
   @hands = @hands.after(frame)
@@ -187,7 +178,7 @@ fn Station.climb(edit self, frame: Frame) {
 
 // The farmer grabs the ladder, and so drops any bale that's in hand.
 fn Station.collapse(edit self) -> List<Weight> {
-  dropped = @cargo()
+  dropped = @hands.cargo()
   @hands = :empty
   @strain = 0
   var fallen = @stack.topple().map(bale => bale.weight())

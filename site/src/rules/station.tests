@@ -25,7 +25,7 @@ test "a cut crop's weight crosses the ring, and takes the pin with it" {
   expect station.pin() == Pin { x: -429, y: 54_181 }
   station.cut(4)
   _ = pass(edit station, 500)
-  expect station.cargo()?.weight() == Weight { mass: 90 * gram, at: Point { x: 0, y: 6 } }
+  expect station.hands.cargo()?.weight() == Weight { mass: 90 * gram, at: Point { x: 0, y: 6 } }
   _ = pass(edit station, 500)
   expect station.pin() == Pin { x: -429, y: -57_922 }
   expect station.place() == :stacked(0)

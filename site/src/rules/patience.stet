@@ -1,0 +1,188 @@
+// Every starting layout can be finished with patient planting. This file proves that by playing.
+//
+// The patient farmer does one thing at a time. Bales of oats come from the level field on the
+// ring's heavier side, and the level field opposite trims the balance. Before any bale that would
+// make the farmer's side too heavy, another stage of the sky is planted.
+import ./balance { Load, gram_meter }
+import ./crops { Crop, Frame, Planting }
+import ./fields { Field, Fields, field_center, field_count, grown }
+import ./hands { Hands }
+import ./layout { Layout }
+import ./stack { summit }
+import ./station { Station, held_weight }
+
+part patience_terms
+
+pub fn finish_patiently(layout: Layout, frame: Frame) -> Station {
+  claim succeeds and result.is_finished()
+  claim terminates
+  claim never panics
+
+  var station = Station(layout)
+  source = prepare(edit station, frame)
+  var stage: Stage = 0
+  while not station.is_finished() {
+    invariant station.is_finished() or is_between_bales(station, source, stage)
+    decreases if station.is_finished() { 0 } else { summit + 1 - station.stack.courses() }
+
+    if stage < last_stage and moment_with_bale(station) < -leeway {
+      plant_sky(edit station, stage, frame)
+      stage += 1
+    }
+
+    add_bale(edit station, source, frame)
+  }
+
+  station
+}
+
+// How heavy either side may be when a bale is set. It leaves room for the farmer's own weight, and
+// for a ring that's a little heavier to the left or right.
+const leeway = 33 * gram_meter
+
+const last_stage = 6
+type Stage = Int where 0 <= it <= last_stage
+
+// What comes after each stage, in this field and in its mirror image. Each adds 42 to 60
+// gram-meters.
+table next_planting(stage: Stage) -> (Field, Crop) {
+  0    => (3, :oats)
+  1    => (3, :wheat)
+  2    => (2, :oats)
+  3    => (2, :wheat)
+  4    => (4, :wheat)
+  else => (1, :wheat)
+}
+
+// The load of all but the farmer and any bale in hand.
+fn resting_load(station: Station) -> Load {
+  station.lots.load().plus(station.fields.load()).plus(station.stack.load())
+}
+
+fn moment_with_bale(station: Station) -> Int {
+  resting_load(station).moment_y + held_weight(:oats, station.stack).load().moment_y
+}
+
+// Clears the fields and trims the ring. Returns the field that the bales will come from.
+fn prepare(edit station: Station, frame: Frame) -> Field {
+  proved require station.stack.bales.is_empty() and station.hands == :empty and station.strain == 0
+
+  claim succeeds and is_between_bales(station, result, 0)
+
+  plow_all(edit station)
+  lean = station.lots.load().moment_x
+  source: Field = if lean < 0 { 0 } else { 8 }
+  if lean.abs() > 15 * gram_meter { raise(edit station, 8 - source, :oats, frame) }
+  source
+}
+
+fn plow_all(edit station: Station) {
+  proved require station.hands == :empty
+
+  claim succeeds and only_fields_differ(station, old station)
+  claim every field in 0..field_count { station.fields.plots[field] is none }
+
+  for field in 0..field_count {
+    invariant only_fields_differ(station, old station)
+    invariant every done in 0..field { station.fields.plots[done] is none }
+
+    if station.fields.plots[field] is not none { station.plow(field) }
+  }
+}
+
+fn plant_sky(edit station: Station, stage: Stage, frame: Frame) {
+  proved require stage < last_stage and is_at_rest(station) and has_sky(station.fields, stage)
+  proved require is_trimmed(station) and lowest_moment(stage) <= resting_load(station).moment_y <= 0
+
+  claim succeeds and is_at_rest(station) and only_fields_differ(station, old station)
+  claim has_sky(station.fields, stage + 1)
+  claim station.fields.plots[0] == old station.fields.plots[0]
+  claim station.fields.plots[8] == old station.fields.plots[8]
+  claim station.fields.load().moment_x == old station.fields.load().moment_x
+
+  (field, crop) = next_planting(stage)
+  replant(edit station, field, crop, frame)
+  if field != 4 { replant(edit station, 8 - field, crop, frame) }
+}
+
+fn replant(edit station: Station, field: Field, crop: Crop, frame: Frame) {
+  proved require is_at_rest(station)
+  proved require is_safe_with(station, field, 0) and is_safe_with(station, field, crop.mass())
+
+  claim succeeds and has_raised(station, old station, field, crop)
+
+  if station.fields.plots[field] is not none { station.plow(field) }
+  raise(edit station, field, crop, frame)
+}
+
+// Sows a bare field, and waits for it to ripen.
+fn raise(edit station: Station, field: Field, crop: Crop, frame: Frame) {
+  proved require is_at_rest(station) and station.fields.plots[field] is none
+  proved require is_safe_with(station, field, 0) and is_safe_with(station, field, crop.mass())
+
+  claim succeeds and has_raised(station, old station, field, crop)
+
+  station.sow(field, crop)
+  while time_left(station.fields, field) > 0 {
+    invariant is_raising(station, old station, field, crop)
+    decreases time_left(station.fields, field)
+
+    wait(edit station, frame)
+    proof growing_is_safe(old station, station.fields, field, crop)
+  }
+}
+
+fn time_left(fields: Fields, field: Field) -> Int { fields.plots[field]?.time_left() else 0 }
+
+fn add_bale(edit station: Station, source: Field, frame: Frame) {
+  proved require is_at_rest(station) and is_trimmed(station) and is_free(station.fields, source)
+  proved require -leeway <= moment_with_bale(station) <= leeway
+
+  claim succeeds and station.lots == old station.lots and station.fields == old station.fields
+  claim if old station.stack.reaches_hub() {
+    station.is_finished()
+  } else {
+    is_at_rest(station) and station.stack.courses() == old station.stack.courses() + 2
+  }
+
+  raise(edit station, source, :oats, frame)
+  station.cut(source)
+  prove station.fields == old station.fields
+  haul(edit station, frame)
+  prove station.hands.weight() == held_weight(:oats, station.stack)
+  prove station.is_steady()
+  _ = station.place()
+}
+
+// Waits for a bale to reach the farmer's hands.
+fn haul(edit station: Station, frame: Frame) {
+  proved require is_hauling(station)
+
+  claim is_same_haul(station, old station) and trip_left(station) == 0
+
+  while trip_left(station) > 0 {
+    invariant is_same_haul(station, old station)
+    decreases trip_left(station)
+
+    wait(edit station, frame)
+  }
+}
+
+fn trip_left(station: Station) -> Int { station.hands.cargo()?.time_left() else 0 }
+
+// Lets a frame pass, which does no harm if it leaves the load in the safe box.
+fn wait(edit station: Station, frame: Frame) {
+  proved require is_sound(station)
+
+  spec hands = old station.hands.after(frame)
+  claim station.lots == old station.lots
+  claim every field in 0..field_count {
+    station.fields.plots[field] == grown(old station.fields.plots[field], frame)
+  }
+
+  claim if is_safe_later(old station, station.fields, hands) {
+    station.strain == 0 and station.hands == hands and identical(station.stack, old station.stack)
+  }
+
+  _ = station.advance(frame)
+}
