@@ -1,0 +1,55 @@
+// Where things on the ring land on the screen. A place on the ring has the rules' x and y, and a z
+// that runs along the axis toward the eye.
+import vectors { Vec2, Vec3, vec2, vec3 }
+import ../rules/balance { Pin, floor_radius }
+import ../rules/wobble { heading }
+
+pub type Place = Vec3<F64>
+pub type Pixel = Vec2<F64>
+
+pub const radius = F64(floor_radius)
+pub const half_width = 170.0
+
+// The eye is just outside the ring's open side, so the fields wrap round the whole view.
+const inside_distance = 430.0
+
+// The floor's radius on the screen, as a share of the screen's shorter side.
+const inside_share = 0.41
+
+pub data Camera {
+  size: Pixel,
+  // The pixels to a millimeter, halfway across the ring, where the tower stands.
+  zoom: F64,
+  distance: F64,
+  // Where the hub has loped to.
+  shift: Vec2<F64>,
+  // How far the stars have wheeled.
+  sky_angle: F64,
+}
+
+// The view keeps the farmer upright, so the stars turn and the ring only lopes.
+pub fn Camera.inside(size: Pixel, pin: Pin, clock: Int) -> Camera {
+  Camera {
+    size,
+    zoom: inside_share * min(size.x, size.y) / radius,
+    distance: inside_distance,
+    shift: wobble.lope(pin, clock),
+    sky_angle: -wobble.spin(clock),
+  }
+}
+
+// A place as the eye finds it, with z still toward the eye.
+pub fn Camera.seen(self, place: Place) -> Place { Vec3.of(place.xy() + @shift, place.z) }
+
+// The pixels to a millimeter at this place.
+pub fn Camera.scale_at(self, place: Place) -> F64 { @scale_at_depth(@seen(place).z) }
+
+fn Camera.scale_at_depth(self, z: F64) -> F64 { @zoom * @distance / (@distance - z) }
+
+pub fn Camera.project(self, place: Place) -> Pixel {
+  seen = @seen(place)
+  @size / 2.0 + vec2(seen.x, -seen.y) * @scale_at_depth(seen.z)
+}
+
+// The place that's `distance` from the axis, at an angle counterclockwise from the farmer's right.
+pub fn polar(angle: F64, distance: F64, z: F64) -> Place { Vec3.of(heading(angle) * distance, z) }
