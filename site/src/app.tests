@@ -7,3 +7,25 @@ test "the ring is drawn, with a basswood rim" {
   wait(50ms)
   expect tab.color_at(css("#ring"), 1200.0, 400.0) == TestColor { r: 229, g: 205, b: 162, a: 255 }
 }
+
+test "a ripe field is golden and a bare one is white, and barley turns as it ripens" {
+  tab = open_tab("/")
+  tab.set_frame_rate(4)
+  wait(250ms)
+  expect warmth(tab, 200.0, 400.0) > 40
+  expect warmth(tab, 350.0, 110.0) < 15
+  expect warmth(tab, 640.0, 30.0) < 40
+  wait(10s)
+  expect warmth(tab, 640.0, 30.0) > 60
+}
+
+// How much more red than blue the canvas has near a point. One pixel alone might be a pencil line.
+fn warmth(tab: test_tabs.BrowserTab, x: F64, y: F64) -> Int {
+  var total = 0
+  for step in -4..=4 {
+    color = tab.color_at(css("#ring"), x + 3.0 * F64(step), y)
+    total += color.r - color.b
+  }
+
+  total / 9
+}

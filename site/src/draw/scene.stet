@@ -1,15 +1,21 @@
 // One frame of the picture, from back to front.
 import browser
 import ../rules/station { Station }
+import ../rules/wobble
 import ./camera { Camera }
+import ./grain
 import ./hull
 import ./sketch { Sketch }
 import ./sky
+
+// Standing grain sways as a stack of this height would.
+const stalk_courses = 4
 
 pub fn draw(pen: CanvasRenderingContext2D, camera: Camera, station: Station) {
   sketch = Sketch { pen, camera }
   pen.line_join = :bevel
   sky.draw(sketch)
   hull.draw_inside(sketch)
+  grain.draw(sketch, station.fields, wobble.sway(station.load(), stalk_courses, station.clock))
   hull.draw_outside(sketch)
 }
