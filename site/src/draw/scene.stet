@@ -5,6 +5,7 @@ import ../rules/wobble
 import ./camera { Camera }
 import ./grain
 import ./hull
+import ./landmarks
 import ./sketch { Sketch }
 import ./sky
 
@@ -17,5 +18,6 @@ pub fn draw(pen: CanvasRenderingContext2D, camera: Camera, station: Station) {
   sky.draw(sketch)
   hull.draw_inside(sketch)
   grain.draw(sketch, station.fields, wobble.sway(station.load(), stalk_courses, station.clock))
+  landmarks.draw(sketch, station.lots)
   hull.draw_outside(sketch)
 }
