@@ -29,3 +29,20 @@ fn warmth(tab: test_tabs.BrowserTab, x: F64, y: F64) -> Int {
 
   total / 9
 }
+
+// After ten seconds the first ring weighs 999 g, with a moment of (-2.39, 10.24) g·m. It has made
+// one whole turn, so its center of mass is in the middle of the screen. Half a turn later the hub
+// has swung across, and the pin is twice its offset from there, at 0.63 pixels a millimeter.
+test "the brass pin is drawn at the center of mass" {
+  tab = open_tab("/")
+  tab.set_frame_rate(4)
+  wait(10250ms)
+  expect is_brass(tab, 640.0, 400.0) and not is_brass(tab, 637.0, 387.0)
+  wait(5s)
+  expect is_brass(tab, 637.0, 387.0) and not is_brass(tab, 640.0, 400.0)
+}
+
+fn is_brass(tab: test_tabs.BrowserTab, x: F64, y: F64) -> Bool {
+  color = tab.color_at(css("#ring"), x, y)
+  color.r - color.b > 110 and color.b < 100
+}

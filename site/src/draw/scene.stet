@@ -4,6 +4,7 @@ import ../rules/station { Station }
 import ../rules/wobble
 import ./camera { Camera }
 import ./grain
+import ./hub
 import ./hull
 import ./landmarks
 import ./sketch { Sketch }
@@ -19,5 +20,8 @@ pub fn draw(pen: CanvasRenderingContext2D, camera: Camera, station: Station) {
   hull.draw_inside(sketch)
   grain.draw(sketch, station.fields, wobble.sway(station.load(), stalk_courses, station.clock))
   landmarks.draw(sketch, station.lots)
+  hub.draw_lamp(sketch)
+  hub.draw_limits(sketch, station)
+  hub.draw_pin(sketch, station.pin())
   hull.draw_outside(sketch)
 }

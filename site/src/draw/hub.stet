@@ -1,0 +1,77 @@
+// The lamp at the hub, and the brass pin that marks the center of mass.
+import browser
+import math { pi, tau }
+import vectors { vec2, vec3 }
+import ../rules/balance { Pin }
+import ../rules/stack { steady_limit }
+import ../rules/station { Station }
+import ./camera { Place }
+import ./hull { arc }
+import ./materials { brass, card, css, graphite, lamplight, red_pencil, shaded }
+import ./sketch { Sketch }
+
+const lamp: Place = vec3(0.0, 0.0, -80.0)
+const lamp_radius = 44.0
+
+// A paper lantern.
+pub fn draw_lamp(sketch: Sketch) {
+  center = sketch.camera.project(lamp)
+  radius = lamp_radius * sketch.camera.scale_at(lamp)
+  sketch.glow(center, radius * 7.0, lamplight.mix(card, 0.4), 0.9)
+  sketch.begin()
+  sketch.trace_circle(center, radius)
+  sketch.paint(lamplight.mix(card, 0.75))
+  sketch.pencil(0.35)
+  for rib in [0.3, 0.62, 0.86] {
+    sketch.begin()
+    sketch.pen.ellipse(center.x, center.y, radius * rib, radius, 0, 0, tau)
+    sketch.pencil(0.3, color: brass)
+  }
+}
+
+// A limit on the moment is a circle for the pin, which shrinks as the whole ring gets heavier.
+pub fn draw_limits(sketch: Sketch, station: Station) {
+  mass = F64(station.load().mass)
+  sketch.begin()
+  sketch.trace(arc(0.0, tau, F64(steady_limit) / mass, 0.0))
+  sketch.pencil(0.85, width: 1.1)
+  if station.stack.bales.is_empty() { return }
+
+  sketch.begin()
+  sketch.trace(arc(0.0, tau, F64(station.stack.limit()) / mass, 0.0))
+  sketch.pen.set_line_dash([5.0, 4.0])
+  if station.is_overstrained() {
+    sketch.pencil(1.0, width: 1.6, color: red_pencil)
+  } else {
+    sketch.pencil(0.6)
+  }
+
+  sketch.pen.set_line_dash(List<F64>())
+}
+
+pub fn pin_place(pin: Pin) -> Place { vec3(F64(pin.x), F64(pin.y), 0.0) / 1000.0 }
+
+// The pin is seen end on, so its head is right over the center of mass, and only its shadow has a
+// shaft.
+pub fn draw_pin(sketch: Sketch, pin: Pin) {
+  head = sketch.camera.project(pin_place(pin))
+  radius = max(9.5 * sketch.camera.zoom, 4.0)
+  sketch.line([vec3(0.0, 0.0, 0.0), pin_place(pin)], 0.6)
+
+  shadow = head + vec2(2.4, 1.9) * radius
+  sketch.begin()
+  sketch.trace_pixels([head, shadow])
+  sketch.pencil(0.25, width: 1.4)
+  sketch.glow(shadow, radius * 1.4, graphite, 0.45)
+
+  shine = head - radius * 0.35
+  metal = sketch.pen.create_radial_gradient(shine.x, shine.y, 0, head.x, head.y, radius)
+  metal.add_color_stop(0, css(lamplight.mix(card, 0.5)))
+  metal.add_color_stop(0.4, css(brass))
+  metal.add_color_stop(1, css(shaded(brass, 0.55)))
+  sketch.begin()
+  sketch.trace_circle(head, radius)
+  sketch.pen.fill_style = metal
+  sketch.pen.fill()
+  sketch.pencil(0.7)
+}
