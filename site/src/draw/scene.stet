@@ -3,12 +3,14 @@ import browser
 import ../rules/station { Station }
 import ../rules/wobble
 import ./camera { Camera }
+import ./farmer
 import ./grain
 import ./hub
 import ./hull
 import ./landmarks
 import ./sketch { Sketch }
 import ./sky
+import ./tower
 
 // Standing grain sways as a stack of this height would.
 const stalk_courses = 4
@@ -21,6 +23,10 @@ pub fn draw(pen: CanvasRenderingContext2D, camera: Camera, station: Station) {
   grain.draw(sketch, station.fields, wobble.sway(station.load(), stalk_courses, station.clock))
   landmarks.draw(sketch, station.lots)
   hub.draw_lamp(sketch)
+  farmer.draw_ladder(sketch)
+  tower.draw_stack(sketch, station)
+  farmer.draw(sketch, station)
+  tower.draw_pressures(sketch, station)
   hub.draw_limits(sketch, station)
   hub.draw_pin(sketch, station.pin())
   hull.draw_outside(sketch)

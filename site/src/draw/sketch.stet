@@ -71,3 +71,15 @@ pub fn Sketch.glow(self, center: Pixel, radius: F64, color: Color, opacity: F64)
   @pen.fill_style = fade
   @pen.fill()
 }
+
+// A penciled note that starts at a place, with a pale edge so that it can be read over anything.
+pub fn Sketch.write(self, note: Str, place: Place) {
+  at = @camera.project(place)
+  @pen.font = "italic {(20.0 * @camera.zoom).clamp(9.0, 16.0).round()}px Palatino, Georgia, serif"
+  @pen.text_baseline = :middle
+  @pen.line_width = 3
+  @pen.stroke_style = css(materials.card, opacity: 0.8)
+  @pen.stroke_text(note, at.x, at.y)
+  @pen.fill_style = css(graphite)
+  @pen.fill_text(note, at.x, at.y)
+}

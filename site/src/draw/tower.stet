@@ -1,0 +1,70 @@
+// The stack, and the bale that's on its way there.
+import browser
+import vectors { vec3 }
+import ../rules/balance { Weight, gram }
+import ../rules/crops { course_mass }
+import ../rules/stack { Bale, course_height, pressure }
+import ../rules/station { Station }
+import ../rules/wobble { heading }
+import ./camera { Place, radius }
+import ./materials { basswood, card, scatter, shaded, straw }
+import ./sketch { Sketch }
+import ./solids { Footing, block, rectangle }
+
+pub const bale_half_width = 46.0
+const bale_depth = 26.0
+
+pub fn place_of(weight: Weight) -> Place { vec3(F64(weight.at.x), F64(weight.at.y), 0.0) }
+
+pub fn draw_stack(sketch: Sketch, station: Station) {
+  yard = Footing { origin: vec3(0.0, -radius, 0.0) }
+  solids.shadow(sketch, yard, 58.0, 40.0)
+  block(sketch, yard, rectangle(-70.0, -5.0, 70.0, 0.0), 42.0, basswood.mix(card, 0.35))
+  sway = station.sway()
+  for bale in station.stack.bales {
+    draw_bale(sketch, swung(bale, station.stack.courses(), sway), bale.crop.mass())
+  }
+}
+
+// The stack bends like a reed, and its top bale moves by the whole of the sway.
+fn swung(bale: Bale, courses: Int, sway: F64) -> Footing {
+  share = F64(bale.top()) / F64(courses)
+  lean = -1.4 * sway * F64(bale.base) / F64(courses * courses * course_height)
+  Footing {
+    origin: place_of(bale.weight()) + vec3(sway * share * share, 0.0, 0.0),
+    right: heading(lean),
+  }
+}
+
+// Beside each bale is a note of how hard it presses down.
+pub fn draw_pressures(sketch: Sketch, station: Station) {
+  for i, bale in station.stack.bales {
+    y = F64(bale.weight().at.y)
+    grams = (pressure(bale.weight()) + gram / 2) / gram
+    is_top = i == station.stack.bales.size - 1
+    sketch.line([vec3(66.0, y, bale_depth), vec3(82.0, y, bale_depth)], 0.4)
+    sketch.write(if is_top { "presses {grams} g" } else { "{grams}" }, vec3(87.0, y, bale_depth))
+  }
+}
+
+// The footing is at the bale's middle.
+pub fn draw_bale(sketch: Sketch, footing: Footing, mass: Int) {
+  courses = mass / course_mass
+  (wide, tall) = (bale_half_width, F64(courses * course_height) / 2.0)
+  color = straw.mix(card, 0.15 * F64(4 - courses))
+  block(sketch, footing, rectangle(-wide, -tall, wide, tall), bale_depth, color)
+
+  sketch.begin()
+  for wisp in 1..=courses * 12 {
+    x = (wide - 4.0) * (2.0 * scatter(wisp * 3 + courses) - 1.0)
+    y = (tall - 2.0) * (2.0 * scatter(wisp * 7 + courses) - 1.0)
+    slant = 4.0 * (scatter(wisp * 11) - 0.5)
+    sketch.trace(footing.cutout([(x - 8.0, y - slant), (x + 8.0, y + slant)], bale_depth))
+  }
+
+  sketch.pencil(0.4, width: 0.7, color: shaded(straw, 1.0))
+  for x in [-22.0, 22.0] {
+    twine = footing.cutout(rectangle(x - 1.4, -tall, x + 1.4, tall), bale_depth)
+    sketch.piece(twine, card, edge: 0.45)
+  }
+}
