@@ -4,9 +4,83 @@
 
 :root {
   --paper: #ece9e1;
+  --white-card: #fefdf9;
+  --basswood: #e5cda2;
+  --straw: #ebc370;
+  --brass: #be8c24;
+  --graphite: #3e3a36;
+  --soft-graphite: #6b655d;
+  --red-pencil: #b0422c;
+  --pencil-line: 1px solid rgb(62 58 54 / 0.55);
+  --faint-line: 1px solid rgb(62 58 54 / 0.2);
+  --lifted: 1px 2px 0 rgb(112 92 70 / 0.22), 3px 7px 14px rgb(112 92 70 / 0.16);
+  --radius: 2px;
+  --font-sans: "Iowan Old Style", Palatino, "Palatino Linotype", Georgia, "Liberation Serif", serif;
+  --font-heading: var(--font-sans);
 }
 
-body { margin: 0; background: var(--paper) }
+body { margin: 0; background: var(--paper); color: var(--graphite) }
 
-.stage { position: fixed; inset: 0; overflow: hidden }
-.stage canvas { position: absolute; width: 100%; height: 100% }
+/* A narrow window has the ring on top and the controls below it. */
+main {
+  display: grid;
+  grid-template-columns: minmax(0, 1fr);
+  grid-template-rows: auto minmax(300px, 1fr);
+  min-height: 100dvh;
+  font-variant-numeric: lining-nums tabular-nums;
+}
+
+/* A piece of white card. */
+.slip { padding: 0.5rem 0.75rem; background: var(--white-card) }
+
+h1 { margin: 0; font-size: 1.25rem; font-weight: 400; line-height: 1.05 }
+.motto { display: none; margin: 0.6rem 0 0; color: var(--soft-graphite); font-size: 0.95rem; font-style: italic; line-height: 1.3 }
+
+.note {
+  display: grid;
+  place-content: center;
+  height: 3.2rem;
+  margin: 0;
+  padding: 0 0.75rem;
+  background: var(--white-card);
+  font-size: 1rem;
+  font-style: italic;
+  line-height: 1.25;
+  text-align: center;
+  text-wrap: balance;
+}
+
+.tools { display: grid; gap: 0.6rem }
+
+/* A wide window is filled by the ring, and the cards lie on its corners. */
+@media (min-aspect-ratio: 7 / 5) {
+  main { position: fixed; inset: 0; grid-template-rows: 1fr; --margin: 2.4vh }
+
+  .slip {
+    position: absolute;
+    z-index: 1;
+    width: clamp(9rem, 50vw - 50vh, 17rem);
+    padding: clamp(0.4rem, 2vh, 1.1rem);
+    border: var(--pencil-line);
+    box-shadow: var(--lifted);
+  }
+
+  header.slip { top: var(--margin); left: var(--margin) }
+  .tools { bottom: var(--margin); left: var(--margin) }
+
+  .note {
+    position: absolute;
+    top: 28.5vh;
+    left: calc(50% - 19vh);
+    width: 38vh;
+    height: 9vh;
+    background: none;
+    font-size: max(2.25vh, 0.72rem);
+    pointer-events: none;
+  }
+
+  @media (min-height: 640px) {
+    h1 { font-size: 1.9rem }
+    .motto { display: block }
+  }
+}

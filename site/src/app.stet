@@ -1,5 +1,20 @@
+import ./controls { Seeds, SetBale }
+import ./game
 import ./stage { Stage }
 
 view Page() {
-  <main class="light"><Stage/></main>
+  <main class="light">
+    <header class="slip">
+      <h1>"The Harvest Tower"</h1>
+      <p class="motto">
+        "Stack bales up to the lamp. Your only counterweight is the grain growing overhead."
+      </p>
+    </header>
+    <Stage/>
+    <p class="note" role="status">{game.notice else ""}</p>
+    <section class="tools slip" aria-label="Tools">
+      <Seeds/>
+      <SetBale/>
+    </section>
+  </main>
 }

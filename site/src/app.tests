@@ -1,48 +1,53 @@
-import test_tabs { TestColor, css, open_tab, wait }
+import test_tabs { css, wait }
+import ./helpers { fetch, field, note, open_game, tags }
 
 with test_tabs
 
-test "the ring is drawn, with a basswood rim" {
-  tab = open_tab("/")
-  wait(50ms)
-  expect tab.color_at(css("#ring"), 1200.0, 400.0) == TestColor { r: 229, g: 205, b: 162, a: 255 }
+test "each crop ripens to the weight that its packet gives, in the time that it gives" {
+  (crop, packet, seconds, halfway, ripe) = each(
+    ("oats", "Oats 60 g in 12 s", 12, "Oats 30 g", "Cut 60 g"),
+    ("barley", "Barley 90 g in 15 s", 15, "Barley 45 g", "Cut 90 g"),
+    ("wheat", "Wheat 120 g in 24 s", 24, "Wheat 60 g", "Cut 120 g"),
+  )
+  tab = open_game()
+  expect tab.texts(css("#seed-{crop}")) == [packet]
+  tab.click(css("#seed-{crop}"))
+  tab.click(field(2))
+  wait(500ms * seconds)
+  expect tags(tab)[1] == halfway
+  wait(500ms * seconds)
+  expect tags(tab) == ["Cut 60 g", ripe, "Sow", "Sow", "Cut 90 g", "Sow", "Sow", "Sow", "Cut 60 g"]
 }
 
-test "a ripe field is golden and a bare one is white, and barley turns as it ripens" {
-  tab = open_tab("/")
-  tab.set_frame_rate(4)
-  wait(250ms)
-  expect warmth(tab, 200.0, 400.0) > 40
-  expect warmth(tab, 350.0, 110.0) < 15
-  expect warmth(tab, 640.0, 30.0) < 40
-  wait(10s)
-  expect warmth(tab, 640.0, 30.0) > 60
+test "a green field isn't cut, and nor is a second while a bale is in hand" {
+  tab = open_game()
+  tab.click(field(5))
+  expect note(tab) == "That field isn’t ripe yet."
+  expect tab.is_disabled("Set the bale")
+  fetch(tab, 1)
+  tab.click(field(9))
+  expect note(tab) == "Your hands are full. Set this bale first."
+  expect tags(tab) == ["Sow", "Sow", "Sow", "Sow", "Barley 42 g", "Sow", "Sow", "Sow", "Cut 60 g"]
+  tab.click("Set the bale")
+  expect tab.is_disabled("Set the bale")
 }
 
-// How much more red than blue the canvas has near a point. One pixel alone might be a pencil line.
-fn warmth(tab: test_tabs.BrowserTab, x: F64, y: F64) -> Int {
-  var total = 0
-  for step in -4..=4 {
-    color = tab.color_at(css("#ring"), x + 3.0 * F64(step), y)
-    total += color.r - color.b
-  }
-
-  total / 9
+test "the plow clears one field, and is then put away" {
+  tab = open_game()
+  tab.click(css("#plow"))
+  expect tags(tab)[..2] == ["Plow 60 g", "Bare"]
+  tab.click(field(5))
+  expect tags(tab)[4] == "Sow" and tags(tab)[0] == "Cut 60 g"
+  expect tab.attribute(css("#seed-barley"), "aria-pressed") == "true"
 }
 
-// After ten seconds the first ring weighs 999 g, with a moment of (-2.39, 10.24) g·m. It has made
-// one whole turn, so its center of mass is in the middle of the screen. Half a turn later the hub
-// has swung across, and the pin is twice its offset from there, at 0.63 pixels a millimeter.
-test "the brass pin is drawn at the center of mass" {
-  tab = open_tab("/")
-  tab.set_frame_rate(4)
-  wait(10250ms)
-  expect is_brass(tab, 640.0, 400.0) and not is_brass(tab, 637.0, 387.0)
-  wait(5s)
-  expect is_brass(tab, 637.0, 387.0) and not is_brass(tab, 640.0, 400.0)
-}
-
-fn is_brass(tab: test_tabs.BrowserTab, x: F64, y: F64) -> Bool {
-  color = tab.color_at(css("#ring"), x, y)
-  color.r - color.b > 110 and color.b < 100
+test "the fields and the tower can be pressed in the picture itself" {
+  tab = open_game(width: 1280, height: 800)
+  tab.finger_down(css("#ring"), 1100.0, 400.0)
+  tab.finger_up()
+  wait(1s)
+  expect tags(tab)[8] == "Sow" and tab.is_enabled("Set the bale")
+  tab.finger_down(css("#ring"), 640.0, 650.0)
+  tab.finger_up()
+  expect tab.is_disabled("Set the bale")
 }

@@ -1,9 +1,56 @@
 // The game that's being played, and the clock that drives it.
-import ./rules/crops { Frame, longest_frame }
+import ./rules/crops { Crop, Frame, longest_frame }
+import ./rules/fields { Field }
 import ./rules/layout { Layout }
+import ./rules/moves { Move, Tool }
 import ./rules/station { Station }
+import ./words
 
 pub var station = Station(Layout.numbered(1))
+
+var seed = Crop.barley
+var is_plowing = false
+pub live tool: Tool = if @is_plowing { :plow } else { :seed(@seed) }
+
+// A remark on what has just happened. It goes after a few seconds, or at the next move.
+pub var notice: Text? = none
+
+action remark(text: Text?) {
+  restart if running
+
+  @notice = text
+  await sleep(4s)
+  @notice = none
+}
+
+pub fn choose_seed(crop: Crop) {
+  @seed = crop
+  @is_plowing = false
+}
+
+pub fn toggle_plow() { @is_plowing = not @is_plowing }
+
+pub fn work(field: Field) {
+  move = Move.on(field, @station.fields, @tool)
+
+  // The plow is put away after each use, so that it isn't taken to a ripe field by mistake.
+  @is_plowing = false
+  move.make(edit @station) catch reason {
+    remark(words.refusal(reason))
+    return
+  }
+
+  remark(none)
+}
+
+pub fn set_bale() {
+  landing = @station.place() catch reason {
+    remark(words.refusal(reason))
+    return
+  }
+
+  remark(words.landing(landing))
+}
 
 task keep_time {
   var last_frame = await Window.next_frame()

@@ -1,9 +1,14 @@
-// The canvas that shows the ring.
+// The canvas that shows the ring, and the tags that are pinned to its fields.
 import browser
 import vectors { vec2 }
-import ./draw/camera { Camera, Pixel }
+import ./draw/camera { Camera, Pixel, polar }
+import ./draw/grain { field_angle, ripeness }
 import ./draw/scene
+import ./draw/targets { target_at }
 import ./game
+import ./rules/fields { Field, field_count }
+import ./rules/moves { Move }
+import ./words
 
 var size: Pixel = vec2(0.0, 0.0)
 
@@ -16,8 +21,50 @@ pub view Stage() {
       role="img"
       aria-label="The inside of a turning ring, with fields overhead and a lamp at its hub"
       on.mount={await animate(element)}
+      on.click={press(vec2(event.x, event.y))}
     ></canvas>
+    if @size.x > 0.0 {
+      for field in 0..field_count { <FieldTag field={field}/> }
+    }
   </div>
+}
+
+fn press(at: Pixel) {
+  target = target_at(@viewpoint, at) else return
+  match target {
+    :field(field) => game.work(field)
+    :tower => game.set_bale()
+  }
+}
+
+view FieldTag(field: Field) {
+  live at = @viewpoint.project(polar(field_angle(field), 500.0, 0.0))
+  live plot = game.station.fields.plots[field]
+  live move = Move.on(field, game.station.fields, game.tool)
+  live is_ripe = @plot?.is_ripe() else false
+
+  <button
+    id="field-{field + 1}"
+    class="tag plain"
+    class.ripe={@is_ripe}
+    class.bare={@plot is none}
+    class.doomed={@move is :plow(_) and @plot is not none}
+    style.translate="{@at.x.round()}px {@at.y.round()}px"
+    on.click={game.work(field)}
+  >
+    <span class="key"><span class="sr-only">"Field "</span>"{field + 1}"</span>
+    <b>
+      match @move {
+        :sow(_, _) => "Sow"
+        :plow(_) => if @plot is none { "Bare" } else { "Plow" }
+        :cut(_) => if @is_ripe { "Cut" } else { {@plot?.crop.title else ""} }
+      }
+    </b>
+    if @plot is some(planting) {
+      <small>{words.grams(planting.mass())}</small>
+      <span class="growth" style.width="{(100.0 * ripeness(planting)).round()}%"></span>
+    }
+  </button>
 }
 
 fn animate(canvas: HTMLCanvasElement) {

@@ -11,21 +11,22 @@ import ./materials { brass, card, css, graphite, lamplight, red_pencil, shaded }
 import ./sketch { Sketch }
 
 const lamp: Place = vec3(0.0, 0.0, -80.0)
-const lamp_radius = 44.0
+const lamp_radius = 66.0
 
 // A paper lantern.
 pub fn draw_lamp(sketch: Sketch) {
   center = sketch.camera.project(lamp)
   radius = lamp_radius * sketch.camera.scale_at(lamp)
-  sketch.glow(center, radius * 7.0, lamplight.mix(card, 0.4), 0.9)
+  sketch.glow(center, radius * 5.0, lamplight.mix(card, 0.4), 0.9)
   sketch.begin()
   sketch.trace_circle(center, radius)
   sketch.paint(lamplight.mix(card, 0.75))
-  sketch.pencil(0.35)
+  sketch.pencil(0.5, color: brass)
+  sketch.glow(center, radius, card, 1.0)
   for rib in [0.3, 0.62, 0.86] {
     sketch.begin()
     sketch.pen.ellipse(center.x, center.y, radius * rib, radius, 0, 0, tau)
-    sketch.pencil(0.3, color: brass)
+    sketch.pencil(0.25, color: brass)
   }
 }
 

@@ -1,4 +1,5 @@
 // The model is made of white card, basswood and pencil, with one brass pin.
+import random
 import vectors { Vec3, vec3 }
 
 // Red, green and blue, from 0 to 255.
@@ -21,5 +22,10 @@ pub fn css(color: Color, opacity: F64 = 1.0) -> Text {
   "rgb({color.x.round()} {color.y.round()} {color.z.round()} / {opacity.round_to(2)})"
 }
 
+const noise = {
+  var dice = random.new(1)
+  List.filled_by(1021, _ => dice.float().round_to(3))
+}
+
 // A number from 0 to 1 that looks random, but is the same in every frame.
-pub fn scatter(seed: Int) -> F64 { ((F64(seed) * 12.9898).sin() * 43758.5453).floor_mod(1.0) }
+pub fn scatter(seed: Int) -> F64 { noise[seed % noise.size] }

@@ -66,5 +66,12 @@ pub fn draw_bale(sketch: Sketch, footing: Footing, mass: Int) {
   for x in [-22.0, 22.0] {
     twine = footing.cutout(rectangle(x - 1.4, -tall, x + 1.4, tall), bale_depth)
     sketch.piece(twine, card, edge: 0.45)
+    over_top = [
+      twine[3],
+      twine[2],
+      footing.at(x + 1.4, tall, -bale_depth),
+      footing.at(x - 1.4, tall, -bale_depth),
+    ]
+    if sketch.is_facing(over_top) { sketch.piece(over_top, card, edge: 0.45) }
   }
 }

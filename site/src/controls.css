@@ -1,0 +1,50 @@
+.seeds { display: grid; grid-template-columns: repeat(4, 1fr); gap: 0.25rem }
+
+.seed {
+  display: grid;
+  grid-template-rows: 1.5rem auto auto;
+  place-items: center;
+  gap: 0;
+  padding: 0.3rem 0.2rem;
+  border: var(--faint-line);
+  line-height: 1.15;
+  cursor: pointer;
+}
+
+.seed b { font-size: 1rem; font-weight: 400 }
+.seed small { color: var(--soft-graphite); font-size: 0.82rem; font-style: italic; white-space: nowrap }
+.seed:hover { border: var(--pencil-line) }
+.seed[aria-pressed="true"] { border-color: var(--graphite); background: #f6ecd7 }
+.seed[aria-pressed="true"] b { font-weight: 700 }
+
+/* A crop's swatch is a small bale, as tall as the ones that it makes. */
+.swatch {
+  width: 2.2rem;
+  border: var(--pencil-line);
+  background-image: linear-gradient(90deg, transparent 24%, white 24% 29%, transparent 29% 71%, white 71% 76%, transparent 76%);
+}
+
+.oats { height: 0.7rem; background-color: #f1d499 }
+.barley { height: 1.05rem; background-color: #eecc85 }
+.wheat { height: 1.4rem; background-color: var(--straw) }
+.furrows { height: 1.05rem; background: repeating-linear-gradient(115deg, white 0 4px, #a9a49b 4px 5px) }
+
+.set-bale {
+  display: block;
+  min-height: 2.75rem;
+  border: 1px solid var(--graphite);
+  background: var(--white-card);
+  font-size: 1.05rem;
+  text-align: center;
+  cursor: pointer;
+  transition: background-color 0.2s;
+}
+
+.set-bale.ready:enabled { background: var(--straw); box-shadow: var(--lifted); font-weight: 700 }
+.set-bale:disabled { border-style: dashed; opacity: 0.5; cursor: default }
+
+@media (min-aspect-ratio: 7 / 5) {
+  .seeds { grid-template-columns: 1fr }
+  .seed { grid-template: auto auto / 3.2rem 1fr; justify-items: start; padding: 0.6vh 0.5rem }
+  .swatch { grid-row: span 2 }
+}

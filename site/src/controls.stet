@@ -1,0 +1,44 @@
+// The seed packets, the plow, and the button that sets a bale.
+import ./game
+import ./rules/crops { Crop }
+import ./words
+
+pub view Seeds() {
+  <div class="seeds" role="group" aria-label="Seed or plow">
+    for crop in Crop.all {
+      <button
+        class="seed plain"
+        id="seed-{crop.name}"
+        aria-pressed={game.tool == :seed(crop)}
+        on.click={game.choose_seed(crop)}
+      >
+        <span class="swatch {crop.name}"></span>
+        <b>{crop.title}</b>
+        <small>"{words.grams(crop.mass())} in {crop.ripens_in / 1000} s"</small>
+      </button>
+    }
+    <button
+      class="seed plain"
+      id="plow"
+      aria-pressed={game.tool == :plow}
+      on.click={game.toggle_plow()}
+    >
+      <span class="swatch furrows"></span>
+      <b>"Plow"</b>
+      <small>"clears a field"</small>
+    </button>
+  </div>
+}
+
+pub view SetBale() {
+  live is_holding = game.station.hands is :carrying(cargo) and cargo.has_arrived()
+
+  <button
+    class="set-bale plain"
+    class.ready={game.station.is_steady()}
+    disabled={not @is_holding}
+    on.click={game.set_bale()}
+  >
+    if game.station.stack.reaches_hub() { "Let the last bale go" } else { "Set the bale" }
+  </button>
+}

@@ -1,0 +1,26 @@
+// What a press on a field does.
+import ./crops { Crop }
+import ./fields { Field, Fields }
+import ./station { Station }
+
+pub type Tool = seed(Crop) | plow
+
+pub type Move = sow(field: Field, crop: Crop) | cut(Field) | plow(Field)
+
+pub fn Move.on(field: Field, fields: Fields, tool: Tool) -> Move {
+  // Only the plow ever throws a crop away.
+  claim (result is :plow(_)) == (tool == :plow)
+
+  match tool {
+    :plow => :plow(field)
+    :seed(crop) => if fields.plots[field] is none { :sow(field, crop) } else { :cut(field) }
+  }
+}
+
+pub fn Move.make(self, edit station: Station) {
+  match self {
+    :sow(field, crop) => station.sow(field, crop)
+    :cut(field) => station.cut(field)
+    :plow(field) => station.plow(field)
+  }
+}

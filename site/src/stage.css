@@ -1,0 +1,51 @@
+.stage { position: relative; overflow: clip; border-block: var(--pencil-line); user-select: none; touch-action: manipulation }
+canvas { position: absolute; width: 100%; height: 100% }
+
+@media (min-aspect-ratio: 7 / 5) {
+  .stage { border: none }
+}
+
+.tag {
+  position: absolute;
+  top: -1.45em;
+  left: -1.9em;
+  display: grid;
+  place-content: center;
+  gap: 0;
+  width: 3.8em;
+  height: 2.9em;
+  min-height: 0;
+  padding: 0;
+  border: var(--pencil-line);
+  background: var(--white-card);
+  box-shadow: var(--lifted);
+  color: var(--graphite);
+  font-size: clamp(11px, 1.85vmin, 17px);
+  line-height: 1.1;
+  text-align: center;
+  cursor: pointer;
+  transition: background-color 0.3s;
+  will-change: translate;
+}
+
+.tag b { font-weight: 400 }
+.tag small { color: inherit; font-size: 0.88em; font-style: italic }
+.tag.bare { border-style: dashed; box-shadow: none }
+.tag.ripe { background: var(--straw) }
+.tag.ripe b { font-weight: 700 }
+.tag.doomed { border-color: var(--red-pencil); background: var(--white-card); color: var(--red-pencil) }
+.tag:hover { border-color: currentColor; border-style: solid }
+
+.key {
+  position: absolute;
+  top: -0.8em;
+  left: -0.8em;
+  width: 1.55em;
+  border: var(--pencil-line);
+  border-radius: 50%;
+  background: var(--white-card);
+  font-size: 0.78em;
+  line-height: calc(1.55em - 2px);
+}
+
+.growth { position: absolute; bottom: 0; left: 0; height: 3px; background: var(--brass) }

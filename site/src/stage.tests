@@ -1,0 +1,46 @@
+import test_tabs { TestColor, css, open_tab, wait }
+import ./helpers { open_game }
+
+with test_tabs
+
+test "the ring is drawn, with a basswood rim" {
+  tab = open_tab("/")
+  wait(50ms)
+  expect tab.color_at(css("#ring"), 1200.0, 400.0) == TestColor { r: 229, g: 205, b: 162, a: 255 }
+}
+
+test "a ripe field is golden and a bare one is white, and barley turns as it ripens" {
+  tab = open_game(width: 1280, height: 800)
+  expect warmth(tab, 200.0, 400.0) > 40
+  expect warmth(tab, 350.0, 110.0) < 15
+  expect warmth(tab, 640.0, 30.0) < 40
+  wait(10s)
+  expect warmth(tab, 640.0, 30.0) > 60
+}
+
+// How much more red than blue the canvas has near a point. One pixel alone might be a pencil line.
+fn warmth(tab: test_tabs.BrowserTab, x: F64, y: F64) -> Int {
+  var total = 0
+  for step in -4..=4 {
+    color = tab.color_at(css("#ring"), x + 3.0 * F64(step), y)
+    total += color.r - color.b
+  }
+
+  total / 9
+}
+
+// After ten seconds the first ring weighs 999 g, with a moment of (-2.39, 10.24) g·m. It has made
+// one whole turn, so its center of mass is in the middle of the screen. Half a turn later the hub
+// has swung across, and the pin is twice its offset from there, at 0.63 pixels a millimeter.
+test "the brass pin is drawn at the center of mass" {
+  tab = open_game(width: 1280, height: 800)
+  wait(10s)
+  expect is_brass(tab, 640.0, 400.0) and not is_brass(tab, 637.0, 387.0)
+  wait(5s)
+  expect is_brass(tab, 637.0, 387.0) and not is_brass(tab, 640.0, 400.0)
+}
+
+fn is_brass(tab: test_tabs.BrowserTab, x: F64, y: F64) -> Bool {
+  color = tab.color_at(css("#ring"), x, y)
+  color.r - color.b > 110 and color.b < 100
+}
