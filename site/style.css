@@ -51,6 +51,7 @@ h1 { margin: 0; font-size: 1.25rem; font-weight: 400; line-height: 1.05 }
 }
 
 .tools { display: grid; gap: 0.6rem }
+.readings { display: grid; grid-template-columns: 7rem 1fr; align-items: center; gap: 0.7rem 1rem }
 
 /* A wide window is filled by the ring, and the cards lie on its corners. */
 @media (min-aspect-ratio: 7 / 5) {
@@ -59,7 +60,7 @@ h1 { margin: 0; font-size: 1.25rem; font-weight: 400; line-height: 1.05 }
   .slip {
     position: absolute;
     z-index: 1;
-    width: clamp(9rem, 50vw - 50vh, 17rem);
+    width: clamp(9rem, 50vw - 50vh, max(16rem, 30vh));
     padding: clamp(0.4rem, 2vh, 1.1rem);
     border: var(--pencil-line);
     box-shadow: var(--lifted);
@@ -67,6 +68,7 @@ h1 { margin: 0; font-size: 1.25rem; font-weight: 400; line-height: 1.05 }
 
   header.slip { top: var(--margin); left: var(--margin) }
   .tools { bottom: var(--margin); left: var(--margin) }
+  .readings { right: var(--margin); bottom: var(--margin); grid-template-columns: minmax(0, 1fr) }
 
   .note {
     position: absolute;

@@ -1,5 +1,6 @@
 import ./controls { Seeds, SetBale }
 import ./game
+import ./gauge { Figures, Gauge }
 import ./stage { Stage }
 
 view Page() {
@@ -15,6 +16,10 @@ view Page() {
     <section class="tools slip" aria-label="Tools">
       <Seeds/>
       <SetBale/>
+    </section>
+    <section class="readings slip" aria-label="Balance">
+      <Gauge/>
+      <Figures/>
     </section>
   </main>
 }

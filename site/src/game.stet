@@ -1,6 +1,7 @@
 // The game that's being played, and the clock that drives it.
 import ./rules/crops { Crop, Frame, longest_frame }
 import ./rules/fields { Field }
+import ./rules/forecast { forecast }
 import ./rules/layout { Layout }
 import ./rules/moves { Move, Tool }
 import ./rules/station { Station }
@@ -11,6 +12,16 @@ pub var station = Station(Layout.numbered(1))
 var seed = Crop.barley
 var is_plowing = false
 pub live tool: Tool = if @is_plowing { :plow } else { :seed(@seed) }
+
+// The field that the pointer has come to. It's forgotten once it's pressed.
+pub var hovered: Field? = none
+
+// The load once everything is ripe, with whatever a press on the hovered field would do.
+pub live outlook = if @hovered is some(field) {
+  Move.on(field, @station.fields, @tool).outlook(@station)
+} else {
+  forecast(@station, @station.fields)
+}
 
 // A remark on what has just happened. It goes after a few seconds, or at the next move.
 pub var notice: Text? = none
@@ -30,7 +41,10 @@ pub fn choose_seed(crop: Crop) {
 
 pub fn toggle_plow() { @is_plowing = not @is_plowing }
 
+pub fn hover(field: Field?) { @hovered = field }
+
 pub fn work(field: Field) {
+  @hovered = none
   move = Move.on(field, @station.fields, @tool)
 
   // The plow is put away after each use, so that it isn't taken to a ripe field by mistake.

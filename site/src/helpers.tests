@@ -19,6 +19,9 @@ pub fn tags(tab: BrowserTab) -> List<Text> {
 
 pub fn note(tab: BrowserTab) -> Text { tab.texts(css(".note")).join("") }
 
+// The distance from the pin to the hub, and the weights of the grain and the tower.
+pub fn figures(tab: BrowserTab) -> List<Text> { tab.texts(css(".figures dd")) }
+
 // Cuts a field, and waits for its bale to arrive.
 pub fn fetch(tab: BrowserTab, number: Int) {
   tab.click(field(number))

@@ -4,7 +4,7 @@ import vectors { vec2 }
 import ./draw/camera { Camera, Pixel, polar }
 import ./draw/grain { field_angle, ripeness }
 import ./draw/scene
-import ./draw/targets { target_at }
+import ./draw/targets { Target, target_at }
 import ./game
 import ./rules/fields { Field, field_count }
 import ./rules/moves { Move }
@@ -12,21 +12,30 @@ import ./words
 
 var size: Pixel = vec2(0.0, 0.0)
 
+var aimed: Target? = none
+
 live viewpoint = Camera.inside(@size, game.station.pin(), game.station.clock)
 
 pub view Stage() {
-  <div class="stage">
+  <div class="stage" class.aimed={@aimed is not none} on.pointerleave={aim(none)}>
     <canvas
       id="ring"
       role="img"
       aria-label="The inside of a turning ring, with fields overhead and a lamp at its hub"
       on.mount={await animate(element)}
       on.click={press(vec2(event.x, event.y))}
+      on.pointermove={aim(target_at(@viewpoint, vec2(event.x, event.y)))}
     ></canvas>
     if @size.x > 0.0 {
       for field in 0..field_count { <FieldTag field={field}/> }
     }
   </div>
+}
+
+fn aim(target: Target?) {
+  if target == @aimed { return }
+  @aimed = target
+  game.hover(if target is some(:field(field)) { field } else { none })
 }
 
 fn press(at: Pixel) {
@@ -51,6 +60,7 @@ view FieldTag(field: Field) {
     class.doomed={@move is :plow(_) and @plot is not none}
     style.translate="{@at.x.round()}px {@at.y.round()}px"
     on.click={game.work(field)}
+    on.pointerenter={aim(Target.field(field))}
   >
     <span class="key"><span class="sr-only">"Field "</span>"{field + 1}"</span>
     <b>

@@ -1,10 +1,23 @@
 // What the page says about the game.
-import ./rules/balance { gram }
+import ./rules/balance { Side, gram }
 import ./rules/fields { Field }
 import ./rules/moves { Move }
-import ./rules/station { Landing, Refusal }
+import ./rules/station { Landing, Refusal, Station }
 
 pub fn grams(mass: Int) -> Text { "{mass / gram} g" }
+
+pub fn verdict(station: Station) -> Text {
+  if station.is_steady() { return "Steady" }
+  if station.is_overstrained() { return "Giving way!" }
+  heavy(station.load().heavy_side())
+}
+
+table heavy(side: Side) -> Str {
+  :near  => "Your side is heavy"
+  :far   => "The sky is heavy"
+  :left  => "The left is heavy"
+  :right => "The right is heavy"
+}
 
 pub fn move(chosen: Move) -> Text {
   match chosen {

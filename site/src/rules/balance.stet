@@ -45,6 +45,20 @@ pub fn Load.plus(self, other: Load) -> Load {
   }
 }
 
+pub fn Load.minus(self, other: Load) -> Load {
+  @plus(Load { mass: -other.mass, moment_x: -other.moment_x, moment_y: -other.moment_y })
+}
+
+pub type Side = near | far | left | right
+
+pub fn Load.heavy_side(self) -> Side {
+  if @moment_x.abs() > @moment_y.abs() {
+    if @moment_x < 0 { :left } else { :right }
+  } else {
+    if @moment_y < 0 { :near } else { :far }
+  }
+}
+
 pub spec fn Load.is_of(self, weights: [Weight]) -> Bool {
   @mass == total_mass(weights) and @moment_x == moment_x(weights) and @moment_y == moment_y(weights)
 }

@@ -1,6 +1,8 @@
 // What a press on a field does.
+import ./balance { Load }
 import ./crops { Crop }
 import ./fields { Field, Fields }
+import ./forecast { forecast }
 import ./station { Station }
 
 pub type Tool = seed(Crop) | plow
@@ -23,4 +25,11 @@ pub fn Move.make(self, edit station: Station) {
     :cut(field) => station.cut(field)
     :plow(field) => station.plow(field)
   }
+}
+
+// The load that this move leads to, once everything is ripe.
+pub fn Move.outlook(self, take station: Station) -> Load {
+  // A move that's refused changes nothing, and that's its outlook too.
+  @make(edit station) catch _ {}
+  forecast(station, station.fields)
 }

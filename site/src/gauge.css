@@ -1,0 +1,31 @@
+figure { margin: 0 }
+svg { display: block; width: 100%; max-height: 24vh; fill: none; stroke: var(--graphite); stroke-width: 2 }
+
+.dial { fill: #f6f3eb; stroke-opacity: 0.6 }
+.marks { stroke-width: 10; stroke-dasharray: 1 9; stroke-opacity: 0.45 }
+.axes { stroke-opacity: 0.2 }
+.steady { fill: var(--white-card); transition: fill 0.3s }
+.steady.holds-pin { fill: #f7e0a8 }
+.limit { stroke-dasharray: 10 8; stroke-opacity: 0.7 }
+.limit.crossed { stroke: var(--red-pencil); stroke-opacity: 1 }
+.strain { stroke: var(--red-pencil); stroke-width: 9 }
+.drift { stroke-dasharray: 2 6; stroke-linecap: round }
+.later { stroke-width: 3 }
+.pin-shadow { fill: rgb(62 58 54 / 0.18); stroke: none }
+.pin-head { fill: var(--brass) }
+.pin-shine { fill: #fff0c8; stroke: none }
+
+figcaption { display: none; flex-wrap: wrap; justify-content: center; gap: 0 0.9rem; margin-top: 0.4rem; color: var(--soft-graphite); font-size: 0.8rem; font-style: italic }
+.dot { display: inline-block; width: 0.65em; height: 0.65em; margin-right: 0.3em; border-radius: 50%; background: var(--brass) }
+
+.figures { font-size: clamp(0.8rem, 2vh, 1rem) }
+.verdict { margin: 0 0 0.2em; font-weight: 700; white-space: nowrap }
+.alarm { color: var(--red-pencil) }
+dl { display: block; margin: 0 }
+dl div { display: flex; justify-content: space-between; padding: 0.12em 0; border-top: var(--faint-line) }
+dt { color: var(--soft-graphite); font-size: inherit; font-style: italic; font-weight: 400 }
+dd { margin: 0 }
+
+@media (min-aspect-ratio: 7 / 5) and (min-height: 640px) {
+  figcaption { display: flex }
+}
