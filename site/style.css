@@ -50,6 +50,8 @@ h1 { margin: 0; font-size: 1.25rem; font-weight: 400; line-height: 1.05 }
   text-wrap: balance;
 }
 
+.note.alarm { color: var(--red-pencil); font-weight: 700 }
+
 .tools { display: grid; gap: 0.6rem }
 .readings { display: grid; grid-template-columns: 7rem 1fr; align-items: center; gap: 0.7rem 1rem }
 
@@ -67,6 +69,7 @@ h1 { margin: 0; font-size: 1.25rem; font-weight: 400; line-height: 1.05 }
   }
 
   header.slip { top: var(--margin); left: var(--margin) }
+  nav.slip { top: var(--margin); right: var(--margin) }
   .tools { bottom: var(--margin); left: var(--margin) }
   .readings { right: var(--margin); bottom: var(--margin); grid-template-columns: minmax(0, 1fr) }
 

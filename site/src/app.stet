@@ -11,8 +11,11 @@ view Page() {
         "Stack bales up to the lamp. Your only counterweight is the grain growing overhead."
       </p>
     </header>
+    <nav class="slip" aria-label="Game">
+      <button on.click={game.ask_for_hint()}>"Hint"</button>
+    </nav>
     <Stage/>
-    <p class="note" role="status">{game.notice else ""}</p>
+    <p class="note" class.alarm={game.station.is_overstrained()} role="status">{game.note}</p>
     <section class="tools slip" aria-label="Tools">
       <Seeds/>
       <SetBale/>

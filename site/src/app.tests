@@ -51,3 +51,21 @@ test "the fields and the tower can be pressed in the picture itself" {
   tab.finger_up()
   expect tab.is_disabled("Set the bale")
 }
+
+test "the note leads a newcomer through the first two bales" {
+  tab = open_game()
+  expect note(tab) == "Cut a ripe field for a bale."
+  fetch(tab, 1)
+  expect note(tab) == "Set the first bale on the ground."
+  tab.click("Set the bale")
+  fetch(tab, 9)
+  expect note(tab) == "Sow a field overhead, to draw the pin toward the hub."
+
+  // The ring is a little heavy on the left, so the best field is just right of the top.
+  tab.click("Hint")
+  expect note(tab) == "Sow barley in field 6."
+  tab.click(field(6))
+  expect note(tab) == "The ring is loping. Wait for the barley to catch up."
+  wait(6s)
+  expect note(tab) == "The ring is steady. Set the bale."
+}

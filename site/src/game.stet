@@ -24,7 +24,8 @@ pub live outlook = if @hovered is some(field) {
 }
 
 // A remark on what has just happened. It goes after a few seconds, or at the next move.
-pub var notice: Text? = none
+var notice: Text? = none
+pub live note = @notice else words.guidance(@station)
 
 action remark(text: Text?) {
   restart if running
@@ -33,6 +34,8 @@ action remark(text: Text?) {
   await sleep(4s)
   @notice = none
 }
+
+pub fn ask_for_hint() { remark(words.hint(@station)) }
 
 pub fn choose_seed(crop: Crop) {
   @seed = crop

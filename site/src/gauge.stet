@@ -5,13 +5,14 @@ import ./rules/balance { Load, gram_meter }
 import ./rules/crops { course_mass }
 import ./rules/stack { steady_limit, summit }
 import ./rules/station { endurance }
+import ./rules/wobble { moment }
 import ./words
 
 // The dial is ruled in gram-meters. A pin that would be off it stays at this edge.
 const edge = 182.0
 
 fn on_dial(load: Load) -> Vec2<F64> {
-  at = vec2(F64(load.moment_x), -F64(load.moment_y)) / F64(gram_meter)
+  at = moment(load) * vec2(1.0, -1.0)
   (at * edge / max(at.length(), edge)).map(part => part.round_to(1))
 }
 

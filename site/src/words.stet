@@ -1,4 +1,5 @@
 // What the page says about the game.
+import ./rules/advice { Advice, advise }
 import ./rules/balance { Side, gram }
 import ./rules/fields { Field }
 import ./rules/moves { Move }
@@ -19,7 +20,43 @@ table heavy(side: Side) -> Str {
   :right => "The right is heavy"
 }
 
-pub fn move(chosen: Move) -> Text {
+// The running note says what's needed, and leaves the choice of field to the player.
+pub fn guidance(station: Station) -> Text {
+  side = station.load().heavy_side()
+  if station.is_overstrained() { return "The stack is giving way! {heavy(side)}." }
+  match advise(station) {
+    :set_bale if station.stack.reaches_hub() => "It weighs next to nothing. Let it go."
+    :set_bale if station.stack.bales.is_empty() => "Set the first bale on the ground."
+    :set_bale => "The ring is steady. Set the bale."
+    :rebalance(:sow(field, _)) =>
+      "Sow a field {whereabouts(field)}, to draw the pin toward the hub."
+    :rebalance(_) => "The grain is in the wrong place. Plow a field under."
+    :supply(:cut(_)) => "Cut a ripe field for a bale."
+    :supply(_) => "Sow a field for your next bale."
+    :wait(some(crop)) if station.hands == :empty =>
+      "Wait for the {crop.name} to ripen, or sow more."
+    :wait(some(crop)) => "The ring is loping. Wait for the {crop.name} to catch up."
+    :wait(none) => "Here comes the bale."
+    :admire => "It floats."
+  }
+}
+
+table whereabouts(field: Field) -> Str {
+  0..=2 => "on the left"
+  3..=5 => "overhead"
+  else  => "on the right"
+}
+
+// A hint names the very move.
+pub fn hint(station: Station) -> Text {
+  match advise(station) {
+    :rebalance(chosen) | :supply(chosen) => "{move(chosen)}."
+    :set_bale => "Let go of the bale now."
+    :wait(_) | :admire => "There’s nothing to do but wait."
+  }
+}
+
+fn move(chosen: Move) -> Text {
   match chosen {
     :sow(field, crop) => "Sow {crop.name} in field {field + 1}"
     :cut(field) => "Cut field {field + 1}"

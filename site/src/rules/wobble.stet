@@ -21,9 +21,13 @@ pub fn lope(pin: Pin, clock: Int) -> Vec2<F64> {
 // How many millimeters the top of a stack has swung to the right. The size of the load's moment
 // sets how far it goes, and its direction sets when.
 pub fn sway(load: Load, courses: Int, clock: Int) -> F64 {
-  moment = vec2(F64(load.moment_x), F64(load.moment_y)) / F64(gram_meter)
-  push = moment.rotate(heading(spin(clock) * F64(sways_a_turn))).x
+  push = moment(load).rotate(heading(spin(clock) * F64(sways_a_turn))).x
   push * F64(min(courses, limber_courses)) / F64(2 * limber_courses)
+}
+
+// A load's moment, in gram-meters.
+pub fn moment(load: Load) -> Vec2<F64> {
+  vec2(F64(load.moment_x), F64(load.moment_y)) / F64(gram_meter)
 }
 
 pub fn heading(angle: F64) -> Vec2<F64> { vec2(angle.cos(), angle.sin()) }

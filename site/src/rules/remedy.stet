@@ -1,0 +1,64 @@
+// What to sow or plow, when the ring won't come right by itself.
+import vectors { Vec2 }
+import ./balance { gram_meter }
+import ./crops { Crop, Planting }
+import ./fields { Field, field_count }
+import ./forecast { forecast }
+import ./moves { Move }
+import ./stack { steady_limit }
+import ./station { Station }
+import ./wobble { moment }
+
+// Plowing wastes a crop, so it counts as more trouble than sowing two fields.
+const plow_trouble = 3
+
+// A new use for one field. `pull` is what it does to the moment, once everything is ripe.
+type Change { field: Field, first_move: Move?, pull: Vec2<F64>, trouble: Int }
+
+// Fields are tried in pairs, since a change to one alone may only tip the ring sideways.
+pub fn remedy(station: Station) -> Move? {
+  settled = moment(forecast(station, station.fields))
+  changes = all_changes(station, settled)
+  var best: Move? = none
+  var best_score = score(settled, 0)
+  for i, first in changes {
+    for second in changes[i + 1..] {
+      pair_score = score(settled + first.pull + second.pull, first.trouble + second.trouble)
+      if first.field != second.field and pair_score < best_score {
+        best = if first.first_move is none { second.first_move } else { first.first_move }
+        best_score = pair_score
+      }
+    }
+  }
+
+  best
+}
+
+// Less is better. The least trouble that makes the ring steady wins, and otherwise the best
+// balance.
+fn score(outcome: Vec2<F64>, trouble: Int) -> (Int, F64) {
+  is_steady = outcome.length() < F64(steady_limit / gram_meter)
+  (if is_steady { trouble } else { Int.max_value() }, outcome.length())
+}
+
+// They're in the order in which to make them: the easiest first, and then the most helpful.
+fn all_changes(station: Station, settled: Vec2<F64>) -> List<Change> {
+  var changes = List<Change>()
+  for field in 0..field_count {
+    changes.push(change_to(none, field, station, settled))
+    for crop in Crop.all { changes.push(change_to(crop, field, station, settled)) }
+  }
+
+  changes.sorted_by(change => (change.trouble, (settled + change.pull).length()))
+}
+
+fn change_to(wanted: Crop?, field: Field, station: Station, settled: Vec2<F64>) -> Change {
+  var changed = copy station.fields
+  changed.plots[field] = wanted.map(Planting.ripe)
+  pull = moment(forecast(station, changed)) - settled
+  match (station.fields.plots[field]?.crop, wanted) {
+    (growing, _) if growing == wanted => Change { field, first_move: none, pull, trouble: 0 }
+    (none, some(crop)) => Change { field, first_move: Move.sow(field, crop), pull, trouble: 1 }
+    else => Change { field, first_move: Move.plow(field), pull, trouble: plow_trouble }
+  }
+}
