@@ -1,5 +1,5 @@
 import test_tabs { css, wait }
-import ./helpers { fetch, field, note, open_game, tags }
+import ./helpers { fetch, field, figures, note, open_game, tags }
 
 with test_tabs
 
@@ -68,4 +68,24 @@ test "the note leads a newcomer through the first two bales" {
   expect note(tab) == "The ring is loping. Wait for the barley to catch up."
   wait(6s)
   expect note(tab) == "The ring is steady. Set the bale."
+}
+
+test "a sky full of wheat overstrains the stack, which warns for four seconds and then falls" {
+  tab = open_game()
+  fetch(tab, 1)
+  tab.click("Set the bale")
+  tab.click(css("#seed-wheat"))
+  for number in [2, 3, 4, 6, 7, 8] { tab.click(field(number)) }
+
+  // To (27.6, -20) g·m, the wheat adds 10.07 a second. That passes the limit of 166 at 18.2
+  // seconds.
+  wait(18s)
+  expect tab.texts(css(".verdict")) == ["The sky is heavy"]
+  wait(3750ms)
+  expect note(tab) == "The stack is giving way! The sky is heavy."
+  expect tab.attribute(css(".strain"), "stroke-dasharray") == "3750 4000"
+  expect figures(tab)[2] == "60 of 900 g"
+  wait(250ms)
+  expect note(tab) == "The stack gave way, and you lost 1 bale."
+  expect figures(tab)[2] == "0 of 900 g"
 }

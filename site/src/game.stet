@@ -1,4 +1,6 @@
 // The game that's being played, and the clock that drives it.
+import ./draw/debris { Fallen }
+import ./rules/balance { Weight }
 import ./rules/crops { Crop, Frame, longest_frame }
 import ./rules/fields { Field }
 import ./rules/forecast { forecast }
@@ -8,6 +10,9 @@ import ./rules/station { Station }
 import ./words
 
 pub var station = Station(Layout.numbered(1))
+
+// The bales that have fallen and are still in sight.
+pub var fallen = List<Fallen>()
 
 var seed = Crop.barley
 var is_plowing = false
@@ -66,6 +71,7 @@ pub fn set_bale() {
     return
   }
 
+  if landing is :missed(bale) { lose(bale) }
   remark(words.landing(landing))
 }
 
@@ -81,4 +87,12 @@ task keep_time {
   }
 }
 
-fn advance(frame: Frame) { _ = @station.advance(frame) }
+fn advance(frame: Frame) {
+  toppled = @station.advance(frame)
+  for bale in toppled { lose(bale) }
+  if not toppled.is_empty() { remark(words.collapse(toppled.size)) }
+  now = @station.clock
+  @fallen.retain(bale => now - bale.since < debris.lifetime)
+}
+
+fn lose(bale: Weight) { @fallen.push(Fallen { bale, since: @station.clock }) }

@@ -81,7 +81,7 @@ fn animate(canvas: HTMLCanvasElement) {
   pen = canvas.get_context("2d") else return
   loop {
     @size = fit(canvas, pen)
-    scene.draw(pen, @viewpoint, game.station)
+    scene.draw(pen, @viewpoint, game.station, game.fallen)
     _ = await Window.next_frame()
   }
 }

@@ -82,3 +82,7 @@ pub fn landing(outcome: Landing) -> Text? {
     :missed(_) => "The stack swung away, and the bale missed it."
   }
 }
+
+pub fn collapse(bales: Int) -> Text {
+  "The stack gave way, and you lost {bales.with_noun("bale", "bales")}."
+}

@@ -3,6 +3,7 @@ import browser
 import ../rules/station { Station }
 import ../rules/wobble
 import ./camera { Camera }
+import ./debris { Fallen }
 import ./farmer
 import ./grain
 import ./hub
@@ -15,14 +16,16 @@ import ./tower
 // Standing grain sways as a stack of this height would.
 const stalk_courses = 4
 
-pub fn draw(pen: CanvasRenderingContext2D, camera: Camera, station: Station) {
+pub fn draw(pen: CanvasRenderingContext2D, camera: Camera, station: Station, fallen: [Fallen]) {
   sketch = Sketch { pen, camera }
   pen.line_join = :bevel
   sky.draw(sketch)
+  debris.draw(sketch, fallen, station.clock, is_outside: true)
   hull.draw_inside(sketch)
   grain.draw(sketch, station.fields, wobble.sway(station.load(), stalk_courses, station.clock))
   landmarks.draw(sketch, station.lots)
   hub.draw_lamp(sketch)
+  debris.draw(sketch, fallen, station.clock)
   farmer.draw_ladder(sketch)
   tower.draw_stack(sketch, station)
   farmer.draw(sketch, station)
