@@ -52,6 +52,11 @@ h1 { margin: 0; font-size: 1.25rem; font-weight: 400; line-height: 1.05 }
 
 .note.alarm { color: var(--red-pencil); font-weight: 700 }
 
+.ledger { display: block; margin: 0; font-size: clamp(0.8rem, 2vh, 1rem) }
+.ledger div { display: flex; justify-content: space-between; padding: 0.12em 0; border-top: var(--faint-line) }
+.ledger dt { color: var(--soft-graphite); font-size: inherit; font-style: italic; font-weight: 400 }
+.ledger dd { margin: 0 }
+
 .tools { display: grid; gap: 0.6rem }
 .readings { display: grid; grid-template-columns: 7rem 1fr; align-items: center; gap: 0.7rem 1rem }
 

@@ -1,4 +1,5 @@
 import ./controls { Seeds, SetBale }
+import ./ending { Ending }
 import ./game
 import ./gauge { Figures, Gauge }
 import ./stage { Stage }
@@ -15,14 +16,18 @@ view Page() {
       <button on.click={game.ask_for_hint()}>"Hint"</button>
     </nav>
     <Stage/>
-    <p class="note" class.alarm={game.station.is_overstrained()} role="status">{game.note}</p>
-    <section class="tools slip" aria-label="Tools">
-      <Seeds/>
-      <SetBale/>
-    </section>
-    <section class="readings slip" aria-label="Balance">
-      <Gauge/>
-      <Figures/>
-    </section>
+    if game.finish is some(finish) { <Ending finish={finish}/> } else { <Workbench/> }
   </main>
+}
+
+view Workbench() {
+  <p class="note" class.alarm={game.station.is_overstrained()} role="status">{game.note}</p>
+  <section class="tools slip" aria-label="Tools">
+    <Seeds/>
+    <SetBale/>
+  </section>
+  <section class="readings slip" aria-label="Balance">
+    <Gauge/>
+    <Figures/>
+  </section>
 }

@@ -84,8 +84,8 @@ test "a sky full of wheat overstrains the stack, which warns for four seconds an
   wait(3750ms)
   expect note(tab) == "The stack is giving way! The sky is heavy."
   expect tab.attribute(css(".strain"), "stroke-dasharray") == "3750 4000"
-  expect figures(tab)[2] == "60 of 900 g"
+  expect figures(tab)[2] == "60 g"
   wait(250ms)
   expect note(tab) == "The stack gave way, and you lost 1 bale."
-  expect figures(tab)[2] == "0 of 900 g"
+  expect figures(tab)[2] == "0 g"
 }

@@ -13,6 +13,10 @@ pub var station = Station(Layout.numbered(1))
 
 // The bales that have fallen and are still in sight.
 pub var fallen = List<Fallen>()
+var bales_lost = 0
+
+pub data Finish { time: Int, bales_lost: Int }
+pub var finish: Finish? = none
 
 var seed = Crop.barley
 var is_plowing = false
@@ -72,6 +76,7 @@ pub fn set_bale() {
   }
 
   if landing is :missed(bale) { lose(bale) }
+  if landing == :floating { @finish = Finish { time: @station.clock, bales_lost: @bales_lost } }
   remark(words.landing(landing))
 }
 
@@ -95,4 +100,7 @@ fn advance(frame: Frame) {
   @fallen.retain(bale => now - bale.since < debris.lifetime)
 }
 
-fn lose(bale: Weight) { @fallen.push(Fallen { bale, since: @station.clock }) }
+fn lose(bale: Weight) {
+  @fallen.push(Fallen { bale, since: @station.clock })
+  @bales_lost += 1
+}

@@ -21,10 +21,6 @@ figcaption { display: none; flex-wrap: wrap; justify-content: center; gap: 0 0.9
 .figures { font-size: clamp(0.8rem, 2vh, 1rem) }
 .verdict { margin: 0 0 0.2em; font-weight: 700; white-space: nowrap }
 .alarm { color: var(--red-pencil) }
-dl { display: block; margin: 0 }
-dl div { display: flex; justify-content: space-between; padding: 0.12em 0; border-top: var(--faint-line) }
-dt { color: var(--soft-graphite); font-size: inherit; font-style: italic; font-weight: 400 }
-dd { margin: 0 }
 
 @media (min-aspect-ratio: 7 / 5) and (min-height: 640px) {
   figcaption { display: flex }

@@ -2,8 +2,7 @@
 import vectors { Vec2, vec2 }
 import ./game
 import ./rules/balance { Load, gram_meter }
-import ./rules/crops { course_mass }
-import ./rules/stack { steady_limit, summit }
+import ./rules/stack { steady_limit }
 import ./rules/station { endurance }
 import ./rules/wobble { moment }
 import ./words
@@ -67,17 +66,12 @@ pub view Figures() {
     <p class="verdict" class.alarm={game.station.is_overstrained()}>
       {words.verdict(game.station)}
     </p>
-    <dl>
+    <dl class="ledger">
       <div>
         <dt>"Pin to hub"</dt><dd>"{(F64(@pin.x).hypot(F64(@pin.y)) / 1000.0).to_fixed(0)} mm"</dd>
       </div>
       <div><dt>"Grain"</dt><dd>{words.grams(game.station.fields.load().mass)}</dd></div>
-      <div>
-        <dt>"Tower"</dt>
-        <dd>
-          "{game.station.stack.load().mass / balance.gram} of {words.grams(summit * course_mass)}"
-        </dd>
-      </div>
+      <div><dt>"Tower"</dt><dd>{words.grams(game.station.stack.load().mass)}</dd></div>
     </dl>
   </div>
 }

@@ -8,20 +8,20 @@ with test_tabs
 test "the gauge and the figures follow a bale from its field to the stack" {
   tab = open_game()
   expect tab.attribute(css(".pin"), "transform") == "translate(-2.4 16.8)"
-  expect figures(tab) == ["18 mm", "156 g", "0 of 900 g"]
+  expect figures(tab) == ["18 mm", "156 g", "0 g"]
   expect tab.texts(css(".verdict")) == ["Steady"]
   expect tab.attribute(css(".steady"), "r") == "40" and tab.count(css(".limit")) == 0
 
   // This takes 30 g·m from the left, and puts 29.76 on the farmer's side.
   fetch(tab, 1)
   expect tab.attribute(css(".pin"), "transform") == "translate(27.6 43.5)"
-  expect figures(tab) == ["54 mm", "102 g", "0 of 900 g"]
+  expect figures(tab) == ["54 mm", "102 g", "0 g"]
   expect tab.texts(css(".verdict")) == ["Your side is heavy"]
 
   wait(5s)
   expect tab.texts(css(".verdict")) == ["Steady"]
   tab.click("Set the bale")
-  expect figures(tab) == ["41 mm", "132 g", "60 of 900 g"]
+  expect figures(tab) == ["41 mm", "132 g", "60 g"]
   expect tab.attribute(css(".limit"), "r") == "166"
 }
 

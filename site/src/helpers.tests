@@ -27,3 +27,38 @@ pub fn fetch(tab: BrowserTab, number: Int) {
   tab.click(field(number))
   wait(1s)
 }
+
+// Plays as the Hint button says, until the tower is finished. Returns how many seconds that took, and
+// how many bales were set.
+pub fn play_by_hints(tab: BrowserTab) -> (Int, Int) {
+  var seconds = 0, bales = 0
+  while tab.count(css(".ending")) == 0 {
+    expect seconds < 300
+    tab.click("Hint")
+    var pause = 0
+    match note(tab).replace(".", "").words().list() {
+      ["Sow", crop, "in", "field", number] => {
+        tab.click(css("#seed-{crop}"))
+        tab.click(css("#field-{number}"))
+      }
+      ["Plow", "field", number, "under"] => {
+        tab.click(css("#plow"))
+        tab.click(css("#field-{number}"))
+      }
+      ["Cut", "field", number] => {
+        tab.click(css("#field-{number}"))
+        pause = 1
+      }
+      ["Let", ..] => {
+        tab.click(css(".set-bale"))
+        bales += 1
+      }
+      else => pause = 2
+    }
+
+    wait(1s * pause)
+    seconds += pause
+  }
+
+  (seconds, bales)
+}

@@ -14,7 +14,14 @@ var size: Pixel = vec2(0.0, 0.0)
 
 var aimed: Target? = none
 
-live viewpoint = Camera.inside(@size, game.station.pin(), game.station.clock)
+live viewpoint = camera_now()
+
+fn camera_now() -> Camera {
+  (pin, clock) = (game.station.pin(), game.station.clock)
+  inside = Camera.inside(@size, pin, clock)
+  finish = game.finish else return inside
+  inside.drawn_back(pin, clock - finish.time)
+}
 
 pub view Stage() {
   <div class="stage" class.aimed={@aimed is not none} on.pointerleave={aim(none)}>
@@ -23,13 +30,17 @@ pub view Stage() {
       role="img"
       aria-label="The inside of a turning ring, with fields overhead and a lamp at its hub"
       on.mount={await animate(element)}
-      on.click={press(vec2(event.x, event.y))}
-      on.pointermove={aim(target_at(@viewpoint, vec2(event.x, event.y)))}
+      on.click={press(event)}
+      on.pointermove={aim(target_of(event))}
     ></canvas>
-    if @size.x > 0.0 {
+    if @size.x > 0.0 and game.finish is none {
       for field in 0..field_count { <FieldTag field={field}/> }
     }
   </div>
+}
+
+fn target_of(event: PointerEvent) -> Target? {
+  if game.finish is none { target_at(@viewpoint, vec2(event.x, event.y)) } else { none }
 }
 
 fn aim(target: Target?) {
@@ -38,8 +49,8 @@ fn aim(target: Target?) {
   game.hover(if target is some(:field(field)) { field } else { none })
 }
 
-fn press(at: Pixel) {
-  target = target_at(@viewpoint, at) else return
+fn press(event: PointerEvent) {
+  target = target_of(event) else return
   match target {
     :field(field) => game.work(field)
     :tower => game.set_bale()

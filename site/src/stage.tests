@@ -6,7 +6,7 @@ with test_tabs
 test "the ring is drawn, with a basswood rim" {
   tab = open_tab("/")
   wait(50ms)
-  expect tab.color_at(css("#ring"), 1200.0, 400.0) == TestColor { r: 229, g: 205, b: 162, a: 255 }
+  expect tab.color_at(css("#ring"), 1200.0, 400.0) == TestColor { r: 234, g: 215, b: 179, a: 255 }
 }
 
 test "a ripe field is golden and a bare one is white, and barley turns as it ripens" {

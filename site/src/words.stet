@@ -7,6 +7,11 @@ import ./rules/station { Landing, Refusal, Station }
 
 pub fn grams(mass: Int) -> Text { "{mass / gram} g" }
 
+pub fn time(milliseconds: Int) -> Text {
+  seconds = milliseconds / 1000
+  "{seconds / 60}:{(seconds % 60).zero_pad(2)}"
+}
+
 pub fn verdict(station: Station) -> Text {
   if station.is_steady() { return "Steady" }
   if station.is_overstrained() { return "Giving way!" }

@@ -16,6 +16,9 @@ const inside_distance = 430.0
 // The floor's radius on the screen, as a share of the screen's shorter side.
 const inside_share = 0.41
 
+// At the end, the view takes this many milliseconds to draw back.
+pub const reveal_time = 6000
+
 pub data Camera {
   size: Pixel,
   // The pixels to a millimeter, halfway across the ring, where the tower stands.
@@ -25,6 +28,11 @@ pub data Camera {
   shift: Vec2<F64>,
   // How far the stars have wheeled.
   sky_angle: F64,
+  // How far the view has drawn back, from 0 to 1.
+  revealed: F64 = 0.0,
+  // The cosine and sine of the ring's turn about its axis, and of the eye's step to one side.
+  roll: Vec2<F64> = vec2(1.0, 0.0),
+  yaw: Vec2<F64> = vec2(1.0, 0.0),
 }
 
 // The view keeps the farmer upright, so the stars turn and the ring only lopes.
@@ -38,8 +46,37 @@ pub fn Camera.inside(size: Pixel, pin: Pin, clock: Int) -> Camera {
   }
 }
 
+// The view `elapsed` milliseconds after the tower is finished. It lets go of the ring, until the
+// stars stand still and the wheel turns about its pin.
+pub fn Camera.drawn_back(self, pin: Pin, elapsed: Int) -> Camera {
+  progress = F64(min(elapsed, reveal_time)) / F64(reveal_time)
+  revealed = progress * progress * (3.0 - 2.0 * progress)
+
+  // The ring is seen to speed up evenly, so it ends half of the reveal behind.
+  turning = if elapsed < reveal_time {
+    elapsed * elapsed / (2 * reveal_time)
+  } else {
+    elapsed - reveal_time / 2
+  }
+
+  Camera {
+    size: @size,
+    zoom: @zoom * (1.0 - 0.16 * revealed),
+    distance: @distance / (1.0 - 0.72 * revealed),
+    shift: @shift.mix(wobble.lope(pin, turning), revealed),
+    sky_angle: @sky_angle + wobble.spin(turning),
+    revealed,
+    roll: heading(wobble.spin(turning)),
+    yaw: heading(0.48 * revealed),
+  }
+}
+
 // A place as the eye finds it, with z still toward the eye.
-pub fn Camera.seen(self, place: Place) -> Place { Vec3.of(place.xy() + @shift, place.z) }
+pub fn Camera.seen(self, place: Place) -> Place {
+  turned = place.xy().rotate(@roll) + @shift
+  from_side = vec2(turned.x, place.z).rotate(@yaw)
+  vec3(from_side.x, turned.y, from_side.y)
+}
 
 // The pixels to a millimeter at this place.
 pub fn Camera.scale_at(self, place: Place) -> F64 { @scale_at_depth(@seen(place).z) }

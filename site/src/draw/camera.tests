@@ -11,3 +11,22 @@ test "the hub circles the middle of the screen, as far out as the pin is from th
   camera = Camera.inside(screen, Pin { x: 0, y: -52_000 }, clock)
   expect camera.project(vec3(0.0, 0.0, 0.0)).map(F64.round) == vec2(x, y)
 }
+
+test "the view starts to draw back from just where it was" {
+  pin = Pin { x: 9000, y: -12_000 }
+  inside = Camera.inside(screen, pin, 4321)
+  expect inside.drawn_back(pin, 0) == inside
+}
+
+test "in the end the pin and the stars stand still, and the whole wheel is in view" (
+  later: u16,
+  degrees: u16,
+) {
+  pin = Pin { x: 9000, y: -12_000 }
+  elapsed = reveal_time + Int(later)
+  camera = Camera.inside(screen, pin, 2000 + elapsed).drawn_back(pin, elapsed)
+  expect camera.project(vec3(9.0, -12.0, 0.0)).map(F64.round) == vec2(800.0, 500.0)
+  expect camera.sky_angle.to_degrees().round() == -180.0
+  rim = camera.project(polar(F64(degrees).to_radians(), radius + 22.0, half_width))
+  expect 0.0 < rim.y < 1000.0 and 300.0 < rim.x < 1300.0
+}

@@ -1,5 +1,5 @@
 // The farmer is cut from card, and climbs a ladder beside the stack.
-import vectors { vec3 }
+import vectors { vec2, vec3 }
 import ../rules/station { Station, ladder_x }
 import ./camera { radius }
 import ./materials { basswood, card, paper, shaded, straw }
@@ -30,7 +30,9 @@ pub fn draw(sketch: Sketch, station: Station) {
   body = Footing { origin: place_of(station.farmer()) }
   draw_arm(sketch, body, -6.0, (-15.0, 34.0))
   if station.hands.cargo() is some(cargo) {
-    draw_bale(sketch, Footing { origin: place_of(cargo.weight()) }, cargo.crop.mass())
+    // The last bale hangs still at the axis, while the wheel turns round it.
+    level = sketch.camera.roll * vec2(1.0, -1.0)
+    draw_bale(sketch, Footing { origin: place_of(cargo.weight()), right: level }, cargo.crop.mass())
   }
 
   draw_arm(sketch, body, 6.0, match station.hands {

@@ -18,7 +18,7 @@ const half_length = half_width - 16.0
 
 pub fn field_angle(field: Field) -> F64 { pi - F64(field) * sector_angle }
 
-pub table ripe_color(crop: Crop) -> Color {
+table ripe_color(crop: Crop) -> Color {
   :oats   => straw.mix(card, 0.25)
   :barley => straw
   :wheat  => straw.mix(materials.brass, 0.3)
@@ -32,7 +32,7 @@ table ripe_height(crop: Crop) -> F64 {
 
 pub fn ripeness(planting: Planting) -> F64 { F64(planting.mass()) / F64(planting.crop.mass()) }
 
-pub fn outline(field: Field) -> List<camera.Place> {
+fn outline(field: Field) -> List<camera.Place> {
   (from, to) = (field_angle(field) - half_angle, field_angle(field) + half_angle)
   arc(from, to, radius, half_length) + arc(to, from, radius, -half_length)
 }
@@ -53,7 +53,7 @@ fn draw_ground(sketch: Sketch, field: Field, plot: Planting?) {
     none => card
   }
 
-  sketch.piece(outline(field), color, edge: 0.35)
+  sketch.piece(outline(field), hull.lit(sketch, color), edge: 0.35)
   sketch.begin()
   for furrow in 0..furrows {
     angle = furrow_angle(field, F64(furrow))
@@ -88,7 +88,7 @@ fn draw_row(sketch: Sketch, field: Field, planting: Planting, row: Int, bend: F6
 
   sketch.begin()
   for stalk in stalks { trace_stem(sketch, stalk, crop, grown) }
-  sketch.pencil(0.42, width: 0.7)
+  sketch.pencil(0.5, width: 0.7, color: materials.graphite.mix(materials.brass, 0.65 * grown))
 
   sketch.begin()
   for stalk in stalks { trace_ear(sketch, stalk, crop, grown) }
@@ -118,7 +118,13 @@ fn trace_ear(sketch: Sketch, stalk: Stalk, crop: Crop, grown: F64) {
       trace_kernel(sketch, stalk.neck, stalk.on_ear(0.2, -0.55 * grown), 0.22)
     }
     :barley => trace_kernel(sketch, stalk.neck, stalk.on_ear(1.0, 0.0), 0.13 * grown)
-    :wheat => trace_kernel(sketch, stalk.neck, stalk.on_ear(1.0, 0.0), 0.17 * grown)
+    :wheat => {
+      trace_kernel(sketch, stalk.neck, stalk.on_ear(1.0, 0.0), 0.14 * grown)
+      for joint in [0.15, 0.38, 0.61] {
+        (left, right) = (stalk.on_ear(joint + 0.24, -0.16 * grown), stalk.on_ear(joint + 0.24, 0.16 * grown))
+        sketch.trace_pixels([left, stalk.on_ear(joint, 0.0), right])
+      }
+    }
   }
 }
 

@@ -17,7 +17,7 @@ const lamp_radius = 66.0
 pub fn draw_lamp(sketch: Sketch) {
   center = sketch.camera.project(lamp)
   radius = lamp_radius * sketch.camera.scale_at(lamp)
-  sketch.glow(center, radius * 5.0, lamplight.mix(card, 0.4), 0.9)
+  sketch.glow(center, radius * (5.0 + 5.0 * sketch.camera.revealed), lamplight.mix(card, 0.4), 0.9)
   sketch.begin()
   sketch.trace_circle(center, radius)
   sketch.paint(lamplight.mix(card, 0.75))

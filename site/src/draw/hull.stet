@@ -3,7 +3,7 @@ import math { tau }
 import vectors { Vec3 }
 import ../rules/wobble { heading }
 import ./camera { Place, half_width, polar, radius }
-import ./materials { Color, basswood, card, shaded }
+import ./materials { Color, basswood, card, scatter, shaded, straw }
 import ./sketch { Sketch }
 
 const sector_count = 16
@@ -31,7 +31,18 @@ pub fn draw_inside(sketch: Sketch) {
 }
 
 // All that's in front of them.
-pub fn draw_outside(sketch: Sketch) { draw_rim(sketch, half_width) }
+pub fn draw_outside(sketch: Sketch) {
+  for i in 0..strip_count {
+    angle = F64(i) * strip_angle
+    plank = strip(angle + strip_angle, angle)
+    if sketch.is_facing(plank) { sketch.piece(plank, shaded(lit(sketch, basswood), 0.1 * scatter(i)), edge: 0.3) }
+  }
+
+  draw_rim(sketch, half_width)
+}
+
+// The lamp gilds the whole wheel as the view draws back.
+pub fn lit(sketch: Sketch, color: Color) -> Color { color.mix(straw, 0.55 * sketch.camera.revealed) }
 
 // A strip across the band. It faces the hub if `from` is less than `to`, and otherwise the stars.
 fn strip(from: F64, to: F64) -> [Place; 4] {
@@ -51,7 +62,7 @@ fn draw_floor(sketch: Sketch) {
     draw_strip(
       sketch,
       strip(angle, angle + strip_angle * 1.1),
-      shaded(card, 0.035 + 0.035 * (angle - 2.2).cos()),
+      shaded(lit(sketch, card), 0.035 + 0.035 * (angle - 2.2).cos()),
     )
   }
 }
@@ -65,13 +76,23 @@ fn draw_strip(sketch: Sketch, corners: [Place], color: Color) {
 
 fn draw_rim(sketch: Sketch, z: F64) {
   (inner, outer) = (radius - 13.0, radius + 22.0)
-  for (face, color) in [(z - 7.0, shaded(basswood, 0.3)), (z, basswood)] {
+  wood = lit(sketch, basswood.mix(card, 0.2))
+  for (face, color) in [(z - 7.0, shaded(wood, 0.25)), (z, wood)] {
     sketch.begin()
     sketch.trace(arc(0.0, tau, outer, face))
     sketch.trace(arc(tau, 0.0, inner, face))
     sketch.paint(color)
     sketch.pencil(0.65)
   }
+
+  // The wood's own grain runs round it.
+  sketch.begin()
+  for streak in 0..70 {
+    from = tau * scatter(streak)
+    sketch.trace(arc(from, from + 0.2 + 0.4 * scatter(streak + 70), outer - 30.0 * scatter(streak + 140), z))
+  }
+
+  sketch.pencil(0.16, color: shaded(wood, 0.8))
 
   // The rim is marked off like a protractor.
   sketch.begin()

@@ -22,15 +22,18 @@ pub fn draw(pen: CanvasRenderingContext2D, camera: Camera, station: Station, fal
   sky.draw(sketch)
   debris.draw(sketch, fallen, station.clock, is_outside: true)
   hull.draw_inside(sketch)
+  hub.draw_lamp(sketch)
   grain.draw(sketch, station.fields, wobble.sway(station.load(), stalk_courses, station.clock))
   landmarks.draw(sketch, station.lots)
-  hub.draw_lamp(sketch)
   debris.draw(sketch, fallen, station.clock)
   farmer.draw_ladder(sketch)
   tower.draw_stack(sketch, station)
   farmer.draw(sketch, station)
-  tower.draw_pressures(sketch, station)
-  hub.draw_limits(sketch, station)
+  if not station.is_finished() {
+    tower.draw_pressures(sketch, station)
+    hub.draw_limits(sketch, station)
+  }
+
   hub.draw_pin(sketch, station.pin())
   hull.draw_outside(sketch)
 }

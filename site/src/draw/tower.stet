@@ -36,16 +36,18 @@ fn swung(bale: Bale, courses: Int, sway: F64) -> Footing {
   }
 }
 
-// Beside each bale is a note of how hard it presses down.
+// Beside each bale is a note of how hard it presses down, as a share of its weight at the floor.
 pub fn draw_pressures(sketch: Sketch, station: Station) {
   for i, bale in station.stack.bales {
     y = F64(bale.weight().at.y)
-    grams = (pressure(bale.weight()) + gram / 2) / gram
+    share = pressure_share(bale)
     is_top = i == station.stack.bales.size - 1
     sketch.line([vec3(66.0, y, bale_depth), vec3(82.0, y, bale_depth)], 0.4)
-    sketch.write(if is_top { "presses {grams} g" } else { "{grams}" }, vec3(87.0, y, bale_depth))
+    sketch.write(if is_top { "presses at {share}" } else { share }, vec3(87.0, y, bale_depth))
   }
 }
+
+fn pressure_share(bale: Bale) -> Text { "{pressure(bale.weight()) * 100 / bale.crop.mass()}%" }
 
 // The footing is at the bale's middle.
 pub fn draw_bale(sketch: Sketch, footing: Footing, mass: Int) {

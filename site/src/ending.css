@@ -1,0 +1,9 @@
+.ending { display: grid; gap: clamp(0.3rem, 1.4vh, 0.8rem); animation: arrive 1.5s 2.5s backwards }
+h2 { margin: 0; font-size: 1.5rem; font-weight: 400 }
+p { margin: 0; color: var(--soft-graphite); font-size: 0.95rem; font-style: italic; line-height: 1.3 }
+
+@keyframes arrive { from { opacity: 0; visibility: hidden } }
+
+@media (min-aspect-ratio: 7 / 5) {
+  .ending { right: var(--margin); bottom: var(--margin) }
+}

@@ -1,0 +1,15 @@
+// The card that's laid beside the finished wheel.
+import ./game { Finish }
+import ./words
+
+pub view Ending(finish: Finish) {
+  <section class="ending slip" role="status">
+    <h2>"Harvest home"</h2>
+    <p>"The last bale floats at the axis, and presses on nothing at all."</p>
+    <dl class="ledger">
+      <div><dt>"Time"</dt><dd>{words.time(finish.time)}</dd></div>
+      <div><dt>"Bales raised"</dt><dd>{game.station.stack.bales.size + 1}</dd></div>
+      <div><dt>"Bales lost"</dt><dd>{finish.bales_lost}</dd></div>
+    </dl>
+  </section>
+}
