@@ -1,7 +1,10 @@
+import widgets/dialog
+import widgets/tooltips
 import ./controls { Seeds, SetBale }
 import ./ending { Ending }
 import ./game
 import ./gauge { Figures, Gauge }
+import ./menu { Menu }
 import ./stage { Stage }
 
 view Page() {
@@ -12,11 +15,11 @@ view Page() {
         "Stack bales up to the lamp. Your only counterweight is the grain growing overhead."
       </p>
     </header>
-    <nav class="slip" aria-label="Game">
-      <button on.click={game.ask_for_hint()}>"Hint"</button>
-    </nav>
+    <Menu/>
     <Stage/>
     if game.finish is some(finish) { <Ending finish={finish}/> } else { <Workbench/> }
+    <dialog.ConfirmDialog/>
+    <tooltips.Tooltips/>
   </main>
 }
 

@@ -1,5 +1,6 @@
 // The card that's laid beside the finished wheel.
 import ./game { Finish }
+import ./rules/logbook { ring_after }
 import ./words
 
 pub view Ending(finish: Finish) {
@@ -11,5 +12,8 @@ pub view Ending(finish: Finish) {
       <div><dt>"Bales raised"</dt><dd>{game.station.stack.bales.size + 1}</dd></div>
       <div><dt>"Bales lost"</dt><dd>{finish.bales_lost}</dd></div>
     </dl>
+    <button class="primary" on.click={game.start(ring_after(game.ring))}>
+      "On to ring {ring_after(game.ring)}"
+    </button>
   </section>
 }

@@ -1,15 +1,24 @@
 // The game that's being played, and the clock that drives it.
+import storage
 import ./draw/debris { Fallen }
 import ./rules/balance { Weight }
 import ./rules/crops { Crop, Frame, longest_frame }
 import ./rules/fields { Field }
 import ./rules/forecast { forecast }
 import ./rules/layout { Layout }
+import ./rules/logbook { Logbook, RingNumber }
 import ./rules/moves { Move, Tool }
 import ./rules/station { Station }
 import ./words
 
-pub var station = Station(Layout.numbered(1))
+live saved = storage.slot("harvest-tower", Logbook {})
+
+// The ring is only read from storage at the start, so another tab can't change it in mid-game.
+pub var ring: RingNumber = @saved.value.ring
+pub live best_time = @saved.value.best_times.get(@ring)
+
+pub var station = Station(Layout.numbered(@ring))
+var is_paused = false
 
 // The bales that have fallen and are still in sight.
 pub var fallen = List<Fallen>()
@@ -44,6 +53,19 @@ action remark(text: Text?) {
   @notice = none
 }
 
+pub fn start(number: RingNumber) {
+  @ring = number
+  @station = Station(Layout.numbered(number))
+  @fallen = []
+  @bales_lost = 0
+  @finish = none
+  @is_plowing = false
+  remark(none)
+  @saved.change(it => it.ring = number)
+}
+
+pub fn set_paused(is_paused: Bool) { @is_paused = is_paused }
+
 pub fn ask_for_hint() { remark(words.hint(@station)) }
 
 pub fn choose_seed(crop: Crop) {
@@ -76,11 +98,19 @@ pub fn set_bale() {
   }
 
   if landing is :missed(bale) { lose(bale) }
-  if landing == :floating { @finish = Finish { time: @station.clock, bales_lost: @bales_lost } }
+  if landing == :floating { record_finish() }
   remark(words.landing(landing))
 }
 
+fn record_finish() {
+  (number, time) = (@ring, @station.clock)
+  @finish = Finish { time, bales_lost: @bales_lost }
+  @saved.change(it => it.record(number, time))
+}
+
 task keep_time {
+  run while not @is_paused
+
   var last_frame = await Window.next_frame()
   loop {
     now = await Window.next_frame()

@@ -28,8 +28,8 @@ pub fn fetch(tab: BrowserTab, number: Int) {
   wait(1s)
 }
 
-// Plays as the Hint button says, until the tower is finished. Returns how many seconds that took, and
-// how many bales were set.
+// Plays as the Hint button says, until the tower is finished. Returns how many seconds that took,
+// and how many bales were set.
 pub fn play_by_hints(tab: BrowserTab) -> (Int, Int) {
   var seconds = 0, bales = 0
   while tab.count(css(".ending")) == 0 {

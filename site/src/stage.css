@@ -1,5 +1,5 @@
 .stage { position: relative; overflow: clip; border-block: var(--pencil-line); user-select: none; touch-action: manipulation }
-canvas { position: absolute; width: 100%; height: 100% }
+.picture, canvas { position: absolute; width: 100%; height: 100% }
 .aimed { cursor: pointer }
 
 @media (min-aspect-ratio: 7 / 5) {

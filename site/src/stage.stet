@@ -25,14 +25,20 @@ fn camera_now() -> Camera {
 
 pub view Stage() {
   <div class="stage" class.aimed={@aimed is not none} on.pointerleave={aim(none)}>
-    <canvas
-      id="ring"
-      role="img"
-      aria-label="The inside of a turning ring, with fields overhead and a lamp at its hub"
-      on.mount={await animate(element)}
+    // A press on the picture only repeats what a button does, so the keyboard doesn't need it.
+    <div
+      class="picture"
+      role="presentation"
       on.click={press(event)}
       on.pointermove={aim(target_of(event))}
-    ></canvas>
+    >
+      <canvas
+        id="ring"
+        role="img"
+        aria-label="The inside of a turning ring, with fields overhead and a lamp at its hub"
+        on.mount={await animate(element)}
+      ></canvas>
+    </div>
     if @size.x > 0.0 and game.finish is none {
       for field in 0..field_count { <FieldTag field={field}/> }
     }

@@ -121,7 +121,8 @@ fn trace_ear(sketch: Sketch, stalk: Stalk, crop: Crop, grown: F64) {
     :wheat => {
       trace_kernel(sketch, stalk.neck, stalk.on_ear(1.0, 0.0), 0.14 * grown)
       for joint in [0.15, 0.38, 0.61] {
-        (left, right) = (stalk.on_ear(joint + 0.24, -0.16 * grown), stalk.on_ear(joint + 0.24, 0.16 * grown))
+        (left, right) =
+          (stalk.on_ear(joint + 0.24, -0.16 * grown), stalk.on_ear(joint + 0.24, 0.16 * grown))
         sketch.trace_pixels([left, stalk.on_ear(joint, 0.0), right])
       }
     }

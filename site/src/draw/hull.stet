@@ -35,14 +35,18 @@ pub fn draw_outside(sketch: Sketch) {
   for i in 0..strip_count {
     angle = F64(i) * strip_angle
     plank = strip(angle + strip_angle, angle)
-    if sketch.is_facing(plank) { sketch.piece(plank, shaded(lit(sketch, basswood), 0.1 * scatter(i)), edge: 0.3) }
+    if sketch.is_facing(plank) {
+      sketch.piece(plank, shaded(lit(sketch, basswood), 0.1 * scatter(i)), edge: 0.3)
+    }
   }
 
   draw_rim(sketch, half_width)
 }
 
 // The lamp gilds the whole wheel as the view draws back.
-pub fn lit(sketch: Sketch, color: Color) -> Color { color.mix(straw, 0.55 * sketch.camera.revealed) }
+pub fn lit(sketch: Sketch, color: Color) -> Color {
+  color.mix(straw, 0.55 * sketch.camera.revealed)
+}
 
 // A strip across the band. It faces the hub if `from` is less than `to`, and otherwise the stars.
 fn strip(from: F64, to: F64) -> [Place; 4] {
@@ -89,7 +93,9 @@ fn draw_rim(sketch: Sketch, z: F64) {
   sketch.begin()
   for streak in 0..70 {
     from = tau * scatter(streak)
-    sketch.trace(arc(from, from + 0.2 + 0.4 * scatter(streak + 70), outer - 30.0 * scatter(streak + 140), z))
+    sketch.trace(
+      arc(from, from + 0.2 + 0.4 * scatter(streak + 70), outer - 30.0 * scatter(streak + 140), z)
+    )
   }
 
   sketch.pencil(0.16, color: shaded(wood, 0.8))

@@ -1,0 +1,10 @@
+nav { display: flex; flex-wrap: wrap; justify-content: space-between; gap: 0.2rem; padding-block: 0 0.3rem }
+.rings, .aids { display: flex; align-items: center; justify-content: space-between }
+p { display: grid; min-width: 3.5rem; margin: 0; font-size: 1.05rem; line-height: 1.15; text-align: center }
+small { color: var(--soft-graphite); font-size: 0.85rem; font-style: italic; white-space: nowrap }
+button { font-size: 1rem }
+
+@media (min-aspect-ratio: 7 / 5) {
+  nav.slip { display: grid; justify-content: stretch; padding: 0.4rem }
+  .aids { padding-top: 0.2rem; border-top: var(--faint-line) }
+}

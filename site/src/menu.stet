@@ -1,0 +1,61 @@
+// The card that chooses a ring, and shows its clock.
+import icons { Icon }
+import widgets/dialog
+import ./game
+import ./rules/logbook { RingNumber, ring_after }
+import ./words
+
+pub view Menu() {
+  <nav class="slip" aria-label="Game">
+    <div class="rings">
+      <button
+        class="ghost icon"
+        aria-label="Previous ring"
+        disabled={game.ring == 1}
+        on.click={leave_for(game.ring - 1)}
+      >
+        <Icon name={icons.chevron_left}/>
+      </button>
+      <p>
+        <b>"Ring {game.ring}"</b>
+        <small role="timer">
+          {words.time(game.finish?.time else game.station.clock)}
+          if game.best_time is some(best) { ", best {words.time(best)}" }
+        </small>
+      </p>
+      <button class="ghost icon" aria-label="Next ring" on.click={leave_for(ring_after(game.ring))}>
+        <Icon name={icons.chevron_right}/>
+      </button>
+    </div>
+    <div class="aids">
+      <button class="ghost" disabled={game.finish is not none} on.click={game.ask_for_hint()}>
+        "Hint"
+      </button>
+      <button
+        class="ghost icon"
+        aria-label="Start over"
+        data-tip="Start over"
+        on.click={leave_for(game.ring)}
+      >
+        <Icon name={icons.rotate_ccw}/>
+      </button>
+    </div>
+  </nav>
+}
+
+action leave_for(ring: RingNumber) {
+  skip if running
+
+  if game.finish is none and not game.station.stack.bales.is_empty() {
+    game.set_paused(true)
+    is_sure = await dialog.confirm(
+      "Leave this tower unfinished?",
+      accept: "Leave it",
+      decline: "Keep building",
+    )
+    game.set_paused(false)
+    if not is_sure { return }
+  }
+
+  game.start(ring)
+}

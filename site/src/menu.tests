@@ -1,0 +1,47 @@
+import test_tabs { css, wait }
+import ./helpers { fetch, figures, open_game, tags }
+
+with test_tabs
+
+test "starting over asks first if there's a tower, and time stands still while it asks" {
+  tab = open_game()
+  at_first = tags(tab)
+  fetch(tab, 1)
+  tab.click("Set the bale")
+  tab.click("Start over")
+  wait(3s)
+  tab.click("Keep building")
+  expect tab.texts(css(".rings p")) == ["Ring 1 0:01"] and figures(tab)[2] == "60 g"
+
+  fetch(tab, 9)
+  tab.click(css("#plow"))
+  tab.click("Start over")
+  tab.click("Leave it")
+  expect tags(tab) == at_first and figures(tab)[2] == "0 g" and tab.is_disabled("Set the bale")
+  wait(2500ms)
+  expect tab.texts(css(".rings p")) == ["Ring 1 0:02"]
+}
+
+test "a reload comes back to the same ring" {
+  tab = open_game()
+  first = tags(tab)
+  expect tab.is_disabled("Previous ring")
+  tab.click("Next ring")
+  second = tags(tab)
+  tab.reload()
+  expect tab.texts(css(".rings p")) == ["Ring 2 0:00"]
+  expect tags(tab) == second and second != first
+}
+
+test "another tab's best time shows here, but its choice of ring doesn't end this game" {
+  tab = open_game()
+  tab.store(:local, "harvest-tower", `{"ring":7,"best_times":[[1,65900]]}`)
+  expect tab.texts(css(".rings p")) == ["Ring 1 0:00, best 1:05"]
+}
+
+test "a logbook that can't be read starts from the first ring" {
+  tab = open_game()
+  tab.store(:local, "harvest-tower", `{"ring":0}`)
+  tab.reload()
+  expect tab.texts(css(".rings p")) == ["Ring 1 0:00"]
+}

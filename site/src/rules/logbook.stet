@@ -1,0 +1,19 @@
+// What's kept between visits: the ring that was played last, and the best time on each.
+import json { Json }
+
+pub const last_ring = 999
+pub type RingNumber = Int where 1 <= it <= last_ring
+
+// The rings go round, so the first comes after the last.
+pub fn ring_after(ring: RingNumber) -> RingNumber { ring % last_ring + 1 }
+
+pub data Logbook { ring: RingNumber = 1, best_times: Map<Int, Size> = Map() }
+pub Logbook is Json
+
+pub fn Logbook.record(edit self, ring: RingNumber, time: Size) {
+  claim @best_times.get(ring) == min(time, old @best_times.get(ring) else time)
+  claim every other, best in old @best_times { other == ring or @best_times.get(other) == best }
+
+  if @best_times.get(ring) is some(best) and best <= time { return }
+  @best_times[ring] = time
+}
