@@ -33,6 +33,8 @@ main {
 /* A piece of white card. */
 .slip { padding: 0.5rem 0.75rem; background: var(--white-card) }
 
+dialog { border: var(--pencil-line); background: var(--white-card) }
+
 h1 { margin: 0; font-size: 1.25rem; font-weight: 400; line-height: 1.05 }
 .motto { display: none; margin: 0.6rem 0 0; color: var(--soft-graphite); font-size: 0.95rem; font-style: italic; line-height: 1.3 }
 

@@ -4,11 +4,13 @@ import ./controls { Seeds, SetBale }
 import ./ending { Ending }
 import ./game
 import ./gauge { Figures, Gauge }
+import ./help { Help }
+import ./keys
 import ./menu { Menu }
 import ./stage { Stage }
 
 view Page() {
-  <main class="light">
+  <main class="light" on.keydown={keys.press(event)}>
     <header class="slip">
       <h1>"The Harvest Tower"</h1>
       <p class="motto">
@@ -18,6 +20,7 @@ view Page() {
     <Menu/>
     <Stage/>
     if game.finish is some(finish) { <Ending finish={finish}/> } else { <Workbench/> }
+    <Help/>
     <dialog.ConfirmDialog/>
     <tooltips.Tooltips/>
   </main>

@@ -43,8 +43,17 @@
 .set-bale.ready:enabled { background: var(--straw); box-shadow: var(--lifted); font-weight: 700 }
 .set-bale:disabled { border-style: dashed; opacity: 0.5; cursor: default }
 
+.key { display: none }
+
 @media (min-aspect-ratio: 7 / 5) {
   .seeds { grid-template-columns: 1fr }
-  .seed { grid-template: auto auto / 3.2rem 1fr; justify-items: start; padding: 0.6vh 0.5rem }
+  .seed { grid-template: auto auto / 3.2rem 1fr; position: relative; justify-items: start; padding: 0.6vh 0.5rem }
   .swatch { grid-row: span 2 }
+}
+
+@media (min-aspect-ratio: 3 / 2) and (min-height: 640px) {
+  .key { display: inline; color: var(--soft-graphite); font-size: 0.8rem; font-style: italic; font-weight: 400 }
+  .key::after { content: attr(data-key) }
+  .seed .key { position: absolute; top: 0.35rem; right: 0.5rem }
+  .set-bale .key { margin-left: 0.5rem; color: inherit }
 }

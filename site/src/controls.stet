@@ -1,5 +1,6 @@
 // The seed packets, the plow, and the button that sets a bale.
 import ./game
+import ./keys { key_for }
 import ./rules/crops { Crop }
 import ./words
 
@@ -15,6 +16,7 @@ pub view Seeds() {
         <span class="swatch {crop.name}"></span>
         <b>{crop.title}</b>
         <small>"{words.grams(crop.mass())} in {crop.ripens_in / 1000} s"</small>
+        <Key label={key_for(crop).upper_ascii()}/>
       </button>
     }
     <button
@@ -26,6 +28,7 @@ pub view Seeds() {
       <span class="swatch furrows"></span>
       <b>"Plow"</b>
       <small>"clears a field"</small>
+      <Key label="P"/>
     </button>
   </div>
 }
@@ -40,5 +43,11 @@ pub view SetBale() {
     on.click={game.set_bale()}
   >
     if game.station.stack.reaches_hub() { "Let the last bale go" } else { "Set the bale" }
+    <Key label="Space"/>
   </button>
+}
+
+// A penciled reminder of a button's key. The style sheet writes it, where there's room for it.
+view Key(label: Str) {
+  <span class="key" aria-hidden="true" data-key={label}></span>
 }

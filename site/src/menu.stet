@@ -2,6 +2,7 @@
 import icons { Icon }
 import widgets/dialog
 import ./game
+import ./help
 import ./rules/logbook { RingNumber, ring_after }
 import ./words
 
@@ -38,6 +39,9 @@ pub view Menu() {
         on.click={leave_for(game.ring)}
       >
         <Icon name={icons.rotate_ccw}/>
+      </button>
+      <button class="ghost icon" aria-label="How to play" data-tip="How to play" on.click={help.show(true)}>
+        <Icon name={icons.book_open}/>
       </button>
     </div>
   </nav>

@@ -1,0 +1,45 @@
+import test_tabs { css, role, wait }
+import ./helpers { fetch, figures, note, open_game, tags }
+
+with test_tabs
+
+test "the keys choose a seed, work the fields and set a bale" {
+  tab = open_game()
+  for key in ["w", "2", "o", "3", "b", "4", "p", "5", "9"] { tab.press(key) }
+  wait(1s)
+  expect tags(tab)[..5] == ["Cut 60 g", "Wheat 5 g", "Oats 5 g", "Barley 6 g", "Sow"]
+  tab.press("h")
+  expect note(tab) == "Let go of the bale now."
+  tab.press("space")
+  expect figures(tab)[2] == "60 g"
+}
+
+test "Space sets the bale, and doesn't also press the field that was just clicked" {
+  tab = open_game()
+  fetch(tab, 1)
+  tab.press("space")
+  tab.press("space")
+  expect figures(tab)[2] == "60 g" and tags(tab)[0] == "Sow"
+  expect note(tab) == "You have no bale in your hands yet."
+}
+
+test "a key that's held down works its field once" {
+  tab = open_game()
+  tab.key_down("1")
+  tab.key_repeat("1")
+  tab.key_up("1")
+  expect tags(tab)[0] == "Sow"
+}
+
+test "nothing grows or is cut while the help is open" {
+  tab = open_game()
+  before = tags(tab)
+  tab.press("?")
+  expect tab.is_visible(role(:dialog, "How to play"))
+  tab.press("1")
+  wait(2s)
+  tab.press("escape")
+  expect tags(tab) == before
+  wait(1s)
+  expect tags(tab) != before
+}
