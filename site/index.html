@@ -3,6 +3,7 @@
 <head>
   <meta charset="utf-8">
   <meta name="viewport" content="width=device-width, initial-scale=1">
+  <meta name="description" content="Stack bales toward the hub of a spinning station. Your only counterweight is the grain growing overhead.">
   <title>The Harvest Tower</title>
   %SCRIPTS%
   %STYLES%

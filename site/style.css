@@ -25,8 +25,10 @@ body { margin: 0; background: var(--paper); color: var(--graphite) }
 main {
   display: grid;
   grid-template-columns: minmax(0, 1fr);
-  grid-template-rows: auto minmax(300px, 1fr);
+  grid-template-rows: auto auto minmax(340px, 1fr);
   min-height: 100dvh;
+  background: var(--white-card);
+  color: var(--graphite);
   font-variant-numeric: lining-nums tabular-nums;
 }
 
@@ -34,6 +36,8 @@ main {
 .slip { padding: 0.5rem 0.75rem; background: var(--white-card) }
 
 dialog { border: var(--pencil-line); background: var(--white-card) }
+dialog::backdrop { background: rgb(112 92 70 / 0.3) }
+button.primary { background: var(--graphite); font-size: 1rem }
 
 h1 { margin: 0; font-size: 1.25rem; font-weight: 400; line-height: 1.05 }
 .motto { display: none; margin: 0.6rem 0 0; color: var(--soft-graphite); font-size: 0.95rem; font-style: italic; line-height: 1.3 }
@@ -60,16 +64,23 @@ h1 { margin: 0; font-size: 1.25rem; font-weight: 400; line-height: 1.05 }
 .ledger dd { margin: 0 }
 
 .tools { display: grid; gap: 0.6rem }
-.readings { display: grid; grid-template-columns: 7rem 1fr; align-items: center; gap: 0.7rem 1rem }
+.readings { display: grid; grid-template-columns: 6rem 1fr; align-items: center; gap: 0.7rem 1rem }
+
+/* A squarish window has room for two columns of controls. */
+@media (min-width: 700px) and (aspect-ratio < 3 / 2) {
+  main { grid-template-columns: 3fr 2fr; grid-template-rows: auto minmax(340px, 1fr) }
+  header, nav { align-self: center }
+  .stage, .note, .ending { grid-column: 1 / -1 }
+}
 
 /* A wide window is filled by the ring, and the cards lie on its corners. */
-@media (min-aspect-ratio: 7 / 5) {
+@media (min-aspect-ratio: 3 / 2) {
   main { position: fixed; inset: 0; grid-template-rows: 1fr; --margin: 2.4vh }
 
   .slip {
     position: absolute;
     z-index: 1;
-    width: clamp(9rem, 50vw - 50vh, max(16rem, 30vh));
+    width: clamp(9rem, 50vw - 53vh, max(16rem, 30vh));
     padding: clamp(0.4rem, 2vh, 1.1rem);
     border: var(--pencil-line);
     box-shadow: var(--lifted);
@@ -82,12 +93,13 @@ h1 { margin: 0; font-size: 1.25rem; font-weight: 400; line-height: 1.05 }
 
   .note {
     position: absolute;
-    top: 28.5vh;
+    top: 30vh;
     left: calc(50% - 19vh);
     width: 38vh;
     height: 9vh;
     background: none;
     font-size: max(2.25vh, 0.72rem);
+    text-shadow: 0 0 0.25em var(--paper), 0 0 0.25em var(--paper), 0 0 0.5em var(--paper);
     pointer-events: none;
   }
 

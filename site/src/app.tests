@@ -89,3 +89,14 @@ test "a sky full of wheat overstrains the stack, which warns for four seconds an
   expect note(tab) == "The stack gave way, and you lost 1 bale."
   expect figures(tab)[2] == "0 g"
 }
+
+test "the ring, its tags and the tools all fit, on a phone, a tablet or a desk" {
+  (width, height) = each((360, 640), (760, 360), (768, 1024), (1024, 768), (1200, 800), (1920, 950))
+  tab = open_game(width: width, height: height)
+  expect not tab.overflows_horizontally(css("html, .slip"))
+  expect tab.bounding_box(css("#ring")).height >= 335.0
+  button = tab.bounding_box(css(".set-bale"))
+  expect button.y + button.height <= F64(height)
+  boxes = tab.bounding_boxes(css(".tag, .slip, .note"))
+  for i, box in boxes { expect boxes[..i].filter(other => other.overlaps(box)) == [] }
+}

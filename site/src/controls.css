@@ -45,13 +45,13 @@
 
 .key { display: none }
 
-@media (min-aspect-ratio: 7 / 5) {
+@media (min-aspect-ratio: 3 / 2) {
   .seeds { grid-template-columns: 1fr }
-  .seed { grid-template: auto auto / 3.2rem 1fr; position: relative; justify-items: start; padding: 0.6vh 0.5rem }
+  .seed { grid-template: auto auto / 2.8rem 1fr; position: relative; justify-items: start; padding: 0.6vh 0.5rem }
   .swatch { grid-row: span 2 }
 }
 
-@media (min-aspect-ratio: 3 / 2) and (min-height: 640px) {
+@media (min-aspect-ratio: 8 / 5) and (min-height: 640px) {
   .key { display: inline; color: var(--soft-graphite); font-size: 0.8rem; font-style: italic; font-weight: 400 }
   .key::after { content: attr(data-key) }
   .seed .key { position: absolute; top: 0.35rem; right: 0.5rem }

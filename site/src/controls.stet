@@ -42,7 +42,7 @@ pub view SetBale() {
     disabled={not @is_holding}
     on.click={game.set_bale()}
   >
-    if game.station.stack.reaches_hub() { "Let the last bale go" } else { "Set the bale" }
+    if game.station.stack.reaches_hub() { "Let it go" } else { "Set the bale" }
     <Key label="Space"/>
   </button>
 }

@@ -4,6 +4,6 @@ p { margin: 0; color: var(--soft-graphite); font-size: 0.95rem; font-style: ital
 
 @keyframes arrive { from { opacity: 0; visibility: hidden } }
 
-@media (min-aspect-ratio: 7 / 5) {
+@media (min-aspect-ratio: 3 / 2) {
   .ending { right: var(--margin); bottom: var(--margin) }
 }

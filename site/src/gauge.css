@@ -22,6 +22,6 @@ figcaption { display: none; flex-wrap: wrap; justify-content: center; gap: 0 0.9
 .verdict { margin: 0 0 0.2em; font-weight: 700; white-space: nowrap }
 .alarm { color: var(--red-pencil) }
 
-@media (min-aspect-ratio: 7 / 5) and (min-height: 640px) {
+@media (min-aspect-ratio: 3 / 2) and (min-height: 640px) {
   figcaption { display: flex }
 }

@@ -14,7 +14,7 @@ pub fn show(is_shown: Bool) {
 pub view Help() {
   if @is_open {
     <dialog.Dialog class="help" aria-label="How to play" on.close={show(false)}>
-      <h2>"How to play"</h2>
+      <h2 tabindex="-1" autofocus>"How to play"</h2>
       <p>
         <b>"Sow. "</b>
         "Choose a seed, and press a bare field. It gains weight as it ripens, and that’s all "

@@ -4,7 +4,7 @@ p { display: grid; min-width: 3.5rem; margin: 0; font-size: 1.05rem; line-height
 small { color: var(--soft-graphite); font-size: 0.85rem; font-style: italic; white-space: nowrap }
 button { font-size: 1rem }
 
-@media (min-aspect-ratio: 7 / 5) {
+@media (min-aspect-ratio: 3 / 2) {
   nav.slip { display: grid; justify-content: stretch; padding: 0.4rem }
   .aids { padding-top: 0.2rem; border-top: var(--faint-line) }
 }

@@ -2,7 +2,7 @@
 .picture, canvas { position: absolute; width: 100%; height: 100% }
 .aimed { cursor: pointer }
 
-@media (min-aspect-ratio: 7 / 5) {
+@media (min-aspect-ratio: 3 / 2) {
   .stage { border: none }
 }
 
