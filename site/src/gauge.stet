@@ -7,18 +7,21 @@ import ./rules/station { endurance }
 import ./rules/wobble { moment }
 import ./words
 
-// The dial is ruled in gram-meters. A pin that would be off it stays at this edge.
-const edge = 182.0
+// The dial is a lens. It enlarges the middle, where the fine balancing is done, and squeezes any
+// moment at all inside its edge. This is its units to a gram-meter, that far from the middle.
+fn enlargement(gram_meters: F64) -> F64 { 190.0 / gram_meters.hypot(85.0) }
 
 fn on_dial(load: Load) -> Vec2<F64> {
-  at = moment(load) * vec2(1.0, -1.0)
-  (at * edge / max(at.length(), edge)).map(part => part.round_to(1))
+  at = moment(load) * enlargement(moment(load).length())
+  vec2(at.x.round_to(1), -at.y.round_to(1))
 }
+
+fn circle_for(limit: Int) -> F64 { on_dial(Load { mass: 0, moment_x: limit, moment_y: 0 }).x }
 
 pub view Gauge() {
   live pin = on_dial(game.station.load())
   live later = on_dial(game.outlook)
-  live limit = F64(game.station.stack.limit()) / F64(gram_meter)
+  live limit = circle_for(game.station.stack.limit())
 
   <figure>
     <svg
@@ -31,7 +34,7 @@ pub view Gauge() {
       <circle
         class="steady"
         class.holds-pin={game.station.is_steady()}
-        r={steady_limit / gram_meter}
+        r={circle_for(steady_limit)}
       />
       <path class="axes" d="M-198 0H198M0 -198V198"/>
       if not game.station.stack.bales.is_empty() {

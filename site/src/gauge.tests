@@ -4,17 +4,18 @@ import ./helpers { fetch, field, figures, open_game }
 with test_tabs
 
 // On the first ring, the landmarks and the farmer have a moment of (-2.39, -34.76) g·m. The two
-// fields of oats cancel out, and the barley adds half a g·m for each of its grams.
+// fields of oats cancel out, and the barley adds half a g·m for each of its grams. The dial shows a
+// moment m at 190 m / √(m² + 85²).
 test "the gauge and the figures follow a bale from its field to the stack" {
   tab = open_game()
-  expect tab.attribute(css(".pin"), "transform") == "translate(-2.4 16.8)"
+  expect tab.attribute(css(".pin"), "transform") == "translate(-5.2 36.7)"
   expect figures(tab) == ["18 mm", "156 g", "0 g"]
   expect tab.texts(css(".verdict")) == ["Steady"]
-  expect tab.attribute(css(".steady"), "r") == "40" and tab.count(css(".limit")) == 0
+  expect tab.attribute(css(".steady"), "r") == "80.9" and tab.count(css(".limit")) == 0
 
   // This takes 30 g·m from the left, and puts 29.76 on the farmer's side.
   fetch(tab, 1)
-  expect tab.attribute(css(".pin"), "transform") == "translate(27.6 43.5)"
+  expect tab.attribute(css(".pin"), "transform") == "translate(52.8 83.2)"
   expect figures(tab) == ["54 mm", "102 g", "0 g"]
   expect tab.texts(css(".verdict")) == ["Your side is heavy"]
 
@@ -22,21 +23,21 @@ test "the gauge and the figures follow a bale from its field to the stack" {
   expect tab.texts(css(".verdict")) == ["Steady"]
   tab.click("Set the bale")
   expect figures(tab) == ["41 mm", "132 g", "60 g"]
-  expect tab.attribute(css(".limit"), "r") == "166"
+  expect tab.attribute(css(".limit"), "r") == "169.1"
 }
 
 test "the cross shows where the pin will settle, and what the hovered field would change" {
   tab = open_game()
-  expect tab.attribute(css(".later"), "transform") == "translate(-2.4 -10.2)"
+  expect tab.attribute(css(".later"), "transform") == "translate(-5.3 -22.7)"
 
   // Ripe barley in field 7 adds 31.86 g·m along each axis.
   tab.hover(field(7))
-  expect tab.attribute(css(".later"), "transform") == "translate(29.5 -42.1)"
+  expect tab.attribute(css(".later"), "transform") == "translate(56.4 -80.5)"
   tab.hover(css("h1"))
-  expect tab.attribute(css(".later"), "transform") == "translate(-2.4 -10.2)"
+  expect tab.attribute(css(".later"), "transform") == "translate(-5.3 -22.7)"
   tab.click(field(7))
   wait(15s)
-  expect tab.attribute(css(".pin"), "transform") == "translate(29.5 -42.1)"
+  expect tab.attribute(css(".pin"), "transform") == "translate(56.4 -80.5)"
   expect tab.texts(css(".verdict")) == ["The sky is heavy"]
   tab.click(css("#plow"))
   tab.click(field(1))

@@ -39,6 +39,12 @@ pub fn Sketch.pencil(self, opacity: F64, width: F64 = 0.8, color: Color = graphi
   @pen.stroke()
 }
 
+pub fn Sketch.dash(self, opacity: F64, width: F64 = 0.8, color: Color = graphite) {
+  @pen.set_line_dash([5.0, 4.0])
+  @pencil(opacity, width: width, color: color)
+  @pen.set_line_dash(List<F64>())
+}
+
 pub fn Sketch.line(self, places: [Place], opacity: F64) {
   @begin()
   @trace(places)

@@ -15,7 +15,7 @@ pub fn draw(sketch: Sketch) {
   sketch.pen.fill_rect(0, 0, size.x, size.y)
   draw_grid(sketch)
   draw_stars(sketch)
-  draw_moon(sketch, 0.9, 0.205, 0.022)
+  draw_moon(sketch, 5.9, 0.235, 0.022)
   draw_moon(sketch, 3.4, 0.62, 0.06)
 }
 

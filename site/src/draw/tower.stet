@@ -3,7 +3,7 @@ import browser
 import vectors { vec3 }
 import ../rules/balance { Weight, gram }
 import ../rules/crops { course_mass }
-import ../rules/stack { Bale, course_height, pressure }
+import ../rules/stack { Bale, course_height, pressure, summit }
 import ../rules/station { Station }
 import ../rules/wobble { heading }
 import ./camera { Place, radius }
@@ -20,10 +20,19 @@ pub fn draw_stack(sketch: Sketch, station: Station) {
   yard = Footing { origin: vec3(0.0, -radius, 0.0) }
   solids.shadow(sketch, yard, 58.0, 40.0)
   block(sketch, yard, rectangle(-70.0, -5.0, 70.0, 0.0), 42.0, basswood.mix(card, 0.35))
+  if not station.stack.reaches_hub() { draw_plan(sketch, yard, station.stack.courses()) }
   sway = station.sway()
   for bale in station.stack.bales {
     draw_bale(sketch, swung(bale, station.stack.courses(), sway), bale.crop.mass())
   }
+}
+
+// What's left to build is penciled in. It's also a plumb line to time a hasty bale by.
+fn draw_plan(sketch: Sketch, yard: Footing, courses: Int) {
+  (wide, built, top) = (bale_half_width, F64(courses * course_height), F64(summit * course_height))
+  sketch.begin()
+  sketch.trace(yard.cutout([(-wide, built), (-wide, top), (wide, top), (wide, built)], bale_depth))
+  sketch.dash(0.45)
 }
 
 // The stack bends like a reed, and its top bale moves by the whole of the sway.
