@@ -34,12 +34,10 @@ pub view Seeds() {
 }
 
 pub view SetBale() {
-  live is_holding = game.station.hands is :carrying(cargo) and cargo.has_arrived()
-
   <button
     class="set-bale plain"
     class.ready={game.station.is_steady()}
-    disabled={not @is_holding}
+    disabled={not game.station.hands.is_holding()}
     on.click={game.set_bale()}
   >
     if game.station.stack.reaches_hub() { "Let it go" } else { "Set the bale" }

@@ -9,6 +9,7 @@ import ./rules/layout { Layout }
 import ./rules/logbook { Logbook, RingNumber }
 import ./rules/moves { Move, Tool }
 import ./rules/station { Station }
+import ./sound
 import ./words
 
 live saved = storage.slot("harvest-tower", Logbook {})
@@ -89,6 +90,8 @@ pub fn work(field: Field) {
   }
 
   remark(none)
+  sound.wake()
+  sound.play(if move is :sow(_, _) { :sown(field) } else { :cut })
 }
 
 pub fn set_bale() {
@@ -97,8 +100,12 @@ pub fn set_bale() {
     return
   }
 
-  if landing is :missed(bale) { lose(bale) }
-  if landing == :floating { record_finish() }
+  match landing {
+    :stacked(_) => sound.play(:stacked(@station.stack.courses()))
+    :missed(bale) => lose([bale])
+    :floating => record_finish()
+  }
+
   remark(words.landing(landing))
 }
 
@@ -106,6 +113,7 @@ fn record_finish() {
   (number, time) = (@ring, @station.clock)
   @finish = Finish { time, bales_lost: @bales_lost }
   @saved.change(it => it.record(number, time))
+  sound.play(:finish)
 }
 
 task keep_time {
@@ -124,13 +132,35 @@ task keep_time {
 
 fn advance(frame: Frame) {
   toppled = @station.advance(frame)
-  for bale in toppled { lose(bale) }
-  if not toppled.is_empty() { remark(words.collapse(toppled.size)) }
+  if not toppled.is_empty() {
+    lose(toppled)
+    remark(words.collapse(toppled.size))
+  }
+
   now = @station.clock
   @fallen.retain(bale => now - bale.since < debris.lifetime)
 }
 
-fn lose(bale: Weight) {
-  @fallen.push(Fallen { bale, since: @station.clock })
-  @bales_lost += 1
+fn lose(bales: [Weight]) {
+  for bale in bales { @fallen.push(Fallen { bale, since: @station.clock }) }
+  @bales_lost += bales.size
+  sound.play(:fall)
+}
+
+task chime_when_steady {
+  run while @station.hands.is_holding() and @station.is_steady()
+
+  sound.play(:steady)
+}
+
+task creak_when_strained {
+  run while @station.is_overstrained() and not @is_paused
+
+  loop {
+    sound.play(:creak)
+    await sleep(1s)
+
+    // The game stands still in a hidden tab, and so should the noise.
+    _ = await Window.next_frame()
+  }
 }

@@ -4,6 +4,7 @@ import widgets/dialog
 import ./game
 import ./help
 import ./rules/logbook { RingNumber, ring_after }
+import ./sound
 import ./words
 
 pub view Menu() {
@@ -40,8 +41,22 @@ pub view Menu() {
       >
         <Icon name={icons.rotate_ccw}/>
       </button>
-      <button class="ghost icon" aria-label="How to play" data-tip="How to play" on.click={help.show(true)}>
+      <button
+        class="ghost icon"
+        aria-label="How to play"
+        data-tip="How to play"
+        on.click={help.show(true)}
+      >
         <Icon name={icons.book_open}/>
+      </button>
+      <button
+        class="ghost icon"
+        aria-label="Mute"
+        data-tip="Mute"
+        aria-pressed={sound.is_muted}
+        on.click={sound.toggle()}
+      >
+        <Icon name={if sound.is_muted { icons.volume_x } else { icons.volume_2 }}/>
       </button>
     </div>
   </nav>

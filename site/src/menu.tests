@@ -45,3 +45,11 @@ test "a logbook that can't be read starts from the first ring" {
   tab.reload()
   expect tab.texts(css(".rings p")) == ["Ring 1 0:00"]
 }
+
+test "the sound stays muted after a reload" {
+  tab = open_game()
+  expect tab.attribute("Mute", "aria-pressed") == "false"
+  tab.click("Mute")
+  tab.reload()
+  expect tab.attribute("Mute", "aria-pressed") == "true"
+}

@@ -41,6 +41,8 @@ pub fn Hands.cargo(self) -> Cargo? {
   }
 }
 
+pub fn Hands.is_holding(self) -> Bool { self is :carrying(cargo) and cargo.has_arrived() }
+
 pub fn Hands.weight(self) -> Weight { @cargo()?.weight() else Weight { mass: 0, at: axis } }
 
 pub fn Hands.after(self, frame: Frame) -> Hands {
