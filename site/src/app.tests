@@ -4,6 +4,7 @@ import ./helpers { fetch, field, figures, note, open_game, tags }
 with test_tabs
 
 test "each crop ripens to the weight that its packet gives, in the time that it gives" {
+  set_time_limit(2m)
   (crop, packet, seconds, halfway, ripe) = each(
     ("oats", "Oats 60 g in 12 s", 12, "Oats 30 g", "Cut 60 g"),
     ("barley", "Barley 90 g in 15 s", 15, "Barley 45 g", "Cut 90 g"),
@@ -35,6 +36,7 @@ test "a green field isn't cut, and nor is a second while a bale is in hand" {
 test "the plow clears one field, and is then put away" {
   tab = open_game()
   tab.click(css("#plow"))
+  expect note(tab) == "Choose a field to plow under."
   expect tags(tab)[..2] == ["Plow 60 g", "Bare"]
   tab.click(field(5))
   expect tags(tab)[4] == "Sow" and tags(tab)[0] == "Cut 60 g"
@@ -53,6 +55,7 @@ test "the fields and the tower can be pressed in the picture itself" {
 }
 
 test "the note leads a newcomer through the first two bales" {
+  set_time_limit(2m)
   tab = open_game()
   expect note(tab) == "Cut a ripe field for a bale."
   fetch(tab, 1)
@@ -66,11 +69,17 @@ test "the note leads a newcomer through the first two bales" {
   expect note(tab) == "Sow barley in field 6."
   tab.click(field(6))
   expect note(tab) == "The ring is loping. Wait for the barley to catch up."
-  wait(6s)
+  wait(3s)
+  tab.click("Hint")
+  expect note(tab) == "There’s nothing to do but wait."
+  wait(3s)
+  expect note(tab) == "Let go of the bale now."
+  wait(1s)
   expect note(tab) == "The ring is steady. Set the bale."
 }
 
 test "a sky full of wheat overstrains the stack, which warns for four seconds and then falls" {
+  set_time_limit(2m)
   tab = open_game()
   fetch(tab, 1)
   tab.click("Set the bale")
@@ -81,6 +90,8 @@ test "a sky full of wheat overstrains the stack, which warns for four seconds an
   // seconds.
   wait(18s)
   expect tab.texts(css(".verdict")) == ["The sky is heavy"]
+  tab.click(field(2))
+  expect note(tab) == "That field isn’t ripe yet."
   wait(3750ms)
   expect note(tab) == "The stack is giving way! The sky is heavy."
   expect tab.attribute(css(".strain"), "stroke-dasharray") == "3750 4000"
@@ -91,6 +102,7 @@ test "a sky full of wheat overstrains the stack, which warns for four seconds an
 }
 
 test "the ring, its tags and the tools all fit, on a phone, a tablet or a desk" {
+  set_time_limit(2m)
   (width, height) = each((360, 640), (760, 360), (768, 1024), (1024, 768), (1200, 800), (1920, 950))
   tab = open_game(width: width, height: height)
   expect not tab.overflows_horizontally(css("html, .slip"))
@@ -99,4 +111,21 @@ test "the ring, its tags and the tools all fit, on a phone, a tablet or a desk" 
   expect button.y + button.height <= F64(height)
   boxes = tab.bounding_boxes(css(".tag, .slip, .note"))
   for i, box in boxes { expect boxes[..i].filter(other => other.overlaps(box)) == [] }
+}
+
+// After 2 seconds the moment is (-2.4, -69.1) g·m, and the sway is 288° through its swing. That's a
+// push of 66.4 to the left, which moves a stack of two courses by a sixteenth as many millimeters.
+test "a bale that's set in haste lands crooked, and the page says by how much" {
+  tab = open_game()
+  for number in [1, 9] {
+    fetch(tab, number)
+    tab.click("Set the bale")
+  }
+
+  expect note(tab) == "That bale landed 4 mm crooked, which weakens the stack."
+}
+
+test "pressing things at random does no harm" {
+  set_time_limit(2m)
+  open_game().run_random_steps(40)
 }

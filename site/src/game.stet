@@ -42,17 +42,28 @@ pub live outlook = if @hovered is some(field) {
   forecast(@station, @station.fields)
 }
 
-// A remark on what has just happened. It goes after a few seconds, or at the next move.
-var notice: Text? = none
-pub live note = @notice else words.guidance(@station)
+// A notice goes after a few seconds, or at the next move. A hint keeps up with the game meanwhile.
+type Notice = hint | remark(Text)
+var notice: Notice? = none
 
-action remark(text: Text?) {
+// Nothing may hide the warning that the stack is about to fall.
+pub live note = match @notice {
+  _ if @station.is_overstrained() => words.warning(@station)
+  _ if @is_plowing => "Choose a field to plow under."
+  some(:hint) => words.hint(@station)
+  some(:remark(text)) => text
+  none => words.guidance(@station)
+}
+
+action post(notice: Notice?) {
   restart if running
 
-  @notice = text
+  @notice = notice
   await sleep(4s)
   @notice = none
 }
+
+fn remark(text: Text?) { post(text.map(said => Notice.remark(said))) }
 
 pub fn start(number: RingNumber) {
   @ring = number
@@ -67,7 +78,7 @@ pub fn start(number: RingNumber) {
 
 pub fn set_paused(is_paused: Bool) { @is_paused = is_paused }
 
-pub fn ask_for_hint() { remark(words.hint(@station)) }
+pub fn ask_for_hint() { post(Notice.hint) }
 
 pub fn choose_seed(crop: Crop) {
   @seed = crop

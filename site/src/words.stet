@@ -25,10 +25,10 @@ table heavy(side: Side) -> Str {
   :right => "The right is heavy"
 }
 
+pub fn warning(station: Station) -> Text { "The stack is giving way! {heavy(station.load().heavy_side())}." }
+
 // The running note says what's needed, and leaves the choice of field to the player.
 pub fn guidance(station: Station) -> Text {
-  side = station.load().heavy_side()
-  if station.is_overstrained() { return "The stack is giving way! {heavy(side)}." }
   match advise(station) {
     :set_bale if station.stack.reaches_hub() => "It weighs next to nothing. Let it go."
     :set_bale if station.stack.bales.is_empty() => "Set the first bale on the ground."
