@@ -6,6 +6,7 @@ import ./draw/grain { field_angle, ripeness }
 import ./draw/scene
 import ./draw/targets { Target, target_at }
 import ./game
+import ./rules/balance { Pin }
 import ./rules/fields { Field, field_count }
 import ./rules/moves { Move }
 import ./words
@@ -14,13 +15,23 @@ var size: Pixel = vec2(0.0, 0.0)
 
 var aimed: Target? = none
 
-live viewpoint = camera_now()
+var prefers_stillness = false
 
-fn camera_now() -> Camera {
+live viewpoint = if @prefers_stillness { still_view() } else { moving_view() }
+
+fn moving_view() -> Camera {
   (pin, clock) = (game.station.pin(), game.station.clock)
   inside = Camera.inside(@size, pin, clock)
   finish = game.finish else return inside
   inside.drawn_back(pin, clock - finish.time)
+}
+
+// For someone who has asked for less motion, the ring and the stars hold still. The stack sways as
+// ever.
+fn still_view() -> Camera {
+  centered = Pin { x: 0, y: 0 }
+  inside = Camera.inside(@size, centered, 0)
+  if game.finish is none { inside } else { inside.drawn_back(centered, camera.upright_again) }
 }
 
 pub view Stage() {
@@ -98,13 +109,14 @@ fn animate(canvas: HTMLCanvasElement) {
   pen = canvas.get_context("2d") else return
   loop {
     @size = fit(canvas, pen)
+    @prefers_stillness = Window.matches_media("(prefers-reduced-motion: reduce)")
     scene.draw(pen, @viewpoint, game.station, game.fallen)
     _ = await Window.next_frame()
   }
 }
 
 // Gives a canvas a pixel for each of the screen's, and returns its size in CSS pixels.
-pub fn fit(canvas: HTMLCanvasElement, pen: CanvasRenderingContext2D) -> Pixel {
+fn fit(canvas: HTMLCanvasElement, pen: CanvasRenderingContext2D) -> Pixel {
   shown = vec2(F64(canvas.client_width), F64(canvas.client_height))
   density = window.device_pixel_ratio
   width = (shown.x * density).round().to_int_clamped()

@@ -1,5 +1,5 @@
 import test_tabs { TestColor, css, open_tab, wait }
-import ./helpers { open_game }
+import ./helpers { field, open_game }
 
 with test_tabs
 
@@ -43,4 +43,14 @@ test "the brass pin is drawn at the center of mass" {
 fn is_brass(tab: test_tabs.BrowserTab, x: F64, y: F64) -> Bool {
   color = tab.color_at(css("#ring"), x, y)
   color.r - color.b > 110 and color.b < 100
+}
+
+test "the ring lopes, unless the player has asked for less motion" {
+  is_reduced = each(false, true)
+  tab = open_game()
+  tab.set_reduced_motion(is_reduced)
+  wait(250ms)
+  before = tab.bounding_box(field(5))
+  wait(2s)
+  expect (tab.bounding_box(field(5)) == before) == is_reduced
 }

@@ -17,7 +17,10 @@ const inside_distance = 430.0
 const inside_share = 0.41
 
 // At the end, the view takes this many milliseconds to draw back.
-pub const reveal_time = 6000
+const reveal_time = 6000
+
+// By then the finished wheel has been seen to make one whole turn.
+pub const upright_again = reveal_time / 2 + wobble.turn_time
 
 pub data Camera {
   size: Pixel,

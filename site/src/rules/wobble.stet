@@ -3,7 +3,7 @@ import math { tau }
 import vectors { Vec2, vec2 }
 import ./balance { Load, Pin, gram_meter }
 
-const turn_time = 10_000
+pub const turn_time = 10_000
 const sways_a_turn = 4
 
 // A stack sways further as it grows, until it's this many courses tall.
