@@ -25,7 +25,9 @@ table heavy(side: Side) -> Str {
   :right => "The right is heavy"
 }
 
-pub fn warning(station: Station) -> Text { "The stack is giving way! {heavy(station.load().heavy_side())}." }
+pub fn warning(station: Station) -> Text {
+  "The stack is giving way! {heavy(station.load().heavy_side())}."
+}
 
 // The running note says what's needed, and leaves the choice of field to the player.
 pub fn guidance(station: Station) -> Text {

@@ -40,7 +40,11 @@ pub fn draw_limits(sketch: Sketch, station: Station) {
 
   sketch.begin()
   sketch.trace(arc(0.0, tau, F64(station.stack.limit()) / mass, 0.0))
-  if station.is_overstrained() { sketch.dash(1.0, width: 1.6, color: red_pencil) } else { sketch.dash(0.6) }
+  if station.is_overstrained() {
+    sketch.dash(1.0, width: 1.6, color: red_pencil)
+  } else {
+    sketch.dash(0.6)
+  }
 }
 
 pub fn pin_place(pin: Pin) -> Place { vec3(F64(pin.x), F64(pin.y), 0.0) / 1000.0 }

@@ -106,6 +106,7 @@ pub fn Stack.add(edit self, crop: Crop, slip: Slip) {
 // Takes off the top third of the bales, rounded up, and returns them.
 pub fn Stack.topple(edit self) -> List<Bale> {
   claim @bales + result == old @bales
+  claim result.size == (old @bales.size).ceil_div(3)
 
   standing = @bales.size * 2 / 3
   fallen: List<Bale> = @bales[standing..]

@@ -4,7 +4,7 @@ import ./crops { Crop, Frame, Planting }
 import ./fields { Field, Fields, field_center }
 import ./hands { Cargo, Hands }
 import ./layout { Layout, Lots }
-import ./stack { Slip, Stack, course_height, resting_y, steady_limit }
+import ./stack { Bale, Slip, Stack, course_height, resting_y, steady_limit }
 import ./wobble
 
 // The empty ring, with its lamp and its ladder, is in balance.
@@ -88,7 +88,8 @@ pub fn Station.is_overstrained(self) -> Bool {
 }
 
 pub fn Station.sow(edit self, field: Field, crop: Crop) {
-  claim if fails { identical(self, old self) }
+  claim succeeds == (old @fields.plots[field] is none)
+  claim if fails { identical(self, old self) } else { @fields.plots[field] == Planting { crop } }
 
   if @fields.plots[field] is not none { fail Refusal.field_in_use }
   @fields.sow(field, crop)
@@ -138,6 +139,13 @@ pub fn Station.place(edit self) -> Landing {
     succeeds and (result == :stacked(0) or result == :floating)
   }
 
+  // Only the last bale floats, and any that's stacked goes on top of those that were there.
+  claim if succeeds { (result == :floating) == old @stack.reaches_hub() }
+  claim if succeeds { (result == :floating) == @is_finished() }
+  claim if succeeds and result is :stacked(slip) and old @hands is :carrying(cargo) {
+    @stack.bales == old @stack.bales + [Bale { crop: cargo.crop, base: old @stack.courses(), slip }]
+  }
+
   :carrying(cargo) = @hands else fail Refusal.no_bale
   if not cargo.has_arrived() { fail Refusal.no_bale }
   if @stack.reaches_hub() {
@@ -158,6 +166,8 @@ pub fn Station.place(edit self) -> Landing {
 pub fn Station.advance(edit self, frame: Frame) -> List<Weight> {
   // The stack never falls without a warning.
   claim if old @strain + frame < endurance { result.is_empty() and @stack == old @stack }
+  claim @strain <= old @strain + frame
+  claim if @strain > old @strain { not @is_steady() }
   claim @is_finished() == old @is_finished()
 
   @clock = @clock.saturating_add(frame)
