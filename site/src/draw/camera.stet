@@ -16,6 +16,9 @@ const inside_distance = 430.0
 // The floor's radius on the screen, as a share of the screen's shorter side.
 const inside_share = 0.41
 
+// Beyond this many millimeters the eye follows the hub, so that no field lopes off the screen.
+const widest_lope = 60.0
+
 // At the end, the view takes this many milliseconds to draw back.
 const reveal_time = 6000
 
@@ -40,11 +43,12 @@ pub data Camera {
 
 // The view keeps the farmer upright, so the stars turn and the ring only lopes.
 pub fn Camera.inside(size: Pixel, pin: Pin, clock: Int) -> Camera {
+  lope = wobble.lope(pin, clock)
   Camera {
     size,
     zoom: inside_share * min(size.x, size.y) / radius,
     distance: inside_distance,
-    shift: wobble.lope(pin, clock),
+    shift: lope * widest_lope / max(lope.length(), widest_lope),
     sky_angle: -wobble.spin(clock),
   }
 }

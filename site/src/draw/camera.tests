@@ -30,3 +30,8 @@ test "in the end the pin and the stars stand still, and the whole wheel is in vi
   rim = camera.project(polar(F64(degrees).to_radians(), radius + 22.0, half_width))
   expect 0.0 < rim.y < 1000.0 and 300.0 < rim.x < 1300.0
 }
+
+test "the floor stays on the screen, however far out the pin is" (x: i16, y: i16, degrees: u16) {
+  camera = Camera.inside(screen, Pin { x: Int(x) * 16, y: Int(y) * 16 }, 0)
+  expect 40.0 < camera.project(polar(F64(degrees).to_radians(), radius, 0.0)).y < 960.0
+}
