@@ -2,13 +2,13 @@
 import browser
 import math { pi, tau }
 import vectors { vec2, vec3 }
-import ../rules/balance { Pin }
 import ../rules/stack { steady_limit }
 import ../rules/station { Station }
 import ./camera { Place }
 import ./hull { arc }
 import ./materials { brass, card, css, graphite, lamplight, red_pencil, shaded }
 import ./sketch { Sketch }
+import ./tower { center_shift }
 
 const lamp: Place = vec3(0.0, 0.0, -80.0)
 const lamp_radius = 66.0
@@ -30,16 +30,21 @@ pub fn draw_lamp(sketch: Sketch) {
   }
 }
 
-// A limit on the moment is a circle for the pin, which shrinks as the whole ring gets heavier.
+// A limit on the moment is a circle for the pin, which shrinks as the whole ring gets heavier. It
+// moves with the stack's sway as the pin does, so that swaying alone never takes the pin across it.
+fn circle_for(limit: Int, station: Station) -> List<Place> {
+  shift = center_shift(station)
+  arc(0.0, tau, F64(limit) / F64(station.load().mass), 0.0).map(place => place + shift)
+}
+
 pub fn draw_limits(sketch: Sketch, station: Station) {
-  mass = F64(station.load().mass)
   sketch.begin()
-  sketch.trace(arc(0.0, tau, F64(steady_limit) / mass, 0.0))
+  sketch.trace(circle_for(steady_limit, station))
   sketch.pencil(0.85, width: 1.1)
   if station.stack.bales.is_empty() { return }
 
   sketch.begin()
-  sketch.trace(arc(0.0, tau, F64(station.stack.limit()) / mass, 0.0))
+  sketch.trace(circle_for(station.stack.limit(), station))
   if station.is_overstrained() {
     sketch.dash(1.0, width: 1.6, color: red_pencil)
   } else {
@@ -47,14 +52,18 @@ pub fn draw_limits(sketch: Sketch, station: Station) {
   }
 }
 
-pub fn pin_place(pin: Pin) -> Place { vec3(F64(pin.x), F64(pin.y), 0.0) / 1000.0 }
+fn pin_place(station: Station) -> Place {
+  pin = station.pin()
+  vec3(F64(pin.x), F64(pin.y), 0.0) / 1000.0 + center_shift(station)
+}
 
 // The pin is seen end on, so its head is right over the center of mass, and only its shadow has a
 // shaft.
-pub fn draw_pin(sketch: Sketch, pin: Pin) {
-  head = sketch.camera.project(pin_place(pin))
+pub fn draw_pin(sketch: Sketch, station: Station) {
+  place = pin_place(station)
+  head = sketch.camera.project(place)
   radius = max(9.5 * sketch.camera.zoom, 4.0)
-  sketch.line([vec3(0.0, 0.0, 0.0), pin_place(pin)], 0.6)
+  sketch.line([vec3(0.0, 0.0, 0.0), place], 0.6)
 
   shadow = head + vec2(2.4, 1.9) * radius
   sketch.begin()

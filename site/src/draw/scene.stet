@@ -34,6 +34,6 @@ pub fn draw(pen: CanvasRenderingContext2D, camera: Camera, station: Station, fal
     hub.draw_limits(sketch, station)
   }
 
-  hub.draw_pin(sketch, station.pin())
+  hub.draw_pin(sketch, station)
   hull.draw_outside(sketch)
 }

@@ -45,6 +45,18 @@ fn swung(bale: Bale, courses: Int, sway: F64) -> Footing {
   }
 }
 
+// The rules weigh each bale at the middle of its swing. This is how far the swing has carried the
+// whole station's center of mass from there.
+pub fn center_shift(station: Station) -> Place {
+  (courses, sway) = (station.stack.courses(), station.sway())
+  var moment: Place = vec3(0.0, 0.0, 0.0)
+  for bale in station.stack.bales {
+    moment += (swung(bale, courses, sway).origin - place_of(bale.weight())) * F64(bale.crop.mass())
+  }
+
+  moment / F64(station.load().mass)
+}
+
 // Beside each bale is a note of how hard it presses down, as a share of its weight at the floor.
 pub fn draw_pressures(sketch: Sketch, station: Station) {
   for i, bale in station.stack.bales {
