@@ -54,13 +54,13 @@ pub fn Fields.sow(edit self, field: Field, crop: Crop) {
   require @plots[field] is none
 
   // Seed weighs nothing.
-  claim @load() == old @load() by { cases field }
+  claim @load() == old @load()
 
   @plots[field] = Planting { crop }
 }
 
 pub fn Fields.clear(edit self, field: Field) {
-  claim @load().plus(old @weight(field).load()) == old @load() by { cases field }
+  claim @load().plus(old @weight(field).load()) == old @load()
 
   @plots[field] = none
 }

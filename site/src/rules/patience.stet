@@ -83,9 +83,6 @@ fn plow_all(edit station: Station) {
   claim every field in 0..field_count { station.fields.plots[field] is none }
 
   for field in 0..field_count {
-    invariant only_fields_differ(station, old station)
-    invariant every done in 0..field { station.fields.plots[done] is none }
-
     if station.fields.plots[field] is not none { station.plow(field) }
   }
 }

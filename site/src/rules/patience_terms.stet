@@ -124,5 +124,5 @@ proof fn growing_is_safe(station: Station, later: Fields, field: Field, crop: Cr
     other == field or later.plots[other] == station.fields.plots[other]
   }
 
-  claim is_safe_later(station, later, :empty) by { cases field }
+  claim is_safe_later(station, later, :empty)
 }
