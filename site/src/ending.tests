@@ -1,5 +1,5 @@
-import test_tabs { css, wait }
-import ./helpers { open_game, play_by_hints }
+import test_tabs { TestColor, css, wait }
+import ./helpers { open_game, play_by_hints, warmth }
 
 with test_tabs
 
@@ -12,6 +12,10 @@ test "a whole game ends with its time, which is kept as that ring's best" {
   expect tab.texts(css(".ending dd")) == [time, "{bales}", "0"]
   expect tab.count(css(".tag, .seed")) == 0
   expect tab.texts(css(".rings p")) == ["Ring 1 {time}, best {time}"]
+
+  // The view has drawn back, so there's bare paper where the top field was, and straw at the axis.
+  expect tab.color_at(css("#ring"), 370.0, 12.0) == TestColor { r: 236, g: 233, b: 225, a: 255 }
+  expect warmth(tab, 380.0, 220.0) > 60
 
   tab.click("On to ring 2")
   expect tab.texts(css(".rings p")) == ["Ring 2 0:00"] and tab.count(css(".tag")) == 9

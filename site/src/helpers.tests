@@ -62,3 +62,14 @@ pub fn play_by_hints(tab: BrowserTab) -> (Int, Int) {
 
   (seconds, bales)
 }
+
+// How much more red than blue the canvas has near a point. One pixel alone might be a pencil line.
+pub fn warmth(tab: BrowserTab, x: F64, y: F64) -> Int {
+  var total = 0
+  for step in -4..=4 {
+    color = tab.color_at(css("#ring"), x + 3.0 * F64(step), y)
+    total += color.r - color.b
+  }
+
+  total / 9
+}

@@ -1,5 +1,5 @@
 import test_tabs { TestColor, css, open_tab, wait }
-import ./helpers { field, open_game }
+import ./helpers { fetch, field, open_game, warmth }
 
 with test_tabs
 
@@ -16,17 +16,6 @@ test "a ripe field is golden and a bare one is white, and barley turns as it rip
   expect warmth(tab, 640.0, 30.0) < 40
   wait(10s)
   expect warmth(tab, 640.0, 30.0) > 60
-}
-
-// How much more red than blue the canvas has near a point. One pixel alone might be a pencil line.
-fn warmth(tab: test_tabs.BrowserTab, x: F64, y: F64) -> Int {
-  var total = 0
-  for step in -4..=4 {
-    color = tab.color_at(css("#ring"), x + 3.0 * F64(step), y)
-    total += color.r - color.b
-  }
-
-  total / 9
 }
 
 // After ten seconds the first ring weighs 999 g, with a moment of (-2.39, 10.24) g·m. It has made
@@ -53,4 +42,19 @@ test "the ring lopes, unless the player has asked for less motion" {
   before = tab.bounding_box(field(5))
   wait(2s)
   expect (tab.bounding_box(field(5)) == before) == is_reduced
+}
+
+test "a bale is drawn in the farmer's hands, and then on the stack" {
+  tab = open_game(width: 1280, height: 800)
+  tab.set_reduced_motion(true)
+  fetch(tab, 1)
+  tab.click("Set the bale")
+
+  // This is just above the top of one bale of oats, and is covered by a second.
+  expect warmth(tab, 640.0, 678.0) < 25
+  fetch(tab, 9)
+  expect warmth(tab, 640.0, 678.0) > 60
+  tab.click("Set the bale")
+  wait(250ms)
+  expect warmth(tab, 640.0, 678.0) > 60
 }
