@@ -1,7 +1,7 @@
 // The hub, enlarged, with the figures that go with it.
 import vectors { Vec2, vec2 }
 import ./game
-import ./rules/balance { Load, gram_meter }
+import ./rules/balance { Load }
 import ./rules/stack { steady_limit }
 import ./rules/station { endurance }
 import ./rules/wobble { moment }

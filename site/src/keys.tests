@@ -1,4 +1,4 @@
-import test_tabs { css, role, wait }
+import test_tabs { role, wait }
 import ./helpers { fetch, figures, note, open_game, tags }
 
 with test_tabs

@@ -1,5 +1,5 @@
 // What the page says about the game.
-import ./rules/advice { Advice, advise }
+import ./rules/advice { advise }
 import ./rules/balance { Side, gram }
 import ./rules/fields { Field }
 import ./rules/moves { Move }

@@ -2,7 +2,7 @@
 import vectors { vec2, vec3 }
 import ../rules/station { Station, ladder_x }
 import ./camera { radius }
-import ./materials { basswood, card, paper, shaded, straw }
+import ./materials { basswood, card, paper, straw }
 import ./sketch { Sketch }
 import ./solids { Footing, oval, rectangle }
 import ./tower { draw_bale, place_of }

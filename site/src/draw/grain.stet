@@ -6,7 +6,7 @@ import ../rules/crops { Crop, Planting }
 import ../rules/fields { Field, Fields }
 import ./camera { Pixel, half_width, polar, radius }
 import ./hull { arc, sector_angle }
-import ./materials { Color, basswood, card, scatter, shaded, straw }
+import ./materials { Color, card, scatter, shaded, straw }
 import ./sketch { Sketch }
 
 const rows = 12

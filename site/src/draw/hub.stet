@@ -1,6 +1,6 @@
 // The lamp at the hub, and the brass pin that marks the center of mass.
 import browser
-import math { pi, tau }
+import math { tau }
 import vectors { vec2, vec3 }
 import ../rules/stack { steady_limit }
 import ../rules/station { Station }

@@ -1,6 +1,6 @@
 // The farm on the near side of the ring.
 import math { pi }
-import ../rules/layout { Landmark, Lot, Lots, lot_center }
+import ../rules/layout { Lot, Lots, lot_center }
 import ../rules/wobble { heading }
 import ./materials { basswood, card, paper, scatter, shaded }
 import ./sketch { Sketch }

@@ -1,7 +1,7 @@
 // The stack, and the bale that's on its way there.
 import browser
 import vectors { vec3 }
-import ../rules/balance { Weight, gram }
+import ../rules/balance { Weight }
 import ../rules/crops { course_mass }
 import ../rules/stack { Bale, course_height, pressure, summit }
 import ../rules/station { Station }

@@ -1,7 +1,7 @@
 // What a careful farmer would do next, from any position.
 import ./balance { Load }
 import ./crops { Crop, Planting }
-import ./fields { Field, Fields, field_center, field_count }
+import ./fields { Field, field_center, field_count }
 import ./forecast { forecast, longest_wait }
 import ./moves { Move }
 import ./remedy { remedy }

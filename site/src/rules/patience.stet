@@ -4,7 +4,7 @@
 // ring's heavier side, and the level field opposite trims the balance. Before any bale that would
 // make the farmer's side too heavy, another stage of the sky is planted.
 import ./balance { Load, gram_meter }
-import ./crops { Crop, Frame, Planting }
+import ./crops { Crop, Frame }
 import ./fields { Field, Fields, field_center, field_count, grown }
 import ./hands { Hands }
 import ./layout { Layout }
