@@ -19,6 +19,12 @@ pub fn Footing.at(self, x: F64, y: F64, z: F64) -> Place {
   @origin + Vec3.of(vec2(x, y).rotate(@right), z)
 }
 
+// Whether the eye is lower than this height, as it can be on the near side of the finished wheel.
+pub fn is_seen_from_below(sketch: Sketch, footing: Footing, height: F64) -> Bool {
+  middle = footing.at(0.0, height, 0.0)
+  sketch.is_facing([middle, footing.at(1.0, height, 0.0), footing.at(0.0, height, 1.0)])
+}
+
 // A flat shape that stands upright, `z` in front of the footing.
 pub fn Footing.cutout(self, shape: [(F64, F64)], z: F64) -> List<Place> {
   shape.map(((x, y)) => @at(x, y, z))

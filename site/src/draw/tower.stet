@@ -22,9 +22,15 @@ pub fn draw_stack(sketch: Sketch, station: Station) {
   block(sketch, yard, rectangle(-70.0, -5.0, 70.0, 0.0), 42.0, basswood.mix(card, 0.35))
   if not station.stack.reaches_hub() { draw_plan(sketch, yard, station.stack.courses()) }
   sway = station.sway()
-  for bale in station.stack.bales {
+  for bale in back_to_front(sketch, yard, station.stack.bales) {
     draw_bale(sketch, swung(bale, station.stack.courses(), sway), bale.crop.mass())
   }
+}
+
+// Each bale hides part of its neighbor that's further from the eye's level.
+fn back_to_front(sketch: Sketch, yard: Footing, bales: [Bale]) -> List<Bale> {
+  below_eye = bales.count(bale => not solids.is_seen_from_below(sketch, yard, F64(bale.base * course_height)))
+  bales[below_eye..].reversed() + bales[..below_eye]
 }
 
 // What's left to build is penciled in. It's also a plumb line to time a hasty bale by.
