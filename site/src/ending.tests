@@ -6,10 +6,19 @@ with test_tabs
 test "a whole game ends with its time, which is kept as that ring's best" {
   set_time_limit(5m)
   tab = open_game()
-  (seconds, bales) = play_by_hints(tab)
+
+  // The first bale is lost to a sky that's too heavy, which is then thinned.
+  for key in ["1", "w", "2", "3", "4", "6", "7", "8"] { tab.press(key) }
+  wait(1s)
+  tab.press("space")
+  wait(22s)
+  for key in ["p", "4", "p", "6"] { tab.press(key) }
+
+  (played, bales) = play_by_hints(tab)
+  seconds = 23 + played
   wait(7s)
   time = "{seconds / 60}:{(seconds % 60).zero_pad(2)}"
-  expect tab.texts(css(".ending dd")) == [time, "{bales}", "0"]
+  expect tab.texts(css(".ending dd")) == [time, "{bales}", "1"]
   expect tab.count(css(".tag, .seed")) == 0
   expect tab.texts(css(".rings p")) == ["Ring 1 {time}, best {time}"]
 
