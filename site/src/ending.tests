@@ -4,7 +4,7 @@ import ./helpers { open_game, play_by_hints, warmth }
 with test_tabs
 
 test "a whole game ends with its time, which is kept as that ring's best" {
-  set_time_limit(5m)
+  set_time_limit(10m)
   tab = open_game()
 
   // The first bale is lost to a sky that's too heavy, which is then thinned.

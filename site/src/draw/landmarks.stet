@@ -70,7 +70,9 @@ fn draw_house(sketch: Sketch, footing: Footing, half_width: F64, eaves: F64, dep
   right = [(0.0, ridge), (reach, low), (reach, low + 4.0), (0.0, ridge + 4.0)]
   block(sketch, footing, left, depth + 3.0, basswood.mix(card, 0.3))
   block(sketch, footing, right, depth + 3.0, basswood)
-  if solids.is_seen_from_below(sketch, footing, eaves) { block(sketch, footing, gable, depth, card) }
+  if solids.is_seen_from_below(sketch, footing, eaves) {
+    block(sketch, footing, gable, depth, card)
+  }
 }
 
 fn draw_cottage(sketch: Sketch, footing: Footing) {

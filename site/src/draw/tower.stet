@@ -29,7 +29,8 @@ pub fn draw_stack(sketch: Sketch, station: Station) {
 
 // Each bale hides part of its neighbor that's further from the eye's level.
 fn back_to_front(sketch: Sketch, yard: Footing, bales: [Bale]) -> List<Bale> {
-  below_eye = bales.count(bale => not solids.is_seen_from_below(sketch, yard, F64(bale.base * course_height)))
+  below_eye =
+    bales.count(bale => not solids.is_seen_from_below(sketch, yard, F64(bale.base * course_height)))
   bales[below_eye..].reversed() + bales[..below_eye]
 }
 

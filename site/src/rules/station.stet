@@ -142,6 +142,7 @@ pub fn Station.place(edit self) -> Landing {
   // Only the last bale floats, and any that's stacked goes on top of those that were there.
   claim if succeeds { (result == :floating) == old @stack.reaches_hub() }
   claim if succeeds { (result == :floating) == @is_finished() }
+  claim if succeeds and result == :floating { old @is_steady() }
   claim if succeeds and result is :stacked(slip) and old @hands is :carrying(cargo) {
     @stack.bales == old @stack.bales + [Bale { crop: cargo.crop, base: old @stack.courses(), slip }]
   }
