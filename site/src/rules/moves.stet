@@ -13,6 +13,13 @@ pub fn Move.on(field: Field, fields: Fields, tool: Tool) -> Move {
   // Only the plow ever throws a crop away.
   claim (result is :plow(_)) == (tool == :plow)
 
+  // A press works the field that's pressed, and sows it just when it's bare, with the chosen seed.
+  claim match result {
+    :sow(worked, crop) => worked == field and tool == :seed(crop) and fields.plots[field] is none
+    :cut(worked) => worked == field and fields.plots[field] is not none
+    :plow(worked) => worked == field
+  }
+
   match tool {
     :plow => :plow(field)
     :seed(crop) => if fields.plots[field] is none { :sow(field, crop) } else { :cut(field) }

@@ -1,7 +1,7 @@
 // One game: the ring, all that's on it, and what the farmer can do.
 import ./balance { Load, Pin, Point, Weight, axis, center_of_mass, floor_radius, gram }
 import ./crops { Crop, Frame, Planting }
-import ./fields { Field, Fields, field_center }
+import ./fields { Field, Fields, field_center, field_count }
 import ./hands { Cargo, Hands }
 import ./layout { Layout, Lots }
 import ./stack { Bale, Slip, Stack, course_height, resting_y, steady_limit }
@@ -47,6 +47,10 @@ pub type Station {
   claim if @hands is :released(cargo) { @stack.reaches_hub() and cargo.to == axis }
 
 pub fn Station.new(layout: Layout) -> Station {
+  claim result.lots == layout.lots and result.fields == layout.fields
+  claim result.stack.bales.is_empty() and result.hands == :empty
+  claim result.climbed == 0 and result.strain == 0 and result.clock == 0
+
   Station { lots: layout.lots, fields: layout.fields }
 }
 
@@ -87,9 +91,16 @@ pub fn Station.is_overstrained(self) -> Bool {
   not (@stack.bales.is_empty() or @is_finished() or @load().is_within(@stack.limit()))
 }
 
+spec fn keeps_other_fields(now: Fields, before: Fields, field: Field) -> Bool {
+  every other in 0..field_count { other == field or now.plots[other] == before.plots[other] }
+}
+
 pub fn Station.sow(edit self, field: Field, crop: Crop) {
   claim succeeds == (old @fields.plots[field] is none)
   claim if fails { identical(self, old self) } else { @fields.plots[field] == Planting { crop } }
+  claim identical(self, Station { ..old self, fields: @fields })
+  claim keeps_other_fields(@fields, old @fields, field)
+  claim @load() == old @load()
 
   if @fields.plots[field] is not none { fail Refusal.field_in_use }
   @fields.sow(field, crop)
@@ -97,7 +108,13 @@ pub fn Station.sow(edit self, field: Field, crop: Crop) {
 
 // Plows a crop under, whether or not it's ripe. Its weight is gone.
 pub fn Station.plow(edit self, field: Field) {
-  claim if fails { identical(self, old self) }
+  claim succeeds == (old @fields.plots[field] is not none and not old @is_finished())
+  claim if fails { identical(self, old self) } else { @fields.plots[field] is none }
+  claim identical(self, Station { ..old self, fields: @fields })
+  claim keeps_other_fields(@fields, old @fields, field)
+  claim if succeeds {
+    @load().plus(old @fields.weight(field).load()) == old @load()
+  }
 
   if @is_finished() { fail Refusal.finished }
   if @fields.plots[field] is none { fail Refusal.field_bare }
@@ -107,13 +124,26 @@ pub fn Station.plow(edit self, field: Field) {
 pub fn Station.cut(edit self, field: Field) {
   claim succeeds
     == (old @hands == :empty and old @fields.plots[field] is some(crop) and crop.is_ripe())
-  claim if fails { identical(self, old self) } else { @fields.mass(field) == 0 }
+  claim if fails { identical(self, old self) } else { @fields.plots[field] is none }
+  claim identical(self, Station { ..old self, fields: @fields, hands: @hands })
+  claim keeps_other_fields(@fields, old @fields, field)
 
   // The bale starts with all of the field's weight, in the same place, and heads for the farmer's
   // side.
   claim @load() == old @load()
   claim if succeeds {
     @hands is :carrying(cargo) and cargo.from.y >= 0 and cargo.to.y < 0
+  }
+
+  // It's a bale of that crop, and is bound for where its underside just clears the top of the
+  // stack.
+  claim if succeeds and @hands is :carrying(cargo) {
+    underside = cargo.to.y - cargo.crop.courses * course_height / 2
+    old @fields.plots[field] == Planting.ripe(cargo.crop)
+      and cargo.from == field_center(field)
+      and cargo.time == 0
+      and cargo.to.x == 0
+      and underside == @stack.courses() * course_height - floor_radius + hold_gap
   }
 
   if @is_finished() { fail Refusal.finished }
@@ -132,7 +162,9 @@ pub fn held_weight(crop: Crop, stack: Stack) -> Weight {
 
 // Lets go of the bale that's in the farmer's hands.
 pub fn Station.place(edit self) -> Landing {
+  claim succeeds == old (@hands.is_holding() and (@is_steady() or not @stack.reaches_hub()))
   claim if fails { identical(self, old self) }
+  claim identical(self, Station { ..old self, stack: @stack, hands: @hands })
 
   // Whoever waits for a steady ring never loses a bale, or lays one crooked.
   claim if old @is_steady() and old @hands is :carrying(cargo) and cargo.has_arrived() {
@@ -146,6 +178,17 @@ pub fn Station.place(edit self) -> Landing {
   claim if succeeds and result is :stacked(slip) and old @hands is :carrying(cargo) {
     @stack.bales == old @stack.bales + [Bale { crop: cargo.crop, base: old @stack.courses(), slip }]
   }
+
+  claim if succeeds and result is not :stacked(_) { identical(@stack, old @stack) }
+  claim if succeeds and result != :floating { @hands == :empty }
+
+  // A bale that misses falls from the farmer's hands, and the ring loses its weight and no other.
+  claim if succeeds and result is :missed(bale) {
+    bale == old @hands.weight() and @load().plus(bale.load()) == old @load()
+  }
+
+  // The last one sets off from where it was held.
+  claim if succeeds and result == :floating { @hands.weight() == old @hands.weight() }
 
   :carrying(cargo) = @hands else fail Refusal.no_bale
   if not cargo.has_arrived() { fail Refusal.no_bale }

@@ -90,3 +90,18 @@ test "a bale misses a stack that has swung too far, and its weight is gone" {
   expect station.place() is :missed(_)
   expect station.load().mass == (700 + 4 + 240) * gram
 }
+
+test "a plow takes one crop's weight out of the ring, ripe or not" {
+  var station = ring_with(:oats, [0, 8])
+  station.sow(4, :wheat)
+  _ = pass(edit station, 2000)
+  station.plow(8)
+  expect station.fields.weights().map(weight => weight.mass / gram) == [60, 0, 0, 0, 10, 0, 0, 0, 0]
+  station.plow(4)
+  expect station.load().mass == (700 + 4 + 60) * gram and station.hands == :empty
+}
+
+test "a bale is held 10 mm above the stack" {
+  // Eight courses reach from -520 to -408, and half a bale of wheat is 28 mm.
+  expect overloaded().hands.weight() == Weight { mass: 120 * gram, at: Point { x: 0, y: -370 } }
+}
