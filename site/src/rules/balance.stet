@@ -63,12 +63,21 @@ pub spec fn Load.is_of(self, weights: [Weight]) -> Bool {
   @mass == total_mass(weights) and @moment_x == moment_x(weights) and @moment_y == moment_y(weights)
 }
 
+// Whether this is what's left of `before`, once those weights are taken from where they were.
+pub spec fn Load.remains_of(self, before: Load, taken: [Weight]) -> Bool {
+  @mass == before.mass - total_mass(taken)
+    and @moment_x == before.moment_x - moment_x(taken)
+    and @moment_y == before.moment_y - moment_y(taken)
+}
+
 pub spec fn total_mass(weights: [Weight]) -> Int { weights.sum(weight => weight.mass) }
 pub spec fn moment_x(weights: [Weight]) -> Int { weights.sum(weight => weight.mass * weight.at.x) }
 pub spec fn moment_y(weights: [Weight]) -> Int { weights.sum(weight => weight.mass * weight.at.y) }
 
 // Whether the load is out of balance by no more than `limit`, in whatever direction.
 pub fn Load.is_within(self, limit: Int) -> Bool {
+  claim result == (@moment_x * @moment_x + @moment_y * @moment_y <= limit * limit)
+
   // Two boxes that fit in the circle. With these, other proofs needn't reason about squares.
   claim if @is_in_box(limit * 70 / 100, limit * 70 / 100) { result }
   claim if @is_in_box(limit * 43 / 100, limit * 90 / 100) { result }

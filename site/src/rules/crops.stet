@@ -38,6 +38,7 @@ pub fn Planting.mass(self) -> Int {
 
 pub fn Planting.after(self, frame: Frame) -> Planting {
   claim if @is_ripe() { result == self } else { result.mass() > @mass() }
+  claim result.crop == @crop and result.time_left() == max(@time_left() - frame, 0)
 
   Planting { crop: @crop, age: min(@age + frame, @crop.ripens_in) }
 }

@@ -46,6 +46,13 @@ pub fn Hands.is_holding(self) -> Bool { self is :carrying(cargo) and cargo.has_a
 pub fn Hands.weight(self) -> Weight { @cargo()?.weight() else Weight { mass: 0, at: axis } }
 
 pub fn Hands.after(self, frame: Frame) -> Hands {
+  // Time only takes a bale further along its way.
+  claim (result == :empty) == (self == :empty)
+  claim if @cargo() is some(before) and result.cargo() is some(now) {
+    now == Cargo { ..before, time: now.time }
+      and now.time_left() == max(before.time_left() - frame, 0)
+  }
+
   match self {
     :empty => :empty
     :carrying(cargo) => :carrying(cargo.after(frame))

@@ -97,6 +97,12 @@ pub fn Stack.limit(self) -> Int {
   max(square_limit - @crookedness() * (gram_meter / 2), 55 * gram_meter)
 }
 
+pub proof fn taller_or_more_crooked_stands_no_more(better: Stack, worse: Stack) {
+  require better.courses() <= worse.courses() and better.crookedness() <= worse.crookedness()
+
+  claim worse.limit() <= better.limit()
+}
+
 pub fn Stack.add(edit self, crop: Crop, slip: Slip) {
   require not @reaches_hub()
 
@@ -107,6 +113,7 @@ pub fn Stack.add(edit self, crop: Crop, slip: Slip) {
 pub fn Stack.topple(edit self) -> List<Bale> {
   claim @bales + result == old @bales
   claim result.size == (old @bales.size).ceil_div(3)
+  claim @load().remains_of(old @load(), result.map(bale => bale.weight()))
 
   standing = @bales.size * 2 / 3
   fallen: List<Bale> = @bales[standing..]

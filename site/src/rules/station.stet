@@ -82,12 +82,27 @@ pub fn Station.pin(self) -> Pin { center_of_mass(@weights()) }
 
 pub fn Station.sway(self) -> F64 { wobble.sway(@load(), @stack.courses(), @clock) }
 
-pub fn Station.is_steady(self) -> Bool { @load().is_within(steady_limit) }
+// Whether the center of mass is outside the circle for this limit. Its distance from the hub is the
+// moment over the mass, and the circle's radius is the limit over the same mass.
+pub spec fn Station.is_pin_outside(self, limit: Int) -> Bool {
+  (x, y) = (balance.moment_x(@weights()), balance.moment_y(@weights()))
+  x * x + y * y > limit * limit
+}
+
+pub fn Station.is_steady(self) -> Bool {
+  claim result == not @is_pin_outside(steady_limit)
+
+  proof load_counts_every_weight(self)
+  @load().is_within(steady_limit)
+}
 
 // A finished tower is never overstrained, so that the ending can't be taken away.
 pub fn Station.is_overstrained(self) -> Bool {
+  spec can_fall = not @stack.bales.is_empty() and not @is_finished()
+  claim result == (can_fall and @is_pin_outside(@stack.limit()))
   claim if @is_steady() { not result }
 
+  proof load_counts_every_weight(self)
   not (@stack.bales.is_empty() or @is_finished() or @load().is_within(@stack.limit()))
 }
 
@@ -112,9 +127,7 @@ pub fn Station.plow(edit self, field: Field) {
   claim if fails { identical(self, old self) } else { @fields.plots[field] is none }
   claim identical(self, Station { ..old self, fields: @fields })
   claim keeps_other_fields(@fields, old @fields, field)
-  claim if succeeds {
-    @load().plus(old @fields.weight(field).load()) == old @load()
-  }
+  claim if succeeds { @load().remains_of(old @load(), [old @fields.weight(field)]) }
 
   if @is_finished() { fail Refusal.finished }
   if @fields.plots[field] is none { fail Refusal.field_bare }
@@ -184,7 +197,7 @@ pub fn Station.place(edit self) -> Landing {
 
   // A bale that misses falls from the farmer's hands, and the ring loses its weight and no other.
   claim if succeeds and result is :missed(bale) {
-    bale == old @hands.weight() and @load().plus(bale.load()) == old @load()
+    bale == old @hands.weight() and @load().remains_of(old @load(), [bale])
   }
 
   // The last one sets off from where it was held.
@@ -214,15 +227,56 @@ pub fn Station.advance(edit self, frame: Frame) -> List<Weight> {
   claim if @strain > old @strain { not @is_steady() }
   claim @is_finished() == old @is_finished()
 
-  @clock = @clock.saturating_add(frame)
-  @fields.grow(frame)
-  @climb(frame)
-  @hands = @hands.after(frame)
+  // Strain builds just while the stack is overstrained, and otherwise drains as fast.
+  spec moved = (old self).moved_on(frame)
+  spec gives_way = moved.is_overstrained() and old @strain + frame >= endurance
+  claim result.is_empty() == not gives_way
+  claim if not gives_way {
+    change = if moved.is_overstrained() { frame } else { -min(frame, old @strain) }
+    @strain == old @strain + change and identical(self, Station { ..moved, strain: @strain })
+  }
 
+  // A collapse takes the top third of the bales and any that's in hand, each from where it was.
+  spec standing = moved.stack.bales.size - moved.stack.bales.size.ceil_div(3)
+  claim if gives_way {
+    identical(self, Station { ..moved, stack: @stack, hands: :empty, strain: 0 })
+      and @stack.bales == moved.stack.bales[..standing]
+  }
+
+  claim if gives_way {
+    top = moved.stack.bales[standing..].map(bale => bale.weight())
+    result == if moved.hands == :empty { top } else { top + [moved.hands.weight()] }
+  }
+
+  // The ring loses exactly the weight that falls.
+  claim @load().remains_of(moved.load(), result)
+
+  @move_on(frame)
   strain = if @is_overstrained() { @strain + frame } else { max(@strain - frame, 0) }
   if strain >= endurance { return @collapse() }
   @strain = strain
   []
+}
+
+// The station as a frame leaves it, before the strain is reckoned. The claims above use this.
+pub fn Station.moved_on(take self, frame: Frame) -> Station {
+  @move_on(frame)
+  self
+}
+
+fn Station.move_on(edit self, frame: Frame) {
+  claim @lots == old @lots and identical(@stack, old @stack) and @strain == old @strain
+  claim every field in 0..field_count {
+    @fields.plots[field] == fields.grown(old @fields.plots[field], frame)
+  }
+
+  claim @hands == old @hands.after(frame)
+  claim @clock == min(old @clock + frame, Int.max_value())
+
+  @clock = @clock.saturating_add(frame)
+  @fields.grow(frame)
+  @climb(frame)
+  @hands = @hands.after(frame)
 }
 
 fn Station.climb(edit self, frame: Frame) {
@@ -232,6 +286,8 @@ fn Station.climb(edit self, frame: Frame) {
 
 // The farmer grabs the ladder, and so drops any bale that's in hand.
 fn Station.collapse(edit self) -> List<Weight> {
+  claim @load().remains_of(old @load(), result)
+
   dropped = @hands.cargo()
   @hands = :empty
   @strain = 0

@@ -70,6 +70,28 @@ test "an overstrained stack lasts four seconds, and then drops its top and the b
   expect station.climbed == 56
 }
 
+test "a collapse lets go of the top bale and the one in hand, each from where it was" {
+  var station = overloaded()
+  _ = pass(edit station, 3750)
+  expect station.advance(125) == [
+    Weight { mass: 120 * gram, at: Point { x: 0, y: -436 } },
+    Weight { mass: 120 * gram, at: Point { x: 0, y: -370 } },
+  ]
+}
+
+test "strain drains as fast as it built, once the pin is back inside" {
+  // The barley takes off 3 g·m a second, so it needs 1.1 seconds for the 3.3 that are too many.
+  var station = overloaded()
+  station.sow(4, :barley)
+  var strains = List<Int>()
+  for _ in 0..5 {
+    _ = pass(edit station, 500)
+    strains.push(station.strain)
+  }
+
+  expect strains == [625, 1125, 625, 125, 0]
+}
+
 test "barley that's sown in time saves the stack" {
   var station = overloaded()
   station.sow(4, :barley)
