@@ -56,8 +56,10 @@ pub fn Station.new(layout: Layout) -> Station {
 
 pub fn Station.is_finished(self) -> Bool { @hands is :released(_) }
 
-pub fn Station.farmer(self) -> Weight {
-  Weight { mass: farmer_mass, at: Point { x: ladder_x, y: @climbed + 25 - floor_radius } }
+pub fn Station.farmer(self) -> Weight { farmer_at(@climbed) }
+
+pub fn farmer_at(climbed: Int) -> Weight {
+  Weight { mass: farmer_mass, at: Point { x: ladder_x, y: climbed + 25 - floor_radius } }
 }
 
 // Everything that has weight, where it sits now. No total is stored, so none can go stale.

@@ -1,0 +1,44 @@
+import ./crops { Planting }
+import ./forecast { forecast }
+import ./layout { Layout, Lots }
+
+// A ring with no landmarks and one bale of oats, which stands 166 g·m and puts 30.36 on the near
+// side.
+fn one_bale_up() -> Station {
+  var fields = Fields {}
+  fields.plots[0] = Planting.ripe(:oats)
+  var station = Station(Layout { lots: Lots { landmarks: [:meadow; 6] }, fields })
+  station.cut(0)
+  for _ in 0..4 { _ = station.advance(250) }
+  _ = station.place()
+  station
+}
+
+fn is_ever_overstrained(take station: Station) -> Bool {
+  for _ in 0..4 * 30 {
+    _ = station.advance(250)
+    if station.is_overstrained() { return true }
+  }
+
+  false
+}
+
+test "a ring isn't safe to leave if its seed will be too heavy once it's ripe" {
+  // Three fields of wheat come to 170.88 g·m, and the fourth adds 42.48 along each axis.
+  var station = one_bale_up()
+  for field in 3..=5 { station.sow(field, :wheat) }
+  expect is_safe_to_leave(station) and not is_ever_overstrained(station)
+  station.sow(2, :wheat)
+  expect station.is_steady()
+  expect not is_safe_to_leave(station) and is_ever_overstrained(station)
+}
+
+test "nor is it if one side ripens before the other, though they balance in the end" {
+  var station = one_bale_up()
+  for field in 0..=3 { station.sow(field, :wheat) }
+  for _ in 0..4 * 19 { _ = station.advance(250) }
+  station.sow(8, :wheat)
+  expect not station.is_overstrained()
+  expect forecast(station, station.fields).is_within(station.stack.limit())
+  expect not is_safe_to_leave(station) and is_ever_overstrained(station)
+}
