@@ -40,6 +40,7 @@ pub fn guidance(station: Station) -> Text {
     :rebalance(_) => "The grain is in the wrong place. Plow a field under."
     :supply(:cut(_)) => "Cut a ripe field for a bale."
     :supply(_) => "Sow a field for your next bale."
+    :gamble(_) => "Waiting won’t help. You may have to risk some bales."
     :wait(some(crop)) if station.hands == :empty =>
       "Wait for the {crop.name} to ripen, or sow more."
     :wait(some(crop)) => "The ring is loping. Wait for the {crop.name} to catch up."
@@ -58,6 +59,7 @@ table whereabouts(field: Field) -> Str {
 pub fn hint(station: Station) -> Text {
   match advise(station) {
     :rebalance(chosen) | :supply(chosen) => "{move(chosen)}."
+    :gamble(chosen) => "{move(chosen)}, though it may cost you some bales."
     :set_bale => "Let go of the bale now."
     :wait(_) | :admire => "There’s nothing to do but wait."
   }

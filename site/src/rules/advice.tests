@@ -1,27 +1,90 @@
 import random
-import ./layout { Layout }
+import ../words
+import ./crops { Frame }
+import ./fields { Fields }
+import ./layout { Layout, Lots }
+import ./logbook { RingNumber, last_ring }
 
-// Does as it's advised four times a second, for up to twenty minutes. Returns how many bales fell.
-fn follow_advice(edit station: Station) -> Int {
-  var fallen = 0
-  for _ in 0..20 * 60 * 4 {
-    match advise(station) {
-      :set_bale => { expect station.place() is :stacked(0) | :floating }
-      :rebalance(move) | :supply(move) => move.make(edit station)
-      :wait(_) => {}
-      :admire => break
-    }
+data Mishaps { fallen: Int = 0, gambles: Int = 0 }
 
-    fallen += station.advance(250).size
+// The farmer looks at the advice, and then lets `frames` frames of this length go by.
+type Frames = Int where 1 <= it <= 120
+data Pause { frame: Frame, frames: Frames }
+
+// The pauses come round in turn.
+type Pace = List<Pause> where it.size > 0
+
+fn every_few_frames(frames: Frames) -> Pace { [Pause { frame: 250, frames }] }
+
+// Does as it's advised, until the tower is finished or it has had ample time.
+fn follow_advice(edit station: Station, pace: Pace) -> Mishaps {
+  longest_pause = pace.map(pause => pause.frame * pause.frames).max() else 0
+  deadline = station.clock + 20 * 60_000 + 100 * max(longest_pause - 250, 0)
+  var mishaps = Mishaps {}, looks = 0
+  while station.clock < deadline {
+    // The page shows its warning in place of any advice.
+    advice: Advice = if station.is_overstrained() { :wait(none) } else { advise(station) }
+    if advice is :gamble(_) { mishaps.gambles += 1 }
+    if advice == :admire { break }
+    obey(advice, edit station)
+
+    pause = pace[looks % pace.size]
+    for _ in 0..pause.frames { mishaps.fallen += station.advance(pause.frame).size }
+    looks += 1
   }
 
-  fallen
+  mishaps
 }
 
-test "following the advice finishes a ring without dropping a bale" {
-  var station = Station(Layout.numbered(each(1..=40)))
-  expect follow_advice(edit station) == 0
+fn obey(advice: Advice, edit station: Station) {
+  match advice {
+    :set_bale => { expect station.place() is :stacked(0) | :floating }
+    :rebalance(move) | :supply(move) | :gamble(move) => move.make(edit station)
+    :wait(_) | :admire => {}
+  }
+}
+
+fn expect_a_clean_finish(layout: Layout, pace: Pace) {
+  var station = Station(layout)
+  expect follow_advice(edit station, pace) == Mishaps {}
   expect station.is_finished()
+}
+
+test "following the advice finishes every numbered ring without dropping a bale" {
+  set_time_limit(5m)
+  pace = every_few_frames(each(1, 4, 20))
+  for ring in 1..=last_ring { expect_a_clean_finish(Layout.numbered(ring), pace) }
+}
+
+test "the advice doesn't plow a counterweight while the others are still green" {
+  (ring, frames) = each((79, 1), (913, 2), (416, 4), (900, 20))
+  expect_a_clean_finish(Layout.numbered(ring), every_few_frames(frames))
+}
+
+test "following the advice at an uneven pace drops no bale" (ring: RingNumber, pace: Pace) {
+  set_time_limit(5m)
+  expect_a_clean_finish(Layout.numbered(ring), pace)
+}
+
+test "following the advice drops no bale on any layout" (layout: Layout, frames: Frames) {
+  expect_a_clean_finish(layout, every_few_frames(frames))
+}
+
+fn sown_with(crops: [Crop]) -> Fields {
+  var fields = Fields {}
+  for field, crop in crops { fields.plots[field] = Planting { crop } }
+  fields
+}
+
+test "if every cut is rash, the advice thins the sky before it gambles" {
+  lots = Lots { landmarks: [:meadow, :pond, :windmill, :cottage, :orchard, :orchard] }
+  expect_a_clean_finish(Layout { lots, fields: sown_with([:wheat; 9]) }, every_few_frames(1))
+}
+
+test "if the best cut is rash, the advice finds another before it gambles" {
+  fields = sown_with([:oats, :wheat, :wheat, :wheat, :barley, :oats, :wheat, :wheat, :wheat])
+  lots = Lots { landmarks: [:orchard, :orchard, :orchard, :orchard, :meadow, :meadow] }
+  expect_a_clean_finish(Layout { lots, fields }, every_few_frames(30))
 }
 
 type Blunder = work(Move) | hurry(Field) | dawdle(u8)
@@ -35,7 +98,7 @@ test "following the advice finishes a ring after any mistakes" (
     commit(edit station, blunder) catch _ {}
   }
 
-  _ = follow_advice(edit station)
+  _ = follow_advice(edit station, every_few_frames(1))
   expect station.is_finished()
 }
 
@@ -47,7 +110,41 @@ test "the advice gets out of a position where no change to just one field helps"
   expect recovers_from_haste(3, 244)
 }
 
-fn recovers_from_haste(number: Int, moves: Int) -> Bool {
+test "the advice doesn't keep rebuilding a crooked stack to fall in the same way" {
+  (number, moves) =
+    each((126, 31), (16, 41), (17, 42), (427, 80), (2014, 30), (6564, 29), (1662, 47))
+  expect recovers_from_haste(number, moves, frames: each(1, 4, 8))
+}
+
+// This much haste tends to leave a stack that's both tall and crooked.
+test "following the advice finishes every numbered ring after a short spell of haste" {
+  set_time_limit(5m)
+  frames = each(1, 8)
+  for ring in 1..=last_ring {
+    expect recovers_from_haste(ring, 25 + ring % 40, frames: frames)
+  }
+}
+
+test "a hint says so if its move is a gamble" {
+  var station = after_haste(1, 40)
+  while advise(station) is not :gamble(_) | :admire {
+    obey(advise(station), edit station)
+    _ = station.advance(250)
+  }
+
+  // Every field is ripe wheat, and the loss of any is 60 g·m.
+  expect station.fields.load().mass == 9 * 120_000 and station.stack.limit() < 60_000_000
+  expect words.guidance(station) == "Waiting won’t help. You may have to risk some bales."
+  expect words.hint(station) == "Cut field 9, though it may cost you some bales."
+}
+
+fn recovers_from_haste(number: Int, moves: Int, frames: Frames = 1) -> Bool {
+  var station = after_haste(number, moves)
+  _ = follow_advice(edit station, every_few_frames(frames))
+  station.is_finished()
+}
+
+fn after_haste(number: Int, moves: Int) -> Station {
   var station = Station(Layout.numbered(number))
   var dice = random.new(number)
   for _ in 0..moves {
@@ -57,8 +154,7 @@ fn recovers_from_haste(number: Int, moves: Int) -> Bool {
     }
   }
 
-  _ = follow_advice(edit station)
-  station.is_finished()
+  station
 }
 
 fn commit(edit station: Station, blunder: Blunder) {

@@ -34,9 +34,14 @@ pub fn Move.make(self, edit station: Station) {
   }
 }
 
-// The load that this move leads to, once everything is ripe.
-pub fn Move.outlook(self, take station: Station) -> Load {
-  // A move that's refused changes nothing, and that's its outlook too.
+// The station as this move would leave it. A move that's refused changes nothing.
+pub fn Move.made_on(self, take station: Station) -> Station {
   @make(edit station) catch _ {}
-  forecast(station, station.fields)
+  station
+}
+
+// The load that this move leads to, once everything is ripe.
+pub fn Move.outlook(self, station: Station) -> Load {
+  after = @made_on(station)
+  forecast(after, after.fields)
 }

@@ -2,7 +2,7 @@
 import vectors { Vec2 }
 import ./balance { gram_meter }
 import ./crops { Crop, Planting }
-import ./fields { Field, field_count }
+import ./fields { Field, field_center, field_count }
 import ./forecast { forecast }
 import ./moves { Move }
 import ./stack { steady_limit }
@@ -46,10 +46,22 @@ fn all_changes(station: Station, settled: Vec2<F64>) -> List<Change> {
   var changes = List<Change>()
   for field in 0..field_count {
     changes.push(change_to(none, field, station, settled))
-    for crop in Crop.all { changes.push(change_to(crop, field, station, settled)) }
+    for crop in Crop.all {
+      if not is_trap(crop, field, station) {
+        changes.push(change_to(crop, field, station, settled))
+      }
+    }
   }
 
   changes.sorted_by(change => (change.trouble, (settled + change.pull).length()))
+}
+
+// Some crops lead to a lurch that a crooked stack won't stand once it's tall. A heavy one in a
+// level field will have to be cut, and a light one overhead will have to be plowed to make way for
+// wheat.
+fn is_trap(crop: Crop, field: Field, station: Station) -> Bool {
+  lasting: Crop = if field_center(field).y == 0 { :oats } else { :wheat }
+  crop != lasting and station.stack.crookedness() > 0
 }
 
 fn change_to(wanted: Crop?, field: Field, station: Station, settled: Vec2<F64>) -> Change {

@@ -260,7 +260,7 @@ pub fn Station.advance(edit self, frame: Frame) -> List<Weight> {
   []
 }
 
-// The station as a frame leaves it, before the strain is reckoned. The claims above use this.
+// The station as a frame leaves it, before the strain is reckoned.
 pub fn Station.moved_on(take self, frame: Frame) -> Station {
   @move_on(frame)
   self
