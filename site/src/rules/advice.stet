@@ -24,6 +24,9 @@ pub type Advice =
   | admire
 
 pub fn advise(station: Station) -> Advice {
+  claim if result is :rebalance(move) | :supply(move) { not is_rash(station, move) }
+  claim if result == :set_bale { is_good_time_to_set(station) }
+
   // An idea only looks to where the weight ends up, but the stack has to stand until it gets there.
   idea = best_idea(station)
   if idea is :rebalance(move) | :supply(move) and is_rash(station, move) {
@@ -31,6 +34,12 @@ pub fn advise(station: Station) -> Advice {
   }
 
   idea
+}
+
+spec fn is_good_time_to_set(station: Station) -> Bool {
+  station.hands.is_holding()
+    and (station.stack.bales.is_empty() or station.is_steady())
+    and not is_rash_to_set(station)
 }
 
 fn instead_of(rash: Move, station: Station) -> Advice {
@@ -44,6 +53,10 @@ fn instead_of(rash: Move, station: Station) -> Advice {
 
 // Another field to cut, a better balance to cut from, or the lightest bale that there is.
 fn safe_supply(station: Station) -> Advice? {
+  claim if result is some(advice) {
+    advice is :rebalance(move) | :supply(move) and not is_rash(station, move)
+  }
+
   safe_cuts = ripe_fields(station).filter(field => not is_rash(station, :cut(field)))
   if best_cut(station, safe_cuts) is some(field) { return Advice.supply(:cut(field)) }
   if remedy(station) is some(move) and not is_rash(station, move) { return Advice.rebalance(move) }
@@ -76,6 +89,8 @@ fn with_bale_set(take station: Station) -> Station {
 }
 
 fn best_idea(station: Station) -> Advice {
+  claim if result == :set_bale { is_good_time_to_set(station) }
+
   match station.hands {
     :empty => with_empty_hands(station)
     :carrying(cargo) => with_a_bale(station, cargo.has_arrived())

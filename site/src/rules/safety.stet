@@ -142,7 +142,7 @@ proof fn inner_box_fits(outer: Reach, inner: Reach, load: Load, limit: Int) {
 }
 
 // The prover knows nothing about a call in a claim, until it's shown to return.
-proof fn always_answers(station: Station) {
+pub proof fn always_answers(station: Station) {
   claim is_safe_to_leave(station) returns _
 
   prove reach(station) returns _

@@ -181,8 +181,9 @@ pub fn Station.place(edit self) -> Landing {
   claim if fails { identical(self, old self) }
   claim identical(self, Station { ..old self, stack: @stack, hands: @hands })
 
-  // Whoever waits for a steady ring never loses a bale, or lays one crooked.
-  claim if old @is_steady() and old @hands is :carrying(cargo) and cargo.has_arrived() {
+  // Whoever waits for a steady ring never loses a bale, or lays one crooked. The ground never
+  // sways.
+  claim if old (@hands.is_holding() and (@is_steady() or @stack.bales.is_empty())) {
     succeeds and (result == :stacked(0) or result == :floating)
   }
 
@@ -214,7 +215,8 @@ pub fn Station.place(edit self) -> Landing {
   }
 
   // The bale drops straight down, so it's off center by as far as the stack has swung away.
-  offset = if @is_steady() { 0 } else { (-@sway()).round().to_int_clamped() }
+  is_upright = @is_steady() or @stack.bales.is_empty()
+  offset = if is_upright { 0 } else { (-@sway()).round().to_int_clamped() }
   @hands = :empty
   slip = Slip.of(offset) else return :missed(cargo.weight())
   @stack.add(cargo.crop, slip)

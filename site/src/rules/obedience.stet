@@ -1,0 +1,62 @@
+// A farmer who does just as the hints say never loses a bale, at whatever pace. This file proves
+// that by playing. That the tower also gets finished is only tested.
+import ./advice { advise }
+import ./crops { Frame }
+import ./layout { Layout }
+import ./safety { is_safe_to_leave, leave_alone }
+import ./station { Landing, Station }
+
+// These may come in any order, so there can be many hints in a frame, or hours between two.
+pub type Turn = frame(Frame) | hint
+
+// Returns how many bales fell, missed or landed crooked.
+pub fn obey_from_the_start(layout: Layout, turns: [Turn]) -> Int {
+  claim result == 0
+
+  var station = Station(layout)
+  obey(edit station, turns)
+}
+
+// The same holds after mistakes, from any ring that's safe to leave.
+fn obey(edit station: Station, turns: [Turn]) -> Int {
+  proved require is_safe_to_leave(station)
+
+  claim result == 0 and station.strain <= old station.strain
+
+  var spoiled = 0
+  for turn in turns {
+    invariant is_safe_to_leave(station) and spoiled == 0 and station.strain <= old station.strain
+
+    match turn {
+      :frame(frame) => spoiled += leave_alone(edit station, frame).size
+      :hint => if take_hint(edit station) is some(landing) and not is_square(landing) {
+        spoiled += 1
+      }
+    }
+  }
+
+  spoiled
+}
+
+fn is_square(landing: Landing) -> Bool { landing is :stacked(0) | :floating }
+
+// A gamble's hint says that it may cost some bales, so this farmer declines it.
+fn take_hint(edit station: Station) -> Landing? {
+  proved require is_safe_to_leave(station)
+
+  claim is_safe_to_leave(station)
+  claim station.strain == old station.strain
+  claim if result is some(landing) { is_square(landing) }
+
+  match advise(station) {
+    :set_bale => return station.place() catch _ { return none }
+    :rebalance(move) | :supply(move) => {
+      proof safety.always_answers(move.made_on(station))
+      move.make(edit station) catch _ {}
+      prove identical(station, move.made_on(old station))
+    }
+    :gamble(_) | :wait(_) | :admire => {}
+  }
+
+  none
+}
