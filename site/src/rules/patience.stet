@@ -13,24 +13,30 @@ import ./station { Station, held_weight }
 
 part patience_terms
 
-pub fn finish_patiently(layout: Layout, frame: Frame) -> Station {
+// A browser's frames vary. The prover knows nothing about this port's answers but their type, so
+// the claims hold for every sequence of them.
+pub port Frames {
+  next() -> Frame
+}
+
+pub fn finish_patiently(layout: Layout) -> Station {
   claim succeeds and result.is_finished()
   claim terminates
   claim never panics
 
   var station = Station(layout)
-  source = prepare(edit station, frame)
+  source = prepare(edit station)
   var stage: Stage = 0
   while not station.is_finished() {
     invariant station.is_finished() or is_between_bales(station, source, stage)
     decreases if station.is_finished() { 0 } else { summit + 1 - station.stack.courses() }
 
     if stage < last_stage and moment_with_bale(station) < -leeway {
-      plant_sky(edit station, stage, frame)
+      plant_sky(edit station, stage)
       stage += 1
     }
 
-    add_bale(edit station, source, frame)
+    add_bale(edit station, source)
   }
 
   station
@@ -64,7 +70,7 @@ fn moment_with_bale(station: Station) -> Int {
 }
 
 // Clears the fields and trims the ring. Returns the field that the bales will come from.
-fn prepare(edit station: Station, frame: Frame) -> Field {
+fn prepare(edit station: Station) -> Field {
   proved require station.stack.bales.is_empty() and station.hands == :empty and station.strain == 0
 
   claim succeeds and is_between_bales(station, result, 0)
@@ -72,7 +78,7 @@ fn prepare(edit station: Station, frame: Frame) -> Field {
   plow_all(edit station)
   lean = station.lots.load().moment_x
   source: Field = if lean < 0 { 0 } else { 8 }
-  if lean.abs() > 15 * gram_meter { raise(edit station, 8 - source, :oats, frame) }
+  if lean.abs() > 15 * gram_meter { raise(edit station, 8 - source, :oats) }
   source
 }
 
@@ -87,7 +93,7 @@ fn plow_all(edit station: Station) {
   }
 }
 
-fn plant_sky(edit station: Station, stage: Stage, frame: Frame) {
+fn plant_sky(edit station: Station, stage: Stage) {
   proved require stage < last_stage and is_at_rest(station) and has_sky(station.fields, stage)
   proved require is_trimmed(station) and lowest_moment(stage) <= resting_load(station).moment_y <= 0
 
@@ -98,22 +104,22 @@ fn plant_sky(edit station: Station, stage: Stage, frame: Frame) {
   claim station.fields.load().moment_x == old station.fields.load().moment_x
 
   (field, crop) = next_planting(stage)
-  replant(edit station, field, crop, frame)
-  if field != 4 { replant(edit station, 8 - field, crop, frame) }
+  replant(edit station, field, crop)
+  if field != 4 { replant(edit station, 8 - field, crop) }
 }
 
-fn replant(edit station: Station, field: Field, crop: Crop, frame: Frame) {
+fn replant(edit station: Station, field: Field, crop: Crop) {
   proved require is_at_rest(station)
   proved require is_safe_with(station, field, 0) and is_safe_with(station, field, crop.mass())
 
   claim succeeds and has_raised(station, old station, field, crop)
 
   if station.fields.plots[field] is not none { station.plow(field) }
-  raise(edit station, field, crop, frame)
+  raise(edit station, field, crop)
 }
 
 // Sows a bare field, and waits for it to ripen.
-fn raise(edit station: Station, field: Field, crop: Crop, frame: Frame) {
+fn raise(edit station: Station, field: Field, crop: Crop) {
   proved require is_at_rest(station) and station.fields.plots[field] is none
   proved require is_safe_with(station, field, 0) and is_safe_with(station, field, crop.mass())
 
@@ -124,14 +130,14 @@ fn raise(edit station: Station, field: Field, crop: Crop, frame: Frame) {
     invariant is_raising(station, old station, field, crop)
     decreases time_left(station.fields, field)
 
-    wait(edit station, frame)
+    wait(edit station, Frames.next())
     proof growing_is_safe(old station, station.fields, field, crop)
   }
 }
 
 fn time_left(fields: Fields, field: Field) -> Int { fields.plots[field]?.time_left() else 0 }
 
-fn add_bale(edit station: Station, source: Field, frame: Frame) {
+fn add_bale(edit station: Station, source: Field) {
   proved require is_at_rest(station) and is_trimmed(station) and is_free(station.fields, source)
   proved require -leeway <= moment_with_bale(station) <= leeway
 
@@ -142,17 +148,17 @@ fn add_bale(edit station: Station, source: Field, frame: Frame) {
     is_at_rest(station) and station.stack.courses() == old station.stack.courses() + 2
   }
 
-  raise(edit station, source, :oats, frame)
+  raise(edit station, source, :oats)
   station.cut(source)
   prove station.fields == old station.fields
-  haul(edit station, frame)
+  haul(edit station)
   prove station.hands.weight() == held_weight(:oats, station.stack)
   prove station.is_steady()
   _ = station.place()
 }
 
 // Waits for a bale to reach the farmer's hands.
-fn haul(edit station: Station, frame: Frame) {
+fn haul(edit station: Station) {
   proved require is_hauling(station)
 
   claim is_same_haul(station, old station) and trip_left(station) == 0
@@ -161,7 +167,7 @@ fn haul(edit station: Station, frame: Frame) {
     invariant is_same_haul(station, old station)
     decreases trip_left(station)
 
-    wait(edit station, frame)
+    wait(edit station, Frames.next())
   }
 }
 

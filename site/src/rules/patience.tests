@@ -1,7 +1,24 @@
 import ./layout { Lots }
 
+type Rhythm = List<Frame> where it.size > 0
+
+// Gives these frames in turn, over and over.
+type Display { rhythm: Rhythm, shown: Size = 0 }
+
+Display is Frames {
+  fn next(edit self) -> Frame {
+    frame = @rhythm[@shown % @rhythm.size]
+    @shown += 1
+    frame
+  }
+}
+
+fn finish_at(layout: Layout, rhythm: Rhythm) -> Station {
+  with Frames = Display { rhythm } { finish_patiently(layout) }
+}
+
 test "patience finishes the numbered rings, with fifteen square bales and one afloat" {
-  station = finish_patiently(Layout.numbered(each(1..=20)), 250)
+  station = finish_at(Layout.numbered(each(1..=20)), [250])
   expect station.is_finished()
   expect station.stack.bales.size == 15 and station.stack.crookedness() == 0
 }
@@ -12,5 +29,10 @@ test "patience finishes the most lopsided rings" {
     [layout.Landmark.meadow, :meadow, :silo, :silo, :meadow, :meadow],
     [layout.Landmark.meadow, :meadow, :meadow, :meadow, :silo, :silo],
   )
-  expect finish_patiently(Layout { lots: Lots { landmarks }, fields: Fields {} }, 17).is_finished()
+  expect finish_at(Layout { lots: Lots { landmarks }, fields: Fields {} }, [17]).is_finished()
+}
+
+test "patience finishes a ring in a browser that stutters" {
+  station = finish_at(Layout.numbered(79), [16, 17, 17, 250, 1, 33, 250, 250, 8])
+  expect station.is_finished() and station.stack.bales.size == 15
 }
