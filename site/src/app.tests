@@ -1,5 +1,5 @@
 import test_tabs { css, wait }
-import ./helpers { fetch, field, figures, note, open_game, tags }
+import ./helpers { fetch, field, figures, note, open_game, oversow, tags }
 
 with test_tabs
 
@@ -81,13 +81,7 @@ test "the note leads a newcomer through the first two bales" {
 test "a sky full of wheat overstrains the stack, which warns for four seconds and then falls" {
   set_time_limit(2m)
   tab = open_game()
-  fetch(tab, 1)
-  tab.click("Set the bale")
-  tab.click(css("#seed-wheat"))
-  for number in [2, 3, 4, 6, 7, 8] { tab.click(field(number)) }
-
-  // To (27.6, -20) g·m, the wheat adds 10.07 a second. That passes the limit of 166 at 18.2
-  // seconds.
+  oversow(tab)
   wait(18s)
   expect tab.texts(css(".verdict")) == ["The sky is heavy"]
   tab.click(field(2))

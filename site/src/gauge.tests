@@ -1,5 +1,5 @@
-import test_tabs { css, wait }
-import ./helpers { fetch, field, figures, open_game }
+import test_tabs { BrowserTab, css, wait }
+import ./helpers { fetch, field, figures, open_game, oversow }
 
 with test_tabs
 
@@ -42,4 +42,31 @@ test "the cross shows where the pin will settle, and what the hovered field woul
   tab.click(css("#plow"))
   tab.click(field(1))
   expect tab.texts(css(".verdict")) == ["The right is heavy"]
+}
+
+fn number(text: Str) -> F64 { text.to_float() else panic("{text} isn't a number") }
+
+fn is_pin_outside_dashes(tab: BrowserTab) -> Bool {
+  shift = tab.attribute(css(".pin"), "transform") else ""
+  at = shift.replace("translate(", "").replace(")", "").words().list().map(word => number(word))
+  at[0].hypot(at[1]) > number(tab.attribute(css(".limit"), "r") else "")
+}
+
+test "the gauge's strain builds once its pin is outside the dashed circle, and drains inside it" {
+  set_time_limit(2m)
+  tab = open_game()
+  oversow(tab)
+  wait(18s)
+  expect not is_pin_outside_dashes(tab) and tab.count(css(".limit.crossed")) == 0
+  expect tab.attribute(css(".strain"), "stroke-dasharray") == "0 4000"
+  wait(250ms)
+  expect is_pin_outside_dashes(tab) and tab.count(css(".limit.crossed")) == 1
+  wait(750ms)
+  expect tab.attribute(css(".strain"), "stroke-dasharray") == "1000 4000"
+
+  tab.click(css("#plow"))
+  tab.click(field(5))
+  expect not is_pin_outside_dashes(tab) and tab.count(css(".limit.crossed")) == 0
+  wait(750ms)
+  expect tab.attribute(css(".strain"), "stroke-dasharray") == "250 4000"
 }

@@ -28,6 +28,15 @@ pub fn fetch(tab: BrowserTab, number: Int) {
   wait(1s)
 }
 
+// Stacks one bale, and sows six fields of wheat. To (27.6, -20) g·m, those add 10.07 a second, which
+// passes the stack's limit of 166 after 18.2 seconds.
+pub fn oversow(tab: BrowserTab) {
+  fetch(tab, 1)
+  tab.click("Set the bale")
+  tab.click(css("#seed-wheat"))
+  for number in [2, 3, 4, 6, 7, 8] { tab.click(field(number)) }
+}
+
 // Plays as the Hint button says, until the tower is finished. Returns how many seconds that took,
 // and how many bales were set.
 pub fn play_by_hints(tab: BrowserTab) -> (Int, Int) {

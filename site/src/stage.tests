@@ -1,5 +1,5 @@
 import test_tabs { TestColor, css, open_tab, wait }
-import ./helpers { fetch, field, open_game, warmth }
+import ./helpers { fetch, field, figures, note, open_game, oversow, warmth }
 
 with test_tabs
 
@@ -57,4 +57,55 @@ test "a bale is drawn in the farmer's hands, and then on the stack" {
   tab.click("Set the bale")
   wait(250ms)
   expect warmth(tab, 640.0, 678.0) > 60
+}
+
+// After twenty seconds the ring weighs 1599 g, so a limit of 166 g·m is 103.8 mm, or 65.5 pixels.
+// The pin is at (27.6, 181.4) g·m, which is 11 pixels to the right and 72 up.
+test "the dashed circle is drawn at the stack's limit, and is red just while the pin is outside it" {
+  set_time_limit(3m)
+  tab = open_game()
+  tab.set_reduced_motion(true)
+  oversow(tab)
+  wait(19750ms)
+  tab.resize(1280, 800)
+  wait(250ms)
+  expect is_brass(tab, 651.0, 328.0)
+  expect 5 <= red_points(tab, 65.5) <= 20
+  expect red_points(tab, 62.5) == 0 and red_points(tab, 68.5) == 0
+
+  // Without the barley's 90 g the pin is back inside, and the circle has grown to 69 pixels.
+  for key in ["p", "5"] { tab.press(key) }
+  wait(250ms)
+  expect red_points(tab, 69.0) == 0
+}
+
+// How many of 25 points below the hub, and this many pixels from it, are in red pencil.
+fn red_points(tab: test_tabs.BrowserTab, radius: F64) -> Int {
+  var count = 0
+  for step in -12..=12 {
+    angle = F64(step) / 30.0
+    color = tab.color_at(css("#ring"), 640.0 + radius * angle.sin(), 400.0 + radius * angle.cos())
+    if color.r - color.g > 50 { count += 1 }
+  }
+
+  count
+}
+
+test "the bales that a collapse takes are seen to fall from where they were" {
+  set_time_limit(3m)
+  tab = open_game()
+  tab.set_reduced_motion(true)
+  oversow(tab)
+  wait(21500ms)
+  tab.resize(1280, 800)
+
+  // This bale has come halfway, to (250, -234), when the stack gives way.
+  tab.press("9")
+  wait(500ms)
+  expect note(tab) == "The stack gave way, and you lost 2 bales." and figures(tab)[2] == "0 g"
+  expect warmth(tab, 640.0, 740.0) > 60 and warmth(tab, 808.0, 557.0) > 60
+
+  // They leave the yard's paler basswood, and the far rim.
+  wait(2s)
+  expect warmth(tab, 640.0, 740.0) < 50 and warmth(tab, 808.0, 557.0) < 40
 }

@@ -37,14 +37,18 @@ fn circle_for(limit: Int, station: Station) -> List<Place> {
   arc(0.0, tau, F64(limit) / F64(station.load().mass), 0.0).map(place => place + shift)
 }
 
+fn small_circle(station: Station) -> List<Place> { circle_for(steady_limit, station) }
+
+fn dashed_circle(station: Station) -> List<Place> { circle_for(station.stack.limit(), station) }
+
 pub fn draw_limits(sketch: Sketch, station: Station) {
   sketch.begin()
-  sketch.trace(circle_for(steady_limit, station))
+  sketch.trace(small_circle(station))
   sketch.pencil(0.85, width: 1.1)
   if station.stack.bales.is_empty() { return }
 
   sketch.begin()
-  sketch.trace(circle_for(station.stack.limit(), station))
+  sketch.trace(dashed_circle(station))
   if station.is_overstrained() {
     sketch.dash(1.0, width: 1.6, color: red_pencil)
   } else {

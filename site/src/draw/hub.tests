@@ -1,4 +1,7 @@
+import random
+import ../rules/crops { Crop }
 import ../rules/layout { Layout }
+import ../rules/moves { Move }
 
 // The first ring, with one bale of oats stacked.
 fn one_bale_up() -> Station {
@@ -18,16 +21,49 @@ test "the pin follows the weight of the stack as it sways" {
   expect (pin_place(station).x - (27_610.0 + 60.0 * 27.61 / 16.0) / 999.0).abs() < 0.001
 }
 
+// How many millimeters outside this circle the pin is drawn.
+fn pin_beyond(circle: [Place], station: Station) -> F64 {
+  center = circle[0].mix(circle[circle.size / 2], 0.5)
+  (pin_place(station) - center).length() - (circle[0] - center).length()
+}
+
 test "the pin is drawn inside the small circle just when the ring is steady" {
   var station = one_bale_up()
   expect not station.is_steady()
   for _ in 0..400 {
-    circle = circle_for(steady_limit, station)
-    center = circle[0].mix(circle[circle.size / 2], 0.5)
-    is_inside = (pin_place(station) - center).length() <= (circle[0] - center).length()
-    expect is_inside == station.is_steady()
+    expect (pin_beyond(small_circle(station), station) <= 0.0) == station.is_steady()
     _ = station.advance(25)
   }
 
   expect station.is_steady()
+}
+
+// A reckless farmer gets stacks of every height, and takes the pin out on every side.
+test "strain builds while the pin is drawn outside the dashed circle, and drains while it's inside" {
+  ring = each(1..=5)
+  var station = Station(Layout.numbered(ring)), dice = random.new(ring)
+  var built = 0, drained = 0
+  for _ in 0..4000 {
+    if dice.below(4) == 0 {
+      move = Move.on(dice.below(9), station.fields, :seed(Crop.all[dice.below(3)]))
+      move.make(edit station) catch _ {}
+      _ = station.place() catch _ {}
+    }
+
+    before = station.strain
+    if not station.advance(100).is_empty() or station.stack.bales.is_empty() { continue }
+    if station.is_finished() { break }
+
+    // The pin is rounded to a micrometer along each axis.
+    beyond = pin_beyond(dashed_circle(station), station)
+    if station.strain > before {
+      expect beyond > -0.0015
+      built += 1
+    } else {
+      expect beyond < 0.0015 and station.strain == max(before - 100, 0)
+      if before > 0 { drained += 1 }
+    }
+  }
+
+  expect built > 0 and drained > 0
 }

@@ -25,6 +25,7 @@ pub fn draw(pen: CanvasRenderingContext2D, camera: Camera, station: Station, fal
   hub.draw_lamp(sketch)
   grain.draw(sketch, station.fields, wobble.sway(station.load(), stalk_courses, station.clock))
   landmarks.draw(sketch, station.lots)
+  tower.draw_yard(sketch)
   debris.draw(sketch, fallen, station.clock)
   farmer.draw_ladder(sketch)
   tower.draw_stack(sketch, station)

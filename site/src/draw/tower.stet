@@ -16,26 +16,30 @@ const bale_depth = 26.0
 
 pub fn place_of(weight: Weight) -> Place { vec3(F64(weight.at.x), F64(weight.at.y), 0.0) }
 
-pub fn draw_stack(sketch: Sketch, station: Station) {
-  yard = Footing { origin: vec3(0.0, -radius, 0.0) }
+const yard = Footing { origin: vec3(0.0, -radius, 0.0) }
+
+pub fn draw_yard(sketch: Sketch) {
   solids.shadow(sketch, yard, 58.0, 40.0)
   block(sketch, yard, rectangle(-70.0, -5.0, 70.0, 0.0), 42.0, basswood.mix(card, 0.35))
-  if not station.stack.reaches_hub() { draw_plan(sketch, yard, station.stack.courses()) }
+}
+
+pub fn draw_stack(sketch: Sketch, station: Station) {
+  if not station.stack.reaches_hub() { draw_plan(sketch, station.stack.courses()) }
   sway = station.sway()
-  for bale in back_to_front(sketch, yard, station.stack.bales) {
+  for bale in back_to_front(sketch, station.stack.bales) {
     draw_bale(sketch, swung(bale, station.stack.courses(), sway), bale.crop.mass())
   }
 }
 
 // Each bale hides part of its neighbor that's further from the eye's level.
-fn back_to_front(sketch: Sketch, yard: Footing, bales: [Bale]) -> List<Bale> {
+fn back_to_front(sketch: Sketch, bales: [Bale]) -> List<Bale> {
   below_eye =
     bales.count(bale => not solids.is_seen_from_below(sketch, yard, F64(bale.base * course_height)))
   bales[below_eye..].reversed() + bales[..below_eye]
 }
 
 // What's left to build is penciled in. It's also a plumb line to time a hasty bale by.
-fn draw_plan(sketch: Sketch, yard: Footing, courses: Int) {
+fn draw_plan(sketch: Sketch, courses: Int) {
   (wide, built, top) = (bale_half_width, F64(courses * course_height), F64(summit * course_height))
   sketch.begin()
   sketch.trace(yard.cutout([(-wide, built), (-wide, top), (wide, top), (wide, built)], bale_depth))
