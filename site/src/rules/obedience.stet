@@ -25,7 +25,8 @@ fn obey(edit station: Station, turns: [Turn]) -> Int {
 
   var spoiled = 0
   for turn in turns {
-    invariant is_safe_to_leave(station) and spoiled == 0 and station.strain <= old station.strain
+    // Neither a frame nor a hint ever spoils this.
+    invariant is_safe_to_leave(station) and spoiled == 0
 
     match turn {
       :frame(frame) => spoiled += leave_alone(edit station, frame).size

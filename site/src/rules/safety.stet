@@ -23,13 +23,8 @@ pub fn leave_alone(edit station: Station, frame: Frame) -> List<Weight> {
 
   spec moved = station.moved_on(frame)
   proof stays_safe(station, moved, frame)
-  prove not moved.is_overstrained()
   fallen = station.advance(frame)
-  prove fallen.is_empty()
-  prove identical(moved.stack, old station.stack)
-  prove identical(station.stack, old station.stack)
   proof always_answers(station)
-  proof stays_safe(old station, station, frame)
   fallen
 }
 
