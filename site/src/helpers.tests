@@ -28,8 +28,8 @@ pub fn fetch(tab: BrowserTab, number: Int) {
   wait(1s)
 }
 
-// Stacks one bale, and sows six fields of wheat. To (27.6, -20) g·m, those add 10.07 a second, which
-// passes the stack's limit of 166 after 18.2 seconds.
+// Stacks one bale, and sows six fields of wheat. To (27.6, -20) g·m, those add 10.07 a second,
+// which passes the stack's limit of 166 after 18.2 seconds.
 pub fn oversow(tab: BrowserTab) {
   fetch(tab, 1)
   tab.click("Set the bale")

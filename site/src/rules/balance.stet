@@ -93,9 +93,7 @@ spec fn Load.is_in_box(self, half_width: Int, half_height: Int) -> Bool {
 pub fn center_of_mass(weights: [Weight]) -> Pin {
   require weights.sum(weight => weight.mass) > 0
 
-  // The weights balance on a knife edge at the answer, or less than a micrometer beyond it.
-  claim tipping_x(weights, result.x) >= 0 and tipping_x(weights, result.x + 1) < 0
-  claim tipping_y(weights, result.y) >= 0 and tipping_y(weights, result.y + 1) < 0
+  claim result.balances(weights)
 
   load = Load.of(weights)
   x = (load.moment_x * 1000).floor_div(load.mass)
@@ -103,6 +101,12 @@ pub fn center_of_mass(weights: [Weight]) -> Pin {
   proof law_of_the_lever(weights, x, y)
   proof law_of_the_lever(weights, x + 1, y + 1)
   Pin { x, y }
+}
+
+// The weights balance on a knife edge at the pin, or less than a micrometer beyond it.
+pub spec fn Pin.balances(self, weights: [Weight]) -> Bool {
+  tipping_x(weights, @x + 1) < 0 <= tipping_x(weights, @x)
+    and tipping_y(weights, @y + 1) < 0 <= tipping_y(weights, @y)
 }
 
 // How hard the weights tip to the right, over a knife edge that's `edge` micrometers from the hub.

@@ -80,7 +80,11 @@ pub proof fn load_counts_every_weight(station: Station) {
 }
 
 // Where the brass pin goes.
-pub fn Station.pin(self) -> Pin { center_of_mass(@weights()) }
+pub fn Station.pin(self) -> Pin {
+  claim result.balances(@weights())
+
+  center_of_mass(@weights())
+}
 
 pub fn Station.sway(self) -> F64 { wobble.sway(@load(), @stack.courses(), @clock) }
 
