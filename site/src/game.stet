@@ -2,7 +2,7 @@
 import storage
 import ./draw/debris { Fallen }
 import ./rules/balance { Weight }
-import ./rules/crops { Crop, Frame, longest_frame }
+import ./rules/crops { Crop, Frame, frame_between }
 import ./rules/fields { Field }
 import ./rules/forecast { forecast }
 import ./rules/layout { Layout }
@@ -133,11 +133,8 @@ task keep_time {
   var last_frame = await Window.next_frame()
   loop {
     now = await Window.next_frame()
-
-    // A hidden tab gets no frames, so a long gap counts as a short one.
-    gap = (now.floor() - last_frame.floor()).to_int_clamped(high: longest_frame)
+    if frame_between(last_frame, now) is some(frame) { advance(frame) }
     last_frame = now
-    if Frame.of(gap) is some(frame) { advance(frame) }
   }
 }
 

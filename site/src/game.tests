@@ -4,7 +4,7 @@ import ./helpers { open_game, tags }
 with test_tabs
 
 // The first ring's barley starts at 36 g, and gains 6 g in each second of the game's time.
-test "the game keeps time when frames vary, and aren't whole milliseconds long" {
+test "the game keeps time when frames vary" {
   set_time_limit(3m)
   tab = open_game()
   for rate in [60, 7, 144] {

@@ -21,6 +21,12 @@ pub fn Crop.mass(self) -> Int {
 pub const longest_frame = 250
 pub type Frame = Int where 1 <= it <= longest_frame
 
+// The frame between two readings of a browser's clock. A hidden tab gets no frames, so a long gap
+// counts as a short one.
+pub fn frame_between(earlier: F64, later: F64) -> Frame? {
+  Frame.of((later.floor() - earlier.floor()).to_int_clamped(high: longest_frame))
+}
+
 pub data Planting { crop: Crop, age: Int = 0 } where 0 <= age <= crop.ripens_in
 
 pub fn Planting.ripe(crop: Crop) -> Planting { Planting { crop, age: crop.ripens_in } }
