@@ -36,7 +36,7 @@ There are 999 numbered rings, with their own buildings and standing crops. The b
 | **Higher bales press more gently, and the last one floats.** | Of two bales of one crop, the higher presses less. A bale floats only once the stack is tall enough and the ring is steady, and it's then bound for the very axis. | The percentages beside the bales, and the view drawing back. |
 | **Waiting is safe.** | On a steady ring, a bale lands square and no strain builds. A finished game stays finished. | That haste does bring crooked bales, misses and collapses. |
 
-A ring is *safe to leave* if a cautious check finds that no ripening crop or moving bale can take the pin out of the dashed circle. It's proved that nothing falls on such a ring, however long it's left. The hints are a rule of thumb, and each one's move is put through that check before it's shown.
+A ring is *safe to leave* if a cautious check finds that no ripening crop or moving bale can take the pin out of the dashed circle. It's proved that nothing falls on such a ring, however long it's left. The hints are a rule of thumb, so on such a ring each one's move is put through that check before it's shown.
 
 The proofs are about site/src/rules/, and stop short of the page. Only the patient plan is also proved to end and never to panic, as long as frames keep coming. The other claims are about calls that return.
 
