@@ -138,6 +138,31 @@ test "a hint says so if its move is a gamble" {
   expect words.hint(station) == "Cut field 9, though it may cost you some bales."
 }
 
+test "a hint warns of a cut, a wait or a bale that brings the stack down after mistakes" {
+  (number, moves, seconds, expected) =
+    each((11, 12, 0, "Cut field 9"), (75, 16, 2, "Wait"), (555, 16, 3, "Let go of the bale now"))
+  var station = after_haste(number, moves)
+  for _ in 0..seconds {
+    obey(advise(station), edit station)
+    commit(edit station, :dawdle(4))
+  }
+
+  hint = words.hint(station)
+  expect not station.is_overstrained()
+  obey(advise(station), edit station)
+  expect falls_if_left(station)
+  expect hint == "{expected}, though it may cost you some bales."
+}
+
+// In half a minute, every crop has ripened and any strain has had time to tell.
+fn falls_if_left(take station: Station) -> Bool {
+  for _ in 0..4 * 30 {
+    if not station.advance(250).is_empty() { return true }
+  }
+
+  false
+}
+
 fn recovers_from_haste(number: Int, moves: Int, frames: Frames = 1) -> Bool {
   var station = after_haste(number, moves)
   _ = follow_advice(edit station, every_few_frames(frames))
