@@ -154,6 +154,26 @@ test "a hint warns of a cut, a wait or a bale that brings the stack down after m
   expect hint == "{expected}, though it may cost you some bales."
 }
 
+test "no hint's words leave out the warning if following them brings the stack down" {
+  set_time_limit(5m)
+  var falls = 0
+  for ring in 1..=last_ring {
+    var station = after_haste(ring, 1 + ring % 60)
+    for _ in 0..4 {
+      hint = words.hint(station)
+      obey(advise(station), edit station)
+      if falls_if_left(copy station) {
+        expect hint.ends_with(", though it may cost you some bales.")
+        falls += 1
+      }
+
+      commit(edit station, :dawdle(4))
+    }
+  }
+
+  expect falls > 0
+}
+
 // In half a minute, every crop has ripened and any strain has had time to tell.
 fn falls_if_left(take station: Station) -> Bool {
   for _ in 0..4 * 30 {

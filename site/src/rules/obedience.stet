@@ -43,9 +43,10 @@ fn is_square(landing: Landing) -> Bool { landing is :stacked(0) | :floating }
 
 // A gamble's hint says that it may cost some bales, so this farmer declines it.
 fn take_hint(edit station: Station) -> Landing? {
-  proved require is_safe_to_leave(station)
+  claim if is_safe_to_leave(old station) { is_safe_to_leave(station) }
 
-  claim is_safe_to_leave(station)
+  // Whatever mistakes came before, a hint that gives no warning can be trusted.
+  claim if advise(old station) is not :gamble(_) { is_safe_to_leave(station) }
   claim station.strain == old station.strain
   claim if result is some(landing) { is_square(landing) }
 
