@@ -16,7 +16,7 @@ It's written in Stet, whose pages are experimental, and has only been tried in C
 - **Set the bale** (Space). While the brass pin is in the small circle, the ring is *steady*, and the bale lands square. Otherwise you have to catch the stack as it swings upright, or the bale lands crooked or misses. The last bale needs a steady ring.
 - **Mind the dashed circle,** which shrinks as the stack gets taller or more crooked. Strain builds while the pin is outside it, and drains while it's inside. At four seconds' worth, the top third of the bales fall, with any that you're holding. You carry on from what's left.
 
-The plow (P) clears one field, and Hint (H) names a good move. After mistakes it may find no safe one, and then offers a *gamble*, and says that it may cost you some bales. While the stack is giving way, the warning shows in its place. Space always sets the bale, so press Enter for a button that has the focus. The gauge enlarges the hub, and its cross shows where the pin will be once everything is ripe, counting a press on the field that you're pointing at.
+The plow (P) clears one field, and Hint (H) names a good move. After mistakes it may find no safe one, not even waiting. It then offers a *gamble*, and says that it may cost you some bales. While the stack is giving way, the warning shows in its place. Space always sets the bale, so press Enter for a button that has the focus. The gauge enlarges the hub, and its cross shows where the pin will be once everything is ripe, counting a press on the field that you're pointing at.
 
 There are 999 numbered rings, with their own buildings and standing crops. The browser keeps your ring, your best times and whether the sound is muted, but not a game in progress. Time stops while a dialog is open or the tab is hidden. If you've asked for less motion, the ring and the stars hold still.
 
@@ -25,7 +25,7 @@ There are 999 numbered rings, with their own buildings and standing crops. The b
 | Rule | Proved | Only tested |
 |-|-|-|
 | **Every starting layout can be finished with patient planting.** | A fixed plan, using only the player's moves, finishes the tower from any standing crops and any buildings that weigh up to 100 g in all, however the frames vary from 1 to 250 ms. The type of a layout allows no heavier buildings. The plan never hesitates, and may make several moves in a frame. | That each number gives a layout, and that the page turns the browser's clock into such frames. |
-| **Following the hints never loses a bale.** | From any layout and at any pace, no bale falls, misses or lands crooked for a farmer who makes each hinted move while it shows, and declines any gamble. The same holds after mistakes, once the ring is safe to leave. | That the hints finish the ring, and never need a gamble from a fresh start: on all 999 rings at three paces, and on generated layouts and uneven paces. That they finish after mistakes, if gambles are taken. The hints' words. |
+| **Following the hints never loses a bale.** | From any layout and at any pace, no bale falls, misses or lands crooked for a farmer who makes each hinted move while it shows, and declines any gamble. The same holds after any mistakes, from the first hint that isn't a gamble. | That the hints finish the ring, and never need a gamble from a fresh start: on all 999 rings at three paces, and on generated layouts and uneven paces. That they finish after mistakes, if gambles are taken. The hints' words. |
 | **The brass pin marks the true center of mass.** | The station's list of weights balances on its pin, to a micrometer along each axis. | That the list has each thing where it's drawn, that the stack's sway is added in, and that the pin is drawn there. |
 | **The wobble comes from where the weight really sits.** | The station's load is the sum of the same weights that place the pin. The ring is steady just when their center is in the small circle. | The lope and the sway that are worked out from the pin and the load. They're zero in a balanced ring, and nothing in them is random. |
 | **A field gains weight as it ripens.** | Seed weighs nothing, and a crop gets heavier in every frame until its time is up and it's ripe. | The weights and times on the page. |
@@ -36,7 +36,7 @@ There are 999 numbered rings, with their own buildings and standing crops. The b
 | **Higher bales press more gently, and the last one floats.** | Of two bales of one crop, the higher presses less. A bale floats only once the stack is tall enough and the ring is steady, and it's then bound for the very axis. | The percentages beside the bales, and the view drawing back. |
 | **Waiting is safe.** | On a steady ring, a bale lands square and no strain builds. A finished game stays finished. | That haste does bring crooked bales, misses and collapses. |
 
-A ring is *safe to leave* if a cautious check finds that no ripening crop or moving bale can take the pin out of the dashed circle. It's proved that nothing falls on such a ring, however long it's left. The hints are a rule of thumb, so on such a ring each one's move is put through that check before it's shown.
+A ring is *safe to leave* if a cautious check finds that no ripening crop or moving bale can take the pin out of the dashed circle. It's proved that nothing falls on such a ring, however long it's left. The hints are a rule of thumb, so the ring that each would leave is put through that check, and the hint is a gamble just when it fails.
 
 The proofs are about site/src/rules/, and stop short of the page. Only the patient plan is also proved to end and never to panic, as long as frames keep coming. The other claims are about calls that return.
 

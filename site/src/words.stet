@@ -3,6 +3,7 @@ import ./rules/advice { advise }
 import ./rules/balance { Side, gram }
 import ./rules/fields { Field }
 import ./rules/moves { Move }
+import ./rules/safety { is_safe_to_leave }
 import ./rules/station { Landing, Refusal, Station }
 
 pub fn grams(mass: Int) -> Text { "{mass / gram} g" }
@@ -31,7 +32,11 @@ pub fn warning(station: Station) -> Text {
 
 // The running note says what's needed, and leaves the choice of field to the player.
 pub fn guidance(station: Station) -> Text {
-  match advise(station) {
+  advice = advise(station)
+  match advice.step {
+    _ if advice.is_gamble and is_safe_to_leave(station) =>
+      "Waiting won’t help. You may have to risk some bales."
+    _ if advice.is_gamble => "The pin may cross the dashed circle, even if you only wait."
     :set_bale if station.stack.reaches_hub() => "It weighs next to nothing. Let it go."
     :set_bale if station.stack.bales.is_empty() => "Set the first bale on the ground."
     :set_bale => "The ring is steady. Set the bale."
@@ -40,7 +45,6 @@ pub fn guidance(station: Station) -> Text {
     :rebalance(_) => "The grain is in the wrong place. Plow a field under."
     :supply(:cut(_)) => "Cut a ripe field for a bale."
     :supply(_) => "Sow a field for your next bale."
-    :gamble(_) => "Waiting won’t help. You may have to risk some bales."
     :wait(some(crop)) if station.hands == :empty =>
       "Wait for the {crop.name} to ripen, or sow more."
     :wait(some(crop)) => "The ring is loping. Wait for the {crop.name} to catch up."
@@ -57,12 +61,15 @@ table whereabouts(field: Field) -> Str {
 
 // A hint names the very move.
 pub fn hint(station: Station) -> Text {
-  match advise(station) {
-    :rebalance(chosen) | :supply(chosen) => "{move(chosen)}."
-    :gamble(chosen) => "{move(chosen)}, though it may cost you some bales."
-    :set_bale => "Let go of the bale now."
-    :wait(_) | :admire => "There’s nothing to do but wait."
+  advice = advise(station)
+  step: Text = match advice.step {
+    :rebalance(chosen) | :supply(chosen) => move(chosen)
+    :set_bale => "Let go of the bale now"
+    :wait(_) if advice.is_gamble => "Wait"
+    :wait(_) | :admire => "There’s nothing to do but wait"
   }
+
+  if advice.is_gamble { "{step}, though it may cost you some bales." } else { "{step}." }
 }
 
 fn move(chosen: Move) -> Text {

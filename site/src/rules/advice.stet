@@ -12,56 +12,68 @@ import ./wobble { moment }
 
 const overhead = 4
 
-pub type Advice =
+pub type Step =
   | set_bale
   // Sow or plow, since the ring won't come right by itself.
   | rebalance(Move)
   // Sow or cut, for the next bale.
   | supply(Move)
-  // A move that might bring the stack down, when there's nothing to wait for.
-  | gamble(Move)
   | wait(Crop?)
   | admire
 
+// A gamble might bring the stack down.
+pub data Advice { step: Step, is_gamble: Bool }
+
 pub fn advise(station: Station) -> Advice {
-  claim if result is :rebalance(move) | :supply(move) { not is_rash(station, move) }
-  claim if result == :set_bale { is_good_time_to_set(station) }
+  claim result.is_gamble == not is_safe_to_leave(result.step.taken_on(station))
+  claim if result.step == :set_bale { would_land_square(station) }
 
   // An idea only looks to where the weight ends up, but the stack has to stand until it gets there.
   idea = best_idea(station)
-  if idea is :rebalance(move) | :supply(move) and is_rash(station, move) {
-    return instead_of(move, station)
+  step = if is_rash(station, idea) { safer_idea(station) else idea } else { idea }
+  Advice { step, is_gamble: is_rash(station, step) }
+}
+
+spec fn would_land_square(station: Station) -> Bool {
+  station.hands.is_holding() and (station.stack.bales.is_empty() or station.is_steady())
+}
+
+// The station as this step would leave it, before any time has passed.
+pub fn Step.taken_on(self, take station: Station) -> Station {
+  match self {
+    :set_bale => _ = station.place() catch _ {}
+    :rebalance(move) | :supply(move) => move.make(edit station) catch _ {}
+    :wait(_) | :admire => {}
   }
 
-  idea
+  station
 }
 
-spec fn is_good_time_to_set(station: Station) -> Bool {
-  station.hands.is_holding()
-    and (station.stack.bales.is_empty() or station.is_steady())
-    and not is_rash_to_set(station)
-}
+fn is_rash(station: Station, step: Step) -> Bool { not is_safe_to_leave(step.taken_on(station)) }
 
-fn instead_of(rash: Move, station: Station) -> Advice {
+fn safer_idea(station: Station) -> Step? {
+  claim result is not some(:set_bale)
+
+  // If it's unsafe to wait, it's no safer to sow or to cut.
+  if not is_safe_to_leave(station) { return none }
   growing = counterweight(station)
   is_hauling = station.hands != :empty and not station.hands.is_holding()
-  if growing is not none or is_hauling { return :wait(growing) }
-
-  if station.hands == :empty and safe_supply(station) is some(advice) { return advice }
-  :gamble(rash)
+  if growing is not none or is_hauling { return Step.wait(growing) }
+  if station.hands == :empty { safe_supply(station) } else { none }
 }
 
 // Another field to cut, a better balance to cut from, or the lightest bale that there is.
-fn safe_supply(station: Station) -> Advice? {
-  claim if result is some(advice) {
-    advice is :rebalance(move) | :supply(move) and not is_rash(station, move)
+fn safe_supply(station: Station) -> Step? {
+  claim result is not some(:set_bale)
+
+  safe_cuts = ripe_fields(station).filter(field => not is_rash(station, :supply(:cut(field))))
+  if best_cut(station, safe_cuts) is some(field) { return Step.supply(:cut(field)) }
+  if remedy(station) is some(move) and not is_rash(station, :rebalance(move)) {
+    return Step.rebalance(move)
   }
 
-  safe_cuts = ripe_fields(station).filter(field => not is_rash(station, :cut(field)))
-  if best_cut(station, safe_cuts) is some(field) { return Advice.supply(:cut(field)) }
-  if remedy(station) is some(move) and not is_rash(station, move) { return Advice.rebalance(move) }
   for field in fields_where(station, plot => plot is none) {
-    if can_spare_oats(station, field) { return Advice.supply(:sow(field, :oats)) }
+    if can_spare_oats(station, field) { return Step.supply(:sow(field, :oats)) }
   }
 
   none
@@ -72,24 +84,11 @@ fn can_spare_oats(station: Station, field: Field) -> Bool {
   var sown = Move.sow(field, :oats).made_on(station)
   if not is_safe_to_leave(sown) { return false }
   for _ in 0..Crop.oats.ripens_in by longest_frame { _ = sown.advance(longest_frame) }
-  not is_rash(sown, :cut(field))
+  not is_rash(sown, :supply(:cut(field)))
 }
 
-fn is_rash(station: Station, move: Move) -> Bool {
-  is_safe_to_leave(station) and not is_safe_to_leave(move.made_on(station))
-}
-
-fn is_rash_to_set(station: Station) -> Bool {
-  is_safe_to_leave(station) and not is_safe_to_leave(with_bale_set(station))
-}
-
-fn with_bale_set(take station: Station) -> Station {
-  _ = station.place() catch _ {}
-  station
-}
-
-fn best_idea(station: Station) -> Advice {
-  claim if result == :set_bale { is_good_time_to_set(station) }
+fn best_idea(station: Station) -> Step {
+  claim if result == :set_bale { would_land_square(station) }
 
   match station.hands {
     :empty => with_empty_hands(station)
@@ -98,11 +97,13 @@ fn best_idea(station: Station) -> Advice {
   }
 }
 
-fn with_a_bale(station: Station, has_arrived: Bool) -> Advice {
+fn with_a_bale(station: Station, has_arrived: Bool) -> Step {
   // With no stack, there's nothing to sway.
   if station.stack.bales.is_empty() or is_steady_after(station, 0) {
     if not has_arrived { return :wait(none) }
-    if not is_rash_to_set(station) { return :set_bale }
+
+    // A taller stack stands less, so it may be safer to hold on to the bale.
+    if not (is_rash(station, :set_bale) and is_safe_to_leave(station)) { return :set_bale }
   }
 
   for wait in 1000..=longest_wait by 1000 {
@@ -116,7 +117,7 @@ fn is_steady_after(station: Station, wait: Int) -> Bool {
   forecast(station, station.fields, wait: wait).is_within(steady_limit)
 }
 
-fn with_empty_hands(station: Station) -> Advice {
+fn with_empty_hands(station: Station) -> Step {
   if not is_steady_after(station, longest_wait) and remedy(station) is some(move) {
     // A crop that's in the way is better cut than plowed under.
     if move is :sow(_, _) { return :rebalance(move) }

@@ -23,10 +23,12 @@ fn follow_advice(edit station: Station, pace: Pace) -> Mishaps {
   var mishaps = Mishaps {}, looks = 0
   while station.clock < deadline {
     // The page shows its warning in place of any advice.
-    advice: Advice = if station.is_overstrained() { :wait(none) } else { advise(station) }
-    if advice is :gamble(_) { mishaps.gambles += 1 }
-    if advice == :admire { break }
-    obey(advice, edit station)
+    if not station.is_overstrained() {
+      advice = advise(station)
+      if advice.is_gamble { mishaps.gambles += 1 }
+      if advice.step == :admire { break }
+      obey(advice, edit station)
+    }
 
     pause = pace[looks % pace.size]
     for _ in 0..pause.frames { mishaps.fallen += station.advance(pause.frame).size }
@@ -37,9 +39,9 @@ fn follow_advice(edit station: Station, pace: Pace) -> Mishaps {
 }
 
 fn obey(advice: Advice, edit station: Station) {
-  match advice {
+  match advice.step {
     :set_bale => { expect station.place() is :stacked(0) | :floating }
-    :rebalance(move) | :supply(move) | :gamble(move) => move.make(edit station)
+    :rebalance(move) | :supply(move) => move.make(edit station)
     :wait(_) | :admire => {}
   }
 }
@@ -127,7 +129,8 @@ test "following the advice finishes every numbered ring after a short spell of h
 
 test "a hint says so if its move is a gamble" {
   var station = after_haste(1, 40)
-  while advise(station) is not :gamble(_) | :admire {
+  while not (advise(station).is_gamble and is_safe_to_leave(station)) {
+    expect not station.is_finished()
     obey(advise(station), edit station)
     _ = station.advance(250)
   }
@@ -149,6 +152,7 @@ test "a hint warns of a cut, a wait or a bale that brings the stack down after m
 
   hint = words.hint(station)
   expect not station.is_overstrained()
+  expect words.guidance(station) == "The pin may cross the dashed circle, even if you only wait."
   obey(advise(station), edit station)
   expect falls_if_left(station)
   expect hint == "{expected}, though it may cost you some bales."

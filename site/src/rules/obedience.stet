@@ -46,19 +46,20 @@ fn take_hint(edit station: Station) -> Landing? {
   claim if is_safe_to_leave(old station) { is_safe_to_leave(station) }
 
   // Whatever mistakes came before, a hint that gives no warning can be trusted.
-  claim if advise(old station) is not :gamble(_) { is_safe_to_leave(station) }
+  claim if not advise(old station).is_gamble { is_safe_to_leave(station) }
   claim station.strain == old station.strain
   claim if result is some(landing) { is_square(landing) }
 
-  match advise(station) {
-    :set_bale => return station.place() catch _ { return none }
-    :rebalance(move) | :supply(move) => {
-      proof safety.always_answers(move.made_on(station))
-      move.make(edit station) catch _ {}
-      prove identical(station, move.made_on(old station))
-    }
-    :gamble(_) | :wait(_) | :admire => {}
+  advice = advise(station)
+  if advice.is_gamble { return none }
+  proof safety.always_answers(advice.step.taken_on(station))
+  var landing: Landing? = none
+  match advice.step {
+    :set_bale => landing = station.place() catch _ { return none }
+    :rebalance(move) | :supply(move) => move.make(edit station) catch _ {}
+    :wait(_) | :admire => {}
   }
 
-  none
+  prove identical(station, advice.step.taken_on(old station))
+  landing
 }
