@@ -178,6 +178,20 @@ test "no hint's words leave out the warning if following them brings the stack d
   expect falls > 0
 }
 
+test "the note doesn't offer to sow when no field is bare" {
+  lots = Lots { landmarks: [:meadow; 6] }
+  station = Station(Layout { lots, fields: sown_with([:oats; 9]) })
+  expect words.guidance(station) == "Wait for the oats to ripen."
+}
+
+test "the note doesn't say that a steady ring is loping" {
+  var station = after_haste(270, 31)
+  obey(advise(station), edit station)
+  commit(edit station, :dawdle(4))
+  expect words.verdict(station) == "Steady" and station.hands.is_holding()
+  expect words.guidance(station) == "Hold on to the bale, and wait for the wheat to catch up."
+}
+
 // In half a minute, every crop has ripened and any strain has had time to tell.
 fn falls_if_left(take station: Station) -> Bool {
   for _ in 0..4 * 30 {
