@@ -192,6 +192,43 @@ test "the note doesn't say that a steady ring is loping" {
   expect words.guidance(station) == "Hold on to the bale, and wait for the wheat to catch up."
 }
 
+test "what the note says of the ring is so, and what it asks for can be done" {
+  set_time_limit(5m)
+  for ring in 1..=last_ring {
+    var station = after_haste(ring, 1 + ring % 60)
+    for _ in 0..60 {
+      if station.is_finished() { break }
+      if not station.is_overstrained() {
+        expect_a_true_note(station)
+        obey(advise(station), edit station)
+      }
+
+      commit(edit station, :dawdle(4))
+    }
+  }
+}
+
+fn expect_a_true_note(station: Station) {
+  note = words.guidance(station).lower_ascii()
+  (plots, hands) = (station.fields.plots, station.hands)
+  if note.contains("sow ") { expect plots.any(plot => plot is none) }
+  if note.contains("plow ") { expect plots.any(plot => plot is not none) }
+  if note.contains("cut ") {
+    expect hands == :empty and not ripe_fields(station).is_empty()
+  }
+
+  if note.contains("set the") or note.contains("let it go") { expect hands.is_holding() }
+  if note.contains("hold on") { expect hands != :empty }
+  if note.contains("here comes") { expect hands != :empty and not hands.is_holding() }
+  if note.contains("steady") or note.contains("let it go") { expect station.is_steady() }
+  if note.contains("loping") { expect not station.is_steady() }
+  for crop in Crop.all {
+    if note.contains("wait for the {crop.name}") {
+      expect plots.any(plot => plot is some(sown) and sown.crop == crop and not sown.is_ripe())
+    }
+  }
+}
+
 // In half a minute, every crop has ripened and any strain has had time to tell.
 fn falls_if_left(take station: Station) -> Bool {
   for _ in 0..4 * 30 {
