@@ -45,8 +45,12 @@ pub fn guidance(station: Station) -> Text {
     :rebalance(_) => "The grain is in the wrong place. Plow a field under."
     :supply(:cut(_)) => "Cut a ripe field for a bale."
     :supply(_) => "Sow a field for your next bale."
-    :wait(some(crop)) if station.hands == :empty =>
-      "Wait for the {crop.name} to ripen, or sow more."
+    :wait(some(crop)) if station.hands == :empty => {
+      can_sow = station.fields.plots.any(plot => plot is none)
+      "Wait for the {crop.name} to ripen{if can_sow { ", or sow more" } else { "" }}."
+    }
+    :wait(some(crop)) if station.is_steady() =>
+      "Hold on to the bale, and wait for the {crop.name} to catch up."
     :wait(some(crop)) => "The ring is loping. Wait for the {crop.name} to catch up."
     :wait(none) => "Here comes the bale."
     :admire => "It floats."
