@@ -43,6 +43,18 @@ test "the plow clears one field, and is then put away" {
   expect tab.attribute(css("#seed-barley"), "aria-pressed") == "true"
 }
 
+test "a collapse is reported to a player who has just reached for the plow" {
+  set_time_limit(2m)
+  tab = open_game()
+  oversow(tab)
+  wait(21s)
+  tab.click(css("#plow"))
+  wait(1s)
+  expect note(tab) == "The stack gave way, and you lost 1 bale."
+  wait(4s)
+  expect note(tab) == "Choose a field to plow under."
+}
+
 test "the fields and the tower can be pressed in the picture itself" {
   tab = open_game(width: 1280, height: 800)
   tab.finger_down(css("#ring"), 1100.0, 400.0)
