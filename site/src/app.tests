@@ -55,6 +55,31 @@ test "a collapse is reported to a player who has just reached for the plow" {
   expect note(tab) == "Choose a field to plow under."
 }
 
+test "a hint, a refusal or a bad landing is told whatever tool is in hand" {
+  set_time_limit(2m)
+  tool = each("o", "b", "w", "p")
+  tab = open_game()
+  for key in [tool, "space"] { tab.press(key) }
+  expect note(tab) == "You have no bale in your hands yet."
+
+  // A press on that field would plow it under.
+  tab.press("h")
+  expect note(tab) == if tool == "p" { "Put the plow away. Cut field 1." } else { "Cut field 1." }
+
+  tab.press("b")
+  fetch(tab, 1)
+  for key in [tool, "h"] { tab.press(key) }
+  expect note(tab) == "Let go of the bale now."
+
+  for key in ["space", "b"] { tab.press(key) }
+  fetch(tab, 9)
+  for key in [tool, "space"] { tab.press(key) }
+  expect note(tab) == "That bale landed 4 mm crooked, which weakens the stack."
+
+  for key in ["b", "p"] { tab.press(key) }
+  expect note(tab) == "Choose a field to plow under."
+}
+
 test "the fields and the tower can be pressed in the picture itself" {
   tab = open_game(width: 1280, height: 800)
   tab.finger_down(css("#ring"), 1100.0, 400.0)
