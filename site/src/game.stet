@@ -49,9 +49,9 @@ var notice: Notice? = none
 // Nothing may hide the warning that the stack is about to fall.
 pub live note = match @notice {
   _ if @station.is_overstrained() => words.warning(@station)
-  _ if @is_plowing => "Choose a field to plow under."
-  some(:hint) => words.hint(@station)
+  some(:hint) => words.hint(@station, is_plowing: @is_plowing)
   some(:remark(text)) => text
+  none if @is_plowing => "Choose a field to plow under."
   none => words.guidance(@station)
 }
 
@@ -85,7 +85,10 @@ pub fn choose_seed(crop: Crop) {
   @is_plowing = false
 }
 
-pub fn toggle_plow() { @is_plowing = not @is_plowing }
+pub fn toggle_plow() {
+  @is_plowing = not @is_plowing
+  if @is_plowing { remark(none) }
+}
 
 pub fn hover(field: Field?) { @hovered = field }
 

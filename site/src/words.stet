@@ -64,9 +64,11 @@ table whereabouts(field: Field) -> Str {
 }
 
 // A hint names the very move.
-pub fn hint(station: Station) -> Text {
+pub fn hint(station: Station, is_plowing: Bool = false) -> Text {
   advice = advise(station)
   step: Text = match advice.step {
+    :rebalance(chosen) | :supply(chosen) if is_plowing and chosen is not :plow(_) =>
+      "Put the plow away. {move(chosen)}"
     :rebalance(chosen) | :supply(chosen) => move(chosen)
     :set_bale => "Let go of the bale now"
     :wait(_) if advice.is_gamble => "Wait"
