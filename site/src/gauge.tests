@@ -44,6 +44,22 @@ test "the cross shows where the pin will settle, and what the hovered field woul
   expect tab.texts(css(".verdict")) == ["The right is heavy"]
 }
 
+test "the cross counts a field that the keyboard has come to" {
+  tab = open_game()
+  tab.press_in(field(6), "tab")
+  expect tab.is_focused(field(7))
+  expect cross(tab) == "translate(56.4 -80.5)"
+}
+
+test "the cross still counts the hovered field after a key works another" {
+  tab = open_game()
+  tab.hover(field(7))
+  tab.press("5")
+  expect cross(tab) == "translate(56.4 -80.5)"
+}
+
+fn cross(tab: BrowserTab) -> Text? { tab.attribute(css(".later"), "transform") }
+
 fn number(text: Str) -> F64 { text.to_float() else panic("{text} isn't a number") }
 
 fn is_pin_outside_dashes(tab: BrowserTab) -> Bool {
