@@ -58,6 +58,41 @@ test "the cross still counts the hovered field after a key works another" {
   expect cross(tab) == "translate(56.4 -80.5)"
 }
 
+test "by pointer or by keyboard, the cross foretells just what a press then does" {
+  set_time_limit(3m)
+  (tool, is_pointing) = (each("w", "p"), each(true, false))
+  tab = open_game()
+  tab.focus("Mute")
+  var changes = 0
+  for pressed in 1..=9 {
+    tab.press(tool)
+    before = cross(tab)
+    if is_pointing { tab.hover(field(pressed)) } else { tab.press("tab") }
+    foretold = cross(tab)
+    if is_pointing { tab.click(field(pressed)) } else { tab.press("enter") }
+    expect cross(tab) == foretold
+    if foretold != before { changes += 1 }
+  }
+
+  // There are three crops to plow, or else one to cut and six fields to sow.
+  expect changes == if tool == "p" { 3 } else { 7 }
+}
+
+test "the cross forgets a field that the keyboard has left, or that was only clicked" {
+  tab = open_game()
+  at_first = cross(tab)
+  tab.press_in(field(8), "tab")
+  tab.press("tab")
+  expect cross(tab) == at_first
+
+  // The tag keeps the focus after a click, and hears so again when the player comes back.
+  tab.click(field(1))
+  tab.hover(css("h1"))
+  after_cutting = cross(tab)
+  tab.fire_event(field(1), "focus")
+  expect cross(tab) == after_cutting
+}
+
 fn cross(tab: BrowserTab) -> Text? { tab.attribute(css(".later"), "transform") }
 
 fn number(text: Str) -> F64 { text.to_float() else panic("{text} isn't a number") }
