@@ -16,7 +16,7 @@ It's written in Stet, whose pages are experimental, and has only been tried in C
 - **Set the bale** (Space). While the brass pin is in the small circle, the ring is *steady*, and the bale lands square. Otherwise you have to catch the stack as it swings upright, or the bale lands crooked or misses. The last bale needs a steady ring.
 - **Mind the dashed circle,** which shrinks as the stack gets taller or more crooked. Strain builds while the pin is outside it, and drains while it's inside. At four seconds' worth, the top third of the bales fall, with any that you're holding. You carry on from what's left.
 
-The plow (P) clears one field, and Hint (H) names a good move. After mistakes it may find no safe one, not even waiting. It then offers a *gamble*, and says that it may cost you some bales. While the stack is giving way, the warning shows in its place. Space always sets the bale, so press Enter for a button that has the focus. The gauge enlarges the hub, and its cross shows where the pin will be once everything is ripe, counting a press on the field that you're pointing at.
+The plow (P) clears one field, and Hint (H) names a good move. After mistakes it may find no safe one, not even waiting. It then offers a *gamble*, and says that it may cost you some bales. While the stack is giving way, the warning shows in its place. Space always sets the bale, so press Enter for a button that has the focus. The gauge enlarges the hub, and its cross shows where the pin will be once everything is ripe, counting a press on the field that you're pointing at or have reached by Tab.
 
 There are 999 numbered rings, with their own buildings and standing crops. The browser keeps your ring, your best times and whether the sound is muted, but not a game in progress. Time stops while a dialog is open or the tab is hidden. If you've asked for less motion, the ring and the stars hold still.
 

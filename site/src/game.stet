@@ -32,7 +32,7 @@ var seed = Crop.barley
 var is_plowing = false
 pub live tool: Tool = if @is_plowing { :plow } else { :seed(@seed) }
 
-// The field that the pointer has come to. It's forgotten once it's pressed.
+// The field that the pointer or Tab has last come to. It's forgotten once it's pressed.
 pub var hovered: Field? = none
 
 // The load once everything is ripe, with whatever a press on the hovered field would do.
@@ -71,6 +71,7 @@ pub fn start(number: RingNumber) {
   @fallen = []
   @bales_lost = 0
   @finish = none
+  @hovered = none
   @is_plowing = false
   remark(none)
   @saved.change(it => it.ring = number)
@@ -92,8 +93,12 @@ pub fn toggle_plow() {
 
 pub fn hover(field: Field?) { @hovered = field }
 
+pub fn stop_hovering(field: Field) {
+  if @hovered == field { @hovered = none }
+}
+
 pub fn work(field: Field) {
-  @hovered = none
+  stop_hovering(field)
   move = Move.on(field, @station.fields, @tool)
 
   // The plow is put away after each use, so that it isn't taken to a ripe field by mistake.

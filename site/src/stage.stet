@@ -89,6 +89,8 @@ view FieldTag(field: Field) {
     style.translate="{@at.x.round()}px {@at.y.round()}px"
     on.click={game.work(field)}
     on.pointerenter={aim(Target.field(field))}
+    on.focus={if is_focus_visible() { game.hover(field) }}
+    on.blur={game.stop_hovering(field)}
   >
     <span class="key"><span class="sr-only">"Field "</span>"{field + 1}"</span>
     <b>
@@ -104,6 +106,9 @@ view FieldTag(field: Field) {
     }
   </button>
 }
+
+// A click leaves the focus on a tag too, long after the pointer has moved on.
+fn is_focus_visible() -> Bool { not Window.find(":focus-visible", "id").is_empty() }
 
 fn animate(canvas: HTMLCanvasElement) {
   pen = canvas.get_context("2d") else return
