@@ -22,6 +22,14 @@ test "starting over asks first if there's a tower, and time stands still while i
   expect tab.texts(css(".rings p")) == ["Ring 1 0:02"]
 }
 
+test "a reload asks first if there's a tower" {
+  tab = open_game()
+  fetch(tab, 1)
+  tab.click("Set the bale")
+  tab.reload()
+  expect tab.browser_messages() == ["Leave site?"]
+}
+
 test "a reload comes back to the same ring" {
   tab = open_game()
   first = tags(tab)
