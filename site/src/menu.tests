@@ -30,6 +30,25 @@ test "a reload asks first if there's a tower" {
   expect tab.browser_messages() == ["Leave site?"]
 }
 
+test "every way of leaving a game asks first just when the player has made a move in it" {
+  set_time_limit(5m)
+  (keys, has_moved) = each(("w 5 space", false), ("2", true), ("1", true), ("p 5", true))
+  exit = each("Start over", "Next ring", "reload")
+  tab = open_game()
+  for key in keys.words() { tab.press(key) }
+  if exit == "reload" { tab.reload() } else { tab.click(exit) }
+  expect (tab.is_visible("Leave it") or tab.browser_messages() == ["Leave site?"]) == has_moved
+}
+
+test "a game that's been started over has nothing to lose" {
+  tab = open_game()
+  tab.press("1")
+  tab.click("Start over")
+  tab.click("Leave it")
+  tab.reload()
+  expect tab.browser_messages() == []
+}
+
 test "a reload comes back to the same ring" {
   tab = open_game()
   first = tags(tab)
