@@ -18,7 +18,7 @@ It's written in Stet, whose pages are experimental, and has only been tried in C
 
 The plow (P) clears one field, and Hint (H) names a good move. After mistakes it may find no safe one, not even waiting. It then offers a *gamble*, and says that it may cost you some bales. While the stack is giving way, the warning shows in its place. Space always sets the bale, so press Enter for a button that has the focus. The gauge enlarges the hub, and its cross shows where the pin will be once everything is ripe, counting a press on the field that you're pointing at or have reached by Tab.
 
-There are 999 numbered rings, with their own buildings and standing crops. The browser keeps your ring, your best times and whether the sound is muted, but not a game in progress. Time stops while a dialog is open or the tab is hidden. If you've asked for less motion, the ring and the stars hold still.
+There are 999 numbered rings, with their own buildings and standing crops. The browser keeps your ring, your best times and whether the sound is muted, but not a game in progress. So once you've made a move, the page asks before you leave the game or reload. Time stops while a dialog is open or the tab is hidden. If you've asked for less motion, the ring and the stars hold still.
 
 ## The rules that it keeps
 

@@ -28,6 +28,10 @@ var bales_lost = 0
 pub data Finish { time: Int, bales_lost: Int }
 pub var finish: Finish? = none
 
+// A game in progress isn't saved, so leaving it loses whatever moves have been made.
+var has_moved = false
+pub live has_work_to_lose = @has_moved and @finish is none
+
 var seed = Crop.barley
 var is_plowing = false
 pub live tool: Tool = if @is_plowing { :plow } else { :seed(@seed) }
@@ -71,6 +75,7 @@ pub fn start(number: RingNumber) {
   @fallen = []
   @bales_lost = 0
   @finish = none
+  @has_moved = false
   @hovered = none
   @is_plowing = false
   remark(none)
@@ -108,6 +113,7 @@ pub fn work(field: Field) {
     return
   }
 
+  @has_moved = true
   remark(none)
   sound.wake()
   sound.play(if move is :sow(_, _) { :sown(field) } else { :cut })

@@ -1,5 +1,6 @@
 // The card that chooses a ring, and shows its clock.
 import icons { Icon }
+import router
 import widgets/dialog
 import ./game
 import ./help
@@ -62,16 +63,20 @@ pub view Menu() {
   </nav>
 }
 
+const leaving_question = "Leave this tower unfinished?"
+
+task ask_before_leaving_the_page {
+  run while game.has_work_to_lose
+
+  await router.ask_before_leaving(leaving_question)
+}
+
 action leave_for(ring: RingNumber) {
   skip if running
 
-  if game.finish is none and not game.station.stack.bales.is_empty() {
+  if game.has_work_to_lose {
     game.set_paused(true)
-    is_sure = await dialog.confirm(
-      "Leave this tower unfinished?",
-      accept: "Leave it",
-      decline: "Keep building",
-    )
+    is_sure = await dialog.confirm(leaving_question, accept: "Leave it", decline: "Keep building")
     game.set_paused(false)
     if not is_sure { return }
   }
