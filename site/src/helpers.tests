@@ -2,8 +2,9 @@ import test_tabs { BrowserTab, css, open_blank_tab, wait }
 
 // Opens the page at four frames a second. The window is small unless a test needs more, since it's
 // painted in software.
-pub fn open_game(width: Int = 760, height: Int = 440) -> BrowserTab {
+pub fn open_game(width: Int = 760, height: Int = 440, is_touch: Bool = false) -> BrowserTab {
   tab = open_blank_tab()
+  if is_touch { tab.add_touch_screen() }
   tab.set_frame_rate(4)
   tab.resize(width, height)
   tab.visit("/")

@@ -80,3 +80,11 @@ test "the sound stays muted after a reload" {
   tab.reload()
   expect tab.attribute("Mute", "aria-pressed") == "true"
 }
+
+test "the sound can be muted on a phone that's held sideways" {
+  tab = open_game(width: 667, height: 375, is_touch: true)
+  button = tab.bounding_box("Mute")
+  expect button.x + button.width <= 667.0
+  tab.tap("Mute")
+  expect tab.attribute("Mute", "aria-pressed") == "true"
+}
