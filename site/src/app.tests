@@ -144,6 +144,24 @@ test "the ring, its tags and the tools all fit, on a phone, a tablet or a desk" 
   for i, box in boxes { expect boxes[..i].filter(other => other.overlaps(box)) == [] }
 }
 
+// The cards are at their narrowest, and nearest to the fields, in a window of three by two.
+test "every button can be reached by mouse or finger, however the window is shaped" {
+  set_time_limit(5m)
+  tab = open_game(is_touch: each(false, true))
+  tab.store(:local, "harvest-tower", `{"ring":1,"best_times":[[1,754000]]}`)
+  for height in [360, 480, 640] {
+    for width in [360, height * 4 / 3, height * 3 / 2, height * 16 / 9, height * 21 / 9] {
+      tab.resize(width, height)
+      wait(750ms)
+      expect not tab.overflows_horizontally(css("html, .slip"))
+      for number in 1..=9 { tab.hover(field(number)) }
+      for name in ["Next ring", "Hint", "Start over", "How to play", "Mute"] { tab.hover(name) }
+      for id in ["seed-oats", "seed-barley", "seed-wheat", "plow"] { tab.hover(css("#{id}")) }
+      expect tab.bounding_boxes(css(".slip button")).all(box => min(box.width, box.height) >= 24.0)
+    }
+  }
+}
+
 // After 2 seconds the moment is (-2.4, -69.1) g·m, and the sway is 288° through its swing. That's a
 // push of 66.4 to the left, which moves a stack of two courses by a sixteenth as many millimeters.
 test "a bale that's set in haste lands crooked, and the page says by how much" {
