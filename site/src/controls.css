@@ -46,8 +46,8 @@
 .key { display: none }
 
 @media (min-aspect-ratio: 3 / 2) {
-  .seeds { grid-template-columns: 1fr }
-  .seed { grid-template: auto auto / 2.8rem 1fr; position: relative; justify-items: start; padding: 0.6vh 0.5rem }
+  .seeds { grid-template-columns: minmax(0, 1fr) }
+  .seed { grid-template: auto auto / 2.8rem 1fr; position: relative; justify-items: start; padding: 0.6vh clamp(1px, 20% - 22px, 0.5rem) }
   .swatch { grid-row: span 2 }
 }
 

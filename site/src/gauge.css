@@ -25,3 +25,8 @@ figcaption { display: none; flex-wrap: wrap; justify-content: center; gap: 0 0.9
 @media (min-aspect-ratio: 3 / 2) and (min-height: 640px) {
   figcaption { display: flex }
 }
+
+/* A phone that's held sideways has no room for these under the menu. */
+@media (min-aspect-ratio: 3 / 2) and (height < 340px) {
+  .figures .ledger { display: none }
+}

@@ -23,7 +23,7 @@ pub view Menu() {
         <b>"Ring {game.ring}"</b>
         <small role="timer">
           {words.time(game.finish?.time else game.station.clock)}
-          if game.best_time is some(best) { ", best {words.time(best)}" }
+          if game.best_time is some(best) { ", " <span>"best {words.time(best)}"</span> }
         </small>
       </p>
       <button class="ghost icon" aria-label="Next ring" on.click={leave_for(ring_after(game.ring))}>

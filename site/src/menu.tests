@@ -88,3 +88,12 @@ test "the sound can be muted on a phone that's held sideways" {
   tab.tap("Mute")
   expect tab.attribute("Mute", "aria-pressed") == "true"
 }
+
+test "the gauge stays off the menu, however much of that phone's height the browser takes" {
+  tab = open_game(is_touch: true)
+  tab.store(:local, "harvest-tower", `{"ring":1,"best_times":[[1,754000]]}`)
+  for height in 280..=360 by 20 {
+    tab.resize(640, height)
+    expect not tab.bounding_box(css("nav")).overlaps(tab.bounding_box(css(".readings")))
+  }
+}

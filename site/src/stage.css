@@ -8,6 +8,7 @@
 
 .tag {
   position: absolute;
+  z-index: 2; /* In a small window, a tag can lope over the edge of a card. */
   top: -1.45em;
   left: -1.9em;
   display: grid;
