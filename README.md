@@ -29,12 +29,13 @@ There are 999 numbered rings, with their own buildings and standing crops. The b
 | **The brass pin marks the true center of mass.** | The station's list of weights balances on its pin, to a micrometer along each axis. | That the list has each thing where it's drawn, that the stack's sway is added in, and that the pin is drawn there. |
 | **The wobble comes from where the weight really sits.** | The station's load is the sum of the same weights that place the pin. The ring is steady just when their center is in the small circle. | The lope and the sway that are worked out from the pin and the load. They're zero in a balanced ring, and nothing in them is random. |
 | **A field gains weight as it ripens.** | Seed weighs nothing, and a crop gets heavier in every frame until its time is up and it's ripe. | The weights and times on the page. |
-| **Cutting moves that weight to your side.** | A field can be cut just when it's ripe and your hands are empty. The cut itself changes neither the total weight nor the balance. The bale starts at that field, and is bound for just above the middle of the stack. | Where the bale is along the way. |
+| **Cutting moves that weight to your side.** | A field can be cut just when it's ripe and your hands are empty. The cut itself changes neither the total weight nor the balance. The bale starts at that field, and is bound for just above the middle of the stack. When it's stacked, its weight comes down by the gap that it was held at, and moves aside by its slip. | That the bale is drawn where its weight is. |
 | **A move changes only what it's about.** | Just when each move is refused, and that it then changes nothing. Sowing and plowing change one field, cutting also your hands, and setting only your hands and the stack. A plow takes away just that crop's weight. A miss takes away just that bale's, and leaves the stack as it was. | That a press or a key makes the right move, the reason that's given for a refusal, and where a hasty bale lands. |
 | **Strain builds outside the dashed circle, and drains inside it.** | In each frame, strain grows by the frame's length just when there's an unfinished stack and the center of mass ends up outside the circle. Otherwise it drains as fast. A taller or more crooked stack never stands more. | The circles' sizes, and that the canvas and the gauge draw them where the rules have them. |
 | **A collapse takes away just what's seen to fall.** | It comes just when strain reaches its limit. What falls is the top third of the bales, rounded up, and any in hand, each from where it was. The ring loses exactly that weight, and the strain starts again from nothing. | That the limit is four seconds, and that those bales are drawn falling and counted as lost. |
-| **Higher bales press more gently, and the last one floats.** | Of two bales of one crop, the higher presses less. A bale floats only once the stack is tall enough and the ring is steady, and it's then bound for the very axis. | The percentages beside the bales, and the view drawing back. |
-| **Waiting is safe.** | On a steady ring, a bale lands square and no strain builds. A finished game stays finished. | That haste does bring crooked bales, misses and collapses. |
+| **Higher bales press more gently, and the last one floats.** | Of two bales of one crop, the higher presses less. Of two different crops, that holds gram for gram. A bale floats only once the stack is tall enough and the ring is steady, and it's then bound for the very axis. | The percentages beside the bales, and the view drawing back. |
+| **A steady ring is safe while it stays steady.** | On a steady ring, a bale lands square and no strain builds. Crops that are still growing can unsteady it. A finished game stays finished. | That haste does bring crooked bales, misses and collapses. |
+| **A best time is only ever beaten.** | Recording a time keeps that ring's lower one, and changes nothing else in the logbook. | That the page records the game's time, and that the browser keeps it. |
 
 A ring is *safe to leave* if a cautious check finds that no ripening crop or moving bale can take the pin out of the dashed circle. It's proved that nothing falls on such a ring, however long it's left. The hints are a rule of thumb, so the ring that each would leave is put through that check, and the hint is a gamble just when it fails.
 

@@ -68,6 +68,13 @@ pub fn Fields.clear(edit self, field: Field) {
 pub fn Fields.grow(edit self, frame: Frame) {
   claim every field in 0..field_count { @plots[field] == grown(old @plots[field], frame) }
 
+  // The ring feels a crop's weight all the while that it grows, and not just once it's ripe.
+  claim every field in 0..field_count {
+    (now, before) = (@weight(field).mass, old @weight(field).mass)
+    is_growing = old @plots[field] is some(planting) and not planting.is_ripe()
+    if is_growing { now > before } else { now == before }
+  }
+
   for edit plot in @plots { plot = grown(plot, frame) }
 }
 

@@ -24,6 +24,9 @@ fn part_way(from: Int, to: Int, time: Int) -> Int {
   claim min(from, to) <= result <= max(from, to)
   claim if time == 0 { result == from } else if time == trip_time { result == to }
 
+  // It moves at an even speed, to within a millimeter.
+  claim ((result - from) * (trip_time - time) - (to - result) * time).abs() < trip_time
+
   from + (to - from) * time / trip_time
 }
 

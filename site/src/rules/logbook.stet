@@ -13,6 +13,8 @@ pub Logbook is Json
 pub fn Logbook.record(edit self, ring: RingNumber, time: Size) {
   claim @best_times.get(ring) == min(time, old @best_times.get(ring) else time)
   claim every other, best in old @best_times { other == ring or @best_times.get(other) == best }
+  claim every other, _ in @best_times { other == ring or (old @best_times).has(other) }
+  claim @ring == old @ring
 
   if @best_times.get(ring) is some(best) and best <= time { return }
   @best_times[ring] = time

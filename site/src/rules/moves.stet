@@ -1,6 +1,6 @@
 // What a press on a field does.
 import ./balance { Load }
-import ./crops { Crop }
+import ./crops { Crop, Planting }
 import ./fields { Field, Fields }
 import ./forecast { forecast }
 import ./station { Station }
@@ -27,6 +27,16 @@ pub fn Move.on(field: Field, fields: Fields, tool: Tool) -> Move {
 }
 
 pub fn Move.make(self, edit station: Station) {
+  claim if fails { identical(station, old station) }
+  claim if succeeds {
+    match self {
+      :sow(field, crop) => station.fields.plots[field] == Planting { crop }
+      :cut(field) =>
+        station.hands.weight() == old station.fields.weight(field) and station.hands != :empty
+      :plow(field) => station.fields.plots[field] is none and station.hands == old station.hands
+    }
+  }
+
   match self {
     :sow(field, crop) => station.sow(field, crop)
     :cut(field) => station.cut(field)

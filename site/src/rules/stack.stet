@@ -39,6 +39,14 @@ pub proof fn higher_bales_press_more_gently(lower: Bale, higher: Bale) {
   claim 0 < pressure(higher.weight()) < pressure(lower.weight())
 }
 
+// A bale of wheat can outweigh the oats beneath it, so different crops are compared gram for gram.
+pub proof fn higher_straw_presses_more_gently(lower: Bale, higher: Bale) {
+  require lower.top() <= higher.base
+
+  claim pressure(higher.weight()) * lower.crop.mass()
+    < pressure(lower.weight()) * higher.crop.mass()
+}
+
 pub type Stack { pub readonly bales: List<Bale> }
   claim is_stacked(@bales)
 

@@ -45,6 +45,7 @@ pub type Station {
   claim 0 <= @climbed <= floor_radius and 0 <= @strain < endurance
   // No bale floats until the stack has reached the hub, and then it goes to the very axis.
   claim if @hands is :released(cargo) { @stack.reaches_hub() and cargo.to == axis }
+  claim if @hands is :carrying(cargo) { cargo.to == held_weight(cargo.crop, @stack).at }
 
 pub fn Station.new(layout: Layout) -> Station {
   claim result.lots == layout.lots and result.fields == layout.fields
@@ -197,6 +198,14 @@ pub fn Station.place(edit self) -> Landing {
   claim if succeeds and result == :floating { old @is_steady() }
   claim if succeeds and result is :stacked(slip) and old @hands is :carrying(cargo) {
     @stack.bales == old @stack.bales + [Bale { crop: cargo.crop, base: old @stack.courses(), slip }]
+  }
+
+  // Its weight comes down by the gap that it was held at, and is as far to the right as it slipped.
+  claim if succeeds and result is :stacked(slip) {
+    mass = old @hands.weight().mass
+    @load().mass == old @load().mass
+      and @load().moment_x == old @load().moment_x + mass * slip
+      and @load().moment_y == old @load().moment_y - mass * hold_gap
   }
 
   claim if succeeds and result is not :stacked(_) { identical(@stack, old @stack) }
