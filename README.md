@@ -24,7 +24,7 @@ There are 999 numbered rings, with their own buildings and standing crops. The b
 
 | Rule | Proved | Only tested |
 |-|-|-|
-| **Every starting layout can be finished with patient planting.** | A fixed plan, using only the player's moves, finishes the tower from any standing crops and any buildings that weigh up to 100 g in all, however the frames vary from 1 to 250 ms. The type of a layout allows no heavier buildings. The plan never hesitates, and may make several moves in a frame. | That each number gives a layout, and that the page turns the browser's clock into such frames. |
+| **Every starting layout can be finished with patient planting.** | A fixed plan, using only the player's moves, finishes the tower from any standing crops and any buildings that weigh up to 100 g in all, however the frames vary from 1 to 250 ms, and however long the farmer takes over each move. The type of a layout allows no heavier buildings. The plan uses the plow, and starts by clearing every field. | That each number gives a layout, and that the page turns the browser's clock into such frames. |
 | **Following the hints never loses a bale.** | From any layout and at any pace, no bale falls, misses or lands crooked for a farmer who makes each hinted move while it shows, and declines any gamble. The same holds after any mistakes, from the first hint that isn't a gamble. | That the hints finish the ring, and never need a gamble from a fresh start: on all 999 rings at three paces, and on generated layouts and uneven paces. That they finish after mistakes, if gambles are taken. The hints' words. |
 | **The brass pin marks the true center of mass.** | The station's list of weights balances on its pin, to a micrometer along each axis. | That the list has each thing where it's drawn, that the stack's sway is added in, and that the pin is drawn there. |
 | **The wobble comes from where the weight really sits.** | The station's load is the sum of the same weights that place the pin. The ring is steady just when their center is in the small circle. | The lope and the sway that are worked out from the pin and the load. They're zero in a balanced ring, and nothing in them is random. |

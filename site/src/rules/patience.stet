@@ -13,14 +13,17 @@ import ./station { Station, held_weight }
 
 part patience_terms
 
-// A browser's frames vary. The prover knows nothing about this port's answers but their type, so
-// the claims hold for every sequence of them.
+// A browser's frames vary, and so does a person's pace. The prover knows nothing about this port's
+// answers but their types, so the claims hold for every sequence of them.
 pub port Frames {
   next() -> Frame
+
+  // How many go by before the farmer's next move.
+  hesitation() -> Size
 }
 
 pub fn finish_patiently(layout: Layout) -> Station {
-  claim succeeds and result.is_finished()
+  claim succeeds and result.is_finished() and result.lots == layout.lots
   claim terminates
   claim never panics
 
@@ -83,12 +86,13 @@ fn prepare(edit station: Station) -> Field {
 }
 
 fn plow_all(edit station: Station) {
-  proved require station.hands == :empty
+  proved require station.stack.bales.is_empty() and station.hands == :empty and station.strain == 0
 
   claim succeeds and only_fields_differ(station, old station)
   claim every field in 0..field_count { station.fields.plots[field] is none }
 
   for field in 0..field_count {
+    hesitate(edit station)
     if station.fields.plots[field] is not none { station.plow(field) }
   }
 }
@@ -109,11 +113,12 @@ fn plant_sky(edit station: Station, stage: Stage) {
 }
 
 fn replant(edit station: Station, field: Field, crop: Crop) {
-  proved require is_at_rest(station)
+  proved require is_at_rest(station) and is_safe_later(station, station.fields, :empty)
   proved require is_safe_with(station, field, 0) and is_safe_with(station, field, crop.mass())
 
   claim succeeds and has_raised(station, old station, field, crop)
 
+  hesitate(edit station)
   if station.fields.plots[field] is not none { station.plow(field) }
   raise(edit station, field, crop)
 }
@@ -125,6 +130,7 @@ fn raise(edit station: Station, field: Field, crop: Crop) {
 
   claim succeeds and has_raised(station, old station, field, crop)
 
+  hesitate(edit station)
   station.sow(field, crop)
   while time_left(station.fields, field) > 0 {
     invariant is_raising(station, old station, field, crop)
@@ -149,9 +155,11 @@ fn add_bale(edit station: Station, source: Field) {
   }
 
   raise(edit station, source, :oats)
+  hesitate(edit station)
   station.cut(source)
   prove station.fields == old station.fields
   haul(edit station)
+  hesitate(edit station)
   prove station.hands.weight() == held_weight(:oats, station.stack)
   prove station.is_steady()
   _ = station.place()
@@ -173,7 +181,22 @@ fn haul(edit station: Station) {
 
 fn trip_left(station: Station) -> Int { station.hands.cargo()?.time_left() else 0 }
 
-// Lets a frame pass, which does no harm if it leaves the load in the safe box.
+// However long the farmer takes over a move, it's still the right one.
+fn hesitate(edit station: Station) {
+  proved require is_sound(station) and trip_left(station) == 0
+  proved require station.stack.bales.is_empty()
+    or (is_grown(station.fields) and is_safe_later(station, station.fields, station.hands))
+
+  claim has_only_ripened(station, old station)
+
+  for _ in 0..Frames.hesitation() {
+    invariant has_only_ripened(station, old station)
+
+    wait(edit station, Frames.next())
+  }
+}
+
+// Lets a frame pass, which does no harm if there's no stack, or it leaves the load in the safe box.
 fn wait(edit station: Station, frame: Frame) {
   proved require is_sound(station)
 
@@ -183,7 +206,7 @@ fn wait(edit station: Station, frame: Frame) {
     station.fields.plots[field] == grown(old station.fields.plots[field], frame)
   }
 
-  claim if is_safe_later(old station, station.fields, hands) {
+  claim if old station.stack.bales.is_empty() or is_safe_later(old station, station.fields, hands) {
     station.strain == 0 and station.hands == hands and identical(station.stack, old station.stack)
   }
 

@@ -80,6 +80,14 @@ spec fn only_fields_differ(now: Station, before: Station) -> Bool {
     and now.strain == before.strain
 }
 
+spec fn has_only_ripened(now: Station, before: Station) -> Bool {
+  only_fields_differ(now, before)
+    and (now.fields == before.fields or not is_grown(before.fields))
+    and every field in 0..field_count {
+      (now.fields.plots[field] is none) == (before.fields.plots[field] is none)
+    }
+}
+
 spec fn is_raising(now: Station, before: Station, field: Field, crop: Crop) -> Bool {
   only_fields_differ(now, before)
     and now.fields.plots[field] is some(planting)
