@@ -9,6 +9,16 @@ It's written in Stet, whose pages are experimental, and has only been tried in C
     stet prove
     stet release        # writes the site to site/dist
 
+## Questions for the owner
+
+The spec doesn't settle these.
+
+1. **Should a game in progress outlast a reload?** Today the page only asks first, so a crash, or a phone that discards the tab, still loses it. The alternative is to save it and carry on.
+2. **Should a hasty bale be judged against the bale beneath it?** Today it stays on if it's within 36 mm of the stack's middle. Two that slip opposite ways can be 72 mm apart, which leaves the upper one's center past the lower one's edge. The alternative is that it misses, which makes haste harder.
+3. **Should the lope keep growing with the imbalance?** Today it stops at 60 mm, to keep the fields on the screen, though the pin can be twice as far out. The sway does keep growing. The alternative is to scale the whole lope down.
+4. **Should the hints try to rescue a stack?** Today they warn that it's at risk, and give way to the alarm once it's straining. They don't search for moves that would save it.
+5. **Should a hint allow for a slow hand?** Today it only holds while it shows. Following every hint a second late did no harm on any ring, but at two seconds four bales in 999 games landed crooked. The alternative is to pass up brief steady spells.
+
 ## How to play
 
 - **Sow.** Choose oats, barley or wheat (O, B, W), and press a bare field (1 to 9). Oats ripen soonest, barley gains weight fastest, and wheat ends up heaviest.
@@ -37,7 +47,7 @@ There are 999 numbered rings, with their own buildings and standing crops. The b
 | **A steady ring is safe while it stays steady.** | On a steady ring, a bale lands square and no strain builds. Crops that are still growing can unsteady it. A finished game stays finished. | That haste does bring crooked bales, misses and collapses. |
 | **A best time is only ever beaten.** | Recording a time keeps that ring's lower one, and changes nothing else in the logbook. | That the page records the game's time, and that the browser keeps it. |
 
-A ring is *safe to leave* if a cautious check finds that no ripening crop or moving bale can take the pin out of the dashed circle. It's proved that nothing falls on such a ring, however long it's left. The hints are a rule of thumb, so the ring that each would leave is put through that check, and the hint is a gamble just when it fails.
+A ring is *safe to leave* if a cautious check finds that no ripening crop or moving bale can take the pin out of the dashed circle. It's proved that nothing falls on such a ring, however long it's left. Most rings that fail the check would stand too. The hints are a rule of thumb, so the ring that each would leave is put through that check, and the hint is a gamble just when it fails.
 
 The proofs are about site/src/rules/, and stop short of the page. Only the patient plan is also proved to end and never to panic, as long as frames keep coming. The other claims are about calls that return.
 
