@@ -21,7 +21,7 @@ pub type Step =
   | wait(Crop?)
   | admire
 
-// A gamble might bring the stack down.
+// A step is a gamble if the stack might fall after it.
 pub data Advice { step: Step, is_gamble: Bool }
 
 pub fn advise(station: Station) -> Advice {

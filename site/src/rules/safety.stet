@@ -136,10 +136,19 @@ proof fn inner_box_fits(outer: Reach, inner: Reach, load: Load, limit: Int) {
   claim inner.furthest_corner().is_within(limit) and load.is_within(limit)
 }
 
+// A few of these can be added up without overflow.
+spec fn Reach.is_modest(self) -> Bool {
+  most = 1000 * gram_meter
+  -most <= @left <= @right <= most and -most <= @near <= @far <= most
+}
+
 // The prover knows nothing about a call in a claim, until it's shown to return.
 pub proof fn always_answers(station: Station) {
   claim is_safe_to_leave(station) returns _
 
+  prove sky_reach(station.fields).is_modest()
+  prove bale_reach(station.hands).is_modest()
+  prove Reach.between(station.stack.load(), station.lots.load()).is_modest()
   prove reach(station) returns _
   prove station.stack.limit() returns _
 }
