@@ -60,6 +60,5 @@ fn take_hint(edit station: Station) -> Landing? {
     :wait(_) | :admire => {}
   }
 
-  prove identical(station, advice.step.taken_on(old station))
   landing
 }

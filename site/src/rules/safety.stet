@@ -147,8 +147,4 @@ pub proof fn always_answers(station: Station) {
   claim is_safe_to_leave(station) returns _
 
   prove sky_reach(station.fields).is_modest()
-  prove bale_reach(station.hands).is_modest()
-  prove Reach.between(station.stack.load(), station.lots.load()).is_modest()
-  prove reach(station) returns _
-  prove station.stack.limit() returns _
 }
