@@ -51,7 +51,7 @@ A ring is *safe to leave* if a cautious check finds that no ripening crop or mov
 
 The proofs are about site/src/rules/, and stop short of the page. Only the patient plan is also proved to end and never to panic, as long as frames keep coming. The other claims are about calls that return.
 
-The page tests play a whole game, and read back the tags, the gauge, the figures and some of the canvas's pixels. Nothing checks how the sound sounds.
+The page tests play a whole game, and read back the tags, the gauge, the figures and some of the canvas's pixels. They also reach for the buttons in windows from 360 pixels each way. A smaller one is cramped. Nothing checks how the sound sounds.
 
 The center of mass is exact, but the motion is stylized. The view keeps you upright while the hub swings round by the pin's distance from it, up to 60 mm, and the stack sways four times a turn, in proportion to the imbalance. The rules and the gauge weigh each bale at the middle of its swing, so that a ring doesn't flicker in and out of steadiness. On the canvas, the pin and both circles also follow the swing.
 
