@@ -1,5 +1,5 @@
 import test_tabs { css, wait }
-import ./helpers { fetch, field, figures, note, open_game, oversow, tags }
+import ./helpers { fetch, field, figures, note, open_game, oversow, stack_in_haste, tags }
 
 with test_tabs
 
@@ -172,6 +172,18 @@ test "a bale that's set in haste lands crooked, and the page says by how much" {
   }
 
   expect note(tab) == "That bale landed 4 mm crooked, which weakens the stack."
+}
+
+// The fifth bale comes down 63 mm from the fourth, or a quarter of a second later, 33 mm from it.
+test "a hasty bale misses if its center would be past the edge of the one beneath" {
+  set_time_limit(2m)
+  (delay, tower) = each((0ms, "270 g"), (250ms, "330 g"))
+  tab = open_game()
+  stack_in_haste(tab, () => {})
+  expect figures(tab) == ["161 mm", "0 g", "270 g"]
+  wait(delay)
+  tab.press("space")
+  expect figures(tab)[2] == tower and tab.is_disabled("Set the bale")
 }
 
 test "pressing things at random does no harm" {

@@ -38,6 +38,26 @@ pub fn oversow(tab: BrowserTab) {
   for number in [2, 3, 4, 6, 7, 8] { tab.click(field(number)) }
 }
 
+// Stacks four bales in haste, of which the last lands 32 mm to the left, and has a fifth in hand at
+// 14.75 seconds. On the way the pin goes 161 mm out. `look` is called after every frame.
+pub fn stack_in_haste(tab: BrowserTab, look: fn()) {
+  for (keys, frames) in [
+    ("o 4 8 1", 4),
+    ("space 9", 4),
+    ("space", 28),
+    ("5", 4),
+    ("space", 8),
+    ("4", 4),
+    ("space 8", 7),
+  ] {
+    for key in keys.words() { tab.press(key) }
+    for _ in 0..frames {
+      wait(250ms)
+      look()
+    }
+  }
+}
+
 // Plays as the Hint button says, until the tower is finished. Returns how many seconds that took,
 // and how many bales were set.
 pub fn play_by_hints(tab: BrowserTab) -> (Int, Int) {
