@@ -3,7 +3,7 @@ import browser
 import vectors { vec3 }
 import ../rules/balance { Weight }
 import ../rules/crops { course_mass }
-import ../rules/stack { Bale, course_height, pressure, summit }
+import ../rules/stack { Bale, bale_width, course_height, pressure, summit }
 import ../rules/station { Station }
 import ../rules/wobble { heading }
 import ./camera { Place, radius }
@@ -11,7 +11,7 @@ import ./materials { basswood, card, scatter, shaded, straw }
 import ./sketch { Sketch }
 import ./solids { Footing, block, rectangle }
 
-pub const bale_half_width = 46.0
+pub const bale_half_width = F64(bale_width) / 2.0
 const bale_depth = 26.0
 
 pub fn place_of(weight: Weight) -> Place { vec3(F64(weight.at.x), F64(weight.at.y), 0.0) }

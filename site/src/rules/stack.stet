@@ -3,6 +3,7 @@ import ./balance { Load, Point, Weight, floor_radius, gram_meter }
 import ./crops { Crop, course_mass }
 
 pub const course_height = 14
+pub const bale_width = 92
 
 // From a stack of this many courses, the farmer can reach the axis.
 pub const summit = 30
@@ -49,6 +50,10 @@ pub proof fn higher_straw_presses_more_gently(lower: Bale, higher: Bale) {
 
 pub type Stack { pub readonly bales: List<Bale> }
   claim is_stacked(@bales)
+  // No bale has its center past the edge of the one beneath it.
+  claim every i in 1..@bales.size {
+    2 * (@bales[i].slip - @bales[i - 1].slip).abs() <= bale_width
+  }
 
 // The first bale is on the floor, and each of the others rests on the one before.
 spec fn is_stacked(bales: [Bale]) -> Bool {

@@ -192,6 +192,14 @@ pub fn Station.place(edit self) -> Landing {
     succeeds and (result == :stacked(0) or result == :floating)
   }
 
+  // Any other bale comes down as far aside as the stack has swung away. It stays on just if that's
+  // within 36 mm of the stack's middle, and within 46 mm of where the top bale landed.
+  claim if succeeds and not old @is_steady() and old @stack.bales.last() is some(beneath) {
+    aside = (-old @sway()).round().to_int_clamped()
+    stays_on = aside.abs() <= 36 and (aside - beneath.slip).abs() <= 46
+    if stays_on { result is :stacked(slip) and slip == aside } else { result is :missed(_) }
+  }
+
   // Only the last bale floats, and any that's stacked goes on top of those that were there.
   claim if succeeds { (result == :floating) == old @stack.reaches_hub() }
   claim if succeeds { (result == :floating) == @is_finished() }
