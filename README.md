@@ -14,16 +14,15 @@ It's written in Stet, whose pages are experimental, and has only been tried in C
 The spec doesn't settle these.
 
 1. **Should a game in progress outlast a reload?** Today the page only asks first, so a crash, or a phone that discards the tab, still loses it. The alternative is to save it and carry on.
-2. **Should a hasty bale be judged against the bale beneath it?** Today it stays on if it's within 36 mm of the stack's middle. Two that slip opposite ways can be 72 mm apart, which leaves the upper one's center past the lower one's edge. The alternative is that it misses, which makes haste harder.
-3. **Should the lope keep growing with the imbalance?** Today it stops at 60 mm, to keep the fields on the screen, though the pin can be twice as far out. The sway does keep growing. The alternative is to scale the whole lope down.
-4. **Should the hints try to rescue a stack?** Today they warn that it's at risk, and give way to the alarm once it's straining. They don't search for moves that would save it.
-5. **Should a hint allow for a slow hand?** Today it only holds while it shows. Following every hint a second late did no harm on any ring, but at two seconds four bales in 999 games landed crooked. The alternative is to pass up brief steady spells.
+2. **Should the lope keep growing with the imbalance?** Today it stops at 60 mm, to keep the fields on the screen, though the pin can be twice as far out. The sway does keep growing. The alternative is to scale the whole lope down.
+3. **Should the hints try to rescue a stack?** Today they warn that it's at risk, and give way to the alarm once it's straining. They don't search for moves that would save it.
+4. **Should a hint allow for a slow hand?** Today it only holds while it shows. Following every hint a second late did no harm on any ring, but at two seconds four bales in 999 games landed crooked. The alternative is to pass up brief steady spells.
 
 ## How to play
 
 - **Sow.** Choose oats, barley or wheat (O, B, W), and press a bare field (1 to 9). Oats ripen soonest, barley gains weight fastest, and wheat ends up heaviest.
 - **Cut.** Press a ripe field, and its weight crosses the ring to your hands. A heavier crop makes a taller bale.
-- **Set the bale** (Space). While the brass pin is in the small circle, the ring is *steady*, and the bale lands square. Otherwise you have to catch the stack as it swings upright, or the bale lands crooked or misses. The last bale needs a steady ring.
+- **Set the bale** (Space). While the brass pin is in the small circle, the ring is *steady*, and the bale lands square. Otherwise you have to catch the stack as it swings upright, or the bale lands crooked. It misses if it lands more than 36 mm from the stack's middle, or more than 46 mm from where the bale beneath it landed. The last bale needs a steady ring.
 - **Mind the dashed circle,** which shrinks as the stack gets taller or more crooked. Strain builds while the pin is outside it, and drains while it's inside. At four seconds' worth, the top third of the bales fall, with any that you're holding. You carry on from what's left.
 
 The plow (P) clears one field, and Hint (H) names a good move. After mistakes it may find no safe one, not even waiting. It then offers a *gamble*, and says that it may cost you some bales. While the stack is giving way, the warning shows in its place. Space always sets the bale, so press Enter for a button that has the focus. The gauge enlarges the hub, and its cross shows where the pin will be once everything is ripe, counting a press on the field that you're pointing at or have reached by Tab.
@@ -40,7 +39,8 @@ There are 999 numbered rings, with their own buildings and standing crops. The b
 | **The wobble comes from where the weight really sits.** | The station's load is the sum of the same weights that place the pin. The ring is steady just when their center is in the small circle. | The lope and the sway that are worked out from the pin and the load. They're zero in a balanced ring, and nothing in them is random. |
 | **A field gains weight as it ripens.** | Seed weighs nothing, and a crop gets heavier in every frame until its time is up and it's ripe. | The weights and times on the page. |
 | **Cutting moves that weight to your side.** | A field can be cut just when it's ripe and your hands are empty. The cut itself changes neither the total weight nor the balance. The bale starts at that field, and is bound for just above the middle of the stack. When it's stacked, its weight comes down by the gap that it was held at, and moves aside by its slip. | That the bale is drawn where its weight is. |
-| **A move changes only what it's about.** | Just when each move is refused, and that it then changes nothing. Sowing and plowing change one field, cutting also your hands, and setting only your hands and the stack. A plow takes away just that crop's weight. A miss takes away just that bale's, and leaves the stack as it was. | That a press or a key makes the right move, the reason that's given for a refusal, and where a hasty bale lands. |
+| **A move changes only what it's about.** | Just when each move is refused, and that it then changes nothing. Sowing and plowing change one field, cutting also your hands, and setting only your hands and the stack. A plow takes away just that crop's weight. A miss takes away just that bale's, and leaves the stack as it was. | That a press or a key makes the right move, and the reason that's given for a refusal. |
+| **No bale rests on thin air.** | In any stack, each bale's center is over the bale beneath it, going by where they landed. A hasty bale comes down as far aside as the stack has swung, in whole millimeters, and stays on just when it's within both the 36 mm and the 46 mm. | How far the stack has swung, and that a miss is drawn falling. |
 | **Strain builds outside the dashed circle, and drains inside it.** | In each frame, strain grows by the frame's length just when there's an unfinished stack and the center of mass ends up outside the circle. Otherwise it drains as fast. A taller or more crooked stack never stands more. | The circles' sizes, and that the canvas and the gauge draw them where the rules have them. |
 | **A collapse takes away just what's seen to fall.** | It comes just when strain reaches its limit. What falls is the top third of the bales, rounded up, and any in hand, each from where it was. The ring loses exactly that weight, and the strain starts again from nothing. | That the limit is four seconds, and that those bales are drawn falling and counted as lost. |
 | **Higher bales press more gently, and the last one floats.** | Of two bales of one crop, the higher presses less. Of two different crops, that holds gram for gram. A bale floats only once the stack is tall enough and the ring is steady, and it's then bound for the very axis. | The percentages beside the bales, and the view drawing back. |

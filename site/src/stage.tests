@@ -1,5 +1,5 @@
 import test_tabs { TestColor, css, open_tab, wait }
-import ./helpers { fetch, field, figures, note, open_game, oversow, warmth }
+import ./helpers { fetch, field, figures, note, open_game, oversow, stack_in_haste, warmth }
 
 with test_tabs
 
@@ -108,4 +108,19 @@ test "the bales that a collapse takes are seen to fall from where they were" {
   // They leave the yard's paler basswood, and the far rim.
   wait(2s)
   expect warmth(tab, 640.0, 740.0) < 50 and warmth(tab, 808.0, 557.0) < 40
+}
+
+test "a bale that would overhang is seen to fall from the farmer's hands" {
+  set_time_limit(3m)
+  tab = open_game()
+  tab.set_reduced_motion(true)
+  stack_in_haste(tab, () => {})
+  tab.press("space")
+  tab.resize(1280, 800)
+  wait(250ms)
+  expect warmth(tab, 642.0, 620.0) > 60 and warmth(tab, 652.0, 578.0) < 25
+
+  // It tumbles away toward the far side, in front of the sky.
+  wait(500ms)
+  expect warmth(tab, 652.0, 578.0) > 60 and figures(tab)[2] == "270 g"
 }

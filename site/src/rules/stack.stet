@@ -116,8 +116,14 @@ pub proof fn taller_or_more_crooked_stands_no_more(better: Stack, worse: Stack) 
   claim worse.limit() <= better.limit()
 }
 
+// Whether a bale that lands here has the top bale, or else the floor, under its center.
+pub fn Stack.supports(self, slip: Slip) -> Bool {
+  beneath = @bales.last() else return true
+  (slip - beneath.slip).abs() <= bale_width / 2
+}
+
 pub fn Stack.add(edit self, crop: Crop, slip: Slip) {
-  require not @reaches_hub()
+  require not @reaches_hub() and @supports(slip)
 
   @bales.push(Bale { crop, base: @courses(), slip })
 }

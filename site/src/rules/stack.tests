@@ -36,3 +36,11 @@ test "a collapse takes the top third" {
   expect stack.topple().size == count - standing
   expect stack.courses() == standing * 2
 }
+
+test "after a collapse, a bale is judged against the top one that's still standing" {
+  var stack = stack_of([:oats, :oats], slip: -32)
+  stack.add(:oats, 12)
+  expect stack.supports(15) and not stack.supports(-36)
+  _ = stack.topple()
+  expect stack.supports(-36) and not stack.supports(15)
+}

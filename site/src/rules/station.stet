@@ -240,6 +240,7 @@ pub fn Station.place(edit self) -> Landing {
   offset = if is_upright { 0 } else { (-@sway()).round().to_int_clamped() }
   @hands = :empty
   slip = Slip.of(offset) else return :missed(cargo.weight())
+  if not @stack.supports(slip) { return :missed(cargo.weight()) }
   @stack.add(cargo.crop, slip)
   :stacked(slip)
 }

@@ -113,6 +113,37 @@ test "a bale misses a stack that has swung too far, and its weight is gone" {
   expect station.load().mass == (700 + 4 + 240) * gram
 }
 
+// Four bales of wheat are stacked, and a fifth is in hand. Only the top one has slipped.
+fn holding_over(top_slip: Slip, fields: Fields = Fields {}) -> Station {
+  var stack = Stack()
+  for slip in [0, 0, 0, top_slip] { stack.add(:wheat, slip) }
+  cargo = Cargo { crop: :wheat, from: axis, to: held_weight(:wheat, stack).at, time: 1000 }
+  Station { lots: Lots { landmarks: [:meadow; 6] }, fields, stack, hands: :carrying(cargo) }
+}
+
+test "a hasty bale stays on within 46 mm of the one beneath, and 36 mm of the stack's middle" {
+  (aside, stays_on) = each((14, true), (15, false), (-36, true), (-37, false))
+  right = each(1, -1)
+  var station = holding_over(-32 * right)
+  while station.sway().round() != F64(-aside * right) { expect station.advance(1).is_empty() }
+  (bales, bale) = (copy station.stack.bales, station.hands.weight())
+  landing = station.place()
+  if stays_on {
+    expect landing == :stacked(aside * right) and station.stack.bales[..4] == bales
+  } else {
+    expect landing == :missed(bale) and station.stack.bales == bales
+  }
+
+  expect station.hands == :empty
+}
+
+test "on a steady ring a bale lands square, even on one that has slipped as far as can be" {
+  var fields = Fields {}
+  for field in [2, 3, 5, 6] { fields.plots[field] = Planting.ripe(:wheat) }
+  var station = holding_over(each(36, -36), fields: fields)
+  expect station.is_steady() and station.place() == :stacked(0)
+}
+
 test "a plow takes one crop's weight out of the ring, ripe or not" {
   var station = ring_with(:oats, [0, 8])
   station.sow(4, :wheat)
