@@ -124,3 +124,40 @@ test "a bale that would overhang is seen to fall from the farmer's hands" {
   wait(500ms)
   expect warmth(tab, 652.0, 578.0) > 60 and figures(tab)[2] == "270 g"
 }
+
+// A tag's number sticks out of its corner, and a press there counts too.
+fn expect_tags_in_the_clear(tab: test_tabs.BrowserTab, width: Int, height: Int) {
+  (tags, buttons) =
+    (tab.bounding_boxes(css(".tag, .tag .key")), tab.bounding_boxes(css(".slip button")))
+  expect tags.size == 18 and buttons.size == 11
+
+  // The stage cuts off whatever lies outside it.
+  stage = tab.bounding_box(css(".stage"))
+  (top, bottom) = (max(stage.y, 0.0), min(stage.y + stage.height, F64(height)))
+  for tag in tags {
+    expect buttons.filter(button => button.overlaps(tag)) == []
+    expect 0.0 <= tag.x and tag.x + tag.width <= min(stage.width, F64(width))
+    expect top <= tag.y and tag.y + tag.height <= bottom
+  }
+}
+
+test "no tag covers a button or leaves the screen as the ring turns, on a phone held sideways" {
+  set_time_limit(5m)
+  (width, height) = each((540, 360), (600, 400), (640, 360), (720, 480))
+  tab = open_game(width: width, height: height, is_touch: true)
+  fetch(tab, 1)
+  tab.click("Set the bale")
+  tab.click(field(9))
+  for _ in 0..40 {
+    wait(250ms)
+    expect_tags_in_the_clear(tab, width, height)
+  }
+}
+
+test "no tag covers a button or leaves the screen while haste takes the pin 161 mm out" {
+  set_time_limit(5m)
+  (width, height) = each((540, 360), (600, 400), (640, 360), (720, 480), (360, 640))
+  tab = open_game(width: width, height: height, is_touch: true)
+  stack_in_haste(tab, () => expect_tags_in_the_clear(tab, width, height))
+  expect figures(tab)[0] == "161 mm"
+}
