@@ -161,3 +161,30 @@ test "no tag covers a button or leaves the screen while haste takes the pin 161 
   stack_in_haste(tab, () => expect_tags_in_the_clear(tab, width, height))
   expect figures(tab)[0] == "161 mm"
 }
+
+// These have each layout at its tightest, and with room to spare.
+const windows = [
+  (360, 360), (360, 640), (360, 900), (539, 360), (700, 468), (768, 1024), (1024, 768), (540, 360),
+  (600, 400), (667, 375), (840, 360), (720, 480), (960, 640), (1200, 800), (1280, 720),
+]
+
+// A turn is 40 frames, so each of the 15 windows is seen at every eighth of one.
+test "in any window, the tags keep clear of the cards and each other through a wide lope" {
+  set_time_limit(10m)
+  tab = open_game(is_touch: each(false, true))
+  tab.store(:local, "harvest-tower", `{"ring":1,"best_times":[[1,754000]]}`)
+  for key in "p 1 p 5 p 9 w 1 2 3 4 5 6 7 8 9".words() { tab.press(key) }
+  wait(24s)
+  expect figures(tab)[0] == "143 mm"
+  for _ in 0..8 {
+    for (width, height) in windows {
+      tab.resize(width, height)
+      wait(250ms)
+      expect_tags_in_the_clear(tab, width, height)
+      boxes = tab.bounding_boxes(css(".tag, .slip"))
+      for i, box in boxes { expect boxes[..i].filter(other => other.overlaps(box)) == [] }
+      expect tab.bounding_boxes(css("button")).all(box => min(box.width, box.height) >= 24.0)
+      expect not tab.overflows_horizontally(css("html, .slip"))
+    }
+  }
+}
