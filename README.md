@@ -49,9 +49,11 @@ There are 999 numbered rings, with their own buildings and standing crops. The b
 
 A ring is *safe to leave* if a cautious check finds that no ripening crop or moving bale can take the pin out of the dashed circle. It's proved that nothing falls on such a ring, however long it's left. Most rings that fail the check would stand too. The hints are a rule of thumb, so the ring that each would leave is put through that check, and the hint is a gamble just when it fails.
 
+In a window from 360 pixels each way, every tag is whole and clear of the cards, and no button is under 24 pixels each way. That's only tested. A tag that would lope off the picture or onto a card slides along its own field toward the far rim, and the cards of a small, wide window are slimmer to leave it room. A narrow window that's too short for the controls scrolls, and the tags scroll with the ring.
+
 The proofs are about site/src/rules/, and stop short of the page. Only the patient plan is also proved to end and never to panic, as long as frames keep coming. The other claims are about calls that return.
 
-The page tests play a whole game, and read back the tags, the gauge, the figures and some of the canvas's pixels. They also reach for the buttons in windows from 360 pixels each way. A smaller one is cramped. Nothing checks how the sound sounds.
+The page tests play a whole game, and read back the tags, the gauge, the figures and some of the canvas's pixels. They also reach for the buttons, and measure the tags, in windows from 360 pixels each way. A smaller one is cramped. Nothing checks how the sound sounds.
 
 The center of mass is exact, but the motion is stylized. The view keeps you upright while the hub swings round by the pin's distance from it, up to 60 mm, and the stack sways four times a turn, in proportion to the imbalance. The rules and the gauge weigh each bale at the middle of its swing, so that a ring doesn't flicker in and out of steadiness. On the canvas, the pin and both circles also follow the swing.
 

@@ -75,13 +75,24 @@ h1 { margin: 0; font-size: 1.25rem; font-weight: 400; line-height: 1.05 }
 
 /* A wide window is filled by the ring, and the cards lie on its corners. */
 @media (min-aspect-ratio: 3 / 2) {
-  main { position: fixed; inset: 0; grid-template-rows: 1fr; --margin: 2.4vh }
+  main {
+    position: fixed;
+    inset: 0;
+    grid-template-rows: 1fr;
+    --margin: 2.4vh;
+
+    /* In a small window the cards get slimmer, to leave room for the tags. At the far end of a
+       field, and the widest lope, a tag's middle is 33.4vh from the window's. */
+    --slim-card: clamp(6.75rem, 50vw - 33.4vh - 29px - var(--margin), 9rem);
+    --card-width: clamp(var(--slim-card), 50vw - 53vh, max(16rem, 30vh));
+    --most-padding: calc((var(--card-width) - 6.6rem) / 2);
+  }
 
   .slip {
     position: absolute;
     z-index: 1;
-    width: clamp(9rem, 50vw - 53vh, max(16rem, 30vh));
-    padding: clamp(0.4rem, 2vh, 1.1rem);
+    width: var(--card-width);
+    padding: min(clamp(0.4rem, 2vh, 1.1rem), var(--most-padding));
     border: var(--pencil-line);
     box-shadow: var(--lifted);
   }

@@ -32,6 +32,7 @@
 .set-bale {
   display: block;
   min-height: 2.75rem;
+  padding-inline: 0;
   border: 1px solid var(--graphite);
   background: var(--white-card);
   font-size: 1.05rem;
@@ -47,8 +48,8 @@
 
 @media (min-aspect-ratio: 3 / 2) {
   .seeds { grid-template-columns: minmax(0, 1fr) }
-  .seed { grid-template: auto auto / 2.8rem 1fr; position: relative; justify-items: start; padding: 0.6vh clamp(1px, 20% - 22px, 0.5rem) }
-  .swatch { grid-row: span 2 }
+  .seed { grid-template: auto auto / min(2.8rem, 100% - 4.6rem) 1fr; position: relative; justify-items: start; padding: 0.6vh clamp(1px, 20% - 22px, 0.5rem) }
+  .swatch { grid-row: span 2; max-width: 80% }
 }
 
 @media (min-aspect-ratio: 8 / 5) and (min-height: 640px) {

@@ -5,5 +5,6 @@ p { margin: 0; color: var(--soft-graphite); font-size: 0.95rem; font-style: ital
 @keyframes arrive { from { opacity: 0; visibility: hidden } }
 
 @media (min-aspect-ratio: 3 / 2) {
-  .ending { right: var(--margin); bottom: var(--margin) }
+  /* The tags have gone, so this card needn't be slim. */
+  .ending { right: var(--margin); bottom: var(--margin); min-width: 9rem; --most-padding: 1.1rem }
 }

@@ -22,6 +22,11 @@ figcaption { display: none; flex-wrap: wrap; justify-content: center; gap: 0 0.9
 .verdict { margin: 0 0 0.2em; font-weight: 700; white-space: nowrap }
 .alarm { color: var(--red-pencil) }
 
+/* On a slim card the figures shrink, so that each keeps to one line. */
+@media (min-aspect-ratio: 3 / 2) {
+  .figures, .figures .ledger { font-size: clamp(min(0.8rem, var(--card-width) / 9.5), 2vh, 1rem) }
+}
+
 @media (min-aspect-ratio: 3 / 2) and (min-height: 640px) {
   figcaption { display: flex }
 }

@@ -5,7 +5,7 @@ small { color: var(--soft-graphite); font-size: 0.85rem; font-style: italic; whi
 button { font-size: 1rem }
 
 @media (min-aspect-ratio: 3 / 2) {
-  nav.slip { display: grid; grid-template-columns: minmax(0, 1fr); padding: 0.4rem }
+  nav.slip { display: grid; grid-template-columns: minmax(0, 1fr); padding: min(0.4rem, var(--most-padding)) }
   .aids { padding-top: 0.2rem; border-top: var(--faint-line) }
 
   /* On a narrow card, the buttons shrink and the best time goes on a line of its own. */

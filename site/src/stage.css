@@ -2,13 +2,18 @@
 .picture, canvas { position: absolute; width: 100%; height: 100% }
 .aimed { cursor: pointer }
 
+/* Where the middle of a tag can be, with all of it and its number on the stage and off the cards. */
+.room { position: absolute; inset: 2.3em 2.6em; visibility: hidden }
+.room, .tag { font-size: clamp(11px, 1.85vmin, 17px) }
+
 @media (min-aspect-ratio: 3 / 2) {
   .stage { border: none }
+  .room { margin-inline: calc(var(--margin) + var(--card-width)) }
 }
 
 .tag {
   position: absolute;
-  z-index: 2; /* In a small window, a tag can lope over the edge of a card. */
+  z-index: 2; /* A window under 360 pixels can have no room for a tag but over a card. */
   top: -1.45em;
   left: -1.9em;
   display: grid;
@@ -22,7 +27,6 @@
   background: var(--white-card);
   box-shadow: var(--lifted);
   color: var(--graphite);
-  font-size: clamp(11px, 1.85vmin, 17px);
   line-height: 1.1;
   text-align: center;
   cursor: pointer;

@@ -1,10 +1,11 @@
 // The canvas that shows the ring, and the tags that are pinned to its fields.
 import browser
+import page
 import vectors { vec2 }
-import ./draw/camera { Camera, Pixel, polar }
-import ./draw/grain { field_angle, ripeness }
+import ./draw/camera { Camera, Pixel }
+import ./draw/grain { ripeness }
 import ./draw/scene
-import ./draw/targets { Target, target_at }
+import ./draw/targets { Target, tag_position, target_at }
 import ./game
 import ./rules/balance { Pin }
 import ./rules/fields { Field, field_count }
@@ -12,6 +13,9 @@ import ./rules/moves { Move }
 import ./words
 
 var size: Pixel = vec2(0.0, 0.0)
+
+// The size of the box that the style sheet leaves for the tags, in the middle of the stage.
+var room: Pixel = vec2(0.0, 0.0)
 
 var aimed: Target? = none
 
@@ -50,6 +54,7 @@ pub view Stage() {
         on.mount={await animate(element)}
       ></canvas>
     </div>
+    <div id="room" class="room"></div>
     if @size.x > 0.0 and game.finish is none {
       for field in 0..field_count { <FieldTag field={field}/> }
     }
@@ -75,7 +80,7 @@ fn press(event: PointerEvent) {
 }
 
 view FieldTag(field: Field) {
-  live at = @viewpoint.project(polar(field_angle(field), 500.0, 0.0))
+  live at = tag_position(@viewpoint, field, @room)
   live plot = game.station.fields.plots[field]
   live move = Move.on(field, game.station.fields, game.tool)
   live is_ripe = @plot?.is_ripe() else false
@@ -114,6 +119,7 @@ fn animate(canvas: HTMLCanvasElement) {
   pen = canvas.get_context("2d") else return
   loop {
     @size = fit(canvas, pen)
+    if page.rect("#room") is some(box) { @room = vec2(box.width, box.height) }
     @prefers_stillness = Window.matches_media("(prefers-reduced-motion: reduce)")
     scene.draw(pen, @viewpoint, game.station, game.fallen)
     _ = await Window.next_frame()

@@ -1,7 +1,7 @@
-// What's under the pointer, when the ring is seen from inside.
+// What's under the pointer, and where the tags go, when the ring is seen from inside.
 import vectors { vec2, vec3 }
 import ../rules/fields { Field, field_count }
-import ./camera { Camera, Pixel, Place, half_width, radius }
+import ./camera { Camera, Pixel, Place, half_width, polar, radius }
 import ./grain { field_angle }
 import ./hull { arc, sector_angle }
 import ./solids { Footing, rectangle }
@@ -23,6 +23,23 @@ pub fn target_at(camera: Camera, at: Pixel) -> Target? {
   }
 
   none
+}
+
+// A tag stands halfway along its field. If that's outside a box of size `room` in the middle of the
+// screen, it slides away from the eye until it's inside, but never past the field's far end.
+pub fn tag_position(camera: Camera, field: Field, room: Pixel) -> Pixel {
+  halfway = polar(field_angle(field), 500.0, 0.0)
+  far_end = vec3(halfway.x, halfway.y, -half_width)
+  middle = camera.size / 2.0
+  offset = camera.project(halfway) - middle
+
+  // A thing that recedes heads straight for the middle of the screen.
+  fits = min(share_within(offset.x, room.x / 2.0), share_within(offset.y, room.y / 2.0))
+  middle + offset * max(fits, camera.scale_at(far_end) / camera.scale_at(halfway))
+}
+
+fn share_within(offset: F64, most: F64) -> F64 {
+  if offset.abs() > most { most / offset.abs() } else { 1.0 }
 }
 
 // A point is in a shape if a line from it to the right crosses an odd number of the shape's edges.
