@@ -26,6 +26,17 @@ test "a whole game ends with its time, which is kept as that ring's best" {
   expect tab.color_at(css("#ring"), 370.0, 12.0) == TestColor { r: 236, g: 233, b: 225, a: 255 }
   expect warmth(tab, 380.0, 220.0) > 60
 
+  // The last card hides no other, however short or narrow the window is.
+  for (width, height) in [(667, 375), (540, 360), (600, 400), (720, 480), (960, 640), (360, 640)] {
+    tab.resize(width, height)
+    cards = tab.bounding_boxes(css(".slip"))
+    for i, card in cards {
+      expect cards[..i].filter(other => other.overlaps(card)) == []
+    }
+
+    expect not tab.overflows_horizontally(css("html, .slip"))
+  }
+
   tab.click("On to ring 2")
   expect tab.texts(css(".rings p")) == ["Ring 2 0:00"] and tab.count(css(".tag")) == 9
   tab.reload()
