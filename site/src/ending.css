@@ -7,4 +7,9 @@ p { margin: 0; color: var(--soft-graphite); font-size: 0.95rem; font-style: ital
 @media (min-aspect-ratio: 3 / 2) {
   /* The tags have gone, so this card needn't be slim. */
   .ending { right: var(--margin); bottom: var(--margin); min-width: 9rem; --most-padding: 1.1rem }
+
+  /* A short window has room for it under the title, but not under the menu. */
+  @media (height < 480px) {
+    .ending { right: auto; left: var(--margin) }
+  }
 }
