@@ -12,6 +12,22 @@ test "the hub circles the middle of the screen, as far out as the pin is from th
   expect camera.project(vec3(0.0, 0.0, 0.0)).map(F64.round) == vec2(x, y)
 }
 
+// How many millimeters the hub is drawn from the middle of the screen, right and down.
+fn hub_offset(pin: Pin, clock: Int) -> Vec2<F64> {
+  camera = Camera.inside(screen, pin, clock)
+  (camera.project(vec3(0.0, 0.0, 0.0)) - screen / 2.0) / camera.zoom
+}
+
+fn swing_at(millimeters: Int) -> F64 {
+  hub_offset(Pin { x: 0, y: -millimeters * 1000 }, 0).length()
+}
+
+test "the hub swings by the pin's distance up to 60 mm, and goes on widening after that" {
+  for distance in [0, 52, 60] { expect (swing_at(distance) - F64(distance)).abs() < 1e-9 }
+  expect swing_at(120) >= 70.0
+  expect swing_at(161) > swing_at(120)
+}
+
 test "the view starts to draw back from just where it was" {
   pin = Pin { x: 9000, y: -12_000 }
   inside = Camera.inside(screen, pin, 4321)
