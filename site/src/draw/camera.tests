@@ -28,6 +28,37 @@ test "the hub swings by the pin's distance up to 60 mm, and goes on widening aft
   expect swing_at(161) > swing_at(120)
 }
 
+test "a pin that's further out makes a wider lope, but never by more than the pin has moved" (
+  one: (i16, i16),
+  other: (i16, i16),
+  clock: u16,
+) {
+  pins = [one, other].map(((x, y)) => Pin { x: Int(x) * 16, y: Int(y) * 16 })
+  further = wobble.lope(pins[1], 0).length() - wobble.lope(pins[0], 0).length()
+  wider = hub_offset(pins[1], clock).length() - hub_offset(pins[0], 0).length()
+  expect wider.abs() <= further.abs() + 1e-9
+  if further.abs() >= 0.001 { expect wider * further.sign() > 1e-9 }
+}
+
+test "the lope widens with every tenth of a millimeter, and has no jump" {
+  var before = 0.0
+  for tenths in 1..=floor_radius * 10 {
+    width = hub_offset(Pin { x: tenths * 100, y: 0 }, 0).length()
+    expect 1e-9 < width - before < 0.1 + 1e-9
+    before = width
+  }
+}
+
+test "however far out the pin is, the hub swings the way that a free wheel's would" (
+  x: i16,
+  y: i16,
+  clock: u16,
+) {
+  pin = Pin { x: Int(x) * 16, y: Int(y) * 16 }
+  drawn = hub_offset(pin, clock).times(vec2(1.0, -1.0)).normalize_or_zero()
+  expect (drawn - wobble.lope(pin, clock).normalize_or_zero()).length() < 1e-6
+}
+
 test "the view starts to draw back from just where it was" {
   pin = Pin { x: 9000, y: -12_000 }
   inside = Camera.inside(screen, pin, 4321)
