@@ -14,9 +14,8 @@ It's written in Stet, whose pages are experimental, and has only been tried in C
 The spec doesn't settle these.
 
 1. **Should a game in progress outlast a reload?** Today the page only asks first, so a crash, or a phone that discards the tab, still loses it. The alternative is to save it and carry on.
-2. **Should the lope keep growing with the imbalance?** Today it stops at 60 mm, to keep the fields on the screen, though the pin can be twice as far out. The sway does keep growing. The alternative is to scale the whole lope down.
-3. **Should the hints try to rescue a stack?** Today they warn that it's at risk, and give way to the alarm once it's straining. They don't search for moves that would save it.
-4. **Should a hint allow for a slow hand?** Today it only holds while it shows. Following every hint a second late did no harm on any ring, but at two seconds four bales in 999 games landed crooked. The alternative is to pass up brief steady spells.
+2. **Should the hints try to rescue a stack?** Today they warn that it's at risk, and give way to the alarm once it's straining. They don't search for moves that would save it.
+3. **Should a hint allow for a slow hand?** Today it only holds while it shows. Following every hint a second late did no harm on any ring, but at two seconds four bales in 999 games landed crooked. The alternative is to pass up brief steady spells.
 
 ## How to play
 
@@ -37,6 +36,7 @@ There are 999 numbered rings, with their own buildings and standing crops. The b
 | **Following the hints never loses a bale.** | From any layout and at any pace, no bale falls, misses or lands crooked for a farmer who makes each hinted move while it shows, and declines any gamble. The same holds after any mistakes, from the first hint that isn't a gamble. | That the hints finish the ring, and never need a gamble from a fresh start: on all 999 rings at three paces, and on generated layouts and uneven paces. That they finish after mistakes, if gambles are taken. The hints' words. |
 | **The brass pin marks the true center of mass.** | The station's list of weights balances on its pin, to a micrometer along each axis. | That the list has each thing where it's drawn, that the stack's sway is added in, and that the pin is drawn there. |
 | **The wobble comes from where the weight really sits.** | The station's load is the sum of the same weights that place the pin. The ring is steady just when their center is in the small circle. | The lope and the sway that are worked out from the pin and the load. They're zero in a balanced ring, and nothing in them is random. |
+| **A pin that's further out makes a wider lope.** | The rule for the swing gives more for every micrometer, up to a meter, and stays under 90 mm. It gives the pin's own distance up to 60 mm, and at least 70 mm from 120 mm on. | That the ring is drawn with that swing, in the right direction and with no jump, and that it holds still for less motion. |
 | **A field gains weight as it ripens.** | Seed weighs nothing, and a crop gets heavier in every frame until its time is up and it's ripe. | The weights and times on the page. |
 | **Cutting moves that weight to your side.** | A field can be cut just when it's ripe and your hands are empty. The cut itself changes neither the total weight nor the balance. The bale starts at that field, and is bound for just above the middle of the stack. When it's stacked, its weight comes down by the gap that it was held at, and moves aside by its slip. | That the bale is drawn where its weight is. |
 | **A move changes only what it's about.** | Just when each move is refused, and that it then changes nothing. Sowing and plowing change one field, cutting also your hands, and setting only your hands and the stack. A plow takes away just that crop's weight. A miss takes away just that bale's, and leaves the stack as it was. | That a press or a key makes the right move, and the reason that's given for a refusal. |
@@ -51,11 +51,11 @@ A ring is *safe to leave* if a cautious check finds that no ripening crop or mov
 
 In a window from 360 pixels each way, every tag is whole and clear of the cards, and no button is under 24 pixels each way. That's only tested. A tag that would lope off the picture or onto a card slides along its own field toward the far rim, and the cards of a small, wide window are slimmer to leave it room. A narrow window that's too short for the controls scrolls, and the tags scroll with the ring.
 
-The proofs are about site/src/rules/, and stop short of the page. Only the patient plan is also proved to end and never to panic, as long as frames keep coming. The other claims are about calls that return.
+The proofs are about site/src/rules/ and the swing in site/src/draw/camera.stet, and stop short of the page. Only the patient plan is also proved to end and never to panic, as long as frames keep coming. The other claims are about calls that return.
 
 The page tests play a whole game, and read back the tags, the gauge, the figures and some of the canvas's pixels. They also reach for the buttons, and measure the tags, in windows from 360 pixels each way. A smaller one is cramped. Nothing checks how the sound sounds.
 
-The center of mass is exact, but the motion is stylized. The view keeps you upright while the hub swings round by the pin's distance from it, up to 60 mm, and the stack sways four times a turn, in proportion to the imbalance. The rules and the gauge weigh each bale at the middle of its swing, so that a ring doesn't flicker in and out of steadiness. On the canvas, the pin and both circles also follow the swing.
+The center of mass is exact, but the motion is stylized. The view keeps you upright while the hub swings round by the pin's distance from it, up to 60 mm. Beyond that the swing is eased to fit the screen: with the pin *d* mm out, it's 90 − 1800 / *d* mm, which is 75 at 120 mm and 78.8 at 161. The stack sways four times a turn, in proportion to the imbalance. The rules and the gauge weigh each bale at the middle of its swing, so that a ring doesn't flicker in and out of steadiness. On the canvas, the pin and both circles also follow the swing.
 
 ## The code
 

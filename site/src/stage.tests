@@ -44,6 +44,19 @@ test "the ring lopes, unless the player has asked for less motion" {
   expect (tab.bounding_box(field(5)) == before) == is_reduced
 }
 
+// The hub swings by 78.8 mm, which is 27.3 pixels here.
+test "with the pin 161 mm out, the ring lopes wider than 60 mm, or else holds still" {
+  set_time_limit(2m)
+  tab = open_game()
+  stack_in_haste(tab, () => {})
+  loping = tab.bounding_box(field(5))
+  tab.set_reduced_motion(true)
+  wait(250ms)
+  still = tab.bounding_box(field(5))
+  expect (still.x + still.width / 2.0).round() == 380.0
+  expect ((loping.x - still.x).hypot(loping.y - still.y) - 27.3).abs() < 1.0
+}
+
 test "a bale is drawn in the farmer's hands, and then on the stack" {
   tab = open_game(width: 1280, height: 800)
   tab.set_reduced_motion(true)

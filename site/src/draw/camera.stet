@@ -16,8 +16,10 @@ const inside_distance = 430.0
 // The floor's radius on the screen, as a share of the screen's shorter side.
 const inside_share = 0.41
 
-// Beyond this many millimeters the eye follows the hub, so that no field lopes off the screen.
-const widest_lope = 60.0
+// Beyond `true_lope` millimeters the eye partly follows the hub, so that no field lopes off the
+// screen. The swing goes on widening toward `widest_lope`, and never gets there.
+const true_lope = 60.0
+const widest_lope = 90.0
 
 // At the end, the view takes this many milliseconds to draw back.
 const reveal_time = 6000
@@ -48,9 +50,24 @@ pub fn Camera.inside(size: Pixel, pin: Pin, clock: Int) -> Camera {
     size,
     zoom: inside_share * min(size.x, size.y) / radius,
     distance: inside_distance,
-    shift: lope * widest_lope / max(lope.length(), widest_lope),
+    shift: lope.normalize_or_zero() * swing(lope.length()),
     sky_angle: -wobble.spin(clock),
   }
+}
+
+// How far the hub is seen to swing, when the pin is `distance` millimeters from it.
+fn swing(distance: F64) -> F64 {
+  if distance <= true_lope { return distance }
+  widest_lope - (widest_lope - true_lope) * true_lope / distance
+}
+
+// A pin is placed to a micrometer, and no weight is as much as a meter from the hub.
+pub proof fn a_further_pin_swings_wider(nearer: F64, further: F64) {
+  require 0.0 <= nearer and nearer + 0.001 <= further and further <= 1000.0
+
+  claim swing(nearer) < swing(further) < 90.0
+  claim if nearer <= 60.0 { swing(nearer) == nearer }
+  claim if further >= 120.0 { swing(further) >= 70.0 }
 }
 
 // The view `elapsed` milliseconds after the tower is finished. It lets go of the ring, until the

@@ -80,5 +80,5 @@ test "in the end the pin and the stars stand still, and the whole wheel is in vi
 
 test "the floor stays on the screen, however far out the pin is" (x: i16, y: i16, degrees: u16) {
   camera = Camera.inside(screen, Pin { x: Int(x) * 16, y: Int(y) * 16 }, 0)
-  expect 40.0 < camera.project(polar(F64(degrees).to_radians(), radius, 0.0)).y < 960.0
+  expect 19.0 < camera.project(polar(F64(degrees).to_radians(), radius, 0.0)).y < 981.0
 }
