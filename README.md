@@ -9,14 +9,6 @@ It's written in Stet, whose pages are experimental, and has only been tried in C
     stet prove
     stet release        # writes the site to site/dist
 
-## Questions for the owner
-
-The spec doesn't settle these.
-
-1. **Should a game in progress outlast a reload?** Today the page only asks first, so a crash, or a phone that discards the tab, still loses it. The alternative is to save it and carry on.
-2. **Should the hints try to rescue a stack?** Today they warn that it's at risk, and give way to the alarm once it's straining. They don't search for moves that would save it.
-3. **Should a hint allow for a slow hand?** Today it only holds while it shows. Following every hint a second late did no harm on any ring, but at two seconds four bales in 999 games landed crooked. The alternative is to pass up brief steady spells.
-
 ## How to play
 
 - **Sow.** Choose oats, barley or wheat (O, B, W), and press a bare field (1 to 9). Oats ripen soonest, barley gains weight fastest, and wheat ends up heaviest.
@@ -24,9 +16,11 @@ The spec doesn't settle these.
 - **Set the bale** (Space). While the brass pin is in the small circle, the ring is *steady*, and the bale lands square. Otherwise you have to catch the stack as it swings upright, or the bale lands crooked. It misses if it lands more than 36 mm from the stack's middle, or more than 46 mm from where the bale beneath it landed. The last bale needs a steady ring.
 - **Mind the dashed circle,** which shrinks as the stack gets taller or more crooked. Strain builds while the pin is outside it, and drains while it's inside. At four seconds' worth, the top third of the bales fall, with any that you're holding. You carry on from what's left.
 
-The plow (P) clears one field, and Hint (H) names a good move. After mistakes it may find no safe one, not even waiting. It then offers a *gamble*, and says that it may cost you some bales. While the stack is giving way, the warning shows in its place. Space always sets the bale, so press Enter for a button that has the focus. The gauge enlarges the hub, and its cross shows where the pin will be once everything is ripe, counting a press on the field that you're pointing at or have reached by Tab.
+The plow (P) clears one field, and Hint (H) names a good move. After mistakes it may find no safe one, not even waiting. It then offers a *gamble*, and says that it may cost you some bales. While the stack is giving way, the warning shows in its place, and the hints don't search for moves that would save it. A hint holds only while it shows: following every one a second late did no harm on any ring, but at two seconds four bales in 999 games landed crooked.
 
-There are 999 numbered rings, with their own buildings and standing crops. The browser keeps your ring, your best times and whether the sound is muted, but not a game in progress. So once you've made a move, the page asks before you leave the game or reload. Time stops while a dialog is open or the tab is hidden. If you've asked for less motion, the ring and the stars hold still.
+Space always sets the bale, so press Enter for a button that has the focus. The gauge enlarges the hub, and its cross shows where the pin will be once everything is ripe, counting a press on the field that you're pointing at or have reached by Tab.
+
+There are 999 numbered rings, with their own buildings and standing crops. The browser keeps your ring, your best times and whether the sound is muted, but not a game in progress. So once you've made a move, the page asks before you leave the game or reload. A crash, or a phone that discards the tab, still loses it. Time stops while a dialog is open or the tab is hidden. If you've asked for less motion, the ring and the stars hold still.
 
 ## The rules that it keeps
 
