@@ -9,6 +9,10 @@ It's written in Stet, whose pages are experimental, and has only been tried in C
     stet prove
     stet release        # writes the site to site/dist
 
+## A question for the owner
+
+**Should a window that's both narrow and short show the ring and the controls at once?** One that's less than 3 by 2 has the controls below the ring, and scrolls if they don't fit. At 360 by 360, scrolling down to the seeds takes the ring and its tags off the top. The alternative is a further layout, with the controls laid over the farm.
+
 ## How to play
 
 - **Sow.** Choose oats, barley or wheat (O, B, W), and press a bare field (1 to 9). Oats ripen soonest, barley gains weight fastest, and wheat ends up heaviest.
@@ -43,7 +47,7 @@ There are 999 numbered rings, with their own buildings and standing crops. The b
 
 A ring is *safe to leave* if a cautious check finds that no ripening crop or moving bale can take the pin out of the dashed circle. It's proved that nothing falls on such a ring, however long it's left. Most rings that fail the check would stand too. The hints are a rule of thumb, so the ring that each would leave is put through that check, and the hint is a gamble just when it fails.
 
-In a window from 360 pixels each way, every tag is whole and clear of the cards, and no button is under 24 pixels each way. That's only tested. A tag that would lope off the picture or onto a card slides along its own field toward the far rim, and the cards of a small, wide window are slimmer to leave it room. A narrow window that's too short for the controls scrolls, and the tags scroll with the ring.
+In a window from 360 pixels each way, every tag is wholly on the screen until the page is scrolled, and always clear of the cards. No button is under 24 pixels each way. Both are only tested. A tag that would lope off the picture or onto a card slides along its own field toward the far rim, and the cards of a small, wide window are slimmer to leave it room.
 
 The proofs are about site/src/rules/ and the swing in site/src/draw/camera.stet, and stop short of the page. Only the patient plan is also proved to end and never to panic, as long as frames keep coming. The other claims are about calls that return.
 
