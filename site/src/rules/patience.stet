@@ -175,7 +175,11 @@ fn haul(edit station: Station) {
     invariant is_same_haul(station, old station)
     decreases trip_left(station)
 
-    wait(edit station, Frames.next())
+    frame = Frames.next()
+    spec hands = station.hands.after(frame)
+    prove is_safe_later(station, station.fields, hands)
+    wait(edit station, frame)
+    prove station.hands == hands
   }
 }
 
