@@ -106,6 +106,8 @@ pub fn Stack.crookedness(self) -> Int { @bales.sum(bale => bale.slip.abs()) }
 pub fn Stack.limit(self) -> Int {
   claim result > steady_limit
 
+  // This only rules out an overflow.
+  proof is_a_column(@bales)
   square_limit = (170 - 2 * @courses()) * gram_meter
   max(square_limit - @crookedness() * (gram_meter / 2), 55 * gram_meter)
 }
