@@ -9,10 +9,6 @@ It's written in Stet, whose pages are experimental, and has only been tried in C
     stet prove
     stet release        # writes the site to site/dist
 
-## A question for the owner
-
-**Should a window that's both narrow and short show the ring and the controls at once?** One that's less than 3 by 2 has the controls below the ring, and scrolls if they don't fit. At 360 by 360, scrolling down to the seeds takes the ring and its tags off the top. The alternative is a further layout, with the controls laid over the farm.
-
 ## How to play
 
 - **Sow.** Choose oats, barley or wheat (O, B, W), and press a bare field (1 to 9). Oats ripen soonest, barley gains weight fastest, and wheat ends up heaviest.
@@ -24,7 +20,17 @@ The plow (P) clears one field, and Hint (H) names a good move. After mistakes it
 
 Space always sets the bale, so press Enter for a button that has the focus. The gauge enlarges the hub, and its cross shows where the pin will be once everything is ripe, counting a press on the field that you're pointing at or have reached by Tab.
 
-There are 999 numbered rings, with their own buildings and standing crops. The browser keeps your ring, your best times and whether the sound is muted, but not a game in progress. So once you've made a move, the page asks before you leave the game or reload. A crash, or a phone that discards the tab, still loses it. Time stops while a dialog is open or the tab is hidden. If you've asked for less motion, the ring and the stars hold still.
+There are 999 numbered rings, with their own buildings, standing crops and orders. The browser keeps your ring, your seals, your best times and whether the sound is muted, but not a game in progress. So once you've made a move, the page asks before you leave the game or reload. A crash, or a phone that discards the tab, still loses it. Time stops while a dialog is open or the tab is hidden. If you've asked for less motion, the ring and the stars hold still.
+
+### Orders, seals and the chart
+
+Each ring has a **miller's order**: the crop of every bale in the stack, from the floor up, ending with the first that brings it to 30 courses or more. It uses all three crops, never changes, and is no other ring's. The last, floating bale may be any crop.
+
+The stack is *on order* while every bale standing in it matches, however crooked. A wrong bale is set like any other, and a collapse that takes away every wrong bale puts the stack back on order. While it's on order, the bales still to come are outlined above it, and if your hands are empty, each ripe field of the next crop has a star on its tag. The hints work toward the order, unless there's a wrong bale in your hands or in the stack.
+
+A finished game earns one **seal**, or two if the stack is on order when the last bale floats, or three if also no bale was lost and no hint was asked for. A ring keeps the most seals that one game has earned on it, and its best time, which may be another game's. A best time from before there were seals counts as one seal.
+
+Press the ring's name for the **chart**, which has every ring's seals and best time. Choose any ring there, or type its number.
 
 ## The rules that it keeps
 
@@ -47,7 +53,7 @@ There are 999 numbered rings, with their own buildings and standing crops. The b
 
 A ring is *safe to leave* if a cautious check finds that no ripening crop or moving bale can take the pin out of the dashed circle. It's proved that nothing falls on such a ring, however long it's left. Most rings that fail the check would stand too. The hints are a rule of thumb, so the ring that each would leave is put through that check, and the hint is a gamble just when it fails.
 
-In a window from 360 pixels each way, every tag is wholly on the screen until the page is scrolled, and always clear of the cards. No button is under 24 pixels each way. Both are only tested. A tag that would lope off the picture or onto a card slides along its own field toward the far rim, and the cards of a small, wide window are slimmer to leave it room.
+In a window from 360 pixels each way, every tag is wholly on the screen until the page is scrolled, and always clear of the cards. A narrow, short window scrolls. No button is under 24 pixels each way. Both are only tested. A tag that would lope off the picture or onto a card slides along its own field toward the far rim, and the cards of a small, wide window are slimmer to leave it room.
 
 The proofs are about site/src/rules/ and the swing in site/src/draw/camera.stet, and stop short of the page. Only the patient plan is also proved to end and never to panic, as long as frames keep coming. The other claims are about calls that return.
 
