@@ -1,14 +1,16 @@
-// Every starting layout can be finished with patient planting. This file proves that by playing.
+// On every starting layout, any order can be filled with patient planting, and no bale lost. This
+// file proves that by playing.
 //
-// The patient farmer does one thing at a time. Bales of oats come from the level field on the
-// ring's heavier side, and the level field opposite trims the balance. Before any bale that would
-// make the farmer's side too heavy, another stage of the sky is planted.
+// The patient farmer does one thing at a time. Every bale comes from the level field on the ring's
+// heavier side, and the level field opposite trims the balance. Before any bale that would make the
+// farmer's side too heavy, more stages of the sky are planted.
 import ./balance { Load, gram_meter }
 import ./crops { Crop, Frame }
 import ./fields { Field, Fields, field_center, field_count, grown }
-import ./hands { Hands }
+import ./hands { Cargo, Hands }
 import ./layout { Layout }
-import ./stack { summit }
+import ./order { Order }
+import ./stack { Bale, summit }
 import ./station { Station, held_weight }
 
 part patience_terms
@@ -22,9 +24,12 @@ pub port Frames {
   hesitation() -> Size
 }
 
-pub fn finish_patiently(layout: Layout) -> Station {
+pub fn finish_patiently(layout: Layout, order: Order) -> Station {
   claim succeeds and result.is_finished() and result.lots == layout.lots
+  claim succeeds and order.is_kept_by(result.stack)
   claim terminates
+
+  // The plan would panic if a bale fell or missed, so none does.
   claim never panics
 
   var station = Station(layout)
@@ -32,14 +37,13 @@ pub fn finish_patiently(layout: Layout) -> Station {
   var stage: Stage = 0
   while not station.is_finished() {
     invariant station.is_finished() or is_between_bales(station, source, stage)
-    decreases if station.is_finished() { 0 } else { summit + 1 - station.stack.courses() }
+    invariant order.is_kept_by(station.stack)
+    decreases if station.is_finished() { 0 } else { summit + 4 - station.stack.courses() }
 
-    if stage < last_stage and moment_with_bale(station) < -leeway {
-      plant_sky(edit station, stage)
-      stage += 1
-    }
-
-    add_bale(edit station, source)
+    // The floating bale may be any crop, and oats are the lightest.
+    crop = order.next_crop(station.stack) else Crop.oats
+    stage = make_up_for(edit station, crop, source, stage)
+    add_bale(edit station, crop, source)
   }
 
   station
@@ -68,15 +72,15 @@ fn resting_load(station: Station) -> Load {
   station.lots.load().plus(station.fields.load()).plus(station.stack.load())
 }
 
-fn moment_with_bale(station: Station) -> Int {
-  resting_load(station).moment_y + held_weight(:oats, station.stack).load().moment_y
+fn moment_with_bale(station: Station, crop: Crop) -> Int {
+  resting_load(station).moment_y + held_weight(crop, station.stack).load().moment_y
 }
 
 // Clears the fields and trims the ring. Returns the field that the bales will come from.
 fn prepare(edit station: Station) -> Field {
   proved require station.stack.bales.is_empty() and station.hands == :empty and station.strain == 0
 
-  claim succeeds and is_between_bales(station, result, 0)
+  claim succeeds and is_between_bales(station, result, 0) and station.stack.bales.is_empty()
 
   plow_all(edit station)
   lean = station.lots.load().moment_x
@@ -97,9 +101,31 @@ fn plow_all(edit station: Station) {
   }
 }
 
+// Plants the sky until it can balance a bale of this crop. Returns the stage that it's then at.
+fn make_up_for(edit station: Station, crop: Crop, source: Field, planted: Stage) -> Stage {
+  proved require is_between_bales(station, source, planted) and can_use(station, crop)
+
+  claim succeeds and is_ready(station, source, result) and only_fields_differ(station, old station)
+  claim -leeway <= moment_with_bale(station, crop) <= leeway
+
+  var stage = planted
+  while stage < last_stage and moment_with_bale(station, crop) < -leeway {
+    invariant is_ready(station, source, stage) and only_fields_differ(station, old station)
+    invariant moment_with_bale(station, crop) <= leeway
+    decreases last_stage - stage
+
+    plant_sky(edit station, stage)
+    stage += 1
+  }
+
+  proof if stage == last_stage { full_sky_is_enough(station, crop) }
+  stage
+}
+
 fn plant_sky(edit station: Station, stage: Stage) {
   proved require stage < last_stage and is_at_rest(station) and has_sky(station.fields, stage)
-  proved require is_trimmed(station) and lowest_moment(stage) <= resting_load(station).moment_y <= 0
+  proved require is_trimmed(station) and lowest_moment(stage) <= resting_load(station).moment_y
+  proved require resting_load(station).moment_y + 61 * gram_meter <= safe_moment(station)
 
   claim succeeds and is_at_rest(station) and only_fields_differ(station, old station)
   claim has_sky(station.fields, stage + 1)
@@ -136,33 +162,36 @@ fn raise(edit station: Station, field: Field, crop: Crop) {
     invariant is_raising(station, old station, field, crop)
     decreases time_left(station.fields, field)
 
-    wait(edit station, Frames.next())
-    proof growing_is_safe(old station, station.fields, field, crop)
+    frame = Frames.next()
+    proof growing_is_safe(old station, station.moved_on(frame).fields, field, crop)
+    wait(edit station, frame)
   }
 }
 
 fn time_left(fields: Fields, field: Field) -> Int { fields.plots[field]?.time_left() else 0 }
 
-fn add_bale(edit station: Station, source: Field) {
+fn add_bale(edit station: Station, crop: Crop, source: Field) {
   proved require is_at_rest(station) and is_trimmed(station) and is_free(station.fields, source)
-  proved require -leeway <= moment_with_bale(station) <= leeway
+  proved require -leeway <= moment_with_bale(station, crop) <= leeway
+  proved require can_use(station, crop)
 
   claim succeeds and station.lots == old station.lots and station.fields == old station.fields
   claim if old station.stack.reaches_hub() {
-    station.is_finished()
+    station.is_finished() and identical(station.stack, old station.stack)
   } else {
-    is_at_rest(station) and station.stack.courses() == old station.stack.courses() + 2
+    bale = Bale { crop, base: old station.stack.courses(), slip: 0 }
+    is_at_rest(station) and station.stack.bales == old station.stack.bales + [bale]
   }
 
-  raise(edit station, source, :oats)
+  raise(edit station, source, crop)
   hesitate(edit station)
   station.cut(source)
   prove station.fields == old station.fields
   haul(edit station)
   hesitate(edit station)
-  prove station.hands.weight() == held_weight(:oats, station.stack)
+  prove station.hands.weight() == held_weight(crop, station.stack)
   prove station.is_steady()
-  _ = station.place()
+  if station.place() is :missed(_) { panic("a bale missed") }
 }
 
 // Waits for a bale to reach the farmer's hands.
@@ -177,7 +206,7 @@ fn haul(edit station: Station) {
 
     frame = Frames.next()
     spec hands = station.hands.after(frame)
-    prove is_safe_later(station, station.fields, hands)
+    proof hauling_is_safe(station, hands)
     wait(edit station, frame)
     prove station.hands == hands
   }
@@ -203,16 +232,15 @@ fn hesitate(edit station: Station) {
 // Lets a frame pass, which does no harm if there's no stack, or it leaves the load in the safe box.
 fn wait(edit station: Station, frame: Frame) {
   proved require is_sound(station)
+  proved require station.stack.bales.is_empty()
+    or is_safe_later(station, station.moved_on(frame).fields, station.hands.after(frame))
 
-  spec hands = old station.hands.after(frame)
-  claim station.lots == old station.lots
+  claim station.lots == old station.lots and identical(station.stack, old station.stack)
+  claim station.strain == 0 and station.hands == old station.hands.after(frame)
   claim every field in 0..field_count {
     station.fields.plots[field] == grown(old station.fields.plots[field], frame)
   }
 
-  claim if old station.stack.bales.is_empty() or is_safe_later(old station, station.fields, hands) {
-    station.strain == 0 and station.hands == hands and identical(station.stack, old station.stack)
-  }
-
-  _ = station.advance(frame)
+  proof if not station.stack.bales.is_empty() { safe_is_not_overstrained(station.moved_on(frame)) }
+  if not station.advance(frame).is_empty() { panic("a bale fell") }
 }

@@ -7,10 +7,7 @@ spec fn is_at_rest(station: Station) -> Bool {
 }
 
 spec fn is_sound(station: Station) -> Bool {
-  station.strain == 0
-    and station.stack.crookedness() == 0
-    and station.stack.courses() <= summit
-    and station.stack.courses() % 2 == 0
+  station.strain == 0 and station.stack.crookedness() == 0
 }
 
 spec fn is_grown(fields: Fields) -> Bool {
@@ -18,7 +15,7 @@ spec fn is_grown(fields: Fields) -> Bool {
 }
 
 spec fn is_trimmed(station: Station) -> Bool {
-  -16_500_000 <= resting_load(station).moment_x <= 16_500_000
+  -16_200_000 <= resting_load(station).moment_x <= 16_200_000
 }
 
 spec fn is_free(fields: Fields, source: Field) -> Bool {
@@ -27,16 +24,19 @@ spec fn is_free(fields: Fields, source: Field) -> Bool {
 
 // Until the first stage is planted, nothing makes up for the landmarks.
 spec fn lowest_moment(stage: Stage) -> Int {
-  if stage == 0 { -47 * gram_meter } else { -leeway - gram_meter }
+  if stage == 0 { -47 * gram_meter } else { -leeway - 2 * gram_meter }
 }
 
-spec fn is_between_bales(station: Station, source: Field, stage: Stage) -> Bool {
+spec fn is_ready(station: Station, source: Field, stage: Stage) -> Bool {
   is_at_rest(station)
     and is_trimmed(station)
     and is_free(station.fields, source)
     and has_sky(station.fields, stage)
     and resting_load(station).moment_y >= lowest_moment(stage)
-    and moment_with_bale(station) <= leeway
+}
+
+spec fn is_between_bales(station: Station, source: Field, stage: Stage) -> Bool {
+  is_ready(station, source, stage) and resting_load(station).moment_y <= leeway
 }
 
 // The seven fields overhead weigh what they should at this stage.
@@ -52,9 +52,13 @@ spec fn has_sky(fields: Fields, stage: Int) -> Bool {
     and fields.mass(7) == fields.mass(1)
 }
 
-// A box of moments that fits inside any plumb stack's limit, wherever the farmer is.
-spec fn is_safe(x: Int, y: Int) -> Bool {
-  -73 * gram_meter <= x <= 73 * gram_meter and -73 * gram_meter <= y <= 73 * gram_meter
+// Half the width of a square of moments that fits inside a plumb stack's limit.
+spec fn safe_moment(station: Station) -> Int { 119_000_000 - 1_400_000 * station.stack.courses() }
+
+// It leaves room for the farmer's weight, at either end of the ladder.
+spec fn is_safe(station: Station, x: Int, y: Int) -> Bool {
+  most = safe_moment(station)
+  340_000 - most <= x <= most and 1_980_000 - most <= y <= most - 100_000
 }
 
 // Whether the resting load would be safe with this mass in the field.
@@ -62,14 +66,14 @@ spec fn is_safe_with(station: Station, field: Field, mass: Int) -> Bool {
   gain = mass - station.fields.mass(field)
   x = resting_load(station).moment_x + gain * field_center(field).x
   y = resting_load(station).moment_y + gain * field_center(field).y
-  is_safe(x, y)
+  is_safe(station, x, y)
 }
 
 // Whether the load would be safe with these fields and hands.
 spec fn is_safe_later(station: Station, fields: Fields, hands: Hands) -> Bool {
   load =
     station.lots.load().plus(fields.load()).plus(station.stack.load()).plus(hands.weight().load())
-  is_safe(load.moment_x, load.moment_y)
+  is_safe(station, load.moment_x, load.moment_y)
 }
 
 // The farmer's place on the ladder and the clock don't count.
@@ -101,15 +105,20 @@ spec fn has_raised(now: Station, before: Station, field: Field, crop: Crop) -> B
   is_raising(now, before, field, crop) and time_left(now.fields, field) == 0
 }
 
+// A floating bale of anything but oats could be too much for a stack of 33 courses.
+spec fn can_use(station: Station, crop: Crop) -> Bool {
+  crop == :oats or not station.stack.reaches_hub()
+}
+
 spec fn is_hauling(station: Station) -> Bool {
   is_sound(station)
     and is_grown(station.fields)
     and is_trimmed(station)
-    and -leeway <= resting_load(station).moment_y <= 2 * leeway
     and station.hands is :carrying(cargo)
-    and cargo.crop == :oats
+    and -leeway <= moment_with_bale(station, cargo.crop) <= leeway
+    and can_use(station, cargo.crop)
     and cargo.from.y == 0
-    and cargo.to.y <= 0
+    and cargo.from.x.abs() == 500
 }
 
 spec fn is_same_haul(now: Station, before: Station) -> Bool {
@@ -133,4 +142,43 @@ proof fn growing_is_safe(station: Station, later: Fields, field: Field, crop: Cr
   }
 
   claim is_safe_later(station, later, :empty)
+}
+
+// A bale comes from a level field, so it pulls aside no more than that did, and down no more than
+// it will when it's held.
+proof fn hauling_is_safe(station: Station, hands: Hands) {
+  require is_hauling(station)
+  require station.hands is :carrying(first)
+    and hands is :carrying(cargo)
+    and cargo == Cargo { ..first, time: cargo.time }
+
+  claim is_safe_later(station, station.fields, hands)
+
+  if hands is :carrying(cargo) {
+    (bale, held) = (cargo.weight().load(), held_weight(cargo.crop, station.stack).load())
+    prove bale.moment_x.abs() <= cargo.crop.mass() * 500
+    prove held.moment_y <= bale.moment_y <= 0
+  }
+}
+
+proof fn safe_is_not_overstrained(station: Station) {
+  require station.stack.crookedness() == 0 and is_safe_later(station, station.fields, station.hands)
+
+  claim not station.is_overstrained()
+
+  (load, most) = (station.load(), safe_moment(station))
+  prove station.stack.limit() * 70 / 100 == most
+  prove -most <= load.moment_x <= most and -most <= load.moment_y <= most
+  prove load.is_within(station.stack.limit())
+}
+
+// It only just is, for 33 courses and the heaviest buildings.
+proof fn full_sky_is_enough(station: Station, crop: Crop) {
+  require has_sky(station.fields, last_stage) and can_use(station, crop)
+
+  claim moment_with_bale(station, crop) >= -leeway
+
+  prove station.fields.load().moment_y == 301_680_000
+  prove station.stack.load().moment_y + held_weight(crop, station.stack).load().moment_y
+    >= -288_480_000
 }
