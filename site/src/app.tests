@@ -94,7 +94,7 @@ test "the fields and the tower can be pressed in the picture itself" {
 test "the note leads a newcomer through the first two bales" {
   set_time_limit(2m)
   tab = open_game()
-  expect note(tab) == "Cut a ripe field for a bale."
+  expect note(tab) == "Cut a ripe field of oats for a bale."
   fetch(tab, 1)
   expect note(tab) == "Set the first bale on the ground."
   tab.click("Set the bale")

@@ -8,6 +8,7 @@ import ./rules/forecast { forecast }
 import ./rules/layout { Layout }
 import ./rules/logbook { Logbook, RingNumber }
 import ./rules/moves { Move, Tool }
+import ./rules/order { Order }
 import ./rules/station { Station }
 import ./sound
 import ./words
@@ -17,6 +18,8 @@ live saved = storage.slot("harvest-tower", Logbook {})
 // The ring is only read from storage at the start, so another tab can't change it in mid-game.
 pub var ring: RingNumber = @saved.value.ring
 pub live best_time = @saved.value.best_times.get(@ring)
+
+pub live order = Order.numbered(@ring)
 
 pub var station = Station(Layout.numbered(@ring))
 var is_paused = false
@@ -53,10 +56,10 @@ var notice: Notice? = none
 // Nothing may hide the warning that the stack is about to fall.
 pub live note = match @notice {
   _ if @station.is_overstrained() => words.warning(@station)
-  some(:hint) => words.hint(@station, is_plowing: @is_plowing)
+  some(:hint) => words.hint(@station, @order, is_plowing: @is_plowing)
   some(:remark(text)) => text
   none if @is_plowing => "Choose a field to plow under."
-  none => words.guidance(@station)
+  none => words.guidance(@station, @order)
 }
 
 action post(notice: Notice?) {

@@ -3,6 +3,7 @@ import ./rules/advice { advise }
 import ./rules/balance { Side, gram }
 import ./rules/fields { Field }
 import ./rules/moves { Move }
+import ./rules/order { Order }
 import ./rules/safety { is_safe_to_leave }
 import ./rules/station { Landing, Refusal, Station }
 
@@ -31,8 +32,9 @@ pub fn warning(station: Station) -> Text {
 }
 
 // The running note says what's needed, and leaves the choice of field to the player.
-pub fn guidance(station: Station) -> Text {
-  advice = advise(station)
+pub fn guidance(station: Station, order: Order) -> Text {
+  advice = advise(station, order)
+  wanted = order.next_crop(station.stack)
   match advice.step {
     _ if advice.is_gamble and is_safe_to_leave(station) =>
       "Waiting won’t help. You may have to risk some bales."
@@ -42,8 +44,13 @@ pub fn guidance(station: Station) -> Text {
     :set_bale => "The ring is steady. Set the bale."
     :rebalance(:sow(field, _)) =>
       "Sow a field {whereabouts(field)}, to draw the pin toward the hub."
-    :rebalance(_) => "The grain is in the wrong place. Plow a field under."
+    :prepare(:sow(field, _)) => "Sow a field {whereabouts(field)}, to balance your next bale."
+    :rebalance(_) | :prepare(_) => "The grain is in the wrong place. Plow a field under."
+    _ if advice.step.abandons(order, station) => "The order looks out of reach. Cut any ripe field."
+    :supply(:cut(_)) if wanted is some(crop) => "Cut a ripe field of {crop.name} for a bale."
     :supply(:cut(_)) => "Cut a ripe field for a bale."
+    :supply(:plow(_)) => "Plow a field under, to make room for your next bale."
+    :supply(:sow(_, crop)) if wanted == crop => "Sow {crop.name} for your next bale."
     :supply(_) => "Sow a field for your next bale."
     :wait(some(crop)) if station.hands == :empty => {
       can_sow = station.fields.plots.any(plot => plot is none)
@@ -64,17 +71,18 @@ table whereabouts(field: Field) -> Str {
 }
 
 // A hint names the very move.
-pub fn hint(station: Station, is_plowing: Bool = false) -> Text {
-  advice = advise(station)
-  step: Text = match advice.step {
-    :rebalance(chosen) | :supply(chosen) if is_plowing and chosen is not :plow(_) =>
-      "Put the plow away. {move(chosen)}"
-    :rebalance(chosen) | :supply(chosen) => move(chosen)
+pub fn hint(station: Station, order: Order, is_plowing: Bool = false) -> Text {
+  advice = advise(station, order)
+  var step: Text = match advice.step {
+    :rebalance(chosen) | :prepare(chosen) | :supply(chosen)
+      if is_plowing and chosen is not :plow(_) => "Put the plow away. {move(chosen)}"
+    :rebalance(chosen) | :prepare(chosen) | :supply(chosen) => move(chosen)
     :set_bale => "Let go of the bale now"
     :wait(_) if advice.is_gamble => "Wait"
     :wait(_) | :admire => "There’s nothing to do but wait"
   }
 
+  if advice.step.abandons(order, station) { step.add(" and give up on the order") }
   if advice.is_gamble { "{step}, though it may cost you some bales." } else { "{step}." }
 }
 

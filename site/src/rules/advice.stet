@@ -1,10 +1,11 @@
 // What a careful farmer would do next, from any position.
-import ./balance { Load }
+import ./balance { Load, gram_meter }
 import ./crops { Crop, Planting, longest_frame }
 import ./fields { Field, field_center, field_count }
-import ./forecast { forecast, longest_wait }
+import ./forecast { forecast, forecast_harvest, longest_wait }
 import ./moves { Move }
-import ./remedy { remedy }
+import ./order { Order }
+import ./remedy { remedy, remedy_before_cutting, remedy_by_sowing }
 import ./safety { is_safe_to_leave }
 import ./stack { steady_limit }
 import ./station { Station, held_weight }
@@ -12,11 +13,16 @@ import ./wobble { moment }
 
 const overhead = 4
 
+// Going up or down the ladder changes the balance by less than this.
+const climbing_moment = 21 * gram_meter / 10
+
 pub type Step =
   | set_bale
   // Sow or plow, since the ring won't come right by itself.
   | rebalance(Move)
-  // Sow or cut, for the next bale.
+  // Sow or plow, since it won't be right once the next bale is cut.
+  | prepare(Move)
+  // Sow or cut for the next bale, or plow to make room for it.
   | supply(Move)
   | wait(Crop?)
   | admire
@@ -24,13 +30,11 @@ pub type Step =
 // A step is a gamble if the stack might fall after it.
 pub data Advice { step: Step, is_gamble: Bool }
 
-pub fn advise(station: Station) -> Advice {
+pub fn advise(station: Station, order: Order) -> Advice {
   claim result.is_gamble == not is_safe_to_leave(result.step.taken_on(station))
   claim if result.step == :set_bale { would_land_square(station) }
 
-  // An idea only looks to where the weight ends up, but the stack has to stand until it gets there.
-  idea = best_idea(station)
-  step = if is_rash(station, idea) { safer_idea(station) else idea } else { idea }
+  step = toward_order(station, order) else toward_hub(station)
   Advice { step, is_gamble: is_rash(station, step) }
 }
 
@@ -42,7 +46,7 @@ spec fn would_land_square(station: Station) -> Bool {
 pub fn Step.taken_on(self, take station: Station) -> Station {
   match self {
     :set_bale => _ = station.place() catch _ {}
-    :rebalance(move) | :supply(move) => move.make(edit station) catch _ {}
+    :rebalance(move) | :prepare(move) | :supply(move) => move.make(edit station) catch _ {}
     :wait(_) | :admire => {}
   }
 
@@ -50,6 +54,99 @@ pub fn Step.taken_on(self, take station: Station) -> Station {
 }
 
 fn is_rash(station: Station, step: Step) -> Bool { not is_safe_to_leave(step.taken_on(station)) }
+
+// Whether this step cuts another crop than the one that the order wants next.
+pub fn Step.abandons(self, order: Order, station: Station) -> Bool {
+  self is :supply(:cut(field))
+    and order.next_crop(station.stack) is some(wanted)
+    and station.fields.plots[field]?.crop != wanted
+}
+
+// A step toward a bale of the crop that's wanted next. Once it's cut, it's set like any other.
+// No step here undoes another: one field is changed so that the bale is coming, and it stays so.
+fn toward_order(station: Station, order: Order) -> Step? {
+  claim result is not some(:set_bale)
+
+  if station.hands != :empty { return none }
+  crop = try order.next_crop(station.stack)
+  ripe = fields_where(station, plot => plot == Planting.ripe(crop))
+  if safest_cut(station, ripe) is some(field) { return Step.supply(:cut(field)) }
+
+  sources = future_sources(station, crop)
+  if best_cut(station, sources) is some(source) {
+    // The counterweight can grow while the bale does.
+    if remedy_before_cutting(station, source) is some(move) and move is :sow(_, _) {
+      if is_coming(move.made_on(station), crop) { return Step.prepare(move) }
+    }
+  } else if replanting(station, crop) is some(step) {
+    return step
+  }
+
+  // Only mistakes make it unsafe to wait, and a wrong bale would be no safer.
+  if not is_safe_to_leave(station) and remedy(station) is some(move) { return Step.rebalance(move) }
+  growing = try counterweight(station)
+  Step.wait(if sources.all(field => ripe.has(field)) { growing } else { crop })
+}
+
+// Whether waiting is all that it takes to have a bale of this crop safely.
+fn is_coming(station: Station, crop: Crop) -> Bool { not future_sources(station, crop).is_empty() }
+
+// The fields of this crop that it's safe to wait for, and will be safe to cut once all is ripe.
+fn future_sources(station: Station, crop: Crop) -> List<Field> {
+  if not is_safe_to_leave(station) { return [] }
+  before = forecast(station, station.fields)
+  fields_where(station, plot => plot?.crop == crop).filter(field => {
+    after = forecast_harvest(station, field)
+    furthest = Load {
+      mass: 0,
+      moment_x: max(before.moment_x.abs(), after.moment_x.abs()),
+      moment_y: max(before.moment_y.abs(), after.moment_y.abs()) + climbing_moment,
+    }
+
+    station.stack.bales.is_empty() or furthest.is_within(station.stack.limit())
+  })
+}
+
+// The first move of a change to one field, after which a bale of this crop is coming. Bare fields
+// are tried first, and of those the level ones, which are of the least use as counterweights.
+fn replanting(station: Station, crop: Crop) -> Step? {
+  claim result is not some(:set_bale)
+
+  lean = forecast(station, station.fields).moment_x
+  choices = fields_where(station, _ => true).sorted_by(
+    field => (
+      station.fields.plots[field] is not none,
+      field_center(field).y,
+      field_center(field).x * lean,
+    )
+  )
+  for field in choices {
+    cleared = Move.plow(field).made_on(copy station)
+    if is_coming(cleared, crop) { return Step.prepare(:plow(field)) }
+    for sown in [crop, :wheat, :barley, :oats] {
+      if is_coming(Move.sow(field, sown).made_on(copy cleared), crop) {
+        move: Move = if station.fields.plots[field] is none {
+          :sow(field, sown)
+        } else {
+          :plow(field)
+        }
+
+        return if sown == crop { Step.supply(move) } else { Step.prepare(move) }
+      }
+    }
+  }
+
+  none
+}
+
+// A step toward finishing the tower, with whatever crop comes to hand.
+fn toward_hub(station: Station) -> Step {
+  claim if result == :set_bale { would_land_square(station) }
+
+  // An idea only looks to where the weight ends up, but the stack has to stand until it gets there.
+  idea = best_idea(station)
+  if is_rash(station, idea) { safer_idea(station) else idea } else { idea }
+}
 
 fn safer_idea(station: Station) -> Step? {
   claim result is not some(:set_bale)
@@ -59,15 +156,18 @@ fn safer_idea(station: Station) -> Step? {
   growing = counterweight(station)
   is_hauling = station.hands != :empty and not station.hands.is_holding()
   if growing is not none or is_hauling { return Step.wait(growing) }
-  if station.hands == :empty { safe_supply(station) } else { none }
+  if station.hands == :empty { return safe_supply(station) }
+
+  // Another counterweight may make it safe to plow.
+  step = Step.rebalance(try remedy_by_sowing(station))
+  if is_rash(station, step) { none } else { step }
 }
 
 // Another field to cut, a better balance to cut from, or the lightest bale that there is.
 fn safe_supply(station: Station) -> Step? {
   claim result is not some(:set_bale)
 
-  safe_cuts = ripe_fields(station).filter(field => not is_rash(station, :supply(:cut(field))))
-  if best_cut(station, safe_cuts) is some(field) { return Step.supply(:cut(field)) }
+  if safest_cut(station, ripe_fields(station)) is some(field) { return Step.supply(:cut(field)) }
   if remedy(station) is some(move) and not is_rash(station, :rebalance(move)) {
     return Step.rebalance(move)
   }
@@ -138,6 +238,10 @@ fn ripe_fields(station: Station) -> List<Field> {
 
 fn best_cut(station: Station, choices: [Field]) -> Field? {
   choices.min_by(field => moment(after_cutting(station, field)).length())
+}
+
+fn safest_cut(station: Station, choices: [Field]) -> Field? {
+  best_cut(station, choices.filter(field => not is_rash(station, :supply(:cut(field)))))
 }
 
 fn after_cutting(station: Station, field: Field) -> Load {

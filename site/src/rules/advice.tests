@@ -17,14 +17,14 @@ type Pace = List<Pause> where it.size > 0
 fn every_few_frames(frames: Frames) -> Pace { [Pause { frame: 250, frames }] }
 
 // Does as it's advised, until the tower is finished or it has had ample time.
-fn follow_advice(edit station: Station, pace: Pace) -> Mishaps {
+fn follow_advice(edit station: Station, order: Order, pace: Pace) -> Mishaps {
   longest_pause = pace.map(pause => pause.frame * pause.frames).max() else 0
   deadline = station.clock + 20 * 60_000 + 100 * max(longest_pause - 250, 0)
   var mishaps = Mishaps {}, looks = 0
   while station.clock < deadline {
     // The page shows its warning in place of any advice.
     if not station.is_overstrained() {
-      advice = advise(station)
+      advice = advise(station, order)
       if advice.is_gamble { mishaps.gambles += 1 }
       if advice.step == :admire { break }
       obey(advice, edit station)
@@ -41,35 +41,51 @@ fn follow_advice(edit station: Station, pace: Pace) -> Mishaps {
 fn obey(advice: Advice, edit station: Station) {
   match advice.step {
     :set_bale => { expect station.place() is :stacked(0) | :floating }
-    :rebalance(move) | :supply(move) => move.make(edit station)
+    :rebalance(move) | :prepare(move) | :supply(move) => move.make(edit station)
     :wait(_) | :admire => {}
   }
 }
 
-fn expect_a_clean_finish(layout: Layout, pace: Pace) {
+fn expect_a_clean_finish(layout: Layout, order: Order, pace: Pace) {
   var station = Station(layout)
-  expect follow_advice(edit station, pace) == Mishaps {}
-  expect station.is_finished()
+  expect follow_advice(edit station, order, pace) == Mishaps {}
+  expect station.is_finished() and station.stack.bales == order.stack.bales
 }
 
-test "following the advice finishes every numbered ring without dropping a bale" {
+test "following the advice fills every numbered ring's order without dropping a bale" {
   set_time_limit(5m)
   pace = every_few_frames(each(1, 4, 20))
-  for ring in 1..=last_ring { expect_a_clean_finish(Layout.numbered(ring), pace) }
+  for ring in 1..=last_ring {
+    expect_a_clean_finish(Layout.numbered(ring), Order.numbered(ring), pace)
+  }
 }
 
 test "the advice doesn't plow a counterweight while the others are still green" {
   (ring, frames) = each((79, 1), (913, 2), (416, 4), (900, 20))
-  expect_a_clean_finish(Layout.numbered(ring), every_few_frames(frames))
+  expect_a_clean_finish(Layout.numbered(ring), Order.numbered(ring), every_few_frames(frames))
+}
+
+fn scattered_pace(seed: Int) -> Pace {
+  var dice = random.new(seed)
+  List.filled_by(50, _ => Pause { frame: 250, frames: 1 + dice.below([1, 50][dice.below(2)]) })
+}
+
+// At these paces, the last wheat is cut from the sky, and it's then rash to plow the barley there.
+test "the advice sows another counterweight, if that makes it safe to plow" {
+  expect_a_clean_finish(Layout.numbered(600), Order.numbered(600), scattered_pace(each(311, 324)))
 }
 
 test "following the advice at an uneven pace drops no bale" (ring: RingNumber, pace: Pace) {
   set_time_limit(5m)
-  expect_a_clean_finish(Layout.numbered(ring), pace)
+  expect_a_clean_finish(Layout.numbered(ring), Order.numbered(ring), pace)
 }
 
-test "following the advice drops no bale on any layout" (layout: Layout, frames: Frames) {
-  expect_a_clean_finish(layout, every_few_frames(frames))
+test "following the advice fills any order on any layout" (
+  layout: Layout,
+  seed: Int,
+  frames: Frames,
+) {
+  expect_a_clean_finish(layout, Order.drawn(seed), every_few_frames(frames))
 }
 
 fn sown_with(crops: [Crop]) -> Fields {
@@ -80,13 +96,17 @@ fn sown_with(crops: [Crop]) -> Fields {
 
 test "if every cut is rash, the advice thins the sky before it gambles" {
   lots = Lots { landmarks: [:meadow, :pond, :windmill, :cottage, :orchard, :orchard] }
-  expect_a_clean_finish(Layout { lots, fields: sown_with([:wheat; 9]) }, every_few_frames(1))
+  expect_a_clean_finish(
+    Layout { lots, fields: sown_with([:wheat; 9]) },
+    Order.numbered(each(1..=5)),
+    every_few_frames(1),
+  )
 }
 
 test "if the best cut is rash, the advice finds another before it gambles" {
   fields = sown_with([:oats, :wheat, :wheat, :wheat, :barley, :oats, :wheat, :wheat, :wheat])
   lots = Lots { landmarks: [:orchard, :orchard, :orchard, :orchard, :meadow, :meadow] }
-  expect_a_clean_finish(Layout { lots, fields }, every_few_frames(30))
+  expect_a_clean_finish(Layout { lots, fields }, Order.numbered(each(1..=5)), every_few_frames(30))
 }
 
 type Blunder = work(Move) | hurry(Field) | dawdle(u8)
@@ -100,7 +120,7 @@ test "following the advice finishes a ring after any mistakes" (
     commit(edit station, blunder) catch _ {}
   }
 
-  _ = follow_advice(edit station, every_few_frames(1))
+  _ = follow_advice(edit station, Order.drawn(number), every_few_frames(1))
   expect station.is_finished()
 }
 
@@ -127,33 +147,99 @@ test "following the advice finishes every numbered ring after a short spell of h
   }
 }
 
+test "following the advice fills every numbered ring's order after haste that keeps to it" {
+  set_time_limit(5m)
+  for ring in 1..=last_ring {
+    order = Order.numbered(ring)
+    var station = after_orderly_haste(ring, 10 + ring % 150)
+    _ = follow_advice(edit station, order, every_few_frames(4))
+    expect station.is_finished() and order.progress(station.stack) == :complete
+  }
+}
+
+test "a hint says so if a stack is so crooked that it gives up on the order" {
+  (ring, guidance, hint) = each(
+    (
+      344,
+      "The order looks out of reach. Cut any ripe field.",
+      "Cut field 1 and give up on the order.",
+    ),
+    (
+      505,
+      "Waiting won’t help. You may have to risk some bales.",
+      "Cut field 9 and give up on the order, though it may cost you some bales.",
+    ),
+  )
+  order = Order.numbered(ring)
+  var station = after_orderly_haste(ring, 60)
+  while not advise(station, order).step.abandons(order, station) {
+    expect order.next_crop(station.stack) is not none
+    obey(advise(station, order), edit station)
+    commit(edit station, :dawdle(4))
+  }
+
+  expect station.stack.limit() < 65 * gram_meter
+  expect words.guidance(station, order) == guidance and words.hint(station, order) == hint
+  _ = follow_advice(edit station, order, every_few_frames(4))
+  expect station.is_finished()
+}
+
+test "with a wrong bale in hand or in the stack, the advice doesn't depend on the order" {
+  // These all begin with barley or wheat.
+  orders = [Order.numbered(2), Order.numbered(500), Order.numbered(999)]
+  var station = Station(Layout.numbered(1))
+  station.cut(0)
+  while not station.is_finished() {
+    expect station.clock < 300_000
+    advice = Advice { step: toward_hub(station), is_gamble: false }
+    expect orders.all(order => advise(station, order) == advice)
+    obey(advice, edit station)
+    expect station.advance(250).is_empty()
+  }
+}
+
+test "the hints make room for the crop that's wanted, and leave the ripe ones that aren't" {
+  lots = Lots { landmarks: [:meadow; 6] }
+  var station = Station(Layout { lots, fields: sown_with([:oats; 9]) })
+  commit(edit station, :dawdle(48))
+  order = Order.numbered(999)
+  expect words.guidance(station, order) == "Plow a field under, to make room for your next bale."
+  expect words.hint(station, order) == "Plow field 9 under."
+  obey(advise(station, order), edit station)
+  expect words.guidance(station, order) == "Sow wheat for your next bale."
+  expect words.hint(station, order) == "Sow wheat in field 9."
+}
+
 test "a hint says so if its move is a gamble" {
   var station = after_haste(1, 40)
-  while not (advise(station).is_gamble and is_safe_to_leave(station)) {
+  order = order_for(1)
+  while not (advise(station, order).is_gamble and is_safe_to_leave(station)) {
     expect not station.is_finished()
-    obey(advise(station), edit station)
+    obey(advise(station, order), edit station)
     _ = station.advance(250)
   }
 
   // Every field is ripe wheat, and the loss of any is 60 g·m.
   expect station.fields.load().mass == 9 * 120_000 and station.stack.limit() < 60_000_000
-  expect words.guidance(station) == "Waiting won’t help. You may have to risk some bales."
-  expect words.hint(station) == "Cut field 9, though it may cost you some bales."
+  expect words.guidance(station, order) == "Waiting won’t help. You may have to risk some bales."
+  expect words.hint(station, order) == "Cut field 9, though it may cost you some bales."
 }
 
 test "a hint warns of a cut, a wait or a bale that brings the stack down after mistakes" {
   (number, moves, seconds, expected) =
     each((11, 12, 0, "Cut field 9"), (75, 16, 2, "Wait"), (555, 16, 3, "Let go of the bale now"))
   var station = after_haste(number, moves)
+  order = order_broken_by(station)
   for _ in 0..seconds {
-    obey(advise(station), edit station)
+    obey(advise(station, order), edit station)
     commit(edit station, :dawdle(4))
   }
 
-  hint = words.hint(station)
+  hint = words.hint(station, order)
   expect not station.is_overstrained()
-  expect words.guidance(station) == "The pin may cross the dashed circle, even if you only wait."
-  obey(advise(station), edit station)
+  expect words.guidance(station, order)
+    == "The pin may cross the dashed circle, even if you only wait."
+  obey(advise(station, order), edit station)
   expect falls_if_left(station)
   expect hint == "{expected}, though it may cost you some bales."
 }
@@ -163,9 +249,10 @@ test "no hint's words leave out the warning if following them brings the stack d
   var falls = 0
   for ring in 1..=last_ring {
     var station = after_haste(ring, 1 + ring % 60)
+    order = order_for(ring)
     for _ in 0..4 {
-      hint = words.hint(station)
-      obey(advise(station), edit station)
+      hint = words.hint(station, order)
+      obey(advise(station, order), edit station)
       if falls_if_left(copy station) {
         expect hint.ends_with(", though it may cost you some bales.")
         falls += 1
@@ -181,26 +268,36 @@ test "no hint's words leave out the warning if following them brings the stack d
 test "the note doesn't offer to sow when no field is bare" {
   lots = Lots { landmarks: [:meadow; 6] }
   station = Station(Layout { lots, fields: sown_with([:oats; 9]) })
-  expect words.guidance(station) == "Wait for the oats to ripen."
+  expect words.guidance(station, order_for(1)) == "Wait for the oats to ripen."
 }
 
 test "the note doesn't say that a steady ring is loping" {
   var station = after_haste(270, 31)
-  obey(advise(station), edit station)
+  order = order_for(270)
+  obey(advise(station, order), edit station)
   commit(edit station, :dawdle(4))
   expect words.verdict(station) == "Steady" and station.hands.is_holding()
-  expect words.guidance(station) == "Hold on to the bale, and wait for the wheat to catch up."
+  expect words.guidance(station, order)
+    == "Hold on to the bale, and wait for the wheat to catch up."
 }
 
 test "what the note says of the ring is so, and what it asks for can be done" {
   set_time_limit(5m)
+  is_orderly = each(false, true)
   for ring in 1..=last_ring {
-    var station = after_haste(ring, 1 + ring % 60)
+    moves = 1 + ring % 60
+    var station = if is_orderly {
+      after_orderly_haste(ring, moves)
+    } else {
+      after_haste(ring, moves)
+    }
+
+    order = order_for(ring)
     for _ in 0..60 {
       if station.is_finished() { break }
       if not station.is_overstrained() {
-        expect_a_true_note(station)
-        obey(advise(station), edit station)
+        expect_a_true_note(station, order)
+        obey(advise(station, order), edit station)
       }
 
       commit(edit station, :dawdle(4))
@@ -208,8 +305,8 @@ test "what the note says of the ring is so, and what it asks for can be done" {
   }
 }
 
-fn expect_a_true_note(station: Station) {
-  note = words.guidance(station).lower_ascii()
+fn expect_a_true_note(station: Station, order: Order) {
+  note = words.guidance(station, order).lower_ascii()
   (plots, hands) = (station.fields.plots, station.hands)
   if note.contains("sow ") { expect plots.any(plot => plot is none) }
   if note.contains("plow ") { expect plots.any(plot => plot is not none) }
@@ -223,6 +320,11 @@ fn expect_a_true_note(station: Station) {
   if note.contains("steady") or note.contains("let it go") { expect station.is_steady() }
   if note.contains("loping") { expect not station.is_steady() }
   for crop in Crop.all {
+    if note.contains("field of {crop.name}") {
+      expect plots.has(Planting.ripe(crop)) and order.next_crop(station.stack) == crop
+    }
+
+    if note.contains("sow {crop.name}") { expect order.next_crop(station.stack) == crop }
     if note.contains("wait for the {crop.name}") {
       expect plots.any(plot => plot is some(sown) and sown.crop == crop and not sown.is_ripe())
     }
@@ -240,8 +342,19 @@ fn falls_if_left(take station: Station) -> Bool {
 
 fn recovers_from_haste(number: Int, moves: Int, frames: Frames = 1) -> Bool {
   var station = after_haste(number, moves)
-  _ = follow_advice(edit station, every_few_frames(frames))
+  _ = follow_advice(edit station, order_for(number), every_few_frames(frames))
   station.is_finished()
+}
+
+// Some of these tests have layouts from beyond the last ring.
+fn order_for(number: Int) -> Order {
+  if RingNumber.of(number) is some(ring) { Order.numbered(ring) } else { Order.drawn(number) }
+}
+
+fn order_broken_by(station: Station) -> Order {
+  orders = List.filled_by(20, i => Order.numbered(i + 1))
+  orders.first_where(order => order.progress(station.stack) is :off_order(_))
+    else panic("the stack is empty")
 }
 
 fn after_haste(number: Int, moves: Int) -> Station {
@@ -252,6 +365,22 @@ fn after_haste(number: Int, moves: Int) -> Station {
     for blunder in [Blunder.hurry(field), :work(:sow(field, Crop.all[dice.below(3)])), :dawdle(3)] {
       commit(edit station, blunder) catch _ {}
     }
+  }
+
+  station
+}
+
+fn after_orderly_haste(ring: RingNumber, moves: Int) -> Station {
+  var station = Station(Layout.numbered(ring)), dice = random.new(ring)
+  order = Order.numbered(ring)
+  for _ in 0..moves {
+    field = dice.below(field_count)
+    if station.fields.plots[field]?.crop == order.next_crop(station.stack) {
+      commit(edit station, :hurry(field)) catch _ {}
+    }
+
+    commit(edit station, :work(:sow(field, Crop.all[dice.below(3)]))) catch _ {}
+    commit(edit station, :dawdle(7))
   }
 
   station

@@ -1,9 +1,9 @@
 // What the load will be, if the farmer only waits.
 import ./balance { Load }
 import ./crops { Crop, Planting }
-import ./fields { Fields }
+import ./fields { Field, Fields }
 import ./hands { Cargo, trip_time }
-import ./station { Station }
+import ./station { Station, held_weight }
 
 // By then, every crop is ripe.
 pub const longest_wait = Crop.wheat.ripens_in
@@ -17,6 +17,13 @@ pub fn forecast(station: Station, fields: Fields, wait: Int = longest_wait) -> L
   load = station.load().minus(station.fields.load()).plus(aged(fields, wait).load())
   cargo = station.hands.cargo() else return load
   load.minus(cargo.weight().load()).plus(Cargo { ..cargo, time: trip_time }.weight().load())
+}
+
+// The load once everything is ripe, and this field's bale is in hands that are empty now.
+pub fn forecast_harvest(station: Station, field: Field) -> Load {
+  var harvested = copy station.fields
+  planting = harvested.plots[field].take() else return forecast(station, harvested)
+  forecast(station, harvested).plus(held_weight(planting.crop, station.stack).load())
 }
 
 fn aged(take fields: Fields, wait: Int) -> Fields {

@@ -1,8 +1,9 @@
 // A farmer who does just as the hints say never loses a bale, at whatever pace. This file proves
-// that by playing. That the tower also gets finished is only tested.
+// that by playing. That the order also gets filled is only tested.
 import ./advice { advise }
 import ./crops { Frame }
 import ./layout { Layout }
+import ./order { Order }
 import ./safety { is_safe_to_leave, leave_alone }
 import ./station { Landing, Station }
 
@@ -10,15 +11,15 @@ import ./station { Landing, Station }
 pub type Turn = frame(Frame) | hint
 
 // Returns how many bales fell, missed or landed crooked.
-pub fn obey_from_the_start(layout: Layout, turns: [Turn]) -> Int {
+pub fn obey_from_the_start(layout: Layout, order: Order, turns: [Turn]) -> Int {
   claim result == 0
 
   var station = Station(layout)
-  obey(edit station, turns)
+  obey(edit station, order, turns)
 }
 
 // The same holds after mistakes, from any ring that's safe to leave.
-fn obey(edit station: Station, turns: [Turn]) -> Int {
+fn obey(edit station: Station, order: Order, turns: [Turn]) -> Int {
   proved require is_safe_to_leave(station)
 
   claim result == 0 and station.strain <= old station.strain
@@ -30,7 +31,7 @@ fn obey(edit station: Station, turns: [Turn]) -> Int {
 
     match turn {
       :frame(frame) => spoiled += leave_alone(edit station, frame).size
-      :hint => if take_hint(edit station) is some(landing) and not is_square(landing) {
+      :hint => if take_hint(edit station, order) is some(landing) and not is_square(landing) {
         spoiled += 1
       }
     }
@@ -42,21 +43,21 @@ fn obey(edit station: Station, turns: [Turn]) -> Int {
 fn is_square(landing: Landing) -> Bool { landing is :stacked(0) | :floating }
 
 // A gamble's hint says that it may cost some bales, so this farmer declines it.
-fn take_hint(edit station: Station) -> Landing? {
+fn take_hint(edit station: Station, order: Order) -> Landing? {
   claim if is_safe_to_leave(old station) { is_safe_to_leave(station) }
 
   // Whatever mistakes came before, a hint that gives no warning can be trusted.
-  claim if not advise(old station).is_gamble { is_safe_to_leave(station) }
+  claim if not advise(old station, order).is_gamble { is_safe_to_leave(station) }
   claim station.strain == old station.strain
   claim if result is some(landing) { is_square(landing) }
 
-  advice = advise(station)
+  advice = advise(station, order)
   if advice.is_gamble { return none }
   proof safety.always_answers(advice.step.taken_on(station))
   var landing: Landing? = none
   match advice.step {
     :set_bale => landing = station.place() catch _ { return none }
-    :rebalance(move) | :supply(move) => move.make(edit station) catch _ {}
+    :rebalance(move) | :prepare(move) | :supply(move) => move.make(edit station) catch _ {}
     :wait(_) | :admire => {}
   }
 

@@ -3,7 +3,7 @@ import vectors { Vec2 }
 import ./balance { gram_meter }
 import ./crops { Crop, Planting }
 import ./fields { Field, field_center, field_count }
-import ./forecast { forecast }
+import ./forecast { forecast, forecast_harvest }
 import ./moves { Move }
 import ./stack { steady_limit }
 import ./station { Station }
@@ -15,10 +15,25 @@ const plow_trouble = 3
 // A new use for one field. `pull` is what it does to the moment, once everything is ripe.
 type Change { field: Field, first_move: Move?, pull: Vec2<F64>, trouble: Int }
 
-// Fields are tried in pairs, since a change to one alone may only tip the ring sideways.
 pub fn remedy(station: Station) -> Move? {
   settled = moment(forecast(station, station.fields))
-  changes = all_changes(station, settled)
+  best_pair(settled, all_changes(station, settled))
+}
+
+// The same, with no use of the plow.
+pub fn remedy_by_sowing(station: Station) -> Move? {
+  settled = moment(forecast(station, station.fields))
+  best_pair(settled, all_changes(station, settled).filter(change => change.trouble < plow_trouble))
+}
+
+// The same, for the ring as it will be once this field has ripened and been cut.
+pub fn remedy_before_cutting(station: Station, source: Field) -> Move? {
+  settled = moment(forecast_harvest(station, source))
+  best_pair(settled, all_changes(station, settled).filter(change => change.field != source))
+}
+
+// Fields are tried in pairs, since a change to one alone may only tip the ring sideways.
+fn best_pair(settled: Vec2<F64>, changes: [Change]) -> Move? {
   var best: Move? = none
   var best_score = score(settled, 0)
   for i, first in changes {
@@ -43,12 +58,13 @@ fn score(outcome: Vec2<F64>, trouble: Int) -> (Int, F64) {
 
 // They're in the order in which to make them: the easiest first, and then the most helpful.
 fn all_changes(station: Station, settled: Vec2<F64>) -> List<Change> {
+  unchanged = moment(forecast(station, station.fields))
   var changes = List<Change>()
   for field in 0..field_count {
-    changes.push(change_to(none, field, station, settled))
+    changes.push(change_to(none, field, station, unchanged))
     for crop in Crop.all {
       if not is_trap(crop, field, station) {
-        changes.push(change_to(crop, field, station, settled))
+        changes.push(change_to(crop, field, station, unchanged))
       }
     }
   }
@@ -64,10 +80,10 @@ fn is_trap(crop: Crop, field: Field, station: Station) -> Bool {
   crop != lasting and station.stack.crookedness() > 0
 }
 
-fn change_to(wanted: Crop?, field: Field, station: Station, settled: Vec2<F64>) -> Change {
+fn change_to(wanted: Crop?, field: Field, station: Station, unchanged: Vec2<F64>) -> Change {
   var changed = copy station.fields
   changed.plots[field] = wanted.map(Planting.ripe)
-  pull = moment(forecast(station, changed)) - settled
+  pull = moment(forecast(station, changed)) - unchanged
   match (station.fields.plots[field]?.crop, wanted) {
     (growing, _) if growing == wanted => Change { field, first_move: none, pull, trouble: 0 }
     (none, some(crop)) => Change { field, first_move: Move.sow(field, crop), pull, trouble: 1 }
