@@ -39,6 +39,7 @@ dialog { border: var(--pencil-line); background: var(--white-card) }
 dialog::backdrop { background: rgb(112 92 70 / 0.3) }
 button.primary { background: var(--graphite); font-size: 1rem }
 
+header.slip { display: grid; grid-template-columns: auto minmax(0, 1fr); align-items: center; gap: 0.15rem 0.6rem; padding-bottom: 0.15rem }
 h1 { margin: 0; font-size: 1.25rem; font-weight: 400; line-height: 1.05 }
 .motto { display: none; margin: 0.6rem 0 0; color: var(--soft-graphite); font-size: 0.95rem; font-style: italic; line-height: 1.3 }
 
@@ -68,7 +69,7 @@ h1 { margin: 0; font-size: 1.25rem; font-weight: 400; line-height: 1.05 }
 
 /* A squarish window has room for two columns of controls. */
 @media (min-width: 700px) and (aspect-ratio < 3 / 2) {
-  main { grid-template-columns: 3fr 2fr; grid-template-rows: auto minmax(340px, 1fr) }
+  main { grid-template-columns: minmax(0, 1fr) max(40%, 21.25rem); grid-template-rows: auto minmax(340px, 1fr) }
   header, nav { align-self: center }
   .stage, .note, .ending { grid-column: 1 / -1 }
 }
@@ -92,12 +93,13 @@ h1 { margin: 0; font-size: 1.25rem; font-weight: 400; line-height: 1.05 }
     position: absolute;
     z-index: 1;
     width: var(--card-width);
-    padding: min(clamp(0.4rem, 2vh, 1.1rem), var(--most-padding));
+    --padding: min(clamp(0.4rem, 2vh, 1.1rem), var(--most-padding));
+    padding: var(--padding);
     border: var(--pencil-line);
     box-shadow: var(--lifted);
   }
 
-  header.slip { top: var(--margin); left: var(--margin) }
+  header.slip { top: var(--margin); left: var(--margin); display: block; padding: var(--padding) }
   nav.slip { top: var(--margin); right: var(--margin) }
   .tools { bottom: var(--margin); left: var(--margin) }
   .readings { right: var(--margin); bottom: var(--margin); grid-template-columns: minmax(0, 1fr) }
@@ -114,8 +116,16 @@ h1 { margin: 0; font-size: 1.25rem; font-weight: 400; line-height: 1.05 }
     pointer-events: none;
   }
 
+  /* The title gives way to the order, which shares its card. */
+  @media (height < 440px) {
+    h1 { font-size: min(1rem, (var(--card-width) - 2 * var(--padding)) / 8.6); white-space: nowrap }
+  }
+
   @media (min-height: 640px) {
-    h1 { font-size: 1.9rem }
+    h1 { font-size: min(1.9rem, var(--card-width) / 7) }
+  }
+
+  @media (min-height: 640px) and (min-width: 1080px) {
     .motto { display: block }
   }
 }

@@ -1,6 +1,7 @@
 import widgets/dialog
 import widgets/tooltips
 import ./controls { Seeds, SetBale }
+import ./docket { Docket }
 import ./ending { Ending }
 import ./game
 import ./gauge { Figures, Gauge }
@@ -16,6 +17,7 @@ view Page() {
       <p class="motto">
         "Stack bales up to the lamp. Your only counterweight is the grain growing overhead."
       </p>
+      if game.finish is none { <Docket/> }
     </header>
     <Menu/>
     <Stage/>

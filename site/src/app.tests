@@ -6,9 +6,9 @@ with test_tabs
 test "each crop ripens to the weight that its packet gives, in the time that it gives" {
   set_time_limit(2m)
   (crop, packet, seconds, halfway, ripe) = each(
-    ("oats", "Oats 60 g in 12 s", 12, "Oats 30 g", "Cut 60 g"),
-    ("barley", "Barley 90 g in 15 s", 15, "Barley 45 g", "Cut 90 g"),
-    ("wheat", "Wheat 120 g in 24 s", 24, "Wheat 60 g", "Cut 120 g"),
+    ("oats", "Oats 60 g in 12 s", 12, "Oats 30 g", "Cut Oats 60 g"),
+    ("barley", "Barley 90 g in 15 s", 15, "Barley 45 g", "Cut Barley 90 g"),
+    ("wheat", "Wheat 120 g in 24 s", 24, "Wheat 60 g", "Cut Wheat 120 g"),
   )
   tab = open_game()
   expect tab.texts(css("#seed-{crop}")) == [packet]
@@ -17,7 +17,17 @@ test "each crop ripens to the weight that its packet gives, in the time that it 
   wait(500ms * seconds)
   expect tags(tab)[1] == halfway
   wait(500ms * seconds)
-  expect tags(tab) == ["Cut 60 g", ripe, "Sow", "Sow", "Cut 90 g", "Sow", "Sow", "Sow", "Cut 60 g"]
+  expect tags(tab) == [
+    "Cut Oats 60 g",
+    ripe,
+    "Sow",
+    "Sow",
+    "Cut Barley 90 g",
+    "Sow",
+    "Sow",
+    "Sow",
+    "Cut Oats 60 g",
+  ]
 }
 
 test "a green field isn't cut, and nor is a second while a bale is in hand" {
@@ -28,7 +38,8 @@ test "a green field isn't cut, and nor is a second while a bale is in hand" {
   fetch(tab, 1)
   tab.click(field(9))
   expect note(tab) == "Your hands are full. Set this bale first."
-  expect tags(tab) == ["Sow", "Sow", "Sow", "Sow", "Barley 42 g", "Sow", "Sow", "Sow", "Cut 60 g"]
+  expect tags(tab)
+    == ["Sow", "Sow", "Sow", "Sow", "Barley 42 g", "Sow", "Sow", "Sow", "Cut Oats 60 g"]
   tab.click("Set the bale")
   expect tab.is_disabled("Set the bale")
 }
@@ -37,9 +48,9 @@ test "the plow clears one field, and is then put away" {
   tab = open_game()
   tab.click(css("#plow"))
   expect note(tab) == "Choose a field to plow under."
-  expect tags(tab)[..2] == ["Plow 60 g", "Bare"]
+  expect tags(tab)[..2] == ["Plow Oats 60 g", "Bare"]
   tab.click(field(5))
-  expect tags(tab)[4] == "Sow" and tags(tab)[0] == "Cut 60 g"
+  expect tags(tab)[4] == "Sow" and tags(tab)[0] == "Cut Oats 60 g"
   expect tab.attribute(css("#seed-barley"), "aria-pressed") == "true"
 }
 

@@ -58,3 +58,8 @@
   .seed .key { position: absolute; top: 0.35rem; right: 0.5rem }
   .set-bale .key { margin-left: 0.5rem; color: inherit }
 }
+
+/* A phone's browser can leave no room for these under the order. */
+@media (min-aspect-ratio: 3 / 2) and (height < 350px) {
+  .seed small { display: none }
+}

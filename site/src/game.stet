@@ -22,6 +22,7 @@ pub live best_time = @saved.value.best_times.get(@ring)
 pub live order = Order.numbered(@ring)
 
 pub var station = Station(Layout.numbered(@ring))
+pub live progress = @order.progress(@station.stack)
 var is_paused = false
 
 // The bales that have fallen and are still in sight.

@@ -13,10 +13,15 @@ pub fn open_game(width: Int = 760, height: Int = 440, is_touch: Bool = false) ->
 
 pub fn field(number: Int) -> Text { css("#field-{number}") }
 
-// What each field's tag says, after its number.
+// What each field's tag says, between its number and any mark.
 pub fn tags(tab: BrowserTab) -> List<Text> {
-  tab.texts(css(".tag")).map(text => text.words().list()[2..].join(" "))
+  tab.texts(css(".tag")).map(text => text.replace("wanted next", "").words().list()[2..].join(" "))
 }
+
+pub fn progress(tab: BrowserTab) -> Text { tab.texts(css(".docket p")).join("") }
+
+// The crops of the order, from the floor up.
+pub fn ordered(tab: BrowserTab) -> Text { tab.texts(css(".docket li")).join(" ") }
 
 pub fn note(tab: BrowserTab) -> Text { tab.texts(css(".note")).join("") }
 
@@ -103,3 +108,9 @@ pub fn warmth(tab: BrowserTab, x: F64, y: F64) -> Int {
 
   total / 9
 }
+
+// These have each layout at its tightest, and with room to spare.
+pub const windows = [
+  (360, 360), (360, 640), (360, 900), (539, 360), (700, 468), (768, 1024), (1024, 768), (540, 360),
+  (600, 400), (667, 375), (840, 360), (720, 480), (960, 640), (1200, 800), (1280, 720),
+]

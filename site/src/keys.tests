@@ -7,7 +7,7 @@ test "the keys choose a seed, work the fields and set a bale" {
   tab = open_game()
   for key in ["w", "2", "o", "3", "b", "4", "p", "5", "9"] { tab.press(key) }
   wait(1s)
-  expect tags(tab)[..5] == ["Cut 60 g", "Wheat 5 g", "Oats 5 g", "Barley 6 g", "Sow"]
+  expect tags(tab)[..5] == ["Cut Oats 60 g", "Wheat 5 g", "Oats 5 g", "Barley 6 g", "Sow"]
   tab.press("h")
   expect note(tab) == "Let go of the bale now."
   tab.press("space")

@@ -37,12 +37,15 @@
 .tag b { font-weight: 400 }
 .tag small { color: inherit; font-size: 0.88em; font-style: italic }
 .tag.bare { border-style: dashed; box-shadow: none }
-.tag.ripe { background: var(--straw) }
-.tag.ripe b { font-weight: 700 }
+.tag.ripe { background: var(--straw); line-height: 0.95 }
+.tag.ripe b, .tag.ripe small { font-size: 0.82em }
+.tag.ripe .crop { font-size: 1em; font-weight: 700 }
+.tag.ripe .growth { display: none }
+.tag.wanted { border-color: var(--graphite); box-shadow: 0 0 0 1px var(--graphite), var(--lifted) }
 .tag.doomed { border-color: var(--red-pencil); background: var(--white-card); color: var(--red-pencil) }
 .tag:hover { border-color: currentColor; border-style: solid }
 
-.key {
+.key, .mark {
   position: absolute;
   top: -0.8em;
   left: -0.8em;
@@ -53,5 +56,8 @@
   font-size: 0.78em;
   line-height: calc(1.55em - 2px);
 }
+
+.mark { right: -0.8em; left: auto; display: grid; place-items: center; height: 1.55em; background: var(--graphite); color: var(--white-card) }
+.mark :global(svg) { width: 1.1em; height: 1.1em; fill: currentColor }
 
 .growth { position: absolute; bottom: 0; left: 0; height: 3px; background: var(--brass) }

@@ -1,5 +1,6 @@
 // The canvas that shows the ring, and the tags that are pinned to its fields.
 import browser
+import icons { Icon }
 import page
 import vectors { vec2 }
 import ./draw/camera { Camera, Pixel }
@@ -84,11 +85,13 @@ view FieldTag(field: Field) {
   live plot = game.station.fields.plots[field]
   live move = Move.on(field, game.station.fields, game.tool)
   live is_ripe = @plot?.is_ripe() else false
+  live is_wanted = game.order.wants_cut(game.station, field)
 
   <button
     id="field-{field + 1}"
     class="tag plain"
     class.ripe={@is_ripe}
+    class.wanted={@is_wanted}
     class.bare={@plot is none}
     class.doomed={@move is :plow(_) and @plot is not none}
     style.translate="{@at.x.round()}px {@at.y.round()}px"
@@ -106,8 +109,12 @@ view FieldTag(field: Field) {
       }
     </b>
     if @plot is some(planting) {
+      if @is_ripe { <b class="crop">{planting.crop.title}</b> }
       <small>{words.grams(planting.mass())}</small>
       <span class="growth" style.width="{(100.0 * ripeness(planting)).round()}%"></span>
+    }
+    if @is_wanted {
+      <span class="mark"><Icon name={icons.star}/><span class="sr-only">"wanted next"</span></span>
     }
   </button>
 }
@@ -121,7 +128,7 @@ fn animate(canvas: HTMLCanvasElement) {
     @size = fit(canvas, pen)
     if page.rect("#room") is some(box) { @room = vec2(box.width, box.height) }
     @prefers_stillness = Window.matches_media("(prefers-reduced-motion: reduce)")
-    scene.draw(pen, @viewpoint, game.station, game.fallen)
+    scene.draw(pen, @viewpoint, game.station, game.order, game.fallen)
     _ = await Window.next_frame()
   }
 }

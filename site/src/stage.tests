@@ -1,5 +1,7 @@
 import test_tabs { TestColor, css, open_tab, wait }
-import ./helpers { fetch, field, figures, note, open_game, oversow, stack_in_haste, warmth }
+import ./helpers {
+  fetch, field, figures, note, open_game, oversow, stack_in_haste, warmth, windows,
+}
 
 with test_tabs
 
@@ -55,6 +57,33 @@ test "with the pin 161 mm out, the ring lopes wider than 60 mm, or else holds st
   still = tab.bounding_box(field(5))
   expect (still.x + still.width / 2.0).round() == 380.0
   expect ((loping.x - still.x).hypot(loping.y - still.y) - 27.3).abs() < 1.0
+}
+
+// Whether a pencil line crosses the front of the tower, this many courses up. That's 26 mm nearer
+// than the middle of the ring, where a millimeter is 0.671 pixels.
+fn is_ruled_at(tab: test_tabs.BrowserTab, courses: Int) -> Bool {
+  y = 400.0 + 0.6714 * F64(520 - 14 * courses)
+  var darkest = 255
+  for step in -1..=1 {
+    darkest = min(darkest, tab.color_at(css("#ring"), 667.0, y + F64(step)).r)
+  }
+
+  darkest < 200
+}
+
+test "the bales still to come are outlined, just while the stack is on order" {
+  set_time_limit(3m)
+  (number, lines) = each((1, [true, false, true, true]), (5, [false, false, false, false]))
+  tab = open_game()
+  tab.set_reduced_motion(true)
+  wait(9s)
+  fetch(tab, number)
+  tab.press("space")
+  tab.resize(1280, 800)
+  wait(250ms)
+
+  // Bales of the first ring's order end at 12, 19 and 22 courses.
+  for i, courses in [12, 17, 19, 22] { expect is_ruled_at(tab, courses) == lines[i] }
 }
 
 test "a bale is drawn in the farmer's hands, and then on the stack" {
@@ -138,11 +167,13 @@ test "a bale that would overhang is seen to fall from the farmer's hands" {
   expect warmth(tab, 652.0, 578.0) > 60 and figures(tab)[2] == "270 g"
 }
 
-// A tag's number sticks out of its corner, and a press there counts too.
+// A tag's number and mark stick out of its corners, and a press there counts too.
 fn expect_tags_in_the_clear(tab: test_tabs.BrowserTab, width: Int, height: Int) {
-  (tags, buttons) =
-    (tab.bounding_boxes(css(".tag, .tag .key")), tab.bounding_boxes(css(".slip button")))
-  expect tags.size == 18 and buttons.size == 11
+  (tags, buttons) = (
+    tab.bounding_boxes(css(".tag, .tag .key, .tag .mark")),
+    tab.bounding_boxes(css(".slip button")),
+  )
+  expect tags.size == 18 + tab.count(css(".mark")) and buttons.size == 11
 
   // The stage cuts off whatever lies outside it.
   stage = tab.bounding_box(css(".stage"))
@@ -174,12 +205,6 @@ test "no tag covers a button or leaves the screen while haste takes the pin 161 
   stack_in_haste(tab, () => expect_tags_in_the_clear(tab, width, height))
   expect figures(tab)[0] == "161 mm"
 }
-
-// These have each layout at its tightest, and with room to spare.
-const windows = [
-  (360, 360), (360, 640), (360, 900), (539, 360), (700, 468), (768, 1024), (1024, 768), (540, 360),
-  (600, 400), (667, 375), (840, 360), (720, 480), (960, 640), (1200, 800), (1280, 720),
-]
 
 // A turn is 40 frames, so each of the 15 windows is seen at every eighth of one.
 test "in any window, the tags keep clear of the cards and each other through a wide lope" {

@@ -3,8 +3,9 @@ import ./rules/advice { advise }
 import ./rules/balance { Side, gram }
 import ./rules/fields { Field }
 import ./rules/moves { Move }
-import ./rules/order { Order }
+import ./rules/order { Mismatch, Order }
 import ./rules/safety { is_safe_to_leave }
+import ./rules/stack { Stack }
 import ./rules/station { Landing, Refusal, Station }
 
 pub fn grams(mass: Int) -> Text { "{mass / gram} g" }
@@ -29,6 +30,20 @@ table heavy(side: Side) -> Str {
 
 pub fn warning(station: Station) -> Text {
   "The stack is giving way! {heavy(station.load().heavy_side())}."
+}
+
+pub fn progress(order: Order, stack: Stack) -> Text {
+  count = "{stack.bales.size} of {order.stack.bales.size} stacked"
+  match order.progress(stack) {
+    :wants(:oats) => "On order: {count}. Oats are next."
+    :wants(crop) => "On order: {count}. {crop.title} is next."
+    :complete => "On order: {count}. Any crop can float."
+    :off_order(wrong) => "Off order: {mismatch(wrong)}."
+  }
+}
+
+fn mismatch(wrong: Mismatch) -> Text {
+  "bale {wrong.beneath + 1} is {wrong.found.name}, and should be {wrong.wanted.name}"
 }
 
 // The running note says what's needed, and leaves the choice of field to the player.

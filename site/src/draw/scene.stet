@@ -1,5 +1,6 @@
 // One frame of the picture, from back to front.
 import browser
+import ../rules/order { Order }
 import ../rules/station { Station }
 import ../rules/wobble
 import ./camera { Camera }
@@ -16,7 +17,13 @@ import ./tower
 // Standing grain sways as a stack of this height would.
 const stalk_courses = 4
 
-pub fn draw(pen: CanvasRenderingContext2D, camera: Camera, station: Station, fallen: [Fallen]) {
+pub fn draw(
+  pen: CanvasRenderingContext2D,
+  camera: Camera,
+  station: Station,
+  order: Order,
+  fallen: [Fallen],
+) {
   sketch = Sketch { pen, camera }
   pen.line_join = :bevel
   sky.draw(sketch)
@@ -29,6 +36,7 @@ pub fn draw(pen: CanvasRenderingContext2D, camera: Camera, station: Station, fal
   debris.draw(sketch, fallen, station.clock)
   farmer.draw_ladder(sketch)
   tower.draw_stack(sketch, station)
+  tower.draw_plan(sketch, station.stack, order)
   farmer.draw(sketch, station)
   if not station.is_finished() {
     tower.draw_pressures(sketch, station)

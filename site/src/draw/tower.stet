@@ -3,7 +3,8 @@ import browser
 import vectors { vec3 }
 import ../rules/balance { Weight }
 import ../rules/crops { course_mass }
-import ../rules/stack { Bale, bale_width, course_height, pressure, summit }
+import ../rules/order { Order }
+import ../rules/stack { Bale, Stack, bale_width, course_height, pressure, summit }
 import ../rules/station { Station }
 import ../rules/wobble { heading }
 import ./camera { Place, radius }
@@ -24,7 +25,6 @@ pub fn draw_yard(sketch: Sketch) {
 }
 
 pub fn draw_stack(sketch: Sketch, station: Station) {
-  if not station.stack.reaches_hub() { draw_plan(sketch, station.stack.courses()) }
   sway = station.sway()
   for bale in back_to_front(sketch, station.stack.bales) {
     draw_bale(sketch, swung(bale, station.stack.courses(), sway), bale.crop.mass())
@@ -39,7 +39,26 @@ fn back_to_front(sketch: Sketch, bales: [Bale]) -> List<Bale> {
 }
 
 // What's left to build is penciled in. It's also a plumb line to time a hasty bale by.
-fn draw_plan(sketch: Sketch, courses: Int) {
+pub fn draw_plan(sketch: Sketch, stack: Stack, order: Order) {
+  if stack.reaches_hub() { return }
+  if order.progress(stack) is :off_order(_) { return draw_column(sketch, stack.courses()) }
+  for bale in order.stack.bales[stack.bales.size..] { draw_outline(sketch, bale) }
+}
+
+fn draw_outline(sketch: Sketch, bale: Bale) {
+  (bottom, top) = (F64(bale.base * course_height), F64(bale.top() * course_height))
+  sketch.begin()
+  sketch.trace(yard.cutout(rectangle(-bale_half_width, bottom, bale_half_width, top), bale_depth))
+  sketch.pen.close_path()
+  sketch.pencil(0.55)
+
+  // In a small picture, a bale is thinner than its name.
+  if sketch.camera.zoom >= 0.4 {
+    sketch.write(bale.crop.name, yard.at(bale_half_width + 8.0, (bottom + top) / 2.0, bale_depth))
+  }
+}
+
+fn draw_column(sketch: Sketch, courses: Int) {
   (wide, built, top) = (bale_half_width, F64(courses * course_height), F64(summit * course_height))
   sketch.begin()
   sketch.trace(yard.cutout([(-wide, built), (-wide, top), (wide, top), (wide, built)], bale_depth))

@@ -1,8 +1,10 @@
 // The miller's order: the crop of every bale in a ring's stack, from the floor up.
 import random
-import ./crops { Crop }
+import ./crops { Crop, Planting }
+import ./fields { Field }
 import ./logbook { RingNumber, last_ring }
-import ./stack { Bale, Stack }
+import ./stack { Stack }
+import ./station { Station }
 
 // The stack as the miller would have it. Like any other, it ends with the first bale to reach the
 // hub. It's no part of the station, and so weighs nothing.
@@ -51,6 +53,19 @@ pub fn Order.progress(self, stack: Stack) -> Progress {
 
 pub fn Order.next_crop(self, stack: Stack) -> Crop? {
   if @progress(stack) is :wants(crop) { crop } else { none }
+}
+
+// Whether cutting this field now would bring the very bale that's wanted next.
+pub fn Order.wants_cut(self, station: Station, field: Field) -> Bool {
+  spec next = @stack.bales.get(station.stack.bales.size)
+  claim result
+    == (station.hands == :empty
+      and @is_kept_by(station.stack)
+      and next is some(bale)
+      and station.fields.plots[field] == Planting.ripe(bale.crop))
+
+  crop = @next_crop(station.stack) else return false
+  station.hands == :empty and station.fields.plots[field] == Planting.ripe(crop)
 }
 
 pub fn Order.numbered(ring: RingNumber) -> Order {
