@@ -2,6 +2,9 @@
 h2 { margin: 0; font-size: 1.5rem; font-weight: 400 }
 p { margin: 0; color: var(--soft-graphite); font-size: 0.95rem; font-style: italic; line-height: 1.3 }
 
+.award { display: flex; align-items: center; justify-content: space-between; font-size: 1.05rem }
+.shortfall { color: inherit }
+
 @keyframes arrive { from { opacity: 0; visibility: hidden } }
 
 @media (min-aspect-ratio: 3 / 2) {
@@ -11,5 +14,10 @@ p { margin: 0; color: var(--soft-graphite); font-size: 0.95rem; font-style: ital
   /* A short window has room for it under the title, but not under the menu. */
   @media (height < 480px) {
     .ending { right: auto; left: var(--margin) }
+  }
+
+  /* The seals take this line's place. */
+  @media (height < 720px) {
+    .afloat { display: none }
   }
 }

@@ -1,5 +1,9 @@
-import test_tabs { TestColor, css, wait }
-import ./helpers { open_game, play_by_hints, warmth }
+import test_tabs { BrowserTab, TestColor, css, wait }
+import ./helpers { Play, open_game, play_by_hints, replay, stack_in_haste, warmth, windows }
+import ./rules/advice { advise }
+import ./rules/layout { Layout }
+import ./rules/order { Order }
+import ./rules/station { Station }
 
 with test_tabs
 
@@ -14,11 +18,13 @@ test "a whole game ends with its time, which is kept as that ring's best" {
   wait(22s)
   for key in ["p", "4", "p", "6"] { tab.press(key) }
 
-  (played, bales) = play_by_hints(tab)
-  seconds = 23 + played
+  plays = play_by_hints(tab)
+  (seconds, bales) = (23 + plays.sum(play => play.pause), plays.count(play => play.keys == "space"))
   wait(7s)
   time = "{seconds / 60}:{(seconds % 60).zero_pad(2)}"
   expect tab.texts(css(".ending dd")) == [time, "{bales}", "1"]
+  expect award(tab)
+    == ["2 seals", "The order is filled, but 1 bale was lost and you asked for a hint."]
   expect tab.count(css(".tag, .seed")) == 0
   expect tab.texts(css(".rings p")) == ["Ring 1 {time}, best {time}"]
 
@@ -26,20 +32,118 @@ test "a whole game ends with its time, which is kept as that ring's best" {
   expect tab.color_at(css("#ring"), 370.0, 12.0) == TestColor { r: 236, g: 233, b: 225, a: 255 }
   expect warmth(tab, 380.0, 220.0) > 60
 
-  // The last card hides no other, however short or narrow the window is.
-  for (width, height) in [(667, 375), (540, 360), (600, 400), (720, 480), (960, 640), (360, 640)] {
-    tab.resize(width, height)
-    cards = tab.bounding_boxes(css(".slip"))
-    for i, card in cards {
-      expect cards[..i].filter(other => other.overlaps(card)) == []
-    }
-
-    expect not tab.overflows_horizontally(css("html, .slip"))
-  }
-
+  expect_the_cards_to_fit(tab)
   tab.click("On to ring 2")
   expect tab.texts(css(".rings p")) == ["Ring 2 0:00"] and tab.count(css(".tag")) == 9
   tab.reload()
   tab.click("Previous ring")
   expect tab.texts(css(".rings p")) == ["Ring 1 0:00, best {time}"]
+}
+
+fn award(tab: BrowserTab) -> List<Text> { tab.texts(css(".award b, .shortfall")) }
+
+// The last card hides no other, however short or narrow the window is.
+fn expect_the_cards_to_fit(tab: BrowserTab) {
+  for (width, height) in windows[..] + [(660, 440), (1080, 720)] {
+    tab.resize(width, height)
+    cards = tab.bounding_boxes(css(".slip"))
+    for i, card in cards {
+      expect card.y >= 0.0 and cards[..i].filter(other => other.overlaps(card)) == []
+    }
+
+    expect not tab.overflows_horizontally(css("html, .slip"))
+  }
+
+  tab.resize(760, 440)
+}
+
+test "the hints earn two seals, and the same moves without them earn three" {
+  set_time_limit(10m)
+  tab = open_game()
+  plays = play_by_hints(tab)
+  wait(4s)
+  expect tab.texts(css(".ending dd"))[1..] == ["11", "0"]
+  expect award(tab) == ["2 seals", "The order is filled, but you asked for a hint."]
+  expect tab.count(css(".ending .earned")) == 2
+
+  tab.click("Start over")
+  replay(tab, plays)
+  wait(4s)
+  expect award(tab) == ["3 seals", "The order is filled, with no bale lost and no hint."]
+  tab.reload()
+  expect tab.stored(:local, "harvest-tower-seals") == `{"most":[[1,3]]}`
+}
+
+fn pass_seconds(edit station: Station, seconds: Int) {
+  for _ in 0..4 * seconds { _ = station.advance(250) }
+}
+
+// What the advice would be on the first ring from here, without the page's being asked for it.
+fn plays_from(take station: Station) -> List<Play> {
+  var plays = List<Play>()
+  while not station.is_finished() {
+    step = advise(station, Order.numbered(1)).step
+    play = match step {
+      :rebalance(move) | :prepare(move) | :supply(move) => match move {
+        :sow(field, crop) => Play { keys: "{crop.name.first_bytes(1)} {field + 1}" }
+        :cut(field) => Play { keys: "{field + 1}" }
+        :plow(field) => Play { keys: "p {field + 1}" }
+      }
+      :set_bale => Play { keys: "space" }
+      :wait(_) | :admire => Play { keys: "", pause: 1 }
+    }
+
+    station = step.taken_on(station)
+    pass_seconds(edit station, play.pause)
+    plays.push(play)
+  }
+
+  plays
+}
+
+// The station as `stack_in_haste` leaves it, once the fifth bale has missed.
+fn after_the_miss() -> Station {
+  var station = Station(Layout.numbered(1))
+  for field in [3, 7] { station.sow(field, :oats) }
+  for (field, carried, idle) in [(0, 4, 0), (8, 4, 7), (4, 4, 2), (3, 4, 0), (7, 7, 0)] {
+    station.cut(field)
+    for _ in 0..carried { _ = station.advance(250) }
+    _ = station.place()
+    pass_seconds(edit station, idle)
+  }
+
+  station
+}
+
+test "an order that's filled with no hint, after bales were lost, earns two seals" {
+  set_time_limit(10m)
+  tab = open_game()
+  stack_in_haste(tab, () => {})
+  replay(tab, [Play { keys: "space", pause: 3 }])
+  var station = after_the_miss()
+  pass_seconds(edit station, 3)
+  replay(tab, plays_from(station))
+  wait(4s)
+  expect award(tab) == ["2 seals", "The order is filled, but 3 bales were lost."]
+}
+
+test "a quicker game that's off order sets the best time, and takes no seal away" {
+  set_time_limit(10m)
+  tab = open_game(is_touch: true)
+  tab.store(:local, "harvest-tower", `{"ring":1,"best_times":[[1,240000]]}`)
+  tab.store(:local, "harvest-tower-seals", `{"most":[[1,3]]}`)
+  var station = Station(Layout.numbered(1))
+  pass_seconds(edit station, 9)
+  station.cut(4)
+  plays = plays_from(station)
+
+  // The last bale is held until three minutes are up.
+  replay(tab, [Play { keys: "", pause: 9 }, Play { keys: "5" }])
+  replay(tab, plays[..plays.size - 1])
+  wait(171s - 1s * plays.sum(play => play.pause))
+  replay(tab, [Play { keys: "space", pause: 4 }])
+  expect award(tab) == ["1 seal", "The order isn’t filled: bale 1 is barley, and should be oats."]
+  expect tab.texts(css(".rings p")) == ["Ring 1 3:00, best 3:00"]
+  expect_the_cards_to_fit(tab)
+  expect tab.stored(:local, "harvest-tower-seals") == `{"most":[[1,3]]}`
 }

@@ -9,11 +9,13 @@ import ./rules/layout { Layout }
 import ./rules/logbook { Logbook, RingNumber }
 import ./rules/moves { Move, Tool }
 import ./rules/order { Order }
+import ./rules/seals { Sealbook, Seals, earned }
 import ./rules/station { Station }
 import ./sound
 import ./words
 
 live saved = storage.slot("harvest-tower", Logbook {})
+live saved_seals = storage.slot("harvest-tower-seals", Sealbook {})
 
 // The ring is only read from storage at the start, so another tab can't change it in mid-game.
 pub var ring: RingNumber = @saved.value.ring
@@ -28,8 +30,9 @@ var is_paused = false
 // The bales that have fallen and are still in sight.
 pub var fallen = List<Fallen>()
 var bales_lost = 0
+var was_hinted = false
 
-pub data Finish { time: Int, bales_lost: Int }
+pub data Finish { time: Int, bales_lost: Int, was_hinted: Bool, seals: Seals }
 pub var finish: Finish? = none
 
 // A game in progress isn't saved, so leaving it loses whatever moves have been made.
@@ -78,6 +81,7 @@ pub fn start(number: RingNumber) {
   @station = Station(Layout.numbered(number))
   @fallen = []
   @bales_lost = 0
+  @was_hinted = false
   @finish = none
   @has_moved = false
   @hovered = none
@@ -88,7 +92,10 @@ pub fn start(number: RingNumber) {
 
 pub fn set_paused(is_paused: Bool) { @is_paused = is_paused }
 
-pub fn ask_for_hint() { post(Notice.hint) }
+pub fn ask_for_hint() {
+  @was_hinted = true
+  post(Notice.hint)
+}
 
 pub fn choose_seed(crop: Crop) {
   @seed = crop
@@ -140,7 +147,9 @@ pub fn set_bale() {
 
 fn record_finish() {
   (number, time) = (@ring, @station.clock)
-  @finish = Finish { time, bales_lost: @bales_lost }
+  seals = earned(@order, @station.stack, @bales_lost, @was_hinted)
+  @finish = Finish { time, bales_lost: @bales_lost, was_hinted: @was_hinted, seals }
+  @saved_seals.change(it => it.record(number, seals))
   @saved.change(it => it.record(number, time))
   sound.play(:finish)
 }

@@ -63,39 +63,50 @@ pub fn stack_in_haste(tab: BrowserTab, look: fn()) {
   }
 }
 
-// Plays as the Hint button says, until the tower is finished. Returns how many seconds that took,
-// and how many bales were set.
-pub fn play_by_hints(tab: BrowserTab) -> (Int, Int) {
-  var seconds = 0, bales = 0
+// Some keys to press, and how many seconds to wait after them.
+pub data Play { keys: Text, pause: Int = 0 }
+
+// Plays as the Hint button says, until the tower is finished. Returns the keys that would have done
+// the same.
+pub fn play_by_hints(tab: BrowserTab) -> List<Play> {
+  var plays = List<Play>()
   while tab.count(css(".ending")) == 0 {
-    expect seconds < 300
+    expect plays.sum(play => play.pause) < 300
     tab.click("Hint")
-    var pause = 0
-    match note(tab).replace(".", "").words().list() {
+    play = match note(tab).replace(".", "").words().list() {
       ["Sow", crop, "in", "field", number] => {
         tab.click(css("#seed-{crop}"))
         tab.click(css("#field-{number}"))
+        Play { keys: "{crop.first_bytes(1)} {number}" }
       }
       ["Plow", "field", number, "under"] => {
         tab.click(css("#plow"))
         tab.click(css("#field-{number}"))
+        Play { keys: "p {number}" }
       }
       ["Cut", "field", number] => {
         tab.click(css("#field-{number}"))
-        pause = 1
+        Play { keys: number, pause: 1 }
       }
       ["Let", ..] => {
         tab.click(css(".set-bale"))
-        bales += 1
+        Play { keys: "space" }
       }
-      else => pause = 2
+      else => Play { keys: "", pause: 2 }
     }
 
-    wait(1s * pause)
-    seconds += pause
+    wait(1s * play.pause)
+    plays.push(play)
   }
 
-  (seconds, bales)
+  plays
+}
+
+pub fn replay(tab: BrowserTab, plays: [Play]) {
+  for play in plays {
+    for key in play.keys.words() { tab.press(key) }
+    wait(1s * play.pause)
+  }
 }
 
 // How much more red than blue the canvas has near a point. One pixel alone might be a pencil line.

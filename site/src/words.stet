@@ -3,7 +3,7 @@ import ./rules/advice { advise }
 import ./rules/balance { Side, gram }
 import ./rules/fields { Field }
 import ./rules/moves { Move }
-import ./rules/order { Mismatch, Order }
+import ./rules/order { Mismatch, Order, Progress }
 import ./rules/safety { is_safe_to_leave }
 import ./rules/stack { Stack }
 import ./rules/station { Landing, Refusal, Station }
@@ -44,6 +44,20 @@ pub fn progress(order: Order, stack: Stack) -> Text {
 
 fn mismatch(wrong: Mismatch) -> Text {
   "bale {wrong.beneath + 1} is {wrong.found.name}, and should be {wrong.wanted.name}"
+}
+
+pub fn seals(count: Int) -> Text { count.with_noun("seal", "seals") }
+
+// What kept a finished game from its next seal.
+pub fn shortfall(outcome: Progress, bales_lost: Int, was_hinted: Bool) -> Text {
+  if outcome is :off_order(wrong) { return "The order isn’t filled: {mismatch(wrong)}." }
+  lost = "{bales_lost.with_noun("bale was", "bales were")} lost"
+  match (bales_lost > 0, was_hinted) {
+    (true, true) => "The order is filled, but {lost} and you asked for a hint."
+    (true, false) => "The order is filled, but {lost}."
+    (false, true) => "The order is filled, but you asked for a hint."
+    (false, false) => "The order is filled, with no bale lost and no hint."
+  }
 }
 
 // The running note says what's needed, and leaves the choice of field to the player.

@@ -17,3 +17,13 @@ test "the verdict names the heavy side, and the note names the other" {
   expect guidance(station, Order.numbered(2))
     == "Sow a field on the {light_side}, to draw the pin toward the hub."
 }
+
+test "the ending names everything that kept a game from its next seal" {
+  wrong = Progress.off_order(Mismatch { beneath: 4, found: :oats, wanted: :barley })
+  expect shortfall(wrong, 2, true)
+    == "The order isn’t filled: bale 5 is oats, and should be barley."
+  expect shortfall(:complete, 1, true)
+    == "The order is filled, but 1 bale was lost and you asked for a hint."
+  expect shortfall(:complete, 3, false) == "The order is filled, but 3 bales were lost."
+  expect shortfall(:complete, 0, true) == "The order is filled, but you asked for a hint."
+}
