@@ -1,5 +1,6 @@
 import widgets/dialog
 import widgets/tooltips
+import ./chart { Chart }
 import ./controls { Seeds, SetBale }
 import ./docket { Docket }
 import ./ending { Ending }
@@ -23,6 +24,7 @@ view Page() {
     <Stage/>
     if game.finish is some(finish) { <Ending finish={finish}/> } else { <Workbench/> }
     <Help/>
+    <Chart/>
     <dialog.ConfirmDialog/>
     <tooltips.Tooltips/>
   </main>

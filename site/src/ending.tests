@@ -1,5 +1,5 @@
 import test_tabs { BrowserTab, TestColor, css, wait }
-import ./helpers { Play, open_game, play_by_hints, replay, stack_in_haste, warmth, windows }
+import ./helpers { Play, charted, open_game, play_by_hints, replay, stack_in_haste, warmth, windows }
 import ./rules/advice { advise }
 import ./rules/layout { Layout }
 import ./rules/order { Order }
@@ -71,7 +71,8 @@ test "the hints earn two seals, and the same moves without them earn three" {
   wait(4s)
   expect award(tab) == ["3 seals", "The order is filled, with no bale lost and no hint."]
   tab.reload()
-  expect tab.stored(:local, "harvest-tower-seals") == `{"most":[[1,3]]}`
+  tab.click("Ring 1")
+  expect charted(tab, 1).0 == "3 seals" and tab.is_visible("3 seals in all")
 }
 
 fn pass_seconds(edit station: Station, seconds: Int) {
@@ -145,5 +146,6 @@ test "a quicker game that's off order sets the best time, and takes no seal away
   expect award(tab) == ["1 seal", "The order isn’t filled: bale 1 is barley, and should be oats."]
   expect tab.texts(css(".rings p")) == ["Ring 1 3:00, best 3:00"]
   expect_the_cards_to_fit(tab)
-  expect tab.stored(:local, "harvest-tower-seals") == `{"most":[[1,3]]}`
+  tab.click("Ring 1")
+  expect charted(tab, 1) == ("3 seals", "3:00")
 }

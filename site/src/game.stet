@@ -19,13 +19,18 @@ live saved_seals = storage.slot("harvest-tower-seals", Sealbook {})
 
 // The ring is only read from storage at the start, so another tab can't change it in mid-game.
 pub var ring: RingNumber = @saved.value.ring
-pub live best_time = @saved.value.best_times.get(@ring)
+pub live best_time = best_time_on(@ring)
+pub live total_seals = @saved_seals.value.total(@saved.value)
+
+pub fn best_time_on(number: RingNumber) -> Size? { @saved.value.best_times.get(number) }
+
+pub fn seals_on(number: RingNumber) -> Seals { @saved_seals.value.on(number, @saved.value) }
 
 pub live order = Order.numbered(@ring)
 
 pub var station = Station(Layout.numbered(@ring))
 pub live progress = @order.progress(@station.stack)
-var is_paused = false
+pub var is_paused = false
 
 // The bales that have fallen and are still in sight.
 pub var fallen = List<Fallen>()

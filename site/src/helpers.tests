@@ -25,6 +25,12 @@ pub fn ordered(tab: BrowserTab) -> Text { tab.texts(css(".docket li")).join(" ")
 
 pub fn note(tab: BrowserTab) -> Text { tab.texts(css(".note")).join("") }
 
+// The seals and the best time that the open chart gives for a ring.
+pub fn charted(tab: BrowserTab, ring: Int) -> (Text, Text) {
+  row = ".chart tr:has(#chart-{ring})"
+  (tab.attribute(css("{row} .stamps"), "aria-label") else "", tab.texts(css("{row} td"))[2])
+}
+
 // The distance from the pin to the hub, and the weights of the grain and the tower.
 pub fn figures(tab: BrowserTab) -> List<Text> { tab.texts(css(".figures dd")) }
 

@@ -35,7 +35,8 @@ fn field_command(field: Field) -> Command<Action> {
 var listener = shortcuts.Listener()
 
 pub fn press(event: KeyEvent) {
-  if game.finish is not none { return }
+  // A dialog keeps its keys to itself, but not if the focus has been lost with a row of the chart.
+  if game.finish is not none or game.is_paused { return }
   chosen = @listener.press(event, commands) else return
 
   // A key that's held down would otherwise cut a field and sow it again.

@@ -4,10 +4,13 @@ p { display: grid; min-width: 3.5rem; margin: 0; font-size: 1.05rem; line-height
 small { color: var(--soft-graphite); font-size: 0.85rem; font-style: italic; white-space: nowrap }
 button { font-size: 1rem }
 
+/* It reaches down over the clock, to be big enough to press without making the card taller. */
+#ring-name { position: relative; min-height: 0; margin-bottom: -1em; padding: 0 0 1em; font: inherit; font-weight: 700; text-align: center; text-decoration: underline dotted 1px; text-underline-offset: 0.15em; cursor: pointer }
+
 /* A second row of finger-sized buttons would push the lowest tags off a small screen. */
 @media (aspect-ratio < 3 / 2) and ((width < 440px) or (700px <= width < 1080px)) {
   button.icon { width: 2rem; min-width: 0 }
-  button:not(.icon) { padding-inline: 0.5rem }
+  .aids button:not(.icon) { padding-inline: 0.5rem }
 }
 
 @media (min-aspect-ratio: 3 / 2) {

@@ -2,6 +2,7 @@
 import icons { Icon }
 import router
 import widgets/dialog
+import ./chart
 import ./game
 import ./help
 import ./rules/logbook { RingNumber, ring_after }
@@ -20,7 +21,15 @@ pub view Menu() {
         <Icon name={icons.chevron_left}/>
       </button>
       <p>
-        <b>"Ring {game.ring}"</b>
+        <button
+          id="ring-name"
+          class="plain"
+          aria-haspopup="dialog"
+          data-tip="Chart of the rings"
+          on.click={chart.show(true)}
+        >
+          "Ring {game.ring}"
+        </button>
         <small role="timer">
           {words.time(game.finish?.time else game.station.clock)}
           if game.best_time is some(best) { ", " <span>"best {words.time(best)}"</span> }
@@ -71,7 +80,7 @@ task ask_before_leaving_the_page {
   await router.ask_before_leaving(leaving_question)
 }
 
-action leave_for(ring: RingNumber) {
+pub action leave_for(ring: RingNumber) {
   skip if running
 
   if game.has_work_to_lose {

@@ -173,7 +173,7 @@ fn expect_tags_in_the_clear(tab: test_tabs.BrowserTab, width: Int, height: Int) 
     tab.bounding_boxes(css(".tag, .tag .key, .tag .mark")),
     tab.bounding_boxes(css(".slip button")),
   )
-  expect tags.size == 18 + tab.count(css(".mark")) and buttons.size == 11
+  expect tags.size == 18 + tab.count(css(".mark")) and buttons.size == 12
 
   // The stage cuts off whatever lies outside it.
   stage = tab.bounding_box(css(".stage"))

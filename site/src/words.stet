@@ -2,6 +2,7 @@
 import ./rules/advice { advise }
 import ./rules/balance { Side, gram }
 import ./rules/fields { Field }
+import ./rules/logbook { BadNumber, last_ring }
 import ./rules/moves { Move }
 import ./rules/order { Mismatch, Order, Progress }
 import ./rules/safety { is_safe_to_leave }
@@ -131,6 +132,12 @@ pub table refusal(reason: Refusal) -> Str {
   :no_bale      => "You have no bale in your hands yet."
   :not_steady   => "The last bale would drift off. Wait until the pin is in the small circle."
   :finished     => "The tower is finished."
+}
+
+pub table bad_number(reason: BadNumber) -> Text {
+  :blank        => "Type a ring’s number, from 1 to {last_ring}."
+  :not_whole    => "That isn’t a whole number from 1 to {last_ring}."
+  :out_of_range => "There’s no such ring. They go from 1 to {last_ring}."
 }
 
 // A bale that lands well needs no remark.

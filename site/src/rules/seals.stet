@@ -1,6 +1,6 @@
 // What a finished game earns, and what each ring keeps of that.
 import json { Json }
-import ./logbook { Logbook, RingNumber }
+import ./logbook { Logbook, RingNumber, last_ring }
 import ./order { Order }
 import ./stack { Stack }
 
@@ -37,6 +37,12 @@ pub fn Sealbook.on(self, ring: RingNumber, logbook: Logbook) -> Seals {
   claim result == if recorded == 0 and logbook.best_times.has(ring) { 1 } else { recorded }
 
   max(@most.get(ring) else 0, if logbook.best_times.has(ring) { 1 } else { 0 })
+}
+
+pub fn Sealbook.total(self, logbook: Logbook) -> Int {
+  var total = 0
+  for ring in 1..=last_ring { total += @on(ring, logbook) }
+  total
 }
 
 // No ring loses a seal when a game is finished. Only the one that was played can gain any, and it

@@ -11,3 +11,10 @@ test "a ring keeps its most seals, and games don't add up" {
   for seals in [2, 2, 1] { sealbook.record(7, seals) }
   expect sealbook.on(7, Logbook {}) == 2 and sealbook.on(8, Logbook {}) == 0
 }
+
+test "the total counts each ring once, from the first to the last" {
+  var sealbook = Sealbook {}, logbook = Logbook {}
+  for ring in [1, 7, 999, 1000] { logbook.best_times[ring] = 60_000 }
+  sealbook.record(7, 3)
+  expect sealbook.total(logbook) == 5
+}
