@@ -49,6 +49,7 @@ test "the chart stops the clock, refuses a bad number, and asks before it leaves
   wait(3s)
   tab.click("Keep building")
   expect (tags(tab), figures(tab), heading(tab), note(tab)) == before
+  expect tab.is_focused("Ring 1")
   wait(1500ms)
   expect heading(tab) == "Ring 1 0:02"
 

@@ -35,6 +35,18 @@ pub view Help() {
         "You can set a bale on a loping ring, if you catch the stack as it swings upright. Be "
         "late, and it lands crooked or misses. The last bale needs a steady ring."
       </p>
+      <p>
+        <b>"Fill the miller’s order. "</b>
+        "It gives the crop of every bale from the floor up, as O, B or W, and a star marks each "
+        "ripe field of the one that’s next. A wrong bale puts the stack off order, unless it "
+        "falls. The last, floating bale may be any crop."
+      </p>
+      <p>
+        <b>"Earn seals. "</b>
+        "A finished tower earns one, or two if it fills the order, or three if you also lost no "
+        "bale and asked for no hint. Press the ring’s name for a chart of every ring’s seals and "
+        "best time."
+      </p>
       <shortcuts.Sheet class="keys" commands={keys.named_commands}/>
       <p>"The keys " <kbd>"1"</kbd> " to " <kbd>"9"</kbd> " work the fields."</p>
       <button class="primary" on.click={show(false)}>"Back to the fields"</button>

@@ -43,3 +43,12 @@ test "nothing grows or is cut while the help is open" {
   wait(1s)
   expect tags(tab) != before
 }
+
+test "the help explains orders and seals, and its end can be reached in the smallest window" {
+  tab = open_game(width: 360, height: 360)
+  tab.press("?")
+  expect tab.is_visible("Fill the miller’s order.") and tab.is_visible("Earn seals.")
+  expect not tab.overflows_horizontally(role(:dialog, "How to play"))
+  tab.click("Back to the fields")
+  expect not tab.is_visible("Earn seals.")
+}
