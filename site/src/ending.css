@@ -5,6 +5,13 @@ p { margin: 0; color: var(--soft-graphite); font-size: 0.95rem; font-style: ital
 .award { display: flex; align-items: center; justify-content: space-between; font-size: 1.05rem }
 .shortfall { color: inherit }
 
+/* A short window needs this room for the seals. */
+@media (height < 720px) {
+  h2 { font-size: 1.2rem }
+  .afloat { display: none }
+  .shortfall { font-size: 0.85rem; line-height: 1.2 }
+}
+
 @keyframes arrive { from { opacity: 0; visibility: hidden } }
 
 @media (min-aspect-ratio: 3 / 2) {
@@ -14,10 +21,5 @@ p { margin: 0; color: var(--soft-graphite); font-size: 0.95rem; font-style: ital
   /* A short window has room for it under the title, but not under the menu. */
   @media (height < 480px) {
     .ending { right: auto; left: var(--margin) }
-  }
-
-  /* The seals take this line's place. */
-  @media (height < 720px) {
-    .afloat { display: none }
   }
 }
