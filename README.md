@@ -16,7 +16,7 @@ It's written in Stet, whose pages are experimental, and has only been tried in C
 - **Set the bale** (Space). While the brass pin is in the small circle, the ring is *steady*, and the bale lands square. Otherwise you have to catch the stack as it swings upright, or the bale lands crooked. It misses if it lands more than 36 mm from the stack's middle, or more than 46 mm from where the bale beneath it landed. The last bale needs a steady ring.
 - **Mind the dashed circle,** which shrinks as the stack gets taller or more crooked. Strain builds while the pin is outside it, and drains while it's inside. At four seconds' worth, the top third of the bales fall, with any that you're holding. You carry on from what's left.
 
-The plow (P) clears one field, and Hint (H) names a good move. After mistakes it may find no safe one, not even waiting. It then offers a *gamble*, and says that it may cost you some bales. While the stack is giving way, the warning shows in its place, and the hints don't search for moves that would save it. A hint holds only while it shows: following every one a second late did no harm on any ring, but at two seconds four bales in 999 games landed crooked.
+The plow (P) clears one field, and Hint (H) names a good move. After mistakes it may find no safe one, not even waiting. It then offers a *gamble*, and says that it may cost you some bales. While the stack is giving way, the warning shows in its place, and the hints don't search for moves that would save it. A hint holds only while it shows: following every one a second late still filled all 999 orders and lost no bale, but ten bales landed crooked, and 23 did at two seconds.
 
 Space always sets the bale, so press Enter for a button that has the focus. The gauge enlarges the hub, and its cross shows where the pin will be once everything is ripe, counting a press on the field that you're pointing at or have reached by Tab.
 
@@ -26,18 +26,20 @@ There are 999 numbered rings, with their own buildings, standing crops and order
 
 Each ring has a **miller's order**: the crop of every bale in the stack, from the floor up, ending with the first that brings it to 30 courses or more. It uses all three crops, never changes, and is no other ring's. The last, floating bale may be any crop.
 
-The stack is *on order* while every bale standing in it matches, however crooked. A wrong bale is set like any other, and a collapse that takes away every wrong bale puts the stack back on order. While it's on order, the bales still to come are outlined above it, and if your hands are empty, each ripe field of the next crop has a star on its tag. The hints work toward the order, unless there's a wrong bale in your hands or in the stack.
+The stack is *on order* while every bale standing in it matches, however crooked. A wrong bale is set like any other, and a collapse that takes away every wrong bale puts the stack back on order. While it's on order, the bales still to come are outlined above it, and if your hands are empty, each ripe field of the next crop has a star on its tag. The hints and the running note work toward the order, unless there's a wrong bale in your hands or in the stack. On a very crooked stack they may find no safe way to the next crop, and then say that they're giving up on the order.
 
-A finished game earns one **seal**, or two if the stack is on order when the last bale floats, or three if also no bale was lost and no hint was asked for. A ring keeps the most seals that one game has earned on it, and its best time, which may be another game's. A best time from before there were seals counts as one seal.
+A finished game earns one **seal**, or two if the stack is on order when the last bale floats, or three if also no bale was lost and no hint was asked for. Pressing Hint counts even if the warning hides the answer, and reading the running note doesn't. A ring keeps the most seals that one game has earned on it, and its best time, which may be another game's. A best time from before there were seals counts as one seal.
 
-Press the ring's name for the **chart**, which has every ring's seals and best time. Choose any ring there, or type its number.
+Press the ring's name for the **chart**, which has every ring's seals and best time. Choose any ring there, or type its number. Choosing the one that you're on starts it over.
 
 ## The rules that it keeps
 
 | Rule | Proved | Only tested |
 |-|-|-|
-| **Every starting layout can be finished with patient planting.** | A fixed plan, using only the player's moves, finishes the tower from any standing crops and any buildings that weigh up to 100 g in all, however the frames vary from 1 to 250 ms, and however long the farmer takes over each move. The type of a layout allows no heavier buildings. The plan uses the plow, and starts by clearing every field. | That each number gives a layout, and that the page turns the browser's clock into such frames. |
-| **Following the hints never loses a bale.** | From any layout and at any pace, no bale falls, misses or lands crooked for a farmer who makes each hinted move while it shows, and declines any gamble. The same holds after any mistakes, from the first hint that isn't a gamble. | That the hints finish the ring, and never need a gamble from a fresh start: on all 999 rings at three paces, and on generated layouts and uneven paces. That they finish after mistakes, if gambles are taken. The hints' words. |
+| **Every ring's order can be filled with patient planting, and no bale lost.** | A fixed plan, using only the player's moves, fills any order and floats the last bale, and none falls or misses. It does so from any standing crops and any buildings that weigh up to 100 g in all, however the frames vary from 1 to 250 ms, and however long the farmer takes over each move. The type of a layout allows no heavier buildings. The plan uses the plow, and starts by clearing every field. | That each number gives a layout and an order, and that the page turns the browser's clock into such frames. |
+| **Following the hints never loses a bale.** | From any layout, for any order and at any pace, no bale falls, misses or lands crooked for a farmer who makes each hinted move while it shows, and declines any gamble. The same holds after any mistakes, from the first hint that isn't a gamble. | That the hints fill the order, and never need a gamble from a fresh start: on all 999 rings at three paces, and on generated layouts, orders and uneven paces. That they finish after mistakes, if gambles are taken. The hints' words. |
+| **A stack is on order just while every bale in it matches.** | That rule, which crop is next, and which is the lowest wrong bale. An order ends with its first bale to reach 30 courses. A field is wanted just when it's ripe with the next crop, the stack is on order and your hands are empty. | That the 999 orders all differ and have all three crops, which is checked for every one. The order's card, the stars and the outlines. |
+| **A ring shows only seals that one finished game earned, and never loses any.** | How many seals a finished stack earns, given the bales lost and whether a hint was asked for. Recording a game raises its ring to that game's seals if they're more, and changes no other ring's. | That the page counts the lost bales and the hints, and records the game. That the browser keeps the seals, that the chart shows them, and their total. |
 | **The brass pin marks the true center of mass.** | The station's list of weights balances on its pin, to a micrometer along each axis. | That the list has each thing where it's drawn, that the stack's sway is added in, and that the pin is drawn there. |
 | **The wobble comes from where the weight really sits.** | The station's load is the sum of the same weights that place the pin. The ring is steady just when their center is in the small circle. | The lope and the sway that are worked out from the pin and the load. They're zero in a balanced ring, and nothing in them is random. |
 | **A pin that's further out makes a wider lope.** | The rule for the swing gives more for every micrometer, up to a meter, and stays under 90 mm. It gives the pin's own distance up to 60 mm, and at least 70 mm from 120 mm on. | That the ring is drawn with that swing, in the right direction and with no jump, and that it holds still for less motion. |
@@ -49,6 +51,7 @@ Press the ring's name for the **chart**, which has every ring's seals and best t
 | **A collapse takes away just what's seen to fall.** | It comes just when strain reaches its limit. What falls is the top third of the bales, rounded up, and any in hand, each from where it was. The ring loses exactly that weight, and the strain starts again from nothing. | That the limit is four seconds, and that those bales are drawn falling and counted as lost. |
 | **Higher bales press more gently, and the last one floats.** | Of two bales of one crop, the higher presses less. Of two different crops, that holds gram for gram. A bale floats only once the stack is tall enough and the ring is steady, and it's then bound for the very axis. | The percentages beside the bales, and the view drawing back. |
 | **A steady ring is safe while it stays steady.** | On a steady ring, a bale lands square and no strain builds. Crops that are still growing can unsteady it. A finished game stays finished. | That haste does bring crooked bales, misses and collapses. |
+| **The chart takes any whole number from 1 to 999, and no other.** | Typed text is accepted just when it reads as such a number, and that's the ring that it gives. | The reasons for a refusal. That time stops and no key makes a move while the chart is open, and that it works by mouse, touch or keyboard. |
 | **A best time is only ever beaten.** | Recording a time keeps that ring's lower one, and changes nothing else in the logbook. | That the page records the game's time, and that the browser keeps it. |
 
 A ring is *safe to leave* if a cautious check finds that no ripening crop or moving bale can take the pin out of the dashed circle. It's proved that nothing falls on such a ring, however long it's left. Most rings that fail the check would stand too. The hints are a rule of thumb, so the ring that each would leave is put through that check, and the hint is a gamble just when it fails.
@@ -57,14 +60,14 @@ In a window from 360 pixels each way, every tag is wholly on the screen until th
 
 The proofs are about site/src/rules/ and the swing in site/src/draw/camera.stet, and stop short of the page. Only the patient plan is also proved to end and never to panic, as long as frames keep coming. The other claims are about calls that return.
 
-The page tests play a whole game, and read back the tags, the gauge, the figures and some of the canvas's pixels. They also reach for the buttons, and measure the tags, in windows from 360 pixels each way. A smaller one is cramped. Nothing checks how the sound sounds.
+The page tests play whole games, and read back the tags, the order, the seals, the chart, the gauge, the figures and some of the canvas's pixels. They also reach for the buttons, and measure the tags, in windows from 360 pixels each way. A smaller one is cramped. Nothing checks how the sound sounds.
 
 The center of mass is exact, but the motion is stylized. The view keeps you upright while the hub swings round by the pin's distance from it, up to 60 mm. Beyond that the swing is eased to fit the screen: with the pin *d* mm out, it's 90 − 1800 / *d* mm, which is 75 at 120 mm and 78.8 at 161. The stack sways four times a turn, in proportion to the imbalance. The rules and the gauge weigh each bale at the middle of its swing, so that a ring doesn't flicker in and out of steadiness. On the canvas, the pin and both circles also follow the swing.
 
 ## The code
 
-- site/src/rules/ is the game, with no vars or views. Start at station.stet. patience.stet is the proof that every layout can be finished, and obedience.stet that the hints lose no bale.
+- site/src/rules/ is the game, with no vars or views. Start at station.stet. patience.stet is the proof that every order can be filled, and obedience.stet that the hints lose no bale.
 - site/src/draw/ paints the model in perspective. Start at scene.stet.
 - site/src/game.stet has the state and the clock, and the views are beside it.
 
-It uses Stet's look, icons, dialogs, tooltips and shortcuts. It leaves out toasts, since a remark belongs in the running note above the hub, where the player is already looking.
+It uses Stet's look, icons, dialogs, tooltips, shortcuts and data table. It leaves out the table's search box, since a typed number goes straight to its ring. It also leaves out toasts, since a remark belongs in the running note above the hub, where the player is already looking.
