@@ -1,5 +1,7 @@
 import test_tabs { BrowserTab, TestColor, css, wait }
-import ./helpers { Play, charted, open_game, play_by_hints, replay, stack_in_haste, warmth, windows }
+import ./helpers {
+  Play, charted, open_game, play_by_hints, replay, stack_in_haste, warmth, windows,
+}
 import ./rules/advice { advise }
 import ./rules/layout { Layout }
 import ./rules/order { Order }

@@ -39,6 +39,7 @@ pub fn Order.progress(self, stack: Stack) -> Progress {
   }
 
   for i, ordered in @stack.bales {
+    // The two stacks match so far, and so are equally tall.
     invariant i <= stack.bales.size and @matches(stack, i)
     invariant i == 0 or stack.bales[i - 1].top() == @stack.bales[i - 1].top()
 

@@ -156,7 +156,6 @@ proof fn hauling_is_safe(station: Station, hands: Hands) {
 
   if hands is :carrying(cargo) {
     (bale, held) = (cargo.weight().load(), held_weight(cargo.crop, station.stack).load())
-    prove bale.moment_x.abs() <= cargo.crop.mass() * 500
     prove held.moment_y <= bale.moment_y <= 0
   }
 }
@@ -165,11 +164,6 @@ proof fn safe_is_not_overstrained(station: Station) {
   require station.stack.crookedness() == 0 and is_safe_later(station, station.fields, station.hands)
 
   claim not station.is_overstrained()
-
-  (load, most) = (station.load(), safe_moment(station))
-  prove station.stack.limit() * 70 / 100 == most
-  prove -most <= load.moment_x <= most and -most <= load.moment_y <= most
-  prove load.is_within(station.stack.limit())
 }
 
 // It only just is, for 33 courses and the heaviest buildings.
@@ -178,6 +172,7 @@ proof fn full_sky_is_enough(station: Station, crop: Crop) {
 
   claim moment_with_bale(station, crop) >= -leeway
 
+  // The sky pulls by this much, against up to 46.2 gram-meters of buildings and the tower's share.
   prove station.fields.load().moment_y == 301_680_000
   prove station.stack.load().moment_y + held_weight(crop, station.stack).load().moment_y
     >= -288_480_000
