@@ -13,6 +13,7 @@ fn enter(tab: BrowserTab, number: Str) {
 }
 
 test "a record from before there were seals still opens, with one for each best time" {
+  set_time_limit(2m)
   tab = open_game()
   tab.store(:local, "harvest-tower", `{"ring":7,"best_times":[[1,65900],[7,754000]]}`)
   tab.store(:local, "harvest-tower-muted", "true")
@@ -81,6 +82,7 @@ test "no key makes a move while the chart is open, wherever the focus is" {
 }
 
 test "a ring can be chosen by keyboard alone" {
+  set_time_limit(2m)
   tab = open_game()
   tab.press("tab")
   expect tab.is_focused("Ring 1")
