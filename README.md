@@ -22,6 +22,14 @@ Space always sets the bale, so press Enter for a button that has the focus. The 
 
 There are 999 numbered rings, with their own buildings, standing crops and orders. The browser keeps your ring, your seals, your best times and whether the sound is muted, but not a game in progress. So once you've made a move, the page asks before you leave the game or reload. A crash, or a phone that discards the tab, still loses it. Time stops while a dialog is open or the tab is hidden. If you've asked for less motion, the ring and the stars hold still.
 
+### The spare
+
+**Put it down** (D) lays the bale that's in your hands on the ground beside the ladder, and frees your hands at once. That's the *spare*, and there's room for one, of any crop. With empty hands the same button picks it up. It takes a second to reach you, and from the press it's like any bale that you've cut. The move is refused, with the reason, if there's no bale in your hands or on the ground, if your bale is still on its way, or if you hold one and there's already a spare.
+
+The spare is no part of the tower. It doesn't count toward the height, the order, the Tower and Grain figures or the bales raised. It doesn't sway, a collapse leaves it lying there, and using it costs no seal. Every game starts without one. But like everything in the ring, it weighs where it lies, and so draws the pin toward your side.
+
+While the stack is on order, the hints and the running note would rather put a wrong bale down than stack it, and would rather pick up a spare of the next crop than cut another.
+
 ### Orders, seals and the chart
 
 Each ring has a **miller's order**: the crop of every bale in the stack, from the floor up, ending with the first that brings it to 30 courses or more. It uses all three crops, never changes, and is no other ring's. The last, floating bale may be any crop.
