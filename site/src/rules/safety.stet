@@ -68,7 +68,7 @@ fn reach(station: Station) -> Reach {
   // This only rules out an overflow.
   claim min(result.left, result.near) > -1000 * gram_meter
 
-  fixed = station.lots.load().plus(station.stack.load())
+  fixed = station.lots.load().plus(station.stack.load()).plus(station.spare_weight().load())
   ladder = Reach.between(farmer_at(0).load(), farmer_at(floor_radius).load())
   Reach.between(fixed, fixed)
     .plus(ladder)
@@ -105,7 +105,9 @@ fn bale_reach(hands: Hands) -> Reach {
 
 proof fn stays_safe(before: Station, now: Station, frame: Frame) {
   require is_safe_to_leave(before)
-  require now.lots == before.lots and identical(now.stack, before.stack)
+  require now.lots == before.lots
+    and identical(now.stack, before.stack)
+    and now.spare == before.spare
   require now.hands == before.hands.after(frame) and has_grown(now.fields, before.fields, frame)
 
   claim not now.is_overstrained()

@@ -42,3 +42,17 @@ test "nor is it if one side ripens before the other, though they balance in the 
   expect forecast(station, station.fields).is_within(station.stack.limit())
   expect not is_safe_to_leave(station) and is_ever_overstrained(station)
 }
+
+test "a spare's weight counts, and can be what makes a ring safe to leave" {
+  var station = one_bale_up()
+  station.sow(0, :oats)
+  for _ in 0..4 * 12 { _ = station.advance(250) }
+  station.cut(0)
+  for _ in 0..4 { _ = station.advance(250) }
+
+  // The sky comes to 213 g·m. The stack and the farmer take off 32, and the spare another 29.
+  station.move_spare()
+  for field in 3..=5 { station.sow(field, :wheat) }
+  for field in [2, 6] { station.sow(field, :oats) }
+  expect is_safe_to_leave(station) and not is_ever_overstrained(station)
+}

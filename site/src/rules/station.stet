@@ -25,6 +25,9 @@ pub type Refusal =
   | not_ripe
   | hands_full
   | no_bale
+  | nothing_to_move
+  | on_its_way
+  | spare_in_place
   | not_steady
   | finished
 
@@ -35,6 +38,8 @@ pub type Station {
   pub readonly fields: Fields,
   pub readonly stack: Stack = Stack(),
   pub readonly hands: Hands = :empty,
+  // The crop of the bale that has been put down.
+  pub readonly spare: Crop? = none,
   // How far up the ladder the farmer is.
   pub readonly climbed: Int = 0,
   // This rises to `endurance` while the stack is overstrained, and falls again when it isn't.
@@ -49,7 +54,7 @@ pub type Station {
 
 pub fn Station.new(layout: Layout) -> Station {
   claim result.lots == layout.lots and result.fields == layout.fields
-  claim result.stack.bales.is_empty() and result.hands == :empty
+  claim result.stack.bales.is_empty() and result.hands == :empty and result.spare is none
   claim result.climbed == 0 and result.strain == 0 and result.clock == 0
 
   Station { lots: layout.lots, fields: layout.fields }
@@ -63,13 +68,25 @@ pub fn farmer_at(climbed: Int) -> Weight {
   Weight { mass: farmer_mass, at: Point { x: ladder_x, y: climbed + 25 - floor_radius } }
 }
 
+pub fn Station.spare_weight(self) -> Weight {
+  lying_weight(@spare else return Weight { mass: 0, at: axis })
+}
+
+// A bale of this crop, where it lies on the ring's floor just beyond the ladder.
+pub fn lying_weight(crop: Crop) -> Weight {
+  from_hub = -resting_y(crop, 0)
+  Weight { mass: crop.mass(), at: Point { x: -from_hub * 7 / 25, y: -from_hub * 24 / 25 } }
+}
+
 // Everything that has weight, where it sits now. No total is stored, so none can go stale.
 pub fn Station.weights(self) -> List<Weight> {
-  @lots.weights() + @fields.weights() + @stack.weights() + [hull, @farmer(), @hands.weight()]
+  others = [hull, @farmer(), @hands.weight(), @spare_weight()]
+  @lots.weights() + @fields.weights() + @stack.weights() + others
 }
 
 pub fn Station.load(self) -> Load {
-  others = hull.load().plus(@farmer().load()).plus(@hands.weight().load())
+  others =
+    hull.load().plus(@farmer().load()).plus(@hands.weight().load()).plus(@spare_weight().load())
   @lots.load().plus(@fields.load()).plus(@stack.load()).plus(others)
 }
 
@@ -245,6 +262,52 @@ pub fn Station.place(edit self) -> Landing {
   :stacked(slip)
 }
 
+// Puts down the bale that's in the farmer's hands, or with empty hands picks up the spare.
+pub fn Station.move_spare(edit self) {
+  spec can_put_down = old (@hands.is_holding() and @spare is none)
+  spec can_pick_up = old (@hands == :empty and @spare is not none)
+  claim succeeds == (can_put_down or can_pick_up)
+  claim if fails { identical(self, old self) }
+
+  // No field and no stacked bale changes, and no straw is made or lost.
+  claim identical(self, Station { ..old self, hands: @hands, spare: @spare })
+  claim @load().mass == old @load().mass
+
+  // A bale that's put down frees the hands at once, and its weight is then on the ground.
+  claim if can_put_down and old @hands is :carrying(cargo) {
+    lying = lying_weight(cargo.crop).load()
+    @hands == :empty
+      and @spare == cargo.crop
+      and @load() == old @load().minus(cargo.weight().load()).plus(lying)
+  }
+
+  // One that's picked up sets off from where it lay, with the whole trip ahead of it.
+  claim if can_pick_up {
+    @spare is none
+      and @hands is :carrying(cargo)
+      and old @spare == cargo.crop
+      and cargo.time == 0
+      and cargo.weight() == old @spare_weight()
+      and @load() == old @load()
+  }
+
+  match @hands {
+    :released(_) => fail Refusal.finished
+    :carrying(cargo) => {
+      if not cargo.has_arrived() { fail Refusal.on_its_way }
+      if @spare is not none { fail Refusal.spare_in_place }
+      @spare = cargo.crop
+      @hands = :empty
+    }
+    :empty => {
+      crop = @spare else fail Refusal.nothing_to_move
+      (from, to) = (lying_weight(crop).at, held_weight(crop, @stack).at)
+      @hands = :carrying(Cargo { crop, from, to })
+      @spare = none
+    }
+  }
+}
+
 // Lets time pass, and returns any bales that fall out of the ring.
 pub fn Station.advance(edit self, frame: Frame) -> List<Weight> {
   // The stack never falls without a warning.
@@ -252,6 +315,9 @@ pub fn Station.advance(edit self, frame: Frame) -> List<Weight> {
   claim @strain <= old @strain + frame
   claim if @strain > old @strain { not @is_steady() }
   claim @is_finished() == old @is_finished()
+
+  // Neither time nor a collapse moves the spare.
+  claim @spare == old @spare
 
   // Strain builds just while the stack is overstrained, and otherwise drains as fast.
   spec moved = (old self).moved_on(frame)
@@ -296,7 +362,7 @@ fn Station.move_on(edit self, frame: Frame) {
     @fields.plots[field] == fields.grown(old @fields.plots[field], frame)
   }
 
-  claim @hands == old @hands.after(frame)
+  claim @hands == old @hands.after(frame) and @spare == old @spare
   claim @clock == min(old @clock + frame, Int.max_value())
 
   @clock = @clock.saturating_add(frame)

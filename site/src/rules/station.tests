@@ -158,3 +158,45 @@ test "a bale is held 10 mm above the stack" {
   // Eight courses reach from -520 to -408, and half a bale of wheat is 28 mm.
   expect overloaded().hands.weight() == Weight { mass: 120 * gram, at: Point { x: 0, y: -370 } }
 }
+
+test "a bale that's put down weighs on the ground, and comes back as the same crop" {
+  var station = ring_with(:barley, [4])
+  fetch(edit station, 4)
+  station.move_spare()
+  expect station.hands == :empty and station.spare == Crop.barley
+
+  // The barley's 90 g are at (-139, -479), and the farmer's 4 g at (-85, -495), of 794 g in all.
+  expect station.pin() == Pin { x: -16_184, y: -56_789 }
+  station.move_spare()
+  expect station.spare is none and station.pin() == Pin { x: -16_184, y: -56_789 }
+  _ = pass(edit station, 875)
+  expect station.place() fails Refusal.no_bale
+  _ = pass(edit station, 125)
+  expect station.place() == :stacked(0)
+  expect station.stack.bales == [Bale { crop: :barley, base: 0, slip: 0 }]
+}
+
+test "a bale that can't be put down or picked up says why" {
+  var station = ring_with(:oats, [0, 8])
+  expect station.move_spare() fails Refusal.nothing_to_move
+  station.cut(0)
+  expect station.move_spare() fails Refusal.on_its_way
+  _ = pass(edit station, 1000)
+  station.move_spare()
+  station.move_spare()
+  expect station.move_spare() fails Refusal.on_its_way
+  _ = pass(edit station, 1000)
+  station.move_spare()
+  fetch(edit station, 8)
+  expect station.move_spare() fails Refusal.spare_in_place
+}
+
+test "a collapse leaves the spare lying, but takes one that has just been picked up" {
+  (is_picked_up, fallen, spare) = each<(Bool, Int, Crop?)>((false, 1, Crop.wheat), (true, 2, none))
+  var station = overloaded()
+  station.move_spare()
+  expect pass(edit station, 3750) == 0
+  if is_picked_up { station.move_spare() }
+  expect pass(edit station, 125) == fallen
+  expect station.spare == spare and station.hands == :empty
+}
