@@ -64,7 +64,7 @@ h1 { margin: 0; font-size: 1.25rem; font-weight: 400; line-height: 1.05 }
 .ledger dt { color: var(--soft-graphite); font-size: inherit; font-style: italic; font-weight: 400 }
 .ledger dd { margin: 0 }
 
-.tools { display: grid; gap: 0.6rem }
+.tools { display: grid; grid-template-columns: 1fr 1fr; gap: 0.6rem 0.25rem }
 .readings { display: grid; grid-template-columns: 6rem 1fr; align-items: center; gap: 0.7rem 1rem }
 
 /* A squarish window has room for two columns of controls. */
@@ -101,7 +101,7 @@ h1 { margin: 0; font-size: 1.25rem; font-weight: 400; line-height: 1.05 }
 
   header.slip { top: var(--margin); left: var(--margin); display: block; padding: var(--padding) }
   nav.slip { top: var(--margin); right: var(--margin) }
-  .tools { bottom: var(--margin); left: var(--margin) }
+  .tools { bottom: var(--margin); left: var(--margin); grid-template-columns: minmax(0, 1fr); gap: clamp(2px, 1vh - 1px, 0.4rem) }
   .readings { right: var(--margin); bottom: var(--margin); grid-template-columns: minmax(0, 1fr) }
 
   .note {

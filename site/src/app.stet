@@ -1,7 +1,7 @@
 import widgets/dialog
 import widgets/tooltips
 import ./chart { Chart }
-import ./controls { Seeds, SetBale }
+import ./controls { MoveSpare, Seeds, SetBale }
 import ./docket { Docket }
 import ./ending { Ending }
 import ./game
@@ -35,6 +35,7 @@ view Workbench() {
   <section class="tools slip" aria-label="Tools">
     <Seeds/>
     <SetBale/>
+    <MoveSpare/>
   </section>
   <section class="readings slip" aria-label="Balance">
     <Gauge/>

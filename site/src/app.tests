@@ -149,8 +149,10 @@ test "the ring, its tags and the tools all fit, on a phone, a tablet or a desk" 
   tab = open_game(width: width, height: height)
   expect not tab.overflows_horizontally(css("html, .slip"))
   expect tab.bounding_box(css("#ring")).height >= 335.0
-  button = tab.bounding_box(css(".set-bale"))
-  expect button.y + button.height <= F64(height)
+  for button in tab.bounding_boxes(css(".set-bale, .move-spare")) {
+    expect button.y + button.height <= F64(height)
+  }
+
   boxes = tab.bounding_boxes(css(".tag, .slip, .note"))
   for i, box in boxes { expect boxes[..i].filter(other => other.overlaps(box)) == [] }
 }
@@ -166,7 +168,7 @@ test "every button can be reached by mouse or finger, however the window is shap
       wait(750ms)
       expect not tab.overflows_horizontally(css("html, .slip"))
       for number in 1..=9 { tab.hover(field(number)) }
-      for name in ["Next ring", "Hint", "Start over", "How to play", "Mute"] { tab.hover(name) }
+      for name in ["Next ring", "Hint", "Start over", "How to play", "Mute", "Put it down"] { tab.hover(name) }
       for id in ["seed-oats", "seed-barley", "seed-wheat", "plow"] { tab.hover(css("#{id}")) }
       expect tab.bounding_boxes(css(".slip button")).all(box => min(box.width, box.height) >= 24.0)
     }

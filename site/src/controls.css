@@ -1,4 +1,4 @@
-.seeds { display: grid; grid-template-columns: repeat(4, 1fr); gap: 0.25rem }
+.seeds { grid-column: 1 / -1; display: grid; grid-template-columns: repeat(4, 1fr); gap: 0.25rem }
 
 .seed {
   display: grid;
@@ -29,7 +29,7 @@
 .wheat { height: 1.4rem; background-color: var(--straw) }
 .furrows { height: 1.05rem; background: repeating-linear-gradient(115deg, white 0 4px, #a9a49b 4px 5px) }
 
-.set-bale {
+.set-bale, .move-spare {
   display: block;
   min-height: 2.75rem;
   padding-inline: 0;
@@ -43,6 +43,7 @@
 
 .set-bale.ready:enabled { background: var(--straw); box-shadow: var(--lifted); font-weight: 700 }
 .set-bale:disabled { border-style: dashed; opacity: 0.5; cursor: default }
+.move-spare.idle { border: var(--faint-line); border-style: dashed; color: var(--soft-graphite) }
 
 .key { display: none }
 
@@ -50,13 +51,18 @@
   .seeds { grid-template-columns: minmax(0, 1fr) }
   .seed { grid-template: auto auto / min(2.8rem, 100% - 4.6rem) 1fr; position: relative; justify-items: start; padding: 0.6vh clamp(1px, 20% - 22px, 0.5rem) }
   .swatch { grid-row: span 2; max-width: 80% }
+
+  /* On the shortest card, each of these is as low as a button may be. */
+  .set-bale, .move-spare { padding-block: 0; line-height: 1.15; white-space: nowrap }
+  .set-bale { min-height: clamp(1.5rem, 10vh - 12px, 2.75rem) }
+  .move-spare { min-height: clamp(1.5rem, 5vh, 2.75rem); font-size: min(1.05rem, var(--card-width) / 8.6 - var(--padding) / 4) }
 }
 
 @media (min-aspect-ratio: 8 / 5) and (min-height: 640px) {
   .key { display: inline; color: var(--soft-graphite); font-size: 0.8rem; font-style: italic; font-weight: 400 }
   .key::after { content: attr(data-key) }
   .seed .key { position: absolute; top: 0.35rem; right: 0.5rem }
-  .set-bale .key { margin-left: 0.5rem; color: inherit }
+  .set-bale .key, .move-spare .key { margin-left: 0.5rem; color: inherit }
 }
 
 /* A phone's browser can leave no room for these under the order. */

@@ -1,4 +1,4 @@
-// The seed packets, the plow, and the button that sets a bale.
+// The seed packets, the plow, and the buttons that set a bale or put it down.
 import ./game
 import ./keys { key_for }
 import ./rules/crops { Crop }
@@ -42,6 +42,21 @@ pub view SetBale() {
   >
     if game.station.stack.reaches_hub() { "Let it go" } else { "Set the bale" }
     <Key label="Space"/>
+  </button>
+}
+
+// It's never disabled, so that a finger is told the reason for a refusal too.
+pub view MoveSpare() {
+  live to_pick_up = if game.station.hands == :empty { game.station.spare } else { none }
+  live can_put_down = game.station.hands.is_holding() and game.station.spare is none
+
+  <button
+    class="move-spare plain"
+    class.idle={@to_pick_up is none and not @can_put_down}
+    on.click={game.move_spare()}
+  >
+    if @to_pick_up is some(crop) { "Pick up the {crop.name}" } else { "Put it down" }
+    <Key label="D"/>
   </button>
 }
 

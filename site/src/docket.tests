@@ -1,17 +1,10 @@
 import test_tabs { BrowserTab, css, wait }
-import ./helpers { fetch, figures, open_game, ordered, progress, stack_in_haste, tags, windows }
+import ./helpers {
+  fetch, figures, marked, open_game, ordered, press_and_wait, progress, stack_in_haste, tags,
+  windows,
+}
 
 with test_tabs
-
-// The numbers of the fields whose tags have a star.
-fn marked(tab: BrowserTab) -> List<Text> {
-  tab.texts(css(".tag:has(.mark svg)")).map(text => text.words().list()[1])
-}
-
-fn press_and_wait(tab: BrowserTab, keys: Str, time: Duration) {
-  for key in keys.words() { tab.press(key) }
-  wait(time)
-}
 
 test "the order can be read from the start, and the tags mark what it wants next" {
   set_time_limit(2m)

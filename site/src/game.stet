@@ -150,6 +150,16 @@ pub fn set_bale() {
   remark(words.landing(landing))
 }
 
+pub fn move_spare() {
+  @station.move_spare() catch reason {
+    remark(words.refusal(reason))
+    return
+  }
+
+  remark(none)
+  sound.play(if @station.hands == :empty { :stacked(0) } else { :cut })
+}
+
 fn record_finish() {
   (number, time) = (@ring, @station.clock)
   seals = earned(@order, @station.stack, @bales_lost, @was_hinted)

@@ -18,6 +18,11 @@ pub fn tags(tab: BrowserTab) -> List<Text> {
   tab.texts(css(".tag")).map(text => text.replace("wanted next", "").words().list()[2..].join(" "))
 }
 
+// The numbers of the fields whose tags have a star.
+pub fn marked(tab: BrowserTab) -> List<Text> {
+  tab.texts(css(".tag:has(.mark svg)")).map(text => text.words().list()[1])
+}
+
 pub fn progress(tab: BrowserTab) -> Text { tab.texts(css(".docket p")).join("") }
 
 // The crops of the order, from the floor up.
@@ -33,6 +38,11 @@ pub fn charted(tab: BrowserTab, ring: Int) -> (Text, Text) {
 
 // The distance from the pin to the hub, and the weights of the grain and the tower.
 pub fn figures(tab: BrowserTab) -> List<Text> { tab.texts(css(".figures dd")) }
+
+pub fn press_and_wait(tab: BrowserTab, keys: Str, time: Duration) {
+  for key in keys.words() { tab.press(key) }
+  wait(time)
+}
 
 // Cuts a field, and waits for its bale to arrive.
 pub fn fetch(tab: BrowserTab, number: Int) {

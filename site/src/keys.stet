@@ -5,7 +5,7 @@ import ./help
 import ./rules/crops { Crop }
 import ./rules/fields { Field, field_count }
 
-pub type Action = work(Field) | choose(Crop) | plow | set_bale | hint | help
+pub type Action = work(Field) | choose(Crop) | plow | set_bale | move_spare | hint | help
 
 pub table key_for(crop: Crop) -> Keys {
   :oats   => "o"
@@ -17,6 +17,7 @@ pub table key_for(crop: Crop) -> Keys {
 pub const named_commands: List<Command<Action>> = Crop.all.map(seed_command) + [
   Command { id: Action.plow, label: "Take up the plow", keys: "p" },
   Command { id: Action.set_bale, label: "Set the bale", keys: "space" },
+  Command { id: Action.move_spare, label: "Put a bale down, or pick it up", keys: "d" },
   Command { id: Action.hint, label: "Ask for a hint", keys: "h" },
 ]
 
@@ -46,6 +47,7 @@ pub fn press(event: KeyEvent) {
     :choose(crop) => game.choose_seed(crop)
     :plow => game.toggle_plow()
     :set_bale => game.set_bale()
+    :move_spare => game.move_spare()
     :hint => game.ask_for_hint()
     :help => help.show(true)
   }

@@ -101,6 +101,22 @@ test "a bale is drawn in the farmer's hands, and then on the stack" {
   expect warmth(tab, 640.0, 678.0) > 60
 }
 
+test "the spare is drawn beside the ladder, just while it lies there" {
+  set_time_limit(2m)
+  tab = open_game(width: 1280, height: 800)
+  tab.set_reduced_motion(true)
+  fetch(tab, 1)
+
+  // Its weight is at (-126, -490), and its near end is 46 mm in front of that.
+  expect warmth(tab, 551.0, 746.0) < 40
+  tab.press("d")
+  wait(250ms)
+  expect warmth(tab, 551.0, 746.0) > 60
+  tab.press("d")
+  wait(1s)
+  expect warmth(tab, 551.0, 746.0) < 40
+}
+
 // After twenty seconds the ring weighs 1599 g, so a limit of 166 g·m is 103.8 mm, or 65.5 pixels.
 // The pin is at (27.6, 181.4) g·m, which is 11 pixels to the right and 72 up.
 test "the dashed circle is drawn at the stack's limit, and is red just while the pin is outside it" {
@@ -173,7 +189,7 @@ fn expect_tags_in_the_clear(tab: test_tabs.BrowserTab, width: Int, height: Int) 
     tab.bounding_boxes(css(".tag, .tag .key, .tag .mark")),
     tab.bounding_boxes(css(".slip button")),
   )
-  expect tags.size == 18 + tab.count(css(".mark")) and buttons.size == 12
+  expect tags.size == 18 + tab.count(css(".mark")) and buttons.size == 13
 
   // The stage cuts off whatever lies outside it.
   stage = tab.bounding_box(css(".stage"))

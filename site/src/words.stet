@@ -125,16 +125,16 @@ fn move(chosen: Move) -> Text {
 }
 
 pub table refusal(reason: Refusal) -> Str {
-  :field_in_use => "Something is growing there already."
-  :field_bare   => "That field is bare."
-  :not_ripe     => "That field isn’t ripe yet."
-  :hands_full   => "Your hands are full. Set this bale first."
-  :no_bale      => "You have no bale in your hands yet."
+  :field_in_use    => "Something is growing there already."
+  :field_bare      => "That field is bare."
+  :not_ripe        => "That field isn’t ripe yet."
+  :hands_full      => "Your hands are full. Set this bale first."
+  :no_bale         => "You have no bale in your hands yet."
   :nothing_to_move => "There’s no bale in your hands or on the ground."
-  :on_its_way => "Your bale is still on its way."
-  :spare_in_place => "There’s already a spare on the ground."
-  :not_steady   => "The last bale would drift off. Wait until the pin is in the small circle."
-  :finished     => "The tower is finished."
+  :on_its_way      => "Your bale is still on its way."
+  :spare_in_place  => "There’s already a spare on the ground."
+  :not_steady      => "The last bale would drift off. Wait until the pin is in the small circle."
+  :finished        => "The tower is finished."
 }
 
 pub table bad_number(reason: BadNumber) -> Text {

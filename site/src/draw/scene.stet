@@ -33,6 +33,7 @@ pub fn draw(
   grain.draw(sketch, station.fields, wobble.sway(station.load(), stalk_courses, station.clock))
   landmarks.draw(sketch, station.lots)
   tower.draw_yard(sketch)
+  tower.draw_spare(sketch, station)
   debris.draw(sketch, fallen, station.clock)
   farmer.draw_ladder(sketch)
   tower.draw_stack(sketch, station)

@@ -1,11 +1,11 @@
-// The stack, and the bale that's on its way there.
+// The stack, the spare, and the bale that's on its way.
 import browser
 import vectors { vec3 }
 import ../rules/balance { Weight }
 import ../rules/crops { course_mass }
 import ../rules/order { Order }
 import ../rules/stack { Bale, Stack, bale_width, course_height, pressure, summit }
-import ../rules/station { Station }
+import ../rules/station { Station, lying_weight }
 import ../rules/wobble { heading }
 import ./camera { Place, radius }
 import ./materials { basswood, card, scatter, shaded, straw }
@@ -22,6 +22,21 @@ const yard = Footing { origin: vec3(0.0, -radius, 0.0) }
 pub fn draw_yard(sketch: Sketch) {
   solids.shadow(sketch, yard, 58.0, 40.0)
   block(sketch, yard, rectangle(-70.0, -5.0, 70.0, 0.0), 42.0, basswood.mix(card, 0.35))
+}
+
+// It lies end on, to fit between the ladder and the nearest building.
+pub fn draw_spare(sketch: Sketch, station: Station) {
+  bale = lying_weight(station.spare else return)
+  middle = place_of(bale)
+  footing = Footing { origin: middle, right: middle.xy().normalize_or_zero().perpendicular() }
+  tall = half_height(bale.mass)
+  solids.shadow(sketch, Footing { ..footing, origin: footing.at(0.0, -tall, 0.0) }, 24.0, 40.0)
+  draw_straw(sketch, footing, bale.mass, bale_depth, bale_half_width)
+  for z in [-22.0, 22.0] {
+    edge = [(bale_depth, tall), (-bale_depth, tall)]
+    twine = footing.cutout(edge, z - 2.0) + footing.cutout(edge, z + 2.0).reversed()
+    if sketch.is_facing(twine) { sketch.piece(twine, card, edge: 0.45) }
+  }
 }
 
 pub fn draw_stack(sketch: Sketch, station: Station) {
@@ -100,22 +115,12 @@ pub fn draw_pressures(sketch: Sketch, station: Station) {
 
 fn pressure_share(bale: Bale) -> Text { "{pressure(bale.weight()) * 100 / bale.crop.mass()}%" }
 
+fn half_height(mass: Int) -> F64 { F64(mass / course_mass * course_height) / 2.0 }
+
 // The footing is at the bale's middle.
 pub fn draw_bale(sketch: Sketch, footing: Footing, mass: Int) {
-  courses = mass / course_mass
-  (wide, tall) = (bale_half_width, F64(courses * course_height) / 2.0)
-  color = straw.mix(card, 0.15 * F64(4 - courses))
-  block(sketch, footing, rectangle(-wide, -tall, wide, tall), bale_depth, color)
-
-  sketch.begin()
-  for wisp in 1..=courses * 12 {
-    x = (wide - 4.0) * (2.0 * scatter(wisp * 3 + courses) - 1.0)
-    y = (tall - 2.0) * (2.0 * scatter(wisp * 7 + courses) - 1.0)
-    slant = 4.0 * (scatter(wisp * 11) - 0.5)
-    sketch.trace(footing.cutout([(x - 8.0, y - slant), (x + 8.0, y + slant)], bale_depth))
-  }
-
-  sketch.pencil(0.4, width: 0.7, color: shaded(straw, 1.0))
+  draw_straw(sketch, footing, mass, bale_half_width, bale_depth)
+  tall = half_height(mass)
   for x in [-22.0, 22.0] {
     twine = footing.cutout(rectangle(x - 1.4, -tall, x + 1.4, tall), bale_depth)
     sketch.piece(twine, card, edge: 0.45)
@@ -127,4 +132,20 @@ pub fn draw_bale(sketch: Sketch, footing: Footing, mass: Int) {
     ]
     if sketch.is_facing(over_top) { sketch.piece(over_top, card, edge: 0.45) }
   }
+}
+
+fn draw_straw(sketch: Sketch, footing: Footing, mass: Int, wide: F64, depth: F64) {
+  (courses, tall) = (mass / course_mass, half_height(mass))
+  color = straw.mix(card, 0.15 * F64(4 - courses))
+  block(sketch, footing, rectangle(-wide, -tall, wide, tall), depth, color)
+
+  sketch.begin()
+  for wisp in 1..=courses * 12 {
+    x = (wide - 4.0) * (2.0 * scatter(wisp * 3 + courses) - 1.0)
+    y = (tall - 2.0) * (2.0 * scatter(wisp * 7 + courses) - 1.0)
+    slant = 4.0 * (scatter(wisp * 11) - 0.5)
+    sketch.trace(footing.cutout([(x - 8.0, y - slant), (x + 8.0, y + slant)], depth))
+  }
+
+  sketch.pencil(0.4, width: 0.7, color: shaded(straw, 1.0))
 }

@@ -75,7 +75,7 @@ pub fn Station.spare_weight(self) -> Weight {
 // A bale of this crop, where it lies on the ring's floor just beyond the ladder.
 pub fn lying_weight(crop: Crop) -> Weight {
   from_hub = -resting_y(crop, 0)
-  Weight { mass: crop.mass(), at: Point { x: -from_hub * 7 / 25, y: -from_hub * 24 / 25 } }
+  Weight { mass: crop.mass(), at: Point { x: -from_hub / 4, y: -from_hub * 31 / 32 } }
 }
 
 // Everything that has weight, where it sits now. No total is stored, so none can go stale.

@@ -165,10 +165,10 @@ test "a bale that's put down weighs on the ground, and comes back as the same cr
   station.move_spare()
   expect station.hands == :empty and station.spare == Crop.barley
 
-  // The barley's 90 g are at (-139, -479), and the farmer's 4 g at (-85, -495), of 794 g in all.
-  expect station.pin() == Pin { x: -16_184, y: -56_789 }
+  // The barley's 90 g are at (-124, -483), and the farmer's 4 g at (-85, -495), of 794 g in all.
+  expect station.pin() == Pin { x: -14_484, y: -57_242 }
   station.move_spare()
-  expect station.spare is none and station.pin() == Pin { x: -16_184, y: -56_789 }
+  expect station.spare is none and station.pin() == Pin { x: -14_484, y: -57_242 }
   _ = pass(edit station, 875)
   expect station.place() fails Refusal.no_bale
   _ = pass(edit station, 125)
