@@ -168,7 +168,10 @@ test "every button can be reached by mouse or finger, however the window is shap
       wait(750ms)
       expect not tab.overflows_horizontally(css("html, .slip"))
       for number in 1..=9 { tab.hover(field(number)) }
-      for name in ["Next ring", "Hint", "Start over", "How to play", "Mute", "Put it down"] { tab.hover(name) }
+      for name in ["Next ring", "Hint", "Start over", "How to play", "Mute", "Put it down"] {
+        tab.hover(name)
+      }
+
       for id in ["seed-oats", "seed-barley", "seed-wheat", "plow"] { tab.hover(css("#{id}")) }
       expect tab.bounding_boxes(css(".slip button")).all(box => min(box.width, box.height) >= 24.0)
     }

@@ -12,7 +12,8 @@ test "a wrong bale is put down, and lies there while the right one is stacked" {
   tab = open_game()
   wait(9s)
   fetch(tab, 5)
-  expect spare_button(tab) == "Put it down"
+  tab.press("h")
+  expect note(tab) == "Put the bale down." and spare_button(tab) == "Put it down"
   tab.press("d")
   expect tab.is_disabled("Set the bale") and spare_button(tab) == "Pick up the barley"
   expect marked(tab) == ["1", "9"] and progress(tab) == "On order: 0 of 10 stacked. Oats are next."
@@ -50,6 +51,7 @@ test "the spare takes a second to come back, and is then stacked like any bale" 
   tab = open_game()
   press_and_wait(tab, "1", 1s)
   press_and_wait(tab, "d", 1s)
+  expect note(tab) == "Pick up the spare for your next bale."
   press_and_wait(tab, "d", 500ms)
   tab.press("d")
   expect note(tab) == "Your bale is still on its way."

@@ -93,7 +93,9 @@ fn plays_from(take station: Station) -> List<Play> {
         :plow(field) => Play { keys: "p {field + 1}" }
       }
       :set_bale => Play { keys: "space" }
+      :put_down | :pick_up => Play { keys: "d" }
       :wait(_) | :admire => Play { keys: "", pause: 1 }
+      :time_bale | :bring_down(_) => panic("these games leave no spare lying")
     }
 
     station = step.taken_on(station)
@@ -118,6 +120,24 @@ fn after_the_miss() -> Station {
   station
 }
 
+test "a game that used the spare earns three seals, and D does nothing once it's over" {
+  set_time_limit(10m)
+  tab = open_game()
+  replay(tab, ["1", "d", "d"].map(keys => Play { keys, pause: 1 }))
+  var station = Station(Layout.numbered(1))
+  station.cut(0)
+  for _ in 0..2 {
+    pass_seconds(edit station, 1)
+    station.move_spare()
+  }
+
+  pass_seconds(edit station, 1)
+  replay(tab, plays_from(station))
+  replay(tab, [Play { keys: "d", pause: 4 }])
+  expect award(tab) == ["3 seals", "The order is filled, with no bale lost and no hint."]
+  expect tab.texts(css(".ending dd"))[1..] == ["11", "0"] and tab.count(css(".move-spare")) == 0
+}
+
 test "an order that's filled with no hint, after bales were lost, earns two seals" {
   set_time_limit(10m)
   tab = open_game()
@@ -138,12 +158,14 @@ test "a quicker game that's off order sets the best time, and takes no seal away
   var station = Station(Layout.numbered(1))
   pass_seconds(edit station, 9)
   station.cut(4)
+  pass_seconds(edit station, 1)
+  _ = station.place()
   plays = plays_from(station)
 
   // The last bale is held until three minutes are up.
-  replay(tab, [Play { keys: "", pause: 9 }, Play { keys: "5" }])
+  replay(tab, [Play { keys: "", pause: 9 }, Play { keys: "5", pause: 1 }, Play { keys: "space" }])
   replay(tab, plays[..plays.size - 1])
-  wait(171s - 1s * plays.sum(play => play.pause))
+  wait(170s - 1s * plays.sum(play => play.pause))
   replay(tab, [Play { keys: "space", pause: 4 }])
   expect award(tab) == ["1 seal", "The order isn’t filled: bale 1 is barley, and should be oats."]
   expect tab.texts(css(".rings p")) == ["Ring 1 3:00, best 3:00"]

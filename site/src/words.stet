@@ -66,9 +66,17 @@ pub fn guidance(station: Station, order: Order) -> Text {
   advice = advise(station, order)
   wanted = order.next_crop(station.stack)
   match advice.step {
+    :time_bale => "The spare keeps the ring loping. Set the bale as the stack swings upright."
+    :bring_down(_) => "The spare is too heavy for this bale to float. Only a fall frees your hands."
     _ if advice.is_gamble and is_safe_to_leave(station) =>
       "Waiting won’t help. You may have to risk some bales."
     _ if advice.is_gamble => "The pin may cross the dashed circle, even if you only wait."
+    :put_down => "That isn’t the next crop. Put the bale down."
+    :pick_up if advice.step.abandons(order, station) =>
+      "The order looks out of reach. Pick up the spare."
+    :pick_up => "Pick up the spare for your next bale."
+    :set_bale if advice.step.abandons(order, station) =>
+      "The order looks out of reach. Set the bale."
     :set_bale if station.stack.reaches_hub() => "It weighs next to nothing. Let it go."
     :set_bale if station.stack.bales.is_empty() => "Set the first bale on the ground."
     :set_bale => "The ring is steady. Set the bale."
@@ -108,6 +116,10 @@ pub fn hint(station: Station, order: Order, is_plowing: Bool = false) -> Text {
       if is_plowing and chosen is not :plow(_) => "Put the plow away. {move(chosen)}"
     :rebalance(chosen) | :prepare(chosen) | :supply(chosen) => move(chosen)
     :set_bale => "Let go of the bale now"
+    :put_down => "Put the bale down"
+    :pick_up => "Pick up the spare"
+    :time_bale => "Set the bale as the stack swings upright"
+    :bring_down(field) => "{move(:plow(field))} to free your hands"
     :wait(_) if advice.is_gamble => "Wait"
     :wait(_) | :admire => "There’s nothing to do but wait"
   }

@@ -5,7 +5,7 @@ import ./fields { Field, field_center, field_count }
 import ./forecast { forecast, forecast_harvest, longest_wait }
 import ./moves { Move }
 import ./order { Order }
-import ./remedy { remedy, remedy_before_cutting, remedy_by_sowing }
+import ./remedy { could_stand, is_outweighed, remedy, remedy_before_cutting, remedy_by_sowing }
 import ./safety { is_safe_to_leave }
 import ./stack { steady_limit }
 import ./station { Station, held_weight }
@@ -18,6 +18,12 @@ const climbing_moment = 21 * gram_meter / 10
 
 pub type Step =
   | set_bale
+  | put_down
+  | pick_up
+  // Set the bale on a loping ring, since the spare's weight leaves no way to steady it.
+  | time_bale
+  // Plow until the stack falls, since the spare's weight leaves no way to float the bale in hand.
+  | bring_down(Field)
   // Sow or plow, since the ring won't come right by itself.
   | rebalance(Move)
   // Sow or plow, since it won't be right once the next bale is cut.
@@ -27,16 +33,37 @@ pub type Step =
   | wait(Crop?)
   | admire
 
-// A step is a gamble if the stack might fall after it.
+// A step is a gamble if the stack might fall after it, or it's a last resort.
 pub data Advice { step: Step, is_gamble: Bool }
 
 pub fn advise(station: Station, order: Order) -> Advice {
-  claim result.is_gamble == not is_safe_to_leave(result.step.taken_on(station))
+  spec is_safe = is_safe_to_leave(result.step.taken_on(station))
+  claim result.is_gamble == (result.step.is_last_resort() or not is_safe)
+  claim if result.step.is_last_resort() { station.spare is not none and station.hands.is_holding() }
   claim if result.step == :set_bale { would_land_square(station) }
 
-  step = toward_order(station, order) else toward_hub(station)
-  Advice { step, is_gamble: is_rash(station, step) }
+  // Only a wrong bale is put down, and a spare of the next crop is picked up whenever that's safe.
+  claim if result.step == :put_down { can_set_aside(station, order) and station.hands.is_holding() }
+  claim if station.hands == :empty and station.spare is some(crop) {
+    is_wanted = order.next_crop(station.stack) == crop
+    if is_wanted and not is_rash(station, :pick_up) { result.step == :pick_up }
+  }
+
+  step = setting_aside(station, order) else next_step(station, order)
+  Advice { step, is_gamble: step.is_last_resort() or is_rash(station, step) }
 }
+
+fn next_step(station: Station, order: Order) -> Step {
+  if (picking_up(station, order) else toward_order(station, order)) is some(step) { return step }
+
+  // A spare of the wrong crop is the safest way to give up on the order.
+  step = toward_hub(station)
+  is_poor = step.abandons(order, station) or is_rash(station, step)
+  can_pick_up = station.hands == :empty and station.spare is not none
+  if is_poor and can_pick_up and not is_rash(station, :pick_up) { :pick_up } else { step }
+}
+
+pub fn Step.is_last_resort(self) -> Bool { self is :time_bale | :bring_down(_) }
 
 spec fn would_land_square(station: Station) -> Bool {
   station.hands.is_holding() and (station.stack.bales.is_empty() or station.is_steady())
@@ -45,7 +72,9 @@ spec fn would_land_square(station: Station) -> Bool {
 // The station as this step would leave it, before any time has passed.
 pub fn Step.taken_on(self, take station: Station) -> Station {
   match self {
-    :set_bale => _ = station.place() catch _ {}
+    :set_bale | :time_bale => _ = station.place() catch _ {}
+    :bring_down(field) => station.plow(field) catch _ {}
+    :put_down | :pick_up => station.move_spare() catch _ {}
     :rebalance(move) | :prepare(move) | :supply(move) => move.make(edit station) catch _ {}
     :wait(_) | :admire => {}
   }
@@ -55,11 +84,65 @@ pub fn Step.taken_on(self, take station: Station) -> Station {
 
 fn is_rash(station: Station, step: Step) -> Bool { not is_safe_to_leave(step.taken_on(station)) }
 
-// Whether this step cuts another crop than the one that the order wants next.
+// Whether this step fetches another crop than the one that the order wants next, or stacks one that
+// there's room to put down.
 pub fn Step.abandons(self, order: Order, station: Station) -> Bool {
-  self is :supply(:cut(field))
+  wanted = order.next_crop(station.stack) else return false
+  match self {
+    :supply(:cut(field)) => station.fields.plots[field]?.crop != wanted
+    :pick_up => station.spare != wanted
+    :set_bale => can_set_aside(station, order)
+    else => false
+  }
+}
+
+// Whether the farmer's bale would spoil the order, and there's room for it on the ground.
+fn can_set_aside(station: Station, order: Order) -> Bool {
+  station.spare is none
+    and station.hands is :carrying(cargo)
     and order.next_crop(station.stack) is some(wanted)
-    and station.fields.plots[field]?.crop != wanted
+    and cargo.crop != wanted
+}
+
+// A step toward putting a wrong bale down, unless the order would have to be given up even so.
+fn setting_aside(station: Station, order: Order) -> Step? {
+  if not can_set_aside(station, order) { return none }
+  if not station.hands.is_holding() {
+    return if is_safe_to_leave(station) { Step.wait(none) } else { none }
+  }
+
+  step = try once_safe(station, :put_down)
+  if step != :put_down { return step }
+  after = step.taken_on(station)
+  if next_step(after, order).abandons(order, after) { none } else { step }
+}
+
+// A step toward picking up the spare, if it's of the next crop, any crop will do, or the stack
+// wouldn't stand with both the spare and the next crop.
+fn picking_up(station: Station, order: Order) -> Step? {
+  if station.hands != :empty or station.spare is none { return none }
+  if order.next_crop(station.stack) is some(wanted) and station.spare != wanted {
+    if could_stand(station, wanted) { return none }
+  }
+
+  // With the spare on the ground, another bale might never float.
+  step = once_safe(station, :pick_up)
+  if step is none and station.stack.reaches_hub() { Step.pick_up } else { step }
+}
+
+// This step if it's safe, or else one that may make it so.
+fn once_safe(station: Station, step: Step) -> Step? {
+  claim if not is_rash(station, step) { result == step }
+  claim if result is some(chosen) { chosen == step or chosen is :prepare(_) | :wait(_) }
+
+  if not is_rash(station, step) { return step }
+  if remedy(step.taken_on(station)) is some(move) {
+    if not (is_rash(station, :prepare(move)) and is_safe_to_leave(station)) {
+      return Step.prepare(move)
+    }
+  }
+
+  Step.wait(try counterweight(station))
 }
 
 // A step toward a bale of the crop that's wanted next. Once it's cut, it's set like any other.
@@ -145,7 +228,33 @@ fn toward_hub(station: Station) -> Step {
 
   // An idea only looks to where the weight ends up, but the stack has to stand until it gets there.
   idea = best_idea(station)
-  if is_rash(station, idea) { safer_idea(station) else idea } else { idea }
+  if idea is :bring_down(_) or not is_rash(station, idea) {
+    idea
+  } else {
+    safer_idea(station) else idea
+  }
+}
+
+// What's left to do with a bale in hand, if no planting can make up for the stack and the spare.
+fn outweighed(station: Station) -> Step {
+  if station.stack.reaches_hub() {
+    heaviest = fields_where(station, plot => plot is not none)
+      .max_by(field => station.fields.weight(field).load().moment_y)
+    return if heaviest is some(field) { :bring_down(field) } else { :wait(none) }
+  }
+
+  // The heavier the sky, the easier the stack is to catch, and the more it will stand.
+  for field in 1..field_count - 1 {
+    plot = station.fields.plots[field]
+    if plot?.crop == Crop.wheat { continue }
+    replanted = Move.sow(field, :wheat).made_on(Move.plow(field).made_on(copy station))
+    if is_safe_to_leave(replanted) {
+      return :rebalance(if plot is none { :sow(field, :wheat) } else { :plow(field) })
+    }
+  }
+
+  if remedy_by_sowing(station) is some(move) { return :rebalance(move) }
+  if counterweight(station) is some(growing) { :wait(growing) } else { :time_bale }
 }
 
 fn safer_idea(station: Station) -> Step? {
@@ -208,6 +317,10 @@ fn with_a_bale(station: Station, has_arrived: Bool) -> Step {
 
   for wait in 1000..=longest_wait by 1000 {
     if is_steady_after(station, wait) { return :wait(counterweight(station)) }
+  }
+
+  if is_outweighed(station) {
+    return if has_arrived { outweighed(station) } else { :wait(none) }
   }
 
   if remedy(station) is some(move) { :rebalance(move) } else { :wait(none) }

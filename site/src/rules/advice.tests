@@ -41,6 +41,16 @@ fn follow_advice(edit station: Station, order: Order, pace: Pace) -> Mishaps {
 fn obey(advice: Advice, edit station: Station) {
   match advice.step {
     :set_bale => { expect station.place() is :stacked(0) | :floating }
+    :time_bale => {
+      // The farmer lets go within 5 mm of upright, unless the stack falls first.
+      while station.hands.is_holding() and station.sway().abs() > 5.0 { _ = station.advance(20) }
+      if station.hands.is_holding() { _ = station.place() }
+    }
+    :bring_down(field) => station.plow(field)
+    :put_down | :pick_up => {
+      station.move_spare()
+      expect (station.hands == :empty) == (advice.step == :put_down)
+    }
     :rebalance(move) | :prepare(move) | :supply(move) => move.make(edit station)
     :wait(_) | :admire => {}
   }
@@ -109,7 +119,7 @@ test "if the best cut is rash, the advice finds another before it gambles" {
   expect_a_clean_finish(Layout { lots, fields }, Order.numbered(each(1..=5)), every_few_frames(30))
 }
 
-type Blunder = work(Move) | hurry(Field) | dawdle(u8)
+type Blunder = work(Move) | hurry(Field) | dawdle(u8) | move_spare
 
 test "following the advice finishes a ring after any mistakes" (
   number: u8,
@@ -184,11 +194,11 @@ test "a hint says so if a stack is so crooked that it gives up on the order" {
   expect station.is_finished()
 }
 
-test "with a wrong bale in hand or in the stack, the advice doesn't depend on the order" {
+test "with a wrong bale in the stack, the advice doesn't depend on the order" {
   // These all begin with barley or wheat.
   orders = [Order.numbered(2), Order.numbered(500), Order.numbered(999)]
   var station = Station(Layout.numbered(1))
-  station.cut(0)
+  commit(edit station, :hurry(0))
   while not station.is_finished() {
     expect station.clock < 300_000
     advice = Advice { step: toward_hub(station), is_gamble: false }
@@ -196,6 +206,178 @@ test "with a wrong bale in hand or in the stack, the advice doesn't depend on th
     obey(advice, edit station)
     expect station.advance(250).is_empty()
   }
+}
+
+test "a wrong bale is put down if there's room, and is otherwise set like any other" {
+  order = Order.numbered(2)
+  var station = Station(Layout.numbered(1))
+  station.cut(0)
+  expect words.guidance(station, order) == "Here comes the bale."
+  commit(edit station, :dawdle(4))
+  expect words.guidance(station, order) == "That isn’t the next crop. Put the bale down."
+  station.move_spare()
+  station.cut(8)
+  commit(edit station, :dawdle(4))
+  expect words.hint(station, order) == "Let go of the bale now."
+
+  // The stack is now off order, so any crop will do.
+  _ = station.place()
+  expect words.hint(station, order) == "Pick up the spare."
+}
+
+// Follows the advice until the stack is this tall, and the farmer's hands are empty.
+fn build_to(edit station: Station, order: Order, courses: Int) {
+  deadline = station.clock + 20 * 60_000
+  while station.stack.courses() < courses or station.hands != :empty {
+    expect station.clock < deadline
+    if not station.is_overstrained() { obey(advise(station, order), edit station) }
+    _ = station.advance(250)
+  }
+}
+
+// The ring has been built as advised, and then a field of the wrong crop cut, if one was ripe.
+fn after_a_wrong_cut(ring: RingNumber, courses: Int) -> Station {
+  order = Order.numbered(ring)
+  var station = Station(Layout.numbered(ring))
+  build_to(edit station, order, courses)
+  wrong = ripe_fields(station).filter(field => not order.wants_cut(station, field))
+  if not wrong.is_empty() { station.cut(wrong[ring % wrong.size]) }
+  commit(edit station, :dawdle(4))
+  station
+}
+
+test "after one wrong cut, following the advice fills every numbered ring's order" {
+  set_time_limit(5m)
+  frames = each(2, 5)
+  var put_down = 0
+  for ring in 1..=last_ring {
+    order = Order.numbered(ring)
+    var station = after_a_wrong_cut(ring, if frames == 2 { ring % 27 } else { 24 })
+    if station.hands != :empty and is_safe_to_leave(station) {
+      // It may need a counterweight first, but it's never stacked.
+      obey_until(edit station, order, step => step is :put_down | :set_bale | :time_bale)
+      expect words.hint(station, order) == "Put the bale down."
+      put_down += 1
+    }
+
+    _ = follow_advice(edit station, order, every_few_frames(frames))
+    expect station.is_finished() and order.progress(station.stack) == :complete
+  }
+
+  expect put_down > 300
+}
+
+test "following the advice finishes every numbered ring after haste that leaves a spare" {
+  set_time_limit(5m)
+  is_orderly = each(false, true)
+  for ring in 1..=last_ring {
+    var station = after_haste_with_a_spare(ring, is_orderly)
+    _ = follow_advice(edit station, Order.numbered(ring), every_few_frames(4))
+    expect station.is_finished()
+  }
+}
+
+// The farmer may have another bale in hand too.
+fn after_haste_with_a_spare(ring: RingNumber, is_orderly: Bool) -> Station {
+  var station = if is_orderly {
+    after_orderly_haste(ring, 10 + ring % 150)
+  } else {
+    after_haste(ring, 25 + ring % 40)
+  }
+
+  for _ in 0..=ring % 2 {
+    field = ripe_fields(station).last() else break
+    for blunder in [Blunder.work(:cut(field)), :dawdle(4), :move_spare] {
+      commit(edit station, blunder) catch _ {}
+    }
+  }
+
+  station
+}
+
+// Takes the advice until `is_there` holds of its next step.
+fn obey_until(edit station: Station, order: Order, is_there: fn(Step) -> Bool) {
+  while not is_there(advise(station, order).step) {
+    expect not station.is_finished() and station.clock < 20 * 60_000
+    obey(advise(station, order), edit station)
+    _ = station.advance(250)
+  }
+}
+
+// The first ring's order, with a spare of barley that it has no more use for.
+fn with_barley_to_spare() -> Station {
+  var station = Station(Layout.numbered(1))
+  build_to(edit station, Order.numbered(1), 22)
+  station.sow(8, :barley)
+  commit(edit station, :dawdle(60))
+  station.cut(8)
+  commit(edit station, :dawdle(4))
+  obey_until(edit station, Order.numbered(1), step => step == :put_down)
+  station.move_spare()
+  station
+}
+
+test "if the spare keeps the ring from steadying, the hints offer to time the bale, as a gamble" {
+  order = Order.numbered(1)
+  var station = with_barley_to_spare()
+  obey_until(edit station, order, step => step == :time_bale)
+  expect station.fields.plots[1..=7].all(plot => plot == Planting.ripe(:wheat))
+  expect station.load().moment_y < -steady_limit and is_safe_to_leave(station)
+  expect words.guidance(station, order)
+    == "The spare keeps the ring loping. Set the bale as the stack swings upright."
+  expect words.hint(station, order)
+    == "Set the bale as the stack swings upright, though it may cost you some bales."
+
+  // It's then the spare that floats.
+  build_to(edit station, order, 30)
+  expect words.hint(station, order) == "Pick up the spare."
+  expect follow_advice(edit station, order, every_few_frames(1)) == Mishaps {}
+  expect station.is_finished() and station.spare is none
+  expect order.progress(station.stack) == :complete
+}
+
+test "if the spare keeps the last bale from floating, the hints offer to bring the stack down" {
+  order = Order.numbered(1)
+  var station = with_barley_to_spare()
+  build_to(edit station, order, 30)
+  station.cut(8)
+  commit(edit station, :dawdle(4))
+  expect words.guidance(station, order)
+    == "The spare is too heavy for this bale to float. Only a fall frees your hands."
+  expect words.hint(station, order)
+    == "Plow field 5 under to free your hands, though it may cost you some bales."
+  expect follow_advice(edit station, order, every_few_frames(1)).fallen > 0
+  expect station.is_finished() and order.progress(station.stack) == :complete
+}
+
+// A plow that's rash here is meant to be, so no safer step may take its place.
+test "following the advice finishes a ring whose last bale was cut with a spare still lying" {
+  set_time_limit(5m)
+  var stuck = 0
+  for ring in 1..=300 {
+    order = Order.numbered(ring)
+    var station = after_a_wrong_cut(ring, 24)
+    build_to(edit station, order, 30)
+    station.cut(ripe_fields(station).first() else continue)
+    if is_outweighed(station) { stuck += 1 }
+    _ = follow_advice(edit station, order, every_few_frames(4))
+    expect station.is_finished()
+  }
+
+  expect stuck > 100
+}
+
+test "the hints say so before they stack a spare that a crooked stack won't stand beside" {
+  order = Order.numbered(24)
+  var station = after_haste_with_a_spare(24, true)
+  obey_until(edit station, order, step => step == :pick_up)
+  expect station.stack.crookedness() > 0
+  expect words.guidance(station, order) == "The order looks out of reach. Pick up the spare."
+  expect words.hint(station, order) == "Pick up the spare and give up on the order."
+  station.move_spare()
+  obey_until(edit station, order, step => step is :put_down | :set_bale)
+  expect words.guidance(station, order) == "The order looks out of reach. Set the bale."
+  expect words.hint(station, order) == "Let go of the bale now and give up on the order."
 }
 
 test "the hints make room for the crop that's wanted, and leave the ripe ones that aren't" {
@@ -283,10 +465,12 @@ test "the note doesn't say that a steady ring is loping" {
 
 test "what the note says of the ring is so, and what it asks for can be done" {
   set_time_limit(5m)
-  is_orderly = each(false, true)
+  (is_orderly, has_spare) = (each(false, true), each(false, true))
   for ring in 1..=last_ring {
     moves = 1 + ring % 60
-    var station = if is_orderly {
+    var station = if has_spare {
+      after_haste_with_a_spare(ring, is_orderly)
+    } else if is_orderly {
       after_orderly_haste(ring, moves)
     } else {
       after_haste(ring, moves)
@@ -315,6 +499,9 @@ fn expect_a_true_note(station: Station, order: Order) {
   }
 
   if note.contains("set the") or note.contains("let it go") { expect hands.is_holding() }
+  if note.contains("put the") { expect hands.is_holding() and station.spare is none }
+  if note.contains("pick up") { expect hands == :empty }
+  if note.contains("spare") { expect station.spare is not none }
   if note.contains("hold on") { expect hands != :empty }
   if note.contains("here comes") { expect hands != :empty and not hands.is_holding() }
   if note.contains("steady") or note.contains("let it go") { expect station.is_steady() }
@@ -389,6 +576,7 @@ fn after_orderly_haste(ring: RingNumber, moves: Int) -> Station {
 fn commit(edit station: Station, blunder: Blunder) {
   match blunder {
     :work(move) => move.make(edit station)
+    :move_spare => station.move_spare()
     :dawdle(frames) => for _ in 0..frames { _ = station.advance(250) }
     :hurry(field) => {
       station.cut(field)

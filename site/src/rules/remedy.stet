@@ -2,15 +2,18 @@
 import vectors { Vec2 }
 import ./balance { gram_meter }
 import ./crops { Crop, Planting }
-import ./fields { Field, field_center, field_count }
+import ./fields { Field, Fields, field_center, field_count }
 import ./forecast { forecast, forecast_harvest }
 import ./moves { Move }
 import ./stack { steady_limit }
-import ./station { Station }
+import ./station { Station, held_weight }
 import ./wobble { moment }
 
 // Plowing wastes a crop, so it counts as more trouble than sowing two fields.
 const plow_trouble = 3
+
+// No sky pulls harder than this.
+const all_wheat = Fields { plots: [Planting.ripe(:wheat); field_count] }
 
 // A new use for one field. `pull` is what it does to the moment, once everything is ripe.
 type Change { field: Field, first_move: Move?, pull: Vec2<F64>, trouble: Int }
@@ -30,6 +33,37 @@ pub fn remedy_by_sowing(station: Station) -> Move? {
 pub fn remedy_before_cutting(station: Station, source: Field) -> Move? {
   settled = moment(forecast_harvest(station, source))
   best_pair(settled, all_changes(station, settled).filter(change => change.field != source))
+}
+
+// Whether there's a spare, and even a sky full of wheat would leave the farmer's side too heavy to
+// be steady, however a remedy trimmed it with the level fields.
+pub fn is_outweighed(station: Station) -> Bool {
+  if station.spare is none { return false }
+  var trims: List<Planting?> = [none]
+  for crop in Crop.all {
+    if not is_trap(crop, 0, station) { trims.push(Planting.ripe(crop)) }
+  }
+
+  var fields = all_wheat
+  for left in trims {
+    for right in trims {
+      fields.plots[0] = left
+      fields.plots[field_count - 1] = right
+      load = forecast(station, fields)
+      if load.moment_y >= 0 or load.is_within(steady_limit) { return false }
+    }
+  }
+
+  true
+}
+
+// Whether a sky full of wheat could keep the stack standing with one more bale, of this crop. It
+// leaves some room for a crooked landing, and for a ring that's heavier to the left or right.
+pub fn could_stand(station: Station, crop: Crop) -> Bool {
+  var taller = copy station.stack
+  taller.add(crop, 0)
+  load = forecast(station, all_wheat).plus(held_weight(crop, station.stack).load())
+  -load.moment_y <= taller.limit() - 10 * gram_meter
 }
 
 // Fields are tried in pairs, since a change to one alone may only tip the ring sideways.
