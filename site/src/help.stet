@@ -42,6 +42,12 @@ pub view Help() {
         "falls. The last, floating bale may be any crop."
       </p>
       <p>
+        <b>"Keep a spare. "</b>
+        "If you cut the wrong crop, put the bale down, and pick it up when it’s wanted. There’s "
+        "room for one, and it costs no seal. It still weighs on your side, and can keep a tall "
+        "stack from steadying, so if it’s left at the end, float it in place of cutting another."
+      </p>
+      <p>
         <b>"Earn seals. "</b>
         "A finished tower earns one, or two if it fills the order, or three if you also lost no "
         "bale and asked for no hint. Press the ring’s name for a chart of every ring’s seals and "

@@ -44,10 +44,11 @@ test "nothing grows or is cut while the help is open" {
   expect tags(tab) != before
 }
 
-test "the help explains orders and seals, and its end can be reached in the smallest window" {
+test "the help explains orders, seals and the spare, and its end can be reached in the smallest window" {
   tab = open_game(width: 360, height: 360)
   tab.press("?")
   expect tab.is_visible("Fill the miller’s order.") and tab.is_visible("Earn seals.")
+  expect tab.is_visible("Keep a spare.") and tab.is_visible("Put a bale down, or pick it up")
   expect not tab.overflows_horizontally(role(:dialog, "How to play"))
   tab.click("Back to the fields")
   expect not tab.is_visible("Earn seals.")
