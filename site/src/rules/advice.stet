@@ -43,7 +43,13 @@ pub fn advise(station: Station, order: Order) -> Advice {
   claim if result.step == :set_bale { would_land_square(station) }
 
   // Only a wrong bale is put down, and a spare of the next crop is picked up whenever that's safe.
-  claim if result.step == :put_down { can_set_aside(station, order) and station.hands.is_holding() }
+  claim if result.step == :put_down {
+    station.hands.is_holding()
+      and station.spare is none
+      and order.next_crop(station.stack) is some(wanted)
+      and station.hands.cargo()?.crop != wanted
+  }
+
   claim if station.hands == :empty and station.spare is some(crop) {
     is_wanted = order.next_crop(station.stack) == crop
     if is_wanted and not is_rash(station, :pick_up) { result.step == :pick_up }
@@ -54,6 +60,8 @@ pub fn advise(station: Station, order: Order) -> Advice {
 }
 
 fn next_step(station: Station, order: Order) -> Step {
+  claim result.suits(station)
+
   if (picking_up(station, order) else toward_order(station, order)) is some(step) { return step }
 
   // A spare of the wrong crop is the safest way to give up on the order.
@@ -64,6 +72,20 @@ fn next_step(station: Station, order: Order) -> Step {
 }
 
 pub fn Step.is_last_resort(self) -> Bool { self is :time_bale | :bring_down(_) }
+
+spec fn Step.is_fieldwork(self) -> Bool {
+  self is :rebalance(_) | :prepare(_) | :supply(_) | :wait(_)
+}
+
+// What has to hold of a step that's chosen for some other reason than to put a wrong bale down.
+spec fn Step.suits(self, station: Station) -> Bool {
+  match self {
+    :set_bale => would_land_square(station)
+    :time_bale | :bring_down(_) => station.spare is not none and station.hands.is_holding()
+    :put_down => false
+    else => true
+  }
+}
 
 spec fn would_land_square(station: Station) -> Bool {
   station.hands.is_holding() and (station.stack.bales.is_empty() or station.is_steady())
@@ -106,6 +128,11 @@ fn can_set_aside(station: Station, order: Order) -> Bool {
 
 // A step toward putting a wrong bale down, unless the order would have to be given up even so.
 fn setting_aside(station: Station, order: Order) -> Step? {
+  claim if result is some(chosen) {
+    can_set_aside(station, order)
+      and (chosen.is_fieldwork() or (chosen == :put_down and station.hands.is_holding()))
+  }
+
   if not can_set_aside(station, order) { return none }
   if not station.hands.is_holding() {
     return if is_safe_to_leave(station) { Step.wait(none) } else { none }
@@ -133,7 +160,7 @@ fn picking_up(station: Station, order: Order) -> Step? {
 // This step if it's safe, or else one that may make it so.
 fn once_safe(station: Station, step: Step) -> Step? {
   claim if not is_rash(station, step) { result == step }
-  claim if result is some(chosen) { chosen == step or chosen is :prepare(_) | :wait(_) }
+  claim if result is some(chosen) { chosen == step or chosen.is_fieldwork() }
 
   if not is_rash(station, step) { return step }
   if remedy(step.taken_on(station)) is some(move) {
@@ -148,7 +175,7 @@ fn once_safe(station: Station, step: Step) -> Step? {
 // A step toward a bale of the crop that's wanted next. Once it's cut, it's set like any other.
 // No step here undoes another: one field is changed so that the bale is coming, and it stays so.
 fn toward_order(station: Station, order: Order) -> Step? {
-  claim result is not some(:set_bale)
+  claim if result is some(chosen) { chosen.is_fieldwork() }
 
   if station.hands != :empty { return none }
   crop = try order.next_crop(station.stack)
@@ -193,7 +220,7 @@ fn future_sources(station: Station, crop: Crop) -> List<Field> {
 // The first move of a change to one field, after which a bale of this crop is coming. Bare fields
 // are tried first, and of those the level ones, which are of the least use as counterweights.
 fn replanting(station: Station, crop: Crop) -> Step? {
-  claim result is not some(:set_bale)
+  claim if result is some(chosen) { chosen.is_fieldwork() }
 
   lean = forecast(station, station.fields).moment_x
   choices = fields_where(station, _ => true).sorted_by(
@@ -224,7 +251,7 @@ fn replanting(station: Station, crop: Crop) -> Step? {
 
 // A step toward finishing the tower, with whatever crop comes to hand.
 fn toward_hub(station: Station) -> Step {
-  claim if result == :set_bale { would_land_square(station) }
+  claim result.suits(station)
 
   // An idea only looks to where the weight ends up, but the stack has to stand until it gets there.
   idea = best_idea(station)
@@ -258,7 +285,7 @@ fn outweighed(station: Station) -> Step {
 }
 
 fn safer_idea(station: Station) -> Step? {
-  claim result is not some(:set_bale)
+  claim if result is some(chosen) { chosen.is_fieldwork() }
 
   // If it's unsafe to wait, it's no safer to sow or to cut.
   if not is_safe_to_leave(station) { return none }
@@ -274,7 +301,7 @@ fn safer_idea(station: Station) -> Step? {
 
 // Another field to cut, a better balance to cut from, or the lightest bale that there is.
 fn safe_supply(station: Station) -> Step? {
-  claim result is not some(:set_bale)
+  claim if result is some(chosen) { chosen.is_fieldwork() }
 
   if safest_cut(station, ripe_fields(station)) is some(field) { return Step.supply(:cut(field)) }
   if remedy(station) is some(move) and not is_rash(station, :rebalance(move)) {
@@ -297,7 +324,7 @@ fn can_spare_oats(station: Station, field: Field) -> Bool {
 }
 
 fn best_idea(station: Station) -> Step {
-  claim if result == :set_bale { would_land_square(station) }
+  claim result.suits(station)
 
   match station.hands {
     :empty => with_empty_hands(station)

@@ -78,7 +78,7 @@ fn moment_with_bale(station: Station, crop: Crop) -> Int {
 
 // Clears the fields and trims the ring. Returns the field that the bales will come from.
 fn prepare(edit station: Station) -> Field {
-  proved require station.stack.bales.is_empty() and station.hands == :empty and station.strain == 0
+  proved require station.stack.bales.is_empty() and station.hands == :empty and is_sound(station)
 
   claim succeeds and is_between_bales(station, result, 0) and station.stack.bales.is_empty()
 
@@ -90,7 +90,7 @@ fn prepare(edit station: Station) -> Field {
 }
 
 fn plow_all(edit station: Station) {
-  proved require station.stack.bales.is_empty() and station.hands == :empty and station.strain == 0
+  proved require station.stack.bales.is_empty() and station.hands == :empty and is_sound(station)
 
   claim succeeds and only_fields_differ(station, old station)
   claim every field in 0..field_count { station.fields.plots[field] is none }
@@ -236,7 +236,8 @@ fn wait(edit station: Station, frame: Frame) {
     or is_safe_later(station, station.moved_on(frame).fields, station.hands.after(frame))
 
   claim station.lots == old station.lots and identical(station.stack, old station.stack)
-  claim station.strain == 0 and station.hands == old station.hands.after(frame)
+  claim station.strain == 0 and station.spare is none
+  claim station.hands == old station.hands.after(frame)
   claim every field in 0..field_count {
     station.fields.plots[field] == grown(old station.fields.plots[field], frame)
   }

@@ -6,8 +6,9 @@ spec fn is_at_rest(station: Station) -> Bool {
   station.hands == :empty and is_sound(station) and is_grown(station.fields)
 }
 
+// The plan never cuts a wrong bale, and so never leaves a spare.
 spec fn is_sound(station: Station) -> Bool {
-  station.strain == 0 and station.stack.crookedness() == 0
+  station.strain == 0 and station.stack.crookedness() == 0 and station.spare is none
 }
 
 spec fn is_grown(fields: Fields) -> Bool {
@@ -81,6 +82,7 @@ spec fn only_fields_differ(now: Station, before: Station) -> Bool {
   now.lots == before.lots
     and identical(now.stack, before.stack)
     and now.hands == before.hands
+    and now.spare == before.spare
     and now.strain == before.strain
 }
 
@@ -126,6 +128,7 @@ spec fn is_same_haul(now: Station, before: Station) -> Bool {
     and identical(now.stack, before.stack)
     and now.fields == before.fields
     and now.strain == 0
+    and now.spare is none
     and now.hands is :carrying(cargo)
     and before.hands is :carrying(first)
     and cargo.crop == first.crop
@@ -161,7 +164,8 @@ proof fn hauling_is_safe(station: Station, hands: Hands) {
 }
 
 proof fn safe_is_not_overstrained(station: Station) {
-  require station.stack.crookedness() == 0 and is_safe_later(station, station.fields, station.hands)
+  require station.stack.crookedness() == 0 and station.spare is none
+  require is_safe_later(station, station.fields, station.hands)
 
   claim not station.is_overstrained()
 }

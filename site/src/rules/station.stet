@@ -74,6 +74,12 @@ pub fn Station.spare_weight(self) -> Weight {
 
 // A bale of this crop, where it lies on the ring's floor just beyond the ladder.
 pub fn lying_weight(crop: Crop) -> Weight {
+  // Its underside is within a millimeter of the floor, and its middle within 130 mm of the stack's.
+  spec middle = floor_radius - crop.courses * course_height / 2
+  spec square = result.at.x * result.at.x + result.at.y * result.at.y
+  claim (middle - 1) * (middle - 1) <= square <= (middle + 1) * (middle + 1)
+  claim result.mass == crop.mass() and -130 <= result.at.x < ladder_x and result.at.y < 0
+
   from_hub = -resting_y(crop, 0)
   Weight { mass: crop.mass(), at: Point { x: -from_hub / 4, y: -from_hub * 31 / 32 } }
 }
