@@ -9,6 +9,10 @@ It's written in Stet, whose pages are experimental, and has only been tried in C
     stet prove
     stet release        # writes the site to site/dist
 
+## A question for the owner
+
+Should a bale in hand be able to change places with the spare? The spare has weight, as the spec asks, and near the hub it can be more than a full sky makes up for. A player who then cuts a field for the last bale can neither float it nor put it down, and only a collapse frees their hands. A swap would end that, but the ticket says to refuse the move. For now, How to play and the running note say to float the spare.
+
 ## How to play
 
 - **Sow.** Choose oats, barley or wheat (O, B, W), and press a bare field (1 to 9). Oats ripen soonest, barley gains weight fastest, and wheat ends up heaviest.
@@ -28,7 +32,9 @@ There are 999 numbered rings, with their own buildings, standing crops and order
 
 The spare is no part of the tower. It doesn't count toward the height, the order, the Tower and Grain figures or the bales raised. It doesn't sway, a collapse leaves it lying there, and using it costs no seal. Every game starts without one. But like everything in the ring, it weighs where it lies, and so draws the pin toward your side.
 
-While the stack is on order, the hints and the running note would rather put a wrong bale down than stack it, and would rather pick up a spare of the next crop than cut another.
+While the stack is on order, the hints and the running note would rather put a wrong bale down than stack it, and would rather pick up a spare of the next crop than cut another. If either might bring the stack down, they try sowing, plowing or waiting to make it safe. They also pick up the spare when any crop will do. If the stack wouldn't stand with both the spare and the next crop, they say that they're giving up on the order.
+
+Under a tall stack, a spare can keep the ring from ever being steady. The hints then fill the sky with wheat, and offer a gamble: set the bale as the stack swings upright. After one wrong cut at a random height, about a third of games come to that. If it's the last bale that can't float, their gamble is to plow until the stack falls.
 
 ### Orders, seals and the chart
 
@@ -44,8 +50,10 @@ Press the ring's name for the **chart**, which has every ring's seals and best t
 
 | Rule | Proved | Only tested |
 |-|-|-|
-| **Every ring's order can be filled with patient planting, and no bale lost.** | A fixed plan, using only the player's moves, fills any order and floats the last bale, and none falls or misses. It does so from any standing crops and any buildings that weigh up to 100 g in all, however the frames vary from 1 to 250 ms, and however long the farmer takes over each move. The type of a layout allows no heavier buildings. The plan uses the plow, and starts by clearing every field. | That each number gives a layout and an order, and that the page turns the browser's clock into such frames. |
-| **Following the hints never loses a bale.** | From any layout, for any order and at any pace, no bale falls, misses or lands crooked for a farmer who makes each hinted move while it shows, and declines any gamble. The same holds after any mistakes, from the first hint that isn't a gamble. | That the hints fill the order, and never need a gamble from a fresh start: on all 999 rings at three paces, and on generated layouts, orders and uneven paces. That they finish after mistakes, if gambles are taken. The hints' words. |
+| **Every ring's order can be filled with patient planting, and no bale lost.** | A fixed plan, using only the player's moves, fills any order and floats the last bale, and none falls or misses. It does so from any standing crops and any buildings that weigh up to 100 g in all, however the frames vary from 1 to 250 ms, and however long the farmer takes over each move. The type of a layout allows no heavier buildings. The plan uses the plow, starts by clearing every field, and never leaves a spare. | That each number gives a layout and an order, and that the page turns the browser's clock into such frames. |
+| **Following the hints never loses a bale.** | From any layout, for any order and at any pace, no bale falls, misses or lands crooked for a farmer who makes each hinted move while it shows, and declines any gamble. The same holds after any mistakes, from the first hint that isn't a gamble. | That the hints fill the order, and never need a gamble from a fresh start: on all 999 rings at three paces, and on generated layouts, orders and uneven paces. That they finish after mistakes, if gambles are taken, and still fill the order after one wrong cut, for a farmer who can time a bale to 5 mm. The hints' words. |
+| **A bale that's put down stays there until it's picked up, and comes back as one bale of the same crop.** | Whatever other moves, frames and collapses come between. Just when the move is refused. It changes no field, no stacked bale and not the ring's total weight. The spare's weight is on the floor beside the ladder, and sets off from there with a whole second to go. A new station has none. | That D and the button make the move, and the button's words. That the spare is drawn there, and is left out of the figures, the bales lost and the seals. |
+| **The hints use the spare for the order.** | They put down only a wrong bale, while the stack is on order. With empty hands, they pick up a spare of the next crop whenever that leaves the ring safe to leave. | That they do put a wrong bale down before they'd stack it. |
 | **A stack is on order just while every bale in it matches.** | That rule, which crop is next, and which is the lowest wrong bale. An order ends with its first bale to reach 30 courses. A field is wanted just when it's ripe with the next crop, the stack is on order and your hands are empty. | That the 999 orders all differ and have all three crops, which is checked for every one. The order's card, the stars and the outlines. |
 | **A ring shows only seals that one finished game earned, and never loses any.** | How many seals a finished stack earns, given the bales lost and whether a hint was asked for. Recording a game raises its ring to that game's seals if they're more, and changes no other ring's. | That the page counts the lost bales and the hints, and records the game. That the browser keeps the seals, that the chart shows them, and their total. |
 | **The brass pin marks the true center of mass.** | The station's list of weights balances on its pin, to a micrometer along each axis. | That the list has each thing where it's drawn, that the stack's sway is added in, and that the pin is drawn there. |
@@ -62,7 +70,7 @@ Press the ring's name for the **chart**, which has every ring's seals and best t
 | **The chart takes any whole number from 1 to 999, and no other.** | Typed text is accepted just when it reads as such a number, and that's the ring that it gives. | The reasons for a refusal. That time stops and no key makes a move while the chart is open, and that it works by mouse, touch or keyboard. |
 | **A best time is only ever beaten.** | Recording a time keeps that ring's lower one, and changes nothing else in the logbook. | That the page records the game's time, and that the browser keeps it. |
 
-A ring is *safe to leave* if a cautious check finds that no ripening crop or moving bale can take the pin out of the dashed circle. It's proved that nothing falls on such a ring, however long it's left. Most rings that fail the check would stand too. The hints are a rule of thumb, so the ring that each would leave is put through that check, and the hint is a gamble just when it fails.
+A ring is *safe to leave* if a cautious check finds that no ripening crop or moving bale can take the pin out of the dashed circle. It's proved that nothing falls on such a ring, however long it's left. Most rings that fail the check would stand too. The hints are a rule of thumb, so the ring that each would leave is put through that check, and the hint is a gamble just when it fails, or is one of the two last resorts for a spare that's too heavy.
 
 In a window from 360 pixels each way, every tag is wholly on the screen until the page is scrolled, and always clear of the cards. A narrow, short window scrolls. No button is under 24 pixels each way. Both are only tested. A tag that would lope off the picture or onto a card slides along its own field toward the far rim, and the cards of a small, wide window are slimmer to leave it room.
 
@@ -74,7 +82,7 @@ The center of mass is exact, but the motion is stylized. The view keeps you upri
 
 ## The code
 
-- site/src/rules/ is the game, with no vars or views. Start at station.stet. patience.stet is the proof that every order can be filled, and obedience.stet that the hints lose no bale.
+- site/src/rules/ is the game, with no vars or views. Start at station.stet. patience.stet is the proof that every order can be filled, obedience.stet that the hints lose no bale, and keeping.stet that the spare stays put.
 - site/src/draw/ paints the model in perspective. Start at scene.stet.
 - site/src/game.stet has the state and the clock, and the views are beside it.
 
