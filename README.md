@@ -40,7 +40,7 @@ Under a tall stack, a spare can keep the ring from ever being steady. The hints 
 
 Each ring has a **miller's order**: the crop of every bale in the stack, from the floor up, ending with the first that brings it to 30 courses or more. It uses all three crops, never changes, and is no other ring's. The last, floating bale may be any crop.
 
-The stack is *on order* while every bale standing in it matches, however crooked. A wrong bale is set like any other, and a collapse that takes away every wrong bale puts the stack back on order. While it's on order, the bales still to come are outlined above it, and if your hands are empty, each ripe field of the next crop has a star on its tag. The hints and the running note work toward the order, unless there's a wrong bale in your hands or in the stack. On a very crooked stack they may find no safe way to the next crop, and then say that they're giving up on the order.
+The stack is *on order* while every bale standing in it matches, however crooked. A wrong bale is set like any other, and a collapse that takes away every wrong bale puts the stack back on order. While it's on order, the bales still to come are outlined above it, and if your hands are empty, each ripe field of the next crop has a star on its tag. The hints and the running note work toward the order, unless there's a wrong bale in the stack, or one in your hands and no room to put it down. On a very crooked stack they may find no safe way to the next crop, and then say that they're giving up on the order.
 
 A finished game earns one **seal**, or two if the stack is on order when the last bale floats, or three if also no bale was lost and no hint was asked for. Pressing Hint counts even if the warning hides the answer, and reading the running note doesn't. A ring keeps the most seals that one game has earned on it, and its best time, which may be another game's. A best time from before there were seals counts as one seal.
 
@@ -48,33 +48,33 @@ Press the ring's name for the **chart**, which has every ring's seals and best t
 
 ## The rules that it keeps
 
+The proofs cover the game's rules, in site/src/rules/, and the ring's swing. They don't cover the page: its keys, words, drawing and saving are only tested. Only the patient plan, in the first row, is proved never to crash or hang.
+
+A ring is *safe to leave* if a cautious check finds that no ripening crop or moving bale can take the pin out of the dashed circle. It's proved that nothing falls on such a ring, however long it's left. Most rings that fail the check would stand too.
+
 | Rule | Proved | Only tested |
 |-|-|-|
-| **Every ring's order can be filled with patient planting, and no bale lost.** | A fixed plan, using only the player's moves, fills any order and floats the last bale, and none falls or misses. It does so from any standing crops and any buildings that weigh up to 100 g in all, however the frames vary from 1 to 250 ms, and however long the farmer takes over each move. The type of a layout allows no heavier buildings. The plan uses the plow, starts by clearing every field, and never leaves a spare. | That each number gives a layout and an order, and that the page turns the browser's clock into such frames. |
-| **Following the hints never loses a bale.** | From any layout, for any order and at any pace, no bale falls, misses or lands crooked for a farmer who makes each hinted move while it shows, and declines any gamble. The same holds after any mistakes, from the first hint that isn't a gamble. | That the hints fill the order, and never need a gamble from a fresh start: on all 999 rings at three paces, and on generated layouts, orders and uneven paces. That they finish after mistakes, if gambles are taken, and still fill the order after one wrong cut, for a farmer who can time a bale to 5 mm. The hints' words. |
-| **A bale that's put down stays there until it's picked up, and comes back as one bale of the same crop.** | Whatever other moves, frames and collapses come between. Just when the move is refused. It changes no field, no stacked bale and not the ring's total weight. The spare's weight is on the floor beside the ladder, and sets off from there with a whole second to go. A new station has none. | That D and the button make the move, and the button's words. That the spare is drawn there, and is left out of the figures, the bales lost and the seals. |
-| **The hints use the spare for the order.** | They put down only a wrong bale, while the stack is on order. With empty hands, they pick up a spare of the next crop whenever that leaves the ring safe to leave. | That they do put a wrong bale down before they'd stack it. |
-| **A stack is on order just while every bale in it matches.** | That rule, which crop is next, and which is the lowest wrong bale. An order ends with its first bale to reach 30 courses. A field is wanted just when it's ripe with the next crop, the stack is on order and your hands are empty. | That the 999 orders all differ and have all three crops, which is checked for every one. The order's card, the stars and the outlines. |
-| **A ring shows only seals that one finished game earned, and never loses any.** | How many seals a finished stack earns, given the bales lost and whether a hint was asked for. Recording a game raises its ring to that game's seals if they're more, and changes no other ring's. | That the page counts the lost bales and the hints, and records the game. That the browser keeps the seals, that the chart shows them, and their total. |
-| **The brass pin marks the true center of mass.** | The station's list of weights balances on its pin, to a micrometer along each axis. | That the list has each thing where it's drawn, that the stack's sway is added in, and that the pin is drawn there. |
-| **The wobble comes from where the weight really sits.** | The station's load is the sum of the same weights that place the pin. The ring is steady just when their center is in the small circle. | The lope and the sway that are worked out from the pin and the load. They're zero in a balanced ring, and nothing in them is random. |
-| **A pin that's further out makes a wider lope.** | The rule for the swing gives more for every micrometer, up to a meter, and stays under 90 mm. It gives the pin's own distance up to 60 mm, and at least 70 mm from 120 mm on. | That the ring is drawn with that swing, in the right direction and with no jump, and that it holds still for less motion. |
+| **From a fresh start, every ring's order can be filled with patient planting, and no bale lost.** | One fixed plan, using only the player's moves, fills any order and floats the last bale, and none falls or misses. It works with any standing crops, and any buildings up to the 100 g that a ring may have. The frame rate doesn't matter, nor how long the farmer takes over a move. The plan starts by plowing every field and never leaves a spare, so it says nothing of a game after a mistake. | That each ring's number gives a layout and an order, and that the page keeps the game's time. |
+| **A hint that isn't a gamble never loses a bale.** | Make each hinted move while it shows, at any pace, and decline every gamble: no bale then falls, misses or lands crooked. That holds from any fresh start, and after mistakes from the first hint that isn't a gamble. A hint is a gamble just when the ring wouldn't be safe to leave after it, or it's a last resort: to time a bale, or to bring the stack down. | That the hints get you anywhere. From a fresh start they fill the order with no gamble, on all 999 rings at three paces, and on generated layouts, orders and paces. After mistakes they finish, if you take their gambles. On a stack that they built, they still fill the order after one wrong cut, if you can time a bale to 5 mm. |
+| **A bale that's put down stays there until it's picked up, and comes back as one bale of the same crop.** | No other move, wait or collapse disturbs it. Putting it down or picking it up is refused just in the cases listed under The spare, or once the tower is finished. Neither changes a field, a stacked bale or the ring's total weight. The spare weighs on the floor beside the ladder, and takes a whole second to come back. A new game has none. | That D and the button make the move, and the button's words. That the spare is drawn there, and is left out of the figures, the bales lost and the seals. |
+| **The hints use the spare for the order.** | They put down only a wrong bale, while the stack is on order. With empty hands, they pick up a spare of the next crop whenever the ring would then be safe to leave. They offer a last resort only when you hold a bale and there's a spare. | That they do put a wrong bale down before they'd stack it. When they give up on the order or offer a last resort is a rule of thumb, and there may still be a better way (see REVIEWS.md). |
+| **A stack is on order just while every bale in it matches.** | The game rightly tells whether the stack is on order, which crop is next, and which is the lowest wrong bale. An order ends with its first bale to reach 30 courses. A field is wanted just when it's ripe with the next crop, the stack is on order and your hands are empty. | That the 999 orders all differ and have all three crops, which is checked for every one. The order's card, the stars and the outlines. |
+| **A ring shows only seals that one finished game earned, and never loses any.** | A finished stack earns one, two or three seals as described above, given the bales lost and whether a hint was asked for. Recording a game raises its ring to that game's seals if they're more, and changes no other ring's. | That the page counts the lost bales and the hints, and records the game. That the browser keeps the seals, that the chart shows them, and their total. |
+| **The brass pin marks the true center of mass.** | The game's list of all the weights in the ring balances on the pin, to a micrometer along each axis. | That the list has each thing where it's drawn, that the stack's sway is added in, and that the pin is drawn there. |
+| **The wobble comes from where the weight really sits.** | The load that sways and strains the stack is the sum of the same weights that place the pin. The ring is steady just when their center is in the small circle. | The lope and the sway that are worked out from the pin and the load. They're zero in a balanced ring, and nothing in them is random. |
+| **A pin that's further out makes a wider lope.** | The swing grows with every micrometer that the pin moves out, and stays under 90 mm. It equals the pin's distance up to 60 mm, and is at least 70 mm once the pin is 120 mm out. | That the ring is drawn with that swing, in the right direction and with no jump, and that it holds still for less motion. |
 | **A field gains weight as it ripens.** | Seed weighs nothing, and a crop gets heavier in every frame until its time is up and it's ripe. | The weights and times on the page. |
 | **Cutting moves that weight to your side.** | A field can be cut just when it's ripe and your hands are empty. The cut itself changes neither the total weight nor the balance. The bale starts at that field, and is bound for just above the middle of the stack. When it's stacked, its weight comes down by the gap that it was held at, and moves aside by its slip. | That the bale is drawn where its weight is. |
-| **A move changes only what it's about.** | Just when each move is refused, and that it then changes nothing. Sowing and plowing change one field, cutting also your hands, and setting only your hands and the stack. A plow takes away just that crop's weight. A miss takes away just that bale's, and leaves the stack as it was. | That a press or a key makes the right move, and the reason that's given for a refusal. |
-| **No bale rests on thin air.** | In any stack, each bale's center is over the bale beneath it, going by where they landed. A hasty bale comes down as far aside as the stack has swung, in whole millimeters, and stays on just when it's within both the 36 mm and the 46 mm. | How far the stack has swung, and that a miss is drawn falling. |
-| **Strain builds outside the dashed circle, and drains inside it.** | In each frame, strain grows by the frame's length just when there's an unfinished stack and the center of mass ends up outside the circle. Otherwise it drains as fast. A taller or more crooked stack never stands more. | The circles' sizes, and that the canvas and the gauge draw them where the rules have them. |
+| **A move changes only what it's about.** | A move is refused just when its rule says so, and then changes nothing. Sowing and plowing change only one field, cutting only one field and your hands, and setting a bale only your hands and the stack. A plow takes away just that crop's weight. A miss takes away just that bale's, and leaves the stack as it was. | That a press or a key makes the right move, and the reason that's given for a refusal. |
+| **No bale rests on thin air.** | In any stack, each bale's center is over the bale beneath it, going by where they landed. A hasty bale comes down as far aside as the stack has swung, in whole millimeters, and stays on just when it's within 36 mm of the stack's middle and 46 mm of the bale beneath. | How far the stack has swung, and that a miss is drawn falling. |
+| **Strain builds outside the dashed circle, and drains inside it.** | In each frame, strain grows by the frame's length just when there's an unfinished stack and the center of mass ends up outside the circle. Otherwise it drains as fast. Making a stack taller or more crooked never lets it stand more imbalance. | The circles' sizes, and that the canvas and the gauge draw them where the rules have them. |
 | **A collapse takes away just what's seen to fall.** | It comes just when strain reaches its limit. What falls is the top third of the bales, rounded up, and any in hand, each from where it was. The ring loses exactly that weight, and the strain starts again from nothing. | That the limit is four seconds, and that those bales are drawn falling and counted as lost. |
 | **Higher bales press more gently, and the last one floats.** | Of two bales of one crop, the higher presses less. Of two different crops, that holds gram for gram. A bale floats only once the stack is tall enough and the ring is steady, and it's then bound for the very axis. | The percentages beside the bales, and the view drawing back. |
 | **A steady ring is safe while it stays steady.** | On a steady ring, a bale lands square and no strain builds. Crops that are still growing can unsteady it. A finished game stays finished. | That haste does bring crooked bales, misses and collapses. |
 | **The chart takes any whole number from 1 to 999, and no other.** | Typed text is accepted just when it reads as such a number, and that's the ring that it gives. | The reasons for a refusal. That time stops and no key makes a move while the chart is open, and that it works by mouse, touch or keyboard. |
 | **A best time is only ever beaten.** | Recording a time keeps that ring's lower one, and changes nothing else in the logbook. | That the page records the game's time, and that the browser keeps it. |
 
-A ring is *safe to leave* if a cautious check finds that no ripening crop or moving bale can take the pin out of the dashed circle. It's proved that nothing falls on such a ring, however long it's left. Most rings that fail the check would stand too. The hints are a rule of thumb, so the ring that each would leave is put through that check, and the hint is a gamble just when it fails, or is one of the two last resorts for a spare that's too heavy.
-
 In a window from 360 pixels each way, every tag is wholly on the screen until the page is scrolled, and always clear of the cards. A narrow, short window scrolls. No button is under 24 pixels each way. Both are only tested. A tag that would lope off the picture or onto a card slides along its own field toward the far rim, and the cards of a small, wide window are slimmer to leave it room.
-
-The proofs are about site/src/rules/ and the swing in site/src/draw/camera.stet, and stop short of the page. Only the patient plan is also proved to end and never to panic, as long as frames keep coming. The other claims are about calls that return.
 
 The page tests play whole games, and read back the tags, the order, the seals, the chart, the gauge, the figures and some of the canvas's pixels. They also reach for the buttons, and measure the tags, in windows from 360 pixels each way. A smaller one is cramped. Nothing checks how the sound sounds.
 
