@@ -67,3 +67,78 @@ README.md names each of these gaps. I tried them, and each can cost a player a s
 - **A last bale that's cut with a spare lying can be a true dead end,** from which only a collapse frees your hands. Nothing warns before the cut but the note's advice to pick up the spare. This is the question about a swap at the top of README.md.
 - **The ticket says that the spare costs no seal, but its weight can.** It often leaves no steady ring, so bales have to be timed. For a farmer who times them to 18 mm, in place of the tests' 5 mm, 71 of those 34,049 games ended off order.
 - **The hints don't try to save a stack that's giving way.** After one wrong cut on a square stack, 235 of 10,894 games still had a collapse.
+
+## 2027-01-08, a second look, at a8237c0
+
+The code is the same as above, so those four bugs stand. This time I drove the built site in Chromium by mouse and touch, as well as by keys. I tried refused moves, double clicks, a held Enter, Caps Lock and the number pad, the clock under each dialog, Back and Forward, blocked storage, dark and forced colors, less motion, larger fonts, and 581 window sizes with and without a touch screen. Through the rules alone I played 19,980 games in which the player sows and plows for a while and then goes back to the hints, with no wrong cut and no crooked bale. Every one filled its order. I found no panic, no saved seal or time lost, and no proved rule broken.
+
+Five more bugs follow, worst first, and each was seen on the page. Games are written as above.
+
+### 5. The note says to stack a wrong bale, when there's room to put it down
+
+**Input.** Ring 1, as in the ticket's case 1. Cut the barley by mistake, and then press the oats that you meant to cut.
+
+    9:5 10:1
+
+**What it did.** The note changes from "That isn’t the next crop. Put the bale down." to "Your hands are full. Set this bale first.", and stays so for four seconds. Doing as it says gives "Off order: bale 1 is barley, and should be oats."
+
+**The right answer** is to say to put the bale down, or at least not to say to set it. The ticket and README.md both say that the running note would rather put a wrong bale down than stack it. Reaching for the right field is the natural next press after a wrong one, which is the very mistake that the spare is for.
+
+### 6. The hints plow a square stack down, when sowing or waiting would save it
+
+**Input.** Ring 866, with no spare and no crooked bale. The moves from 130 s to 135 s are the player's own, and the rest are hinted ones.
+
+    3:4 4:_ 5:b1 20:1 21:_ 22:5 23:w5 24:w4 42:_ 43:w3 44:b7 47:5 48:b5 57:_ 58:4 59:w4 82:_
+    83:7 84:w7 85:o8 108:_ 109:5 110:w5 111:o2 129:_ 130:p4o4 134:w9 135:p7 142:b1 157:1
+
+**What it did.** At 158 s the ring is safe to leave, and fields 1 and 7 are bare. The note says "Waiting won’t help. You may have to risk some bales." The hint is "Plow field 4 under, though it may cost you some bales." The stack starts to give way at once, and by 162 s four bales are lost.
+
+**The right answer** is to sow the bare fields first. These keys earn three seals from the same position:
+
+    158:w7o1 182:p4 183:w4 187:p2 188:w2 207:_ 208:9 209:w9 210:p6 211:w6 228:_ 229:1 230:o1 233:_
+
+On ring 693, it's enough to wait:
+
+    19:2 20:_ 21:w9 22:w6 45:9 46:_ 47:b1 48:w7 49:w2 62:1 63:_ 64:4 65:b4 71:_ 72:7 73:w7
+    74:o8 97:_ 98:7 99:w7 100:w3 121:_ 122:p6p3 129:o6 139:8 141:w3 142:w8
+
+At 143 s the hint is to plow field 5, while the wheat that it has just asked for is still green. That loses three bales by 147 s. Wait until 166 s, and the same plowing is safe, and the hints finish with none lost.
+
+Both hints carry the warning, so no claim is broken. But README.md says that a hint names a good move, and these are a certain fall where none was needed. Of the 19,980 games, 96 were offered a gamble, and 7 lost bales by taking it.
+
+### 7. A neighboring tag hides the star, in a window that's half of a laptop's screen
+
+**Input.** Ring 1 in a window of 683 by 700. Play `0:o3`, and look at 12 s.
+
+**What it did.** Fields 1, 3 and 9 have ripe oats, but only 1 and 9 show a star. Field 3's is under field 4's tag, all through a turn of the ring. With oats in fields 4 and 5, their stars are mostly under the next tag's number. Field 3's is wholly or mostly hidden from about 620 to 699 pixels wide and 640 to 760 tall.
+
+**The right answer** is a star that can be seen. README.md says that each ripe field of the next crop has one on its tag.
+
+### 8. With the browser's font set to "Very large", the seeds cover the order
+
+**Input.** Set Chromium's font size to 24 pixels, and open ring 1 in a window of 1366 by 650.
+
+**What it did.** The card of seeds lies over the whole of the miller's order and the words under it, and the page can't be scrolled. It's the same at 1280 by 720. Only the outlines above the stack still give the crops. A font of 20 pixels was fine in the six laptop and desk windows that I tried.
+
+**The right answer** is an order that can be read. The ticket that brought orders asks for that in every window from 360 pixels each way.
+
+### 9. The cross foretells a press on one field, and the click works another
+
+**Input.** Ring 1 in a window of 1280 by 720. Play `0:1 1:_9`. At 2 s, rest the mouse on the picture of field 7, at (830, 30). At 6 s, click without moving it.
+
+**What it did.** By then the lope has carried field 6 under the pointer, but the cross still shows barley in field 7. The click sows field 6, and the cross then counts both.
+
+**The right answer** is for the cross to follow the field that's under the pointer. README.md says that it counts a press on the field that you're pointing at. It comes right as soon as the mouse moves.
+
+### More on bug 3
+
+It doesn't need a spare or a wrong cut. On ring 295, with every bale square and on order, the note at 183 s says "The order looks out of reach. Cut any ripe field." Following the hints from there fills the order. That was one game of the 19,980.
+
+    0:b9 1:b8 15:9 16:_ 17:8 18:w7 34:_ 35:b9 36:w5 50:9 51:_ 52:2 53:w3 70:_ 71:4 72:w4 85:_
+    86:b9 101:9 102:_ 103:b9 104:w6 118:9 119:_ 120:o1 132:1 133:_ 134:b1 149:1 150:_ 151:b1
+    152:o2 166:1 167:_ 168:p6 171:o9 174:p2
+
+### For the owner to decide
+
+- **A click on the ladder, or on the near edge of the spare, sets the bale.** The tower can be pressed in the picture, and its target reaches that far. A player who holds a wrong bale and reaches for the spare can spoil the order that way. Neither README.md nor How to play says that the tower can be pressed.
+- **A double click on a ripe field cuts it, and then sows it** with whatever seed is chosen. A held key is kept from doing that, but a second click isn't.
