@@ -1,4 +1,5 @@
 import ./balance { gram_meter }
+import ./games
 
 // A ring with no landmarks, and the same ripe crop in each of these fields.
 fn ring_with(crop: Crop, ripe: [Field]) -> Station {
@@ -199,4 +200,12 @@ test "a collapse leaves the spare lying, but takes one that has just been picked
   if is_picked_up { station.move_spare() }
   expect pass(edit station, 125) == fallen
   expect station.spare == spare and station.hands == :empty
+}
+
+test "no field can be cut for the last bale while there's a spare, which floats instead" {
+  (game, second) = each((games.wheat_left_over, 185), (games.oats_left_over, 134))
+  var station = game.at(second)
+  expect station.fields.plots[0]?.is_ripe() == true
+  expect station.cut(0) fails _
+  expect game.then("{second}:d {second + 1}:_").at(second + 1).is_finished()
 }
