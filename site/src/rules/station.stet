@@ -51,6 +51,8 @@ pub type Station {
   // No bale floats until the stack has reached the hub, and then it goes to the very axis.
   claim if @hands is :released(cargo) { @stack.reaches_hub() and cargo.to == axis }
   claim if @hands is :carrying(cargo) { cargo.to == held_weight(cargo.crop, @stack).at }
+  // The last bale is never in hand beside a spare, whose weight could keep it from ever floating.
+  claim if @stack.reaches_hub() { @hands == :empty or @spare is none }
 
 pub fn Station.new(layout: Layout) -> Station {
   claim result.lots == layout.lots and result.fields == layout.fields
