@@ -9,10 +9,6 @@ It's written in Stet, whose pages are experimental, and has only been tried in C
     stet prove
     stet release        # writes the site to site/dist
 
-## A question for the owner
-
-Should a bale in hand be able to change places with the spare? The spare has weight, as the spec asks, and near the hub it can be more than a full sky makes up for. A player who then cuts a field for the last bale can neither float it nor put it down, and only a collapse frees their hands. A swap would end that, but the ticket says to refuse the move. For now, How to play and the running note say to float the spare.
-
 ## How to play
 
 - **Sow.** Choose oats, barley or wheat (O, B, W), and press a bare field (1 to 9). Oats ripen soonest, barley gains weight fastest, and wheat ends up heaviest.
@@ -30,11 +26,13 @@ There are 999 numbered rings, with their own buildings, standing crops and order
 
 **Put it down** (D) lays the bale that's in your hands on the ground beside the ladder, and frees your hands at once. That's the *spare*, and there's room for one, of any crop. With empty hands the same button picks it up. It takes a second to reach you, and from the press it's like any bale that you've cut. The move is refused, with the reason, if there's no bale in your hands or on the ground, if your bale is still on its way, or if you hold one and there's already a spare.
 
+Once the stack is tall enough for the last bale, every cut is refused while there's a spare, and the reason says to pick it up and float it. You can still sow and plow.
+
 The spare is no part of the tower. It doesn't count toward the height, the order, the Tower and Grain figures or the bales raised. It doesn't sway, a collapse leaves it lying there, and using it costs no seal. Every game starts without one. But like everything in the ring, it weighs where it lies, and so draws the pin toward your side.
 
 While the stack is on order, the hints and the running note would rather put a wrong bale down than stack it, and would rather pick up a spare of the next crop than cut another. If either might bring the stack down, they try sowing, plowing or waiting to make it safe. They also pick up the spare when any crop will do. If the stack wouldn't stand with both the spare and the next crop, they say that they're giving up on the order.
 
-Under a tall stack, a spare can keep the ring from ever being steady. The hints then fill the sky with wheat, and offer a gamble: set the bale as the stack swings upright. After one wrong cut at a random height, about a third of games come to that. If it's the last bale that can't float, their gamble is to plow until the stack falls.
+Under a tall stack, a spare can keep the ring from ever being steady. The hints then fill the sky with wheat, and offer a gamble: set the bale as the stack swings upright. After one wrong cut at a random height, about a third of games come to that.
 
 ### Orders, seals and the chart
 
@@ -55,16 +53,17 @@ A ring is *safe to leave* if a cautious check finds that no ripening crop or mov
 | Rule | Proved | Only tested |
 |-|-|-|
 | **From a fresh start, every ring's order can be filled with patient planting, and no bale lost.** | One fixed plan, using only the player's moves, fills any order and floats the last bale, and none falls or misses. It works with any standing crops, and any buildings up to the 100 g that a ring may have. The frame rate doesn't matter, nor how long the farmer takes over a move. The plan starts by plowing every field and never leaves a spare, so it says nothing of a game after a mistake. | That each ring's number gives a layout and an order, and that the page keeps the game's time. |
-| **A hint that isn't a gamble never loses a bale.** | Make each hinted move while it shows, at any pace, and decline every gamble: no bale then falls, misses or lands crooked. That holds from any fresh start, and after mistakes from the first hint that isn't a gamble. A hint is a gamble just when the ring wouldn't be safe to leave after it, or it's a last resort: to time a bale, or to bring the stack down. | That the hints get you anywhere. From a fresh start they fill the order with no gamble, on all 999 rings at three paces, and on generated layouts, orders and paces. After mistakes they finish, if you take their gambles. On a stack that they built, they still fill the order after one wrong cut, if you can time a bale to 5 mm. |
+| **A hint that isn't a gamble never loses a bale.** | Make each hinted move while it shows, at any pace, and decline every gamble: no bale then falls, misses or lands crooked. That holds from any fresh start, and after mistakes from the first hint that isn't a gamble. A hint is a gamble just when the ring wouldn't be safe to leave after it, or it's to time a bale. | That the hints get you anywhere. From a fresh start they fill the order with no gamble, on all 999 rings at three paces, and on generated layouts, orders and paces. After mistakes they finish, if you take their gambles. On a stack that they built, they still fill the order after one wrong cut, if you can time a bale to 5 mm. |
 | **A bale that's put down stays there until it's picked up, and comes back as one bale of the same crop.** | No other move, wait or collapse disturbs it. Putting it down or picking it up is refused just in the cases listed under The spare, or once the tower is finished. Neither changes a field, a stacked bale or the ring's total weight. The spare weighs on the floor beside the ladder, and takes a whole second to come back. A new game has none. | That D and the button make the move, and the button's words. That the spare is drawn there, and is left out of the figures, the bales lost and the seals. |
-| **The hints use the spare for the order.** | They put down only a wrong bale, while the stack is on order. With empty hands, they pick up a spare of the next crop whenever the ring would then be safe to leave. They offer a last resort only when you hold a bale and there's a spare. | That they do put a wrong bale down before they'd stack it. When they give up on the order or offer a last resort is a rule of thumb, and there may still be a better way (see REVIEWS.md). |
+| **Once the stack is tall enough for the last bale, you never have both a bale in your hands and a spare.** | That holds after every move, wait and collapse, and counts a bale that's still on its way. | The reason that's given for the refused cut, and that the spare can then be floated. |
+| **The hints use the spare for the order.** | They put down only a wrong bale, while the stack is on order. With empty hands, they pick up a spare of the next crop whenever the ring would then be safe to leave. They offer to time a bale only when you hold a bale and there's a spare. | That they do put a wrong bale down before they'd stack it. When they give up on the order or offer to time a bale is a rule of thumb, and there may still be a better way (see REVIEWS.md). |
 | **A stack is on order just while every bale in it matches.** | The game rightly tells whether the stack is on order, which crop is next, and which is the lowest wrong bale. An order ends with its first bale to reach 30 courses. A field is wanted just when it's ripe with the next crop, the stack is on order and your hands are empty. | That the 999 orders all differ and have all three crops, which is checked for every one. The order's card, the stars and the outlines. |
 | **A ring shows only seals that one finished game earned, and never loses any.** | A finished stack earns one, two or three seals as described above, given the bales lost and whether a hint was asked for. Recording a game raises its ring to that game's seals if they're more, and changes no other ring's. | That the page counts the lost bales and the hints, and records the game. That the browser keeps the seals, that the chart shows them, and their total. |
 | **The brass pin marks the true center of mass.** | The game's list of all the weights in the ring balances on the pin, to a micrometer along each axis. | That the list has each thing where it's drawn, that the stack's sway is added in, and that the pin is drawn there. |
 | **The wobble comes from where the weight really sits.** | The load that sways and strains the stack is the sum of the same weights that place the pin. The ring is steady just when their center is in the small circle. | The lope and the sway that are worked out from the pin and the load. They're zero in a balanced ring, and nothing in them is random. |
 | **A pin that's further out makes a wider lope.** | The swing grows with every micrometer that the pin moves out, and stays under 90 mm. It equals the pin's distance up to 60 mm, and is at least 70 mm once the pin is 120 mm out. | That the ring is drawn with that swing, in the right direction and with no jump, and that it holds still for less motion. |
 | **A field gains weight as it ripens.** | Seed weighs nothing, and a crop gets heavier in every frame until its time is up and it's ripe. | The weights and times on the page. |
-| **Cutting moves that weight to your side.** | A field can be cut just when it's ripe and your hands are empty. The cut itself changes neither the total weight nor the balance. The bale starts at that field, and is bound for just above the middle of the stack. When it's stacked, its weight comes down by the gap that it was held at, and moves aside by its slip. | That the bale is drawn where its weight is. |
+| **Cutting moves that weight to your side.** | A field can be cut just when it's ripe, your hands are empty, and there's no spare beside a stack that's tall enough for the last bale. The cut itself changes neither the total weight nor the balance. The bale starts at that field, and is bound for just above the middle of the stack. When it's stacked, its weight comes down by the gap that it was held at, and moves aside by its slip. | That the bale is drawn where its weight is. |
 | **A move changes only what it's about.** | A move is refused just when its rule says so, and then changes nothing. Sowing and plowing change only one field, cutting only one field and your hands, and setting a bale only your hands and the stack. A plow takes away just that crop's weight. A miss takes away just that bale's, and leaves the stack as it was. | That a press or a key makes the right move, and the reason that's given for a refusal. |
 | **No bale rests on thin air.** | In any stack, each bale's center is over the bale beneath it, going by where they landed. A hasty bale comes down as far aside as the stack has swung, in whole millimeters, and stays on just when it's within 36 mm of the stack's middle and 46 mm of the bale beneath. | How far the stack has swung, and that a miss is drawn falling. |
 | **Strain builds outside the dashed circle, and drains inside it.** | In each frame, strain grows by the frame's length just when there's an unfinished stack and the center of mass ends up outside the circle. Otherwise it drains as fast. Making a stack taller or more crooked never lets it stand more imbalance. | The circles' sizes, and that the canvas and the gauge draw them where the rules have them. |

@@ -1,8 +1,10 @@
 import test_tabs { BrowserTab, TestColor, css, wait }
 import ./helpers {
-  Play, charted, open_game, play_by_hints, replay, stack_in_haste, warmth, windows,
+  Play, charted, note, open_game, play_keys, play_by_hints, replay, stack_in_haste, tags, warmth,
+  windows,
 }
 import ./rules/advice { advise }
+import ./rules/games { Game }
 import ./rules/layout { Layout }
 import ./rules/order { Order }
 import ./rules/station { Station }
@@ -95,7 +97,7 @@ fn plays_from(take station: Station) -> List<Play> {
       :set_bale => Play { keys: "space" }
       :put_down | :pick_up => Play { keys: "d" }
       :wait(_) | :admire => Play { keys: "", pause: 1 }
-      :time_bale | :bring_down(_) => panic("these games leave no spare lying")
+      :time_bale => panic("these games leave no spare lying")
     }
 
     station = step.taken_on(station)
@@ -172,4 +174,29 @@ test "a quicker game that's off order sets the best time, and takes no seal away
   expect_the_cards_to_fit(tab)
   tab.click("Ring 1")
   expect charted(tab, 1) == ("3 seals", "3:00")
+}
+
+// Comes to the game's ring by a click on this button, which keeps the focus, and plays it.
+fn open_and_play(played: Game, button: Str) -> BrowserTab {
+  tab = open_game()
+  before = if button == "Next ring" { played.ring - 1 } else { played.ring }
+  tab.store(:local, "harvest-tower", "\{\"ring\":{before},\"best_times\":[]}")
+  tab.reload()
+  tab.click(button)
+  play_keys(tab, played.moves)
+  tab
+}
+
+test "a cut for the last bale is refused beside a spare, which then floats for three seals" {
+  set_time_limit(10m)
+  (played, second, time, raised) =
+    each((games.wheat_left_over, 185, "3:06", "11"), (games.oats_left_over, 134, "2:15", "10"))
+  tab = open_and_play(played, "Start over")
+  before = tags(tab)
+  tab.press("1")
+  expect note(tab) == "You need no more bales. Pick up the spare, and float it."
+  expect tags(tab) == before and before[0].starts_with("Cut") and tab.is_disabled("Let it go")
+  play_keys(tab, "{second}:d {second + 1}:_", from: second)
+  wait(4s)
+  expect tab.texts(css(".ending dd")) == [time, raised, "0"] and award(tab)[0] == "3 seals"
 }

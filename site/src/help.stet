@@ -45,7 +45,8 @@ pub view Help() {
         <b>"Keep a spare. "</b>
         "If you cut the wrong crop, put the bale down, and pick it up when it’s wanted. There’s "
         "room for one, and it costs no seal. It still weighs on your side, and can keep a tall "
-        "stack from steadying, so if it’s left at the end, float it in place of cutting another."
+        "stack from steadying. If it’s still there when the stack is tall enough for the last bale, "
+        "no field can be cut: pick up the spare, and float it."
       </p>
       <p>
         <b>"Earn seals. "</b>

@@ -1,4 +1,5 @@
 import test_tabs { BrowserTab, css, open_blank_tab, wait }
+import ./rules/games { presses }
 
 // Opens the page at four frames a second. The window is small unless a test needs more, since it's
 // painted in software.
@@ -122,6 +123,16 @@ pub fn replay(tab: BrowserTab, plays: [Play]) {
   for play in plays {
     for key in play.keys.words() { tab.press(key) }
     wait(1s * play.pause)
+  }
+}
+
+// Presses the keys of a game that's written as in rules/games.tests, from this second on its clock.
+pub fn play_keys(tab: BrowserTab, moves: Str, from: Int = 0) {
+  var now = from
+  for press in presses(moves) {
+    wait(1s * (press.second - now))
+    now = press.second
+    tab.press(if press.key == '_' { "space" } else { "{press.key}" })
   }
 }
 

@@ -67,7 +67,6 @@ pub fn guidance(station: Station, order: Order) -> Text {
   wanted = order.next_crop(station.stack)
   match advice.step {
     :time_bale => "The spare keeps the ring loping. Set the bale as the stack swings upright."
-    :bring_down(_) => "The spare is too heavy for this bale to float. Only a fall frees your hands."
     _ if advice.is_gamble and is_safe_to_leave(station) =>
       "Waiting won’t help. You may have to risk some bales."
     _ if advice.is_gamble => "The pin may cross the dashed circle, even if you only wait."
@@ -119,7 +118,6 @@ pub fn hint(station: Station, order: Order, is_plowing: Bool = false) -> Text {
     :put_down => "Put the bale down"
     :pick_up => "Pick up the spare"
     :time_bale => "Set the bale as the stack swings upright"
-    :bring_down(field) => "{move(:plow(field))} to free your hands"
     :wait(_) if advice.is_gamble => "Wait"
     :wait(_) | :admire => "There’s nothing to do but wait"
   }
@@ -141,6 +139,7 @@ pub table refusal(reason: Refusal) -> Str {
   :field_bare      => "That field is bare."
   :not_ripe        => "That field isn’t ripe yet."
   :hands_full      => "Your hands are full. Set this bale first."
+  :spare_is_last   => "You need no more bales. Pick up the spare, and float it."
   :no_bale         => "You have no bale in your hands yet."
   :nothing_to_move => "There’s no bale in your hands or on the ground."
   :on_its_way      => "Your bale is still on its way."

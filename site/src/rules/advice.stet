@@ -22,8 +22,6 @@ pub type Step =
   | pick_up
   // Set the bale on a loping ring, since the spare's weight leaves no way to steady it.
   | time_bale
-  // Plow until the stack falls, since the spare's weight leaves no way to float the bale in hand.
-  | bring_down(Field)
   // Sow or plow, since the ring won't come right by itself.
   | rebalance(Move)
   // Sow or plow, since it won't be right once the next bale is cut.
@@ -33,13 +31,13 @@ pub type Step =
   | wait(Crop?)
   | admire
 
-// A step is a gamble if the stack might fall after it, or it's a last resort.
+// A step is a gamble if the stack might fall after it, or a bale has to be timed.
 pub data Advice { step: Step, is_gamble: Bool }
 
 pub fn advise(station: Station, order: Order) -> Advice {
   spec is_safe = is_safe_to_leave(result.step.taken_on(station))
-  claim result.is_gamble == (result.step.is_last_resort() or not is_safe)
-  claim if result.step.is_last_resort() { station.spare is not none and station.hands.is_holding() }
+  claim result.is_gamble == (result.step == :time_bale or not is_safe)
+  claim if result.step == :time_bale { station.spare is not none and station.hands.is_holding() }
   claim if result.step == :set_bale { would_land_square(station) }
 
   // Only a wrong bale is put down, and a spare of the next crop is picked up whenever that's safe.
@@ -56,7 +54,7 @@ pub fn advise(station: Station, order: Order) -> Advice {
   }
 
   step = setting_aside(station, order) else next_step(station, order)
-  Advice { step, is_gamble: step.is_last_resort() or is_rash(station, step) }
+  Advice { step, is_gamble: step == :time_bale or is_rash(station, step) }
 }
 
 fn next_step(station: Station, order: Order) -> Step {
@@ -71,8 +69,6 @@ fn next_step(station: Station, order: Order) -> Step {
   if is_poor and can_pick_up and not is_rash(station, :pick_up) { :pick_up } else { step }
 }
 
-pub fn Step.is_last_resort(self) -> Bool { self is :time_bale | :bring_down(_) }
-
 spec fn Step.is_fieldwork(self) -> Bool {
   self is :rebalance(_) | :prepare(_) | :supply(_) | :wait(_)
 }
@@ -81,7 +77,7 @@ spec fn Step.is_fieldwork(self) -> Bool {
 spec fn Step.suits(self, station: Station) -> Bool {
   match self {
     :set_bale => would_land_square(station)
-    :time_bale | :bring_down(_) => station.spare is not none and station.hands.is_holding()
+    :time_bale => station.spare is not none and station.hands.is_holding()
     :put_down => false
     else => true
   }
@@ -95,7 +91,6 @@ spec fn would_land_square(station: Station) -> Bool {
 pub fn Step.taken_on(self, take station: Station) -> Station {
   match self {
     :set_bale | :time_bale => _ = station.place() catch _ {}
-    :bring_down(field) => station.plow(field) catch _ {}
     :put_down | :pick_up => station.move_spare() catch _ {}
     :rebalance(move) | :prepare(move) | :supply(move) => move.make(edit station) catch _ {}
     :wait(_) | :admire => {}
@@ -152,7 +147,7 @@ fn picking_up(station: Station, order: Order) -> Step? {
     if could_stand(station, wanted) { return none }
   }
 
-  // With the spare on the ground, another bale might never float.
+  // No other bale can be cut to float in its place.
   step = once_safe(station, :pick_up)
   if step is none and station.stack.reaches_hub() { Step.pick_up } else { step }
 }
@@ -255,21 +250,11 @@ fn toward_hub(station: Station) -> Step {
 
   // An idea only looks to where the weight ends up, but the stack has to stand until it gets there.
   idea = best_idea(station)
-  if idea is :bring_down(_) or not is_rash(station, idea) {
-    idea
-  } else {
-    safer_idea(station) else idea
-  }
+  if is_rash(station, idea) { safer_idea(station) else idea } else { idea }
 }
 
 // What's left to do with a bale in hand, if no planting can make up for the stack and the spare.
 fn outweighed(station: Station) -> Step {
-  if station.stack.reaches_hub() {
-    heaviest = fields_where(station, plot => plot is not none)
-      .max_by(field => station.fields.weight(field).load().moment_y)
-    return if heaviest is some(field) { :bring_down(field) } else { :wait(none) }
-  }
-
   // The heavier the sky, the easier the stack is to catch, and the more it will stand.
   for field in 1..field_count - 1 {
     plot = station.fields.plots[field]

@@ -4,6 +4,7 @@ import ./crops { Frame }
 import ./fields { Fields }
 import ./layout { Layout, Lots }
 import ./logbook { RingNumber, last_ring }
+import ./station { Refusal }
 
 data Mishaps { fallen: Int = 0, gambles: Int = 0 }
 
@@ -46,7 +47,6 @@ fn obey(advice: Advice, edit station: Station) {
       while station.hands.is_holding() and station.sway().abs() > 5.0 { _ = station.advance(20) }
       if station.hands.is_holding() { _ = station.place() }
     }
-    :bring_down(field) => station.plow(field)
     :put_down | :pick_up => {
       station.move_spare()
       expect (station.hands == :empty) == (advice.step == :put_down)
@@ -336,35 +336,22 @@ test "if the spare keeps the ring from steadying, the hints offer to time the ba
   expect order.progress(station.stack) == :complete
 }
 
-test "if the spare keeps the last bale from floating, the hints offer to bring the stack down" {
-  order = Order.numbered(1)
-  var station = with_barley_to_spare()
-  build_to(edit station, order, 30)
-  station.cut(8)
-  commit(edit station, :dawdle(4))
-  expect words.guidance(station, order)
-    == "The spare is too heavy for this bale to float. Only a fall frees your hands."
-  expect words.hint(station, order)
-    == "Plow field 5 under to free your hands, though it may cost you some bales."
-  expect follow_advice(edit station, order, every_few_frames(1)).fallen > 0
-  expect station.is_finished() and order.progress(station.stack) == :complete
-}
-
-// A plow that's rash here is meant to be, so no safer step may take its place.
-test "following the advice finishes a ring whose last bale was cut with a spare still lying" {
+test "after a last cut is refused for a spare that's still lying, the hints float that spare" {
   set_time_limit(5m)
-  var stuck = 0
+  var refused = 0
   for ring in 1..=300 {
     order = Order.numbered(ring)
     var station = after_a_wrong_cut(ring, 24)
     build_to(edit station, order, 30)
-    station.cut(ripe_fields(station).first() else continue)
-    if is_outweighed(station) { stuck += 1 }
+    field = ripe_fields(station).first() else continue
+    if station.spare is none { continue }
+    expect station.cut(field) fails Refusal.spare_is_last
+    refused += 1
     _ = follow_advice(edit station, order, every_few_frames(4))
-    expect station.is_finished()
+    expect station.is_finished() and order.progress(station.stack) == :complete
   }
 
-  expect stuck > 100
+  expect refused > 100
 }
 
 test "the hints say so before they stack a spare that a crooked stack won't stand beside" {

@@ -60,7 +60,7 @@ fn take_hint(edit station: Station, order: Order) -> Landing? {
     :put_down | :pick_up => station.move_spare() catch _ {}
     :rebalance(move) | :prepare(move) | :supply(move) => move.make(edit station) catch _ {}
     :wait(_) | :admire => {}
-    :time_bale | :bring_down(_) => panic("a last resort is always a gamble")
+    :time_bale => panic("timing a bale is always a gamble")
   }
 
   landing

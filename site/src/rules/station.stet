@@ -24,6 +24,7 @@ pub type Refusal =
   | field_bare
   | not_ripe
   | hands_full
+  | spare_is_last
   | no_bale
   | nothing_to_move
   | on_its_way
@@ -167,8 +168,9 @@ pub fn Station.plow(edit self, field: Field) {
 }
 
 pub fn Station.cut(edit self, field: Field) {
-  claim succeeds
-    == (old @hands == :empty and old @fields.plots[field] is some(crop) and crop.is_ripe())
+  spec is_ripe = old @fields.plots[field] is some(crop) and crop.is_ripe()
+  spec has_last_bale = old (@stack.reaches_hub() and @spare is not none)
+  claim succeeds == (is_ripe and old @hands == :empty and not has_last_bale)
   claim if fails { identical(self, old self) } else { @fields.plots[field] is none }
   claim identical(self, Station { ..old self, fields: @fields, hands: @hands })
   claim keeps_other_fields(@fields, old @fields, field)
@@ -193,6 +195,7 @@ pub fn Station.cut(edit self, field: Field) {
 
   if @is_finished() { fail Refusal.finished }
   planting = @fields.plots[field] else fail Refusal.field_bare
+  if @stack.reaches_hub() and @spare is not none { fail Refusal.spare_is_last }
   if not planting.is_ripe() { fail Refusal.not_ripe }
   if @hands != :empty { fail Refusal.hands_full }
   crop = planting.crop

@@ -206,6 +206,9 @@ test "no field can be cut for the last bale while there's a spare, which floats 
   (game, second) = each((games.wheat_left_over, 185), (games.oats_left_over, 134))
   var station = game.at(second)
   expect station.fields.plots[0]?.is_ripe() == true
-  expect station.cut(0) fails _
+  expect station.cut(0) fails Refusal.spare_is_last
+  station.plow(0)
+  station.sow(0, :oats)
+  expect station.cut(0) fails Refusal.spare_is_last
   expect game.then("{second}:d {second + 1}:_").at(second + 1).is_finished()
 }
