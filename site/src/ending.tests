@@ -200,3 +200,24 @@ test "a cut for the last bale is refused beside a spare, which then floats for t
   wait(4s)
   expect tab.texts(css(".ending dd")) == [time, raised, "0"] and award(tab)[0] == "3 seals"
 }
+
+test "one Space too many, tapped or held, doesn't throw the ending away" {
+  set_time_limit(10m)
+  (button, is_held) = each(("Start over", false), ("Next ring", true))
+  tab = open_and_play(games.wheat_left_over.then("185:d"), button)
+  wait(1s)
+  if is_held { tab.key_down("space") } else { tab.press("space") }
+  wait(250ms)
+  if is_held {
+    tab.key_repeat("space")
+    tab.key_up("space")
+  } else {
+    tab.press("space")
+  }
+
+  wait(7s)
+  expect tab.texts(css(".rings p")) == ["Ring 6 3:06, best 3:06"] and award(tab)[0] == "3 seals"
+  expect tab.color_at(css("#ring"), 370.0, 12.0) == TestColor { r: 236, g: 233, b: 225, a: 255 }
+  tab.press_in("On to ring 7", "enter")
+  expect tab.texts(css(".rings p")) == ["Ring 7 0:00"]
+}
