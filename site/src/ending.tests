@@ -1,7 +1,7 @@
 import test_tabs { BrowserTab, TestColor, css, wait }
 import ./helpers {
-  Play, charted, note, open_game, play_keys, play_by_hints, replay, stack_in_haste, tags, warmth,
-  windows,
+  Play, charted, expect_space_to_press_none_of, note, open_game, play_keys, play_by_hints, replay,
+  stack_in_haste, tags, warmth, windows,
 }
 import ./rules/advice { advise }
 import ./rules/games { Game }
@@ -220,4 +220,18 @@ test "one Space too many, tapped or held, doesn't throw the ending away" {
   expect tab.color_at(css("#ring"), 370.0, 12.0) == TestColor { r: 236, g: 233, b: 225, a: 255 }
   tab.press_in("On to ring 7", "enter")
   expect tab.texts(css(".rings p")) == ["Ring 7 0:00"]
+}
+
+test "no key but Enter takes a finished game off the screen, whichever button has the focus" {
+  set_time_limit(10m)
+  tab = open_and_play(games.oats_left_over.then("134:d 135:_"), "Start over")
+  for key in ["1", "9", "o", "p", "d", "h", "?", "escape"] { tab.press(key) }
+  wait(4s)
+  buttons: List<Text> = [
+    "Previous ring", "Ring 885", "Next ring", "Start over", "How to play", "Mute", "On to ring 886",
+  ]
+  expect_space_to_press_none_of(tab, buttons)
+  expect tab.texts(css(".rings p")) == ["Ring 885 2:15, best 2:15"] and award(tab)[0] == "3 seals"
+  tab.click("On to ring 886")
+  expect tab.texts(css(".rings p")) == ["Ring 886 0:00"]
 }

@@ -136,6 +136,29 @@ pub fn play_keys(tab: BrowserTab, moves: Str, from: Int = 0) {
   }
 }
 
+// Gives each of these buttons the focus, and presses Space in every way: tapped or held, and alone
+// or with another key down. No button may be pressed, so all but the note stays as it was.
+pub fn expect_space_to_press_none_of(tab: BrowserTab, buttons: [Text]) {
+  expect buttons.size == tab.count(css("button:enabled"))
+  before = controls(tab)
+  for button in buttons {
+    tab.focus(button)
+    tab.key_down("space")
+    tab.key_repeat("space")
+    tab.key_up("space")
+    for keys in ["space", "shift+space", "ctrl+space", "alt+space", "meta+space"] {
+      tab.press(keys)
+    }
+
+    expect controls(tab) == before and tab.is_focused(button)
+  }
+}
+
+// The words of every button, of those that are down, of the clock and of any dialog.
+fn controls(tab: BrowserTab) -> List<Text> {
+  tab.texts(css("button, .rings, dialog")) + tab.texts(css("[aria-pressed=true]"))
+}
+
 // How much more red than blue the canvas has near a point. One pixel alone might be a pencil line.
 pub fn warmth(tab: BrowserTab, x: F64, y: F64) -> Int {
   var total = 0

@@ -1,5 +1,5 @@
-import test_tabs { role, wait }
-import ./helpers { fetch, figures, note, open_game, tags }
+import test_tabs { css, role, wait }
+import ./helpers { expect_space_to_press_none_of, fetch, field, figures, note, open_game, tags }
 
 with test_tabs
 
@@ -21,6 +21,20 @@ test "Space sets the bale, and doesn't also press the field that was just clicke
   tab.press("space")
   expect figures(tab)[2] == "60 g" and tags(tab)[0] == "Sow"
   expect note(tab) == "You have no bale in your hands yet."
+}
+
+test "Space presses no button outside a dialog, but still presses one inside" {
+  set_time_limit(2m)
+  tab = open_game()
+  wait(1s)
+  menu: List<Text> = ["Ring 1", "Next ring", "Hint", "Start over", "How to play", "Mute"]
+  tools: List<Text> = [
+    css("#seed-oats"), css("#seed-barley"), css("#seed-wheat"), css("#plow"), "Put it down",
+  ]
+  expect_space_to_press_none_of(tab, menu + tools + List.filled_by(9, i => field(i + 1)))
+  tab.press("?")
+  tab.press_in("Back to the fields", "space")
+  expect not tab.is_visible(role(:dialog, "How to play"))
 }
 
 test "a key that's held down works its field once" {
