@@ -18,7 +18,7 @@ It's written in Stet, whose pages are experimental, and has only been tried in C
 
 The plow (P) clears one field, and Hint (H) names a good move. After mistakes it may find no safe one, not even waiting. It then offers a *gamble*, and says that it may cost you some bales. While the stack is giving way, the warning shows in its place, and the hints don't search for moves that would save it. A hint holds only while it shows: following every one a second late still filled all 999 orders and lost no bale, but ten bales landed crooked, and 23 did at two seconds.
 
-Space always sets the bale, so press Enter for a button that has the focus. The gauge enlarges the hub, and its cross shows where the pin will be once everything is ripe, counting a press on the field that you're pointing at or have reached by Tab.
+Outside a dialog, Space only sets the bale and never presses a button, even once the tower is finished. So press Enter for a button that has the focus. The gauge enlarges the hub, and its cross shows where the pin will be once everything is ripe, counting a press on the field that you're pointing at or have reached by Tab.
 
 There are 999 numbered rings, with their own buildings, standing crops and orders. The browser keeps your ring, your seals, your best times and whether the sound is muted, but not a game in progress. So once you've made a move, the page asks before you leave the game or reload. A crash, or a phone that discards the tab, still loses it. Time stops while a dialog is open or the tab is hidden. If you've asked for less motion, the ring and the stars hold still.
 
@@ -69,6 +69,7 @@ A ring is *safe to leave* if a cautious check finds that no ripening crop or mov
 | **Strain builds outside the dashed circle, and drains inside it.** | In each frame, strain grows by the frame's length just when there's an unfinished stack and the center of mass ends up outside the circle. Otherwise it drains as fast. Making a stack taller or more crooked never lets it stand more imbalance. | The circles' sizes, and that the canvas and the gauge draw them where the rules have them. |
 | **A collapse takes away just what's seen to fall.** | It comes just when strain reaches its limit. What falls is the top third of the bales, rounded up, and any in hand, each from where it was. The ring loses exactly that weight, and the strain starts again from nothing. | That the limit is four seconds, and that those bales are drawn falling and counted as lost. |
 | **Higher bales press more gently, and the last one floats.** | Of two bales of one crop, the higher presses less. Of two different crops, that holds gram for gram. A bale floats only once the stack is tall enough and the ring is steady, and it's then bound for the very axis. | The percentages beside the bales, and the view drawing back. |
+| **A finished game stays on the screen until you choose to leave it.** | A finished tower is never overstrained, and no wait unfinishes it. | That no key but Enter leaves it. Space is tried on every button outside a dialog: tapped, held, and with Shift, Ctrl, Alt or Meta. |
 | **A steady ring is safe while it stays steady.** | On a steady ring, a bale lands square and no strain builds. Crops that are still growing can unsteady it. A finished game stays finished. | That haste does bring crooked bales, misses and collapses. |
 | **The chart takes any whole number from 1 to 999, and no other.** | Typed text is accepted just when it reads as such a number, and that's the ring that it gives. | The reasons for a refusal. That time stops and no key makes a move while the chart is open, and that it works by mouse, touch or keyboard. |
 | **A best time is only ever beaten.** | Recording a time keeps that ring's lower one, and changes nothing else in the logbook. | That the page records the game's time, and that the browser keeps it. |

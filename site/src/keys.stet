@@ -37,7 +37,11 @@ var listener = shortcuts.Listener()
 
 pub fn press(event: KeyEvent) {
   // A dialog keeps its keys to itself, but not if the focus has been lost with a row of the chart.
-  if game.finish is not none or game.is_paused { return }
+  if game.is_paused { return }
+
+  // The browser would press whichever button has the focus, which may be Start over.
+  if event.key == " " { event.prevent_default() }
+  if game.finish is not none { return }
   chosen = @listener.press(event, commands) else return
 
   // A key that's held down would otherwise cut a field and sow it again.
