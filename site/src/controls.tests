@@ -1,6 +1,6 @@
 import test_tabs { BrowserTab, css, wait }
 import ./helpers {
-  fetch, figures, marked, note, open_game, press_and_wait, progress, tags, windows,
+  fetch, figures, marked, note, open_game, play_keys, press_and_wait, progress, tags, windows,
 }
 
 with test_tabs
@@ -28,6 +28,15 @@ test "a wrong bale is put down, and lies there while the right one is stacked" {
   tab.press("space")
   expect progress(tab) == "On order: 1 of 10 stacked. Oats are next."
   expect figures(tab)[2] == "60 g" and spare_button(tab) == "Pick up the barley"
+}
+
+test "a press on the field that was meant doesn't say to stack the wrong bale that's in hand" {
+  set_time_limit(2m)
+  tab = open_game()
+  play_keys(tab, "9:5 10:1")
+  expect note(tab) == "Your hands are full. Put this bale down first."
+  play_keys(tab, "10:d1 11:_", from: 10)
+  expect progress(tab) == "On order: 1 of 10 stacked. Oats are next."
 }
 
 test "D needs a bale that has arrived, and does nothing while a dialog is open" {
