@@ -505,6 +505,49 @@ fn expect_a_true_note(station: Station, order: Order) {
   }
 }
 
+test "no refusal says to set a bale that would spoil the order, if there's room to put it down" {
+  set_time_limit(5m)
+  var told = 0
+  for ring in 1..=last_ring {
+    order = Order.numbered(ring)
+    var station = after_orderly_haste(ring, 10 + ring % 60)
+    wanted = order.next_crop(station.stack) else continue
+    wrong = ripe_fields(station).filter(field => not order.wants_cut(station, field))
+    station.cut(wrong.first() else continue)
+
+    // It's tried both on its way, and once it has arrived.
+    for _ in 0..2 {
+      if station.hands == :empty or order.next_crop(station.stack) != wanted { break }
+      for reason in refusals(station) {
+        said = words.refusal(reason).lower_ascii()
+        expect not said.contains("set ") and not said.contains("let ")
+        if said.starts_with("your hands are full") { told += 1 }
+      }
+
+      commit(edit station, :dawdle(4))
+    }
+  }
+
+  expect told > 1000
+}
+
+// The reason for each move that would be refused now.
+fn refusals(station: Station) -> List<Refusal> {
+  var reasons = List<Refusal>(), tried = copy station
+  _ = tried.place() catch reason { reasons.push(reason) }
+  var blunders: List<Blunder> = [:move_spare]
+  for field in 0..field_count {
+    blunders.extend([:work(:sow(field, :oats)), :work(:cut(field)), :work(:plow(field))])
+  }
+
+  for blunder in blunders {
+    tried = copy station
+    commit(edit tried, blunder) catch reason { reasons.push(reason) }
+  }
+
+  reasons
+}
+
 // In half a minute, every crop has ripened and any strain has had time to tell.
 fn falls_if_left(take station: Station) -> Bool {
   for _ in 0..4 * 30 {
