@@ -10,7 +10,7 @@ import ./rules/logbook { Logbook, RingNumber }
 import ./rules/moves { Move, Tool }
 import ./rules/order { Order }
 import ./rules/seals { Sealbook, Seals, earned }
-import ./rules/station { Station }
+import ./rules/station { Refusal, Station }
 import ./sound
 import ./words
 
@@ -81,6 +81,8 @@ action post(notice: Notice?) {
 
 fn remark(text: Text?) { post(text.map(said => Notice.remark(said))) }
 
+fn refuse(reason: Refusal) { remark(words.refusal(reason, @station, @order)) }
+
 pub fn start(number: RingNumber) {
   @ring = number
   @station = Station(Layout.numbered(number))
@@ -125,7 +127,7 @@ pub fn work(field: Field) {
   // The plow is put away after each use, so that it isn't taken to a ripe field by mistake.
   @is_plowing = false
   move.make(edit @station) catch reason {
-    remark(words.refusal(reason))
+    refuse(reason)
     return
   }
 
@@ -137,7 +139,7 @@ pub fn work(field: Field) {
 
 pub fn set_bale() {
   landing = @station.place() catch reason {
-    remark(words.refusal(reason))
+    refuse(reason)
     return
   }
 
@@ -152,7 +154,7 @@ pub fn set_bale() {
 
 pub fn move_spare() {
   @station.move_spare() catch reason {
-    remark(words.refusal(reason))
+    refuse(reason)
     return
   }
 

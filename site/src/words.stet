@@ -1,5 +1,5 @@
 // What the page says about the game.
-import ./rules/advice { advise }
+import ./rules/advice { Advice, advise, can_set_aside }
 import ./rules/balance { Side, gram }
 import ./rules/fields { Field }
 import ./rules/logbook { BadNumber, last_ring }
@@ -134,18 +134,23 @@ fn move(chosen: Move) -> Text {
   }
 }
 
-pub table refusal(reason: Refusal) -> Str {
-  :field_in_use    => "Something is growing there already."
-  :field_bare      => "That field is bare."
-  :not_ripe        => "That field isn’t ripe yet."
-  :hands_full      => "Your hands are full. Set this bale first."
-  :spare_is_last   => "You need no more bales. Pick up the spare, and float it."
-  :no_bale         => "You have no bale in your hands yet."
-  :nothing_to_move => "There’s no bale in your hands or on the ground."
-  :on_its_way      => "Your bale is still on its way."
-  :spare_in_place  => "There’s already a spare on the ground."
-  :not_steady      => "The last bale would drift off. Wait until the pin is in the small circle."
-  :finished        => "The tower is finished."
+pub fn refusal(reason: Refusal, station: Station, order: Order) -> Text {
+  match reason {
+    :field_in_use => "Something is growing there already."
+    :field_bare => "That field is bare."
+    :not_ripe => "That field isn’t ripe yet."
+    :hands_full if not can_set_aside(station, order) => "Your hands are full. Set this bale first."
+    :hands_full if advise(station, order) == Advice { step: :put_down, is_gamble: false } =>
+      "Your hands are full. Put this bale down first."
+    :hands_full => "Your hands are full, with a bale that isn’t the next crop."
+    :spare_is_last => "You need no more bales. Pick up the spare, and float it."
+    :no_bale => "You have no bale in your hands yet."
+    :nothing_to_move => "There’s no bale in your hands or on the ground."
+    :on_its_way => "Your bale is still on its way."
+    :spare_in_place => "There’s already a spare on the ground."
+    :not_steady => "The last bale would drift off. Wait until the pin is in the small circle."
+    :finished => "The tower is finished."
+  }
 }
 
 pub table bad_number(reason: BadNumber) -> Text {

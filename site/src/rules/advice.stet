@@ -114,7 +114,7 @@ pub fn Step.abandons(self, order: Order, station: Station) -> Bool {
 }
 
 // Whether the farmer's bale would spoil the order, and there's room for it on the ground.
-fn can_set_aside(station: Station, order: Order) -> Bool {
+pub fn can_set_aside(station: Station, order: Order) -> Bool {
   station.spare is none
     and station.hands is :carrying(cargo)
     and order.next_crop(station.stack) is some(wanted)

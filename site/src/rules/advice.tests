@@ -213,12 +213,15 @@ test "a wrong bale is put down if there's room, and is otherwise set like any ot
   var station = Station(Layout.numbered(1))
   station.cut(0)
   expect words.guidance(station, order) == "Here comes the bale."
+  expect words.refusal(:hands_full, station, order)
+    == "Your hands are full, with a bale that isn’t the next crop."
   commit(edit station, :dawdle(4))
   expect words.guidance(station, order) == "That isn’t the next crop. Put the bale down."
   station.move_spare()
   station.cut(8)
   commit(edit station, :dawdle(4))
   expect words.hint(station, order) == "Let go of the bale now."
+  expect words.refusal(:hands_full, station, order) == "Your hands are full. Set this bale first."
 
   // The stack is now off order, so any crop will do.
   _ = station.place()
@@ -519,7 +522,7 @@ test "no refusal says to set a bale that would spoil the order, if there's room 
     for _ in 0..2 {
       if station.hands == :empty or order.next_crop(station.stack) != wanted { break }
       for reason in refusals(station) {
-        said = words.refusal(reason).lower_ascii()
+        said = words.refusal(reason, station, order).lower_ascii()
         expect not said.contains("set ") and not said.contains("let ")
         if said.starts_with("your hands are full") { told += 1 }
       }
