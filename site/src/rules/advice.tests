@@ -2,6 +2,7 @@ import random
 import ../words
 import ./crops { Frame }
 import ./fields { Fields }
+import ./games
 import ./layout { Layout, Lots }
 import ./logbook { RingNumber, last_ring }
 import ./station { Refusal }
@@ -380,6 +381,28 @@ test "the hints make room for the crop that's wanted, and leave the ripe ones th
   obey(advise(station, order), edit station)
   expect words.guidance(station, order) == "Sow wheat for your next bale."
   expect words.hint(station, order) == "Sow wheat in field 9."
+}
+
+test "the hints sow or wait, where plowing first would bring the stack down" {
+  (game, second, hint, guidance) = each(
+    (
+      games.two_bare_fields,
+      158,
+      "Sow oats in field 7.",
+      "Sow a field on the right, to draw the pin toward the hub.",
+    ),
+    (
+      games.green_wheat,
+      143,
+      "Wait, though it may cost you some bales.",
+      "It may be close, but wait for the wheat to catch up.",
+    ),
+  )
+  var station = game.at(second)
+  expect words.hint(station, game.order()) == hint
+  expect words.guidance(station, game.order()) == guidance
+  expect follow_advice(edit station, game.order(), every_few_frames(each(1, 4, 20))).fallen == 0
+  expect station.is_finished() and game.order().progress(station.stack) == :complete
 }
 
 test "a hint says so if its move is a gamble" {

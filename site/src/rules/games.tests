@@ -27,6 +27,24 @@ pub const oats_left_over = Game {
     """,
 }
 
+// At 158 s the farmer holds barley under a light sky, and fields 1 and 7 are bare.
+pub const two_bare_fields = Game {
+  ring: 866,
+  moves: """
+    3:4 4:_ 5:b1 20:1 21:_ 22:5 23:w5 24:w4 42:_ 43:w3 44:b7 47:5 48:b5 57:_ 58:4 59:w4 82:_
+    83:7 84:w7 85:o8 108:_ 109:5 110:w5 111:o2 129:_ 130:p4o4 134:w9 135:p7 142:b1 157:1
+    """,
+}
+
+// At 143 s the farmer holds oats, and has just sown two fields of wheat.
+pub const green_wheat = Game {
+  ring: 693,
+  moves: """
+    19:2 20:_ 21:w9 22:w6 45:9 46:_ 47:b1 48:w7 49:w2 62:1 63:_ 64:4 65:b4 71:_ 72:7 73:w7
+    74:o8 97:_ 98:7 99:w7 100:w3 121:_ 122:p6p3 129:o6 139:8 141:w3 142:w8
+    """,
+}
+
 pub fn Game.then(self, moves: Str) -> Game { Game { ring: @ring, moves: "{@moves} {moves}" } }
 
 pub fn Game.order(self) -> Order { Order.numbered(@ring) }
