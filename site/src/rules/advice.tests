@@ -5,7 +5,7 @@ import ./fields { Fields }
 import ./games
 import ./layout { Layout, Lots }
 import ./logbook { RingNumber, last_ring }
-import ./station { Refusal }
+import ./station { Refusal, drawn_position }
 
 data Mishaps { fallen: Int = 0, gambles: Int = 0 }
 
@@ -404,6 +404,67 @@ test "the hints sow or wait, where plowing first would bring the stack down" {
   expect follow_advice(edit station, game.order(), every_few_frames(each(1, 4, 20))).fallen == 0
   expect station.is_finished() and game.order().progress(station.stack) == :complete
 }
+
+// Takes the advice once a second until the tower is finished, and calls `look` before each step.
+fn watch_advice(edit station: Station, order: Order, look: fn(Station)) {
+  while not station.is_finished() {
+    expect station.clock < 30 * 60_000
+    if not station.is_overstrained() {
+      look(station)
+      obey(advise(station, order), edit station)
+    }
+
+    commit(edit station, :dawdle(4))
+  }
+}
+
+test "no hint plows at a risk, if a sowing or a wait would help and leave the stack standing" {
+  set_time_limit(5m)
+  most_slip = each(0, 8)
+  var risks = 0
+  for ring in 1..=last_ring {
+    order = Order.numbered(ring)
+    var station = drawn_position(ring, ring, most_slip)
+    watch_advice(edit station, order, now => {
+      advice = advise(now, order)
+      if advice.is_gamble and words.hint(now, order).starts_with("Plow") {
+        expect gentler_moves(now) == []
+        risks += 1
+      }
+    })
+  }
+
+  expect risks > 100
+}
+
+// Each wait or sowing after which no bale falls, and the ring is the better balanced for it.
+fn gentler_moves(station: Station) -> List<Text> {
+  var found = List<Text>()
+  waited = after_half_a_minute(copy station)
+  is_growing = waited.fields != station.fields
+  if is_growing and not falls_if_left(copy station) and imbalance(waited) < imbalance(station) {
+    found.push("wait")
+  }
+
+  for field in 0..field_count {
+    for crop in Crop.all {
+      var sown = copy station
+      sown.sow(field, crop) catch _ { continue }
+      if falls_if_left(copy sown) { continue }
+      is_better = imbalance(after_half_a_minute(sown)) < imbalance(waited)
+      if is_better or falls_if_left(copy station) { found.push("{crop.name} in field {field + 1}") }
+    }
+  }
+
+  found
+}
+
+fn after_half_a_minute(take station: Station) -> Station {
+  commit(edit station, :dawdle(120))
+  station
+}
+
+fn imbalance(station: Station) -> F64 { moment(station.load()).length() }
 
 test "a hint says so if its move is a gamble" {
   var station = after_haste(1, 40)

@@ -1,5 +1,8 @@
+import random
 import ./balance { gram_meter }
 import ./games
+import ./logbook { RingNumber }
+import ./order { Order }
 
 // A ring with no landmarks, and the same ripe crop in each of these fields.
 fn ring_with(crop: Crop, ripe: [Field]) -> Station {
@@ -220,4 +223,31 @@ test "the last bale can be cut if there's no spare, but not another once it's be
   var station = game.at(230)
   expect station.cut(2) fails Refusal.spare_is_last
   expect game.then("230:do1 233:_").at(233).is_finished()
+}
+
+// A tall stack that's on order, under a sky that was sown at random and only has to hold it up for
+// now. There may be a spare, and a bale on its way. No bale has slipped further than `most_slip`.
+pub fn drawn_position(ring: RingNumber, seed: Int, most_slip: Int) -> Station {
+  var dice = random.new(seed), stack = Stack()
+  height = 16 + dice.below(15)
+  for crop in Order.numbered(ring).crops() {
+    if stack.courses() < height { stack.add(crop, dice.below(2 * most_slip + 1) - most_slip) }
+  }
+
+  loop {
+    var fields = Fields {}
+    for edit plot in fields.plots {
+      crop = Crop.all[dice.below(3)]
+      plot = match dice.below(8) {
+        0 => none
+        1 => Planting { crop, age: dice.below(crop.ripens_in) }
+        else => Planting.ripe(crop)
+      }
+    }
+
+    (lots, spare) = (Layout.numbered(ring).lots, Crop.all.get(dice.below(6)))
+    var station = Station { lots, fields, stack, spare, climbed: stack.courses() * course_height }
+    if dice.below(3) == 0 { station.cut(dice.below(field_count)) catch _ {} }
+    if not station.is_overstrained() { return station }
+  }
 }
