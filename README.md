@@ -16,7 +16,7 @@ It's written in Stet, whose pages are experimental, and has only been tried in C
 - **Set the bale** (Space). While the brass pin is in the small circle, the ring is *steady*, and the bale lands square. Otherwise you have to catch the stack as it swings upright, or the bale lands crooked. It misses if it lands more than 36 mm from the stack's middle, or more than 46 mm from where the bale beneath it landed. The last bale needs a steady ring.
 - **Mind the dashed circle,** which shrinks as the stack gets taller or more crooked. Strain builds while the pin is outside it, and drains while it's inside. At four seconds' worth, the top third of the bales fall, with any that you're holding. You carry on from what's left.
 
-The plow (P) clears one field, and Hint (H) names a good move. After mistakes it may find no safe one, not even waiting. It then offers a *gamble*, and says that it may cost you some bales. While the stack is giving way, the warning shows in its place, and the hints don't search for moves that would save it. A hint holds only while it shows: following every one a second late still filled all 999 orders and lost no bale, but ten bales landed crooked, and 23 did at two seconds.
+The plow (P) clears one field, and Hint (H) names a good move. After mistakes it may find no safe one, not even waiting. It then offers a *gamble*, and says that it may cost you some bales. Before it offers to plow at a risk, it has you wait for a growing crop if the stack would stand, or else sow any bare field that helps the balance and leaves the stack standing. That wait or sowing can be a gamble too, by the cautious check below, and the running note then says that it may be close. It doesn't look for another field that would be safer to plow. While the stack is giving way, the warning shows in its place, and the hints don't search for moves that would save it. A hint holds only while it shows: following every one a second late still filled all 999 orders and lost no bale, but ten bales landed crooked, and 23 did at two seconds.
 
 Outside a dialog, Space only sets the bale and never presses a button, even once the tower is finished. So press Enter for a button that has the focus. The gauge enlarges the hub, and its cross shows where the pin will be once everything is ripe, counting a press on the field that you're pointing at or have reached by Tab.
 
@@ -53,7 +53,7 @@ A ring is *safe to leave* if a cautious check finds that no ripening crop or mov
 | Rule | Proved | Only tested |
 |-|-|-|
 | **From a fresh start, every ring's order can be filled with patient planting, and no bale lost.** | One fixed plan, using only the player's moves, fills any order and floats the last bale, and none falls or misses. It works with any standing crops, and any buildings up to the 100 g that a ring may have. The frame rate doesn't matter, nor how long the farmer takes over a move. The plan starts by plowing every field and never leaves a spare, so it says nothing of a game after a mistake. | That each ring's number gives a layout and an order, and that the page keeps the game's time. |
-| **A hint that isn't a gamble never loses a bale.** | Make each hinted move while it shows, at any pace, and decline every gamble: no bale then falls, misses or lands crooked. That holds from any fresh start, and after mistakes from the first hint that isn't a gamble. A hint is a gamble just when the ring wouldn't be safe to leave after it, or it's to time a bale. | That the hints get you anywhere. From a fresh start they fill the order with no gamble, on all 999 rings at three paces, and on generated layouts, orders and paces. After mistakes they finish, if you take their gambles. On a stack that they built, they still fill the order after one wrong cut, if you can time a bale to 5 mm. |
+| **A hint that isn't a gamble never loses a bale.** | Make each hinted move while it shows, at any pace, and decline every gamble: no bale then falls, misses or lands crooked. That holds from any fresh start, and after mistakes from the first hint that isn't a gamble. A hint is a gamble just when the ring wouldn't be safe to leave after it, or it's to time a bale. | That the hints get you anywhere. From a fresh start they fill the order with no gamble, on all 999 rings at three paces, and on generated layouts, orders and paces. After mistakes they finish, if you take their gambles, and don't plow at a risk where a sowing or a wait would help and leave the stack standing. On a stack that they built, they still fill the order after one wrong cut, if you can time a bale to 5 mm. |
 | **A bale that's put down stays there until it's picked up, and comes back as one bale of the same crop.** | No other move, wait or collapse disturbs it. Putting it down or picking it up is refused just in the cases listed under The spare, or once the tower is finished. Neither changes a field, a stacked bale or the ring's total weight. The spare weighs on the floor beside the ladder, and takes a whole second to come back. A new game has none. | That D and the button make the move, and the button's words. That the spare is drawn there, and is left out of the figures, the bales lost and the seals. |
 | **Once the stack is tall enough for the last bale, you never have both a bale in your hands and a spare.** | That holds after every move, wait and collapse, and counts a bale that's still on its way. | The reason that's given for the refused cut, and that the spare can then be floated. |
 | **The hints use the spare for the order.** | They put down only a wrong bale, while the stack is on order. With empty hands, they pick up a spare of the next crop whenever the ring would then be safe to leave. They offer to time a bale only when you hold a bale and there's a spare. | That they do put a wrong bale down before they'd stack it. When they give up on the order or offer to time a bale is a rule of thumb, and there may still be a better way (see REVIEWS.md). |

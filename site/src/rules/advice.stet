@@ -2,10 +2,12 @@
 import ./balance { Load, gram_meter }
 import ./crops { Crop, Planting, longest_frame }
 import ./fields { Field, field_center, field_count }
-import ./forecast { forecast, forecast_harvest, longest_wait }
+import ./forecast { forecast, forecast_harvest, longest_wait, stands_if_left }
 import ./moves { Move }
 import ./order { Order }
-import ./remedy { could_stand, is_outweighed, remedy, remedy_before_cutting, remedy_by_sowing }
+import ./remedy {
+  could_stand, helpful_sowings, is_outweighed, remedy, remedy_before_cutting, remedy_by_sowing,
+}
 import ./safety { is_safe_to_leave }
 import ./stack { steady_limit }
 import ./station { Station, held_weight }
@@ -53,7 +55,11 @@ pub fn advise(station: Station, order: Order) -> Advice {
     if is_wanted and not is_rash(station, :pick_up) { result.step == :pick_up }
   }
 
-  step = setting_aside(station, order) else next_step(station, order)
+  var step = setting_aside(station, order) else next_step(station, order)
+  if step.move() is some(:plow(_)) and is_rash(station, step) {
+    step = steadying(station) else step
+  }
+
   Advice { step, is_gamble: step == :time_bale or is_rash(station, step) }
 }
 
@@ -67,6 +73,10 @@ fn next_step(station: Station, order: Order) -> Step {
   is_poor = step.abandons(order, station) or is_rash(station, step)
   can_pick_up = station.hands == :empty and station.spare is not none
   if is_poor and can_pick_up and not is_rash(station, :pick_up) { :pick_up } else { step }
+}
+
+fn Step.move(self) -> Move? {
+  if self is :rebalance(move) | :prepare(move) | :supply(move) { move } else { none }
 }
 
 spec fn Step.is_fieldwork(self) -> Bool {
@@ -100,6 +110,24 @@ pub fn Step.taken_on(self, take station: Station) -> Station {
 }
 
 fn is_rash(station: Station, step: Step) -> Bool { not is_safe_to_leave(step.taken_on(station)) }
+
+// A wait or a sowing that leaves the stack standing, to try before a risk that may not. It can be a
+// gamble too, since the check for those is a cautious one.
+fn steadying(station: Station) -> Step? {
+  claim if result is some(chosen) { chosen.is_fieldwork() }
+
+  if waiting(station) is some(step) and stands_if_left(station) { return step }
+  sowings = helpful_sowings(station).map(move => Step.rebalance(move))
+  sowings.first_where(step => not is_rash(station, step))
+    else sowings.first_where(step => stands_if_left(step.taken_on(copy station)))
+}
+
+// A wait, if there's a crop or a bale to wait for.
+fn waiting(station: Station) -> Step? {
+  growing = counterweight(station)
+  is_hauling = station.hands != :empty and not station.hands.is_holding()
+  if growing is not none or is_hauling { Step.wait(growing) } else { none }
+}
 
 // Whether this step fetches another crop than the one that the order wants next, or stacks one that
 // there's room to put down.
@@ -274,9 +302,7 @@ fn safer_idea(station: Station) -> Step? {
 
   // If it's unsafe to wait, it's no safer to sow or to cut.
   if not is_safe_to_leave(station) { return none }
-  growing = counterweight(station)
-  is_hauling = station.hands != :empty and not station.hands.is_holding()
-  if growing is not none or is_hauling { return Step.wait(growing) }
+  if waiting(station) is some(step) { return step }
   if station.hands == :empty { return safe_supply(station) }
 
   // Another counterweight may make it safe to plow.

@@ -437,6 +437,26 @@ test "no hint plows at a risk, if a sowing or a wait would help and leave the st
   expect risks > 100
 }
 
+test "if a sowing is a gamble and yet leaves the stack standing, the note says to sow" {
+  set_time_limit(5m)
+  var sowings = 0
+  for ring in 1..=200 {
+    order = Order.numbered(ring)
+    var station = drawn_position(ring, ring, 0)
+    watch_advice(edit station, order, now => {
+      expect_a_true_note(now, order)
+      advice = advise(now, order)
+      if advice.is_gamble and advice.step.move() is some(:sow(_, _)) {
+        is_told = words.guidance(now, order).starts_with("It may be close, but sow a field")
+        expect is_told == not falls_if_left(advice.step.taken_on(now))
+        if is_told { sowings += 1 }
+      }
+    })
+  }
+
+  expect sowings > 10
+}
+
 // Each wait or sowing after which no bale falls, and the ring is the better balanced for it.
 fn gentler_moves(station: Station) -> List<Text> {
   var found = List<Text>()

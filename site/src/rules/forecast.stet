@@ -1,9 +1,9 @@
 // What the load will be, if the farmer only waits.
 import ./balance { Load }
-import ./crops { Crop, Planting }
+import ./crops { Crop, Planting, longest_frame }
 import ./fields { Field, Fields }
 import ./hands { Cargo, trip_time }
-import ./station { Station, held_weight }
+import ./station { Station, endurance, held_weight }
 
 // By then, every crop is ripe.
 pub const longest_wait = Crop.wheat.ripens_in
@@ -24,6 +24,16 @@ pub fn forecast_harvest(station: Station, field: Field) -> Load {
   var harvested = copy station.fields
   planting = harvested.plots[field].take() else return forecast(station, harvested)
   forecast(station, harvested).plus(held_weight(planting.crop, station.stack).load())
+}
+
+// Whether no bale would fall. It plays the wait through, so it's less cautious than
+// `is_safe_to_leave`, but it costs more and goes by just one frame rate.
+pub fn stands_if_left(take station: Station) -> Bool {
+  for _ in 0..=longest_wait + endurance by longest_frame {
+    if not station.advance(longest_frame).is_empty() { return false }
+  }
+
+  true
 }
 
 fn aged(take fields: Fields, wait: Int) -> Fields {

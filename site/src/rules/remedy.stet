@@ -35,6 +35,20 @@ pub fn remedy_before_cutting(station: Station, source: Field) -> Move? {
   best_pair(settled, all_changes(station, settled).filter(change => change.field != source))
 }
 
+// Each sowing that leaves the ring better balanced once everything is ripe, with the best first.
+pub fn helpful_sowings(station: Station) -> List<Move> {
+  unhelped = moment(forecast(station, station.fields)).length()
+  var sowings = List<Move>()
+  for field in 0..field_count {
+    for crop in Crop.all {
+      move = Move.sow(field, crop)
+      if moment(move.outlook(station)).length() < unhelped { sowings.push(move) }
+    }
+  }
+
+  sowings.sorted_by(move => moment(move.outlook(station)).length())
+}
+
 // Whether there's a spare, and even a sky full of wheat would leave the farmer's side too heavy to
 // be steady, however a remedy trimmed it with the level fields.
 pub fn is_outweighed(station: Station) -> Bool {

@@ -247,7 +247,10 @@ pub fn drawn_position(ring: RingNumber, seed: Int, most_slip: Int) -> Station {
 
     (lots, spare) = (Layout.numbered(ring).lots, Crop.all.get(dice.below(6)))
     var station = Station { lots, fields, stack, spare, climbed: stack.courses() * course_height }
-    if dice.below(3) == 0 { station.cut(dice.below(field_count)) catch _ {} }
+    if dice.below(3) == 0 {
+      station.cut(dice.below(field_count)) catch _ {}
+    }
+
     if not station.is_overstrained() { return station }
   }
 }
