@@ -371,6 +371,39 @@ test "the hints say so before they stack a spare that a crooked stack won't stan
   expect words.hint(station, order) == "Let go of the bale now and give up on the order."
 }
 
+test "the hints don't give up on an order that takes more than one change to the fields" {
+  (game, second) =
+    each((games.heavy_on_the_right, 126), (games.thin_sky, 183), (games.wheat_left_over, 135))
+  order = game.order()
+
+  // It's before any key that was pressed in that second.
+  var station = game.at(second - 1)
+  commit(edit station, :dawdle(4))
+  watch_advice(edit station, order, now => { expect not gives_up(now, order) })
+  expect order.progress(station.stack) == :complete
+}
+
+fn gives_up(station: Station, order: Order) -> Bool {
+  words.hint(station, order).contains("give up")
+    or words.guidance(station, order).contains("out of reach")
+}
+
+test "the hints fill that order wherever within 5 mm a timed bale lands" {
+  (order, aside) = (games.heavy_on_the_right.order(), F64(each(-5..=5)))
+  var station = games.heavy_on_the_right.at(126)
+  while not station.stack.reaches_hub() {
+    obey_until(edit station, order, step => step is :set_bale | :time_bale)
+    while not station.is_steady() and station.sway().round() != aside {
+      expect station.advance(2).is_empty()
+    }
+
+    expect station.place() is :stacked(_)
+  }
+
+  expect follow_advice(edit station, order, every_few_frames(4)).fallen == 0
+  expect station.is_finished() and order.progress(station.stack) == :complete
+}
+
 test "the hints make room for the crop that's wanted, and leave the ripe ones that aren't" {
   lots = Lots { landmarks: [:meadow; 6] }
   var station = Station(Layout { lots, fields: sown_with([:oats; 9]) })

@@ -45,6 +45,25 @@ pub const green_wheat = Game {
     """,
 }
 
+// At 126 s all is ripe and the right is heavy. Barley is wanted, and there's a spare of wheat.
+pub const heavy_on_the_right = Game {
+  ring: 328,
+  moves: """
+    0:w1 6:8 7:w8 8:_ 9:7 14:_ 15:b7 16:b4 22:6 23:b3 24:o9 29:_ 31:8 33:w6 47:_ 48:9 50:b8
+    51:o9 53:o2 55:_ 56:1 57:w1 77:_ 78:8 79:b8 80:p5 81:w5 99:_ 101:8 102:w8 121:_ 122:1 123:d
+    """,
+}
+
+// At 183 s wheat is wanted, and the stack can't do without any of the wheat that's standing.
+pub const thin_sky = Game {
+  ring: 295,
+  moves: """
+    0:b9 1:b8 15:9 16:_ 17:8 18:w7 34:_ 35:b9 36:w5 50:9 51:_ 52:2 53:w3 70:_ 71:4 72:w4 85:_
+    86:b9 101:9 102:_ 103:b9 104:w6 118:9 119:_ 120:o1 132:1 133:_ 134:b1 149:1 150:_ 151:b1
+    152:o2 166:1 167:_ 168:p6 171:o9 174:p2
+    """,
+}
+
 pub fn Game.then(self, moves: Str) -> Game { Game { ring: @ring, moves: "{@moves} {moves}" } }
 
 pub fn Game.order(self) -> Order { Order.numbered(@ring) }
