@@ -55,6 +55,18 @@ pub fn advise(station: Station, order: Order) -> Advice {
     if is_wanted and not is_rash(station, :pick_up) { result.step == :pick_up }
   }
 
+  // With no crooked bale, the order is never given up: no wrong crop is cut, and no wrong bale is
+  // set while there's room to put it down.
+  claim if station.stack.crookedness() == 0 and order.next_crop(station.stack) is some(wanted) {
+    not result.step.abandons(order, station)
+      and (if result.step.move() is some(:cut(field)) {
+        station.fields.plots[field]?.crop == wanted
+      })
+      and (if result.step == :set_bale and station.spare is none {
+        station.hands.cargo()?.crop == wanted
+      })
+  }
+
   var step = setting_aside(station, order) else next_step(station, order)
   if step.move() is some(:plow(_)) and is_rash(station, step) {
     step = steadying(station) else step

@@ -404,6 +404,23 @@ test "the hints fill that order wherever within 5 mm a timed bale lands" {
   expect station.is_finished() and order.progress(station.stack) == :complete
 }
 
+test "from a square stack under any sky, the hints fill the order and never say to give it up" {
+  set_time_limit(5m)
+  for ring in 1..=last_ring {
+    order = Order.numbered(ring)
+    var station = drawn_position(ring, last_ring + ring, 0)
+
+    // With no room to put it down, a wrong bale has to be stacked.
+    is_wrong = station.hands.cargo() is some(cargo) and order.next_crop(station.stack) != cargo.crop
+    if is_wrong and station.spare is not none { continue }
+    watch_advice(edit station, order, now => {
+      if now.stack.crookedness() == 0 { expect not gives_up(now, order) }
+    })
+
+    expect order.progress(station.stack) == :complete
+  }
+}
+
 test "the hints make room for the crop that's wanted, and leave the ripe ones that aren't" {
   lots = Lots { landmarks: [:meadow; 6] }
   var station = Station(Layout { lots, fields: sown_with([:oats; 9]) })
