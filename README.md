@@ -30,7 +30,7 @@ Once the stack is tall enough for the last bale, every cut is refused while ther
 
 The spare is no part of the tower. It doesn't count toward the height, the order, the Tower and Grain figures or the bales raised. It doesn't sway, a collapse leaves it lying there, and using it costs no seal. Every game starts without one. But like everything in the ring, it weighs where it lies, and so draws the pin toward your side.
 
-While the stack is on order, the hints and the running note would rather put a wrong bale down than stack it, and would rather pick up a spare of the next crop than cut another. If either might bring the stack down, they try sowing, plowing or waiting to make it safe. They also pick up the spare when any crop will do. A cut that's refused for full hands never says to set a wrong bale that there's room to put down. If the stack wouldn't stand with both the spare and the next crop, they say that they're giving up on the order.
+While the stack is on order, the hints and the running note would rather put a wrong bale down than stack it, and would rather pick up a spare of the next crop than cut another. If either might bring the stack down, they try sowing, plowing or waiting to make it safe. They also pick up the spare when any crop will do. A cut that's refused for full hands never says to set a wrong bale that there's room to put down. If the spare leaves no safe way to the next crop, they may have you pick it up, hold it while you replant, and put it down again. If the stack wouldn't stand with both the spare and the next crop, even under a sky full of wheat, they say that they're giving up on the order. That takes a crooked stack.
 
 Under a tall stack, a spare can keep the ring from ever being steady. The hints then fill the sky with wheat, and offer a gamble: set the bale as the stack swings upright. After one wrong cut at a random height, about a third of games come to that.
 
@@ -38,7 +38,9 @@ Under a tall stack, a spare can keep the ring from ever being steady. The hints 
 
 Each ring has a **miller's order**: the crop of every bale in the stack, from the floor up, ending with the first that brings it to 30 courses or more. It uses all three crops, never changes, and is no other ring's. The last, floating bale may be any crop.
 
-The stack is *on order* while every bale standing in it matches, however crooked. A wrong bale is set like any other, and a collapse that takes away every wrong bale puts the stack back on order. While it's on order, the bales still to come are outlined above it, and if your hands are empty, each ripe field of the next crop has a star on its tag. The hints and the running note work toward the order, unless there's a wrong bale in the stack, or one in your hands and no room to put it down. On a very crooked stack they may find no safe way to the next crop, and then say that they're giving up on the order.
+The stack is *on order* while every bale standing in it matches, however crooked. A wrong bale is set like any other, and a collapse that takes away every wrong bale puts the stack back on order. While it's on order, the bales still to come are outlined above it, and if your hands are empty, each ripe field of the next crop has a star on its tag. The hints and the running note work toward the order, unless there's a wrong bale in the stack, or one in your hands and no room to put it down.
+
+They look for one change to the fields that makes the next crop safe to cut. If there's none and no bale is crooked, they look for one or two safe changes that improve the balance, then try holding the spare, and last offer a gamble. They never give up on such a stack, since even a collapse leaves it on order. They search no further, so there may be a way that loses no bale and that they miss. With a crooked bale they stop sooner: if neither one change nor holding the spare will do, they say that they're giving up on the order.
 
 A finished game earns one **seal**, or two if the stack is on order when the last bale floats, or three if also no bale was lost and no hint was asked for. Pressing Hint counts even if the warning hides the answer, and reading the running note doesn't. A ring keeps the most seals that one game has earned on it, and its best time, which may be another game's. A best time from before there were seals counts as one seal.
 
@@ -56,7 +58,8 @@ A ring is *safe to leave* if a cautious check finds that no ripening crop or mov
 | **A hint that isn't a gamble never loses a bale.** | Make each hinted move while it shows, at any pace, and decline every gamble: no bale then falls, misses or lands crooked. That holds from any fresh start, and after mistakes from the first hint that isn't a gamble. A hint is a gamble just when the ring wouldn't be safe to leave after it, or it's to time a bale. | That the hints get you anywhere. From a fresh start they fill the order with no gamble, on all 999 rings at three paces, and on generated layouts, orders and paces. After mistakes they finish, if you take their gambles, and don't plow at a risk where a sowing or a wait would help and leave the stack standing. On a stack that they built, they still fill the order after one wrong cut, if you can time a bale to 5 mm. |
 | **A bale that's put down stays there until it's picked up, and comes back as one bale of the same crop.** | No other move, wait or collapse disturbs it. Putting it down or picking it up is refused just in the cases listed under The spare, or once the tower is finished. Neither changes a field, a stacked bale or the ring's total weight. The spare weighs on the floor beside the ladder, and takes a whole second to come back. A new game has none. | That D and the button make the move, and the button's words. That the spare is drawn there, and is left out of the figures, the bales lost and the seals. |
 | **Once the stack is tall enough for the last bale, you never have both a bale in your hands and a spare.** | That holds after every move, wait and collapse, and counts a bale that's still on its way. | The reason that's given for the refused cut, and that the spare can then be floated. |
-| **The hints use the spare for the order.** | They put down only a wrong bale, while the stack is on order. With empty hands, they pick up a spare of the next crop whenever the ring would then be safe to leave. They offer to time a bale only when you hold a bale and there's a spare. | That they do put a wrong bale down before they'd stack it. When they give up on the order or offer to time a bale is a rule of thumb, and there may still be a better way (see REVIEWS.md). |
+| **The hints use the spare for the order.** | They put down only a wrong bale, while the stack is on order. With empty hands, they pick up a spare of the next crop whenever the ring would then be safe to leave. They offer to time a bale only when you hold a bale and there's a spare. | That they do put a wrong bale down before they'd stack it. When they give up on a crooked stack's order or offer to time a bale is a rule of thumb, and there may still be a better way. |
+| **With no crooked bale, the hints don't give up on the order.** | While such a stack wants a crop, they never cut another, never pick up a wrong spare to stack it, and never set a wrong bale that there's room to put down. | That they then fill the order, if you take their gambles and can time a bale to 5 mm. The words of the hint and the note. |
 | **A stack is on order just while every bale in it matches.** | The game rightly tells whether the stack is on order, which crop is next, and which is the lowest wrong bale. An order ends with its first bale to reach 30 courses. A field is wanted just when it's ripe with the next crop, the stack is on order and your hands are empty. | That the 999 orders all differ and have all three crops, which is checked for every one. The order's card, the stars and the outlines. |
 | **A ring shows only seals that one finished game earned, and never loses any.** | A finished stack earns one, two or three seals as described above, given the bales lost and whether a hint was asked for. Recording a game raises its ring to that game's seals if they're more, and changes no other ring's. | That the page counts the lost bales and the hints, and records the game. That the browser keeps the seals, that the chart shows them, and their total. |
 | **The brass pin marks the true center of mass.** | The game's list of all the weights in the ring balances on the pin, to a micrometer along each axis. | That the list has each thing where it's drawn, that the stack's sway is added in, and that the pin is drawn there. |

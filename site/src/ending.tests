@@ -95,7 +95,7 @@ fn plays_from(take station: Station) -> List<Play> {
         :plow(field) => Play { keys: "p {field + 1}" }
       }
       :set_bale => Play { keys: "space" }
-      :put_down | :pick_up => Play { keys: "d" }
+      :put_down | :pick_up | :lift_spare => Play { keys: "d" }
       :wait(_) | :admire => Play { keys: "", pause: 1 }
       :time_bale => panic("these games leave no spare lying")
     }

@@ -80,6 +80,7 @@ pub fn guidance(station: Station, order: Order) -> Text {
     :pick_up if advice.step.abandons(order, station) =>
       "The order looks out of reach. Pick up the spare."
     :pick_up => "Pick up the spare for your next bale."
+    :lift_spare => "Pick up the spare, and hold it while you replant."
     :set_bale if advice.step.abandons(order, station) =>
       "The order looks out of reach. Set the bale."
     :set_bale if station.stack.reaches_hub() => "It weighs next to nothing. Let it go."
@@ -122,7 +123,7 @@ pub fn hint(station: Station, order: Order, is_plowing: Bool = false) -> Text {
     :rebalance(chosen) | :prepare(chosen) | :supply(chosen) => move(chosen)
     :set_bale => "Let go of the bale now"
     :put_down => "Put the bale down"
-    :pick_up => "Pick up the spare"
+    :pick_up | :lift_spare => "Pick up the spare"
     :time_bale => "Set the bale as the stack swings upright"
     :wait(_) if advice.is_gamble => "Wait"
     :wait(_) | :admire => "There’s nothing to do but wait"

@@ -1,12 +1,13 @@
 // What a careful farmer would do next, from any position.
-import ./balance { Load, gram_meter }
+import ./balance { Load }
 import ./crops { Crop, Planting, longest_frame }
 import ./fields { Field, field_center, field_count }
-import ./forecast { forecast, forecast_harvest, longest_wait, stands_if_left }
+import ./forecast { bears, forecast, forecast_harvest, left_alone, longest_wait, stands_if_left }
 import ./moves { Move }
 import ./order { Order }
 import ./remedy {
   could_stand, helpful_sowings, is_outweighed, remedy, remedy_before_cutting, remedy_by_sowing,
+  safe_remedy,
 }
 import ./safety { is_safe_to_leave }
 import ./stack { steady_limit }
@@ -15,13 +16,12 @@ import ./wobble { moment }
 
 const overhead = 4
 
-// Going up or down the ladder changes the balance by less than this.
-const climbing_moment = 21 * gram_meter / 10
-
 pub type Step =
   | set_bale
   | put_down
   | pick_up
+  // Pick up a spare of the wrong crop, which weighs less in hand, until the sky can bear it.
+  | lift_spare
   // Set the bale on a loping ring, since the spare's weight leaves no way to steady it.
   | time_bale
   // Sow or plow, since the ring won't come right by itself.
@@ -68,6 +68,10 @@ pub fn advise(station: Station, order: Order) -> Advice {
   }
 
   var step = setting_aside(station, order) else next_step(station, order)
+  if step == :set_bale and station.stack.crookedness() == 0 and can_set_aside(station, order) {
+    step = :put_down
+  }
+
   if step.move() is some(:plow(_)) and is_rash(station, step) {
     step = steadying(station) else step
   }
@@ -79,12 +83,14 @@ fn next_step(station: Station, order: Order) -> Step {
   claim result.suits(station)
 
   if (picking_up(station, order) else toward_order(station, order)) is some(step) { return step }
+  if pressing_on(station, order) is some(step) { return step }
 
   // A spare of the wrong crop is the safest way to give up on the order.
   step = toward_hub(station)
   is_poor = step.abandons(order, station) or is_rash(station, step)
   can_pick_up = station.hands == :empty and station.spare is not none
-  if is_poor and can_pick_up and not is_rash(station, :pick_up) { :pick_up } else { step }
+  if not is_poor or not can_pick_up or is_rash(station, :pick_up) { return step }
+  if is_worth_lifting(station, order) { :lift_spare } else { :pick_up }
 }
 
 fn Step.move(self) -> Move? {
@@ -113,7 +119,7 @@ spec fn would_land_square(station: Station) -> Bool {
 pub fn Step.taken_on(self, take station: Station) -> Station {
   match self {
     :set_bale | :time_bale => _ = station.place() catch _ {}
-    :put_down | :pick_up => station.move_spare() catch _ {}
+    :put_down | :pick_up | :lift_spare => station.move_spare() catch _ {}
     :rebalance(move) | :prepare(move) | :supply(move) => move.make(edit station) catch _ {}
     :wait(_) | :admire => {}
   }
@@ -161,7 +167,7 @@ pub fn can_set_aside(station: Station, order: Order) -> Bool {
     and cargo.crop != wanted
 }
 
-// A step toward putting a wrong bale down, unless the order would have to be given up even so.
+// A step toward putting a wrong bale down, unless it would only have to be picked up again.
 fn setting_aside(station: Station, order: Order) -> Step? {
   claim if result is some(chosen) {
     can_set_aside(station, order)
@@ -175,8 +181,12 @@ fn setting_aside(station: Station, order: Order) -> Step? {
 
   step = try once_safe(station, :put_down)
   if step != :put_down { return step }
-  after = step.taken_on(station)
-  if next_step(after, order).abandons(order, after) { none } else { step }
+  later = try left_alone(step.taken_on(station))
+  if picking_up(later, order) is none and toward_order(later, order) is not none {
+    step
+  } else {
+    none
+  }
 }
 
 // A step toward picking up the spare, if it's of the next crop, any crop will do, or the stack
@@ -233,6 +243,32 @@ fn toward_order(station: Station, order: Order) -> Step? {
   Step.wait(if sources.all(field => ripe.has(field)) { growing } else { crop })
 }
 
+// What's left to try for a square stack's order, when all is ripe and no one change will do.
+fn pressing_on(station: Station, order: Order) -> Step? {
+  if station.hands != :empty or station.stack.crookedness() > 0 { return none }
+  crop = try order.next_crop(station.stack)
+  if safe_remedy(station) is some(move) { return Step.prepare(move) }
+  if is_worth_lifting(station, order) { return Step.lift_spare }
+  if steadying(station) is some(step) { return step }
+
+  // Even a collapse leaves the stack on order, which a wrong bale wouldn't.
+  for field in fields_where(station, plot => plot == Planting.ripe(crop)) {
+    if stands_if_left(Move.cut(field).made_on(copy station)) { return Step.supply(:cut(field)) }
+  }
+
+  if remedy(station) is some(move) { Step.rebalance(move) } else { Step.wait(none) }
+}
+
+// Whether holding the spare would leave room to replant. On a steady ring, nothing would be
+// replanted.
+fn is_worth_lifting(station: Station, order: Order) -> Bool {
+  wanted = order.next_crop(station.stack) else return false
+  station.spare is not none
+    and could_stand(station, wanted)
+    and not is_rash(station, :lift_spare)
+    and not is_steady_after(Step.lift_spare.taken_on(station), 0)
+}
+
 // Whether waiting is all that it takes to have a bale of this crop safely.
 fn is_coming(station: Station, crop: Crop) -> Bool { not future_sources(station, crop).is_empty() }
 
@@ -241,14 +277,7 @@ fn future_sources(station: Station, crop: Crop) -> List<Field> {
   if not is_safe_to_leave(station) { return [] }
   before = forecast(station, station.fields)
   fields_where(station, plot => plot?.crop == crop).filter(field => {
-    after = forecast_harvest(station, field)
-    furthest = Load {
-      mass: 0,
-      moment_x: max(before.moment_x.abs(), after.moment_x.abs()),
-      moment_y: max(before.moment_y.abs(), after.moment_y.abs()) + climbing_moment,
-    }
-
-    station.stack.bales.is_empty() or furthest.is_within(station.stack.limit())
+    station.stack.bales.is_empty() or bears(station.stack, before, forecast_harvest(station, field))
   })
 }
 

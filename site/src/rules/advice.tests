@@ -1,5 +1,6 @@
 import random
 import ../words
+import ./balance { gram_meter }
 import ./crops { Frame }
 import ./fields { Fields }
 import ./games
@@ -48,7 +49,7 @@ fn obey(advice: Advice, edit station: Station) {
       while station.hands.is_holding() and station.sway().abs() > 5.0 { _ = station.advance(20) }
       if station.hands.is_holding() { _ = station.place() }
     }
-    :put_down | :pick_up => {
+    :put_down | :pick_up | :lift_spare => {
       station.move_spare()
       expect (station.hands == :empty) == (advice.step == :put_down)
     }
@@ -381,6 +382,22 @@ test "the hints don't give up on an order that takes more than one change to the
   commit(edit station, :dawdle(4))
   watch_advice(edit station, order, now => { expect not gives_up(now, order) })
   expect order.progress(station.stack) == :complete
+}
+
+test "the hints have a heavy spare held while the sky is replanted, and then put down again" {
+  order = games.wheat_left_over.order()
+  var station = games.wheat_left_over.at(134)
+  commit(edit station, :dawdle(4))
+  expect words.guidance(station, order) == "Pick up the spare, and hold it while you replant."
+  var hints = List<Text>()
+  for _ in 0..7 {
+    hint = words.hint(station, order)
+    if hint != "There’s nothing to do but wait." { hints.push(hint) }
+    obey(advise(station, order), edit station)
+    commit(edit station, :dawdle(4))
+  }
+
+  expect hints == ["Pick up the spare.", "Sow wheat in field 7.", "Put the bale down."]
 }
 
 fn gives_up(station: Station, order: Order) -> Bool {

@@ -1,12 +1,16 @@
 // What the load will be, if the farmer only waits.
-import ./balance { Load }
+import ./balance { Load, gram_meter }
 import ./crops { Crop, Planting, longest_frame }
 import ./fields { Field, Fields }
 import ./hands { Cargo, trip_time }
+import ./stack { Stack }
 import ./station { Station, endurance, held_weight }
 
 // By then, every crop is ripe.
 pub const longest_wait = Crop.wheat.ripens_in
+
+// Going up or down the ladder changes the balance by less than this.
+const climbing_moment = 21 * gram_meter / 10
 
 // The station's load with these fields, `wait` milliseconds older, once any bale has arrived.
 pub fn forecast(station: Station, fields: Fields, wait: Int = longest_wait) -> Load {
@@ -26,15 +30,28 @@ pub fn forecast_harvest(station: Station, field: Field) -> Load {
   forecast(station, harvested).plus(held_weight(planting.crop, station.stack).load())
 }
 
-// Whether no bale would fall. It plays the wait through, so it's less cautious than
-// `is_safe_to_leave`, but it costs more and goes by just one frame rate.
-pub fn stands_if_left(take station: Station) -> Bool {
-  for _ in 0..=longest_wait + endurance by longest_frame {
-    if not station.advance(longest_frame).is_empty() { return false }
+// Whether the stack would stand all the way from one load to the other, wherever the farmer is.
+pub fn bears(stack: Stack, before: Load, after: Load) -> Bool {
+  furthest = Load {
+    mass: 0,
+    moment_x: max(before.moment_x.abs(), after.moment_x.abs()),
+    moment_y: max(before.moment_y.abs(), after.moment_y.abs()) + climbing_moment,
   }
 
-  true
+  furthest.is_within(stack.limit())
 }
+
+// The station once everything is ripe and any strain has told, unless a bale falls on the way.
+pub fn left_alone(take station: Station) -> Station? {
+  for _ in 0..=longest_wait + endurance by longest_frame {
+    if not station.advance(longest_frame).is_empty() { return none }
+  }
+
+  station
+}
+
+// This is less cautious than `is_safe_to_leave`, but it costs more and goes by just one frame rate.
+pub fn stands_if_left(take station: Station) -> Bool { left_alone(station) is not none }
 
 fn aged(take fields: Fields, wait: Int) -> Fields {
   claim if wait == 0 { result == old fields }

@@ -57,7 +57,7 @@ fn take_hint(edit station: Station, order: Order) -> Landing? {
   var landing: Landing? = none
   match advice.step {
     :set_bale => landing = station.place() catch _ { return none }
-    :put_down | :pick_up => station.move_spare() catch _ {}
+    :put_down | :pick_up | :lift_spare => station.move_spare() catch _ {}
     :rebalance(move) | :prepare(move) | :supply(move) => move.make(edit station) catch _ {}
     :wait(_) | :admire => {}
     :time_bale => panic("timing a bale is always a gamble")

@@ -1,11 +1,11 @@
 // What to sow or plow, when the ring won't come right by itself.
 import vectors { Vec2 }
-import ./balance { gram_meter }
+import ./balance { Load, gram_meter }
 import ./crops { Crop, Planting }
 import ./fields { Field, Fields, field_center, field_count }
-import ./forecast { forecast, forecast_harvest }
+import ./forecast { bears, forecast, forecast_harvest }
 import ./moves { Move }
-import ./stack { steady_limit }
+import ./stack { Stack, steady_limit }
 import ./station { Station, held_weight }
 import ./wobble { moment }
 
@@ -16,7 +16,7 @@ const plow_trouble = 3
 const all_wheat = Fields { plots: [Planting.ripe(:wheat); field_count] }
 
 // A new use for one field. `pull` is what it does to the moment, once everything is ripe.
-type Change { field: Field, first_move: Move?, pull: Vec2<F64>, trouble: Int }
+type Change { field: Field, crop: Crop?, first_move: Move?, pull: Vec2<F64>, trouble: Int }
 
 pub fn remedy(station: Station) -> Move? {
   settled = moment(forecast(station, station.fields))
@@ -33,6 +33,41 @@ pub fn remedy_by_sowing(station: Station) -> Move? {
 pub fn remedy_before_cutting(station: Station, source: Field) -> Move? {
   settled = moment(forecast_harvest(station, source))
   best_pair(settled, all_changes(station, settled).filter(change => change.field != source))
+}
+
+// The same, for a ring on which nothing is growing or moving, by changes that the stack will bear:
+// one now, and perhaps another once that's ripe. Of two ways to one balance the easier wins, so
+// that no move undoes the one before.
+pub fn safe_remedy(station: Station) -> Move? {
+  rest = station.load().minus(station.fields.load())
+  changes = all_changes(station, moment(station.load()))
+  var best: Move? = none
+  var best_score = (score(moment(station.load()), 0), 0)
+  for first in changes {
+    if first.first_move is none { continue }
+    halfway = first.made_safely(station.fields, rest, station.stack) else continue
+    for second in changes {
+      if second.field == first.field { continue }
+      fields = second.made_safely(halfway, rest, station.stack) else continue
+      trouble = first.trouble + second.trouble
+      pair_score = (score(moment(rest.plus(fields.load())), trouble), trouble)
+      if pair_score < best_score {
+        best = first.first_move
+        best_score = pair_score
+      }
+    }
+  }
+
+  best
+}
+
+// The fields once this change is ripe, if the stack bears it. `rest` is the load of all else.
+fn Change.made_safely(self, take fields: Fields, rest: Load, stack: Stack) -> Fields? {
+  if @first_move is none { return fields }
+  fields.plots[@field] = none
+  bare = rest.plus(fields.load())
+  fields.plots[@field] = @crop.map(Planting.ripe)
+  if bears(stack, bare, rest.plus(fields.load())) { fields } else { none }
 }
 
 // Each sowing that leaves the ring better balanced once everything is ripe, with the best first.
@@ -132,9 +167,11 @@ fn change_to(wanted: Crop?, field: Field, station: Station, unchanged: Vec2<F64>
   var changed = copy station.fields
   changed.plots[field] = wanted.map(Planting.ripe)
   pull = moment(forecast(station, changed)) - unchanged
-  match (station.fields.plots[field]?.crop, wanted) {
-    (growing, _) if growing == wanted => Change { field, first_move: none, pull, trouble: 0 }
-    (none, some(crop)) => Change { field, first_move: Move.sow(field, crop), pull, trouble: 1 }
-    else => Change { field, first_move: Move.plow(field), pull, trouble: plow_trouble }
+  (first_move, trouble): (Move?, Int) = match (station.fields.plots[field]?.crop, wanted) {
+    (growing, _) if growing == wanted => (none, 0)
+    (none, some(crop)) => (Move.sow(field, crop), 1)
+    else => (Move.plow(field), plow_trouble)
   }
+
+  Change { field, crop: wanted, first_move, pull, trouble }
 }
