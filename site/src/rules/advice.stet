@@ -81,6 +81,15 @@ pub fn advise(station: Station, order: Order) -> Advice {
 
 fn next_step(station: Station, order: Order) -> Step {
   claim result.suits(station)
+  claim if station.stack.crookedness() == 0 and order.next_crop(station.stack) is some(wanted) {
+    result.fetches_only(wanted, station)
+  }
+
+  claim if station.hands == :empty and station.spare is some(crop) {
+    if order.next_crop(station.stack) == crop and not is_rash(station, :pick_up) {
+      result == :pick_up
+    }
+  }
 
   if (picking_up(station, order) else toward_order(station, order)) is some(step) { return step }
   if pressing_on(station, order) is some(step) { return step }
@@ -101,13 +110,26 @@ spec fn Step.is_fieldwork(self) -> Bool {
   self is :rebalance(_) | :prepare(_) | :supply(_) | :wait(_)
 }
 
+// Whether it only sows, plows or waits.
+spec fn Step.is_tending(self) -> Bool { @is_fieldwork() and @move() is not some(:cut(_)) }
+
+// Whether any bale that it fetches for the stack is of this crop.
+spec fn Step.fetches_only(self, crop: Crop, station: Station) -> Bool {
+  match self {
+    :pick_up => station.spare == crop
+    _ if @move() is some(:cut(field)) => station.fields.plots[field]?.crop == crop
+    else => true
+  }
+}
+
 // What has to hold of a step that's chosen for some other reason than to put a wrong bale down.
 spec fn Step.suits(self, station: Station) -> Bool {
   match self {
     :set_bale => would_land_square(station)
     :time_bale => station.spare is not none and station.hands.is_holding()
     :put_down => false
-    else => true
+    :pick_up | :lift_spare => station.hands == :empty
+    else => station.hands == :empty or @move() is not some(:cut(_))
   }
 }
 
@@ -132,7 +154,7 @@ fn is_rash(station: Station, step: Step) -> Bool { not is_safe_to_leave(step.tak
 // A wait or a sowing that leaves the stack standing, to try before a risk that may not. It can be a
 // gamble too, since the check for those is a cautious one.
 fn steadying(station: Station) -> Step? {
-  claim if result is some(chosen) { chosen.is_fieldwork() }
+  claim if result is some(chosen) { chosen.is_tending() }
 
   if waiting(station) is some(step) and stands_if_left(station) { return step }
   sowings = helpful_sowings(station).map(move => Step.rebalance(move))
@@ -171,7 +193,7 @@ pub fn can_set_aside(station: Station, order: Order) -> Bool {
 fn setting_aside(station: Station, order: Order) -> Step? {
   claim if result is some(chosen) {
     can_set_aside(station, order)
-      and (chosen.is_fieldwork() or (chosen == :put_down and station.hands.is_holding()))
+      and (chosen.is_tending() or (chosen == :put_down and station.hands.is_holding()))
   }
 
   if not can_set_aside(station, order) { return none }
@@ -205,7 +227,7 @@ fn picking_up(station: Station, order: Order) -> Step? {
 // This step if it's safe, or else one that may make it so.
 fn once_safe(station: Station, step: Step) -> Step? {
   claim if not is_rash(station, step) { result == step }
-  claim if result is some(chosen) { chosen == step or chosen.is_fieldwork() }
+  claim if result is some(chosen) { chosen == step or chosen.is_tending() }
 
   if not is_rash(station, step) { return step }
   if remedy(step.taken_on(station)) is some(move) {
@@ -220,7 +242,12 @@ fn once_safe(station: Station, step: Step) -> Step? {
 // A step toward a bale of the crop that's wanted next. Once it's cut, it's set like any other.
 // No step here undoes another: one field is changed so that the bale is coming, and it stays so.
 fn toward_order(station: Station, order: Order) -> Step? {
-  claim if result is some(chosen) { chosen.is_fieldwork() }
+  claim if result is some(chosen) {
+    chosen.is_fieldwork()
+      and station.hands == :empty
+      and order.next_crop(station.stack) is some(wanted)
+      and chosen.fetches_only(wanted, station)
+  }
 
   if station.hands != :empty { return none }
   crop = try order.next_crop(station.stack)
@@ -245,6 +272,13 @@ fn toward_order(station: Station, order: Order) -> Step? {
 
 // What's left to try for a square stack's order, when all is ripe and no one change will do.
 fn pressing_on(station: Station, order: Order) -> Step? {
+  spec applies = station.hands == :empty and station.stack.crookedness() == 0
+  claim if applies and order.next_crop(station.stack) is some(wanted) {
+    result is some(chosen) and chosen.suits(station) and chosen.fetches_only(wanted, station)
+  } else {
+    result is none
+  }
+
   if station.hands != :empty or station.stack.crookedness() > 0 { return none }
   crop = try order.next_crop(station.stack)
   if safe_remedy(station) is some(move) { return Step.prepare(move) }
@@ -284,7 +318,7 @@ fn future_sources(station: Station, crop: Crop) -> List<Field> {
 // The first move of a change to one field, after which a bale of this crop is coming. Bare fields
 // are tried first, and of those the level ones, which are of the least use as counterweights.
 fn replanting(station: Station, crop: Crop) -> Step? {
-  claim if result is some(chosen) { chosen.is_fieldwork() }
+  claim if result is some(chosen) { chosen.is_tending() }
 
   lean = forecast(station, station.fields).moment_x
   choices = fields_where(station, _ => true).sorted_by(
@@ -339,7 +373,7 @@ fn outweighed(station: Station) -> Step {
 }
 
 fn safer_idea(station: Station) -> Step? {
-  claim if result is some(chosen) { chosen.is_fieldwork() }
+  claim if result is some(chosen) { chosen.is_fieldwork() and chosen.suits(station) }
 
   // If it's unsafe to wait, it's no safer to sow or to cut.
   if not is_safe_to_leave(station) { return none }

@@ -17,6 +17,7 @@ const all_wheat = Fields { plots: [Planting.ripe(:wheat); field_count] }
 
 // A new use for one field. `pull` is what it does to the moment, once everything is ripe.
 type Change { field: Field, crop: Crop?, first_move: Move?, pull: Vec2<F64>, trouble: Int }
+  claim @first_move is not some(:cut(_))
 
 pub fn remedy(station: Station) -> Move? {
   settled = moment(forecast(station, station.fields))
@@ -39,6 +40,8 @@ pub fn remedy_before_cutting(station: Station, source: Field) -> Move? {
 // one now, and perhaps another once that's ripe. Of two ways to one balance the easier wins, so
 // that no move undoes the one before.
 pub fn safe_remedy(station: Station) -> Move? {
+  claim result is not some(:cut(_))
+
   rest = station.load().minus(station.fields.load())
   changes = all_changes(station, moment(station.load()))
   var best: Move? = none
@@ -72,6 +75,8 @@ fn Change.made_safely(self, take fields: Fields, rest: Load, stack: Stack) -> Fi
 
 // Each sowing that leaves the ring better balanced once everything is ripe, with the best first.
 pub fn helpful_sowings(station: Station) -> List<Move> {
+  claim every move in result { move is :sow(_, _) }
+
   unhelped = moment(forecast(station, station.fields)).length()
   var sowings = List<Move>()
   for field in 0..field_count {
@@ -109,6 +114,8 @@ pub fn is_outweighed(station: Station) -> Bool {
 // Whether a sky full of wheat could keep the stack standing with one more bale, of this crop. It
 // leaves some room for a crooked landing, and for a ring that's heavier to the left or right.
 pub fn could_stand(station: Station, crop: Crop) -> Bool {
+  claim if station.stack.crookedness() == 0 and station.hands == :empty { result }
+
   var taller = copy station.stack
   taller.add(crop, 0)
   load = forecast(station, all_wheat).plus(held_weight(crop, station.stack).load())
@@ -117,6 +124,8 @@ pub fn could_stand(station: Station, crop: Crop) -> Bool {
 
 // Fields are tried in pairs, since a change to one alone may only tip the ring sideways.
 fn best_pair(settled: Vec2<F64>, changes: [Change]) -> Move? {
+  claim result is not some(:cut(_))
+
   var best: Move? = none
   var best_score = score(settled, 0)
   for i, first in changes {
