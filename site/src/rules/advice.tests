@@ -359,6 +359,13 @@ test "after a last cut is refused for a spare that's still lying, the hints floa
   expect refused > 100
 }
 
+test "the hints don't wait forever, where a spare leaves the ring three changes from steady" {
+  ring = 745
+  var station = drawn_position(ring, 288_456, 1)
+  _ = follow_advice(edit station, Order.numbered(ring), every_few_frames(1))
+  expect station.is_finished()
+}
+
 test "the hints say so before they stack a spare that a crooked stack won't stand beside" {
   order = Order.numbered(24)
   var station = after_haste_with_a_spare(24, true)
