@@ -356,7 +356,7 @@ fn toward_hub(station: Station) -> Step {
   if is_rash(station, idea) { safer_idea(station) else idea } else { idea }
 }
 
-// What's left to do with a bale in hand, if no planting can make up for the stack and the spare.
+// What's left to do with a bale in hand, if no remedy makes up for the stack and the spare.
 fn outweighed(station: Station) -> Step {
   // The heavier the sky, the easier the stack is to catch, and the more it will stand.
   for field in 1..field_count - 1 {
@@ -432,11 +432,8 @@ fn with_a_bale(station: Station, has_arrived: Bool) -> Step {
     if is_steady_after(station, wait) { return :wait(counterweight(station)) }
   }
 
-  if is_outweighed(station) {
-    return if has_arrived { outweighed(station) } else { :wait(none) }
-  }
-
-  if remedy(station) is some(move) { :rebalance(move) } else { :wait(none) }
+  if not is_outweighed(station) and remedy(station) is some(move) { return :rebalance(move) }
+  if has_arrived and station.spare is not none { outweighed(station) } else { :wait(none) }
 }
 
 fn is_steady_after(station: Station, wait: Int) -> Bool {
