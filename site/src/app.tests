@@ -1,5 +1,8 @@
 import test_tabs { css, wait }
-import ./helpers { fetch, field, figures, note, open_game, oversow, stack_in_haste, tags }
+import ./helpers {
+  fetch, field, figures, note, open_and_play, open_game, oversow, stack_in_haste, tags,
+}
+import ./rules/games
 
 with test_tabs
 
@@ -124,6 +127,29 @@ test "the note leads a newcomer through the first two bales" {
   expect note(tab) == "Let go of the bale now."
   wait(1s)
   expect note(tab) == "The ring is steady. Set the bale."
+}
+
+test "after mistakes, the note and the hint neither plow at a risk nor give up while there's a way" {
+  set_time_limit(10m)
+  (played, pause, guidance, hint) = each(
+    (
+      games.two_bare_fields,
+      1s,
+      "Sow a field on the right, to draw the pin toward the hub.",
+      "Sow oats in field 7.",
+    ),
+    (
+      games.heavy_on_the_right,
+      3s,
+      "Sow a field on the left, to balance your next bale.",
+      "Sow barley in field 1.",
+    ),
+  )
+  tab = open_and_play(played, "Start over")
+  wait(pause)
+  expect note(tab) == guidance
+  tab.press("h")
+  expect note(tab) == hint
 }
 
 test "a sky full of wheat overstrains the stack, which warns for four seconds and then falls" {

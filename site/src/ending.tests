@@ -1,10 +1,10 @@
 import test_tabs { BrowserTab, TestColor, css, wait }
 import ./helpers {
-  Play, charted, expect_space_to_press_none_of, note, open_game, play_keys, play_by_hints, replay,
-  stack_in_haste, tags, warmth, windows,
+  Play, charted, expect_space_to_press_none_of, note, open_and_play, open_game, play_keys,
+  play_by_hints, replay, stack_in_haste, tags, warmth, windows,
 }
 import ./rules/advice { advise }
-import ./rules/games { Game }
+import ./rules/games
 import ./rules/layout { Layout }
 import ./rules/order { Order }
 import ./rules/station { Station }
@@ -174,17 +174,6 @@ test "a quicker game that's off order sets the best time, and takes no seal away
   expect_the_cards_to_fit(tab)
   tab.click("Ring 1")
   expect charted(tab, 1) == ("3 seals", "3:00")
-}
-
-// Comes to the game's ring by a click on this button, which keeps the focus, and plays it.
-fn open_and_play(played: Game, button: Str) -> BrowserTab {
-  tab = open_game()
-  before = if button == "Next ring" { played.ring - 1 } else { played.ring }
-  tab.store(:local, "harvest-tower", "\{\"ring\":{before},\"best_times\":[]}")
-  tab.reload()
-  tab.click(button)
-  play_keys(tab, played.moves)
-  tab
 }
 
 test "a cut for the last bale is refused beside a spare, which then floats for three seals" {

@@ -1,5 +1,5 @@
 import test_tabs { BrowserTab, css, open_blank_tab, wait }
-import ./rules/games { presses }
+import ./rules/games { Game, presses }
 
 // Opens the page at four frames a second. The window is small unless a test needs more, since it's
 // painted in software.
@@ -134,6 +134,17 @@ pub fn play_keys(tab: BrowserTab, moves: Str, from: Int = 0) {
     now = press.second
     tab.press(if press.key == '_' { "space" } else { "{press.key}" })
   }
+}
+
+// Comes to the game's ring by a click on this button, which keeps the focus, and plays it.
+pub fn open_and_play(played: Game, button: Str) -> BrowserTab {
+  tab = open_game()
+  before = if button == "Next ring" { played.ring - 1 } else { played.ring }
+  tab.store(:local, "harvest-tower", "\{\"ring\":{before},\"best_times\":[]}")
+  tab.reload()
+  tab.click(button)
+  play_keys(tab, played.moves)
+  tab
 }
 
 // Gives each of these buttons the focus, and presses Space in every way: tapped or held, and alone
