@@ -9,6 +9,10 @@ It's written in Stet, whose pages are experimental, and has only been tried in C
     stet prove
     stet release        # writes the site to site/dist
 
+## A question for the owner
+
+Should the hints ever say to stack a wrong bale while there's room to put it down? A refused cut never does, and nor do the hints or the running note while no bale is crooked. On a crooked stack where they find no safe way to the next crop they still can, and then say that they're giving up on the order. The other choice is a gamble that would usually cost some bales.
+
 ## How to play
 
 - **Sow.** Choose oats, barley or wheat (O, B, W), and press a bare field (1 to 9). Oats ripen soonest, barley gains weight fastest, and wheat ends up heaviest.
@@ -16,7 +20,9 @@ It's written in Stet, whose pages are experimental, and has only been tried in C
 - **Set the bale** (Space). While the brass pin is in the small circle, the ring is *steady*, and the bale lands square. Otherwise you have to catch the stack as it swings upright, or the bale lands crooked. It misses if it lands more than 36 mm from the stack's middle, or more than 46 mm from where the bale beneath it landed. The last bale needs a steady ring.
 - **Mind the dashed circle,** which shrinks as the stack gets taller or more crooked. Strain builds while the pin is outside it, and drains while it's inside. At four seconds' worth, the top third of the bales fall, with any that you're holding. You carry on from what's left.
 
-The plow (P) clears one field, and Hint (H) names a good move. After mistakes it may find no safe one, not even waiting. It then offers a *gamble*, and says that it may cost you some bales. Before it offers to plow at a risk, it has you wait for a growing crop if the stack would stand, or else sow any bare field that helps the balance and leaves the stack standing. That wait or sowing can be a gamble too, by the cautious check below, and the running note then says that it may be close. It doesn't look for another field that would be safer to plow. While the stack is giving way, the warning shows in its place, and the hints don't search for moves that would save it. A hint holds only while it shows: following every one a second late still filled all 999 orders and lost no bale, but ten bales landed crooked, and 23 did at two seconds.
+The plow (P) clears one field, and Hint (H) names a good move. After mistakes it may find no safe one, not even waiting. It then offers a *gamble*, and says that it may cost you some bales. Before it offers to plow at a risk, it has you wait for a growing crop if the stack would stand, or else sow any bare field that helps the balance and leaves the stack standing. That wait or sowing can be a gamble too, by the cautious check below, and the running note then says that it may be close. It doesn't look for another field that would be safer to plow.
+
+While the stack is giving way, the warning shows in place of a hint, and the hints don't search for moves that would save it. A hint holds only while it shows: following every one a second late still filled all 999 orders and lost no bale, but ten bales landed crooked, and 23 did at two seconds.
 
 Outside a dialog, Space only sets the bale and never presses a button, even once the tower is finished. So press Enter for a button that has the focus. The gauge enlarges the hub, and its cross shows where the pin will be once everything is ripe, counting a press on the field that you're pointing at or have reached by Tab.
 
@@ -32,7 +38,7 @@ The spare is no part of the tower. It doesn't count toward the height, the order
 
 While the stack is on order, the hints and the running note would rather put a wrong bale down than stack it, and would rather pick up a spare of the next crop than cut another. If either might bring the stack down, they try sowing, plowing or waiting to make it safe. They also pick up the spare when any crop will do. A cut that's refused for full hands never says to set a wrong bale that there's room to put down. If the spare leaves no safe way to the next crop, they may have you pick it up, hold it while you replant, and put it down again. If the stack wouldn't stand with both the spare and the next crop, even under a sky full of wheat, they say that they're giving up on the order. That takes a crooked stack.
 
-Under a tall stack, a spare can keep the ring from ever being steady. The hints then fill the sky with wheat, and offer a gamble: set the bale as the stack swings upright. After one wrong cut at a random height, about a third of games come to that.
+Under a tall stack, a spare can keep the ring from ever being steady. If the hints find no way to steady it, they fill the sky with wheat, and offer a gamble: set the bale as the stack swings upright. After one wrong cut at a random height, about a third of games come to that.
 
 ### Orders, seals and the chart
 
@@ -40,7 +46,7 @@ Each ring has a **miller's order**: the crop of every bale in the stack, from th
 
 The stack is *on order* while every bale standing in it matches, however crooked. A wrong bale is set like any other, and a collapse that takes away every wrong bale puts the stack back on order. While it's on order, the bales still to come are outlined above it, and if your hands are empty, each ripe field of the next crop has a star on its tag. The hints and the running note work toward the order, unless there's a wrong bale in the stack, or one in your hands and no room to put it down.
 
-They look for one change to the fields that makes the next crop safe to cut. If there's none and no bale is crooked, they look for one or two safe changes that improve the balance, then try holding the spare, and last offer a gamble. They never give up on such a stack, since even a collapse leaves it on order. They search no further, so there may be a way that loses no bale and that they miss. With a crooked bale they stop sooner: if neither one change nor holding the spare will do, they say that they're giving up on the order.
+After mistakes, they look for one change to the fields that makes the next crop safe to cut. If there's none and no bale is crooked, they look for one or two safe changes that improve the balance, then try holding the spare, and last offer a gamble. They never give up on such a stack, since even a collapse leaves it on order. They search no further, so there may be a way that loses no bale and that they miss. With a crooked bale they stop sooner: if neither one change nor holding the spare will do, they say that they're giving up on the order.
 
 A finished game earns one **seal**, or two if the stack is on order when the last bale floats, or three if also no bale was lost and no hint was asked for. Pressing Hint counts even if the warning hides the answer, and reading the running note doesn't. A ring keeps the most seals that one game has earned on it, and its best time, which may be another game's. A best time from before there were seals counts as one seal.
 
@@ -59,7 +65,7 @@ A ring is *safe to leave* if a cautious check finds that no ripening crop or mov
 | **A bale that's put down stays there until it's picked up, and comes back as one bale of the same crop.** | No other move, wait or collapse disturbs it. Putting it down or picking it up is refused just in the cases listed under The spare, or once the tower is finished. Neither changes a field, a stacked bale or the ring's total weight. The spare weighs on the floor beside the ladder, and takes a whole second to come back. A new game has none. | That D and the button make the move, and the button's words. That the spare is drawn there, and is left out of the figures, the bales lost and the seals. |
 | **Once the stack is tall enough for the last bale, you never have both a bale in your hands and a spare.** | That holds after every move, wait and collapse, and counts a bale that's still on its way. | The reason that's given for the refused cut, and that the spare can then be floated. |
 | **The hints use the spare for the order.** | They put down only a wrong bale, while the stack is on order. With empty hands, they pick up a spare of the next crop whenever the ring would then be safe to leave. They offer to time a bale only when you hold a bale and there's a spare. | That they do put a wrong bale down before they'd stack it. When they give up on a crooked stack's order or offer to time a bale is a rule of thumb, and there may still be a better way. |
-| **With no crooked bale, the hints don't give up on the order.** | While such a stack wants a crop, they never cut another, never pick up a wrong spare to stack it, and never set a wrong bale that there's room to put down. | That they then fill the order, if you take their gambles and can time a bale to 5 mm. The words of the hint and the note. |
+| **With no crooked bale, the hints don't give up on the order.** | While such a stack wants a crop, they never cut another, never pick up a wrong spare to stack it, and never set a wrong bale that there's room to put down. | That they then fill the order, if you take their gambles and can time a bale to 5 mm. A timed bale is a little crooked, so very rarely they give up after one. The words of the hint and the note. |
 | **A stack is on order just while every bale in it matches.** | The game rightly tells whether the stack is on order, which crop is next, and which is the lowest wrong bale. An order ends with its first bale to reach 30 courses. A field is wanted just when it's ripe with the next crop, the stack is on order and your hands are empty. | That the 999 orders all differ and have all three crops, which is checked for every one. The order's card, the stars and the outlines. |
 | **A ring shows only seals that one finished game earned, and never loses any.** | A finished stack earns one, two or three seals as described above, given the bales lost and whether a hint was asked for. Recording a game raises its ring to that game's seals if they're more, and changes no other ring's. | That the page counts the lost bales and the hints, and records the game. That the browser keeps the seals, that the chart shows them, and their total. |
 | **The brass pin marks the true center of mass.** | The game's list of all the weights in the ring balances on the pin, to a micrometer along each axis. | That the list has each thing where it's drawn, that the stack's sway is added in, and that the pin is drawn there. |

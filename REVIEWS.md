@@ -1,5 +1,7 @@
 # Reviews
 
+Each review describes the game at its own commit. Bugs 1, 2, 3, 5 and 6 have since been fixed, with the dead end at the last bale. Bugs 4, 7, 8 and 9 haven't.
+
 ## 2027-01-08, at d6d3263
 
 I played whole games in Chromium by keyboard, with a spare, a wrong cut and crooked bales. I also tried the chart's sorting and odd ring numbers, leaving a game from the chart, another tab's seals, full storage, 150 random steps, and the longest order in 21 windows. Through the rules alone I followed the hints in about 65,000 games, after one wrong cut or many random mistakes. Every one of those finished. I found no panic, no saved seal or time lost, and no proved rule broken.

@@ -68,6 +68,8 @@ pub fn advise(station: Station, order: Order) -> Advice {
   }
 
   var step = setting_aside(station, order) else next_step(station, order)
+
+  // Once the ring is steady, holding a wrong bale any longer brings no more replanting.
   if step == :set_bale and station.stack.crookedness() == 0 and can_set_aside(station, order) {
     step = :put_down
   }
