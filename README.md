@@ -9,15 +9,11 @@ It's written in Stet, whose pages are experimental, and has only been tried in C
     stet prove
     stet release        # writes the site to site/dist
 
-## A question for the owner
-
-Should the hints ever say to stack a wrong bale while there's room to put it down? A refused cut never does, and nor do the hints or the running note while no bale is crooked. On a crooked stack where they find no safe way to the next crop they still can, and then say that they're giving up on the order. The other choice is a gamble that would usually cost some bales.
-
 ## How to play
 
 - **Sow.** Choose oats, barley or wheat (O, B, W), and press a bare field (1 to 9). Oats ripen soonest, barley gains weight fastest, and wheat ends up heaviest.
 - **Cut.** Press a ripe field, and its weight crosses the ring to your hands. A heavier crop makes a taller bale.
-- **Set the bale** (Space). While the brass pin is in the small circle, the ring is *steady*, and the bale lands square. Otherwise you have to catch the stack as it swings upright, or the bale lands crooked. It misses if it lands more than 36 mm from the stack's middle, or more than 46 mm from where the bale beneath it landed. The last bale needs a steady ring.
+- **Set the bale** (Space, or a press on the tower or its ladder). While the brass pin is in the small circle, the ring is *steady*, and the bale lands square. Otherwise you have to catch the stack as it swings upright, or the bale lands crooked. It misses if it lands more than 36 mm from the stack's middle, or more than 46 mm from where the bale beneath it landed. The last bale needs a steady ring.
 - **Mind the dashed circle,** which shrinks as the stack gets taller or more crooked. Strain builds while the pin is outside it, and drains while it's inside. At four seconds' worth, the top third of the bales fall, with any that you're holding. You carry on from what's left.
 
 The plow (P) clears one field, and Hint (H) names a good move. After mistakes it may find no safe one, not even waiting. It then offers a *gamble*, and says that it may cost you some bales. Before it offers to plow at a risk, it has you wait for a growing crop if the stack would stand, or else sow any bare field that helps the balance and leaves the stack standing. That wait or sowing can be a gamble too, by the cautious check below, and the running note then says that it may be close. It doesn't look for another field that would be safer to plow.
@@ -38,7 +34,7 @@ The spare is no part of the tower. It doesn't count toward the height, the order
 
 While the stack is on order, the hints and the running note would rather put a wrong bale down than stack it, and would rather pick up a spare of the next crop than cut another. If either might bring the stack down, they try sowing, plowing or waiting to make it safe. They also pick up the spare when any crop will do. A cut that's refused for full hands never says to set a wrong bale that there's room to put down. If the spare leaves no safe way to the next crop, they may have you pick it up, hold it while you replant, and put it down again. If the stack wouldn't stand with both the spare and the next crop, even under a sky full of wheat, they say that they're giving up on the order. That takes a crooked stack.
 
-Under a tall stack, a spare can keep the ring from ever being steady. If the hints find no way to steady it, they fill the sky with wheat, and offer a gamble: set the bale as the stack swings upright. After one wrong cut at a random height, about a third of games come to that.
+Under a tall stack, a spare can keep the ring from ever being steady. If the hints find no way to steady it, they replant the sky with wheat where that's safe, and offer a gamble: set the bale as the stack swings upright. After one wrong cut at a random height, about a third of games come to that.
 
 ### Orders, seals and the chart
 
@@ -46,7 +42,7 @@ Each ring has a **miller's order**: the crop of every bale in the stack, from th
 
 The stack is *on order* while every bale standing in it matches, however crooked. A wrong bale is set like any other, and a collapse that takes away every wrong bale puts the stack back on order. While it's on order, the bales still to come are outlined above it, and if your hands are empty, each ripe field of the next crop has a star on its tag. The hints and the running note work toward the order, unless there's a wrong bale in the stack, or one in your hands and no room to put it down.
 
-After mistakes, they look for one change to the fields that makes the next crop safe to cut. If there's none and no bale is crooked, they look for one or two safe changes that improve the balance, then try holding the spare, and last offer a gamble. They never give up on such a stack, since even a collapse leaves it on order. They search no further, so there may be a way that loses no bale and that they miss. With a crooked bale they stop sooner: if neither one change nor holding the spare will do, they say that they're giving up on the order.
+After mistakes, they look for one change to the fields that makes the next crop safe to cut. If there's none and no bale is crooked, they look for one or two safe changes that improve the balance, then try holding the spare, and last offer a gamble. They never give up on such a stack, since even a collapse leaves it on order. They search no further, so there may be a way that loses no bale and that they miss. With a crooked bale they stop sooner: if neither one change nor holding the spare will do, they say that they're giving up on the order. They may then say to set a wrong bale, so long as they say that they're giving up.
 
 A finished game earns one **seal**, or two if the stack is on order when the last bale floats, or three if also no bale was lost and no hint was asked for. Pressing Hint counts even if the warning hides the answer, and reading the running note doesn't. A ring keeps the most seals that one game has earned on it, and its best time, which may be another game's. A best time from before there were seals counts as one seal.
 
@@ -88,6 +84,14 @@ In a window from 360 pixels each way, every tag is wholly on the screen until th
 The page tests play whole games, and read back the tags, the order, the seals, the chart, the gauge, the figures and some of the canvas's pixels. They also reach for the buttons, and measure the tags, in windows from 360 pixels each way. A smaller one is cramped. Nothing checks how the sound sounds.
 
 The center of mass is exact, but the motion is stylized. The view keeps you upright while the hub swings round by the pin's distance from it, up to 60 mm. Beyond that the swing is eased to fit the screen: with the pin *d* mm out, it's 90 − 1800 / *d* mm, which is 75 at 120 mm and 78.8 at 161. The stack sways four times a turn, in proportion to the imbalance. The rules and the gauge weigh each bale at the middle of its swing, so that a ring doesn't flicker in and out of steadiness. On the canvas, the pin and both circles also follow the swing.
+
+## Known limits
+
+- After a wrong cut, the hints can sow and plow one field several times over.
+- In a window near 683 by 700, one tag can hide another's star.
+- With a 24-pixel font, the seeds can cover the order.
+- While the mouse rests, the cross can foretell a field that has loped away from it.
+- A double click cuts a ripe field and then sows it.
 
 ## The code
 
