@@ -1,7 +1,5 @@
 import test_tabs { css, wait }
-import ./helpers {
-  fetch, field, figures, note, open_and_play, open_game, oversow, stack_in_haste, tags,
-}
+import ./helpers { fetch, field, figures, note, open_and_play, open_game, oversow, play, tags }
 import ./rules/games
 
 with test_tabs
@@ -73,7 +71,7 @@ test "a hint, a refusal or a bad landing is told whatever tool is in hand" {
   set_time_limit(2m)
   tool = each("o", "b", "w", "p")
   tab = open_game()
-  for key in [tool, "space"] { tab.press(key) }
+  play(tab, "0:{tool}_")
   expect note(tab) == "You have no bale in your hands yet."
 
   // A press on that field would plow it under.
@@ -82,15 +80,15 @@ test "a hint, a refusal or a bad landing is told whatever tool is in hand" {
 
   tab.press("b")
   fetch(tab, 1)
-  for key in [tool, "h"] { tab.press(key) }
+  play(tab, "1:{tool}h")
   expect note(tab) == "Let go of the bale now."
 
-  for key in ["space", "b"] { tab.press(key) }
+  play(tab, "1:_b")
   fetch(tab, 9)
-  for key in [tool, "space"] { tab.press(key) }
+  play(tab, "2:{tool}_")
   expect note(tab) == "That bale landed 4 mm crooked, which weakens the stack."
 
-  for key in ["b", "p"] { tab.press(key) }
+  play(tab, "2:bp")
   expect note(tab) == "Choose a field to plow under."
 }
 
@@ -221,7 +219,7 @@ test "a hasty bale misses if its center would be past the edge of the one beneat
   set_time_limit(2m)
   (delay, tower) = each((0ms, "270 g"), (250ms, "330 g"))
   tab = open_game()
-  stack_in_haste(tab, () => {})
+  play(tab, games.four_hasty_bales.moves)
   expect figures(tab) == ["161 mm", "0 g", "270 g"]
   wait(delay)
   tab.press("space")

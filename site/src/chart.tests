@@ -1,9 +1,7 @@
 import test_tabs { BrowserTab, css, role, wait }
-import ./helpers { charted, fetch, figures, note, open_game, ordered, tags, windows }
+import ./helpers { charted, fetch, figures, heading, note, open_game, ordered, tags, windows }
 
 with test_tabs
-
-fn heading(tab: BrowserTab) -> Text { tab.texts(css(".rings p")).join("") }
 
 fn shows_chart(tab: BrowserTab) -> Bool { tab.is_visible(role(:dialog, "Chart of the rings")) }
 

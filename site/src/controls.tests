@@ -1,7 +1,5 @@
 import test_tabs { BrowserTab, css, wait }
-import ./helpers {
-  fetch, figures, marked, note, open_game, play_keys, press_and_wait, progress, tags, windows,
-}
+import ./helpers { fetch, figures, marked, note, open_game, play, progress, tags, windows }
 
 with test_tabs
 
@@ -21,8 +19,7 @@ test "a wrong bale is put down, and lies there while the right one is stacked" {
   // The ring weighs 999 g. The barley takes its moment from (-2.4, -34.8) to (-13.6, -78.2) g·m.
   expect figures(tab) == ["79 mm", "120 g", "0 g"]
 
-  press_and_wait(tab, "1", 1s)
-  tab.press("d")
+  play(tab, "10:1 11:d")
   expect note(tab) == "There’s already a spare on the ground."
   expect tab.is_enabled("Set the bale") and spare_button(tab) == "Put it down"
   tab.press("space")
@@ -33,9 +30,9 @@ test "a wrong bale is put down, and lies there while the right one is stacked" {
 test "a press on the field that was meant doesn't say to stack the wrong bale that's in hand" {
   set_time_limit(2m)
   tab = open_game()
-  play_keys(tab, "9:5 10:1")
+  play(tab, "9:5 10:1")
   expect note(tab) == "Your hands are full. Put this bale down first."
-  play_keys(tab, "10:d1 11:_", from: 10)
+  play(tab, "10:d1 11:_")
   expect progress(tab) == "On order: 1 of 10 stacked. Oats are next."
 }
 
@@ -45,8 +42,7 @@ test "D needs a bale that has arrived, and does nothing while a dialog is open" 
   tab = open_game()
   tab.press("d")
   expect note(tab) == "There’s no bale in your hands or on the ground."
-  press_and_wait(tab, "1", 500ms)
-  tab.press("d")
+  play(tab, "0:1 0.5:d")
   expect note(tab) == "Your bale is still on its way."
   wait(500ms)
   tab.click(dialog)
@@ -58,11 +54,9 @@ test "D needs a bale that has arrived, and does nothing while a dialog is open" 
 
 test "the spare takes a second to come back, and is then stacked like any bale" {
   tab = open_game()
-  press_and_wait(tab, "1", 1s)
-  press_and_wait(tab, "d", 1s)
+  play(tab, "0:1 1:d 2:")
   expect note(tab) == "Pick up the spare for your next bale."
-  press_and_wait(tab, "d", 500ms)
-  tab.press("d")
+  play(tab, "2:d 2.5:d")
   expect note(tab) == "Your bale is still on its way."
   tab.press("space")
   expect note(tab) == "You have no bale in your hands yet."
@@ -76,9 +70,7 @@ test "the spare takes a second to come back, and is then stacked like any bale" 
 test "a collapse doesn't take the spare, and the next game starts without it" {
   set_time_limit(2m)
   tab = open_game()
-  press_and_wait(tab, "1", 1s)
-  press_and_wait(tab, "d 9", 1s)
-  press_and_wait(tab, "space w 2 3 4 6 7 8", 28s)
+  play(tab, "0:1 1:d9 2:_w234678 30:")
   expect note(tab) == "The stack gave way, and you lost 1 bale."
   expect figures(tab)[2] == "0 g" and spare_button(tab) == "Pick up the oats"
   tab.click("Start over")

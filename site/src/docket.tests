@@ -1,8 +1,6 @@
 import test_tabs { BrowserTab, css, wait }
-import ./helpers {
-  fetch, figures, marked, open_game, ordered, press_and_wait, progress, stack_in_haste, tags,
-  windows,
-}
+import ./helpers { fetch, figures, marked, open_game, ordered, play, progress, tags, windows }
+import ./rules/games
 
 with test_tabs
 
@@ -15,22 +13,18 @@ test "the order can be read from the start, and the tags mark what it wants next
   expect marked(tab) == ["1", "9"]
   expect tab.texts(css("#field-1")) == ["Field 1 Cut Oats 60 g wanted next"]
 
-  press_and_wait(tab, "o 4 8 1", 1s)
+  play(tab, "0:o481 1:")
   expect marked(tab) == []
   tab.press("space")
   expect marked(tab) == ["9"]
-  press_and_wait(tab, "9", 1s)
-  press_and_wait(tab, "space", 6750ms)
+  play(tab, "1:9 2:_ 8.75:")
   expect marked(tab) == []
   wait(250ms)
   expect progress(tab) == "On order: 2 of 10 stacked. Barley is next." and marked(tab) == ["5"]
   expect tab.count(css(".docket .stacked")) == 2
   expect tab.texts(css(".docket [aria-current]")) == ["barley"]
 
-  press_and_wait(tab, "5", 1s)
-  press_and_wait(tab, "space", 2s)
-  press_and_wait(tab, "4", 1s)
-  tab.press("space")
+  play(tab, "9:5 10:_ 12:4 13:_")
   expect progress(tab) == "On order: 4 of 10 stacked. Barley is next."
   expect tags(tab)[7] == "Cut Oats 60 g" and marked(tab) == [] and figures(tab)[2] == "270 g"
 }
@@ -38,7 +32,7 @@ test "the order can be read from the start, and the tags mark what it wants next
 test "a wrong bale puts the stack off order, until a collapse takes it away" {
   set_time_limit(2m)
   tab = open_game()
-  stack_in_haste(tab, () => {})
+  play(tab, games.four_hasty_bales.moves)
   wait(250ms)
   tab.press("space")
   expect progress(tab) == "Off order: bale 5 is oats, and should be barley."
@@ -52,7 +46,7 @@ test "a wrong bale puts the stack off order, until a collapse takes it away" {
 test "a wrong bale that misses leaves the stack on order" {
   set_time_limit(2m)
   tab = open_game()
-  stack_in_haste(tab, () => {})
+  play(tab, games.four_hasty_bales.moves)
   tab.press("space")
   expect progress(tab) == "On order: 4 of 10 stacked. Barley is next."
   wait(2750ms)

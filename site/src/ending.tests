@@ -1,13 +1,10 @@
 import test_tabs { BrowserTab, TestColor, css, wait }
 import ./helpers {
-  Play, charted, expect_space_to_press_none_of, note, open_and_play, open_game, play_keys,
-  play_by_hints, replay, stack_in_haste, tags, warmth, windows,
+  charted, expect_space_to_press_none_of, note, open_and_play, open_game, play, play_by_hints, tags,
+  warmth, windows,
 }
 import ./rules/advice { advise }
-import ./rules/games
-import ./rules/layout { Layout }
-import ./rules/order { Order }
-import ./rules/station { Station }
+import ./rules/games { Game, Turn, written }
 
 with test_tabs
 
@@ -16,17 +13,14 @@ test "a whole game ends with its time, which is kept as that ring's best" {
   tab = open_game()
 
   // The first bale is lost to a sky that's too heavy, which is then thinned.
-  for key in ["1", "w", "2", "3", "4", "6", "7", "8"] { tab.press(key) }
-  wait(1s)
-  tab.press("space")
-  wait(22s)
-  for key in ["p", "4", "p", "6"] { tab.press(key) }
+  play(tab, "0:1w234678 1:_ 23:p4p6")
 
-  plays = play_by_hints(tab)
-  (seconds, bales) = (23 + plays.sum(play => play.pause), plays.count(play => play.keys == "space"))
+  played = play_by_hints(tab)
+  (seconds, bales) =
+    (played[played.size - 1].time.seconds(), played.count(turn => turn.keys == "_"))
   wait(7s)
   time = "{seconds / 60}:{(seconds % 60).zero_pad(2)}"
-  expect tab.texts(css(".ending dd")) == [time, "{bales}", "1"]
+  expect played[0].time == 23s and tab.texts(css(".ending dd")) == [time, "{bales}", "1"]
   expect award(tab)
     == ["2 seals", "The order is filled, but 1 bale was lost and you asked for a hint."]
   expect tab.count(css(".tag, .seed")) == 0
@@ -64,14 +58,14 @@ fn expect_the_cards_to_fit(tab: BrowserTab) {
 test "the hints earn two seals, and the same moves without them earn three" {
   set_time_limit(10m)
   tab = open_game()
-  plays = play_by_hints(tab)
+  played = play_by_hints(tab)
   wait(4s)
   expect tab.texts(css(".ending dd"))[1..] == ["11", "0"]
   expect award(tab) == ["2 seals", "The order is filled, but you asked for a hint."]
   expect tab.count(css(".ending .earned")) == 2
 
   tab.click("Start over")
-  replay(tab, plays)
+  play(tab, written(played))
   wait(4s)
   expect award(tab) == ["3 seals", "The order is filled, with no bale lost and no hint."]
   tab.reload()
@@ -79,63 +73,40 @@ test "the hints earn two seals, and the same moves without them earn three" {
   expect charted(tab, 1).0 == "3 seals" and tab.is_visible("3 seals in all")
 }
 
-fn pass_seconds(edit station: Station, seconds: Int) {
-  for _ in 0..4 * seconds { _ = station.advance(250) }
-}
-
-// What the advice would be on the first ring from here, without the page's being asked for it.
-fn plays_from(take station: Station) -> List<Play> {
-  var plays = List<Play>()
+// How the advice would finish this game, without the page's being asked for it.
+fn advised_ending(begun: Game, from: Duration, lost: Int = 0) -> List<Turn> {
+  var station = begun.at(from, lost: lost), ending = List<Turn>()
   while not station.is_finished() {
-    step = advise(station, Order.numbered(1)).step
-    play = match step {
+    step = advise(station, begun.order()).step
+    keys: Text = match step {
       :rebalance(move) | :prepare(move) | :supply(move) => match move {
-        :sow(field, crop) => Play { keys: "{crop.name.first_bytes(1)} {field + 1}" }
-        :cut(field) => Play { keys: "{field + 1}" }
-        :plow(field) => Play { keys: "p {field + 1}" }
+        :sow(field, crop) => "{crop.name.first_bytes(1)}{field + 1}"
+        :cut(field) => "{field + 1}"
+        :plow(field) => "p{field + 1}"
       }
-      :set_bale => Play { keys: "space" }
-      :put_down | :pick_up | :lift_spare => Play { keys: "d" }
-      :wait(_) | :admire => Play { keys: "", pause: 1 }
+      :set_bale => "_"
+      :put_down | :pick_up | :lift_spare => "d"
+      :wait(_) | :admire => ""
       :time_bale => panic("these games leave no spare lying")
     }
 
+    ending.push(Turn { time: Duration.from_ms(station.clock), keys })
     station = step.taken_on(station)
-    pass_seconds(edit station, play.pause)
-    plays.push(play)
+    if keys == "" {
+      for _ in 0..4 { _ = station.advance(250) }
+    }
   }
 
-  plays
-}
-
-// The station as `stack_in_haste` leaves it, once the fifth bale has missed.
-fn after_the_miss() -> Station {
-  var station = Station(Layout.numbered(1))
-  for field in [3, 7] { station.sow(field, :oats) }
-  for (field, carried, idle) in [(0, 4, 0), (8, 4, 7), (4, 4, 2), (3, 4, 0), (7, 7, 0)] {
-    station.cut(field)
-    for _ in 0..carried { _ = station.advance(250) }
-    _ = station.place()
-    pass_seconds(edit station, idle)
-  }
-
-  station
+  ending
 }
 
 test "a game that used the spare earns three seals, and D does nothing once it's over" {
   set_time_limit(10m)
   tab = open_game()
-  replay(tab, ["1", "d", "d"].map(keys => Play { keys, pause: 1 }))
-  var station = Station(Layout.numbered(1))
-  station.cut(0)
-  for _ in 0..2 {
-    pass_seconds(edit station, 1)
-    station.move_spare()
-  }
-
-  pass_seconds(edit station, 1)
-  replay(tab, plays_from(station))
-  replay(tab, [Play { keys: "d", pause: 4 }])
+  begun = Game { ring: 1, moves: "0:1 1:d 2:d" }
+  play(tab, begun.then(written(advised_ending(begun, 3s))).moves)
+  tab.press("d")
+  wait(4s)
   expect award(tab) == ["3 seals", "The order is filled, with no bale lost and no hint."]
   expect tab.texts(css(".ending dd"))[1..] == ["11", "0"] and tab.count(css(".move-spare")) == 0
 }
@@ -143,11 +114,10 @@ test "a game that used the spare earns three seals, and D does nothing once it's
 test "an order that's filled with no hint, after bales were lost, earns two seals" {
   set_time_limit(10m)
   tab = open_game()
-  stack_in_haste(tab, () => {})
-  replay(tab, [Play { keys: "space", pause: 3 }])
-  var station = after_the_miss()
-  pass_seconds(edit station, 3)
-  replay(tab, plays_from(station))
+
+  // The fifth bale misses, and two more then fall.
+  begun = games.four_hasty_bales.then("14.75:_")
+  play(tab, begun.then(written(advised_ending(begun, 17.75s, lost: 3))).moves)
   wait(4s)
   expect award(tab) == ["2 seals", "The order is filled, but 3 bales were lost."]
 }
@@ -157,18 +127,11 @@ test "a quicker game that's off order sets the best time, and takes no seal away
   tab = open_game(is_touch: true)
   tab.store(:local, "harvest-tower", `{"ring":1,"best_times":[[1,240000]]}`)
   tab.store(:local, "harvest-tower-seals", `{"most":[[1,3]]}`)
-  var station = Station(Layout.numbered(1))
-  pass_seconds(edit station, 9)
-  station.cut(4)
-  pass_seconds(edit station, 1)
-  _ = station.place()
-  plays = plays_from(station)
+  begun = Game { ring: 1, moves: "9:5 10:_" }
+  ending = advised_ending(begun, 10s)
 
   // The last bale is held until three minutes are up.
-  replay(tab, [Play { keys: "", pause: 9 }, Play { keys: "5", pause: 1 }, Play { keys: "space" }])
-  replay(tab, plays[..plays.size - 1])
-  wait(170s - 1s * plays.sum(play => play.pause))
-  replay(tab, [Play { keys: "space", pause: 4 }])
+  play(tab, begun.then("{written(ending[..ending.size - 1])} 180:_ 184:").moves)
   expect award(tab) == ["1 seal", "The order isn’t filled: bale 1 is barley, and should be oats."]
   expect tab.texts(css(".rings p")) == ["Ring 1 3:00, best 3:00"]
   expect_the_cards_to_fit(tab)
@@ -185,7 +148,7 @@ test "a cut for the last bale is refused beside a spare, which then floats for t
   tab.press("1")
   expect note(tab) == "You need no more bales. Pick up the spare, and float it."
   expect tags(tab) == before and before[0].starts_with("Cut") and tab.is_disabled("Let it go")
-  play_keys(tab, "{second}:d {second + 1}:_", from: second)
+  play(tab, "{second}:d {second + 1}:_")
   wait(4s)
   expect tab.texts(css(".ending dd")) == [time, raised, "0"] and award(tab)[0] == "3 seals"
 }

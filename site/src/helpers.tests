@@ -1,5 +1,5 @@
 import test_tabs { BrowserTab, css, open_blank_tab, wait }
-import ./rules/games { Game, presses }
+import ./rules/games { Game, Turn, turns }
 
 // Opens the page at four frames a second. The window is small unless a test needs more, since it's
 // painted in software.
@@ -24,6 +24,9 @@ pub fn marked(tab: BrowserTab) -> List<Text> {
   tab.texts(css(".tag:has(.mark svg)")).map(text => text.words().list()[1])
 }
 
+// The ring's name, its clock and any best time.
+pub fn heading(tab: BrowserTab) -> Text { tab.texts(css(".rings p")).join("") }
+
 pub fn progress(tab: BrowserTab) -> Text { tab.texts(css(".docket p")).join("") }
 
 // The crops of the order, from the floor up.
@@ -40,11 +43,6 @@ pub fn charted(tab: BrowserTab, ring: Int) -> (Text, Text) {
 // The distance from the pin to the hub, and the weights of the grain and the tower.
 pub fn figures(tab: BrowserTab) -> List<Text> { tab.texts(css(".figures dd")) }
 
-pub fn press_and_wait(tab: BrowserTab, keys: Str, time: Duration) {
-  for key in keys.words() { tab.press(key) }
-  wait(time)
-}
-
 // Cuts a field, and waits for its bale to arrive.
 pub fn fetch(tab: BrowserTab, number: Int) {
   tab.click(field(number))
@@ -60,79 +58,72 @@ pub fn oversow(tab: BrowserTab) {
   for number in [2, 3, 4, 6, 7, 8] { tab.click(field(number)) }
 }
 
-// Stacks four bales in haste, of which the last lands 32 mm to the left, and has a fifth in hand at
-// 14.75 seconds. On the way the pin goes 161 mm out. `look` is called after every frame.
-pub fn stack_in_haste(tab: BrowserTab, look: fn()) {
-  for (keys, frames) in [
-    ("o 4 8 1", 4),
-    ("space 9", 4),
-    ("space", 28),
-    ("5", 4),
-    ("space", 8),
-    ("4", 4),
-    ("space 8", 7),
-  ] {
-    for key in keys.words() { tab.press(key) }
-    for _ in 0..frames {
-      wait(250ms)
-      look()
-    }
+// The page shows only whole seconds, so `play` and `play_by_hints` have to begin on one.
+fn clock(tab: BrowserTab) -> Duration {
+  (minutes, seconds) = tab.texts(css("[role=timer]"))[0].cut(',').0.cut(':')
+  1m * (minutes.to_int() else panic("no minutes"))
+    + 1s * (seconds?.to_int() else panic("no seconds"))
+}
+
+// Plays on, by moves that are written as in rules/games.tests.
+pub fn play(tab: BrowserTab, moves: Str) {
+  var now = clock(tab)
+  for turn in turns(moves) {
+    expect now <= turn.time
+    wait(turn.time - now)
+    now = turn.time
+    press_keys(tab, turn.keys)
   }
 }
 
-// Some keys to press, and how many seconds to wait after them.
-pub data Play { keys: Text, pause: Int = 0 }
+pub fn press_keys(tab: BrowserTab, keys: Str) {
+  for key in keys.chars {
+    tab.press(if key == '_' { "space" } else { "{key}" })
+  }
+}
 
 // Plays as the Hint button says, until the tower is finished. Returns the keys that would have done
 // the same.
-pub fn play_by_hints(tab: BrowserTab) -> List<Play> {
-  var plays = List<Play>()
+pub fn play_by_hints(tab: BrowserTab) -> List<Turn> {
+  start = clock(tab)
+  var played = List<Turn>(), time = start
   while tab.count(css(".ending")) == 0 {
-    expect plays.sum(play => play.pause) < 300
+    expect time - start < 5m
     tab.click("Hint")
-    play = match note(tab).replace(".", "").words().list() {
-      ["Sow", crop, "in", "field", number] => {
-        tab.click(css("#seed-{crop}"))
-        tab.click(css("#field-{number}"))
-        Play { keys: "{crop.first_bytes(1)} {number}" }
-      }
-      ["Plow", "field", number, "under"] => {
-        tab.click(css("#plow"))
-        tab.click(css("#field-{number}"))
-        Play { keys: "p {number}" }
-      }
-      ["Cut", "field", number] => {
-        tab.click(css("#field-{number}"))
-        Play { keys: number, pause: 1 }
-      }
-      ["Let", ..] => {
-        tab.click(css(".set-bale"))
-        Play { keys: "space" }
-      }
-      else => Play { keys: "", pause: 2 }
+    keys = click_as_hinted(tab)
+    played.push(Turn { time, keys })
+
+    // A bale that's cut takes a second to arrive.
+    pause = if keys == "" { 2s } else if keys.to_int() is not none { 1s } else { 0s }
+    wait(pause)
+    time += pause
+  }
+
+  played
+}
+
+// Does as the hint that's showing says, and returns the keys that would have done the same.
+fn click_as_hinted(tab: BrowserTab) -> Text {
+  match note(tab).replace(".", "").words().list() {
+    ["Sow", crop, "in", "field", number] => {
+      tab.click(css("#seed-{crop}"))
+      tab.click(css("#field-{number}"))
+      "{crop.first_bytes(1)}{number}"
     }
-
-    wait(1s * play.pause)
-    plays.push(play)
-  }
-
-  plays
-}
-
-pub fn replay(tab: BrowserTab, plays: [Play]) {
-  for play in plays {
-    for key in play.keys.words() { tab.press(key) }
-    wait(1s * play.pause)
-  }
-}
-
-// Presses the keys of a game that's written as in rules/games.tests, from this second on its clock.
-pub fn play_keys(tab: BrowserTab, moves: Str, from: Int = 0) {
-  var now = from
-  for press in presses(moves) {
-    wait(1s * (press.second - now))
-    now = press.second
-    tab.press(if press.key == '_' { "space" } else { "{press.key}" })
+    ["Plow", "field", number, "under"] => {
+      tab.click(css("#plow"))
+      tab.click(css("#field-{number}"))
+      "p{number}"
+    }
+    ["Cut", "field", number] => {
+      tab.click(css("#field-{number}"))
+      number
+    }
+    ["Let", ..] => {
+      tab.click(css(".set-bale"))
+      "_"
+    }
+    else => ""
   }
 }
 
@@ -143,7 +134,7 @@ pub fn open_and_play(played: Game, button: Str) -> BrowserTab {
   tab.store(:local, "harvest-tower", "\{\"ring\":{before},\"best_times\":[]}")
   tab.reload()
   tab.click(button)
-  play_keys(tab, played.moves)
+  play(tab, played.moves)
   tab
 }
 

@@ -1,12 +1,13 @@
 import test_tabs { css, role, wait }
-import ./helpers { expect_space_to_press_none_of, fetch, field, figures, note, open_game, tags }
+import ./helpers {
+  expect_space_to_press_none_of, fetch, field, figures, note, open_game, play, tags,
+}
 
 with test_tabs
 
 test "the keys choose a seed, work the fields and set a bale" {
   tab = open_game()
-  for key in ["w", "2", "o", "3", "b", "4", "p", "5", "9"] { tab.press(key) }
-  wait(1s)
+  play(tab, "0:w2o3b4p59 1:")
   expect tags(tab)[..5] == ["Cut Oats 60 g", "Wheat 5 g", "Oats 5 g", "Barley 6 g", "Sow"]
   tab.press("h")
   expect note(tab) == "Let go of the bale now."

@@ -1,5 +1,5 @@
 import test_tabs { css, wait }
-import ./helpers { fetch, figures, open_game, tags }
+import ./helpers { fetch, figures, open_game, play, tags }
 
 with test_tabs
 
@@ -32,10 +32,10 @@ test "a reload asks first if there's a tower" {
 
 test "every way of leaving a game asks first just when the player has made a move in it" {
   set_time_limit(5m)
-  (keys, has_moved) = each(("w 5 space", false), ("2", true), ("1", true), ("p 5", true))
+  (keys, has_moved) = each(("w5_", false), ("2", true), ("1", true), ("p5", true))
   exit = each("Start over", "Next ring", "reload")
   tab = open_game()
-  for key in keys.words() { tab.press(key) }
+  play(tab, "0:{keys}")
   if exit == "reload" { tab.reload() } else { tab.click(exit) }
   expect (tab.is_visible("Leave it") or tab.browser_messages() == ["Leave site?"]) == has_moved
 }

@@ -1,7 +1,8 @@
 import test_tabs { TestColor, css, open_tab, wait }
 import ./helpers {
-  fetch, field, figures, note, open_game, oversow, stack_in_haste, warmth, windows,
+  fetch, field, figures, note, open_game, oversow, play, press_keys, warmth, windows,
 }
+import ./rules/games
 
 with test_tabs
 
@@ -50,7 +51,7 @@ test "the ring lopes, unless the player has asked for less motion" {
 test "with the pin 161 mm out, the ring lopes wider than 60 mm, or else holds still" {
   set_time_limit(2m)
   tab = open_game()
-  stack_in_haste(tab, () => {})
+  play(tab, games.four_hasty_bales.moves)
   loping = tab.bounding_box(field(5))
   tab.set_reduced_motion(true)
   wait(250ms)
@@ -132,7 +133,7 @@ test "the dashed circle is drawn at the stack's limit, and is red just while the
   expect red_points(tab, 62.5) == 0 and red_points(tab, 68.5) == 0
 
   // Without the barley's 90 g the pin is back inside, and the circle has grown to 69 pixels.
-  for key in ["p", "5"] { tab.press(key) }
+  press_keys(tab, "p5")
   wait(250ms)
   expect red_points(tab, 69.0) == 0
 }
@@ -172,7 +173,7 @@ test "a bale that would overhang is seen to fall from the farmer's hands" {
   set_time_limit(3m)
   tab = open_game()
   tab.set_reduced_motion(true)
-  stack_in_haste(tab, () => {})
+  play(tab, games.four_hasty_bales.moves)
   tab.press("space")
   tab.resize(1280, 800)
   wait(250ms)
@@ -218,7 +219,17 @@ test "no tag covers a button or leaves the screen while haste takes the pin 161 
   set_time_limit(5m)
   (width, height) = each((540, 360), (600, 400), (640, 360), (720, 480), (360, 640))
   tab = open_game(width: width, height: height, is_touch: true)
-  stack_in_haste(tab, () => expect_tags_in_the_clear(tab, width, height))
+  var now = 0s
+  for turn in games.turns(games.four_hasty_bales.moves) {
+    while now < turn.time {
+      wait(250ms)
+      now += 250ms
+      expect_tags_in_the_clear(tab, width, height)
+    }
+
+    press_keys(tab, turn.keys)
+  }
+
   expect figures(tab)[0] == "161 mm"
 }
 
@@ -227,8 +238,7 @@ test "in any window, the tags keep clear of the cards and each other through a w
   set_time_limit(10m)
   tab = open_game(is_touch: each(false, true))
   tab.store(:local, "harvest-tower", `{"ring":1,"best_times":[[1,754000]]}`)
-  for key in "p 1 p 5 p 9 w 1 2 3 4 5 6 7 8 9".words() { tab.press(key) }
-  wait(24s)
+  play(tab, "0:p1p5p9w123456789 24:")
   expect figures(tab)[0] == "143 mm"
   for _ in 0..8 {
     for (width, height) in windows {

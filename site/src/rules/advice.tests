@@ -380,12 +380,12 @@ test "the hints say so before they stack a spare that a crooked stack won't stan
 }
 
 test "the hints don't give up on an order that takes more than one change to the fields" {
-  (game, second) =
-    each((games.heavy_on_the_right, 126), (games.thin_sky, 183), (games.wheat_left_over, 135))
+  (game, time) =
+    each((games.heavy_on_the_right, 126s), (games.thin_sky, 183s), (games.wheat_left_over, 135s))
   order = game.order()
 
   // It's before any key that was pressed in that second.
-  var station = game.at(second - 1)
+  var station = game.at(time - 1s)
   commit(edit station, :dawdle(4))
   watch_advice(edit station, order, now => { expect not gives_up(now, order) })
   expect order.progress(station.stack) == :complete
@@ -393,7 +393,7 @@ test "the hints don't give up on an order that takes more than one change to the
 
 test "the hints have a heavy spare held while the sky is replanted, and then put down again" {
   order = games.wheat_left_over.order()
-  var station = games.wheat_left_over.at(134)
+  var station = games.wheat_left_over.at(134s)
   commit(edit station, :dawdle(4))
   expect words.guidance(station, order) == "Pick up the spare, and hold it while you replant."
   var hints = List<Text>()
@@ -414,7 +414,7 @@ fn gives_up(station: Station, order: Order) -> Bool {
 
 test "the hints fill that order wherever within 5 mm a timed bale lands" {
   (order, aside) = (games.heavy_on_the_right.order(), F64(each(-5..=5)))
-  var station = games.heavy_on_the_right.at(126)
+  var station = games.heavy_on_the_right.at(126s)
   while not station.stack.reaches_hub() {
     obey_until(edit station, order, step => step is :set_bale | :time_bale)
     while not station.is_steady() and station.sway().round() != aside {
@@ -458,21 +458,21 @@ test "the hints make room for the crop that's wanted, and leave the ripe ones th
 }
 
 test "the hints sow or wait, where plowing first would bring the stack down" {
-  (game, second, hint, guidance) = each(
+  (game, time, hint, guidance) = each(
     (
       games.two_bare_fields,
-      158,
+      158s,
       "Sow oats in field 7.",
       "Sow a field on the right, to draw the pin toward the hub.",
     ),
     (
       games.green_wheat,
-      143,
+      143s,
       "Wait, though it may cost you some bales.",
       "It may be close, but wait for the wheat to catch up.",
     ),
   )
-  var station = game.at(second)
+  var station = game.at(time)
   expect words.hint(station, game.order()) == hint
   expect words.guidance(station, game.order()) == guidance
   expect follow_advice(edit station, game.order(), every_few_frames(each(1, 4, 20))).fallen == 0

@@ -1,5 +1,6 @@
 // Games that were really played, and a way to play them again. A game is written as `second:keys`,
-// by the game's clock, with `_` for Space. So `1:_w6` is Space, W and 6 at one second.
+// by the game's clock, with `_` for Space. So `1:_w6` is Space, W and 6 at one second, and `2.25:`
+// only waits until then.
 import ./crops { Crop }
 import ./layout { Layout }
 import ./logbook { RingNumber }
@@ -64,49 +65,61 @@ pub const thin_sky = Game {
     """,
 }
 
+// Four bales are stacked in haste, of which the last lands 32 mm to the left. A fifth is in hand at
+// 14.75 s. On the way the pin goes 161 mm out.
+pub const four_hasty_bales = Game { ring: 1, moves: "0:o481 1:_9 2:_ 9:5 10:_ 12:4 13:_8 14.75:" }
+
 pub fn Game.then(self, moves: Str) -> Game { Game { ring: @ring, moves: "{@moves} {moves}" } }
 
 pub fn Game.order(self) -> Order { Order.numbered(@ring) }
 
-pub data Press { second: Int, key: Char }
+// The keys that are pressed at one moment.
+pub data Turn { time: Duration, keys: Text }
 
-pub fn presses(moves: Str) -> List<Press> {
-  var found = List<Press>()
-  for word in moves.words() {
-    (time, keys) = word.cut(':')
-    second = time.to_int() else panic("{word} has no time")
-    for key in (keys else "").chars { found.push(Press { second, key }) }
-  }
-
-  found
+pub fn turns(moves: Str) -> List<Turn> {
+  moves.words().list().map(word => {
+    (seconds, keys) = word.cut(':')
+    time = Duration.from_float_seconds(seconds.to_float() else panic("{word} has no time"))
+    Turn { time: time else panic("{word} is too late"), keys: keys else "" }
+  })
 }
 
-// The station at this second, at four frames a second. No move may be refused, and no bale lost.
-pub fn Game.at(self, second: Int) -> Station {
-  var station = Station(Layout.numbered(@ring)), seed = Crop.barley, is_plowing = false
-  for press in presses(@moves) {
-    if press.second > second { break }
-    wait_until(edit station, press.second)
-    match press.key {
-      'o' => seed = :oats
-      'b' => seed = :barley
-      'w' => seed = :wheat
-      'p' => is_plowing = true
-      'd' => station.move_spare()
-      '_' => { expect station.place() is not :missed(_) }
-      else => {
-        number = press.key.to_digit(10) else panic("{press.key} is no key")
-        tool: Tool = if is_plowing { :plow } else { :seed(seed) }
-        Move.on(number - 1, station.fields, tool).make(edit station)
-        is_plowing = false
+pub fn written(played: [Turn]) -> Text {
+  played.map(turn => "{turn.time.float_seconds()}:{turn.keys}").join(" ")
+}
+
+// The station at this time, at four frames a second. No move may be refused, and just `lost` bales
+// may have fallen or missed.
+pub fn Game.at(self, time: Duration, lost: Int = 0) -> Station {
+  var station = Station(Layout.numbered(@ring)), seed = Crop.barley, is_plowing = false, gone = 0
+  for turn in turns(@moves) {
+    if turn.time > time { break }
+    gone += wait_until(edit station, turn.time)
+    for key in turn.keys.chars {
+      match key {
+        'o' => seed = :oats
+        'b' => seed = :barley
+        'w' => seed = :wheat
+        'p' => is_plowing = true
+        'd' => station.move_spare()
+        '_' => if station.place() is :missed(_) { gone += 1 }
+        else => {
+          number = key.to_digit(10) else panic("{key} is no key")
+          tool: Tool = if is_plowing { :plow } else { :seed(seed) }
+          Move.on(number - 1, station.fields, tool).make(edit station)
+          is_plowing = false
+        }
       }
     }
   }
 
-  wait_until(edit station, second)
+  gone += wait_until(edit station, time)
+  expect gone == lost
   station
 }
 
-fn wait_until(edit station: Station, second: Int) {
-  while station.clock < 1000 * second { expect station.advance(250).is_empty() }
+fn wait_until(edit station: Station, time: Duration) -> Int {
+  var fallen = 0
+  while station.clock < time.ms() { fallen += station.advance(250).size }
+  fallen
 }

@@ -207,22 +207,22 @@ test "a collapse leaves the spare lying, but takes one that has just been picked
 
 test "no field can be cut for the last bale while there's a spare, which floats instead" {
   (game, second) = each((games.wheat_left_over, 185), (games.oats_left_over, 134))
-  var station = game.at(second)
+  var station = game.at(1s * second)
   expect station.fields.plots[0]?.is_ripe() == true
   expect station.cut(0) fails Refusal.spare_is_last
   station.plow(0)
   station.sow(0, :oats)
   expect station.cut(0) fails Refusal.spare_is_last
-  expect game.then("{second}:d {second + 1}:_").at(second + 1).is_finished()
+  expect game.then("{second}:d {second + 1}:_").at(1s * (second + 1)).is_finished()
 }
 
 test "the last bale can be cut if there's no spare, but not another once it's been put down" {
   game = games.two_bare_fields.then(
     "158:w7o1 182:p4 183:w4 187:p2 188:w2 207:_ 208:9 209:w9 210:p6 211:w6 228:_ 229:1 230:d"
   )
-  var station = game.at(230)
+  var station = game.at(230s)
   expect station.cut(2) fails Refusal.spare_is_last
-  expect game.then("230:do1 233:_").at(233).is_finished()
+  expect game.then("230:do1 233:_").at(233s).is_finished()
 }
 
 // A tall stack that's on order, under a sky that was sown at random and only has to hold it up for
