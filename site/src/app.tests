@@ -1,5 +1,8 @@
 import test_tabs { css, wait }
-import ./helpers { fetch, field, figures, note, open_and_play, open_game, oversow, play, tags }
+import ./helpers {
+  expect_no_overlap, fetch, field, figures, note, open_and_play, open_game, oversow, play,
+  store_a_long_best_time, tags,
+}
 import ./rules/games
 
 with test_tabs
@@ -177,15 +180,14 @@ test "the ring, its tags and the tools all fit, on a phone, a tablet or a desk" 
     expect button.y + button.height <= F64(height)
   }
 
-  boxes = tab.bounding_boxes(css(".tag, .slip, .note"))
-  for i, box in boxes { expect boxes[..i].filter(other => other.overlaps(box)) == [] }
+  expect_no_overlap(tab.bounding_boxes(css(".tag, .slip, .note")))
 }
 
 // The cards are at their narrowest, and nearest to the fields, in a window of three by two.
 test "every button can be reached by mouse or finger, however the window is shaped" {
   set_time_limit(5m)
   tab = open_game(is_touch: each(false, true))
-  tab.store(:local, "harvest-tower", `{"ring":1,"best_times":[[1,754000]]}`)
+  store_a_long_best_time(tab)
   for height in [360, 480, 640] {
     for width in [360, height * 4 / 3, height * 3 / 2, height * 16 / 9, height * 21 / 9] {
       tab.resize(width, height)

@@ -1,5 +1,7 @@
 import test_tabs { BrowserTab, css, role, wait }
-import ./helpers { charted, fetch, figures, heading, note, open_game, ordered, tags, windows }
+import ./helpers {
+  charted, fetch, figures, heading, note, open_game, ordered, store_logbook, tags, windows,
+}
 
 with test_tabs
 
@@ -120,9 +122,8 @@ test "the last ring can be chosen by mouse or by finger, and the chart then open
 test "a full chart fits any window" {
   set_time_limit(5m)
   tab = open_game(is_touch: each(false, true))
-  times = List.filled_by(999, i => "[{i + 1},{6_000_000 + i}]").join(",")
   seals = List.filled_by(999, i => "[{i + 1},3]").join(",")
-  tab.store(:local, "harvest-tower", "\{\"ring\":888,\"best_times\":[{times}]}")
+  store_logbook(tab, 888, List.filled_by(999, i => (i + 1, 6_000_000 + i)))
   tab.store(:local, "harvest-tower-seals", "\{\"most\":[{seals}]}")
   tab.reload()
   tab.click("Ring 888")

@@ -1,5 +1,7 @@
 import test_tabs { BrowserTab, css, wait }
-import ./helpers { fetch, figures, marked, note, open_game, play, progress, tags, windows }
+import ./helpers {
+  expect_no_overlap, fetch, figures, marked, note, open_game, play, progress, tags, windows,
+}
 
 with test_tabs
 
@@ -103,10 +105,8 @@ test "the button's longest label fits any window, and can be pressed by mouse or
     for boxes in [
       tab.bounding_boxes(css(".tools button")), tab.bounding_boxes(css(".tag, .slip")),
     ] {
-      for i, box in boxes {
-        expect min(box.width, box.height) >= 24.0
-        expect boxes[..i].filter(other => other.overlaps(box)) == []
-      }
+      expect boxes.all(box => min(box.width, box.height) >= 24.0)
+      expect_no_overlap(boxes)
     }
   }
 }

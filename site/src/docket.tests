@@ -1,5 +1,8 @@
 import test_tabs { BrowserTab, css, wait }
-import ./helpers { fetch, figures, marked, open_game, ordered, play, progress, tags, windows }
+import ./helpers {
+  expect_no_overlap, fetch, figures, marked, open_game, ordered, play, progress,
+  store_a_long_best_time, tags, windows,
+}
 import ./rules/games
 
 with test_tabs
@@ -67,7 +70,7 @@ test "no tag is marked while the stack is off order" {
 test "the longest order fits any window, whether the stack is on it or off" {
   set_time_limit(5m)
   tab = open_game(is_touch: each(false, true))
-  tab.store(:local, "harvest-tower", `{"ring":265,"best_times":[[265,754000]]}`)
+  store_a_long_best_time(tab, ring: 265)
   tab.reload()
   expect_the_order_to_fit(tab)
   wait(20s)
@@ -88,10 +91,8 @@ fn expect_the_order_to_fit(tab: BrowserTab) {
       expect part.y + part.height <= F64(height)
     }
 
-    for boxes in [parts, tab.bounding_boxes(css(".tag, .slip"))] {
-      for i, box in boxes { expect boxes[..i].filter(other => other.overlaps(box)) == [] }
-    }
-
+    expect_no_overlap(parts)
+    expect_no_overlap(tab.bounding_boxes(css(".tag, .slip")))
     expect not tab.overflows_horizontally(css("html, .slip"))
   }
 

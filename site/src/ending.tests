@@ -1,7 +1,7 @@
 import test_tabs { BrowserTab, TestColor, css, wait }
 import ./helpers {
-  charted, expect_space_to_press_none_of, note, open_and_play, open_game, play, play_by_hints, tags,
-  warmth, windows,
+  charted, expect_no_overlap, expect_space_to_press_none_of, heading, note, open_and_play,
+  open_game, play, play_by_hints, store_logbook, tags, warmth, windows,
 }
 import ./rules/advice { advise }
 import ./rules/games { Game, Turn, written }
@@ -24,7 +24,7 @@ test "a whole game ends with its time, which is kept as that ring's best" {
   expect award(tab)
     == ["2 seals", "The order is filled, but 1 bale was lost and you asked for a hint."]
   expect tab.count(css(".tag, .seed")) == 0
-  expect tab.texts(css(".rings p")) == ["Ring 1 {time}, best {time}"]
+  expect heading(tab) == "Ring 1 {time}, best {time}"
 
   // The view has drawn back, so there's bare paper where the top field was, and straw at the axis.
   expect tab.color_at(css("#ring"), 370.0, 12.0) == TestColor { r: 236, g: 233, b: 225, a: 255 }
@@ -32,10 +32,10 @@ test "a whole game ends with its time, which is kept as that ring's best" {
 
   expect_the_cards_to_fit(tab)
   tab.click("On to ring 2")
-  expect tab.texts(css(".rings p")) == ["Ring 2 0:00"] and tab.count(css(".tag")) == 9
+  expect heading(tab) == "Ring 2 0:00" and tab.count(css(".tag")) == 9
   tab.reload()
   tab.click("Previous ring")
-  expect tab.texts(css(".rings p")) == ["Ring 1 0:00, best {time}"]
+  expect heading(tab) == "Ring 1 0:00, best {time}"
 }
 
 fn award(tab: BrowserTab) -> List<Text> { tab.texts(css(".award b, .shortfall")) }
@@ -45,10 +45,8 @@ fn expect_the_cards_to_fit(tab: BrowserTab) {
   for (width, height) in windows[..] + [(660, 440), (1080, 720)] {
     tab.resize(width, height)
     cards = tab.bounding_boxes(css(".slip"))
-    for i, card in cards {
-      expect card.y >= 0.0 and cards[..i].filter(other => other.overlaps(card)) == []
-    }
-
+    expect cards.all(card => card.y >= 0.0)
+    expect_no_overlap(cards)
     expect not tab.overflows_horizontally(css("html, .slip"))
   }
 
@@ -125,7 +123,7 @@ test "an order that's filled with no hint, after bales were lost, earns two seal
 test "a quicker game that's off order sets the best time, and takes no seal away" {
   set_time_limit(10m)
   tab = open_game(is_touch: true)
-  tab.store(:local, "harvest-tower", `{"ring":1,"best_times":[[1,240000]]}`)
+  store_logbook(tab, 1, [(1, 240_000)])
   tab.store(:local, "harvest-tower-seals", `{"most":[[1,3]]}`)
   begun = Game { ring: 1, moves: "9:5 10:_" }
   ending = advised_ending(begun, 10s)
@@ -133,7 +131,7 @@ test "a quicker game that's off order sets the best time, and takes no seal away
   // The last bale is held until three minutes are up.
   play(tab, begun.then("{written(ending[..ending.size - 1])} 180:_ 184:").moves)
   expect award(tab) == ["1 seal", "The order isn’t filled: bale 1 is barley, and should be oats."]
-  expect tab.texts(css(".rings p")) == ["Ring 1 3:00, best 3:00"]
+  expect heading(tab) == "Ring 1 3:00, best 3:00"
   expect_the_cards_to_fit(tab)
   tab.click("Ring 1")
   expect charted(tab, 1) == ("3 seals", "3:00")
@@ -168,10 +166,10 @@ test "one Space too many, tapped or held, doesn't throw the ending away" {
   }
 
   wait(7s)
-  expect tab.texts(css(".rings p")) == ["Ring 6 3:06, best 3:06"] and award(tab)[0] == "3 seals"
+  expect heading(tab) == "Ring 6 3:06, best 3:06" and award(tab)[0] == "3 seals"
   expect tab.color_at(css("#ring"), 370.0, 12.0) == TestColor { r: 236, g: 233, b: 225, a: 255 }
   tab.press_in("On to ring 7", "enter")
-  expect tab.texts(css(".rings p")) == ["Ring 7 0:00"]
+  expect heading(tab) == "Ring 7 0:00"
 }
 
 test "no key but Enter takes a finished game off the screen, whichever button has the focus" {
@@ -183,7 +181,7 @@ test "no key but Enter takes a finished game off the screen, whichever button ha
     "Previous ring", "Ring 885", "Next ring", "Start over", "How to play", "Mute", "On to ring 886",
   ]
   expect_space_to_press_none_of(tab, buttons)
-  expect tab.texts(css(".rings p")) == ["Ring 885 2:15, best 2:15"] and award(tab)[0] == "3 seals"
+  expect heading(tab) == "Ring 885 2:15, best 2:15" and award(tab)[0] == "3 seals"
   tab.click("On to ring 886")
-  expect tab.texts(css(".rings p")) == ["Ring 886 0:00"]
+  expect heading(tab) == "Ring 886 0:00"
 }

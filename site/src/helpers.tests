@@ -1,4 +1,4 @@
-import test_tabs { BrowserTab, css, open_blank_tab, wait }
+import test_tabs { BoundingBox, BrowserTab, css, open_blank_tab, wait }
 import ./rules/games { Game, Turn, turns }
 
 // Opens the page at four frames a second. The window is small unless a test needs more, since it's
@@ -10,6 +10,18 @@ pub fn open_game(width: Int = 760, height: Int = 440, is_touch: Bool = false) ->
   tab.resize(width, height)
   tab.visit("/")
   tab
+}
+
+// Each best time is a ring and its milliseconds. The page takes its ring from here only as it
+// loads.
+pub fn store_logbook(tab: BrowserTab, ring: Int, best_times: [(Int, Int)]) {
+  times = best_times.map(((number, time)) => "[{number},{time}]").join(",")
+  tab.store(:local, "harvest-tower", "\{\"ring\":{ring},\"best_times\":[{times}]}")
+}
+
+// A best time of 12:34 makes the ring's heading wide, and so tries the layout harder.
+pub fn store_a_long_best_time(tab: BrowserTab, ring: Int = 1) {
+  store_logbook(tab, ring, [(ring, 754_000)])
 }
 
 pub fn field(number: Int) -> Text { css("#field-{number}") }
@@ -131,7 +143,7 @@ fn click_as_hinted(tab: BrowserTab) -> Text {
 pub fn open_and_play(played: Game, button: Str) -> BrowserTab {
   tab = open_game()
   before = if button == "Next ring" { played.ring - 1 } else { played.ring }
-  tab.store(:local, "harvest-tower", "\{\"ring\":{before},\"best_times\":[]}")
+  store_logbook(tab, before, [])
   tab.reload()
   tab.click(button)
   play(tab, played.moves)
@@ -170,6 +182,10 @@ pub fn warmth(tab: BrowserTab, x: F64, y: F64) -> Int {
   }
 
   total / 9
+}
+
+pub fn expect_no_overlap(boxes: [BoundingBox]) {
+  for i, box in boxes { expect boxes[..i].filter(other => other.overlaps(box)) == [] }
 }
 
 // These have each layout at its tightest, and with room to spare.

@@ -1,5 +1,5 @@
 import test_tabs { css, wait }
-import ./helpers { fetch, figures, open_game, play, tags }
+import ./helpers { fetch, figures, heading, open_game, play, store_a_long_best_time, tags }
 
 with test_tabs
 
@@ -11,7 +11,7 @@ test "starting over asks first if there's a tower, and time stands still while i
   tab.click("Start over")
   wait(3s)
   tab.click("Keep building")
-  expect tab.texts(css(".rings p")) == ["Ring 1 0:01"] and figures(tab)[2] == "60 g"
+  expect heading(tab) == "Ring 1 0:01" and figures(tab)[2] == "60 g"
 
   fetch(tab, 9)
   tab.click(css("#plow"))
@@ -19,7 +19,7 @@ test "starting over asks first if there's a tower, and time stands still while i
   tab.click("Leave it")
   expect tags(tab) == at_first and figures(tab)[2] == "0 g" and tab.is_disabled("Set the bale")
   wait(2500ms)
-  expect tab.texts(css(".rings p")) == ["Ring 1 0:02"]
+  expect heading(tab) == "Ring 1 0:02"
 }
 
 test "a reload asks first if there's a tower" {
@@ -56,21 +56,21 @@ test "a reload comes back to the same ring" {
   tab.click("Next ring")
   second = tags(tab)
   tab.reload()
-  expect tab.texts(css(".rings p")) == ["Ring 2 0:00"]
+  expect heading(tab) == "Ring 2 0:00"
   expect tags(tab) == second and second != first
 }
 
 test "another tab's best time shows here, but its choice of ring doesn't end this game" {
   tab = open_game()
   tab.store(:local, "harvest-tower", `{"ring":7,"best_times":[[1,65900]]}`)
-  expect tab.texts(css(".rings p")) == ["Ring 1 0:00, best 1:05"]
+  expect heading(tab) == "Ring 1 0:00, best 1:05"
 }
 
 test "a logbook that can't be read starts from the first ring" {
   tab = open_game()
   tab.store(:local, "harvest-tower", `{"ring":0}`)
   tab.reload()
-  expect tab.texts(css(".rings p")) == ["Ring 1 0:00"]
+  expect heading(tab) == "Ring 1 0:00"
 }
 
 test "the sound stays muted after a reload" {
@@ -91,7 +91,7 @@ test "the sound can be muted on a phone that's held sideways" {
 
 test "the gauge stays off the menu, however much of that phone's height the browser takes" {
   tab = open_game(is_touch: true)
-  tab.store(:local, "harvest-tower", `{"ring":1,"best_times":[[1,754000]]}`)
+  store_a_long_best_time(tab)
   for height in 280..=360 by 20 {
     tab.resize(640, height)
     expect not tab.bounding_box(css("nav")).overlaps(tab.bounding_box(css(".readings")))

@@ -1,6 +1,7 @@
 import test_tabs { TestColor, css, open_tab, wait }
 import ./helpers {
-  fetch, field, figures, note, open_game, oversow, play, press_keys, warmth, windows,
+  expect_no_overlap, fetch, field, figures, note, open_game, oversow, play, press_keys,
+  store_a_long_best_time, warmth, windows,
 }
 import ./rules/games
 
@@ -237,7 +238,7 @@ test "no tag covers a button or leaves the screen while haste takes the pin 161 
 test "in any window, the tags keep clear of the cards and each other through a wide lope" {
   set_time_limit(10m)
   tab = open_game(is_touch: each(false, true))
-  tab.store(:local, "harvest-tower", `{"ring":1,"best_times":[[1,754000]]}`)
+  store_a_long_best_time(tab)
   play(tab, "0:p1p5p9w123456789 24:")
   expect figures(tab)[0] == "143 mm"
   for _ in 0..8 {
@@ -245,8 +246,7 @@ test "in any window, the tags keep clear of the cards and each other through a w
       tab.resize(width, height)
       wait(250ms)
       expect_tags_in_the_clear(tab, width, height)
-      boxes = tab.bounding_boxes(css(".tag, .slip"))
-      for i, box in boxes { expect boxes[..i].filter(other => other.overlaps(box)) == [] }
+      expect_no_overlap(tab.bounding_boxes(css(".tag, .slip")))
       expect tab.bounding_boxes(css("button")).all(box => min(box.width, box.height) >= 24.0)
       expect not tab.overflows_horizontally(css("html, .slip"))
     }
