@@ -1,7 +1,7 @@
 import test_tabs { css, wait }
 import ./helpers {
-  expect_no_overlap, fetch, field, figures, note, open_and_play, open_game, oversow, play,
-  store_a_long_best_time, tags,
+  click_as_hinted, expect_no_overlap, fetch, field, figures, note, open_and_play, open_game,
+  oversow, play, progress, store_a_long_best_time, tags,
 }
 import ./rules/games
 
@@ -106,6 +106,15 @@ test "the fields and the tower can be pressed in the picture itself" {
   expect tab.is_disabled("Set the bale")
 }
 
+test "a press on the ladder sets the bale" {
+  tab = open_game(width: 1280, height: 800)
+  tab.set_reduced_motion(true)
+  play(tab, "0:1 1:")
+  tab.finger_down(css("#ring"), 586.0, 600.0)
+  tab.finger_up()
+  expect progress(tab) == "On order: 1 of 10 stacked. Oats are next." and figures(tab)[2] == "60 g"
+}
+
 test "the note leads a newcomer through the first two bales" {
   set_time_limit(2m)
   tab = open_game()
@@ -151,6 +160,27 @@ test "after mistakes, the note and the hint neither plow at a risk nor give up w
   expect note(tab) == guidance
   tab.press("h")
   expect note(tab) == hint
+}
+
+test "before a timed bale, the hints replant with wheat only where that's safe" {
+  set_time_limit(10m)
+  tab = open_and_play(games.heavy_on_the_right, "Start over")
+  var hints = List<(Int, Text)>()
+  for second in 126..=154 {
+    play(tab, "{second}:h")
+    if note(tab) != "There’s nothing to do but wait." { hints.push((second, note(tab))) }
+    _ = click_as_hinted(tab)
+  }
+
+  expect hints == [
+    (126, "Sow barley in field 1."),
+    (127, "Plow field 9 under."),
+    (141, "Cut field 1."),
+    (142, "Sow oats in field 1."),
+    (154, "Set the bale as the stack swings upright, though it may cost you some bales."),
+  ]
+  expect [1, 2, 3, 4, 5, 6, 7, 8, 9].filter(number => tags(tab)[number - 1].contains("Wheat"))
+    == [5, 6, 8]
 }
 
 test "a sky full of wheat overstrains the stack, which warns for four seconds and then falls" {
@@ -226,6 +256,27 @@ test "a hasty bale misses if its center would be past the edge of the one beneat
   wait(delay)
   tab.press("space")
   expect figures(tab)[2] == tower and tab.is_disabled("Set the bale")
+}
+
+test "a bale that misses is lost, and the note says so" {
+  set_time_limit(10m)
+  tab = open_and_play(games.two_bare_fields.then("158:_"), "Start over")
+  expect note(tab) == "The stack swung away, and the bale missed it."
+  expect tab.is_disabled("Set the bale")
+  expect progress(tab) == "On order: 7 of 9 stacked. Barley is next." and figures(tab)[2] == "690 g"
+  tab.press("d")
+  expect note(tab) == "There’s no bale in your hands or on the ground."
+}
+
+test "a collapse that leaves the stack too short for the last bale lets a field be cut again" {
+  set_time_limit(10m)
+  tab = open_and_play(games.wheat_left_over.then("185:p4p5p6 186:1"), "Start over")
+  expect figures(tab)[1] == "600 g" and note(tab) == "The stack is giving way! Your side is heavy."
+  play(tab, "189:")
+  expect progress(tab) == "On order: 6 of 10 stacked. Barley is next."
+  expect tab.is_visible("Pick up the wheat")
+  play(tab, "190:1")
+  expect tags(tab)[0] == "Sow" and figures(tab)[1] == "540 g"
 }
 
 test "pressing things at random does no harm" {

@@ -1,7 +1,7 @@
 import test_tabs { BrowserTab, TestColor, css, wait }
 import ./helpers {
   charted, expect_no_overlap, expect_space_to_press_none_of, heading, note, open_and_play,
-  open_game, play, play_by_hints, store_logbook, tags, warmth, windows,
+  open_game, play, play_by_hints, progress, store_logbook, tags, warmth, windows,
 }
 import ./rules/advice { advise }
 import ./rules/games { Game, Turn, written }
@@ -135,6 +135,20 @@ test "a quicker game that's off order sets the best time, and takes no seal away
   expect_the_cards_to_fit(tab)
   tab.click("Ring 1")
   expect charted(tab, 1) == ("3 seals", "3:00")
+}
+
+test "the last bale may be any crop, and floats only once the ring is steady" {
+  set_time_limit(10m)
+  tab = open_and_play(games.two_bare_fields, "Start over")
+  play(tab, "158:w7o1 182:p4 183:w4 187:p2 188:w2 207:_ 208:9 209:w9 210:p6 211:w6 228:_")
+  expect progress(tab) == "On order: 9 of 9 stacked. Any crop can float."
+  expect note(tab) == "Cut a ripe field for a bale."
+  play(tab, "229:1 230:_")
+  expect note(tab) == "The last bale would drift off. Wait until the pin is in the small circle."
+  play(tab, "230:o1 233:")
+  expect note(tab) == "It weighs next to nothing. Let it go."
+  play(tab, "233:_ 237:")
+  expect award(tab)[0] == "3 seals"
 }
 
 test "a cut for the last bale is refused beside a spare, which then floats for three seals" {

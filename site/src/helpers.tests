@@ -115,7 +115,7 @@ pub fn play_by_hints(tab: BrowserTab) -> List<Turn> {
 }
 
 // Does as the hint that's showing says, and returns the keys that would have done the same.
-fn click_as_hinted(tab: BrowserTab) -> Text {
+pub fn click_as_hinted(tab: BrowserTab) -> Text {
   match note(tab).replace(".", "").words().list() {
     ["Sow", crop, "in", "field", number] => {
       tab.click(css("#seed-{crop}"))

@@ -1,5 +1,7 @@
 import test_tabs { css, wait }
-import ./helpers { fetch, figures, heading, open_game, play, store_a_long_best_time, tags }
+import ./helpers {
+  fetch, figures, heading, note, open_game, play, store_a_long_best_time, store_logbook, tags,
+}
 
 with test_tabs
 
@@ -40,6 +42,14 @@ test "every way of leaving a game asks first just when the player has made a mov
   expect (tab.is_visible("Leave it") or tab.browser_messages() == ["Leave site?"]) == has_moved
 }
 
+test "plowing a bare field is no move, but puts the plow away" {
+  tab = open_game()
+  play(tab, "0:p2")
+  expect note(tab) == "That field is bare." and tags(tab)[1] == "Sow"
+  tab.click("Start over")
+  expect not tab.is_visible("Leave this tower unfinished?") and note(tab) != "That field is bare."
+}
+
 test "a game that's been started over has nothing to lose" {
   tab = open_game()
   tab.press("1")
@@ -58,6 +68,14 @@ test "a reload comes back to the same ring" {
   tab.reload()
   expect heading(tab) == "Ring 2 0:00"
   expect tags(tab) == second and second != first
+}
+
+test "the ring after the last is the first" {
+  tab = open_game()
+  store_logbook(tab, 999, [])
+  tab.reload()
+  tab.click("Next ring")
+  expect heading(tab) == "Ring 1 0:00"
 }
 
 test "another tab's best time shows here, but its choice of ring doesn't end this game" {
