@@ -5,6 +5,7 @@ import ./helpers {
 }
 import ./rules/advice { advise }
 import ./rules/games { Game, Turn, written }
+import ./rules/positions { pass }
 
 with test_tabs
 
@@ -90,9 +91,7 @@ fn advised_ending(begun: Game, from: Duration, lost: Int = 0) -> List<Turn> {
 
     ending.push(Turn { time: Duration.from_ms(station.clock), keys })
     station = step.taken_on(station)
-    if keys == "" {
-      for _ in 0..4 { _ = station.advance(250) }
-    }
+    if keys == "" { _ = pass(edit station, 1s) }
   }
 
   ending

@@ -1,15 +1,13 @@
 import ./rules/crops { Planting }
-import ./rules/fields { Fields }
-import ./rules/layout { Layout, Lots }
+import ./rules/positions { meadow_ring, pass, ripe_with }
 
 test "the verdict names the heavy side, and the note names the other" {
   (field, heavy_side, light_side) = each((0, "left", "right"), (8, "right", "left"))
-  var fields = Fields {}
-  fields.plots[field] = Planting.ripe(:wheat)
+  var fields = ripe_with(:wheat, [field])
   fields.plots[4] = Planting.ripe(:oats)
-  var station = Station(Layout { lots: Lots { landmarks: [:meadow; 6] }, fields })
+  var station = meadow_ring(fields)
   station.cut(4)
-  for _ in 0..4 { _ = station.advance(250) }
+  _ = pass(edit station, 1s)
   _ = station.place()
   expect verdict(station) == "The {heavy_side} is heavy"
 

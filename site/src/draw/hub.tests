@@ -1,20 +1,13 @@
 import random
 import ../rules/crops { Crop }
+import ../rules/games { Game }
 import ../rules/layout { Layout }
 import ../rules/moves { Move }
 
-// The first ring, with one bale of oats stacked.
-fn one_bale_up() -> Station {
-  var station = Station(Layout.numbered(1))
-  station.cut(0)
-  for _ in 0..4 { _ = station.advance(250) }
-  _ = station.place()
-  station
-}
+const first_bale_set = Game { ring: 1, moves: "0:1 1:_" }
 
 test "the pin follows the weight of the stack as it sways" {
-  var station = one_bale_up()
-  for _ in 0..36 { _ = station.advance(250) }
+  station = first_bale_set.at(10s)
 
   // The ring weighs 999 g, and its 27.61 g·m to the right have swung the 60 g bale by a sixteenth
   // of that.
@@ -28,7 +21,7 @@ fn pin_beyond(circle: [Place], station: Station) -> F64 {
 }
 
 test "the pin is drawn inside the small circle just when the ring is steady" {
-  var station = one_bale_up()
+  var station = first_bale_set.at(1s)
   expect not station.is_steady()
   for _ in 0..400 {
     expect (pin_beyond(small_circle(station), station) <= 0.0) == station.is_steady()

@@ -2,11 +2,14 @@ import random
 import ../words
 import ./balance { gram_meter }
 import ./crops { Frame }
-import ./fields { Fields }
 import ./games
 import ./layout { Layout, Lots }
 import ./logbook { RingNumber, last_ring }
-import ./station { Refusal, drawn_position }
+import ./positions {
+  Blunder, after_haste, after_haste_with_a_spare, after_orderly_haste, commit, drawn_position,
+  meadow_ring, pass, sown_with,
+}
+import ./station { Refusal }
 
 data Mishaps { fallen: Int = 0, gambles: Int = 0 }
 
@@ -34,7 +37,7 @@ fn follow_advice(edit station: Station, order: Order, pace: Pace) -> Mishaps {
     }
 
     pause = pace[looks % pace.size]
-    for _ in 0..pause.frames { mishaps.fallen += station.advance(pause.frame).size }
+    mishaps.fallen += pass(edit station, 1ms * pause.frame * pause.frames, frame: pause.frame)
     looks += 1
   }
 
@@ -100,12 +103,6 @@ test "following the advice fills any order on any layout" (
   expect_a_clean_finish(layout, Order.drawn(seed), every_few_frames(frames))
 }
 
-fn sown_with(crops: [Crop]) -> Fields {
-  var fields = Fields {}
-  for field, crop in crops { fields.plots[field] = Planting { crop } }
-  fields
-}
-
 test "if every cut is rash, the advice thins the sky before it gambles" {
   lots = Lots { landmarks: [:meadow, :pond, :windmill, :cottage, :orchard, :orchard] }
   expect_a_clean_finish(
@@ -120,8 +117,6 @@ test "if the best cut is rash, the advice finds another before it gambles" {
   lots = Lots { landmarks: [:orchard, :orchard, :orchard, :orchard, :meadow, :meadow] }
   expect_a_clean_finish(Layout { lots, fields }, Order.numbered(each(1..=5)), every_few_frames(30))
 }
-
-type Blunder = work(Move) | hurry(Field) | dawdle(u8) | move_spare
 
 test "following the advice finishes a ring after any mistakes" (
   number: u8,
@@ -187,7 +182,7 @@ test "a hint says so if a stack is so crooked that it gives up on the order" {
   while not advise(station, order).step.abandons(order, station) {
     expect order.next_crop(station.stack) is not none
     obey(advise(station, order), edit station)
-    commit(edit station, :dawdle(4))
+    _ = pass(edit station, 1s)
   }
 
   expect station.stack.limit() < 65 * gram_meter
@@ -217,11 +212,11 @@ test "a wrong bale is put down if there's room, and is otherwise set like any ot
   expect words.guidance(station, order) == "Here comes the bale."
   expect words.refusal(:hands_full, station, order)
     == "Your hands are full, with a bale that isn’t the next crop."
-  commit(edit station, :dawdle(4))
+  _ = pass(edit station, 1s)
   expect words.guidance(station, order) == "That isn’t the next crop. Put the bale down."
   station.move_spare()
   station.cut(8)
-  commit(edit station, :dawdle(4))
+  _ = pass(edit station, 1s)
   expect words.hint(station, order) == "Let go of the bale now."
   expect words.refusal(:hands_full, station, order) == "Your hands are full. Set this bale first."
 
@@ -247,7 +242,7 @@ fn after_a_wrong_cut(ring: RingNumber, courses: Int) -> Station {
   build_to(edit station, order, courses)
   wrong = ripe_fields(station).filter(field => not order.wants_cut(station, field))
   if not wrong.is_empty() { station.cut(wrong[ring % wrong.size]) }
-  commit(edit station, :dawdle(4))
+  _ = pass(edit station, 1s)
   station
 }
 
@@ -282,24 +277,6 @@ test "following the advice finishes every numbered ring after haste that leaves 
   }
 }
 
-// The farmer may have another bale in hand too.
-fn after_haste_with_a_spare(ring: RingNumber, is_orderly: Bool) -> Station {
-  var station = if is_orderly {
-    after_orderly_haste(ring, 10 + ring % 150)
-  } else {
-    after_haste(ring, 25 + ring % 40)
-  }
-
-  for _ in 0..=ring % 2 {
-    field = ripe_fields(station).last() else break
-    for blunder in [Blunder.work(:cut(field)), :dawdle(4), :move_spare] {
-      commit(edit station, blunder) catch _ {}
-    }
-  }
-
-  station
-}
-
 // Takes the advice until `is_there` holds of its next step.
 fn obey_until(edit station: Station, order: Order, is_there: fn(Step) -> Bool) {
   while not is_there(advise(station, order).step) {
@@ -314,9 +291,9 @@ fn with_barley_to_spare() -> Station {
   var station = Station(Layout.numbered(1))
   build_to(edit station, Order.numbered(1), 22)
   station.sow(8, :barley)
-  commit(edit station, :dawdle(60))
+  _ = pass(edit station, 15s)
   station.cut(8)
-  commit(edit station, :dawdle(4))
+  _ = pass(edit station, 1s)
   obey_until(edit station, Order.numbered(1), step => step == :put_down)
   station.move_spare()
   station
@@ -386,7 +363,7 @@ test "the hints don't give up on an order that takes more than one change to the
 
   // It's before any key that was pressed in that second.
   var station = game.at(time - 1s)
-  commit(edit station, :dawdle(4))
+  _ = pass(edit station, 1s)
   watch_advice(edit station, order, now => { expect not gives_up(now, order) })
   expect order.progress(station.stack) == :complete
 }
@@ -394,14 +371,14 @@ test "the hints don't give up on an order that takes more than one change to the
 test "the hints have a heavy spare held while the sky is replanted, and then put down again" {
   order = games.wheat_left_over.order()
   var station = games.wheat_left_over.at(134s)
-  commit(edit station, :dawdle(4))
+  _ = pass(edit station, 1s)
   expect words.guidance(station, order) == "Pick up the spare, and hold it while you replant."
   var hints = List<Text>()
   for _ in 0..7 {
     hint = words.hint(station, order)
     if hint != "There’s nothing to do but wait." { hints.push(hint) }
     obey(advise(station, order), edit station)
-    commit(edit station, :dawdle(4))
+    _ = pass(edit station, 1s)
   }
 
   expect hints == ["Pick up the spare.", "Sow wheat in field 7.", "Put the bale down."]
@@ -446,9 +423,8 @@ test "from a square stack under any sky, the hints fill the order and never say 
 }
 
 test "the hints make room for the crop that's wanted, and leave the ripe ones that aren't" {
-  lots = Lots { landmarks: [:meadow; 6] }
-  var station = Station(Layout { lots, fields: sown_with([:oats; 9]) })
-  commit(edit station, :dawdle(48))
+  var station = meadow_ring(sown_with([:oats; 9]))
+  _ = pass(edit station, 12s)
   order = Order.numbered(999)
   expect words.guidance(station, order) == "Plow a field under, to make room for your next bale."
   expect words.hint(station, order) == "Plow field 9 under."
@@ -488,7 +464,7 @@ fn watch_advice(edit station: Station, order: Order, look: fn(Station)) {
       obey(advise(station, order), edit station)
     }
 
-    commit(edit station, :dawdle(4))
+    _ = pass(edit station, 1s)
   }
 }
 
@@ -554,7 +530,7 @@ fn gentler_moves(station: Station) -> List<Text> {
 }
 
 fn after_half_a_minute(take station: Station) -> Station {
-  commit(edit station, :dawdle(120))
+  _ = pass(edit station, 30s)
   station
 }
 
@@ -582,7 +558,7 @@ test "a hint warns of a cut, a wait or a bale that brings the stack down after m
   order = order_broken_by(station)
   for _ in 0..seconds {
     obey(advise(station, order), edit station)
-    commit(edit station, :dawdle(4))
+    _ = pass(edit station, 1s)
   }
 
   hint = words.hint(station, order)
@@ -608,7 +584,7 @@ test "no hint's words leave out the warning if following them brings the stack d
         falls += 1
       }
 
-      commit(edit station, :dawdle(4))
+      _ = pass(edit station, 1s)
     }
   }
 
@@ -616,8 +592,7 @@ test "no hint's words leave out the warning if following them brings the stack d
 }
 
 test "the note doesn't offer to sow when no field is bare" {
-  lots = Lots { landmarks: [:meadow; 6] }
-  station = Station(Layout { lots, fields: sown_with([:oats; 9]) })
+  station = meadow_ring(sown_with([:oats; 9]))
   expect words.guidance(station, order_for(1)) == "Wait for the oats to ripen."
 }
 
@@ -625,7 +600,7 @@ test "the note doesn't say that a steady ring is loping" {
   var station = after_haste(270, 31)
   order = order_for(270)
   obey(advise(station, order), edit station)
-  commit(edit station, :dawdle(4))
+  _ = pass(edit station, 1s)
   expect words.verdict(station) == "Steady" and station.hands.is_holding()
   expect words.guidance(station, order)
     == "Hold on to the bale, and wait for the wheat to catch up."
@@ -652,7 +627,7 @@ test "what the note says of the ring is so, and what it asks for can be done" {
         obey(advise(station, order), edit station)
       }
 
-      commit(edit station, :dawdle(4))
+      _ = pass(edit station, 1s)
     }
   }
 }
@@ -705,7 +680,7 @@ test "no refusal says to set a bale that would spoil the order, if there's room 
         if said.starts_with("your hands are full") { told += 1 }
       }
 
-      commit(edit station, :dawdle(4))
+      _ = pass(edit station, 1s)
     }
   }
 
@@ -753,47 +728,4 @@ fn order_broken_by(station: Station) -> Order {
   orders = List.filled_by(20, i => Order.numbered(i + 1))
   orders.first_where(order => order.progress(station.stack) is :off_order(_))
     else panic("the stack is empty")
-}
-
-fn after_haste(number: Int, moves: Int) -> Station {
-  var station = Station(Layout.numbered(number))
-  var dice = random.new(number)
-  for _ in 0..moves {
-    field = dice.below(field_count)
-    for blunder in [Blunder.hurry(field), :work(:sow(field, Crop.all[dice.below(3)])), :dawdle(3)] {
-      commit(edit station, blunder) catch _ {}
-    }
-  }
-
-  station
-}
-
-fn after_orderly_haste(ring: RingNumber, moves: Int) -> Station {
-  var station = Station(Layout.numbered(ring)), dice = random.new(ring)
-  order = Order.numbered(ring)
-  for _ in 0..moves {
-    field = dice.below(field_count)
-    if station.fields.plots[field]?.crop == order.next_crop(station.stack) {
-      commit(edit station, :hurry(field)) catch _ {}
-    }
-
-    commit(edit station, :work(:sow(field, Crop.all[dice.below(3)]))) catch _ {}
-    commit(edit station, :dawdle(7))
-  }
-
-  station
-}
-
-fn commit(edit station: Station, blunder: Blunder) {
-  match blunder {
-    :work(move) => move.make(edit station)
-    :move_spare => station.move_spare()
-    :dawdle(frames) => for _ in 0..frames { _ = station.advance(250) }
-    :hurry(field) => {
-      station.cut(field)
-      station.sow(field, :wheat)
-      for _ in 0..4 { _ = station.advance(250) }
-      _ = station.place()
-    }
-  }
 }

@@ -1,4 +1,5 @@
 import ./layout { Layout }
+import ./positions { pass }
 
 test "a forecast comes true" (number: u16, frames: u8) {
   var station = Station(Layout.numbered(number))
@@ -7,7 +8,7 @@ test "a forecast comes true" (number: u16, frames: u8) {
   }
 
   expected = forecast(station, station.fields, wait: trip_time + 250 * Int(frames))
-  for _ in 0..Int(frames) + 4 { _ = station.advance(250) }
+  _ = pass(edit station, 1s + 250ms * Int(frames))
   expect station.load() == expected
 }
 

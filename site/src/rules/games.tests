@@ -6,6 +6,7 @@ import ./layout { Layout }
 import ./logbook { RingNumber }
 import ./moves { Move, Tool }
 import ./order { Order }
+import ./positions { pass }
 import ./station { Station }
 
 pub data Game { ring: RingNumber, moves: Text }
@@ -94,7 +95,7 @@ pub fn Game.at(self, time: Duration, lost: Int = 0) -> Station {
   var station = Station(Layout.numbered(@ring)), seed = Crop.barley, is_plowing = false, gone = 0
   for turn in turns(@moves) {
     if turn.time > time { break }
-    gone += wait_until(edit station, turn.time)
+    gone += pass(edit station, turn.time - Duration.from_ms(station.clock))
     for key in turn.keys.chars {
       match key {
         'o' => seed = :oats
@@ -113,13 +114,7 @@ pub fn Game.at(self, time: Duration, lost: Int = 0) -> Station {
     }
   }
 
-  gone += wait_until(edit station, time)
+  gone += pass(edit station, time - Duration.from_ms(station.clock))
   expect gone == lost
   station
-}
-
-fn wait_until(edit station: Station, time: Duration) -> Int {
-  var fallen = 0
-  while station.clock < time.ms() { fallen += station.advance(250).size }
-  fallen
 }

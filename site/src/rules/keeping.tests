@@ -1,9 +1,10 @@
 import ./layout { Layout }
+import ./positions { pass }
 
 test "the spare lies through a collapse, and can then be picked up" {
   var station = Station(Layout.numbered(1))
   station.cut(0)
-  for _ in 0..4 { _ = station.advance(250) }
+  _ = pass(edit station, 1s)
   hauling = List.filled(4, Event.frame(250))
   sowing = [1, 2, 3, 5, 6, 7].map(field => Event.work(:sow(field, :wheat)))
   waiting = List.filled(4 * 28, Event.frame(250))

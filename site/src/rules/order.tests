@@ -22,7 +22,8 @@ test "a ring always has the same order" {
   expect [initials(2), initials(500), initials(999)] == ["BWOBWWBBW", "BOOOOBBBOWW", "WBBBOOBOOBOO"]
 }
 
-fn stack_of(crops: [Crop]) -> Stack {
+// A stack whose bales have slipped to the right and the left in turn.
+fn zigzag_of(crops: [Crop]) -> Stack {
   var stack = Stack()
   for i, crop in crops {
     stack.add(crop, if i % 2 == 0 { 20 } else { -20 })
@@ -34,13 +35,13 @@ fn stack_of(crops: [Crop]) -> Stack {
 test "a stack is on order while every bale matches, however crooked" {
   order = Order.numbered(1)
   expect order.progress(Stack()) == :wants(:oats)
-  expect order.progress(stack_of([:oats, :oats])) == :wants(:barley)
-  expect order.progress(stack_of(order.crops())) == :complete
+  expect order.progress(zigzag_of([:oats, :oats])) == :wants(:barley)
+  expect order.progress(zigzag_of(order.crops())) == :complete
 }
 
 test "a stack is off order at its lowest wrong bale, until that has fallen" {
   order = Order.numbered(1)
-  var stack = stack_of([:oats, :oats, :barley, :wheat, :oats, :barley])
+  var stack = zigzag_of([:oats, :oats, :barley, :wheat, :oats, :barley])
   wrong = Progress.off_order(Mismatch { beneath: 3, found: :wheat, wanted: :oats })
   expect order.progress(stack) == wrong and order.next_crop(stack) is none
   _ = stack.topple()

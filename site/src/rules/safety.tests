@@ -1,15 +1,12 @@
-import ./crops { Planting }
 import ./forecast { forecast }
-import ./layout { Layout, Lots }
+import ./positions { meadow_ring, pass, ripe_with }
 
 // A ring with no landmarks and one bale of oats, which stands 166 g·m and puts 30.36 on the near
 // side.
 fn one_bale_up() -> Station {
-  var fields = Fields {}
-  fields.plots[0] = Planting.ripe(:oats)
-  var station = Station(Layout { lots: Lots { landmarks: [:meadow; 6] }, fields })
+  var station = meadow_ring(ripe_with(:oats, [0]))
   station.cut(0)
-  for _ in 0..4 { _ = station.advance(250) }
+  _ = pass(edit station, 1s)
   _ = station.place()
   station
 }
@@ -36,7 +33,7 @@ test "a ring isn't safe to leave if its seed will be too heavy once it's ripe" {
 test "nor is it if one side ripens before the other, though they balance in the end" {
   var station = one_bale_up()
   for field in 0..=3 { station.sow(field, :wheat) }
-  for _ in 0..4 * 19 { _ = station.advance(250) }
+  _ = pass(edit station, 19s)
   station.sow(8, :wheat)
   expect not station.is_overstrained()
   expect forecast(station, station.fields).is_within(station.stack.limit())
@@ -46,9 +43,9 @@ test "nor is it if one side ripens before the other, though they balance in the 
 test "a spare's weight counts, and can be what makes a ring safe to leave" {
   var station = one_bale_up()
   station.sow(0, :oats)
-  for _ in 0..4 * 12 { _ = station.advance(250) }
+  _ = pass(edit station, 12s)
   station.cut(0)
-  for _ in 0..4 { _ = station.advance(250) }
+  _ = pass(edit station, 1s)
 
   // The sky comes to 213 g·m. The stack and the farmer take off 32, and the spare another 29.
   station.move_spare()

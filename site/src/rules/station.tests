@@ -1,43 +1,40 @@
-import random
 import ./balance { gram_meter }
 import ./games
-import ./logbook { RingNumber }
-import ./order { Order }
+import ./positions { meadow_ring, no_landmarks, pass, ripe_with }
 
-// A ring with no landmarks, and the same ripe crop in each of these fields.
-fn ring_with(crop: Crop, ripe: [Field]) -> Station {
-  var fields = Fields {}
-  for field in ripe { fields.plots[field] = Planting.ripe(crop) }
-  Station(Layout { lots: Lots { landmarks: [:meadow; 6] }, fields })
+// Only this module can put a station together from its parts.
+pub fn assembled(
+  lots: Lots,
+  fields: Fields,
+  stack: Stack,
+  hands: Hands = :empty,
+  spare: Crop? = none,
+  climbed: Int = 0,
+) -> Station {
+  Station { lots, fields, stack, hands, spare, climbed }
 }
 
-// Returns how many bales fell.
-fn pass(edit station: Station, milliseconds: Int) -> Int {
-  var fallen = 0
-  for _ in 0..milliseconds / 125 { fallen += station.advance(125).size }
-  fallen
-}
-
+// The strains below are worked out for frames of this length.
 fn fetch(edit station: Station, field: Field) {
   station.cut(field)
-  _ = pass(edit station, 1000)
+  _ = pass(edit station, 1s, frame: 125)
 }
 
 test "a cut crop's weight crosses the ring, and takes the pin with it" {
   // The ring, the farmer and the barley weigh 794 g. The farmer's 4 g are at (-85, -495).
-  var station = ring_with(:barley, [4])
+  var station = meadow_ring(ripe_with(:barley, [4]))
   expect station.pin() == Pin { x: -429, y: 54_181 }
   station.cut(4)
-  _ = pass(edit station, 500)
+  _ = pass(edit station, 500ms)
   expect station.hands.cargo()?.weight() == Weight { mass: 90 * gram, at: Point { x: 0, y: 6 } }
-  _ = pass(edit station, 500)
+  _ = pass(edit station, 500ms)
   expect station.pin() == Pin { x: -429, y: -57_922 }
   expect station.place() == :stacked(0)
   expect station.pin() == Pin { x: -429, y: -59_056 }
 }
 
 test "a move that can't be made says why" {
-  var station = ring_with(:oats, [0, 8])
+  var station = meadow_ring(ripe_with(:oats, [0, 8]))
   expect station.sow(0, :wheat) fails Refusal.field_in_use
   expect station.cut(1) fails Refusal.field_bare
   expect station.plow(1) fails Refusal.field_bare
@@ -52,7 +49,7 @@ test "a move that can't be made says why" {
 // Two bales are stacked and a third is in hand, with nothing growing: 158 g·m against a limit
 // of 154.
 fn overloaded() -> Station {
-  var station = ring_with(:wheat, [0, 4, 8])
+  var station = meadow_ring(ripe_with(:wheat, [0, 4, 8]))
   for field in [0, 8] {
     fetch(edit station, field)
     while station.sway().abs() > 0.4 { _ = station.advance(5) }
@@ -66,17 +63,17 @@ fn overloaded() -> Station {
 test "an overstrained stack lasts four seconds, and then drops its top and the bale in hand" {
   var station = overloaded()
   expect station.is_overstrained() and station.strain == 125
-  expect pass(edit station, 3750) == 0
-  expect pass(edit station, 125) == 2
+  expect pass(edit station, 3750ms) == 0
+  expect pass(edit station, 125ms) == 2
   expect station.stack.courses() == 4 and station.hands == :empty
   expect station.load().mass == (700 + 4 + 120) * gram
-  expect pass(edit station, 60_000) == 0
+  expect pass(edit station, 60s) == 0
   expect station.climbed == 56
 }
 
 test "a collapse lets go of the top bale and the one in hand, each from where it was" {
   var station = overloaded()
-  _ = pass(edit station, 3750)
+  _ = pass(edit station, 3750ms)
   expect station.advance(125) == [
     Weight { mass: 120 * gram, at: Point { x: 0, y: -436 } },
     Weight { mass: 120 * gram, at: Point { x: 0, y: -370 } },
@@ -89,7 +86,7 @@ test "strain drains as fast as it built, once the pin is back inside" {
   station.sow(4, :barley)
   var strains = List<Int>()
   for _ in 0..5 {
-    _ = pass(edit station, 500)
+    _ = pass(edit station, 500ms, frame: 125)
     strains.push(station.strain)
   }
 
@@ -99,7 +96,7 @@ test "strain drains as fast as it built, once the pin is back inside" {
 test "barley that's sown in time saves the stack" {
   var station = overloaded()
   station.sow(4, :barley)
-  expect pass(edit station, 60_000) == 0
+  expect pass(edit station, 60s) == 0
   expect station.strain == 0
 }
 
@@ -122,7 +119,7 @@ fn holding_over(top_slip: Slip, fields: Fields = Fields {}) -> Station {
   var stack = Stack()
   for slip in [0, 0, 0, top_slip] { stack.add(:wheat, slip) }
   cargo = Cargo { crop: :wheat, from: axis, to: held_weight(:wheat, stack).at, time: 1000 }
-  Station { lots: Lots { landmarks: [:meadow; 6] }, fields, stack, hands: :carrying(cargo) }
+  assembled(no_landmarks, fields, stack, hands: :carrying(cargo))
 }
 
 test "a hasty bale stays on within 46 mm of the one beneath, and 36 mm of the stack's middle" {
@@ -142,16 +139,14 @@ test "a hasty bale stays on within 46 mm of the one beneath, and 36 mm of the st
 }
 
 test "on a steady ring a bale lands square, even on one that has slipped as far as can be" {
-  var fields = Fields {}
-  for field in [2, 3, 5, 6] { fields.plots[field] = Planting.ripe(:wheat) }
-  var station = holding_over(each(36, -36), fields: fields)
+  var station = holding_over(each(36, -36), fields: ripe_with(:wheat, [2, 3, 5, 6]))
   expect station.is_steady() and station.place() == :stacked(0)
 }
 
 test "a plow takes one crop's weight out of the ring, ripe or not" {
-  var station = ring_with(:oats, [0, 8])
+  var station = meadow_ring(ripe_with(:oats, [0, 8]))
   station.sow(4, :wheat)
-  _ = pass(edit station, 2000)
+  _ = pass(edit station, 2s)
   station.plow(8)
   expect station.fields.weights().map(weight => weight.mass / gram) == [60, 0, 0, 0, 10, 0, 0, 0, 0]
   station.plow(4)
@@ -164,7 +159,7 @@ test "a bale is held 10 mm above the stack" {
 }
 
 test "a bale that's put down weighs on the ground, and comes back as the same crop" {
-  var station = ring_with(:barley, [4])
+  var station = meadow_ring(ripe_with(:barley, [4]))
   fetch(edit station, 4)
   station.move_spare()
   expect station.hands == :empty and station.spare == Crop.barley
@@ -173,23 +168,23 @@ test "a bale that's put down weighs on the ground, and comes back as the same cr
   expect station.pin() == Pin { x: -14_484, y: -57_242 }
   station.move_spare()
   expect station.spare is none and station.pin() == Pin { x: -14_484, y: -57_242 }
-  _ = pass(edit station, 875)
+  _ = pass(edit station, 875ms)
   expect station.place() fails Refusal.no_bale
-  _ = pass(edit station, 125)
+  _ = pass(edit station, 125ms)
   expect station.place() == :stacked(0)
   expect station.stack.bales == [Bale { crop: :barley, base: 0, slip: 0 }]
 }
 
 test "a bale that can't be put down or picked up says why" {
-  var station = ring_with(:oats, [0, 8])
+  var station = meadow_ring(ripe_with(:oats, [0, 8]))
   expect station.move_spare() fails Refusal.nothing_to_move
   station.cut(0)
   expect station.move_spare() fails Refusal.on_its_way
-  _ = pass(edit station, 1000)
+  _ = pass(edit station, 1s)
   station.move_spare()
   station.move_spare()
   expect station.move_spare() fails Refusal.on_its_way
-  _ = pass(edit station, 1000)
+  _ = pass(edit station, 1s)
   station.move_spare()
   fetch(edit station, 8)
   expect station.move_spare() fails Refusal.spare_in_place
@@ -199,9 +194,9 @@ test "a collapse leaves the spare lying, but takes one that has just been picked
   (is_picked_up, fallen, spare) = each<(Bool, Int, Crop?)>((false, 1, Crop.wheat), (true, 2, none))
   var station = overloaded()
   station.move_spare()
-  expect pass(edit station, 3750) == 0
+  expect pass(edit station, 3750ms) == 0
   if is_picked_up { station.move_spare() }
-  expect pass(edit station, 125) == fallen
+  expect pass(edit station, 125ms) == fallen
   expect station.spare == spare and station.hands == :empty
 }
 
@@ -223,34 +218,4 @@ test "the last bale can be cut if there's no spare, but not another once it's be
   var station = game.at(230s)
   expect station.cut(2) fails Refusal.spare_is_last
   expect game.then("230:do1 233:_").at(233s).is_finished()
-}
-
-// A tall stack that's on order, under a sky that was sown at random and only has to hold it up for
-// now. There may be a spare, and a bale on its way. No bale has slipped further than `most_slip`.
-pub fn drawn_position(ring: RingNumber, seed: Int, most_slip: Int) -> Station {
-  var dice = random.new(seed), stack = Stack()
-  height = 16 + dice.below(15)
-  for crop in Order.numbered(ring).crops() {
-    if stack.courses() < height { stack.add(crop, dice.below(2 * most_slip + 1) - most_slip) }
-  }
-
-  loop {
-    var fields = Fields {}
-    for edit plot in fields.plots {
-      crop = Crop.all[dice.below(3)]
-      plot = match dice.below(8) {
-        0 => none
-        1 => Planting { crop, age: dice.below(crop.ripens_in) }
-        else => Planting.ripe(crop)
-      }
-    }
-
-    (lots, spare) = (Layout.numbered(ring).lots, Crop.all.get(dice.below(6)))
-    var station = Station { lots, fields, stack, spare, climbed: stack.courses() * course_height }
-    if dice.below(3) == 0 {
-      station.cut(dice.below(field_count)) catch _ {}
-    }
-
-    if not station.is_overstrained() { return station }
-  }
 }
