@@ -2,7 +2,7 @@
 import ./rules/advice { Advice, advise, can_set_aside }
 import ./rules/balance { Side, gram }
 import ./rules/fields { Field }
-import ./rules/forecast { stands_if_left }
+import ./rules/forecast { stands_in_rehearsal }
 import ./rules/logbook { BadNumber, last_ring }
 import ./rules/moves { Move }
 import ./rules/order { Mismatch, Order, Progress }
@@ -68,10 +68,10 @@ pub fn guidance(station: Station, order: Order) -> Text {
   wanted = order.next_crop(station.stack)
   match advice.step {
     :time_bale => "The spare keeps the ring loping. Set the bale as the stack swings upright."
-    :wait(some(crop)) if advice.is_gamble and stands_if_left(station) =>
+    :wait(some(crop)) if advice.is_gamble and stands_in_rehearsal(station) =>
       "It may be close, but wait for the {crop.name} to catch up."
     :rebalance(:sow(field, _)) | :prepare(:sow(field, _))
-      if advice.is_gamble and stands_if_left(advice.step.taken_on(station)) =>
+      if advice.is_gamble and stands_in_rehearsal(advice.step.taken_on(station)) =>
         "It may be close, but sow a field {whereabouts(field)}."
     _ if advice.is_gamble and is_safe_to_leave(station) =>
       "Waiting won’t help. You may have to risk some bales."

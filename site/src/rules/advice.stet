@@ -1,17 +1,18 @@
 // What a careful farmer would do next, from any position.
-import ./balance { Load }
 import ./crops { Crop, Planting, longest_frame }
-import ./fields { Field, field_center, field_count }
-import ./forecast { bears, forecast, forecast_harvest, left_alone, longest_wait, stands_if_left }
+import ./fields { Field, field_center, field_count, left_level_field, right_level_field }
+import ./forecast {
+  bears_shift, forecast, forecast_harvest, rehearse_waiting, longest_wait, stands_in_rehearsal,
+}
 import ./moves { Move }
 import ./order { Order }
 import ./remedy {
-  could_stand, helpful_sowings, is_outweighed, remedy, remedy_before_cutting, remedy_by_sowing,
-  safe_remedy,
+  wheat_sky_could_bear, helpful_sowings, is_outweighed, remedy, remedy_before_cutting,
+  remedy_by_sowing, remedy_in_safe_stages,
 }
 import ./safety { is_safe_to_leave }
 import ./stack { steady_limit }
-import ./station { Station, held_weight }
+import ./station { Station }
 import ./wobble { moment }
 
 const overhead = 4
@@ -158,10 +159,10 @@ fn is_rash(station: Station, step: Step) -> Bool { not is_safe_to_leave(step.tak
 fn steadying(station: Station) -> Step? {
   claim if result is some(chosen) { chosen.is_tending() }
 
-  if waiting(station) is some(step) and stands_if_left(station) { return step }
+  if waiting(station) is some(step) and stands_in_rehearsal(station) { return step }
   sowings = helpful_sowings(station).map(move => Step.rebalance(move))
   sowings.first_where(step => not is_rash(station, step))
-    else sowings.first_where(step => stands_if_left(step.taken_on(copy station)))
+    else sowings.first_where(step => stands_in_rehearsal(step.taken_on(copy station)))
 }
 
 // A wait, if there's a crop or a bale to wait for.
@@ -205,7 +206,7 @@ fn setting_aside(station: Station, order: Order) -> Step? {
 
   step = try once_safe(station, :put_down)
   if step != :put_down { return step }
-  later = try left_alone(step.taken_on(station))
+  later = try rehearse_waiting(step.taken_on(station))
   if picking_up(later, order) is none and toward_order(later, order) is not none {
     step
   } else {
@@ -218,7 +219,7 @@ fn setting_aside(station: Station, order: Order) -> Step? {
 fn picking_up(station: Station, order: Order) -> Step? {
   if station.hands != :empty or station.spare is none { return none }
   if order.next_crop(station.stack) is some(wanted) and station.spare != wanted {
-    if could_stand(station, wanted) { return none }
+    if wheat_sky_could_bear(station, wanted) { return none }
   }
 
   // No other bale can be cut to float in its place.
@@ -283,13 +284,15 @@ fn pressing_on(station: Station, order: Order) -> Step? {
 
   if station.hands != :empty or station.stack.crookedness() > 0 { return none }
   crop = try order.next_crop(station.stack)
-  if safe_remedy(station) is some(move) { return Step.prepare(move) }
+  if remedy_in_safe_stages(station) is some(move) { return Step.prepare(move) }
   if is_worth_lifting(station, order) { return Step.lift_spare }
   if steadying(station) is some(step) { return step }
 
   // Even a collapse leaves the stack on order, which a wrong bale wouldn't.
   for field in fields_where(station, plot => plot == Planting.ripe(crop)) {
-    if stands_if_left(Move.cut(field).made_on(copy station)) { return Step.supply(:cut(field)) }
+    if stands_in_rehearsal(Move.cut(field).made_on(copy station)) {
+      return Step.supply(:cut(field))
+    }
   }
 
   if remedy(station) is some(move) { Step.rebalance(move) } else { Step.wait(none) }
@@ -300,7 +303,7 @@ fn pressing_on(station: Station, order: Order) -> Step? {
 fn is_worth_lifting(station: Station, order: Order) -> Bool {
   wanted = order.next_crop(station.stack) else return false
   station.spare is not none
-    and could_stand(station, wanted)
+    and wheat_sky_could_bear(station, wanted)
     and not is_rash(station, :lift_spare)
     and not is_steady_after(Step.lift_spare.taken_on(station), 0)
 }
@@ -313,7 +316,8 @@ fn future_sources(station: Station, crop: Crop) -> List<Field> {
   if not is_safe_to_leave(station) { return [] }
   before = forecast(station, station.fields)
   fields_where(station, plot => plot?.crop == crop).filter(field => {
-    station.stack.bales.is_empty() or bears(station.stack, before, forecast_harvest(station, field))
+    station.stack.bales.is_empty()
+      or bears_shift(station.stack, before, forecast_harvest(station, field))
   })
 }
 
@@ -335,12 +339,7 @@ fn replanting(station: Station, crop: Crop) -> Step? {
     if is_coming(cleared, crop) { return Step.prepare(:plow(field)) }
     for sown in [crop, :wheat, :barley, :oats] {
       if is_coming(Move.sow(field, sown).made_on(copy cleared), crop) {
-        move: Move = if station.fields.plots[field] is none {
-          :sow(field, sown)
-        } else {
-          :plow(field)
-        }
-
+        move = Move.to_replant(field, sown, station.fields)
         return if sown == crop { Step.supply(move) } else { Step.prepare(move) }
       }
     }
@@ -361,12 +360,11 @@ fn toward_hub(station: Station) -> Step {
 // What's left to do with a bale in hand, if no remedy makes up for the stack and the spare.
 fn outweighed(station: Station) -> Step {
   // The heavier the sky, the easier the stack is to catch, and the more it will stand.
-  for field in 1..field_count - 1 {
-    plot = station.fields.plots[field]
-    if plot?.crop == Crop.wheat { continue }
+  for field in left_level_field + 1..right_level_field {
+    if station.fields.plots[field]?.crop == Crop.wheat { continue }
     replanted = Move.sow(field, :wheat).made_on(Move.plow(field).made_on(copy station))
     if is_safe_to_leave(replanted) {
-      return :rebalance(if plot is none { :sow(field, :wheat) } else { :plow(field) })
+      return :rebalance(Move.to_replant(field, Crop.wheat, station.fields))
     }
   }
 
@@ -450,7 +448,7 @@ fn with_empty_hands(station: Station) -> Step {
 
   growing = counterweight(station)
   if best_cut(station, ripe_fields(station)) is some(field) {
-    is_safe = after_cutting(station, field).is_within(station.stack.limit())
+    is_safe = forecast_harvest(station, field, wait: 0).is_within(station.stack.limit())
     if is_safe or growing is none { return :supply(:cut(field)) }
   }
 
@@ -462,17 +460,11 @@ fn ripe_fields(station: Station) -> List<Field> {
 }
 
 fn best_cut(station: Station, choices: [Field]) -> Field? {
-  choices.min_by(field => moment(after_cutting(station, field)).length())
+  choices.min_by(field => moment(forecast_harvest(station, field, wait: 0)).length())
 }
 
 fn safest_cut(station: Station, choices: [Field]) -> Field? {
   best_cut(station, choices.filter(field => not is_rash(station, :supply(:cut(field)))))
-}
-
-fn after_cutting(station: Station, field: Field) -> Load {
-  planting = station.fields.plots[field] else return station.load()
-  bale = held_weight(planting.crop, station.stack)
-  station.load().minus(station.fields.weight(field).load()).plus(bale.load())
 }
 
 // Of the crops that are still growing, the one that's best placed to pull against the load.

@@ -7,6 +7,10 @@ pub const field_count = 9
 // Fields are numbered from the farmer's left, so 4 is straight overhead.
 pub type Field = Int where 0 <= it < field_count
 
+// The two at the ends are level with the hub, and so pull only sideways.
+pub const left_level_field = 0
+pub const right_level_field = field_count - 1
+
 // The ring has sixteen equal sectors, and a crop's weight sits 500 mm from the hub.
 pub table field_center(field: Field) -> Point {
   0    => Point { x: -500, y: 0 }

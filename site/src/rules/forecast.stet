@@ -23,15 +23,16 @@ pub fn forecast(station: Station, fields: Fields, wait: Int = longest_wait) -> L
   load.minus(cargo.weight().load()).plus(Cargo { ..cargo, time: trip_time }.weight().load())
 }
 
-// The load once everything is ripe, and this field's bale is in hands that are empty now.
-pub fn forecast_harvest(station: Station, field: Field) -> Load {
+// The forecast with this field's bale in hands that are empty now.
+pub fn forecast_harvest(station: Station, field: Field, wait: Int = longest_wait) -> Load {
   var harvested = copy station.fields
-  planting = harvested.plots[field].take() else return forecast(station, harvested)
-  forecast(station, harvested).plus(held_weight(planting.crop, station.stack).load())
+  planting = harvested.plots[field].take() else return forecast(station, harvested, wait: wait)
+  forecast(station, harvested, wait: wait).plus(held_weight(planting.crop, station.stack).load())
 }
 
 // Whether the stack would stand all the way from one load to the other, wherever the farmer is.
-pub fn bears(stack: Stack, before: Load, after: Load) -> Bool {
+// It's for a shift that can't begin yet, which `is_safe_to_leave` couldn't be asked about.
+pub fn bears_shift(stack: Stack, before: Load, after: Load) -> Bool {
   furthest = Load {
     mass: 0,
     moment_x: max(before.moment_x.abs(), after.moment_x.abs()),
@@ -41,8 +42,9 @@ pub fn bears(stack: Stack, before: Load, after: Load) -> Bool {
   furthest.is_within(stack.limit())
 }
 
-// The station once everything is ripe and any strain has told, unless a bale falls on the way.
-pub fn left_alone(take station: Station) -> Station? {
+// Plays the wait through, frame by frame, until everything is ripe and any strain has told. Returns
+// the station as that leaves it, unless a bale falls on the way.
+pub fn rehearse_waiting(take station: Station) -> Station? {
   for _ in 0..=longest_wait + endurance by longest_frame {
     if not station.advance(longest_frame).is_empty() { return none }
   }
@@ -51,7 +53,7 @@ pub fn left_alone(take station: Station) -> Station? {
 }
 
 // This is less cautious than `is_safe_to_leave`, but it costs more and goes by just one frame rate.
-pub fn stands_if_left(take station: Station) -> Bool { left_alone(station) is not none }
+pub fn stands_in_rehearsal(take station: Station) -> Bool { rehearse_waiting(station) is not none }
 
 fn aged(take fields: Fields, wait: Int) -> Fields {
   claim if wait == 0 { result == old fields }

@@ -26,6 +26,16 @@ pub fn Move.on(field: Field, fields: Fields, tool: Tool) -> Move {
   }
 }
 
+// The first move toward having this crop in the field, or none: to sow it if the field is bare, and
+// otherwise to plow.
+pub fn Move.to_replant(field: Field, wanted: Crop?, fields: Fields) -> Move {
+  if fields.plots[field] is none and wanted is some(crop) {
+    :sow(field, crop)
+  } else {
+    :plow(field)
+  }
+}
+
 pub fn Move.make(self, edit station: Station) {
   claim if fails { identical(station, old station) }
   claim if succeeds {

@@ -1,9 +1,9 @@
 // What to sow or plow, when the ring won't come right by itself.
 import vectors { Vec2 }
-import ./balance { Load, gram_meter }
+import ./balance { Load, Weight, gram_meter }
 import ./crops { Crop, Planting }
-import ./fields { Field, Fields, field_center, field_count }
-import ./forecast { bears, forecast, forecast_harvest }
+import ./fields { Field, Fields, field_center, field_count, left_level_field, right_level_field }
+import ./forecast { bears_shift, forecast, forecast_harvest }
 import ./moves { Move }
 import ./stack { Stack, steady_limit }
 import ./station { Station, held_weight }
@@ -15,62 +15,59 @@ const plow_trouble = 3
 // No sky pulls harder than this.
 const all_wheat = Fields { plots: [Planting.ripe(:wheat); field_count] }
 
-// A new use for one field. `pull` is what it does to the moment, once everything is ripe.
-type Change { field: Field, crop: Crop?, first_move: Move?, pull: Vec2<F64>, trouble: Int }
+// A new use for one field. Once everything is ripe, the ring has `lost` the old crop and `gained`
+// the new one, and its moment has moved by `pull`.
+type Change {
+  field: Field,
+  first_move: Move?,
+  lost: Load,
+  gained: Load,
+  pull: Vec2<F64>,
+  trouble: Int,
+}
   claim @first_move is not some(:cut(_))
 
+// The first move toward the best balance that changing one or two fields can bring. It looks only
+// at the ring once everything is ripe, and not at whether the stack stands until then.
 pub fn remedy(station: Station) -> Move? {
   settled = moment(forecast(station, station.fields))
-  best_pair(settled, all_changes(station, settled))
+  best_pair_at_once(settled, all_changes(station, settled))
 }
 
-// The same, with no use of the plow.
+// A remedy that makes no use of the plow.
 pub fn remedy_by_sowing(station: Station) -> Move? {
   settled = moment(forecast(station, station.fields))
-  best_pair(settled, all_changes(station, settled).filter(change => change.trouble < plow_trouble))
+  sowings = all_changes(station, settled).filter(change => change.trouble < plow_trouble)
+  best_pair_at_once(settled, sowings)
 }
 
-// The same, for the ring as it will be once this field has ripened and been cut.
+// A remedy for the ring as it will be once this field has ripened and been cut.
 pub fn remedy_before_cutting(station: Station, source: Field) -> Move? {
   settled = moment(forecast_harvest(station, source))
-  best_pair(settled, all_changes(station, settled).filter(change => change.field != source))
+  best_pair_at_once(settled, all_changes(station, settled).filter(change => change.field != source))
 }
 
-// The same, for a ring on which nothing is growing or moving, by changes that the stack will bear:
-// one now, and perhaps another once that's ripe. Of two ways to one balance the easier wins, so
+// A remedy whose changes the stack will bear: one now, and perhaps another once that's ripe. It's
+// for a ring on which nothing is growing or moving. Of two ways to one balance the easier wins, so
 // that no move undoes the one before.
-pub fn safe_remedy(station: Station) -> Move? {
+pub fn remedy_in_safe_stages(station: Station) -> Move? {
   claim result is not some(:cut(_))
 
-  rest = station.load().minus(station.fields.load())
-  changes = all_changes(station, moment(station.load()))
-  var best: Move? = none
-  var best_score = (score(moment(station.load()), 0), 0)
-  for first in changes {
-    if first.first_move is none { continue }
-    halfway = first.made_safely(station.fields, rest, station.stack) else continue
-    for second in changes {
-      if second.field == first.field { continue }
-      fields = second.made_safely(halfway, rest, station.stack) else continue
-      trouble = first.trouble + second.trouble
-      pair_score = (score(moment(rest.plus(fields.load())), trouble), trouble)
-      if pair_score < best_score {
-        best = first.first_move
-        best_score = pair_score
-      }
-    }
-  }
-
-  best
+  load = station.load()
+  best_pair(moment(load), all_changes(station, moment(load)), :in_turn, (first, second) => {
+    if first.first_move is none { return none }
+    outcome = try second.borne(try first.borne(load, station.stack), station.stack)
+    trouble = first.trouble + second.trouble
+    score(moment(outcome), trouble, tie_break: trouble)
+  })
 }
 
-// The fields once this change is ripe, if the stack bears it. `rest` is the load of all else.
-fn Change.made_safely(self, take fields: Fields, rest: Load, stack: Stack) -> Fields? {
-  if @first_move is none { return fields }
-  fields.plots[@field] = none
-  bare = rest.plus(fields.load())
-  fields.plots[@field] = @crop.map(Planting.ripe)
-  if bears(stack, bare, rest.plus(fields.load())) { fields } else { none }
+// What this load becomes once the change is ripe, if the stack bears that.
+fn Change.borne(self, load: Load, stack: Stack) -> Load? {
+  if @first_move is none { return load }
+  bare = load.minus(@lost)
+  ripe = bare.plus(@gained)
+  if bears_shift(stack, bare, ripe) { ripe } else { none }
 }
 
 // Each sowing that leaves the ring better balanced once everything is ripe, with the best first.
@@ -93,16 +90,12 @@ pub fn helpful_sowings(station: Station) -> List<Move> {
 // be steady, however a remedy trimmed it with the level fields.
 pub fn is_outweighed(station: Station) -> Bool {
   if station.spare is none { return false }
-  var trims: List<Planting?> = [none]
-  for crop in Crop.all {
-    if not is_trap(crop, 0, station) { trims.push(Planting.ripe(crop)) }
-  }
-
+  trims = uses_for(left_level_field, station.stack)
   var fields = all_wheat
   for left in trims {
     for right in trims {
-      fields.plots[0] = left
-      fields.plots[field_count - 1] = right
+      fields.plots[left_level_field] = left.map(Planting.ripe)
+      fields.plots[right_level_field] = right.map(Planting.ripe)
       load = forecast(station, fields)
       if load.moment_y >= 0 or load.is_within(steady_limit) { return false }
     }
@@ -113,7 +106,7 @@ pub fn is_outweighed(station: Station) -> Bool {
 
 // Whether a sky full of wheat could keep the stack standing with one more bale, of this crop. It
 // leaves some room for a crooked landing, and for a ring that's heavier to the left or right.
-pub fn could_stand(station: Station, crop: Crop) -> Bool {
+pub fn wheat_sky_could_bear(station: Station, crop: Crop) -> Bool {
   claim if station.stack.crookedness() == 0 and station.hands == :empty { result }
 
   var taller = copy station.stack
@@ -122,18 +115,32 @@ pub fn could_stand(station: Station, crop: Crop) -> Bool {
   -load.moment_y <= taller.limit() - 10 * gram_meter
 }
 
-// Fields are tried in pairs, since a change to one alone may only tip the ring sideways.
-fn best_pair(settled: Vec2<F64>, changes: [Change]) -> Move? {
+fn best_pair_at_once(settled: Vec2<F64>, changes: [Change]) -> Move? {
+  best_pair(settled, changes, :at_once, (first, second) => {
+    score(settled + first.pull + second.pull, first.trouble + second.trouble)
+  })
+}
+
+// If two changes are made in turn, it matters which comes first, so both ways round are tried.
+type Pairing = at_once | in_turn
+
+// The first move of the pair that's rated best, if any beats leaving the moment as it is. Fields
+// are tried in pairs, since a change to one alone may only tip the ring sideways.
+fn best_pair(
+  unchanged: Vec2<F64>,
+  changes: [Change],
+  pairing: Pairing,
+  rate: fn(Change, Change) -> Score?,
+) -> Move? {
   claim result is not some(:cut(_))
 
   var best: Move? = none
-  var best_score = score(settled, 0)
+  var best_score = score(unchanged, 0)
   for i, first in changes {
-    for second in changes[i + 1..] {
-      pair_score = score(settled + first.pull + second.pull, first.trouble + second.trouble)
-      if first.field != second.field and pair_score < best_score {
+    for second in changes[if pairing == :at_once { i + 1 } else { 0 }..] {
+      if first.field != second.field and rate(first, second) is some(rated) and rated < best_score {
         best = if first.first_move is none { second.first_move } else { first.first_move }
-        best_score = pair_score
+        best_score = rated
       }
     }
   }
@@ -143,44 +150,48 @@ fn best_pair(settled: Vec2<F64>, changes: [Change]) -> Move? {
 
 // Less is better. The least trouble that makes the ring steady wins, and otherwise the best
 // balance.
-fn score(outcome: Vec2<F64>, trouble: Int) -> (Int, F64) {
-  is_steady = outcome.length() < F64(steady_limit / gram_meter)
-  (if is_steady { trouble } else { Int.max_value() }, outcome.length())
+type Score = (Int, F64, Int)
+
+fn score(outcome: Vec2<F64>, trouble: Int, tie_break: Int = 0) -> Score {
+  imbalance = outcome.length()
+  is_steady = imbalance < F64(steady_limit / gram_meter)
+  (if is_steady { trouble } else { Int.max_value() }, imbalance, tie_break)
 }
 
 // They're in the order in which to make them: the easiest first, and then the most helpful.
 fn all_changes(station: Station, settled: Vec2<F64>) -> List<Change> {
-  unchanged = moment(forecast(station, station.fields))
+  unchanged = forecast(station, station.fields)
   var changes = List<Change>()
   for field in 0..field_count {
-    changes.push(change_to(none, field, station, unchanged))
-    for crop in Crop.all {
-      if not is_trap(crop, field, station) {
-        changes.push(change_to(crop, field, station, unchanged))
-      }
+    for wanted in uses_for(field, station.stack) {
+      changes.push(change_to(wanted, field, station.fields, unchanged))
     }
   }
 
   changes.sorted_by(change => (change.trouble, (settled + change.pull).length()))
 }
 
-// Some crops lead to a lurch that a crooked stack won't stand once it's tall. A heavy one in a
-// level field will have to be cut, and a light one overhead will have to be plowed to make way for
-// wheat.
-fn is_trap(crop: Crop, field: Field, station: Station) -> Bool {
-  lasting: Crop = if field_center(field).y == 0 { :oats } else { :wheat }
-  crop != lasting and station.stack.crookedness() > 0
+// The crops that a remedy may put in this field, after none for leaving it bare. Under a crooked
+// stack, the others lead to a lurch that it won't stand once it's tall. A heavy one in a level
+// field will have to be cut, and a light one overhead will have to be plowed to make way for wheat.
+fn uses_for(field: Field, stack: Stack) -> List<Crop?> {
+  if stack.crookedness() == 0 { return [none, :oats, :barley, :wheat] }
+  if field_center(field).y == 0 { [none, :oats] } else { [none, :wheat] }
 }
 
-fn change_to(wanted: Crop?, field: Field, station: Station, unchanged: Vec2<F64>) -> Change {
-  var changed = copy station.fields
-  changed.plots[field] = wanted.map(Planting.ripe)
-  pull = moment(forecast(station, changed)) - unchanged
-  (first_move, trouble): (Move?, Int) = match (station.fields.plots[field]?.crop, wanted) {
-    (growing, _) if growing == wanted => (none, 0)
-    (none, some(crop)) => (Move.sow(field, crop), 1)
-    else => (Move.plow(field), plow_trouble)
+fn change_to(wanted: Crop?, field: Field, fields: Fields, unchanged: Load) -> Change {
+  standing = fields.plots[field]?.crop
+  (lost, gained) = (ripe_load(standing, field), ripe_load(wanted, field))
+  pull = moment(unchanged.minus(lost).plus(gained)) - moment(unchanged)
+  (first_move, trouble): (Move?, Int) = if standing == wanted {
+    (none, 0)
+  } else {
+    (Move.to_replant(field, wanted, fields), if standing is none { 1 } else { plow_trouble })
   }
 
-  Change { field, crop: wanted, first_move, pull, trouble }
+  Change { field, first_move, lost, gained, pull, trouble }
+}
+
+fn ripe_load(crop: Crop?, field: Field) -> Load {
+  Weight { mass: crop?.mass() else 0, at: field_center(field) }.load()
 }
