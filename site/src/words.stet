@@ -1,5 +1,5 @@
 // What the page says about the game.
-import ./rules/advice { Advice, advise, can_set_aside }
+import ./rules/advice { Advice, advise }
 import ./rules/balance { Side, gram }
 import ./rules/fields { Field }
 import ./rules/forecast { stands_in_rehearsal }
@@ -7,6 +7,7 @@ import ./rules/logbook { BadNumber, last_ring }
 import ./rules/moves { Move }
 import ./rules/order { Mismatch, Order, Progress }
 import ./rules/safety { is_safe_to_leave }
+import ./rules/spare { can_set_aside }
 import ./rules/stack { Stack }
 import ./rules/station { Landing, Refusal, Station }
 

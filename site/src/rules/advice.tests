@@ -1,7 +1,9 @@
 import random
 import ../words
 import ./balance { gram_meter }
-import ./crops { Frame }
+import ./choices { ripe_fields }
+import ./crops { Frame, Planting }
+import ./fields { field_count }
 import ./games
 import ./layout { Layout, Lots }
 import ./logbook { RingNumber, last_ring }
@@ -9,7 +11,9 @@ import ./positions {
   Blunder, after_haste, after_haste_with_a_spare, after_orderly_haste, commit, drawn_position,
   meadow_ring, pass, sown_with,
 }
+import ./stack { steady_limit }
 import ./station { Refusal }
+import ./wobble { moment }
 
 data Mishaps { fallen: Int = 0, gambles: Int = 0 }
 
@@ -191,6 +195,13 @@ test "a hint says so if a stack is so crooked that it gives up on the order" {
   expect station.is_finished()
 }
 
+// What climbing.stet would do alone, which knows nothing of orders.
+fn plain_climb(station: Station) -> Step {
+  if station.hands == :empty { return climbing.toward_any_bale(station) }
+  if climbing.is_time_to_set(station) { return :set_bale }
+  climbing.waiting_to_set(station) else climbing.replanting_to_set(station) else :wait(none)
+}
+
 test "with a wrong bale in the stack, the advice doesn't depend on the order" {
   // These all begin with barley or wheat.
   orders = [Order.numbered(2), Order.numbered(500), Order.numbered(999)]
@@ -198,7 +209,7 @@ test "with a wrong bale in the stack, the advice doesn't depend on the order" {
   commit(edit station, :hurry(0))
   while not station.is_finished() {
     expect station.clock < 300_000
-    advice = Advice { step: toward_hub(station), is_gamble: false }
+    advice = Advice { step: plain_climb(station), is_gamble: false }
     expect orders.all(order => advise(station, order) == advice)
     obey(advice, edit station)
     expect station.advance(250).is_empty()

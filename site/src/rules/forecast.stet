@@ -3,7 +3,7 @@ import ./balance { Load, gram_meter }
 import ./crops { Crop, Planting, longest_frame }
 import ./fields { Field, Fields }
 import ./hands { Cargo, trip_time }
-import ./stack { Stack }
+import ./stack { Stack, steady_limit }
 import ./station { Station, endurance, held_weight }
 
 // By then, every crop is ripe.
@@ -21,6 +21,10 @@ pub fn forecast(station: Station, fields: Fields, wait: Int = longest_wait) -> L
   load = station.load().minus(station.fields.load()).plus(aged(fields, wait).load())
   cargo = station.hands.cargo() else return load
   load.minus(cargo.weight().load()).plus(Cargo { ..cargo, time: trip_time }.weight().load())
+}
+
+pub fn is_steady_after(station: Station, wait: Int) -> Bool {
+  forecast(station, station.fields, wait: wait).is_within(steady_limit)
 }
 
 // The forecast with this field's bale in hands that are empty now.

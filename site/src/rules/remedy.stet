@@ -1,19 +1,16 @@
 // What to sow or plow, when the ring won't come right by itself.
 import vectors { Vec2 }
 import ./balance { Load, Weight, gram_meter }
-import ./crops { Crop, Planting }
-import ./fields { Field, Fields, field_center, field_count, left_level_field, right_level_field }
+import ./crops { Crop }
+import ./fields { Field, Fields, field_center, field_count }
 import ./forecast { bears_shift, forecast, forecast_harvest }
 import ./moves { Move }
 import ./stack { Stack, steady_limit }
-import ./station { Station, held_weight }
+import ./station { Station }
 import ./wobble { moment }
 
 // Plowing wastes a crop, so it counts as more trouble than sowing two fields.
 const plow_trouble = 3
-
-// No sky pulls harder than this.
-const all_wheat = Fields { plots: [Planting.ripe(:wheat); field_count] }
 
 // A new use for one field. Once everything is ripe, the ring has `lost` the old crop and `gained`
 // the new one, and its moment has moved by `pull`.
@@ -86,35 +83,6 @@ pub fn helpful_sowings(station: Station) -> List<Move> {
   sowings.sorted_by(move => moment(move.outlook(station)).length())
 }
 
-// Whether there's a spare, and even a sky full of wheat would leave the farmer's side too heavy to
-// be steady, however a remedy trimmed it with the level fields.
-pub fn is_outweighed(station: Station) -> Bool {
-  if station.spare is none { return false }
-  trims = uses_for(left_level_field, station.stack)
-  var fields = all_wheat
-  for left in trims {
-    for right in trims {
-      fields.plots[left_level_field] = left.map(Planting.ripe)
-      fields.plots[right_level_field] = right.map(Planting.ripe)
-      load = forecast(station, fields)
-      if load.moment_y >= 0 or load.is_within(steady_limit) { return false }
-    }
-  }
-
-  true
-}
-
-// Whether a sky full of wheat could keep the stack standing with one more bale, of this crop. It
-// leaves some room for a crooked landing, and for a ring that's heavier to the left or right.
-pub fn wheat_sky_could_bear(station: Station, crop: Crop) -> Bool {
-  claim if station.stack.crookedness() == 0 and station.hands == :empty { result }
-
-  var taller = copy station.stack
-  taller.add(crop, 0)
-  load = forecast(station, all_wheat).plus(held_weight(crop, station.stack).load())
-  -load.moment_y <= taller.limit() - 10 * gram_meter
-}
-
 fn best_pair_at_once(settled: Vec2<F64>, changes: [Change]) -> Move? {
   best_pair(settled, changes, :at_once, (first, second) => {
     score(settled + first.pull + second.pull, first.trouble + second.trouble)
@@ -174,7 +142,7 @@ fn all_changes(station: Station, settled: Vec2<F64>) -> List<Change> {
 // The crops that a remedy may put in this field, after none for leaving it bare. Under a crooked
 // stack, the others lead to a lurch that it won't stand once it's tall. A heavy one in a level
 // field will have to be cut, and a light one overhead will have to be plowed to make way for wheat.
-fn uses_for(field: Field, stack: Stack) -> List<Crop?> {
+pub fn uses_for(field: Field, stack: Stack) -> List<Crop?> {
   if stack.crookedness() == 0 { return [none, :oats, :barley, :wheat] }
   if field_center(field).y == 0 { [none, :oats] } else { [none, :wheat] }
 }
