@@ -1,15 +1,14 @@
 // What the page says about the game.
-import ./rules/advice { Advice, advise }
+import ./rules/advice { Advice, FullHands, Risk, advise, advise_on_full_hands }
 import ./rules/balance { Side, gram }
+import ./rules/crops { Crop }
 import ./rules/fields { Field }
-import ./rules/forecast { stands_in_rehearsal }
 import ./rules/logbook { BadNumber, last_ring }
 import ./rules/moves { Move }
 import ./rules/order { Mismatch, Order, Progress }
-import ./rules/safety { is_safe_to_leave }
-import ./rules/spare { can_set_aside }
 import ./rules/stack { Stack }
 import ./rules/station { Landing, Refusal, Station }
+import ./rules/steps { Step }
 
 pub fn grams(mass: Int) -> Text { "{mass / gram} g" }
 
@@ -66,46 +65,69 @@ pub fn shortfall(outcome: Progress, bales_lost: Int, was_hinted: Bool) -> Text {
 // The running note says what's needed, and leaves the choice of field to the player.
 pub fn guidance(station: Station, order: Order) -> Text {
   advice = advise(station, order)
-  wanted = order.next_crop(station.stack)
+  if advice.risk(station) is some(risk) { return caution(risk) }
+  if advice.gives_up {
+    return "The order looks out of reach. {giving_up(advice.step)}"
+  }
+
   match advice.step {
+    :set_bale => setting(station.stack)
     :time_bale => "The spare keeps the ring loping. Set the bale as the stack swings upright."
-    :wait(some(crop)) if advice.is_gamble and stands_in_rehearsal(station) =>
-      "It may be close, but wait for the {crop.name} to catch up."
-    :rebalance(:sow(field, _)) | :prepare(:sow(field, _))
-      if advice.is_gamble and stands_in_rehearsal(advice.step.taken_on(station)) =>
-        "It may be close, but sow a field {whereabouts(field)}."
-    _ if advice.is_gamble and is_safe_to_leave(station) =>
-      "Waiting won’t help. You may have to risk some bales."
-    _ if advice.is_gamble => "The pin may cross the dashed circle, even if you only wait."
     :put_down => "That isn’t the next crop. Put the bale down."
-    :pick_up if advice.step.abandons(order, station) =>
-      "The order looks out of reach. Pick up the spare."
     :pick_up => "Pick up the spare for your next bale."
     :lift_spare => "Pick up the spare, and hold it while you replant."
-    :set_bale if advice.step.abandons(order, station) =>
-      "The order looks out of reach. Set the bale."
-    :set_bale if station.stack.reaches_hub() => "It weighs next to nothing. Let it go."
-    :set_bale if station.stack.bales.is_empty() => "Set the first bale on the ground."
-    :set_bale => "The ring is steady. Set the bale."
-    :rebalance(:sow(field, _)) =>
-      "Sow a field {whereabouts(field)}, to draw the pin toward the hub."
-    :prepare(:sow(field, _)) => "Sow a field {whereabouts(field)}, to balance your next bale."
-    :rebalance(_) | :prepare(_) => "The grain is in the wrong place. Plow a field under."
-    _ if advice.step.abandons(order, station) => "The order looks out of reach. Cut any ripe field."
-    :supply(:cut(_)) if wanted is some(crop) => "Cut a ripe field of {crop.name} for a bale."
-    :supply(:cut(_)) => "Cut a ripe field for a bale."
-    :supply(:plow(_)) => "Plow a field under, to make room for your next bale."
-    :supply(:sow(_, crop)) if wanted == crop => "Sow {crop.name} for your next bale."
-    :supply(_) => "Sow a field for your next bale."
-    :wait(some(crop)) if station.hands == :empty => {
-      can_sow = station.fields.plots.any(plot => plot is none)
-      "Wait for the {crop.name} to ripen{if can_sow { ", or sow more" } else { "" }}."
-    }
-    :wait(some(crop)) if station.is_steady() =>
-      "Hold on to the bale, and wait for the {crop.name} to catch up."
-    :wait(some(crop)) => "The ring is loping. Wait for the {crop.name} to catch up."
+    :rebalance(chosen) => tending(chosen, "to draw the pin toward the hub")
+    :prepare(chosen) => tending(chosen, "to balance your next bale")
+    :supply(chosen) => supplying(chosen, order.next_crop(station.stack))
+    :wait(some(crop)) => waiting_for(crop, station)
     :wait(none) => "Here comes the bale."
     :admire => "It floats."
+  }
+}
+
+fn caution(risk: Risk) -> Text {
+  match risk {
+    :close_wait(crop) => "It may be close, but wait for the {crop.name} to catch up."
+    :close_sowing(field) => "It may be close, but sow a field {whereabouts(field)}."
+    :needed_to_go_on => "Waiting won’t help. You may have to risk some bales."
+    :even_by_waiting => "The pin may cross the dashed circle, even if you only wait."
+  }
+}
+
+table giving_up(step: Step) -> Str {
+  :pick_up  => "Pick up the spare."
+  :set_bale => "Set the bale."
+  else      => "Cut any ripe field."
+}
+
+fn setting(stack: Stack) -> Text {
+  if stack.reaches_hub() { return "It weighs next to nothing. Let it go." }
+  if stack.bales.is_empty() { return "Set the first bale on the ground." }
+  "The ring is steady. Set the bale."
+}
+
+fn tending(chosen: Move, purpose: Str) -> Text {
+  :sow(field, _) = chosen else return "The grain is in the wrong place. Plow a field under."
+  "Sow a field {whereabouts(field)}, {purpose}."
+}
+
+fn supplying(chosen: Move, wanted: Crop?) -> Text {
+  match chosen {
+    :sow(_, crop) => "Sow {if wanted == crop { crop.name } else { "a field" }} for your next bale."
+    :cut(_) =>
+      "Cut a ripe field{if wanted is some(crop) { " of {crop.name}" } else { "" }} for a bale."
+    :plow(_) => "Plow a field under, to make room for your next bale."
+  }
+}
+
+fn waiting_for(crop: Crop, station: Station) -> Text {
+  if station.hands == :empty {
+    can_sow = station.fields.plots.any(plot => plot is none)
+    "Wait for the {crop.name} to ripen{if can_sow { ", or sow more" } else { "" }}."
+  } else if station.is_steady() {
+    "Hold on to the bale, and wait for the {crop.name} to catch up."
+  } else {
+    "The ring is loping. Wait for the {crop.name} to catch up."
   }
 }
 
@@ -118,20 +140,24 @@ table whereabouts(field: Field) -> Str {
 // A hint names the very move.
 pub fn hint(station: Station, order: Order, is_plowing: Bool = false) -> Text {
   advice = advise(station, order)
-  var step: Text = match advice.step {
-    :rebalance(chosen) | :prepare(chosen) | :supply(chosen)
-      if is_plowing and chosen is not :plow(_) => "Put the plow away. {move(chosen)}"
-    :rebalance(chosen) | :prepare(chosen) | :supply(chosen) => move(chosen)
-    :set_bale => "Let go of the bale now"
-    :put_down => "Put the bale down"
-    :pick_up | :lift_spare => "Pick up the spare"
-    :time_bale => "Set the bale as the stack swings upright"
-    :wait(_) if advice.is_gamble => "Wait"
-    :wait(_) | :admire => "There’s nothing to do but wait"
+  var said = instruction(advice, is_plowing)
+  if advice.gives_up { said.add(" and give up on the order") }
+  if advice.is_gamble { "{said}, though it may cost you some bales." } else { "{said}." }
+}
+
+fn instruction(advice: Advice, is_plowing: Bool) -> Text {
+  if advice.step.move() is some(chosen) {
+    is_plow_in_the_way = is_plowing and chosen is not :plow(_)
+    return if is_plow_in_the_way { "Put the plow away. {move(chosen)}" } else { move(chosen) }
   }
 
-  if advice.step.abandons(order, station) { step.add(" and give up on the order") }
-  if advice.is_gamble { "{step}, though it may cost you some bales." } else { "{step}." }
+  match advice.step {
+    :set_bale => "Let go of the bale now"
+    :time_bale => "Set the bale as the stack swings upright"
+    :put_down => "Put the bale down"
+    :pick_up | :lift_spare => "Pick up the spare"
+    else => if advice.is_gamble { "Wait" } else { "There’s nothing to do but wait" }
+  }
 }
 
 fn move(chosen: Move) -> Text {
@@ -147,10 +173,7 @@ pub fn refusal(reason: Refusal, station: Station, order: Order) -> Text {
     :field_in_use => "Something is growing there already."
     :field_bare => "That field is bare."
     :not_ripe => "That field isn’t ripe yet."
-    :hands_full if not can_set_aside(station, order) => "Your hands are full. Set this bale first."
-    :hands_full if advise(station, order) == Advice { step: :put_down, is_gamble: false } =>
-      "Your hands are full. Put this bale down first."
-    :hands_full => "Your hands are full, with a bale that isn’t the next crop."
+    :hands_full => full_hands(advise_on_full_hands(station, order))
     :spare_is_last => "You need no more bales. Pick up the spare, and float it."
     :no_bale => "You have no bale in your hands yet."
     :nothing_to_move => "There’s no bale in your hands or on the ground."
@@ -159,6 +182,12 @@ pub fn refusal(reason: Refusal, station: Station, order: Order) -> Text {
     :not_steady => "The last bale would drift off. Wait until the pin is in the small circle."
     :finished => "The tower is finished."
   }
+}
+
+table full_hands(advised: FullHands) -> Str {
+  :set_it      => "Your hands are full. Set this bale first."
+  :put_it_down => "Your hands are full. Put this bale down first."
+  :hold_it     => "Your hands are full, with a bale that isn’t the next crop."
 }
 
 pub table bad_number(reason: BadNumber) -> Text {

@@ -3,19 +3,23 @@
 // spare.stet, from filling.stet for the miller's order, and from climbing.stet for the plain climb.
 import ./climbing
 import ./crops { Crop }
+import ./fields { Field }
 import ./filling
+import ./forecast { stands_in_rehearsal }
 import ./order { Order }
 import ./safety { is_safe_to_leave }
 import ./spare { can_set_aside }
 import ./station { Station }
 import ./steps { Step, is_rash, would_land_square }
 
-// A step is a gamble if the stack might fall after it, or a bale has to be timed.
-pub data Advice { step: Step, is_gamble: Bool }
+// A step is a gamble if the stack might fall after it, or a bale has to be timed. It `gives_up` if
+// it's toward stacking another crop than the order wants.
+pub data Advice { step: Step, is_gamble: Bool, gives_up: Bool }
 
 pub fn advise(station: Station, order: Order) -> Advice {
   spec is_safe = is_safe_to_leave(result.step.taken_on(station))
   claim result.is_gamble == (result.step == :time_bale or not is_safe)
+  claim result.gives_up == result.step.abandons(order, station)
   claim if result.step == :time_bale { station.spare is not none and station.hands.is_holding() }
   claim if result.step == :set_bale { would_land_square(station) }
 
@@ -50,7 +54,8 @@ pub fn advise(station: Station, order: Order) -> Advice {
     :released(_) => :admire
   }
 
-  Advice { step, is_gamble: step == :time_bale or is_rash(station, step) }
+  is_gamble = step == :time_bale or is_rash(station, step)
+  Advice { step, is_gamble, gives_up: step.abandons(order, station) }
 }
 
 fn with_empty_hands(station: Station, order: Order) -> Step {
@@ -116,4 +121,38 @@ fn with_a_bale(station: Station, order: Order) -> Step {
   }
 
   spare.toward_timing(station) else :wait(none)
+}
+
+// How a gamble puts the stack at risk.
+pub type Risk =
+  // A wait for this crop, or a sowing of this field, fails the cautious check, and yet the stack
+  // stands in a rehearsal.
+  | close_wait(Crop)
+  | close_sowing(Field)
+  // The ring is safe to leave, but waiting gets nowhere.
+  | needed_to_go_on
+  | even_by_waiting
+
+// It's none unless the step is a gamble, and for a timed bale, whose risk is in the timing. This is
+// no part of `advise`, since a rehearsal is slow and only the running note needs one.
+pub fn Advice.risk(self, station: Station) -> Risk? {
+  if not @is_gamble or @step == :time_bale { return none }
+  close: Risk? = match @step {
+    :wait(some(crop)) => Risk.close_wait(crop)
+    :rebalance(:sow(field, _)) | :prepare(:sow(field, _)) => Risk.close_sowing(field)
+    else => none
+  }
+
+  if close is not none and stands_in_rehearsal(@step.taken_on(station)) { return close }
+  if is_safe_to_leave(station) { Risk.needed_to_go_on } else { Risk.even_by_waiting }
+}
+
+// What to do with the bale that's in the way of a cut. A wrong one that there's room to put down is
+// never to be set, though it may not be safe to put down yet.
+pub type FullHands = set_it | put_it_down | hold_it
+
+pub fn advise_on_full_hands(station: Station, order: Order) -> FullHands {
+  if not can_set_aside(station, order) { return :set_it }
+  advice = advise(station, order)
+  if advice.step == :put_down and not advice.is_gamble { :put_it_down } else { :hold_it }
 }

@@ -183,7 +183,7 @@ test "a hint says so if a stack is so crooked that it gives up on the order" {
   )
   order = Order.numbered(ring)
   var station = after_orderly_haste(ring, 60)
-  while not advise(station, order).step.abandons(order, station) {
+  while not advise(station, order).gives_up {
     expect order.next_crop(station.stack) is not none
     obey(advise(station, order), edit station)
     _ = pass(edit station, 1s)
@@ -209,7 +209,7 @@ test "with a wrong bale in the stack, the advice doesn't depend on the order" {
   commit(edit station, :hurry(0))
   while not station.is_finished() {
     expect station.clock < 300_000
-    advice = Advice { step: plain_climb(station), is_gamble: false }
+    advice = Advice { step: plain_climb(station), is_gamble: false, gives_up: false }
     expect orders.all(order => advise(station, order) == advice)
     obey(advice, edit station)
     expect station.advance(250).is_empty()
