@@ -22,6 +22,7 @@ pub fn ripe_fields(station: Station) -> List<Field> {
 }
 
 pub fn best_cut(station: Station, choices: [Field]) -> Field? {
+  if choices.size < 2 { return choices.first() }
   choices.min_by(field => moment(forecast_harvest(station, field, wait: 0)).length())
 }
 
