@@ -26,17 +26,26 @@ type Pace = List<Pause> where it.size > 0
 
 fn every_few_frames(frames: Frames) -> Pace { [Pause { frame: 250, frames }] }
 
-// Does as it's advised, until the tower is finished or it has had ample time.
-fn follow_advice(edit station: Station, order: Order, pace: Pace) -> Mishaps {
+// Does as it's advised, until the tower is finished or else `until` holds, which has to happen in
+// ample time. `watch` sees each position that's advised on.
+fn follow_advice(
+  edit station: Station,
+  order: Order,
+  pace: Pace,
+  until: fn(Station) -> Bool = is_finished,
+  watch: fn(Station) = look_away,
+) -> Mishaps {
   longest_pause = pace.map(pause => pause.frame * pause.frames).max() else 0
   deadline = station.clock + 20 * 60_000 + 100 * max(longest_pause - 250, 0)
   var mishaps = Mishaps {}, looks = 0
-  while station.clock < deadline {
+  while not until(station) {
+    expect not station.is_finished() and station.clock < deadline
+
     // The page shows its warning in place of any advice.
     if not station.is_overstrained() {
+      watch(station)
       advice = advise(station, order)
       if advice.is_gamble { mishaps.gambles += 1 }
-      if advice.step == :admire { break }
       obey(advice, edit station)
     }
 
@@ -47,6 +56,9 @@ fn follow_advice(edit station: Station, order: Order, pace: Pace) -> Mishaps {
 
   mishaps
 }
+
+fn is_finished(station: Station) -> Bool { station.is_finished() }
+fn look_away(_: Station) {}
 
 fn obey(advice: Advice, edit station: Station) {
   match advice.step {
@@ -183,12 +195,13 @@ test "a hint says so if a stack is so crooked that it gives up on the order" {
   )
   order = Order.numbered(ring)
   var station = after_orderly_haste(ring, 60)
-  while not advise(station, order).gives_up {
-    expect order.next_crop(station.stack) is not none
-    obey(advise(station, order), edit station)
-    _ = pass(edit station, 1s)
-  }
-
+  _ = follow_advice(
+    edit station,
+    order,
+    every_few_frames(4),
+    until: now => advise(now, order).gives_up,
+    watch: now => { expect order.next_crop(now.stack) is not none },
+  )
   expect station.stack.limit() < 65 * gram_meter
   expect words.guidance(station, order) == guidance and words.hint(station, order) == hint
   _ = follow_advice(edit station, order, every_few_frames(4))
@@ -207,13 +220,12 @@ test "with a wrong bale in the stack, the advice doesn't depend on the order" {
   orders = [Order.numbered(2), Order.numbered(500), Order.numbered(999)]
   var station = Station(Layout.numbered(1))
   commit(edit station, :hurry(0))
-  while not station.is_finished() {
-    expect station.clock < 300_000
-    advice = Advice { step: plain_climb(station), is_gamble: false, gives_up: false }
-    expect orders.all(order => advise(station, order) == advice)
-    obey(advice, edit station)
-    expect station.advance(250).is_empty()
-  }
+  mishaps = follow_advice(edit station, orders[0], every_few_frames(1), watch: now => {
+    advice = Advice { step: plain_climb(now), is_gamble: false, gives_up: false }
+    expect orders.all(order => advise(now, order) == advice)
+  })
+
+  expect mishaps == Mishaps {} and station.clock <= 300_000
 }
 
 test "a wrong bale is put down if there's room, and is otherwise set like any other" {
@@ -238,12 +250,9 @@ test "a wrong bale is put down if there's room, and is otherwise set like any ot
 
 // Follows the advice until the stack is this tall, and the farmer's hands are empty.
 fn build_to(edit station: Station, order: Order, courses: Int) {
-  deadline = station.clock + 20 * 60_000
-  while station.stack.courses() < courses or station.hands != :empty {
-    expect station.clock < deadline
-    if not station.is_overstrained() { obey(advise(station, order), edit station) }
-    _ = station.advance(250)
-  }
+  _ = follow_advice(edit station, order, every_few_frames(1), until: now => {
+    now.stack.courses() >= courses and now.hands == :empty
+  })
 }
 
 // The ring has been built as advised, and then a field of the wrong crop cut, if one was ripe.
@@ -266,7 +275,7 @@ test "after one wrong cut, following the advice fills every numbered ring's orde
     var station = after_a_wrong_cut(ring, if frames == 2 { ring % 27 } else { 24 })
     if station.hands != :empty and is_safe_to_leave(station) {
       // It may need a counterweight first, but it's never stacked.
-      obey_until(edit station, order, step => step is :put_down | :set_bale | :time_bale)
+      follow_to_step(edit station, order, step => step is :put_down | :set_bale | :time_bale)
       expect words.hint(station, order) == "Put the bale down."
       put_down += 1
     }
@@ -288,13 +297,13 @@ test "following the advice finishes every numbered ring after haste that leaves 
   }
 }
 
-// Takes the advice until `is_there` holds of its next step.
-fn obey_until(edit station: Station, order: Order, is_there: fn(Step) -> Bool) {
-  while not is_there(advise(station, order).step) {
-    expect not station.is_finished() and station.clock < 20 * 60_000
-    obey(advise(station, order), edit station)
-    _ = station.advance(250)
-  }
+// Follows the advice until `is_there` holds of its next step.
+fn follow_to_step(edit station: Station, order: Order, is_there: fn(Step) -> Bool) {
+  _ = follow_advice(edit station, order, every_few_frames(1), until: now => {
+    is_there(advise(now, order).step)
+  })
+
+  expect station.clock <= 20 * 60_000
 }
 
 // The first ring's order, with a spare of barley that it has no more use for.
@@ -305,7 +314,7 @@ fn with_barley_to_spare() -> Station {
   _ = pass(edit station, 15s)
   station.cut(8)
   _ = pass(edit station, 1s)
-  obey_until(edit station, Order.numbered(1), step => step == :put_down)
+  follow_to_step(edit station, Order.numbered(1), step => step == :put_down)
   station.move_spare()
   station
 }
@@ -313,7 +322,7 @@ fn with_barley_to_spare() -> Station {
 test "if the spare keeps the ring from steadying, the hints offer to time the bale, as a gamble" {
   order = Order.numbered(1)
   var station = with_barley_to_spare()
-  obey_until(edit station, order, step => step == :time_bale)
+  follow_to_step(edit station, order, step => step == :time_bale)
   expect station.fields.plots[1..=7].all(plot => plot == Planting.ripe(:wheat))
   expect station.load().moment_y < -steady_limit and is_safe_to_leave(station)
   expect words.guidance(station, order)
@@ -357,12 +366,12 @@ test "the hints don't wait forever, where a spare leaves the ring three changes 
 test "the hints say so before they stack a spare that a crooked stack won't stand beside" {
   order = Order.numbered(24)
   var station = after_haste_with_a_spare(24, true)
-  obey_until(edit station, order, step => step == :pick_up)
+  follow_to_step(edit station, order, step => step == :pick_up)
   expect station.stack.crookedness() > 0
   expect words.guidance(station, order) == "The order looks out of reach. Pick up the spare."
   expect words.hint(station, order) == "Pick up the spare and give up on the order."
   station.move_spare()
-  obey_until(edit station, order, step => step is :put_down | :set_bale)
+  follow_to_step(edit station, order, step => step is :put_down | :set_bale)
   expect words.guidance(station, order) == "The order looks out of reach. Set the bale."
   expect words.hint(station, order) == "Let go of the bale now and give up on the order."
 }
@@ -375,7 +384,10 @@ test "the hints don't give up on an order that takes more than one change to the
   // It's before any key that was pressed in that second.
   var station = game.at(time - 1s)
   _ = pass(edit station, 1s)
-  watch_advice(edit station, order, now => { expect not gives_up(now, order) })
+  _ = follow_advice(edit station, order, every_few_frames(4), watch: now => {
+    expect not gives_up(now, order)
+  })
+
   expect order.progress(station.stack) == :complete
 }
 
@@ -385,13 +397,14 @@ test "the hints have a heavy spare held while the sky is replanted, and then put
   _ = pass(edit station, 1s)
   expect words.guidance(station, order) == "Pick up the spare, and hold it while you replant."
   var hints = List<Text>()
-  for _ in 0..7 {
-    hint = words.hint(station, order)
-    if hint != "There’s nothing to do but wait." { hints.push(hint) }
-    obey(advise(station, order), edit station)
-    _ = pass(edit station, 1s)
-  }
-
+  _ = follow_advice(
+    edit station,
+    order,
+    every_few_frames(4),
+    until: now => now.clock == 142_000,
+    watch: now => hints.push(words.hint(now, order)),
+  )
+  hints.retain(hint => hint != "There’s nothing to do but wait.")
   expect hints == ["Pick up the spare.", "Sow wheat in field 7.", "Put the bale down."]
 }
 
@@ -404,7 +417,7 @@ test "the hints fill that order wherever within 5 mm a timed bale lands" {
   (order, aside) = (games.heavy_on_the_right.order(), F64(each(-5..=5)))
   var station = games.heavy_on_the_right.at(126s)
   while not station.stack.reaches_hub() {
-    obey_until(edit station, order, step => step is :set_bale | :time_bale)
+    follow_to_step(edit station, order, step => step is :set_bale | :time_bale)
     while not station.is_steady() and station.sway().round() != aside {
       expect station.advance(2).is_empty()
     }
@@ -425,7 +438,7 @@ test "from a square stack under any sky, the hints fill the order and never say 
     // With no room to put it down, a wrong bale has to be stacked.
     is_wrong = station.hands.cargo() is some(cargo) and order.next_crop(station.stack) != cargo.crop
     if is_wrong and station.spare is not none { continue }
-    watch_advice(edit station, order, now => {
+    _ = follow_advice(edit station, order, every_few_frames(4), watch: now => {
       if now.stack.crookedness() == 0 { expect not gives_up(now, order) }
     })
 
@@ -466,19 +479,6 @@ test "the hints sow or wait, where plowing first would bring the stack down" {
   expect station.is_finished() and game.order().progress(station.stack) == :complete
 }
 
-// Takes the advice once a second until the tower is finished, and calls `look` before each step.
-fn watch_advice(edit station: Station, order: Order, look: fn(Station)) {
-  while not station.is_finished() {
-    expect station.clock < 30 * 60_000
-    if not station.is_overstrained() {
-      look(station)
-      obey(advise(station, order), edit station)
-    }
-
-    _ = pass(edit station, 1s)
-  }
-}
-
 test "no hint plows at a risk, if a sowing or a wait would help and leave the stack standing" {
   set_time_limit(5m)
   most_slip = each(0, 8)
@@ -486,7 +486,7 @@ test "no hint plows at a risk, if a sowing or a wait would help and leave the st
   for ring in 1..=last_ring {
     order = Order.numbered(ring)
     var station = drawn_position(ring, ring, most_slip)
-    watch_advice(edit station, order, now => {
+    _ = follow_advice(edit station, order, every_few_frames(4), watch: now => {
       advice = advise(now, order)
       if advice.is_gamble and words.hint(now, order).starts_with("Plow") {
         expect gentler_moves(now) == []
@@ -504,7 +504,7 @@ test "if a sowing is a gamble and yet leaves the stack standing, the note says t
   for ring in 1..=200 {
     order = Order.numbered(ring)
     var station = drawn_position(ring, ring, 0)
-    watch_advice(edit station, order, now => {
+    _ = follow_advice(edit station, order, every_few_frames(4), watch: now => {
       expect_a_true_note(now, order)
       advice = advise(now, order)
       if advice.is_gamble and advice.step.move() is some(:sow(_, _)) {
@@ -550,11 +550,9 @@ fn imbalance(station: Station) -> F64 { moment(station.load()).length() }
 test "a hint says so if its move is a gamble" {
   var station = after_haste(1, 40)
   order = order_for(1)
-  while not (advise(station, order).is_gamble and is_safe_to_leave(station)) {
-    expect not station.is_finished()
-    obey(advise(station, order), edit station)
-    _ = station.advance(250)
-  }
+  _ = follow_advice(edit station, order, every_few_frames(1), until: now => {
+    advise(now, order).is_gamble and is_safe_to_leave(now)
+  })
 
   // Every field is ripe wheat, and the loss of any is 60 g·m.
   expect station.fields.load().mass == 9 * 120_000 and station.stack.limit() < 60_000_000
@@ -567,11 +565,8 @@ test "a hint warns of a cut, a wait or a bale that brings the stack down after m
     each((11, 12, 0, "Cut field 9"), (75, 16, 2, "Wait"), (555, 16, 3, "Let go of the bale now"))
   var station = after_haste(number, moves)
   order = order_broken_by(station)
-  for _ in 0..seconds {
-    obey(advise(station, order), edit station)
-    _ = pass(edit station, 1s)
-  }
-
+  end = station.clock + 1000 * seconds
+  _ = follow_advice(edit station, order, every_few_frames(4), until: now => now.clock == end)
   hint = words.hint(station, order)
   expect not station.is_overstrained()
   expect words.guidance(station, order)
@@ -631,15 +626,14 @@ test "what the note says of the ring is so, and what it asks for can be done" {
     }
 
     order = order_for(ring)
-    for _ in 0..60 {
-      if station.is_finished() { break }
-      if not station.is_overstrained() {
-        expect_a_true_note(station, order)
-        obey(advise(station, order), edit station)
-      }
-
-      _ = pass(edit station, 1s)
-    }
+    end = station.clock + 60_000
+    _ = follow_advice(
+      edit station,
+      order,
+      every_few_frames(4),
+      until: now => now.is_finished() or now.clock == end,
+      watch: now => expect_a_true_note(now, order),
+    )
   }
 }
 
