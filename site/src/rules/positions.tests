@@ -16,6 +16,15 @@ pub fn pass(edit station: Station, time: Duration, frame: Frame = longest_frame)
   fallen
 }
 
+// In half a minute, every crop has ripened and any strain has had time to tell.
+pub fn falls_if_left(take station: Station) -> Bool {
+  for _ in 0..4 * 30 {
+    if not station.advance(250).is_empty() { return true }
+  }
+
+  false
+}
+
 pub const no_landmarks = Lots { landmarks: [:meadow; 6] }
 
 pub fn meadow_ring(fields: Fields) -> Station { Station(Layout { lots: no_landmarks, fields }) }
