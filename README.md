@@ -1,89 +1,122 @@
 # The Harvest Tower
 
-A game on a 2D canvas. You stand inside a turning ring of white card and basswood, and stack straw bales toward the lamp at its hub. The tower makes your side heavy, and your only counterweight is the grain that's still growing overhead. A ring takes a few minutes.
+The Harvest Tower is a game of balance, drawn on a 2D canvas. You stand inside a turning ring of white card and basswood, and stack straw bales toward the lamp at its hub. The tower makes your side heavy, and your only counterweight is the grain that's still growing overhead. You win when the last bale floats at the axis. There are 999 numbered rings, each with its own buildings, standing crops and order to fill, and each takes a few minutes.
 
-It's written in Stet, whose pages are experimental, and has only been tried in Chromium. These need Node 22.15 or later, and the page tests need Chromium.
+## Starting the game
+
+The game is written in Stet, whose pages are experimental, and it has only been tried in Chromium. These commands need Node 22.15 or later, and the page tests need Chromium.
 
     stet run --watch    # serves the page, and prints its address
     stet test
     stet prove
     stet release        # writes the site to site/dist
 
+## Your first two bales
+
+Open the address, and you're on ring 1, whose order begins with two bales of oats. The *note* above the hub says what's needed next.
+
+1. Press **1** to cut the oats in field 1. A second later the bale reaches you, and the note says "Set the first bale on the ground."
+2. Press **Space** to set it.
+3. Press **9** to cut the other oats. Your side is now heavy, and the note says "Sow a field overhead, to draw the pin toward the hub."
+4. Press **6** to sow barley in field 6. The note says "The ring is loping. Wait for the barley to catch up."
+5. Wait a few seconds, until it says "The ring is steady. Set the bale."
+6. Press **Space**. The order's card says "On order: 2 of 10 stacked. Barley is next."
+
 ## How to play
 
-- **Sow.** Choose oats, barley or wheat (O, B, W), and press a bare field (1 to 9). Oats ripen soonest, barley gains weight fastest, and wheat ends up heaviest.
-- **Cut.** Press a ripe field, and its weight crosses the ring to your hands. A heavier crop makes a taller bale.
-- **Set the bale** (Space, or a press on the tower or its ladder). While the brass pin is in the small circle, the ring is *steady*, and the bale lands square. Otherwise you have to catch the stack as it swings upright, or the bale lands crooked. It misses if it lands more than 36 mm from the stack's middle, or more than 46 mm from where the bale beneath it landed. The last bale needs a steady ring.
-- **Mind the dashed circle,** which shrinks as the stack gets taller or more crooked. Strain builds while the pin is outside it, and drains while it's inside. At four seconds' worth, the top third of the bales fall, with any that you're holding. You carry on from what's left.
+### The moves
 
-The plow (P) clears one field, and Hint (H) names a good move. After mistakes it may find no safe one, not even waiting. It then offers a *gamble*, and says that it may cost you some bales. Before it offers to plow at a risk, it has you wait for a growing crop if the stack would stand, or else sow any bare field that helps the balance and leaves the stack standing. That wait or sowing can be a gamble too, by the cautious check below, and the running note then says that it may be close. It doesn't look for another field that would be safer to plow.
+You can press a field or a button by mouse or finger, or use the keys. A move that can't be made changes nothing, and the note says why.
 
-While the stack is giving way, the warning shows in place of a hint, and the hints don't search for moves that would save it. A hint holds only while it shows: following every one a second late still filled all 999 orders and lost no bale, but ten bales landed crooked, and 23 did at two seconds.
+- **To sow,** choose oats, barley or wheat (O, B, W), and press a bare field (1 to 9). Seed weighs nothing, and the crop gains weight until it's ripe. Oats ripen soonest, barley gains fastest, and wheat ends up heaviest.
+- **To cut,** press a ripe field while your hands are empty. Its weight crosses the ring to you as a bale, and a heavier crop makes a taller one.
+- **To set the bale,** press Space, or the tower or its ladder.
+- **To plow** a crop under, press P and then its field. The plow is put away after each use.
+- **To put a bale down,** or pick it up again, press D.
+- **To be told a good move,** press Hint (H).
 
-Outside a dialog, Space only sets the bale and never presses a button, even once the tower is finished. So press Enter for a button that has the focus. The gauge enlarges the hub, and its cross shows where the pin will be once everything is ripe, counting a press on the field that you're pointing at or have reached by Tab.
+Outside a dialog, Space never presses a button, so use Enter for one that has the focus. A finished game stays on the screen until you choose to leave it, and Enter is the only key that leaves it.
 
-There are 999 numbered rings, with their own buildings, standing crops and orders. The browser keeps your ring, your seals, your best times and whether the sound is muted, but not a game in progress. So once you've made a move, the page asks before you leave the game or reload. A crash, or a phone that discards the tab, still loses it. Time stops while a dialog is open or the tab is hidden. If you've asked for less motion, the ring and the stars hold still.
+### Keeping your balance
+
+The brass pin marks the ring's center of mass. The gauge enlarges the hub, and its cross shows where the pin will be once everything is ripe. The cross counts a press on the field that you're pointing at, or have reached by Tab.
+
+While the pin is in the small circle, the ring is *steady*, no strain builds and a bale lands square, though crops that are still growing can unsteady it. Otherwise the ring lopes, and for any bale but the first you have to catch the stack as it swings upright. The bale lands as far aside as the stack has swung, in whole millimeters. It misses if that's more than 36 mm from the stack's middle, or more than 46 mm from where the bale beneath it landed.
+
+The dashed circle shrinks as the stack gets taller or more crooked. Strain builds while the pin is outside it, and drains as fast while it's inside. At four seconds' worth, the top third of the bales fall, rounded up, with any that you're holding. You carry on from what's left, with no strain.
+
+Higher bales press down more gently. Once the stack is 30 courses tall, the next bale is the last. It can only be let go on a steady ring, and then floats to the axis.
+
+### The miller's order
+
+Each ring's order gives the crop of every bale from the floor up, and ends with the first that brings the stack to 30 courses or more. It uses all three crops, never changes, and is no other ring's. The floating bale may be any crop.
+
+The stack is *on order* while every bale standing in it matches, however crooked. The bales still to come are then outlined above it, and if your hands are empty, each ripe field of the next crop has a star on its tag. A wrong bale is set like any other, and a collapse that takes away every wrong bale puts the stack back on order.
 
 ### The spare
 
-**Put it down** (D) lays the bale that's in your hands on the ground beside the ladder, and frees your hands at once. That's the *spare*, and there's room for one, of any crop. With empty hands the same button picks it up. It takes a second to reach you, and from the press it's like any bale that you've cut. The move is refused, with the reason, if there's no bale in your hands or on the ground, if your bale is still on its way, or if you hold one and there's already a spare.
+A bale that you put down lies beside the ladder as the *spare*, and your hands are free at once. There's room for one, of any crop, and every game starts without one. When you pick it up, it takes a second to reach you, and from the press it's like any bale that you've cut. D is refused if there's no bale in your hands or on the ground, if your bale is still on its way, if you hold one and there's already a spare, or if the tower is finished.
 
-Once the stack is tall enough for the last bale, every cut is refused while there's a spare, and the reason says to pick it up and float it. You can still sow and plow.
+The spare is no part of the tower. It doesn't count toward the height, the order, the Tower and Grain figures or the bales raised. It doesn't sway, a collapse leaves it lying, and it costs no seal. But it weighs where it lies, and so draws the pin toward your side.
 
-The spare is no part of the tower. It doesn't count toward the height, the order, the Tower and Grain figures or the bales raised. It doesn't sway, a collapse leaves it lying there, and using it costs no seal. Every game starts without one. But like everything in the ring, it weighs where it lies, and so draws the pin toward your side.
+While the stack is tall enough for the last bale and there's a spare, every cut is refused, and the note says to pick up the spare and float it. You can still sow and plow.
 
-While the stack is on order, the hints and the running note would rather put a wrong bale down than stack it, and would rather pick up a spare of the next crop than cut another. If either might bring the stack down, they try sowing, plowing or waiting to make it safe. They also pick up the spare when any crop will do. A cut that's refused for full hands never says to set a wrong bale that there's room to put down. If the spare leaves no safe way to the next crop, they may have you pick it up, hold it while you replant, and put it down again. If the stack wouldn't stand with both the spare and the next crop, even under a sky full of wheat, they say that they're giving up on the order. That takes a crooked stack.
+### Seals, times and the chart
 
-Under a tall stack, a spare can keep the ring from ever being steady. If the hints find no way to steady it, they replant the sky with wheat where that's safe, and offer a gamble: set the bale as the stack swings upright. After one wrong cut at a random height, about a third of games come to that.
+A finished game earns one *seal*, or two if the stack is on order, or three if also no bale was lost and no hint was asked for. Pressing Hint counts even if a warning hides the answer, and reading the note doesn't. A ring keeps the most seals that one game has earned on it, and its best time, which may be another game's. A best time from before there were seals counts as one seal.
 
-### Orders, seals and the chart
+Press the ring's name for the *chart* of every ring's seals and best time. Choose a ring there, or type a whole number from 1 to 999. Choosing the one that you're on starts it over. The next ring after 999 is 1.
 
-Each ring has a **miller's order**: the crop of every bale in the stack, from the floor up, ending with the first that brings it to 30 courses or more. It uses all three crops, never changes, and is no other ring's. The last, floating bale may be any crop.
+The browser keeps your ring, your seals, your best times and whether the sound is muted, but not a game in progress. So once you've made a move, the page asks before you leave the game or reload. A crash, or a phone that discards the tab, still loses it. Time stops while a dialog is open or the tab is hidden, and no key makes a move in a dialog.
 
-The stack is *on order* while every bale standing in it matches, however crooked. A wrong bale is set like any other, and a collapse that takes away every wrong bale puts the stack back on order. While it's on order, the bales still to come are outlined above it, and if your hands are empty, each ripe field of the next crop has a star on its tag. The hints and the running note work toward the order, unless there's a wrong bale in the stack, or one in your hands and no room to put it down.
+### What you see
 
-After mistakes, they look for one change to the fields that makes the next crop safe to cut. If there's none and no bale is crooked, they look for one or two safe changes that improve the balance, then try holding the spare, and last offer a gamble. They never give up on such a stack, since even a collapse leaves it on order. They search no further, so there may be a way that loses no bale and that they miss. With a crooked bale they stop sooner: if neither one change nor holding the spare will do, they say that they're giving up on the order. They may then say to set a wrong bale, so long as they say that they're giving up.
+The center of mass is exact, but the motion is stylized, and none of it is random. The view keeps you upright while the hub swings round by the pin's distance from it, up to 60 mm. With the pin *d* mm out beyond that, the swing is eased to 90 − 1800 / *d* mm, which is 75 at 120 mm and 78.8 at 161. The stack sways four times a turn, in proportion to the imbalance. The rules and the gauge weigh each bale at the middle of its swing, so that a ring doesn't flicker in and out of steadiness, while on the canvas the pin and both circles follow the swing. If you've asked for less motion, the ring and the stars hold still.
 
-A finished game earns one **seal**, or two if the stack is on order when the last bale floats, or three if also no bale was lost and no hint was asked for. Pressing Hint counts even if the warning hides the answer, and reading the running note doesn't. A ring keeps the most seals that one game has earned on it, and its best time, which may be another game's. A best time from before there were seals counts as one seal.
+In a window from 360 pixels each way, every tag is clear of the cards, and wholly on the screen until the page is scrolled. A tag that would lope off the picture or onto a card slides along its own field toward the far rim, and the cards of a small, wide window are slimmer to leave it room. A narrow, short window scrolls, and one under 360 pixels is cramped. No button is under 24 pixels each way.
 
-Press the ring's name for the **chart**, which has every ring's seals and best time. Choose any ring there, or type its number. Choosing the one that you're on starts it over.
+## The finer points of the hints
 
-## The rules that it keeps
+The note and the hints give the same advice, but a hint names the very move. It holds only while it shows: following every hint a second late still filled all 999 orders and lost no bale, but ten bales landed crooked, and 23 did at two seconds. While the stack is giving way, a warning shows instead, and the hints don't search for moves that would save it.
 
-The proofs cover the game's rules, in site/src/rules/, and the ring's swing. They don't cover the page: its keys, words, drawing and saving are only tested. Only the patient plan, in the first row, is proved never to crash or hang.
+**After mistakes there may be no safe move, not even waiting.** A ring is *safe to leave* if a cautious check finds that no ripening crop or moving bale can take the pin out of the dashed circle, though most rings that fail it would stand too. A hint is a *gamble* just when the ring wouldn't be safe to leave after it, or it's to time a bale, and it then says that it may cost you some bales. Before the hints offer to plow at a risk, they have you wait for a growing crop, or else sow a bare field that helps the balance, if the stack would stand. That can be a gamble too, and the note then says that it may be close. They don't look for a safer field to plow.
 
-A ring is *safe to leave* if a cautious check finds that no ripening crop or moving bale can take the pin out of the dashed circle. It's proved that nothing falls on such a ring, however long it's left. Most rings that fail the check would stand too.
+**They work toward the order,** unless there's a wrong bale in the stack, or one in your hands with no room to put it down. They would rather put a wrong bale down than stack it. They pick up the spare if it's the next crop, or if any crop will do. If putting down or picking up might bring the stack down, they try sowing, plowing or waiting to make it safe. A cut that's refused for full hands never says to set a wrong bale that there's room to put down.
 
-| Rule | Proved | Only tested |
-|-|-|-|
-| **From a fresh start, every ring's order can be filled with patient planting, and no bale lost.** | One fixed plan, using only the player's moves, fills any order and floats the last bale, and none falls or misses. It works with any standing crops, and any buildings up to the 100 g that a ring may have. The frame rate doesn't matter, nor how long the farmer takes over a move. The plan starts by plowing every field and never leaves a spare, so it says nothing of a game after a mistake. | That each ring's number gives a layout and an order, and that the page keeps the game's time. |
-| **A hint that isn't a gamble never loses a bale.** | Make each hinted move while it shows, at any pace, and decline every gamble: no bale then falls, misses or lands crooked. That holds from any fresh start, and after mistakes from the first hint that isn't a gamble. A hint is a gamble just when the ring wouldn't be safe to leave after it, or it's to time a bale. | That the hints get you anywhere. From a fresh start they fill the order with no gamble, on all 999 rings at three paces, and on generated layouts, orders and paces. After mistakes they finish, if you take their gambles, and don't plow at a risk where a sowing or a wait would help and leave the stack standing. On a stack that they built, they still fill the order after one wrong cut, if you can time a bale to 5 mm. |
-| **A bale that's put down stays there until it's picked up, and comes back as one bale of the same crop.** | No other move, wait or collapse disturbs it. Putting it down or picking it up is refused just in the cases listed under The spare, or once the tower is finished. Neither changes a field, a stacked bale or the ring's total weight. The spare weighs on the floor beside the ladder, and takes a whole second to come back. A new game has none. | That D and the button make the move, and the button's words. That the spare is drawn there, and is left out of the figures, the bales lost and the seals. |
-| **Once the stack is tall enough for the last bale, you never have both a bale in your hands and a spare.** | That holds after every move, wait and collapse, and counts a bale that's still on its way. | The reason that's given for the refused cut, and that the spare can then be floated. |
-| **The hints use the spare for the order.** | They put down only a wrong bale, while the stack is on order. With empty hands, they pick up a spare of the next crop whenever the ring would then be safe to leave. They offer to time a bale only when you hold a bale and there's a spare. | That they do put a wrong bale down before they'd stack it. When they give up on a crooked stack's order or offer to time a bale is a rule of thumb, and there may still be a better way. |
-| **With no crooked bale, the hints don't give up on the order.** | While such a stack wants a crop, they never cut another, never pick up a wrong spare to stack it, and never set a wrong bale that there's room to put down. | That they then fill the order, if you take their gambles and can time a bale to 5 mm. A timed bale is a little crooked, so very rarely they give up after one. The words of the hint and the note. |
-| **A stack is on order just while every bale in it matches.** | The game rightly tells whether the stack is on order, which crop is next, and which is the lowest wrong bale. An order ends with its first bale to reach 30 courses. A field is wanted just when it's ripe with the next crop, the stack is on order and your hands are empty. | That the 999 orders all differ and have all three crops, which is checked for every one. The order's card, the stars and the outlines. |
-| **A ring shows only seals that one finished game earned, and never loses any.** | A finished stack earns one, two or three seals as described above, given the bales lost and whether a hint was asked for. Recording a game raises its ring to that game's seals if they're more, and changes no other ring's. | That the page counts the lost bales and the hints, and records the game. That the browser keeps the seals, that the chart shows them, and their total. |
-| **The brass pin marks the true center of mass.** | The game's list of all the weights in the ring balances on the pin, to a micrometer along each axis. | That the list has each thing where it's drawn, that the stack's sway is added in, and that the pin is drawn there. |
-| **The wobble comes from where the weight really sits.** | The load that sways and strains the stack is the sum of the same weights that place the pin. The ring is steady just when their center is in the small circle. | The lope and the sway that are worked out from the pin and the load. They're zero in a balanced ring, and nothing in them is random. |
-| **A pin that's further out makes a wider lope.** | The swing grows with every micrometer that the pin moves out, and stays under 90 mm. It equals the pin's distance up to 60 mm, and is at least 70 mm once the pin is 120 mm out. | That the ring is drawn with that swing, in the right direction and with no jump, and that it holds still for less motion. |
-| **A field gains weight as it ripens.** | Seed weighs nothing, and a crop gets heavier in every frame until its time is up and it's ripe. | The weights and times on the page. |
-| **Cutting moves that weight to your side.** | A field can be cut just when it's ripe, your hands are empty, and there's no spare beside a stack that's tall enough for the last bale. The cut itself changes neither the total weight nor the balance. The bale starts at that field, and is bound for just above the middle of the stack. When it's stacked, its weight comes down by the gap that it was held at, and moves aside by its slip. | That the bale is drawn where its weight is. |
-| **A move changes only what it's about.** | A move is refused just when its rule says so, and then changes nothing. Sowing and plowing change only one field, cutting only one field and your hands, and setting a bale only your hands and the stack. A plow takes away just that crop's weight. A miss takes away just that bale's, and leaves the stack as it was. | That a press or a key makes the right move, and the reason that's given for a refusal. |
-| **No bale rests on thin air.** | In any stack, each bale's center is over the bale beneath it, going by where they landed. A hasty bale comes down as far aside as the stack has swung, in whole millimeters, and stays on just when it's within 36 mm of the stack's middle and 46 mm of the bale beneath. | How far the stack has swung, and that a miss is drawn falling. |
-| **Strain builds outside the dashed circle, and drains inside it.** | In each frame, strain grows by the frame's length just when there's an unfinished stack and the center of mass ends up outside the circle. Otherwise it drains as fast. Making a stack taller or more crooked never lets it stand more imbalance. | The circles' sizes, and that the canvas and the gauge draw them where the rules have them. |
-| **A collapse takes away just what's seen to fall.** | It comes just when strain reaches its limit. What falls is the top third of the bales, rounded up, and any in hand, each from where it was. The ring loses exactly that weight, and the strain starts again from nothing. | That the limit is four seconds, and that those bales are drawn falling and counted as lost. |
-| **Higher bales press more gently, and the last one floats.** | Of two bales of one crop, the higher presses less. Of two different crops, that holds gram for gram. A bale floats only once the stack is tall enough and the ring is steady, and it's then bound for the very axis. | The percentages beside the bales, and the view drawing back. |
-| **A finished game stays on the screen until you choose to leave it.** | A finished tower is never overstrained, and no wait unfinishes it. | That no key but Enter leaves it. Space is tried on every button outside a dialog: tapped, held, and with Shift, Ctrl, Alt or Meta. |
-| **A steady ring is safe while it stays steady.** | On a steady ring, a bale lands square and no strain builds. Crops that are still growing can unsteady it. A finished game stays finished. | That haste does bring crooked bales, misses and collapses. |
-| **The chart takes any whole number from 1 to 999, and no other.** | Typed text is accepted just when it reads as such a number, and that's the ring that it gives. | The reasons for a refusal. That time stops and no key makes a move while the chart is open, and that it works by mouse, touch or keyboard. |
-| **A best time is only ever beaten.** | Recording a time keeps that ring's lower one, and changes nothing else in the logbook. | That the page records the game's time, and that the browser keeps it. |
+**When the next crop isn't safe to cut,** they look for one change to the fields that makes it so. If there's none, what they do depends on the stack.
 
-In a window from 360 pixels each way, every tag is wholly on the screen until the page is scrolled, and always clear of the cards. A narrow, short window scrolls. No button is under 24 pixels each way. Both are only tested. A tag that would lope off the picture or onto a card slides along its own field toward the far rim, and the cards of a small, wide window are slimmer to leave it room.
+- With no crooked bale they never give up, since even a collapse leaves the stack on order. They look for one or two safe changes that improve the balance. Next they try having you pick up the spare, hold it while you replant, and put it down again. Last they offer a gamble. They search no further, so they may miss a way that loses no bale.
+- With a crooked bale they try only holding the spare, and then say that they're giving up on the order. They also give up if the stack wouldn't stand with both the spare and the next crop, even under a sky full of wheat. They may say to set a wrong bale that there's room to put down, so long as they say that they're giving up.
 
-The page tests play whole games, and read back the tags, the order, the seals, the chart, the gauge, the figures and some of the canvas's pixels. They also reach for the buttons, and measure the tags, in windows from 360 pixels each way. A smaller one is cramped. Nothing checks how the sound sounds.
+**Under a tall stack, a spare can keep the ring from ever being steady.** If the hints find no way to steady it, they replant the sky with wheat where that's safe, and then offer the gamble of setting the bale as the stack swings upright. About a third of games come to that after one wrong cut at a random height. When to time a bale and when to give up are rules of thumb, and there may be a better way.
 
-The center of mass is exact, but the motion is stylized. The view keeps you upright while the hub swings round by the pin's distance from it, up to 60 mm. Beyond that the swing is eased to fit the screen: with the pin *d* mm out, it's 90 − 1800 / *d* mm, which is 75 at 120 mm and 78.8 at 161. The stack sways four times a turn, in proportion to the imbalance. The rules and the gauge weigh each bale at the middle of its swing, so that a ring doesn't flicker in and out of steadiness. On the canvas, the pin and both circles also follow the swing.
+## What is proved
+
+The proofs cover the rules in site/src/rules/, and the ring's swing. Only the patient plan is also proved never to crash or hang.
+
+- **Every order can be filled from a fresh start, with no bale lost.** One fixed, patient plan of the player's moves does it and floats the last bale, with any standing crops, any buildings up to the 100 g that a ring may have, and at any pace or frame rate. The plan starts by plowing every field and never leaves a spare, so it says nothing of a game after a mistake.
+- **A hint that isn't a gamble never loses a bale.** If you make each hinted move while it shows, at any pace, and decline every gamble, no bale falls, misses or lands crooked. That holds from any fresh start, and after mistakes from the first hint that isn't a gamble. Gambles are marked just as described, and nothing falls on a ring that's safe to leave, however long it's left.
+- **The hints use the spare for the order.** They put down only a wrong bale, while the stack is on order. With empty hands, they pick up a spare of the next crop whenever the ring would then be safe to leave. They offer to time a bale only when you hold one and there's a spare. While a stack with no crooked bale wants a crop, they never cut another, pick up a wrong spare to stack it, or set a wrong bale that there's room to put down.
+- **A move changes only what it's about,** and is refused just when its rule says so. Sowing and plowing change one field, cutting one field and your hands, setting a bale your hands and the stack, and D your hands and the spare.
+- **No weight goes astray.** A crop gets heavier in every frame until it's ripe. A cut changes neither the total weight nor the balance, and its bale sets off from that field for just above the middle of the stack. Stacking lowers it by the gap that it was held at, and moves it aside by its slip. D keeps the total weight. A plow, a miss or a collapse takes away just the weight of what's lost, and a miss leaves the stack as it was.
+- **The pin marks the true center of mass** of the game's list of weights, to a micrometer along each axis. The same weights make the load that sways and strains the stack, and decide when the ring is steady.
+- **A pin that's further out makes a wider lope,** with every micrometer. The swing is exact up to 60 mm, is at least 70 mm once the pin is 120 mm out, and stays under 90 mm.
+- **Bales land square, crooked or not at all just as described,** so each one's center is over the bale beneath it.
+- **Strain and collapse are as described,** frame by frame. A collapse comes just when strain reaches its limit, and each bale falls from where it was. A taller or more crooked stack never stands more. A finished tower is never overstrained, and stays finished.
+- **A higher bale presses less** than a lower one of its crop, and gram for gram than one of another. A bale floats only as described, and is then bound for the very axis.
+- **The spare stays put** through any other move, wait or collapse, and comes back as one bale of the same crop. Where it weighs, how long it takes to reach you, and that a new game has none are proved too. Once the stack is tall enough for the last bale, you never have both a spare and another bale, even one that's on its way.
+- **The game rightly tells whether the stack is on order,** which crop is next, which is the lowest wrong bale, and which fields are wanted. Every order ends where it should.
+- **Seals and best times are only ever bettered.** A finished stack earns the seals described, given the bales lost and whether a hint was asked for. Recording a game keeps that ring's most seals and lowest time, and changes nothing else.
+- **The chart accepts typed text** just when it reads as a whole number from 1 to 999, and gives that ring.
+
+## What is only tested
+
+- **That the hints get you anywhere is only tested.** From a fresh start they fill the order with no gamble, on all 999 rings at three paces, and on generated layouts, orders and paces. After mistakes they finish, if you take their gambles. If you can also time a bale to 5 mm, they fill the order from a stack with no wrong or crooked bale, and after one wrong cut on a stack that they built. A timed bale is a little crooked, so very rarely they give up after one. Tests also check that they put a wrong bale down before they'd stack it, and wait or sow before a risky plowing.
+- **A few of the rules are only tested.** Each ring's number gives a layout and an order, and the 999 orders all differ and have all three crops. The strain's limit is four seconds, and the circles have the right sizes. The lope and the sway are rightly worked out from the pin and the load, and are zero in a balanced ring. Haste does bring crooked bales, misses and collapses, and a spare that stops the last cut can be floated.
+- **All of the drawing is only tested.** That covers whether each weight is drawn where the rules have it, with the stack's sway added in. It also covers the pin, the circles, the gauge, the lope's direction and smoothness, falling bales, the outlines, the stars, the percentages beside the bales and the view drawing back.
+- **So is the rest of the page,** with its keys, buttons, words, figures, clock, chart and saving, and its count of lost bales and hints. The page tests play whole games, and read back the cards, the tags and some of the canvas's pixels. They try Space on every button outside a dialog, tapped, held, and with Shift, Ctrl, Alt or Meta. They also reach for the buttons, and measure the tags, in windows from 360 pixels each way.
+
+Nothing checks how the sound sounds.
 
 ## Known limits
 
@@ -95,8 +128,12 @@ The center of mass is exact, but the motion is stylized. The view keeps you upri
 
 ## The code
 
-- site/src/rules/ is the game, with no vars or views. Start at station.stet. patience.stet is the proof that every order can be filled, obedience.stet that the hints lose no bale, and keeping.stet that the spare stays put.
+- site/src/rules/ is the game, with no vars or views. Start at station.stet. patience.stet proves that every order can be filled, obedience.stet that the hints lose no bale, and keeping.stet that the spare stays put.
+- The hints start at rules/advice.stet, which has the order in which steps are tried. They come from spare.stet, filling.stet and climbing.stet, and site/src/words.stet only puts them into words.
 - site/src/draw/ paints the model in perspective. Start at scene.stet.
 - site/src/game.stet has the state and the clock, and the views are beside it.
+- The tests share their positions in rules/positions.tests, their games in rules/games.tests, a farmer who takes the advice in rules/following.tests, and the page's helpers in site/src/helpers.tests.
 
-It uses Stet's look, icons, dialogs, tooltips, shortcuts and data table. It leaves out the table's search box, since a typed number goes straight to its ring. It also leaves out toasts, since a remark belongs in the running note above the hub, where the player is already looking.
+The spec functions, the players in those three proofs, and the tests' `falls_if_left`, `is_ever_overstrained`, `gentler_moves` and `obey` look like copies of other code. Keep them apart from it, since they check it.
+
+The page uses Stet's look, icons, dialogs, tooltips, shortcuts and data table. It leaves out the table's search box, since a typed number goes straight to its ring. It also leaves out toasts, since a remark belongs in the note, where the player is already looking.

@@ -1,7 +1,7 @@
-import test_tabs { css, wait }
+import test_tabs { becomes_true, css, wait }
 import ./helpers {
   click_as_hinted, expect_no_overlap, fetch, field, figures, note, open_and_play, open_game,
-  oversow, play, progress, store_a_long_best_time, tags,
+  oversow, play, press_keys, progress, store_a_long_best_time, tags,
 }
 import ./rules/games
 
@@ -137,6 +137,27 @@ test "the note leads a newcomer through the first two bales" {
   expect note(tab) == "Let go of the bale now."
   wait(1s)
   expect note(tab) == "The ring is steady. Set the bale."
+}
+
+test "the example in README.md runs as shown, for a quick reader or a slow one" {
+  set_time_limit(5m)
+  reading = each(0s, 2s, 10s)
+  tab = open_game()
+  for (keys, pause, said) in [
+    ("1", 1s, "Set the first bale on the ground."),
+    ("_9", 1s, "Sow a field overhead, to draw the pin toward the hub."),
+    ("6", 0s, "The ring is loping. Wait for the barley to catch up."),
+  ] {
+    wait(reading)
+    press_keys(tab, keys)
+    wait(pause)
+    expect note(tab) == said
+  }
+
+  expect becomes_true(8s, () => note(tab) == "The ring is steady. Set the bale.")
+  wait(reading)
+  tab.press("space")
+  expect progress(tab) == "On order: 2 of 10 stacked. Barley is next."
 }
 
 test "after mistakes, the note and the hint neither plow at a risk nor give up while there's a way" {
