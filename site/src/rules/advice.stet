@@ -93,7 +93,8 @@ fn when_stuck_on_a_square_stack(station: Station, wanted: Crop) -> Step {
     else filling.gamble_for_crop(station, wanted)
 }
 
-// The order may be given up, since such a stack stands less.
+// The order may be given up, since such a stack stands less. The plain climb comes first if its
+// step is safe and gives nothing up, and otherwise last.
 fn when_stuck_on_a_crooked_stack(station: Station, order: Order, wanted: Crop) -> Step {
   proved require station.hands == :empty
 
@@ -115,6 +116,8 @@ fn with_a_bale(station: Station, order: Order) -> Step {
     return if spare.must_put_down(station, order) { :put_down } else { :set_bale }
   }
 
+  // The ring has to be steadied by waiting, or else by replanting, or else the bale has to be
+  // timed.
   if climbing.waiting_to_set(station) is some(step) { return step }
   if not spare.outweighs_any_sky(station) and climbing.replanting_to_set(station) is some(step) {
     return step
@@ -131,10 +134,11 @@ pub type Risk =
   | close_sowing(Field)
   // The ring is safe to leave, but waiting gets nowhere.
   | needed_to_go_on
+  // The ring isn't safe to leave as it is.
   | even_by_waiting
 
-// It's none unless the step is a gamble, and for a timed bale, whose risk is in the timing. This is
-// no part of `advise`, since a rehearsal is slow and only the running note needs one.
+// It's none for a safe step, and for a timed bale, whose risk is in the timing. This is no part of
+// `advise`, since a rehearsal is slow and only the running note needs one.
 pub fn Advice.risk(self, station: Station) -> Risk? {
   if not @is_gamble or @step == :time_bale { return none }
   close: Risk? = match @step {

@@ -33,8 +33,8 @@ fn supply_for_balance(station: Station) -> Step {
 
   growing = counterweight(station)
   if best_cut(station, ripe_fields(station)) is some(field) {
-    is_safe = forecast_harvest(station, field, wait: 0).is_within(station.stack.limit())
-    if is_safe or growing is none { return :supply(:cut(field)) }
+    ends_inside = forecast_harvest(station, field, wait: 0).is_within(station.stack.limit())
+    if ends_inside or growing is none { return :supply(:cut(field)) }
   }
 
   if growing is none { :supply(:sow(overhead, :barley)) } else { :wait(growing) }

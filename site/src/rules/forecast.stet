@@ -1,4 +1,8 @@
 // What the load will be, if the farmer only waits.
+//
+// Only `is_safe_to_leave`, in safety.stet, is proved to mean that the stack will stand. The checks
+// here are for choosing a hint: `bears_shift` judges loads that are still to come, and
+// `stands_in_rehearsal` gives a second opinion on a ring that isn't safe to leave.
 import ./balance { Load, gram_meter }
 import ./crops { Crop, Planting, longest_frame }
 import ./fields { Field, Fields }
@@ -35,7 +39,6 @@ pub fn forecast_harvest(station: Station, field: Field, wait: Int = longest_wait
 }
 
 // Whether the stack would stand all the way from one load to the other, wherever the farmer is.
-// It's for a shift that can't begin yet, which `is_safe_to_leave` couldn't be asked about.
 pub fn bears_shift(stack: Stack, before: Load, after: Load) -> Bool {
   furthest = Load {
     mass: 0,

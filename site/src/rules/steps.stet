@@ -39,6 +39,7 @@ pub fn Step.taken_on(self, take station: Station) -> Station {
   station
 }
 
+// Whether the ring wouldn't be safe to leave after this step.
 pub fn is_rash(station: Station, step: Step) -> Bool {
   not is_safe_to_leave(step.taken_on(station))
 }
